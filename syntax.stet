@@ -1,0 +1,120 @@
+// The calls that build a mini app's program. There is no source text to parse.
+//
+//     define("double", ["n"], [give(name("n").times(int(2)))])
+//
+// The parts of an expression are evaluated from left to right.
+
+pub module
+
+import ./vm/membrane
+
+pub type Fault = membrane.Fault
+
+pub type Operator = plus | minus | times | divided_by | remainder
+pub type Comparison = equal | less | greater
+
+pub type Expr =
+  | nil
+  | bool(Bool)
+  | int(Int)
+  | fault(Fault)
+  | name(Text)
+  | arithmetic(Operator, Expr, Expr)
+  | compare(Comparison, Expr, Expr)
+  | negation(Expr)
+  | both(Expr, Expr)
+  | either(Expr, Expr)
+  | invocation(Expr, List<Expr>)
+
+pub type Statement =
+  | let(Text, Expr)
+  | variable(Text, Expr)
+  | assign(Text, Expr)
+  | evaluate(Expr)
+  | give(Expr)
+  | when(Expr, List<Statement>, List<Statement>)
+  | repeat_while(Expr, List<Statement>)
+
+pub data Function { parameters: List<Text>, body: List<Statement> }
+
+// A name that all of a program's functions can use, and that the host can read.
+pub data Definition { name: Text, function: Function? }
+
+// ---- Definitions
+
+// A function that doesn't `give` a result returns nil.
+pub fn define(
+  take name: Text,
+  take parameters: List<Text>,
+  take body: List<Statement>,
+) -> Definition {
+  Definition { name, function: Function { parameters, body } }
+}
+
+// A variable that starts as nil, and keeps its value between calls. Each realm has its own.
+pub fn global(take name: Text) -> Definition { Definition { name, function: none } }
+
+// ---- Statements
+
+// Names a value, until the end of the block.
+pub fn let(take name: Text, take value: Expr) -> Statement { :let(name, value) }
+
+// Like `let`, but it can be assigned to.
+pub fn variable(take name: Text, take value: Expr) -> Statement { :variable(name, value) }
+
+// Changes a `variable` or a `global`.
+pub fn assign(take name: Text, take value: Expr) -> Statement { :assign(name, value) }
+
+pub fn evaluate(take value: Expr) -> Statement { :evaluate(value) }
+
+// Returns from the function.
+pub fn give(take result: Expr) -> Statement { :give(result) }
+
+// A condition has to be true or false.
+pub fn when(
+  take condition: Expr,
+  take then: List<Statement>,
+  take otherwise: List<Statement> = [],
+) -> Statement {
+  :when(condition, then, otherwise)
+}
+
+pub fn repeat_while(take condition: Expr, take body: List<Statement>) -> Statement {
+  :repeat_while(condition, body)
+}
+
+// ---- Expressions
+
+pub fn nil() -> Expr { :nil }
+pub fn bool(value: Bool) -> Expr { :bool(value) }
+pub fn int(value: Int) -> Expr { :int(value) }
+
+// One of the errors that the runtime throws, to compare with what was caught.
+pub fn fault(value: Fault) -> Expr { :fault(value) }
+
+// The value of the nearest parameter, `let`, `variable` or definition with this name.
+pub fn name(take word: Text) -> Expr { :name(word) }
+
+// Numbers have 64 bits, and a result that doesn't fit is a fault. Division rounds toward zero.
+pub fn Expr.plus(take self, take other: Expr) -> Expr { :arithmetic(:plus, self, other) }
+pub fn Expr.minus(take self, take other: Expr) -> Expr { :arithmetic(:minus, self, other) }
+pub fn Expr.times(take self, take other: Expr) -> Expr { :arithmetic(:times, self, other) }
+
+pub fn Expr.divided_by(take self, take other: Expr) -> Expr {
+  :arithmetic(:divided_by, self, other)
+}
+
+pub fn Expr.remainder(take self, take other: Expr) -> Expr { :arithmetic(:remainder, self, other) }
+
+// Objects are equal only to themselves. This never fails, even if their realm is disconnected.
+pub fn Expr.equals(take self, take other: Expr) -> Expr { :compare(:equal, self, other) }
+pub fn Expr.is_less_than(take self, take other: Expr) -> Expr { :compare(:less, self, other) }
+pub fn Expr.is_greater_than(take self, take other: Expr) -> Expr { :compare(:greater, self, other) }
+
+pub fn Expr.negated(take self) -> Expr { :negation(self) }
+
+// These evaluate `other` only if they need it.
+pub fn Expr.and_also(take self, take other: Expr) -> Expr { :both(self, other) }
+pub fn Expr.or_else(take self, take other: Expr) -> Expr { :either(self, other) }
+
+pub fn Expr.call(take self, take arguments: List<Expr>) -> Expr { :invocation(self, arguments) }

@@ -1,0 +1,47 @@
+// The instructions of the register machine, and a compiled program.
+//
+// A call has a window of registers on a stack that all realms share. Register 0 holds the function,
+// and its arguments come next. The compiler hands out registers like a stack, and counts one as in
+// use only once it has been written. So nothing ever reads what an earlier call, perhaps of another
+// realm, left in a window, and a window needn't be cleared.
+import ./membrane { Fault }
+
+pub type Register = u8
+pub const window_size = 256
+
+// A position in a program's code.
+pub type Address = u32
+
+// An instruction that has a result names its register first.
+pub type Instruction =
+  | load_nil(Register)
+  | load_bool(Register, Bool)
+  | load_int(Register, Int)
+  | load_fault(Register, Fault)
+  | move(Register, Register)
+  | get_global(Register, u32)
+  | set_global(u32, Register)
+  | add(Register, Register, Register)
+  | add_int(Register, Register, Int)
+  | subtract(Register, Register, Register)
+  | multiply(Register, Register, Register)
+  | divide(Register, Register, Register)
+  | remainder(Register, Register, Register)
+  | jump(Address)
+  // These jump if their test comes out as the Bool says.
+  | jump_if(Register, Bool, Address)
+  | jump_if_equal(Register, Register, Bool, Address)
+  | jump_if_less(Register, Register, Bool, Address)
+  | jump_if_less_than_int(Register, Bool, Address, Int)
+  // Calls the function in a register, with this many arguments after it. The callee's window starts
+  // at that register, and its result is left there.
+  | call(Register, u8)
+  | give(Register)
+
+pub data Entry { address: Address, arity: u8 }
+
+pub data Bytecode {
+  instructions: List<Instruction> = [],
+  global_indexes: Map<Text, u32> = Map(),
+  global_functions: List<Entry?> = [],  // By a global's index. A variable has none.
+}

@@ -1,0 +1,296 @@
+// Checks a program's names, and turns it into bytecode.
+import ../syntax { Comparison, Definition, Expr, Function, Operator, Statement }
+import ./bytecode { Address, Bytecode, Entry, Instruction, Register, window_size }
+
+// This many levels of blocks and expressions fit on any native stack.
+const max_nesting = 500
+
+pub type Mistake =
+  | defined_twice(Text)
+  | unknown_name(Text)
+  | not_a_variable(Text)
+  | too_many_registers
+  | nested_too_deeply
+
+pub data BuildError { definition: Text, mistake: Mistake }
+
+BuildError is Shown {
+  fn text(self) -> Text {
+    problem: Text = match @mistake {
+      :defined_twice(name) => "{name} is defined twice"
+      :unknown_name(name) => "nothing is named {name}"
+      :not_a_variable(name) => "{name} can't be assigned to"
+      :too_many_registers => "a function needs over {window_size - 1} values at once"
+      :nested_too_deeply => "the code is nested over {max_nesting} deep"
+    }
+
+    "in {@definition}: {problem}"
+  }
+}
+
+type Local { name: Text, register: Register, is_variable: Bool }
+
+// The function that is being compiled. The registers below `used` all hold values.
+type Scope { locals: List<Local> = [], used: Size = 1 }
+
+type Compiler { out: Bytecode = Bytecode {}, scope: Scope = Scope {} }
+
+pub fn compile(definitions: [Definition]) -> Bytecode fails BuildError {
+  var compiler = Compiler {}
+  for index, Definition { name, function } in definitions {
+    if compiler.out.global_indexes.has(name) {
+      fail BuildError { definition: name, mistake: :defined_twice(name) }
+    }
+
+    compiler.out.global_indexes[name] = u32(index)
+
+    // The real entry comes below. Until then, this tells a function from a variable.
+    compiler.out.global_functions.push(function.map(_ => Entry { address: 0, arity: 0 }))
+  }
+
+  for index, definition in definitions {
+    function = definition.function else continue
+    compiler.scope = Scope {}
+    compiler.out.global_functions[index] = compiler.function(function) catch e {
+      mistake: Mistake = match e {
+        Mistake(mistake) => mistake
+        TooDeep(_) => :nested_too_deeply
+      }
+
+      fail BuildError { definition: definition.name, mistake }
+    }
+  }
+
+  compiler.out
+}
+
+fn Compiler.function(edit self, function: Function) -> Entry {
+  address = @here()
+  for name in function.parameters {
+    if @scope.local(name) is not none { fail Mistake.defined_twice(name) }
+    @declare(name, is_variable: false)
+  }
+
+  @block(function.body)
+
+  // Register 0 is always there, even if the parameters have taken all the others.
+  @emit(:load_nil(0))
+  @emit(:give(0))
+  Entry { address, arity: u8(function.parameters.size) }
+}
+
+// ---- Statements
+
+fn Compiler.block(edit self, statements: [Statement]) {
+  max_depth max_nesting
+
+  (locals, used) = (@scope.locals.size, @scope.used)
+  for statement in statements { @statement(statement) }
+  @scope.locals.truncate(locals)
+  @scope.used = used
+}
+
+fn Compiler.statement(edit self, statement: Statement) {
+  used = @scope.used
+  match statement {
+    :let(name, value) | :variable(name, value) => {
+      @put(value, @scope.free_register())
+      return @declare(name, is_variable: statement is :variable(_, _))
+    }
+    :assign(name, value) => @assign(name, value)
+    :evaluate(value) => _ = @operand(value)
+    :give(result) => @emit(:give(@operand(result)))
+    :when(condition, then, otherwise) => {
+      var skips = @jumps_if(condition, false)
+      @block(then)
+      if not otherwise.is_empty() {
+        to_end = @emit_jump(:jump(0))
+        @land(replace(edit skips, to_end))
+        @block(otherwise)
+      }
+
+      @land(skips)
+    }
+    :repeat_while(condition, body) => {
+      start = @here()
+      exits = @jumps_if(condition, false)
+      @block(body)
+      @emit(:jump(start))
+      @land(exits)
+    }
+  }
+
+  @scope.used = used
+}
+
+fn Compiler.assign(edit self, name: Str, value: Expr) {
+  if @scope.local(name) is some(local) {
+    if not local.is_variable { fail Mistake.not_a_variable(name) }
+    return @put(value, local.register)
+  }
+
+  index = @global(name)
+  if @out.global_functions[index] is not none { fail Mistake.not_a_variable(name) }
+  @emit(:set_global(index, @operand(value)))
+}
+
+// ---- Expressions
+
+// Returns a register that holds the value: a local's own, or else a new one.
+fn Compiler.operand(edit self, value: Expr) -> Register {
+  if value is :name(name) and @scope.local(name) is some(local) { return local.register }
+  @push(value)
+}
+
+fn Compiler.push(edit self, value: Expr) -> Register {
+  @put(value, @scope.free_register())
+  @scope.reserve()
+}
+
+// Leaves the value in `to`. That is written last, so it may be a variable that the value reads, and
+// it keeps its old value if anything throws.
+fn Compiler.put(edit self, value: Expr, to: Register) {
+  max_depth max_nesting
+
+  used = @scope.used
+  match value {
+    :nil => @emit(:load_nil(to))
+    :bool(truth) => @emit(:load_bool(to, truth))
+    :int(number) => @emit(:load_int(to, number))
+    :fault(fault) => @emit(:load_fault(to, fault))
+    :name(name) => @put_name(name, to)
+    :arithmetic(operator, left, right) => @put_arithmetic(operator, left, right, to)
+    :compare(_, _, _) | :negation(_) | :both(_, _) | :either(_, _) => @put_condition(value, to)
+    :invocation(function, arguments) => {
+      window = @push(function)
+      for argument in arguments { _ = @push(argument) }
+      @emit(:call(window, u8(arguments.size)))
+      @move(to, window)
+    }
+  }
+
+  @scope.used = used
+}
+
+fn Compiler.put_name(edit self, name: Str, to: Register) {
+  if @scope.local(name) is some(local) { return @move(to, local.register) }
+  @emit(:get_global(to, @global(name)))
+}
+
+fn Compiler.put_arithmetic(edit self, operator: Operator, left: Expr, right: Expr, to: Register) {
+  a = @operand(left)
+  match (operator, right) {
+    (:plus, :int(n)) => @emit(:add_int(to, a, n))
+    (:minus, :int(n)) if n != Int.min_value() => @emit(:add_int(to, a, -n))
+    (:plus, _) => @emit(:add(to, a, @operand(right)))
+    (:minus, _) => @emit(:subtract(to, a, @operand(right)))
+    (:times, _) => @emit(:multiply(to, a, @operand(right)))
+    (:divided_by, _) => @emit(:divide(to, a, @operand(right)))
+    (:remainder, _) => @emit(:remainder(to, a, @operand(right)))
+  }
+}
+
+fn Compiler.put_condition(edit self, condition: Expr, to: Register) {
+  if_false = @jumps_if(condition, false)
+  @emit(:load_bool(to, true))
+  to_end = @emit_jump(:jump(0))
+  @land(if_false)
+  @emit(:load_bool(to, false))
+  @land(to_end)
+}
+
+// Emits code that jumps if the condition comes out as `truth`, and returns those jumps to `land`.
+fn Compiler.jumps_if(edit self, condition: Expr, truth: Bool) -> List<Address> {
+  max_depth max_nesting
+
+  used = @scope.used
+  jumps = match condition {
+    :compare(comparison, left, right) => @emit_jump(@comparison(comparison, left, right, truth))
+    :negation(inner) => @jumps_if(inner, not truth)
+    :both(left, right) | :either(left, right) => {
+      // If the left side has this value, it settles the matter.
+      settling = condition is :either(_, _)
+      early = @jumps_if(left, settling)
+      late = @jumps_if(right, truth)
+      if settling == truth {
+        early + late
+      } else {
+        @land(early)
+        late
+      }
+    }
+    else => @emit_jump(:jump_if(@operand(condition), truth, 0))
+  }
+
+  @scope.used = used
+  jumps
+}
+
+fn Compiler.comparison(
+  edit self,
+  comparison: Comparison,
+  left: Expr,
+  right: Expr,
+  truth: Bool,
+) -> Instruction {
+  a = @operand(left)
+  match (comparison, right) {
+    (:less, :int(n)) => :jump_if_less_than_int(a, truth, 0, n)
+    (:less, _) => :jump_if_less(a, @operand(right), truth, 0)
+    (:greater, _) => :jump_if_less(@operand(right), a, truth, 0)
+    (:equal, _) => :jump_if_equal(a, @operand(right), truth, 0)
+  }
+}
+
+// ---- Names and registers
+
+fn Scope.local(self, name: Str) -> read Local? { @locals.last_where(local => local.name == name) }
+
+fn Scope.free_register(self) -> Register { u8.of(@used) else fail Mistake.too_many_registers }
+
+fn Scope.reserve(edit self) -> Register {
+  register = @free_register()
+  @used += 1
+  register
+}
+
+// Names the first free register, which has just been given its value.
+fn Compiler.declare(edit self, name: Str, is_variable: Bool) {
+  register = @scope.reserve()
+  @scope.locals.push(Local { name, register, is_variable })
+}
+
+fn Compiler.global(self, name: Str) -> u32 {
+  @out.global_indexes.get(name) else fail Mistake.unknown_name(name)
+}
+
+// ---- Emitting
+
+fn Compiler.here(self) -> Address { u32(@out.instructions.size) }
+
+fn Compiler.emit(edit self, instruction: Instruction) { @out.instructions.push(instruction) }
+
+fn Compiler.move(edit self, to: Register, from: Register) {
+  if to != from { @emit(:move(to, from)) }
+}
+
+// Emits a jump whose target is left for `land` to fill in.
+fn Compiler.emit_jump(edit self, jump: Instruction) -> List<Address> {
+  @emit(jump)
+  [@here() - 1]
+}
+
+// Points these jumps at the next instruction.
+fn Compiler.land(edit self, jumps: [Address]) {
+  here = @here()
+  for at in jumps {
+    match edit @out.instructions[at] {
+      :jump(target)
+        | :jump_if(_, _, target)
+        | :jump_if_equal(_, _, _, target)
+        | :jump_if_less(_, _, _, target)
+        | :jump_if_less_than_int(_, _, target, _) => target = here
+      else => panic("only a jump is landed")
+    }
+  }
+}
