@@ -2,6 +2,7 @@
 //
 // Each operation tries `:local` first, and that path looks at no realm and no wrapper. The other
 // path checks that the owner is connected, and crosses whatever goes in or comes out.
+import ./bytecode { Entry }
 import ./membrane { Fault, ObjectId, RealmId, Value, Wrapper, cross }
 
 // The number of a field's name. It is the same in all realms.
@@ -9,7 +10,7 @@ pub type Symbol = distinct u32
 
 pub data Field { key: Symbol, value: Value }
 
-pub type Object = record(List<Field>) | list(List<Value>) | text(Text)
+pub type Object = record(List<Field>) | list(List<Value>) | text(Text) | function(Entry)
 
 pub type Heap {
   objects: List<Object> = [],
@@ -67,6 +68,25 @@ pub fn Heap.new_record(edit self, take fields: List<Field>) -> Value {
 
 pub fn Heap.new_list(edit self, take items: List<Value>) -> Value {
   :local(@allocate(:list(items)))
+}
+
+pub fn Heap.new_function(edit self, entry: Entry) -> Value { :local(@allocate(:function(entry))) }
+
+// ---- Functions
+
+pub data Callee { owner: RealmId, entry: Entry }
+
+pub inline fn Heap.callee(self, user: RealmId, subject: Value) -> Callee fails Fault {
+  claim (fails Fault.disconnected) == @is_cut(subject)
+
+  if subject is :local(id) { return Callee { owner: user, entry: @entry(id) } }
+  wrapper = @live_wrapper(subject)
+  Callee { owner: wrapper.owner, entry: @entry(wrapper.target) }
+}
+
+inline fn Heap.entry(self, id: ObjectId) -> Entry {
+  :function(entry) = @objects[u32(id)] else fail Fault.wrong_type
+  entry
 }
 
 // ---- Texts

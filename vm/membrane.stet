@@ -11,10 +11,14 @@ pub type ObjectId = distinct u32
 pub const host = RealmId(0)
 
 // The errors that the runtime itself throws. They are plain values, which any realm can compare.
-pub table Fault | message: Str {
-  disconnected  | "the object's realm is disconnected"
-  wrong_type    | "the value is of the wrong type"
-  out_of_range  | "the index is outside the list"
+pub table Fault        | message: Str {
+  disconnected         | "the object's realm is disconnected"
+  wrong_type           | "the value is of the wrong type"
+  out_of_range         | "the index is outside the list"
+  wrong_argument_count | "the function takes another number of arguments"
+  overflow             | "the number doesn't fit in 64 bits"
+  division_by_zero     | "a number was divided by zero"
+  too_deep             | "the calls are nested deeper than the runtime's options allow"
 }
 
 pub type Wrapper { pub readonly target: ObjectId, pub readonly owner: RealmId }

@@ -1,0 +1,172 @@
+// The interpreter. Calls between realms use the same stack and the same loop as local ones.
+import ./bytecode { Address, Bytecode, Instruction, Register, window_size }
+import ./heap { Heap }
+import ./membrane { Fault, RealmId, Value, cross, host }
+
+// A realm's own copy of its program, and its globals.
+type App {
+  instructions: List<Instruction> = [],
+  global_indexes: Map<Text, u32> = Map(),
+  globals: List<Value> = [],
+}
+
+// A call in progress. Its window starts at `base` in the stack.
+type Frame { realm: RealmId, next: Address, base: Size }
+
+pub data Limits { max_call_depth: Size }
+
+pub type Machine {
+  pub heap: Heap = Heap(),
+  limits: Limits,
+  apps: List<App> = [App {}],  // By RealmId. The host's is empty.
+  stack: List<Value> = [],
+  callers: List<Frame> = [],
+}
+
+pub fn Machine.new(limits: Limits) -> Machine { Machine { limits } }
+
+pub fn Machine.load(edit self, program: Bytecode) -> RealmId {
+  globals =
+    program.global_functions.map(function => { @heap.new_function(function else return Value.nil) })
+
+  @apps.push(App {
+    instructions: program.instructions,
+    global_indexes: program.global_indexes,
+    globals,
+  })
+
+  @heap.add_realm()
+}
+
+// Returns the global as the host sees it, or none if the realm has none of that name.
+pub fn Machine.global(self, realm: RealmId, name: Str) -> Value? fails Fault {
+  if not @heap.is_connected(realm) { fail Fault.disconnected }
+  app = @apps[u32(realm)]
+  cross(app.globals[try app.global_indexes.get(name)], realm, host)
+}
+
+// Calls a function for the host. The arguments and the result are the host's values.
+pub fn Machine.call(edit self, function: Value, arguments: [Value]) -> Value fails Fault {
+  @stack.grow_to(1 + arguments.size, :nil)
+  @stack[0] = function
+  @stack[1..1 + arguments.size].copy_from(arguments)
+  @callers.clear()
+  @run(@enter(Frame { realm: host, next: 0, base: 0 }, 0, arguments.size))
+}
+
+// ---- Calling and returning
+
+// Starts a call of the function in register `at`, and returns the callee's frame.
+inline fn Machine.enter(edit self, caller: Frame, at: Register, count: Size) -> Frame fails Fault {
+  base = caller.base + at
+  callee = @heap.callee(caller.realm, @stack[base])
+  if count != callee.entry.arity { fail Fault.wrong_argument_count }
+  if @callers.size >= @limits.max_call_depth { fail Fault.too_deep }
+  if @stack.size < base + window_size { @stack.grow_to(base + window_size, :nil) }
+
+  // The function is crossed along with its arguments, and so arrives as a local.
+  if callee.owner != caller.realm {
+    for edit value in @stack[base..base + count + 1] {
+      value = cross(value, caller.realm, callee.owner)
+    }
+  }
+
+  @callers.push(caller)
+  Frame { realm: callee.owner, next: callee.entry.address, base }
+}
+
+// Ends a call, leaves its result where the function was, and returns the caller's frame.
+inline fn Machine.leave(edit self, frame: Frame, result: Value) -> Frame {
+  caller = @callers.pop() else panic("the host's frame is below every other")
+  @stack[frame.base] = cross(result, frame.realm, caller.realm)
+  caller
+}
+
+// ---- The loop
+
+// The instructions that need more than the current window.
+type Transfer = call(Register, u8) | give(Value)
+
+// Runs until a call returns to the host.
+fn Machine.run(edit self, start: Frame) -> Value fails Fault {
+  var frame = start
+  loop {
+    edit app = @apps[u32(frame.realm)]
+    edit window = @stack[frame.base..frame.base + window_size]
+    match run_window(edit app, edit window, edit @heap, edit frame.next) {
+      :call(at, count) => frame = @enter(frame, at, count)
+      :give(result) => {
+        base = frame.base
+        frame = @leave(frame, result)
+        if frame.realm == host { return @stack[base] }
+      }
+    }
+  }
+}
+
+// Runs one function's instructions, as far as its next call or return.
+inline fn run_window(
+  edit app: App,
+  edit window: [Value],
+  edit heap: Heap,
+  edit next: Address,
+) -> Transfer fails Fault {
+  require window.size == window_size
+
+  loop {
+    edit instruction = app.instructions[next]
+    next += 1
+    match instruction {
+      :load_nil(to) => window[to] = :nil
+      :load_bool(to, truth) => window[to] = :bool(truth)
+      :load_int(to, n) => window[to] = :int(n)
+      :load_fault(to, fault) => window[to] = :fault(fault)
+      :move(to, from) => window[to] = window[from]
+      :get_global(to, index) => window[to] = app.globals[index]
+      :set_global(index, from) => app.globals[index] = window[from]
+
+      :add(to, a, b) => window[to] = fitted(number(window[a]).checked_add(number(window[b])))
+      :add_int(to, a, n) => window[to] = fitted(number(window[a]).checked_add(n))
+      :subtract(to, a, b) => window[to] = fitted(number(window[a]).checked_sub(number(window[b])))
+      :multiply(to, a, b) => window[to] = fitted(number(window[a]).checked_mul(number(window[b])))
+      :divide(to, a, b) => window[to] = fitted(number(window[a]).checked_div(divisor(window[b])))
+      :remainder(to, a, b) => window[to] = :int(remainder(number(window[a]), divisor(window[b])))
+
+      :jump(target) => next = target
+      :jump_if(a, truth, target) => {
+        :bool(condition) = window[a] else fail Fault.wrong_type
+        if condition == truth { next = target }
+      }
+      :jump_if_equal(a, b, truth, target) => {
+        if heap.are_equal(window[a], window[b]) == truth { next = target }
+      }
+      :jump_if_less(a, b, truth, target) => {
+        if (number(window[a]) < number(window[b])) == truth { next = target }
+      }
+      :jump_if_less_than_int(a, truth, target, n) => {
+        if (number(window[a]) < n) == truth { next = target }
+      }
+
+      :call(at, count) => return :call(at, count)
+      :give(from) => return :give(window[from])
+    }
+  }
+}
+
+inline fn number(value: Value) -> Int {
+  :int(n) = value else fail Fault.wrong_type
+  n
+}
+
+inline fn divisor(value: Value) -> Int {
+  n = number(value)
+  if n == 0 { fail Fault.division_by_zero }
+  n
+}
+
+inline fn fitted(result: Int?) -> Value { :int(result else fail Fault.overflow) }
+
+// The smallest Int divided by -1 overflows, but its remainder is a plain 0.
+inline fn remainder(a: Int, b: Int) -> Int {
+  if b == -1 { 0 } else { a % b }
+}

@@ -1,0 +1,91 @@
+import ../syntax { Definition, Expr, assign, bool, define, give, global, int, name, nil }
+import ../syntax { repeat_while, variable, when }
+import ./compiler
+
+// Loads a program, and calls its function main.
+fn run_main(definitions: [Definition], arguments: [Value] = []) -> Value {
+  var machine = Machine(Limits { max_call_depth: 100 })
+  realm = machine.load(compiler.compile(definitions))
+  machine.call(machine.global(realm, "main") else panic("the program has a main"), arguments)
+}
+
+fn value_of(expr: Expr) -> Value { run_main([define("main", [], [give(expr)])]) }
+
+test "a loop adds up its numbers in a global" {
+  main = define(
+    "main",
+    ["n"],
+    [
+      assign("total", int(0)),
+      variable("i", name("n")),
+      repeat_while(name("i").is_greater_than(int(0)), [
+        assign("total", name("total").plus(name("i"))),
+        assign("i", name("i").minus(int(1))),
+      ]),
+      give(name("total")),
+    ],
+  )
+
+  expect run_main([global("total"), main], [:int(100)]) == :int(5050)
+}
+
+test "a function calls itself, as deep as the limit allows" {
+  main = define(
+    "main",
+    ["n"],
+    [
+      when(
+        name("n").equals(int(0)),
+        [give(int(0))],
+        [give(name("main").call([name("n").minus(int(1))]).plus(int(2)))],
+      ),
+    ],
+  )
+
+  expect run_main([main], [:int(99)]) == :int(198)
+  expect run_main([main], [:int(100)]) fails Fault.too_deep
+}
+
+test "arithmetic gives the exact answer or a fault" {
+  smallest = int(Int.min_value())
+  expect value_of(int(-7).divided_by(int(2))) == :int(-3)
+  expect value_of(int(-7).remainder(int(2))) == :int(-1)
+  expect value_of(smallest.remainder(int(-1))) == :int(0)
+  expect value_of(int(-1).minus(smallest)) == :int(Int.max_value())
+  expect value_of(
+    each(smallest.divided_by(int(-1)), smallest.times(int(2)), smallest.minus(int(1)))
+  ) fails Fault.overflow
+  expect value_of(
+    each(int(1).divided_by(int(0)), int(1).remainder(int(0)))
+  ) fails Fault.division_by_zero
+  expect value_of(int(1).plus(nil())) fails Fault.wrong_type
+}
+
+test "conditions are combined, and stop as soon as they are settled" (a: Bool, b: Bool) {
+  expect value_of(bool(a).and_also(bool(b))) == :bool(a and b)
+  expect value_of(bool(a).or_else(bool(b).negated())) == :bool(a or not b)
+  expect value_of(bool(a).or_else(bool(b)).negated()) == :bool(not (a or b))
+  expect value_of(bool(false).and_also(nil())) == :bool(false)
+  expect value_of(bool(true).and_also(nil())) fails Fault.wrong_type
+}
+
+test "a call needs a function and the right number of arguments" {
+  expect value_of(int(1).call([])) fails Fault.wrong_type
+  expect value_of(name("main").call([nil()])) fails Fault.wrong_argument_count
+  expect run_main([define("main", [], [])]) == :nil
+}
+
+test "a function that goes to another realm is called there, and comes back as itself" {
+  var machine = Machine(Limits { max_call_depth: 100 })
+  program = compiler.compile([
+    define("same", ["x"], [give(name("x"))]),
+    define("main", ["other"], [give(name("other").call([name("main")]).equals(name("main")))]),
+  ])
+
+  realms = [machine.load(program), machine.load(program)]
+  main = machine.global(realms[0], "main") else panic("it is defined")
+  same = machine.global(realms[1], "same") else panic("it is defined")
+  expect machine.call(main, [same]) == :bool(true)
+  machine.heap.disconnect(realms[1])
+  expect machine.call(main, [same]) fails :disconnected
+}
