@@ -18,6 +18,7 @@ pub type Expr =
   | bool(Bool)
   | int(Int)
   | fault(Fault)
+  | text(Text)
   | name(Text)
   | arithmetic(Operator, Expr, Expr)
   | compare(Comparison, Expr, Expr)
@@ -25,6 +26,12 @@ pub type Expr =
   | both(Expr, Expr)
   | either(Expr, Expr)
   | invocation(Expr, List<Expr>)
+  | concatenation(Expr, Expr)
+  | record(List<(Text, Expr)>)
+  | list(List<Expr>)
+  | field(Expr, Text)
+  | element(Expr, Expr)
+  | size_of(Expr)
 
 pub type Statement =
   | let(Text, Expr)
@@ -34,6 +41,9 @@ pub type Statement =
   | give(Expr)
   | when(Expr, List<Statement>, List<Statement>)
   | repeat_while(Expr, List<Statement>)
+  | set_field(Expr, Text, Expr)
+  | set_item(Expr, Expr, Expr)
+  | push(Expr, Expr)
 
 pub data Function { parameters: List<Text>, body: List<Statement> }
 
@@ -88,6 +98,7 @@ pub fn repeat_while(take condition: Expr, take body: List<Statement>) -> Stateme
 pub fn nil() -> Expr { :nil }
 pub fn bool(value: Bool) -> Expr { :bool(value) }
 pub fn int(value: Int) -> Expr { :int(value) }
+pub fn text(take value: Text) -> Expr { :text(value) }
 
 // One of the errors that the runtime throws, to compare with what was caught.
 pub fn fault(value: Fault) -> Expr { :fault(value) }
@@ -118,3 +129,31 @@ pub fn Expr.and_also(take self, take other: Expr) -> Expr { :both(self, other) }
 pub fn Expr.or_else(take self, take other: Expr) -> Expr { :either(self, other) }
 
 pub fn Expr.call(take self, take arguments: List<Expr>) -> Expr { :invocation(self, arguments) }
+
+// Joins two texts. Either may be a number, which is written in decimal.
+pub fn Expr.joined(take self, take other: Expr) -> Expr { :concatenation(self, other) }
+
+// ---- Records and lists. These work alike on a realm's own objects and on wrappers.
+
+pub fn record(take fields: List<(Text, Expr)>) -> Expr { :record(fields) }
+
+// A field that was never set reads as nil, and setting it adds it.
+pub fn Expr.get(take self, take field: Text) -> Expr { :field(self, field) }
+
+pub fn Expr.set(take self, take field: Text, take value: Expr) -> Statement {
+  :set_field(self, field, value)
+}
+
+pub fn list(take items: List<Expr>) -> Expr { :list(items) }
+
+// Indexes start at 0.
+pub fn Expr.item(take self, take index: Expr) -> Expr { :element(self, index) }
+
+pub fn Expr.set_item(take self, take index: Expr, take value: Expr) -> Statement {
+  :set_item(self, index, value)
+}
+
+pub fn Expr.push(take self, take value: Expr) -> Statement { :push(self, value) }
+
+// The number of a list's items, or of a text's bytes.
+pub fn Expr.size(take self) -> Expr { :size_of(self) }

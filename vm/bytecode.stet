@@ -12,12 +12,17 @@ pub const window_size = 256
 // A position in a program's code.
 pub type Address = u32
 
+// The number of a field's name. In a Bytecode it comes from `field_names`, and loading changes it
+// to one that all of a runtime's realms share.
+pub type Symbol = distinct u32
+
 // An instruction that has a result names its register first.
 pub type Instruction =
   | load_nil(Register)
   | load_bool(Register, Bool)
   | load_int(Register, Int)
   | load_fault(Register, Fault)
+  | load_text(Register, u32)
   | move(Register, Register)
   | get_global(Register, u32)
   | set_global(u32, Register)
@@ -27,6 +32,19 @@ pub type Instruction =
   | multiply(Register, Register, Register)
   | divide(Register, Register, Register)
   | remainder(Register, Register, Register)
+  | join(Register, Register, Register)
+  // These start empty, with room for this many values.
+  | new_record(Register, Size)
+  | new_list(Register, Size)
+  // Adds a field that a record under construction doesn't have yet.
+  | add_field(Register, Symbol, Register)
+  // The u32 is where the field was last time, and is updated as the program runs.
+  | get_field(Register, Register, Symbol, u32)
+  | set_field(Register, Register, Symbol, u32)
+  | get_item(Register, Register, Register)
+  | set_item(Register, Register, Register)
+  | push(Register, Register)
+  | size(Register, Register)
   | jump(Address)
   // These jump if their test comes out as the Bool says.
   | jump_if(Register, Bool, Address)
@@ -42,6 +60,8 @@ pub data Entry { address: Address, arity: u8 }
 
 pub data Bytecode {
   instructions: List<Instruction> = [],
+  texts: List<Text> = [],
+  field_names: Map<Text, Symbol> = Map(),
   global_indexes: Map<Text, u32> = Map(),
   global_functions: List<Entry?> = [],  // By a global's index. A variable has none.
 }

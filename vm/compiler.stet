@@ -1,6 +1,6 @@
 // Checks a program's names, and turns it into bytecode.
 import ../syntax { Comparison, Definition, Expr, Function, Operator, Statement }
-import ./bytecode { Address, Bytecode, Entry, Instruction, Register, window_size }
+import ./bytecode { Address, Bytecode, Entry, Instruction, Register, Symbol, window_size }
 
 // This many levels of blocks and expressions fit on any native stack.
 const max_nesting = 500
@@ -118,6 +118,13 @@ fn Compiler.statement(edit self, statement: Statement) {
       @emit(:jump(start))
       @land(exits)
     }
+    :set_field(record, field, value) => {
+      @emit(:set_field(@operand(record), @operand(value), @symbol(field), 0))
+    }
+    :set_item(list, index, value) => {
+      @emit(:set_item(@operand(list), @operand(index), @operand(value)))
+    }
+    :push(list, value) => @emit(:push(@operand(list), @operand(value)))
   }
 
   @scope.used = used
@@ -158,6 +165,10 @@ fn Compiler.put(edit self, value: Expr, to: Register) {
     :bool(truth) => @emit(:load_bool(to, truth))
     :int(number) => @emit(:load_int(to, number))
     :fault(fault) => @emit(:load_fault(to, fault))
+    :text(text) => {
+      @emit(:load_text(to, u32(@out.texts.size)))
+      @out.texts.push(text)
+    }
     :name(name) => @put_name(name, to)
     :arithmetic(operator, left, right) => @put_arithmetic(operator, left, right, to)
     :compare(_, _, _) | :negation(_) | :both(_, _) | :either(_, _) => @put_condition(value, to)
@@ -167,6 +178,12 @@ fn Compiler.put(edit self, value: Expr, to: Register) {
       @emit(:call(window, u8(arguments.size)))
       @move(to, window)
     }
+    :concatenation(left, right) => @emit(:join(to, @operand(left), @operand(right)))
+    :record(fields) => @move(to, @record(fields))
+    :list(items) => @move(to, @list(items))
+    :field(record, field) => @emit(:get_field(to, @operand(record), @symbol(field), 0))
+    :element(list, index) => @emit(:get_item(to, @operand(list), @operand(index)))
+    :size_of(subject) => @emit(:size(to, @operand(subject)))
   }
 
   @scope.used = used
@@ -188,6 +205,32 @@ fn Compiler.put_arithmetic(edit self, operator: Operator, left: Expr, right: Exp
     (:divided_by, _) => @emit(:divide(to, a, @operand(right)))
     (:remainder, _) => @emit(:remainder(to, a, @operand(right)))
   }
+}
+
+// A literal is filled one value at a time, so that its size isn't limited by the registers.
+fn Compiler.record(edit self, fields: [(Text, Expr)]) -> Register {
+  record = @scope.reserve()
+  @emit(:new_record(record, fields.size))
+  var keys = Set<Symbol>()
+  for (field, value) in fields {
+    key = @symbol(field)
+    if not keys.add(key) { fail Mistake.defined_twice(field) }
+    @emit(:add_field(record, key, @operand(value)))
+    @scope.used = Int(record) + 1
+  }
+
+  record
+}
+
+fn Compiler.list(edit self, items: [Expr]) -> Register {
+  list = @scope.reserve()
+  @emit(:new_list(list, items.size))
+  for item in items {
+    @emit(:push(list, @operand(item)))
+    @scope.used = Int(list) + 1
+  }
+
+  list
 }
 
 fn Compiler.put_condition(edit self, condition: Expr, to: Register) {
@@ -262,6 +305,11 @@ fn Compiler.declare(edit self, name: Str, is_variable: Bool) {
 
 fn Compiler.global(self, name: Str) -> u32 {
   @out.global_indexes.get(name) else fail Mistake.unknown_name(name)
+}
+
+fn Compiler.symbol(edit self, field: Str) -> Symbol {
+  unused = Symbol(u32(@out.field_names.size))
+  @out.field_names.get_or_insert(field, unused)
 }
 
 // ---- Emitting

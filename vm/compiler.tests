@@ -37,7 +37,8 @@ test "only variables and globals can be assigned to" {
   expect mistake_in([let("m", nil()), assign(target, nil())]) == :not_a_variable(target)
 }
 
-test "a definition or a parameter can't be repeated" {
+test "a definition, a parameter or a literal's field can't be repeated" {
+  expect mistake_in([give(syntax.record([("a", nil()), ("a", nil())]))]) == :defined_twice("a")
   expect compile([global("a"), define("a", [], [])]) fails BuildError {
     definition: "a",
     mistake: :defined_twice("a"),

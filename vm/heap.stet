@@ -2,11 +2,8 @@
 //
 // Each operation tries `:local` first, and that path looks at no realm and no wrapper. The other
 // path checks that the owner is connected, and crosses whatever goes in or comes out.
-import ./bytecode { Entry }
+import ./bytecode { Entry, Symbol }
 import ./membrane { Fault, ObjectId, RealmId, Value, Wrapper, cross }
-
-// The number of a field's name. It is the same in all realms.
-pub type Symbol = distinct u32
 
 pub data Field { key: Symbol, value: Value }
 
@@ -96,6 +93,19 @@ pub fn Heap.text(self, id: ObjectId) -> Str {
   text
 }
 
+pub fn Heap.join(edit self, a: Value, b: Value) -> Value fails Fault {
+  var joined = ""
+  for part in [a, b] {
+    match part {
+      :text(id) => joined.add(@text(id))
+      :int(n) => joined.add_int(n)
+      else => fail Fault.wrong_type
+    }
+  }
+
+  @new_text(joined)
+}
+
 // Compares two values that one realm holds: texts by content, and objects by identity.
 pub inline fn Heap.are_equal(self, a: Value, b: Value) -> Bool {
   if a is :text(left) and b is :text(right) { @text(left) == @text(right) } else { a == b }
@@ -130,6 +140,13 @@ pub inline fn Heap.set(
   if subject is :local(id) { return @write_field(id, key, edit hint, value) }
   wrapper = @live_wrapper(subject)
   @write_field(wrapper.target, key, edit hint, cross(value, user, wrapper.owner))
+}
+
+// Skips the search, for a record literal's fields, which the compiler knows to be distinct.
+pub inline fn Heap.add_field(edit self, record: Value, key: Symbol, value: Value) {
+  :local(id) = record else panic("a record under construction is local")
+  :record(fields) = edit @objects[u32(id)] else panic("a record literal makes a record")
+  fields.push(Field { key, value })
 }
 
 inline fn Heap.read_field(self, id: ObjectId, key: Symbol, edit hint: u32) -> Value {

@@ -1,6 +1,6 @@
 // The interpreter. Calls between realms use the same stack and the same loop as local ones.
-import ./bytecode { Address, Bytecode, Instruction, Register, window_size }
-import ./heap { Heap }
+import ./bytecode { Address, Bytecode, Instruction, Register, Symbol, window_size }
+import ./heap { Field, Heap }
 import ./membrane { Fault, RealmId, Value, cross, host }
 
 // A realm's own copy of its program, and its globals.
@@ -8,6 +8,7 @@ type App {
   instructions: List<Instruction> = [],
   global_indexes: Map<Text, u32> = Map(),
   globals: List<Value> = [],
+  texts: List<Value> = [],
 }
 
 // A call in progress. Its window starts at `base` in the stack.
@@ -19,6 +20,7 @@ pub type Machine {
   pub heap: Heap = Heap(),
   limits: Limits,
   apps: List<App> = [App {}],  // By RealmId. The host's is empty.
+  symbols: Map<Text, Symbol> = Map(),
   stack: List<Value> = [],
   callers: List<Frame> = [],
 }
@@ -26,16 +28,27 @@ pub type Machine {
 pub fn Machine.new(limits: Limits) -> Machine { Machine { limits } }
 
 pub fn Machine.load(edit self, program: Bytecode) -> RealmId {
+  symbols = program.field_names.map((name, _) => @symbol(name))
+  var instructions = program.instructions
+  for edit instruction in instructions {
+    if edit instruction is :add_field(_, key, _)
+        | :get_field(_, _, key, _)
+        | :set_field(_, _, key, _) {
+      key = symbols[u32(key)]
+    }
+  }
+
   globals =
     program.global_functions.map(function => { @heap.new_function(function else return Value.nil) })
 
-  @apps.push(App {
-    instructions: program.instructions,
-    global_indexes: program.global_indexes,
-    globals,
-  })
-
+  texts = program.texts.map(text => @heap.new_text(text))
+  @apps.push(App { instructions, global_indexes: program.global_indexes, globals, texts })
   @heap.add_realm()
+}
+
+pub fn Machine.symbol(edit self, name: Str) -> Symbol {
+  unused = Symbol(u32(@symbols.size))
+  @symbols.get_or_insert(name, unused)
 }
 
 // Returns the global as the host sees it, or none if the realm has none of that name.
@@ -93,7 +106,7 @@ fn Machine.run(edit self, start: Frame) -> Value fails Fault {
   loop {
     edit app = @apps[u32(frame.realm)]
     edit window = @stack[frame.base..frame.base + window_size]
-    match run_window(edit app, edit window, edit @heap, edit frame.next) {
+    match run_window(frame.realm, edit app, edit window, edit @heap, edit frame.next) {
       :call(at, count) => frame = @enter(frame, at, count)
       :give(result) => {
         base = frame.base
@@ -106,6 +119,7 @@ fn Machine.run(edit self, start: Frame) -> Value fails Fault {
 
 // Runs one function's instructions, as far as its next call or return.
 inline fn run_window(
+  realm: RealmId,
   edit app: App,
   edit window: [Value],
   edit heap: Heap,
@@ -116,11 +130,12 @@ inline fn run_window(
   loop {
     edit instruction = app.instructions[next]
     next += 1
-    match instruction {
+    match edit instruction {
       :load_nil(to) => window[to] = :nil
       :load_bool(to, truth) => window[to] = :bool(truth)
       :load_int(to, n) => window[to] = :int(n)
       :load_fault(to, fault) => window[to] = :fault(fault)
+      :load_text(to, index) => window[to] = app.texts[index]
       :move(to, from) => window[to] = window[from]
       :get_global(to, index) => window[to] = app.globals[index]
       :set_global(index, from) => app.globals[index] = window[from]
@@ -131,6 +146,22 @@ inline fn run_window(
       :multiply(to, a, b) => window[to] = fitted(number(window[a]).checked_mul(number(window[b])))
       :divide(to, a, b) => window[to] = fitted(number(window[a]).checked_div(divisor(window[b])))
       :remainder(to, a, b) => window[to] = :int(remainder(number(window[a]), divisor(window[b])))
+
+      :join(to, a, b) => window[to] = heap.join(window[a], window[b])
+      :new_record(to, room) => window[to] = heap.new_record(with_room<Field>(room))
+      :new_list(to, room) => window[to] = heap.new_list(with_room<Value>(room))
+      :add_field(record, key, from) => heap.add_field(window[record], key, window[from])
+      :get_field(to, record, key, hint) => {
+        window[to] = heap.get(realm, window[record], key, edit hint)
+      }
+      :set_field(record, from, key, hint) => {
+        heap.set(realm, window[record], key, edit hint, window[from])
+      }
+      :get_item(to, list, index) => window[to] = heap.item(realm, window[list], window[index])
+      :set_item(list, index, from) =>
+        heap.set_item(realm, window[list], window[index], window[from])
+      :push(list, from) => heap.push(realm, window[list], window[from])
+      :size(to, subject) => window[to] = :int(heap.size(window[subject]))
 
       :jump(target) => next = target
       :jump_if(a, truth, target) => {
@@ -169,4 +200,10 @@ inline fn fitted(result: Int?) -> Value { :int(result else fail Fault.overflow) 
 // The smallest Int divided by -1 overflows, but its remainder is a plain 0.
 inline fn remainder(a: Int, b: Int) -> Int {
   if b == -1 { 0 } else { a % b }
+}
+
+inline fn with_room<T: Owned>(room: Size) -> List<T> {
+  var items = List<T>()
+  items.reserve(room)
+  items
 }

@@ -1,5 +1,5 @@
 import ../syntax { Definition, Expr, assign, bool, define, give, global, int, name, nil }
-import ../syntax { repeat_while, variable, when }
+import ../syntax { let, list, record, repeat_while, text, variable, when }
 import ./compiler
 
 // Loads a program, and calls its function main.
@@ -88,4 +88,53 @@ test "a function that goes to another realm is called there, and comes back as i
   expect machine.call(main, [same]) == :bool(true)
   machine.heap.disconnect(realms[1])
   expect machine.call(main, [same]) fails :disconnected
+}
+
+test "records and lists are built, changed and read" {
+  main = define(
+    "main",
+    [],
+    [
+      variable("cart", record([("lines", list([int(3), int(4)])), ("fee", int(100))])),
+      name("cart").get("lines").push(int(5)),
+      name("cart").get("lines").set_item(int(0), int(20)),
+
+      // The new record reads the variable that it replaces.
+      assign("cart", record([("fee", int(1000)), ("old", name("cart"))])),
+      let("lines", name("cart").get("old").get("lines")),
+      name("cart").set("sum", name("lines").item(int(0)).plus(name("lines").size())),
+      give(name("cart").get("sum").plus(name("cart").get("fee"))),
+    ],
+  )
+
+  expect run_main([main]) == :int(1023)
+}
+
+test "one instruction reads records whose fields are in different places" {
+  fee_of = define("fee_of", ["x"], [give(name("x").get("fee"))])
+  first = name("fee_of").call([record([("tax", int(1)), ("fee", int(20))])])
+  second = name("fee_of").call([record([("fee", int(300)), ("tax", int(4))])])
+  expect run_main([fee_of, define("main", [], [give(first.plus(second))])]) == :int(320)
+}
+
+test "a literal can have more values than there are registers" {
+  expect value_of(list(List.filled_by(1000, n => int(n))).item(int(999))) == :int(999)
+  expect value_of(record(List.filled_by(1000, n => ("f{n}", int(n)))).get("f999")) == :int(999)
+}
+
+test "texts are joined with texts and numbers" {
+  expect value_of(text("no. ").joined(int(-7)).equals(text("no. -7"))) == :bool(true)
+  expect value_of(text("é").size()) == :int(2)
+  expect value_of(text("a").joined(nil())) fails Fault.wrong_type
+}
+
+test "programs that number their fields differently agree on them once loaded" {
+  var machine = Machine(Limits { max_call_depth: 100 })
+  make = define("main", [], [give(record([("tax", int(1)), ("fee", int(2))]))])
+  read = define("main", ["x"], [give(name("x").get("fee"))])
+  mains = [make, read].map(main => {
+    machine.global(machine.load(compiler.compile([main])), "main") else panic("it is defined")
+  })
+
+  expect machine.call(mains[1], [machine.call(mains[0], [])]) == :int(2)
 }
