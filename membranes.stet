@@ -1,4 +1,195 @@
 // A bytecode runtime where mini apps share live objects through wrappers that preserve identity,
 // and that can all be cut off in a single step.
+//
+// This module is the host's side. The calls that build a program are in membranes/syntax.
 
 pub module
+
+import cost
+import ./syntax { Definition }
+import ./vm/bytecode { Bytecode }
+import ./vm/compiler
+import ./vm/heap { Field }
+import ./vm/machine { Limits, Machine }
+import ./vm/membrane { RealmId, Value, host }
+
+pub type BuildError = compiler.BuildError
+pub type Mistake = compiler.Mistake
+pub type Fault = membrane.Fault
+
+// A compiled mini app. It can be loaded any number of times, into any runtime.
+pub type Program { bytecode: Bytecode }
+
+pub fn Program.new(definitions: [Definition]) -> Program fails BuildError {
+  Program { bytecode: compiler.compile(definitions) }
+}
+
+// A loaded mini app. Use it only with the runtime that it came from.
+pub type Realm { id: RealmId }
+
+Realm is Equal
+
+// Someone who can own or hold an object.
+pub type Party = host | app(Realm)
+
+// The host's wrapper for an object. Handles are equal exactly when their objects are the same one.
+// Use it only with the runtime that it came from.
+pub type Handle { value: Value }
+
+Handle is Equal
+
+pub type HostValue = nil | bool(Bool) | int(Int) | text(Text) | fault(Fault) | object(Handle)
+
+pub type Error = fault(Fault) | no_such_global(Text)
+
+Error is Shown {
+  fn text(self) -> Text {
+    match self {
+      :fault(fault) => fault.message
+      :no_such_global(name) => "the mini app defines nothing named {name}"
+    }
+  }
+}
+
+pub data Options {
+  // A call that would go deeper throws the fault `too_deep`. Each level takes up to 4 KB.
+  max_call_depth: Size = 10_000,
+}
+
+// It is unique so that a realm can't be disconnected in a copy by mistake.
+pub unique type Runtime { machine: Machine, names: List<Text> = ["host"] }
+
+pub fn Runtime.new(options: Options = Options {}) -> Runtime {
+  Runtime { machine: Machine(Limits { max_call_depth: options.max_call_depth }) }
+}
+
+// ---- Realms
+
+// Makes a new realm for the program, and runs none of its code. The name is only for reports.
+pub fn Runtime.load(edit self, take name: Text, program: Program) -> Realm {
+  @names.push(name)
+  Realm { id: @machine.load(program.bytecode) }
+}
+
+// Cuts off all of the realm's objects for good, in constant time. Doing it again changes nothing.
+pub fn Runtime.disconnect(edit self, realm: Realm) {
+  claim not @is_connected(realm)
+  claim never allocates
+  claim never frees
+  claim cost.steps() <= 10
+
+  @machine.heap.disconnect(realm.id)
+}
+
+pub fn Runtime.is_connected(self, realm: Realm) -> Bool { @machine.heap.is_connected(realm.id) }
+
+pub fn Runtime.name(self, party: Party) -> Str {
+  @names[u32(if party is :app(realm) { realm.id } else { host })]
+}
+
+pub fn Handle.owner(self) -> Party {
+  if @value is :wrapper(wrapper) { party(wrapper.owner) } else { :host }
+}
+
+fn party(id: RealmId) -> Party {
+  if id == host { :host } else { :app(Realm { id }) }
+}
+
+// Reads one of the program's definitions.
+pub fn Runtime.global(edit self, realm: Realm, name: Str) -> HostValue fails Error {
+  @export_value(@find_global(realm, name))
+}
+
+fn Runtime.find_global(self, realm: Realm, name: Str) -> Value fails Error {
+  found = @machine.global(realm.id, name) catch fault { fail Error.fault(fault) }
+  found else fail Error.no_such_global(name)
+}
+
+// ---- Calls
+
+// Calls the function that the realm's program defines under this name.
+pub fn Runtime.invoke(edit self, realm: Realm, name: Str, arguments: [HostValue]) -> HostValue
+    fails Error {
+  @run(@find_global(realm, name), arguments)
+}
+
+pub fn Runtime.call(edit self, function: HostValue, arguments: [HostValue]) -> HostValue
+    fails Error {
+  @run(@import_value(function), arguments)
+}
+
+fn Runtime.run(edit self, function: Value, arguments: [HostValue]) -> HostValue fails Error {
+  values = arguments.map(argument => @import_value(argument))
+  @export_value(@machine.call(function, values) catch fault { fail Error.fault(fault) })
+}
+
+// ---- Records and lists. The host uses them through the same membrane as a mini app does.
+
+// Makes a record that the host owns. If a name is repeated, its last value is kept.
+pub fn Runtime.new_record(edit self, fields: [(Str, HostValue)]) -> HostValue {
+  values = Map.of(fields, ((name, value)) => (@machine.symbol(name), @import_value(value)))
+  @export_value(@machine.heap.new_record(values.map((key, value) => Field { key, value })))
+}
+
+pub fn Runtime.new_list(edit self, items: [HostValue]) -> HostValue {
+  values = items.map(item => @import_value(item))
+  @export_value(@machine.heap.new_list(values))
+}
+
+pub fn Runtime.get(edit self, record: HostValue, field: Str) -> HostValue fails Error {
+  (subject, key) = (@import_value(record), @machine.known_symbol(field))
+  var hint: u32 = 0
+  value = @machine.heap.get(host, subject, key, edit hint) catch fault { fail Error.fault(fault) }
+  @export_value(value)
+}
+
+pub fn Runtime.set(edit self, record: HostValue, field: Str, value: HostValue) fails Error {
+  (subject, key, stored) = (@import_value(record), @machine.symbol(field), @import_value(value))
+  var hint: u32 = 0
+  @machine.heap.set(host, subject, key, edit hint, stored) catch fault { fail Error.fault(fault) }
+}
+
+pub fn Runtime.item(edit self, list: HostValue, index: Int) -> HostValue fails Error {
+  subject = @import_value(list)
+  value = @machine.heap.item(host, subject, :int(index)) catch fault { fail Error.fault(fault) }
+  @export_value(value)
+}
+
+pub fn Runtime.set_item(edit self, list: HostValue, index: Int, value: HostValue) fails Error {
+  (subject, stored) = (@import_value(list), @import_value(value))
+  @machine.heap.set_item(host, subject, :int(index), stored) catch fault { fail Error.fault(fault) }
+}
+
+pub fn Runtime.push(edit self, list: HostValue, value: HostValue) fails Error {
+  (subject, stored) = (@import_value(list), @import_value(value))
+  @machine.heap.push(host, subject, stored) catch fault { fail Error.fault(fault) }
+}
+
+pub fn Runtime.size(edit self, list: HostValue) -> Size fails Error {
+  subject = @import_value(list)
+  @machine.heap.size(subject) catch fault { fail Error.fault(fault) }
+}
+
+// ---- Between the host's values and the machine's. Both belong to the host's realm.
+
+fn Runtime.import_value(edit self, value: HostValue) -> Value {
+  match value {
+    :nil => :nil
+    :bool(truth) => :bool(truth)
+    :int(n) => :int(n)
+    :text(text) => @machine.heap.new_text(text)
+    :fault(fault) => :fault(fault)
+    :object(handle) => handle.value
+  }
+}
+
+fn Runtime.export_value(edit self, value: Value) -> HostValue {
+  match value {
+    :nil => :nil
+    :bool(truth) => :bool(truth)
+    :int(n) => :int(n)
+    :text(id) => :text(@machine.heap.text(id))
+    :fault(fault) => :fault(fault)
+    :local(_) | :wrapper(_) => :object(Handle { value })
+  }
+}

@@ -51,6 +51,11 @@ pub fn Machine.symbol(edit self, name: Str) -> Symbol {
   @symbols.get_or_insert(name, unused)
 }
 
+// For reading. A name that nothing has used gets a symbol that no field has, and isn't kept.
+pub fn Machine.known_symbol(self, name: Str) -> Symbol {
+  @symbols.get(name) else Symbol(u32(@symbols.size))
+}
+
 // Returns the global as the host sees it, or none if the realm has none of that name.
 pub fn Machine.global(self, realm: RealmId, name: Str) -> Value? fails Fault {
   if not @heap.is_connected(realm) { fail Fault.disconnected }

@@ -1,0 +1,38 @@
+// A mini app that the tests load several times over, and a way to have it do things.
+import membranes { HostValue, Options, Program, Realm, Runtime }
+import membranes/syntax { assign, define, give, global, int, list, name, nil, record }
+
+// Each function does one thing with what it is given.
+pub fn agent() -> Program {
+  Program([
+    global("kept"),
+    define("keep", ["x"], [assign("kept", name("x"))]),
+    define("is_kept", ["x"], [give(name("x").equals(name("kept")))]),
+    define("echo", ["x"], [give(name("x"))]),
+    define(
+      "make_cart",
+      [],
+      [
+        assign("kept", record([("total", int(5)), ("lines", list([record([])]))])),
+        give(name("kept")),
+      ],
+    ),
+    define("get", ["x"], [give(name("x").get("total"))]),
+    define("set", ["x"], [name("x").set("total", int(9))]),
+    define("item", ["x"], [give(name("x").item(int(0)))]),
+    define("set_item", ["x"], [name("x").set_item(int(0), nil())]),
+    define("push", ["x"], [name("x").push(nil())]),
+    define("size", ["x"], [give(name("x").size())]),
+    define("call", ["f"], [give(name("f").call([name("kept")]))]),
+  ])
+}
+
+pub fn three_agents(options: Options = Options {}) -> (Runtime, Realm, Realm, Realm) {
+  var runtime = Runtime(options)
+  program = agent()
+  realms = ["shop", "wallet", "coupons"].map(title => runtime.load(title, program))
+  (runtime, realms[0], realms[1], realms[2])
+}
+
+pub const yes = HostValue.bool(true)
+pub const no = HostValue.bool(false)
