@@ -25,6 +25,7 @@ pub type Expr =
   | negation(Expr)
   | both(Expr, Expr)
   | either(Expr, Expr)
+  | closure(Function)
   | invocation(Expr, List<Expr>)
   | concatenation(Expr, Expr)
   | record(List<(Text, Expr)>)
@@ -69,7 +70,7 @@ pub fn global(take name: Text) -> Definition { Definition { name, function: none
 // Names a value, until the end of the block.
 pub fn let(take name: Text, take value: Expr) -> Statement { :let(name, value) }
 
-// Like `let`, but it can be assigned to.
+// Like `let`, but it can be assigned to, and a `closure` can't use it.
 pub fn variable(take name: Text, take value: Expr) -> Statement { :variable(name, value) }
 
 // Changes a `variable` or a `global`.
@@ -127,6 +128,12 @@ pub fn Expr.negated(take self) -> Expr { :negation(self) }
 // These evaluate `other` only if they need it.
 pub fn Expr.and_also(take self, take other: Expr) -> Expr { :both(self, other) }
 pub fn Expr.or_else(take self, take other: Expr) -> Expr { :either(self, other) }
+
+// A new function, which keeps the values of the parameters and `let`s around it that it uses. To
+// share something that changes, put it in a record.
+pub fn closure(take parameters: List<Text>, take body: List<Statement>) -> Expr {
+  :closure(Function { parameters, body })
+}
 
 pub fn Expr.call(take self, take arguments: List<Expr>) -> Expr { :invocation(self, arguments) }
 

@@ -1,6 +1,6 @@
 // A mini app that the tests load several times over, and a way to have it do things.
 import membranes { HostValue, Options, Program, Realm, Runtime }
-import membranes/syntax { assign, define, give, global, int, list, name, nil, record }
+import membranes/syntax { assign, closure, define, give, global, int, list, name, nil, record }
 
 // Each function does one thing with what it is given.
 pub fn agent() -> Program {
@@ -17,6 +17,7 @@ pub fn agent() -> Program {
         give(name("kept")),
       ],
     ),
+    define("make_getter", ["x"], [give(closure(["unused"], [give(name("x"))]))]),
     define("get", ["x"], [give(name("x").get("total"))]),
     define("set", ["x"], [name("x").set("total", int(9))]),
     define("item", ["x"], [give(name("x").item(int(0)))]),

@@ -47,3 +47,12 @@ test "the host's mistakes are errors" {
     :wrong_argument_count
   )
 }
+
+test "a callback runs in its own realm, and what it gives back is wrapped or unwrapped" {
+  var (runtime, shop, wallet, coupons) = three_agents()
+  cart = runtime.invoke(shop, "make_cart", [])
+  getter = runtime.invoke(wallet, "make_getter", [cart])
+  expect runtime.invoke(each(shop, wallet, coupons), "call", [getter]) == cart
+  runtime.disconnect(wallet)
+  expect runtime.invoke(shop, "call", [getter]) fails :fault(:disconnected)
+}

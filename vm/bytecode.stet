@@ -45,6 +45,11 @@ pub type Instruction =
   | set_item(Register, Register, Register)
   | push(Register, Register)
   | size(Register, Register)
+  // Makes a function of this arity, whose code is from the next instruction up to the address, and
+  // goes on from there. `capture` then adds each value that it keeps.
+  | new_function(Register, u8, Address)
+  | capture(Register, Register)
+  | get_captured(Register, u32)
   | jump(Address)
   // These jump if their test comes out as the Bool says.
   | jump_if(Register, Bool, Address)

@@ -9,6 +9,7 @@ pub type Mistake =
   | defined_twice(Text)
   | unknown_name(Text)
   | not_a_variable(Text)
+  | captures_a_variable(Text)
   | too_many_registers
   | nested_too_deeply
 
@@ -20,6 +21,7 @@ BuildError is Shown {
       :defined_twice(name) => "{name} is defined twice"
       :unknown_name(name) => "nothing is named {name}"
       :not_a_variable(name) => "{name} can't be assigned to"
+      :captures_a_variable(name) => "a closure can't use the variable {name}, so put it in a record"
       :too_many_registers => "a function needs over {window_size - 1} values at once"
       :nested_too_deeply => "the code is nested over {max_nesting} deep"
     }
@@ -31,9 +33,13 @@ BuildError is Shown {
 type Local { name: Text, register: Register, is_variable: Bool }
 
 // The function that is being compiled. The registers below `used` all hold values.
-type Scope { locals: List<Local> = [], used: Size = 1 }
+type Scope { locals: List<Local> = [], used: Size = 1, captures: List<Text> = [] }
 
-type Compiler { out: Bytecode = Bytecode {}, scope: Scope = Scope {} }
+type Compiler {
+  out: Bytecode = Bytecode {},
+  scope: Scope = Scope {},
+  enclosing: List<Scope> = [],  // The functions around a closure, outermost first.
+}
 
 pub fn compile(definitions: [Definition]) -> Bytecode fails BuildError {
   var compiler = Compiler {}
@@ -136,6 +142,7 @@ fn Compiler.assign(edit self, name: Str, value: Expr) {
     return @put(value, local.register)
   }
 
+  if @is_captured(name) { fail Mistake.not_a_variable(name) }
   index = @global(name)
   if @out.global_functions[index] is not none { fail Mistake.not_a_variable(name) }
   @emit(:set_global(index, @operand(value)))
@@ -172,6 +179,7 @@ fn Compiler.put(edit self, value: Expr, to: Register) {
     :name(name) => @put_name(name, to)
     :arithmetic(operator, left, right) => @put_arithmetic(operator, left, right, to)
     :compare(_, _, _) | :negation(_) | :both(_, _) | :either(_, _) => @put_condition(value, to)
+    :closure(function) => @move(to, @closure(function))
     :invocation(function, arguments) => {
       window = @push(function)
       for argument in arguments { _ = @push(argument) }
@@ -191,7 +199,30 @@ fn Compiler.put(edit self, value: Expr, to: Register) {
 
 fn Compiler.put_name(edit self, name: Str, to: Register) {
   if @scope.local(name) is some(local) { return @move(to, local.register) }
-  @emit(:get_global(to, @global(name)))
+  if not @is_captured(name) { return @emit(:get_global(to, @global(name))) }
+  @scope.captures.push_unique(name)
+  index = @scope.captures.find_where(captured => captured == name) else panic("it was just added")
+  @emit(:get_captured(to, u32(index)))
+}
+
+fn Compiler.closure(edit self, function: Function) -> Register {
+  closure = @scope.reserve()
+  start = @here()
+
+  // This keeps a place for `new_function`, which needs to know where the code ends.
+  @emit(:jump(0))
+  @enclosing.push(replace(edit @scope, Scope {}))
+  entry = @function(function)
+  inner = replace(edit @scope, @enclosing.pop() else panic("it was just pushed"))
+  @out.instructions[start] = :new_function(closure, entry.arity, @here())
+
+  // If a name comes from further out, reading it here makes this function capture it too.
+  for name in inner.captures {
+    @emit(:capture(closure, @operand(:name(name))))
+    @scope.used = Int(closure) + 1
+  }
+
+  closure
 }
 
 fn Compiler.put_arithmetic(edit self, operator: Operator, left: Expr, right: Expr, to: Register) {
@@ -301,6 +332,18 @@ fn Scope.reserve(edit self) -> Register {
 fn Compiler.declare(edit self, name: Str, is_variable: Bool) {
   register = @scope.reserve()
   @scope.locals.push(Local { name, register, is_variable })
+}
+
+// Whether a name that isn't local belongs to an enclosing function. A closure keeps a copy, which
+// would silently miss a variable's later values, so a variable is refused.
+fn Compiler.is_captured(self, name: Str) -> Bool {
+  for scope in reverse @enclosing {
+    local = scope.local(name) else continue
+    if local.is_variable { fail Mistake.captures_a_variable(name) }
+    return true
+  }
+
+  false
 }
 
 fn Compiler.global(self, name: Str) -> u32 {

@@ -63,3 +63,12 @@ test "deep nesting is refused, and doesn't overflow the stack" {
   for _ in 0..2000 { sum = sum.plus(int(1)) }
   expect mistake_in([give(sum)]) == :nested_too_deeply
 }
+
+test "a closure can't use a variable from outside, or assign to what it keeps" {
+  reads = syntax.closure([], [give(name("total"))])
+  writes = syntax.closure([], [assign("total", nil())])
+  expect mistake_in([give(reads), give(writes)]) is none
+  expect mistake_in([variable("total", nil()), give(each(reads, writes))])
+    == :captures_a_variable("total")
+  expect mistake_in([let("total", nil()), give(writes)]) == :not_a_variable("total")
+}

@@ -7,7 +7,11 @@ import ./membrane { Fault, ObjectId, RealmId, Value, Wrapper, cross }
 
 pub data Field { key: Symbol, value: Value }
 
-pub type Object = record(List<Field>) | list(List<Value>) | text(Text) | function(Entry)
+pub type Object =
+  | record(List<Field>)
+  | list(List<Value>)
+  | text(Text)
+  | function(Entry, List<Value>)  // The list has the values that it captured.
 
 pub type Heap {
   objects: List<Object> = [],
@@ -67,7 +71,9 @@ pub fn Heap.new_list(edit self, take items: List<Value>) -> Value {
   :local(@allocate(:list(items)))
 }
 
-pub fn Heap.new_function(edit self, entry: Entry) -> Value { :local(@allocate(:function(entry))) }
+pub fn Heap.new_function(edit self, entry: Entry) -> Value {
+  :local(@allocate(:function(entry, [])))
+}
 
 // ---- Functions
 
@@ -82,8 +88,14 @@ pub inline fn Heap.callee(self, user: RealmId, subject: Value) -> Callee fails F
 }
 
 inline fn Heap.entry(self, id: ObjectId) -> Entry {
-  :function(entry) = @objects[u32(id)] else fail Fault.wrong_type
+  :function(entry, _) = @objects[u32(id)] else fail Fault.wrong_type
   entry
+}
+
+pub inline fn Heap.captures(self, function: Value) -> edit List<Value> {
+  :local(id) = function else panic("a function runs in its own realm")
+  :function(_, captures) = edit @objects[u32(id)] else panic("only a function captures")
+  captures
 }
 
 // ---- Texts

@@ -1,5 +1,5 @@
 // The interpreter. Calls between realms use the same stack and the same loop as local ones.
-import ./bytecode { Address, Bytecode, Instruction, Register, Symbol, window_size }
+import ./bytecode { Address, Bytecode, Entry, Instruction, Register, Symbol, window_size }
 import ./heap { Field, Heap }
 import ./membrane { Fault, RealmId, Value, cross, host }
 
@@ -167,6 +167,13 @@ inline fn run_window(
         heap.set_item(realm, window[list], window[index], window[from])
       :push(list, from) => heap.push(realm, window[list], window[from])
       :size(to, subject) => window[to] = :int(heap.size(window[subject]))
+
+      :new_function(to, arity, end) => {
+        window[to] = heap.new_function(Entry { address: next, arity })
+        next = end
+      }
+      :capture(function, from) => heap.captures(window[function]).push(window[from])
+      :get_captured(to, index) => window[to] = heap.captures(window[0])[index]
 
       :jump(target) => next = target
       :jump_if(a, truth, target) => {

@@ -1,5 +1,5 @@
 import ../syntax { Definition, Expr, assign, bool, define, give, global, int, name, nil }
-import ../syntax { let, list, record, repeat_while, text, variable, when }
+import ../syntax { closure, let, list, record, repeat_while, text, variable, when }
 import ./compiler
 
 // Loads a program, and calls its function main.
@@ -137,4 +137,27 @@ test "programs that number their fields differently agree on them once loaded" {
   })
 
   expect machine.call(mains[1], [machine.call(mains[0], [])]) == :int(2)
+}
+
+test "each closure keeps its own values, even from two functions out" {
+  adder = define(
+    "adder",
+    ["a"],
+    [
+      let("b", name("a").times(int(10))),
+      give(closure(["c"], [give(closure([], [give(name("c").minus(name("b")).plus(name("a")))]))])),
+    ],
+  )
+
+  main = define(
+    "main",
+    [],
+    [
+      let("one", name("adder").call([int(1)]).call([int(1000)])),
+      let("two", name("adder").call([int(2)]).call([int(50_000)])),
+      give(name("one").call([]).plus(name("two").call([]))),
+    ],
+  )
+
+  expect run_main([adder, main]) == :int(991 + 49_982)
 }
