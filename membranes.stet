@@ -40,12 +40,17 @@ Handle is Equal
 
 pub type HostValue = nil | bool(Bool) | int(Int) | text(Text) | fault(Fault) | object(Handle)
 
-pub type Error = fault(Fault) | no_such_global(Text)
+pub type Error =
+  | fault(Fault)       // The runtime threw this, and nothing caught it.
+  | thrown(HostValue)  // A mini app threw something else, and nothing caught it.
+  | no_such_global(Text)
 
 Error is Shown {
   fn text(self) -> Text {
     match self {
       :fault(fault) => fault.message
+      :thrown(:text(message)) => "a mini app threw an error: {message}"
+      :thrown(_) => "a mini app threw an error"
       :no_such_global(name) => "the mini app defines nothing named {name}"
     }
   }
@@ -120,7 +125,11 @@ pub fn Runtime.call(edit self, function: HostValue, arguments: [HostValue]) -> H
 
 fn Runtime.run(edit self, function: Value, arguments: [HostValue]) -> HostValue fails Error {
   values = arguments.map(argument => @import_value(argument))
-  @export_value(@machine.call(function, values) catch fault { fail Error.fault(fault) })
+  match @machine.call(function, values) {
+    :returned(result) => @export_value(result)
+    :threw(:fault(fault)) => fail Error.fault(fault)
+    :threw(error) => fail Error.thrown(@export_value(error))
+  }
 }
 
 // ---- Records and lists. The host uses them through the same membrane as a mini app does.

@@ -42,6 +42,8 @@ pub type Statement =
   | give(Expr)
   | when(Expr, List<Statement>, List<Statement>)
   | repeat_while(Expr, List<Statement>)
+  | throw(Expr)
+  | attempt(List<Statement>, Text, List<Statement>)
   | set_field(Expr, Text, Expr)
   | set_item(Expr, Expr, Expr)
   | push(Expr, Expr)
@@ -92,6 +94,18 @@ pub fn when(
 
 pub fn repeat_while(take condition: Expr, take body: List<Statement>) -> Statement {
   :repeat_while(condition, body)
+}
+
+// Any value can be thrown.
+pub fn throw(take error: Expr) -> Statement { :throw(error) }
+
+// If the body throws, runs the handler with the name `error` for what was thrown.
+pub fn attempt(
+  take body: List<Statement>,
+  take error: Text,
+  take handler: List<Statement>,
+) -> Statement {
+  :attempt(body, error, handler)
 }
 
 // ---- Expressions

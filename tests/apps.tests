@@ -1,6 +1,7 @@
 // A mini app that the tests load several times over, and a way to have it do things.
 import membranes { HostValue, Options, Program, Realm, Runtime }
-import membranes/syntax { assign, closure, define, give, global, int, list, name, nil, record }
+import membranes/syntax { assign, attempt, closure, define, evaluate, give, global, int, list }
+import membranes/syntax { let, name, nil, record, throw }
 
 // Each function does one thing with what it is given.
 pub fn agent() -> Program {
@@ -25,6 +26,20 @@ pub fn agent() -> Program {
     define("push", ["x"], [name("x").push(nil())]),
     define("size", ["x"], [give(name("x").size())]),
     define("call", ["f"], [give(name("f").call([name("kept")]))]),
+    define("throw", ["x"], [throw(name("x"))]),
+
+    // Calls f, keeps what it throws, and says whether that is what was kept before.
+    define(
+      "catch",
+      ["f", "x"],
+      [
+        attempt([evaluate(name("f").call([name("x")]))], "error", [
+          let("before", name("kept")),
+          assign("kept", name("error")),
+          give(name("error").equals(name("before"))),
+        ]),
+      ],
+    ),
   ])
 }
 

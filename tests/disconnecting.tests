@@ -46,3 +46,11 @@ test "a cut wrapper keeps its identity" {
   runtime.disconnect(shop)
   expect runtime.invoke(wallet, "is_kept", [runtime.invoke(coupons, "echo", [cart])]) == yes
 }
+
+test "a mini app can catch the failure and carry on" {
+  var (runtime, shop, wallet, _) = three_agents()
+  echo = runtime.global(shop, "echo")
+  runtime.disconnect(shop)
+  _ = runtime.invoke(wallet, "catch", [echo, yes])
+  expect runtime.global(wallet, "kept") == :fault(:disconnected)
+}

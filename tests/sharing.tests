@@ -56,3 +56,18 @@ test "a callback runs in its own realm, and what it gives back is wrapped or unw
   runtime.disconnect(wallet)
   expect runtime.invoke(shop, "call", [getter]) fails :fault(:disconnected)
 }
+
+test "a thrown object is wrapped on its way out, and unwrapped on its way home" {
+  var (runtime, shop, wallet, coupons) = three_agents()
+  cart = runtime.invoke(shop, "make_cart", [])
+  throw = runtime.global(each(shop, wallet), "throw")
+  expect runtime.call(throw, [cart]) fails :thrown(cart)
+  expect runtime.invoke(shop, "catch", [throw, cart]) == yes
+
+  _ = runtime.invoke(coupons, "keep", [cart])
+  expect runtime.invoke(coupons, "catch", [throw, cart]) == yes
+  runtime.disconnect(shop)
+  expect runtime.invoke(coupons, "call", [runtime.global(coupons, "get")]) fails :fault(
+    :disconnected
+  )
+}

@@ -60,11 +60,20 @@ pub type Instruction =
   // at that register, and its result is left there.
   | call(Register, u8)
   | give(Register)
+  | throw(Register)
+  // Hands control to the host. Only the host's own realm has this.
+  | stop(Stop)
+
+pub type Stop = returned | threw
+
+// Where to go on if an instruction throws, and the register that gets the error.
+pub data Catcher { address: Address, register: Register }
 
 pub data Entry { address: Address, arity: u8 }
 
 pub data Bytecode {
   instructions: List<Instruction> = [],
+  catchers: List<Catcher?> = [],  // One for each instruction.
   texts: List<Text> = [],
   field_names: Map<Text, Symbol> = Map(),
   global_indexes: Map<Text, u32> = Map(),

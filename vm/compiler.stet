@@ -1,6 +1,6 @@
 // Checks a program's names, and turns it into bytecode.
 import ../syntax { Comparison, Definition, Expr, Function, Operator, Statement }
-import ./bytecode { Address, Bytecode, Entry, Instruction, Register, Symbol, window_size }
+import ./bytecode { Address, Bytecode, Catcher, Entry, Instruction, Register, Symbol, window_size }
 
 // This many levels of blocks and expressions fit on any native stack.
 const max_nesting = 500
@@ -33,7 +33,12 @@ BuildError is Shown {
 type Local { name: Text, register: Register, is_variable: Bool }
 
 // The function that is being compiled. The registers below `used` all hold values.
-type Scope { locals: List<Local> = [], used: Size = 1, captures: List<Text> = [] }
+type Scope {
+  locals: List<Local> = [],
+  used: Size = 1,
+  captures: List<Text> = [],
+  catcher: Catcher? = none,
+}
 
 type Compiler {
   out: Bytecode = Bytecode {},
@@ -124,6 +129,8 @@ fn Compiler.statement(edit self, statement: Statement) {
       @emit(:jump(start))
       @land(exits)
     }
+    :throw(error) => @emit(:throw(@operand(error)))
+    :attempt(body, error, handler) => @attempt(body, error, handler)
     :set_field(record, field, value) => {
       @emit(:set_field(@operand(record), @operand(value), @symbol(field), 0))
     }
@@ -146,6 +153,23 @@ fn Compiler.assign(edit self, name: Str, value: Expr) {
   index = @global(name)
   if @out.global_functions[index] is not none { fail Mistake.not_a_variable(name) }
   @emit(:set_global(index, @operand(value)))
+}
+
+// The handler comes first, so that its address is known while the body is emitted.
+fn Compiler.attempt(edit self, body: [Statement], error: Str, handler: [Statement]) {
+  to_body = @emit_jump(:jump(0))
+  catcher = Catcher { address: @here(), register: @scope.free_register() }
+  @declare(error, is_variable: false)
+  @block(handler)
+  _ = @scope.locals.pop()
+  @scope.used -= 1
+  to_end = @emit_jump(:jump(0))
+
+  @land(to_body)
+  outer = replace(edit @scope.catcher, catcher)
+  @block(body)
+  @scope.catcher = outer
+  @land(to_end)
 }
 
 // ---- Expressions
@@ -359,7 +383,10 @@ fn Compiler.symbol(edit self, field: Str) -> Symbol {
 
 fn Compiler.here(self) -> Address { u32(@out.instructions.size) }
 
-fn Compiler.emit(edit self, instruction: Instruction) { @out.instructions.push(instruction) }
+fn Compiler.emit(edit self, instruction: Instruction) {
+  @out.instructions.push(instruction)
+  @out.catchers.push(@scope.catcher)
+}
 
 fn Compiler.move(edit self, to: Register, from: Register) {
   if to != from { @emit(:move(to, from)) }

@@ -1,14 +1,28 @@
 // The interpreter. Calls between realms use the same stack and the same loop as local ones.
-import ./bytecode { Address, Bytecode, Entry, Instruction, Register, Symbol, window_size }
+import ./bytecode {
+  Address, Bytecode, Catcher, Entry, Instruction, Register, Stop, Symbol, window_size,
+}
 import ./heap { Field, Heap }
 import ./membrane { Fault, RealmId, Value, cross, host }
 
 // A realm's own copy of its program, and its globals.
 type App {
-  instructions: List<Instruction> = [],
+  instructions: List<Instruction>,
+  catchers: List<Catcher?>,
   global_indexes: Map<Text, u32> = Map(),
   globals: List<Value> = [],
   texts: List<Value> = [],
+}
+
+// The host's realm has a little code of its own, and the host acts by running it. That way its
+// calls take the very same path through the membrane as a mini app's.
+const host_calls: Address = 0
+
+fn host_app() -> App {
+  App {
+    instructions: [:call(0, 0), :stop(:returned), :stop(:threw)],
+    catchers: [Catcher { address: 2, register: 0 }, none, none],
+  }
 }
 
 // A call in progress. Its window starts at `base` in the stack.
@@ -19,9 +33,9 @@ pub data Limits { max_call_depth: Size }
 pub type Machine {
   pub heap: Heap = Heap(),
   limits: Limits,
-  apps: List<App> = [App {}],  // By RealmId. The host's is empty.
+  apps: List<App> = [host_app()],  // By RealmId.
   symbols: Map<Text, Symbol> = Map(),
-  stack: List<Value> = [],
+  stack: List<Value> = List.filled(window_size, Value.nil),
   callers: List<Frame> = [],
 }
 
@@ -42,7 +56,14 @@ pub fn Machine.load(edit self, program: Bytecode) -> RealmId {
     program.global_functions.map(function => { @heap.new_function(function else return Value.nil) })
 
   texts = program.texts.map(text => @heap.new_text(text))
-  @apps.push(App { instructions, global_indexes: program.global_indexes, globals, texts })
+  @apps.push(App {
+    instructions,
+    catchers: program.catchers,
+    global_indexes: program.global_indexes,
+    globals,
+    texts,
+  })
+
   @heap.add_realm()
 }
 
@@ -63,13 +84,18 @@ pub fn Machine.global(self, realm: RealmId, name: Str) -> Value? fails Fault {
   cross(app.globals[try app.global_indexes.get(name)], realm, host)
 }
 
-// Calls a function for the host. The arguments and the result are the host's values.
-pub fn Machine.call(edit self, function: Value, arguments: [Value]) -> Value fails Fault {
-  @stack.grow_to(1 + arguments.size, :nil)
+pub type Outcome = returned(Value) | threw(Value)
+
+// Calls a function for the host. The arguments and the outcome are the host's values.
+pub fn Machine.call(edit self, function: Value, arguments: [Value]) -> Outcome {
+  count = u8.of(arguments.size) else return :threw(:fault(:wrong_argument_count))
   @stack[0] = function
   @stack[1..1 + arguments.size].copy_from(arguments)
-  @callers.clear()
-  @run(@enter(Frame { realm: host, next: 0, base: 0 }, 0, arguments.size))
+  @apps[u32(host)].instructions[host_calls] = :call(0, count)
+  match @run(Frame { realm: host, next: host_calls, base: 0 }) {
+    :returned => :returned(@stack[0])
+    :threw => :threw(@stack[0])
+  }
 }
 
 // ---- Calling and returning
@@ -100,24 +126,40 @@ inline fn Machine.leave(edit self, frame: Frame, result: Value) -> Frame {
   caller
 }
 
+// Returns the frame of the nearest catcher, which has been given the error as its realm sees it.
+fn Machine.unwind(edit self, thrower: Frame, thrown: Value) -> Frame {
+  var frame = thrower, error = thrown
+  loop {
+    if @apps[u32(frame.realm)].catchers[frame.next - 1] is some(catcher) {
+      @stack[frame.base + catcher.register] = error
+      return Frame { ..frame, next: catcher.address }
+    }
+
+    caller = @callers.pop() else panic("the host catches everything")
+    error = cross(error, frame.realm, caller.realm)
+    frame = caller
+  }
+}
+
 // ---- The loop
 
 // The instructions that need more than the current window.
-type Transfer = call(Register, u8) | give(Value)
+type Transfer = call(Register, u8) | give(Value) | throw(Value) | stop(Stop)
 
-// Runs until a call returns to the host.
-fn Machine.run(edit self, start: Frame) -> Value fails Fault {
+fn Machine.run(edit self, start: Frame) -> Stop {
   var frame = start
   loop {
-    edit app = @apps[u32(frame.realm)]
-    edit window = @stack[frame.base..frame.base + window_size]
-    match run_window(frame.realm, edit app, edit window, edit @heap, edit frame.next) {
-      :call(at, count) => frame = @enter(frame, at, count)
-      :give(result) => {
-        base = frame.base
-        frame = @leave(frame, result)
-        if frame.realm == host { return @stack[base] }
+    {
+      edit app = @apps[u32(frame.realm)]
+      edit window = @stack[frame.base..frame.base + window_size]
+      match run_window(frame.realm, edit app, edit window, edit @heap, edit frame.next) {
+        :call(at, count) => frame = @enter(frame, at, count)
+        :give(result) => frame = @leave(frame, result)
+        :throw(error) => frame = @unwind(frame, error)
+        :stop(stop) => return stop
       }
+    } catch fault {
+      frame = @unwind(frame, :fault(fault))
     }
   }
 }
@@ -192,6 +234,8 @@ inline fn run_window(
 
       :call(at, count) => return :call(at, count)
       :give(from) => return :give(window[from])
+      :throw(from) => return :throw(window[from])
+      :stop(stop) => return :stop(stop)
     }
   }
 }

@@ -1,12 +1,21 @@
 import ../syntax { Definition, Expr, assign, bool, define, give, global, int, name, nil }
-import ../syntax { closure, let, list, record, repeat_while, text, variable, when }
+import ../syntax { attempt, closure, let, list, record, repeat_while, text, throw, variable, when }
 import ./compiler
+
+// For calls that throw nothing but faults.
+fn Machine.result_of(edit self, function: Value, arguments: [Value]) -> Value fails Fault {
+  match @call(function, arguments) {
+    :returned(result) => result
+    :threw(:fault(fault)) => fail fault
+    :threw(_) => panic("the program threw something else")
+  }
+}
 
 // Loads a program, and calls its function main.
 fn run_main(definitions: [Definition], arguments: [Value] = []) -> Value {
   var machine = Machine(Limits { max_call_depth: 100 })
   realm = machine.load(compiler.compile(definitions))
-  machine.call(machine.global(realm, "main") else panic("the program has a main"), arguments)
+  machine.result_of(machine.global(realm, "main") else panic("the program has a main"), arguments)
 }
 
 fn value_of(expr: Expr) -> Value { run_main([define("main", [], [give(expr)])]) }
@@ -85,9 +94,9 @@ test "a function that goes to another realm is called there, and comes back as i
   realms = [machine.load(program), machine.load(program)]
   main = machine.global(realms[0], "main") else panic("it is defined")
   same = machine.global(realms[1], "same") else panic("it is defined")
-  expect machine.call(main, [same]) == :bool(true)
+  expect machine.result_of(main, [same]) == :bool(true)
   machine.heap.disconnect(realms[1])
-  expect machine.call(main, [same]) fails :disconnected
+  expect machine.result_of(main, [same]) fails :disconnected
 }
 
 test "records and lists are built, changed and read" {
@@ -136,7 +145,7 @@ test "programs that number their fields differently agree on them once loaded" {
     machine.global(machine.load(compiler.compile([main])), "main") else panic("it is defined")
   })
 
-  expect machine.call(mains[1], [machine.call(mains[0], [])]) == :int(2)
+  expect machine.result_of(mains[1], [machine.result_of(mains[0], [])]) == :int(2)
 }
 
 test "each closure keeps its own values, even from two functions out" {
@@ -160,4 +169,40 @@ test "each closure keeps its own values, even from two functions out" {
   )
 
   expect run_main([adder, main]) == :int(991 + 49_982)
+}
+
+test "an error goes to the nearest attempt that is still running" {
+  fail_with = define("fail_with", ["n"], [throw(name("n"))])
+  main = define(
+    "main",
+    [],
+    [
+      variable("n", int(1)),
+      attempt(
+        [
+          attempt([assign("n", name("fail_with").call([int(20)]))], "e", [
+            throw(name("e").plus(name("n"))),
+          ]),
+        ],
+        "e",
+        [assign("n", name("e"))],
+      ),
+      attempt([], "e", [give(nil())]),
+      give(name("n")),
+    ],
+  )
+
+  expect run_main([fail_with, main]) == :int(21)
+}
+
+test "a closure isn't covered by the attempt that made it" {
+  make = define("make", [], [attempt([give(closure([], [give(nil().size())]))], "e", [])])
+  main = define("main", [], [give(name("make").call([]).call([]))])
+  expect run_main([make, main]) fails Fault.wrong_type
+}
+
+test "endless recursion can be caught" {
+  sink = define("sink", [], [give(name("sink").call([]))])
+  main = define("main", [], [attempt([give(name("sink").call([]))], "e", [give(name("e"))])])
+  expect run_main([sink, main]) == :fault(:too_deep)
 }
