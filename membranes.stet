@@ -10,7 +10,7 @@ import ./syntax { Definition }
 import ./vm/bytecode { Bytecode }
 import ./vm/compiler
 import ./vm/heap { Field }
-import ./vm/machine { Limits, Machine }
+import ./vm/machine { Limits, Machine, Outcome, Request }
 import ./vm/membrane { RealmId, Value, host }
 
 pub type BuildError = compiler.BuildError
@@ -44,6 +44,7 @@ pub type Error =
   | fault(Fault)       // The runtime threw this, and nothing caught it.
   | thrown(HostValue)  // A mini app threw something else, and nothing caught it.
   | no_such_global(Text)
+  | not_served(Text)  // A host function was called during a call that was given no `serve`.
 
 Error is Shown {
   fn text(self) -> Text {
@@ -52,6 +53,7 @@ Error is Shown {
       :thrown(:text(message)) => "a mini app threw an error: {message}"
       :thrown(_) => "a mini app threw an error"
       :no_such_global(name) => "the mini app defines nothing named {name}"
+      :not_served(name) => "nothing serves the host function {name}"
     }
   }
 }
@@ -59,13 +61,24 @@ Error is Shown {
 pub data Options {
   // A call that would go deeper throws the fault `too_deep`. Each level takes up to 4 KB.
   max_call_depth: Size = 10_000,
+
+  // The same, for host functions that call back into mini apps. Each level takes native stack.
+  max_host_depth: Size = 200,
 }
 
 // It is unique so that a realm can't be disconnected in a copy by mistake.
-pub unique type Runtime { machine: Machine, names: List<Text> = ["host"] }
+pub unique type Runtime {
+  machine: Machine,
+  max_host_depth: Size,
+  host_depth: Size = 0,  // The number of host functions that are running.
+  names: List<Text> = ["host"],
+}
 
 pub fn Runtime.new(options: Options = Options {}) -> Runtime {
-  Runtime { machine: Machine(Limits { max_call_depth: options.max_call_depth }) }
+  Runtime {
+    machine: Machine(Limits { max_call_depth: options.max_call_depth }),
+    max_host_depth: options.max_host_depth,
+  }
 }
 
 // ---- Realms
@@ -112,24 +125,87 @@ fn Runtime.find_global(self, realm: Realm, name: Str) -> Value fails Error {
 
 // ---- Calls
 
-// Calls the function that the realm's program defines under this name.
-pub fn Runtime.invoke(edit self, realm: Realm, name: Str, arguments: [HostValue]) -> HostValue
-    fails Error {
-  @run(@find_global(realm, name), arguments)
+// A call of a function that `new_function` made.
+pub data HostCall { name: Text, caller: Party, arguments: List<HostValue> }
+
+// Makes a function that the host owns. Its calls go to the `serve` of the call that is running.
+pub fn Runtime.new_function(edit self, name: Str, arity: u8) -> HostValue {
+  @export_value(@machine.new_host_function(name, arity))
 }
 
-pub fn Runtime.call(edit self, function: HostValue, arguments: [HostValue]) -> HostValue
-    fails Error {
-  @run(@import_value(function), arguments)
+// Calls a function. `serve` runs each host function that is called on the way, and may use the
+// runtime in any way, even to disconnect its caller. If it fails with `:fault` or `:thrown`, that
+// is thrown to its caller. Any other error ends the whole call, and no mini app can catch it.
+pub fn Runtime.call(
+  edit self,
+  function: HostValue,
+  arguments: [HostValue],
+  serve: fn(edit Runtime, HostCall) -> HostValue fails Error = serve_nothing,
+) -> HostValue fails Error {
+  @run(@import_value(function), arguments, serve)
 }
 
-fn Runtime.run(edit self, function: Value, arguments: [HostValue]) -> HostValue fails Error {
+// Like `call`, for the function that the realm's program defines under this name.
+pub fn Runtime.invoke(
+  edit self,
+  realm: Realm,
+  name: Str,
+  arguments: [HostValue],
+  serve: fn(edit Runtime, HostCall) -> HostValue fails Error = serve_nothing,
+) -> HostValue fails Error {
+  @run(@find_global(realm, name), arguments, serve)
+}
+
+// What a call uses if it is given no `serve`.
+pub fn serve_nothing(edit _runtime: Runtime, call: HostCall) -> HostValue fails Error {
+  fail Error.not_served(call.name)
+}
+
+fn Runtime.run(
+  edit self,
+  function: Value,
+  arguments: [HostValue],
+  serve: fn(edit Runtime, HostCall) -> HostValue fails Error,
+) -> HostValue fails Error {
   values = arguments.map(argument => @import_value(argument))
-  match @machine.call(function, values) {
-    :returned(result) => @export_value(result)
-    :threw(:fault(fault)) => fail Error.fault(fault)
-    :threw(error) => fail Error.thrown(@export_value(error))
+  var progress = @machine.call(function, values)
+  loop {
+    match progress {
+      :ended(:returned(result)) => return @export_value(result)
+      :ended(:threw(:fault(fault))) => fail Error.fault(fault)
+      :ended(:threw(error)) => fail Error.thrown(@export_value(error))
+      :waiting(request) => {
+        outcome = @run_host_function(request, serve) catch error {
+          @machine.abandon()
+          fail error
+        }
+
+        progress = @machine.answer(outcome)
+      }
+    }
   }
+}
+
+fn Runtime.run_host_function(
+  edit self,
+  request: Request,
+  serve: fn(edit Runtime, HostCall) -> HostValue fails Error,
+) -> Outcome fails Error {
+  if @host_depth >= @max_host_depth { return :threw(:fault(:too_deep)) }
+  @host_depth += 1
+  arguments = request.arguments.map(argument => @export_value(argument))
+  call = HostCall { name: request.name, caller: party(request.caller), arguments }
+  result = serve(edit self, call) catch error {
+    @host_depth -= 1
+    return match error {
+      :fault(fault) => :threw(:fault(fault))
+      :thrown(value) => :threw(@import_value(value))
+      else => fail error
+    }
+  }
+
+  @host_depth -= 1
+  :returned(@import_value(result))
 }
 
 // ---- Records and lists. The host uses them through the same membrane as a mini app does.

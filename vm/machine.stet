@@ -17,12 +17,24 @@ type App {
 // The host's realm has a little code of its own, and the host acts by running it. That way its
 // calls take the very same path through the membrane as a mini app's.
 const host_calls: Address = 0
+const host_catches: Address = 2
+const host_function_starts: Address = 3
+const host_function_gives: Address = 4
+const host_function_throws: Address = 5
 
 fn host_app() -> App {
-  App {
-    instructions: [:call(0, 0), :stop(:returned), :stop(:threw)],
-    catchers: [Catcher { address: 2, register: 0 }, none, none],
-  }
+  instructions: List<Instruction> = [
+    :call(0, 0),
+    :stop(:returned),
+    :stop(:threw),
+    :stop(:host_function_called),
+    :give(0),
+    :throw(0),
+  ]
+
+  var catchers = List<Catcher?>.filled(instructions.size, none)
+  catchers[host_calls] = Catcher { address: host_catches, register: 0 }
+  App { instructions, catchers }
 }
 
 // A call in progress. Its window starts at `base` in the stack.
@@ -37,6 +49,8 @@ pub type Machine {
   symbols: Map<Text, Symbol> = Map(),
   stack: List<Value> = List.filled(window_size, Value.nil),
   callers: List<Frame> = [],
+  // The host's window: that of the innermost host function, or else the first.
+  host_base: Size = 0,
 }
 
 pub fn Machine.new(limits: Limits) -> Machine { Machine { limits } }
@@ -84,17 +98,60 @@ pub fn Machine.global(self, realm: RealmId, name: Str) -> Value? fails Fault {
   cross(app.globals[try app.global_indexes.get(name)], realm, host)
 }
 
+// ---- The host's calls. All of these values are the host's.
+
 pub type Outcome = returned(Value) | threw(Value)
 
-// Calls a function for the host. The arguments and the outcome are the host's values.
-pub fn Machine.call(edit self, function: Value, arguments: [Value]) -> Outcome {
-  count = u8.of(arguments.size) else return :threw(:fault(:wrong_argument_count))
-  @stack[0] = function
-  @stack[1..1 + arguments.size].copy_from(arguments)
+// A call either ends, or waits for the host to `answer` a call of one of its functions.
+pub type Progress = ended(Outcome) | waiting(Request)
+pub data Request { name: Text, caller: RealmId, arguments: List<Value> }
+
+pub fn Machine.new_host_function(edit self, name: Str, arity: u8) -> Value {
+  function = @heap.new_function(Entry { address: host_function_starts, arity })
+  text = @heap.new_text(name)
+  @heap.captures(function).push(text)
+  function
+}
+
+pub fn Machine.call(edit self, function: Value, arguments: [Value]) -> Progress {
+  count = u8.of(arguments.size) else return :ended(:threw(:fault(:wrong_argument_count)))
+  @stack[@host_base] = function
+  @stack[@host_base + 1..@host_base + 1 + arguments.size].copy_from(arguments)
   @apps[u32(host)].instructions[host_calls] = :call(0, count)
-  match @run(Frame { realm: host, next: host_calls, base: 0 }) {
-    :returned => :returned(@stack[0])
-    :threw => :threw(@stack[0])
+  @run_from(host_calls)
+}
+
+// Ends the innermost host function, and carries on with the call that was waiting for it.
+pub fn Machine.answer(edit self, outcome: Outcome) -> Progress {
+  (:returned(value) | :threw(value)) = outcome
+  @stack[@host_base] = value
+  @run_from(if outcome is :returned(_) { host_function_gives } else { host_function_throws })
+}
+
+// Gives up the call that is waiting, and runs none of its catchers.
+pub fn Machine.abandon(edit self) {
+  while @callers.pop() is some(frame) {
+    @host_base = frame.base
+    if frame.realm == host { return }
+  }
+}
+
+fn Machine.run_from(edit self, next: Address) -> Progress {
+  match @run(Frame { realm: host, next, base: @host_base }) {
+    :returned => :ended(:returned(@stack[@host_base]))
+    :threw => :ended(:threw(@stack[@host_base]))
+    :host_function_called => :waiting(@request())
+  }
+}
+
+fn Machine.request(self) -> Request {
+  window = @stack[@host_base..]
+  [:text(name)] = @heap.captures(window[0]) else panic("a host function captures its name")
+  callee = @heap.callee(host, window[0]) catch _ { panic("it has just been called") }
+  Request {
+    name: @heap.text(name),
+    caller: @callers[@callers.size - 1].realm,
+    arguments: window[1..1 + Int(callee.entry.arity)],
   }
 }
 
@@ -122,15 +179,25 @@ inline fn Machine.enter(edit self, caller: Frame, at: Register, count: Size) -> 
 // Ends a call, leaves its result where the function was, and returns the caller's frame.
 inline fn Machine.leave(edit self, frame: Frame, result: Value) -> Frame {
   caller = @callers.pop() else panic("the host's frame is below every other")
+  if caller.realm == frame.realm {
+    @stack[frame.base] = result
+    return caller
+  }
+
+  // Only the host can disconnect a realm, so a frame that was cut off is always found this way.
+  if not @heap.is_connected(caller.realm) { return @unwind(caller, :fault(:disconnected)) }
   @stack[frame.base] = cross(result, frame.realm, caller.realm)
   caller
 }
 
-// Returns the frame of the nearest catcher, which has been given the error as its realm sees it.
+// Returns the frame of the nearest catcher, which has been given the error as its realm sees it. A
+// disconnected realm catches nothing, and its caller is told that it is disconnected.
 fn Machine.unwind(edit self, thrower: Frame, thrown: Value) -> Frame {
   var frame = thrower, error = thrown
   loop {
-    if @apps[u32(frame.realm)].catchers[frame.next - 1] is some(catcher) {
+    if not @heap.is_connected(frame.realm) {
+      error = :fault(:disconnected)
+    } else if @apps[u32(frame.realm)].catchers[frame.next - 1] is some(catcher) {
       @stack[frame.base + catcher.register] = error
       return Frame { ..frame, next: catcher.address }
     }
@@ -156,7 +223,10 @@ fn Machine.run(edit self, start: Frame) -> Stop {
         :call(at, count) => frame = @enter(frame, at, count)
         :give(result) => frame = @leave(frame, result)
         :throw(error) => frame = @unwind(frame, error)
-        :stop(stop) => return stop
+        :stop(stop) => {
+          @host_base = frame.base
+          return stop
+        }
       }
     } catch fault {
       frame = @unwind(frame, :fault(fault))

@@ -5,9 +5,9 @@ import ./compiler
 // For calls that throw nothing but faults.
 fn Machine.result_of(edit self, function: Value, arguments: [Value]) -> Value fails Fault {
   match @call(function, arguments) {
-    :returned(result) => result
-    :threw(:fault(fault)) => fail fault
-    :threw(_) => panic("the program threw something else")
+    :ended(:returned(result)) => result
+    :ended(:threw(:fault(fault))) => fail fault
+    else => panic("the call ended in another way")
   }
 }
 
