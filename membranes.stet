@@ -34,7 +34,10 @@ pub type Party = host | app(Realm)
 
 // The host's wrapper for an object. Handles are equal exactly when their objects are the same one.
 // Use it only with the runtime that it came from.
-pub type Handle { value: Value }
+//
+// The host holds each object that it is handed until it calls `release`. But one that it first gets
+// inside a host function is let go when that returns, unless it calls `keep`.
+pub type Handle { value: Value, generation: Int }
 
 Handle is Equal
 
@@ -43,6 +46,7 @@ pub type HostValue = nil | bool(Bool) | int(Int) | text(Text) | fault(Fault) | o
 pub type Error =
   | fault(Fault)       // The runtime threw this, and nothing caught it.
   | thrown(HostValue)  // A mini app threw something else, and nothing caught it.
+  | released           // The host used a handle that it no longer holds.
   | no_such_global(Text)
   | not_served(Text)  // A host function was called during a call that was given no `serve`.
 
@@ -52,6 +56,7 @@ Error is Shown {
       :fault(fault) => fault.message
       :thrown(:text(message)) => "a mini app threw an error: {message}"
       :thrown(_) => "a mini app threw an error"
+      :released => "the handle was released"
       :no_such_global(name) => "the mini app defines nothing named {name}"
       :not_served(name) => "nothing serves the host function {name}"
     }
@@ -67,12 +72,7 @@ pub data Options {
 }
 
 // It is unique so that a realm can't be disconnected in a copy by mistake.
-pub unique type Runtime {
-  machine: Machine,
-  max_host_depth: Size,
-  host_depth: Size = 0,  // The number of host functions that are running.
-  names: List<Text> = ["host"],
-}
+pub unique type Runtime { machine: Machine, max_host_depth: Size, names: List<Text> = ["host"] }
 
 pub fn Runtime.new(options: Options = Options {}) -> Runtime {
   Runtime {
@@ -191,12 +191,25 @@ fn Runtime.run_host_function(
   request: Request,
   serve: fn(edit Runtime, HostCall) -> HostValue fails Error,
 ) -> Outcome fails Error {
-  if @host_depth >= @max_host_depth { return :threw(:fault(:too_deep)) }
-  @host_depth += 1
+  if @machine.pins.open_scope_count() >= @max_host_depth { return :threw(:fault(:too_deep)) }
+  @machine.pins.open_scope()
+  outcome = @serve_request(request, serve) catch error {
+    @machine.pins.close_scope()
+    fail error
+  }
+
+  @machine.pins.close_scope()
+  outcome
+}
+
+fn Runtime.serve_request(
+  edit self,
+  request: Request,
+  serve: fn(edit Runtime, HostCall) -> HostValue fails Error,
+) -> Outcome fails Error {
   arguments = request.arguments.map(argument => @export_value(argument))
   call = HostCall { name: request.name, caller: party(request.caller), arguments }
   result = serve(edit self, call) catch error {
-    @host_depth -= 1
     return match error {
       :fault(fault) => :threw(:fault(fault))
       :thrown(value) => :threw(@import_value(value))
@@ -204,19 +217,18 @@ fn Runtime.run_host_function(
     }
   }
 
-  @host_depth -= 1
   :returned(@import_value(result))
 }
 
 // ---- Records and lists. The host uses them through the same membrane as a mini app does.
 
 // Makes a record that the host owns. If a name is repeated, its last value is kept.
-pub fn Runtime.new_record(edit self, fields: [(Str, HostValue)]) -> HostValue {
+pub fn Runtime.new_record(edit self, fields: [(Str, HostValue)]) -> HostValue fails Error {
   values = Map.of(fields, ((name, value)) => (@machine.symbol(name), @import_value(value)))
   @export_value(@machine.heap.new_record(values.map((key, value) => Field { key, value })))
 }
 
-pub fn Runtime.new_list(edit self, items: [HostValue]) -> HostValue {
+pub fn Runtime.new_list(edit self, items: [HostValue]) -> HostValue fails Error {
   values = items.map(item => @import_value(item))
   @export_value(@machine.heap.new_list(values))
 }
@@ -255,16 +267,34 @@ pub fn Runtime.size(edit self, list: HostValue) -> Size fails Error {
   @machine.heap.size(subject) catch fault { fail Error.fault(fault) }
 }
 
+// ---- Memory
+
+// Lets go of an object, however many times it was handed over. Other values are ignored.
+pub fn Runtime.release(edit self, value: HostValue) {
+  if value is :object(handle) and @holds(handle) { @machine.pins.remove(handle.value) }
+}
+
+// Holds an object until it is released, even after the host function that got it has returned.
+pub fn Runtime.keep(edit self, value: HostValue) fails Error {
+  if value is :object(_) { @machine.pins.keep(@import_value(value)) }
+}
+
+// Frees what nobody can reach, and the objects and code of disconnected realms.
+pub fn Runtime.collect(edit self) { @machine.collect() }
+
+// An estimate of the bytes that objects take, including any that are still to be freed.
+pub fn Runtime.memory_used(self) -> Int { @machine.heap.bytes_used }
+
 // ---- Between the host's values and the machine's. Both belong to the host's realm.
 
-fn Runtime.import_value(edit self, value: HostValue) -> Value {
+fn Runtime.import_value(edit self, value: HostValue) -> Value fails Error {
   match value {
     :nil => :nil
     :bool(truth) => :bool(truth)
     :int(n) => :int(n)
     :text(text) => @machine.heap.new_text(text)
     :fault(fault) => :fault(fault)
-    :object(handle) => handle.value
+    :object(handle) => if @holds(handle) { handle.value } else { fail Error.released }
   }
 }
 
@@ -275,6 +305,21 @@ fn Runtime.export_value(edit self, value: Value) -> HostValue {
     :int(n) => :int(n)
     :text(id) => :text(@machine.heap.text(id))
     :fault(fault) => :fault(fault)
-    :local(_) | :wrapper(_) => :object(Handle { value })
+    :local(_) | :wrapper(_) => {
+      @machine.pins.add(value)
+      :object(Handle { value, generation: @generation(value) })
+    }
   }
+}
+
+fn Runtime.holds(self, handle: Handle) -> Bool {
+  @machine.pins.has(handle.value) and @generation(handle.value) == handle.generation
+}
+
+fn Runtime.generation(self, object: Value) -> Int {
+  @machine.heap.generation(match object {
+    :local(id) => id
+    :wrapper(wrapper) => wrapper.target
+    else => panic("a handle is for an object")
+  })
 }

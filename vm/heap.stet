@@ -2,6 +2,8 @@
 //
 // Each operation tries `:local` first, and that path looks at no realm and no wrapper. The other
 // path checks that the owner is connected, and crosses whatever goes in or comes out.
+part collector
+
 import ./bytecode { Entry, Symbol }
 import ./membrane { Fault, ObjectId, RealmId, Value, Wrapper, cross }
 
@@ -12,9 +14,13 @@ pub type Object =
   | list(List<Value>)
   | text(Text)
   | function(Entry, List<Value>)  // The list has the values that it captured.
+  | empty
 
 pub type Heap {
   objects: List<Object> = [],
+  generations: List<Int> = [],  // One for each object.
+  vacant: List<ObjectId> = [],
+  pub readonly bytes_used: Int = 0,
   connected: List<Bool> = [true],  // By RealmId, starting with the host. An id is never reused.
 }
 
@@ -54,8 +60,15 @@ inline fn Heap.live_wrapper(self, subject: Value) -> Wrapper fails Fault {
 
 // ---- Making objects
 
-fn Heap.allocate(edit self, take object: Object) -> ObjectId {
+inline fn Heap.allocate(edit self, take object: Object) -> ObjectId {
+  @bytes_used += object.bytes()
+  if @vacant.pop() is some(id) {
+    @objects[u32(id)] = object
+    return id
+  }
+
   @objects.push(object)
+  @generations.push(0)
   ObjectId(u32(@objects.size - 1))
 }
 
@@ -90,6 +103,11 @@ pub inline fn Heap.callee(self, user: RealmId, subject: Value) -> Callee fails F
 inline fn Heap.entry(self, id: ObjectId) -> Entry {
   :function(entry, _) = @objects[u32(id)] else fail Fault.wrong_type
   entry
+}
+
+pub inline fn Heap.capture(edit self, function: Value, value: Value) {
+  @captures(function).push(value)
+  @bytes_used += value_bytes
 }
 
 pub inline fn Heap.captures(self, function: Value) -> edit List<Value> {
@@ -159,6 +177,7 @@ pub inline fn Heap.add_field(edit self, record: Value, key: Symbol, value: Value
   :local(id) = record else panic("a record under construction is local")
   :record(fields) = edit @objects[u32(id)] else panic("a record literal makes a record")
   fields.push(Field { key, value })
+  @bytes_used += field_bytes
 }
 
 inline fn Heap.read_field(self, id: ObjectId, key: Symbol, edit hint: u32) -> Value {
@@ -172,6 +191,7 @@ inline fn Heap.write_field(edit self, id: ObjectId, key: Symbol, edit hint: u32,
     fields[hint].value = value
   } else {
     fields.push(Field { key, value })
+    @bytes_used += field_bytes
   }
 }
 
@@ -240,6 +260,7 @@ inline fn Heap.write_item(edit self, id: ObjectId, index: Value, value: Value) {
 inline fn Heap.append_item(edit self, id: ObjectId, value: Value) {
   :list(items) = edit @objects[u32(id)] else fail Fault.wrong_type
   items.push(value)
+  @bytes_used += value_bytes
 }
 
 inline fn position(index: Value, size: Size) -> Size {

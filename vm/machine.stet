@@ -2,13 +2,14 @@
 import ./bytecode {
   Address, Bytecode, Catcher, Entry, Instruction, Register, Stop, Symbol, window_size,
 }
-import ./heap { Field, Heap }
+import ./heap { Field, Heap, Root }
 import ./membrane { Fault, RealmId, Value, cross, host }
+import ./pins { Pins }
 
 // A realm's own copy of its program, and its globals.
 type App {
-  instructions: List<Instruction>,
-  catchers: List<Catcher?>,
+  instructions: List<Instruction> = [],
+  catchers: List<Catcher?> = [],
   global_indexes: Map<Text, u32> = Map(),
   globals: List<Value> = [],
   texts: List<Value> = [],
@@ -44,6 +45,7 @@ pub data Limits { max_call_depth: Size }
 
 pub type Machine {
   pub heap: Heap = Heap(),
+  pub pins: Pins = Pins(),
   limits: Limits,
   apps: List<App> = [host_app()],  // By RealmId.
   symbols: Map<Text, Symbol> = Map(),
@@ -109,7 +111,7 @@ pub data Request { name: Text, caller: RealmId, arguments: List<Value> }
 pub fn Machine.new_host_function(edit self, name: Str, arity: u8) -> Value {
   function = @heap.new_function(Entry { address: host_function_starts, arity })
   text = @heap.new_text(name)
-  @heap.captures(function).push(text)
+  @heap.capture(function, text)
   function
 }
 
@@ -153,6 +155,35 @@ fn Machine.request(self) -> Request {
     caller: @callers[@callers.size - 1].realm,
     arguments: window[1..1 + Int(callee.entry.arity)],
   }
+}
+
+// ---- Memory
+
+// For the host to call, when all of its objects are pinned.
+pub fn Machine.collect(edit self) {
+  @heap.collect(@roots())
+  for index, edit app in @apps {
+    if not @heap.is_connected(RealmId(u32(index))) { app = App {} }
+  }
+}
+
+fn Machine.roots(self) -> List<Root> {
+  var roots = List<Root>()
+  @pins.each(value => roots.push(Root { holder: host, value }))
+  for index, app in @apps {
+    holder = RealmId(u32(index))
+    for value in app.globals { roots.push(Root { holder, value }) }
+    for value in app.texts { roots.push(Root { holder, value }) }
+  }
+
+  // A caller's registers in use are exactly those below its callee's window.
+  var end = @host_base
+  for frame in reverse @callers {
+    for value in @stack[frame.base..end] { roots.push(Root { holder: frame.realm, value }) }
+    end = frame.base
+  }
+
+  roots
 }
 
 // ---- Calling and returning
@@ -284,7 +315,7 @@ inline fn run_window(
         window[to] = heap.new_function(Entry { address: next, arity })
         next = end
       }
-      :capture(function, from) => heap.captures(window[function]).push(window[from])
+      :capture(function, from) => heap.capture(window[function], window[from])
       :get_captured(to, index) => window[to] = heap.captures(window[0])[index]
 
       :jump(target) => next = target

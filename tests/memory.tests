@@ -1,0 +1,96 @@
+import membranes { HostValue, Program, Runtime }
+import membranes/syntax { define, give, int, let, list, name, record, text }
+import ./apps { three_agents, yes }
+
+test "a cycle through two realms and the host is freed once nobody holds it" {
+  var (runtime, shop, wallet, _) = three_agents()
+  before = runtime.memory_used()
+  ring = runtime.new_list([])
+  first = runtime.invoke(shop, "make_getter", [ring])
+  second = runtime.invoke(wallet, "make_getter", [first])
+  runtime.push(ring, second)
+  runtime.release(first)
+  runtime.release(second)
+
+  runtime.collect()
+  expect runtime.call(runtime.call(runtime.item(ring, 0), [yes]), [yes]) == ring
+  for object in [ring, first, second] { runtime.release(object) }
+  runtime.collect()
+  expect runtime.memory_used() == before
+}
+
+test "a disconnected realm's objects are freed even though wrappers for them remain" {
+  var (runtime, shop, wallet, _) = three_agents()
+  cart = runtime.invoke(shop, "make_cart", [])
+  runtime.set(cart, "note", :text("x".repeat(100_000)))
+  _ = runtime.invoke(wallet, "keep", [cart])
+  runtime.release(cart)
+  runtime.disconnect(shop)
+  runtime.collect()
+  expect runtime.memory_used() < 50_000
+  expect runtime.global(wallet, "kept") == cart
+  expect runtime.invoke(wallet, "get", [cart]) fails :fault(:disconnected)
+}
+
+test "a released handle is never taken for the object that reuses its memory" {
+  var runtime = Runtime()
+  first = runtime.new_list([])
+  runtime.release(first)
+  expect runtime.size(first) fails :released
+  runtime.collect()
+
+  second = runtime.new_list([yes])
+  expect second != first
+  expect runtime.size(first) fails :released
+  expect runtime.keep(first) fails :released
+  runtime.release(first)
+  expect runtime.size(second) == 1
+}
+
+test "what a host function is handed is let go when it returns, unless it was held or is kept" {
+  var (runtime, shop, _, _) = three_agents()
+  cart = runtime.invoke(shop, "make_cart", [])
+  var handed = List<HostValue>()
+  _ = runtime.invoke(shop, "call", [runtime.new_function("look", 1)], (edit inner, call) => {
+    lines = inner.get(call.arguments[0], "lines")
+    handed = [lines, inner.item(lines, 0)]
+    inner.keep(lines)
+    yes
+  })
+
+  expect runtime.get(cart, "total") == :int(5) and runtime.size(handed[0]) == 1
+  expect runtime.get(handed[1], "total") fails :released
+}
+
+test "a call in progress keeps its locals and its half-built values" {
+  var runtime = Runtime()
+  pause = name("pause").call([])
+  shop = runtime.load("shop", Program([
+    define(
+      "main",
+      ["pause"],
+      [
+        let("cart", record([("label", text("no. ").joined(int(1)))])),
+        give(list([list([name("cart")]), pause]).item(int(0)).item(int(0)).get("label")),
+      ],
+    ),
+  ]))
+
+  label = runtime.invoke(shop, "main", [runtime.new_function("pause", 0)], (edit inner, _) => {
+    inner.collect()
+    inner.new_list([:text("This takes any slot that was freed.")])
+  })
+
+  expect label == :text("no. 1")
+}
+
+test "a chain of a hundred thousand objects is traced without recursion" {
+  var runtime = Runtime(), chain = HostValue.nil
+  for _ in 0..100_000 {
+    runtime.release(replace(edit chain, runtime.new_list([chain])))
+  }
+
+  before = runtime.memory_used()
+  runtime.collect()
+  expect runtime.memory_used() == before
+}

@@ -1,0 +1,86 @@
+// Finds what can still be reached, across all realms at once, and frees the rest.
+part of heap
+
+// A value that a realm holds outside the heap, such as in a global or a register.
+pub data Root { holder: RealmId, value: Value }
+
+// A cut object is a disconnected realm's that someone still has a wrapper for. Its contents are
+// freed, but it keeps its id, so that it is never confused with another.
+type Mark = unreached | live | cut
+
+// `pending` has the live objects whose contents are still to be visited, each with its owner.
+type Trace { marks: List<Mark>, pending: List<(ObjectId, RealmId)> = [] }
+
+fn Heap.trace(self, roots: [Root]) -> List<Mark> {
+  var trace = Trace { marks: List.filled(@objects.size, Mark.unreached) }
+  for root in roots {
+    if @is_connected(root.holder) { @visit(edit trace, root.holder, root.value) }
+  }
+
+  while trace.pending.pop() is some((id, owner)) {
+    match @objects[u32(id)] {
+      :record(fields) => for field in fields { @visit(edit trace, owner, field.value) }
+      :list(values) | :function(_, values) => for value in values {
+        @visit(edit trace, owner, value)
+      }
+      :text(_) | :empty => panic("a live object is a record, a list or a function")
+    }
+  }
+
+  trace.marks
+}
+
+inline fn Heap.visit(self, edit trace: Trace, holder: RealmId, value: Value) {
+  match value {
+    :nil | :bool(_) | :int(_) | :fault(_) => {}
+    :text(id) => trace.marks[u32(id)] = :live
+    :local(id) => trace.reach(id, holder)
+    :wrapper(wrapper) => if @is_connected(wrapper.owner) {
+      trace.reach(wrapper.target, wrapper.owner)
+    } else {
+      trace.marks[u32(wrapper.target)] = :cut
+    }
+  }
+}
+
+inline fn Trace.reach(edit self, id: ObjectId, owner: RealmId) {
+  if @marks[u32(id)] == :live { return }
+  @marks[u32(id)] = :live
+  @pending.push((id, owner))
+}
+
+// Frees all that the roots don't lead to. The roots of a disconnected realm don't count.
+pub fn Heap.collect(edit self, roots: [Root]) {
+  marks = @trace(roots)
+  @vacant.clear()
+  @bytes_used = 0
+
+  // This goes backward so that the lowest ids are reused first, and in order.
+  for index, mark in reverse marks {
+    edit object = @objects[index]
+    if mark != :live { object = :empty }
+    if mark == :unreached {
+      @generations[index] += 1
+      @vacant.push(ObjectId(u32(index)))
+    } else {
+      @bytes_used += object.bytes()
+    }
+  }
+}
+
+// Tells an object from the earlier ones that had its id.
+pub fn Heap.generation(self, id: ObjectId) -> Int { @generations[u32(id)] }
+
+// These are estimates, which leave out a list's spare room and the allocator's own records.
+const slot_bytes = 48
+const field_bytes = 24
+const value_bytes = 16
+
+inline fn Object.bytes(self) -> Int {
+  slot_bytes + match self {
+    :record(fields) => fields.size * field_bytes
+    :list(values) | :function(_, values) => values.size * value_bytes
+    :text(text) => text.size
+    :empty => 0
+  }
+}
