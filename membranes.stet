@@ -9,7 +9,7 @@ import cost
 import ./syntax { Definition }
 import ./vm/bytecode { Bytecode }
 import ./vm/compiler
-import ./vm/heap { Field }
+import ./vm/heap { Field, Pace }
 import ./vm/machine { Limits, Machine, Outcome, Request }
 import ./vm/membrane { RealmId, Value, host }
 
@@ -69,22 +69,30 @@ pub data Options {
 
   // The same, for host functions that call back into mini apps. Each level takes native stack.
   max_host_depth: Size = 200,
+
+  // Garbage is collected when `memory_used` has grown by this share, and by at least this much.
+  collect_after_percent: u16 = 100,
+  collect_after_bytes: Size = 1 << 20,
 }
 
 // It is unique so that a realm can't be disconnected in a copy by mistake.
 pub unique type Runtime { machine: Machine, max_host_depth: Size, names: List<Text> = ["host"] }
 
 pub fn Runtime.new(options: Options = Options {}) -> Runtime {
-  Runtime {
-    machine: Machine(Limits { max_call_depth: options.max_call_depth }),
-    max_host_depth: options.max_host_depth,
+  limits = Limits { max_call_depth: options.max_call_depth }
+  pace = Pace {
+    growth_percent: options.collect_after_percent,
+    min_bytes: options.collect_after_bytes,
   }
+
+  Runtime { machine: Machine(limits, pace), max_host_depth: options.max_host_depth }
 }
 
 // ---- Realms
 
 // Makes a new realm for the program, and runs none of its code. The name is only for reports.
 pub fn Runtime.load(edit self, take name: Text, program: Program) -> Realm {
+  @collect_if_due()
   @names.push(name)
   Realm { id: @machine.load(program.bytecode) }
 }
@@ -130,6 +138,7 @@ pub data HostCall { name: Text, caller: Party, arguments: List<HostValue> }
 
 // Makes a function that the host owns. Its calls go to the `serve` of the call that is running.
 pub fn Runtime.new_function(edit self, name: Str, arity: u8) -> HostValue {
+  @collect_if_due()
   @export_value(@machine.new_host_function(name, arity))
 }
 
@@ -224,46 +233,48 @@ fn Runtime.serve_request(
 
 // Makes a record that the host owns. If a name is repeated, its last value is kept.
 pub fn Runtime.new_record(edit self, fields: [(Str, HostValue)]) -> HostValue fails Error {
+  @collect_if_due()
   values = Map.of(fields, ((name, value)) => (@machine.symbol(name), @import_value(value)))
   @export_value(@machine.heap.new_record(values.map((key, value) => Field { key, value })))
 }
 
 pub fn Runtime.new_list(edit self, items: [HostValue]) -> HostValue fails Error {
+  @collect_if_due()
   values = items.map(item => @import_value(item))
   @export_value(@machine.heap.new_list(values))
 }
 
 pub fn Runtime.get(edit self, record: HostValue, field: Str) -> HostValue fails Error {
-  (subject, key) = (@import_value(record), @machine.known_symbol(field))
+  (subject, key) = (@import_subject(record), @machine.known_symbol(field))
   var hint: u32 = 0
   value = @machine.heap.get(host, subject, key, edit hint) catch fault { fail Error.fault(fault) }
   @export_value(value)
 }
 
 pub fn Runtime.set(edit self, record: HostValue, field: Str, value: HostValue) fails Error {
-  (subject, key, stored) = (@import_value(record), @machine.symbol(field), @import_value(value))
+  (subject, key, stored) = (@import_subject(record), @machine.symbol(field), @import_value(value))
   var hint: u32 = 0
   @machine.heap.set(host, subject, key, edit hint, stored) catch fault { fail Error.fault(fault) }
 }
 
 pub fn Runtime.item(edit self, list: HostValue, index: Int) -> HostValue fails Error {
-  subject = @import_value(list)
+  subject = @import_subject(list)
   value = @machine.heap.item(host, subject, :int(index)) catch fault { fail Error.fault(fault) }
   @export_value(value)
 }
 
 pub fn Runtime.set_item(edit self, list: HostValue, index: Int, value: HostValue) fails Error {
-  (subject, stored) = (@import_value(list), @import_value(value))
+  (subject, stored) = (@import_subject(list), @import_value(value))
   @machine.heap.set_item(host, subject, :int(index), stored) catch fault { fail Error.fault(fault) }
 }
 
 pub fn Runtime.push(edit self, list: HostValue, value: HostValue) fails Error {
-  (subject, stored) = (@import_value(list), @import_value(value))
+  (subject, stored) = (@import_subject(list), @import_value(value))
   @machine.heap.push(host, subject, stored) catch fault { fail Error.fault(fault) }
 }
 
 pub fn Runtime.size(edit self, list: HostValue) -> Size fails Error {
-  subject = @import_value(list)
+  subject = @import_subject(list)
   @machine.heap.size(subject) catch fault { fail Error.fault(fault) }
 }
 
@@ -279,13 +290,25 @@ pub fn Runtime.keep(edit self, value: HostValue) fails Error {
   if value is :object(_) { @machine.pins.keep(@import_value(value)) }
 }
 
-// Frees what nobody can reach, and the objects and code of disconnected realms.
+// Frees what nobody can reach, and the objects and code of disconnected realms. This also happens
+// by itself, as `Options` says.
 pub fn Runtime.collect(edit self) { @machine.collect() }
 
-// An estimate of the bytes that objects take, including any that are still to be freed.
+// This can only come first in an operation, since a text that was just imported isn't pinned.
+fn Runtime.collect_if_due(edit self) {
+  if @machine.heap.is_collection_due() { @collect() }
+}
+
+// An estimate of the bytes that objects and code take, including any that are still to be freed.
 pub fn Runtime.memory_used(self) -> Int { @machine.heap.bytes_used }
 
 // ---- Between the host's values and the machine's. Both belong to the host's realm.
+
+// For the first value of an operation.
+fn Runtime.import_subject(edit self, value: HostValue) -> Value fails Error {
+  @collect_if_due()
+  @import_value(value)
+}
 
 fn Runtime.import_value(edit self, value: HostValue) -> Value fails Error {
   match value {

@@ -1,4 +1,3 @@
-import membranes
 import ./apps { three_agents, yes }
 
 test "every use by a mini app of a disconnected realm's objects fails" {

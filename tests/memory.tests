@@ -1,6 +1,7 @@
-import membranes { HostValue, Program, Runtime }
-import membranes/syntax { define, give, int, let, list, name, record, text }
-import ./apps { three_agents, yes }
+import membranes { HostValue, Options, Program, Runtime }
+import membranes/syntax { assign, define, give, int, let, list, name, record, repeat_while }
+import membranes/syntax { text, variable, when }
+import ./apps { agent, three_agents, yes }
 
 test "a cycle through two realms and the host is freed once nobody holds it" {
   var (runtime, shop, wallet, _) = three_agents()
@@ -93,4 +94,50 @@ test "a chain of a hundred thousand objects is traced without recursion" {
   before = runtime.memory_used()
   runtime.collect()
   expect runtime.memory_used() == before
+}
+
+const frugal = Options { collect_after_bytes: 10_000 }
+
+test "garbage is collected in a loop, and in a recursion that has no loop" {
+  var runtime = Runtime(frugal)
+  fewer = name("n").minus(int(1))
+  shop = runtime.load("shop", Program([
+    define(
+      "loop",
+      ["n"],
+      [
+        variable("i", int(0)),
+        repeat_while(name("i").is_less_than(int(1).plus(name("n")).times(int(1000))), [
+          assign("i", list([name("i").plus(int(1))]).item(int(0))),
+        ]),
+      ],
+    ),
+    define(
+      "tree",
+      ["n"],
+      [
+        when(name("n").is_greater_than(int(0)), [
+          give(list([name("tree").call([fewer]), name("tree").call([fewer])]).size()),
+        ]),
+      ],
+    ),
+  ]))
+
+  _ = runtime.invoke(shop, each("loop", "tree"), [:int(13)])
+  expect runtime.memory_used() < 20_000
+}
+
+test "the host's own garbage is collected, even if it never calls a mini app" {
+  var runtime = Runtime(frugal)
+  (program, cart, way) = (agent(), runtime.new_record([]), each(0..4))
+  for _ in 0..1000 {
+    match way {
+      0 => runtime.disconnect(runtime.load("short-lived", program))
+      1 => runtime.set(cart, "note", :text("a note"))
+      2 => runtime.release(runtime.new_list([]))
+      else => runtime.release(runtime.new_function("pay", 0))
+    }
+  }
+
+  expect runtime.memory_used() < 30_000
 }

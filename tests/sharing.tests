@@ -1,4 +1,3 @@
-import membranes
 import ./apps { no, three_agents, yes }
 
 test "an object has one identity wherever it goes, and comes home as itself" {

@@ -51,6 +51,8 @@ pub type Instruction =
   | capture(Register, Register)
   | get_captured(Register, u32)
   | jump(Address)
+  // Jumps back to a loop's start. The collector may run here, with this many registers in use.
+  | repeat(Address, Size)
   // These jump if their test comes out as the Bool says.
   | jump_if(Register, Bool, Address)
   | jump_if_equal(Register, Register, Bool, Address)

@@ -49,11 +49,21 @@ inline fn Trace.reach(edit self, id: ObjectId, owner: RealmId) {
   @pending.push((id, owner))
 }
 
+// A collection is due when memory has grown by this share of what the last one left, and by at
+// least this many bytes.
+pub data Pace { growth_percent: u16, min_bytes: Size }
+
+pub inline fn Heap.is_collection_due(self) -> Bool { @bytes_used > @collect_above }
+
+// Counts memory outside the heap that a collection can free.
+pub fn Heap.charge(edit self, bytes: Int) { @bytes_used += bytes }
+
 // Frees all that the roots don't lead to. The roots of a disconnected realm don't count.
-pub fn Heap.collect(edit self, roots: [Root]) {
+// `other_bytes` is how much of what was charged is still in use.
+pub fn Heap.collect(edit self, roots: [Root], other_bytes: Int) {
   marks = @trace(roots)
   @vacant.clear()
-  @bytes_used = 0
+  @bytes_used = other_bytes
 
   // This goes backward so that the lowest ids are reused first, and in order.
   for index, mark in reverse marks {
@@ -66,6 +76,10 @@ pub fn Heap.collect(edit self, roots: [Root]) {
       @bytes_used += object.bytes()
     }
   }
+
+  // Roots, vacant slots and past realms take time to go through too, so they slow the pace.
+  work = @bytes_used + (roots.size + @vacant.size + @connected.size) * value_bytes
+  @collect_above = @bytes_used + max(work * @pace.growth_percent / 100, @pace.min_bytes)
 }
 
 // Tells an object from the earlier ones that had its id.

@@ -126,7 +126,7 @@ fn Compiler.statement(edit self, statement: Statement) {
       start = @here()
       exits = @jumps_if(condition, false)
       @block(body)
-      @emit(:jump(start))
+      @emit(:repeat(start, used))
       @land(exits)
     }
     :throw(error) => @emit(:throw(@operand(error)))

@@ -21,10 +21,12 @@ pub type Heap {
   generations: List<Int> = [],  // One for each object.
   vacant: List<ObjectId> = [],
   pub readonly bytes_used: Int = 0,
+  collect_above: Int,
+  pace: Pace,
   connected: List<Bool> = [true],  // By RealmId, starting with the host. An id is never reused.
 }
 
-pub fn Heap.new() -> Heap { Heap {} }
+pub fn Heap.new(pace: Pace) -> Heap { Heap { collect_above: pace.min_bytes, pace } }
 
 pub fn Heap.add_realm(edit self) -> RealmId {
   @connected.push(true)

@@ -2,9 +2,10 @@ const shop = RealmId(1)
 const wallet = RealmId(2)
 const total = Symbol(0)
 const card = Symbol(1)
+const pace = Pace { growth_percent: 100, min_bytes: 1000 }
 
 fn heap_with_two_realms() -> Heap {
-  var heap = Heap()
+  var heap = Heap(pace)
   expect heap.add_realm() == shop and heap.add_realm() == wallet
   heap
 }
@@ -54,7 +55,7 @@ test "an index has to be a number inside the list" {
 }
 
 test "texts are equal by content, and objects by identity" {
-  var heap = Heap()
+  var heap = Heap(pace)
   texts = ["a", "a", "b"].map(text => heap.new_text(text))
   lists = [heap.new_list([]), heap.new_list([])]
   expect heap.are_equal(texts[0], texts[1]) and not heap.are_equal(texts[0], texts[2])

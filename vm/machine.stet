@@ -1,8 +1,9 @@
 // The interpreter. Calls between realms use the same stack and the same loop as local ones.
+import hint
 import ./bytecode {
   Address, Bytecode, Catcher, Entry, Instruction, Register, Stop, Symbol, window_size,
 }
-import ./heap { Field, Heap, Root }
+import ./heap { Field, Heap, Pace, Root }
 import ./membrane { Fault, RealmId, Value, cross, host }
 import ./pins { Pins }
 
@@ -14,6 +15,9 @@ type App {
   globals: List<Value> = [],
   texts: List<Value> = [],
 }
+
+// An instruction and its catcher take about this much.
+const instruction_bytes = 28
 
 // The host's realm has a little code of its own, and the host acts by running it. That way its
 // calls take the very same path through the membrane as a mini app's.
@@ -44,7 +48,7 @@ type Frame { realm: RealmId, next: Address, base: Size }
 pub data Limits { max_call_depth: Size }
 
 pub type Machine {
-  pub heap: Heap = Heap(),
+  pub heap: Heap,
   pub pins: Pins = Pins(),
   limits: Limits,
   apps: List<App> = [host_app()],  // By RealmId.
@@ -55,7 +59,7 @@ pub type Machine {
   host_base: Size = 0,
 }
 
-pub fn Machine.new(limits: Limits) -> Machine { Machine { limits } }
+pub fn Machine.new(limits: Limits, pace: Pace) -> Machine { Machine { heap: Heap(pace), limits } }
 
 pub fn Machine.load(edit self, program: Bytecode) -> RealmId {
   symbols = program.field_names.map((name, _) => @symbol(name))
@@ -72,6 +76,7 @@ pub fn Machine.load(edit self, program: Bytecode) -> RealmId {
     program.global_functions.map(function => { @heap.new_function(function else return Value.nil) })
 
   texts = program.texts.map(text => @heap.new_text(text))
+  @heap.charge(instructions.size * instruction_bytes)
   @apps.push(App {
     instructions,
     catchers: program.catchers,
@@ -138,8 +143,12 @@ pub fn Machine.abandon(edit self) {
   }
 }
 
+fn Machine.host_frame(self, next: Address) -> Frame {
+  Frame { realm: host, next, base: @host_base }
+}
+
 fn Machine.run_from(edit self, next: Address) -> Progress {
-  match @run(Frame { realm: host, next, base: @host_base }) {
+  match @run(@host_frame(next)) {
     :returned => :ended(:returned(@stack[@host_base]))
     :threw => :ended(:threw(@stack[@host_base]))
     :host_function_called => :waiting(@request())
@@ -160,14 +169,22 @@ fn Machine.request(self) -> Request {
 // ---- Memory
 
 // For the host to call, when all of its objects are pinned.
-pub fn Machine.collect(edit self) {
-  @heap.collect(@roots())
-  for index, edit app in @apps {
-    if not @heap.is_connected(RealmId(u32(index))) { app = App {} }
+pub fn Machine.collect(edit self) { @collect_in(@host_frame(host_calls), 0) }
+
+// Collects while `frame` is running, with this many registers in use.
+fn Machine.collect_in(edit self, frame: Frame, used: Size) {
+  hint.no_inline()
+
+  var code_bytes = 0
+  for index in 1..@apps.size {
+    if not @heap.is_connected(RealmId(u32(index))) { @apps[index] = App {} }
+    code_bytes += @apps[index].instructions.size * instruction_bytes
   }
+
+  @heap.collect(@roots(frame, used), code_bytes)
 }
 
-fn Machine.roots(self) -> List<Root> {
+fn Machine.roots(self, running: Frame, used: Size) -> List<Root> {
   var roots = List<Root>()
   @pins.each(value => roots.push(Root { holder: host, value }))
   for index, app in @apps {
@@ -176,8 +193,12 @@ fn Machine.roots(self) -> List<Root> {
     for value in app.texts { roots.push(Root { holder, value }) }
   }
 
+  for value in @stack[running.base..running.base + used] {
+    roots.push(Root { holder: running.realm, value })
+  }
+
   // A caller's registers in use are exactly those below its callee's window.
-  var end = @host_base
+  var end = running.base
   for frame in reverse @callers {
     for value in @stack[frame.base..end] { roots.push(Root { holder: frame.realm, value }) }
     end = frame.base
@@ -242,7 +263,7 @@ fn Machine.unwind(edit self, thrower: Frame, thrown: Value) -> Frame {
 // ---- The loop
 
 // The instructions that need more than the current window.
-type Transfer = call(Register, u8) | give(Value) | throw(Value) | stop(Stop)
+type Transfer = call(Register, u8) | give(Value) | throw(Value) | collect(Size) | stop(Stop)
 
 fn Machine.run(edit self, start: Frame) -> Stop {
   var frame = start
@@ -251,7 +272,11 @@ fn Machine.run(edit self, start: Frame) -> Stop {
       edit app = @apps[u32(frame.realm)]
       edit window = @stack[frame.base..frame.base + window_size]
       match run_window(frame.realm, edit app, edit window, edit @heap, edit frame.next) {
-        :call(at, count) => frame = @enter(frame, at, count)
+        :call(at, count) => {
+          if @heap.is_collection_due() { @collect_in(frame, Int(at) + count + 1) }
+          frame = @enter(frame, at, count)
+        }
+        :collect(used) => @collect_in(frame, used)
         :give(result) => frame = @leave(frame, result)
         :throw(error) => frame = @unwind(frame, error)
         :stop(stop) => {
@@ -319,6 +344,10 @@ inline fn run_window(
       :get_captured(to, index) => window[to] = heap.captures(window[0])[index]
 
       :jump(target) => next = target
+      :repeat(start, used) => {
+        next = start
+        if heap.is_collection_due() { return :collect(used) }
+      }
       :jump_if(a, truth, target) => {
         :bool(condition) = window[a] else fail Fault.wrong_type
         if condition == truth { next = target }

@@ -2,6 +2,11 @@ import ../syntax { Definition, Expr, assign, bool, define, give, global, int, na
 import ../syntax { attempt, closure, let, list, record, repeat_while, text, throw, variable, when }
 import ./compiler
 
+// It collects at every chance, so that a value which the collector misses is soon noticed.
+fn new_machine() -> Machine {
+  Machine(Limits { max_call_depth: 100 }, Pace { growth_percent: 0, min_bytes: 0 })
+}
+
 // For calls that throw nothing but faults.
 fn Machine.result_of(edit self, function: Value, arguments: [Value]) -> Value fails Fault {
   match @call(function, arguments) {
@@ -13,7 +18,7 @@ fn Machine.result_of(edit self, function: Value, arguments: [Value]) -> Value fa
 
 // Loads a program, and calls its function main.
 fn run_main(definitions: [Definition], arguments: [Value] = []) -> Value {
-  var machine = Machine(Limits { max_call_depth: 100 })
+  var machine = new_machine()
   realm = machine.load(compiler.compile(definitions))
   machine.result_of(machine.global(realm, "main") else panic("the program has a main"), arguments)
 }
@@ -85,7 +90,7 @@ test "a call needs a function and the right number of arguments" {
 }
 
 test "a function that goes to another realm is called there, and comes back as itself" {
-  var machine = Machine(Limits { max_call_depth: 100 })
+  var machine = new_machine()
   program = compiler.compile([
     define("same", ["x"], [give(name("x"))]),
     define("main", ["other"], [give(name("other").call([name("main")]).equals(name("main")))]),
@@ -138,7 +143,7 @@ test "texts are joined with texts and numbers" {
 }
 
 test "programs that number their fields differently agree on them once loaded" {
-  var machine = Machine(Limits { max_call_depth: 100 })
+  var machine = new_machine()
   make = define("main", [], [give(record([("tax", int(1)), ("fee", int(2))]))])
   read = define("main", ["x"], [give(name("x").get("fee"))])
   mains = [make, read].map(main => {
