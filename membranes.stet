@@ -109,6 +109,16 @@ pub fn Runtime.disconnect(edit self, realm: Realm) {
 
 pub fn Runtime.is_connected(self, realm: Realm) -> Bool { @machine.heap.is_connected(realm.id) }
 
+// `objects` counts the different objects that the holder has wrappers for.
+pub data Holding { holder: Party, objects: Size }
+
+// Lists who can still reach a wrapper for one of the realm's objects: the host, and then mini apps
+// in the order that they were loaded. It works before or after a disconnect. So that a wrapper in
+// garbage doesn't count, it visits every live object in the runtime.
+pub fn Runtime.holders(self, realm: Realm) -> List<Holding> {
+  @machine.holders(realm.id).map(((holder, objects)) => Holding { holder: party(holder), objects })
+}
+
 pub fn Runtime.name(self, party: Party) -> Str {
   @names[u32(if party is :app(realm) { realm.id } else { host })]
 }

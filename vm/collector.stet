@@ -11,17 +11,18 @@ type Mark = unreached | live | cut
 // `pending` has the live objects whose contents are still to be visited, each with its owner.
 type Trace { marks: List<Mark>, pending: List<(ObjectId, RealmId)> = [] }
 
-fn Heap.trace(self, roots: [Root]) -> List<Mark> {
+// Calls `on_wrapper` for each place that can be reached and has a wrapper, with that place's realm.
+fn Heap.trace(self, roots: [Root], on_wrapper: fn(RealmId, Wrapper)) -> List<Mark> {
   var trace = Trace { marks: List.filled(@objects.size, Mark.unreached) }
   for root in roots {
-    if @is_connected(root.holder) { @visit(edit trace, root.holder, root.value) }
+    if @is_connected(root.holder) { @visit(edit trace, root.holder, root.value, on_wrapper) }
   }
 
   while trace.pending.pop() is some((id, owner)) {
     match @objects[u32(id)] {
-      :record(fields) => for field in fields { @visit(edit trace, owner, field.value) }
+      :record(fields) => for field in fields { @visit(edit trace, owner, field.value, on_wrapper) }
       :list(values) | :function(_, values) => for value in values {
-        @visit(edit trace, owner, value)
+        @visit(edit trace, owner, value, on_wrapper)
       }
       :text(_) | :empty => panic("a live object is a record, a list or a function")
     }
@@ -30,15 +31,24 @@ fn Heap.trace(self, roots: [Root]) -> List<Mark> {
   trace.marks
 }
 
-inline fn Heap.visit(self, edit trace: Trace, holder: RealmId, value: Value) {
+inline fn Heap.visit(
+  self,
+  edit trace: Trace,
+  holder: RealmId,
+  value: Value,
+  on_wrapper: fn(RealmId, Wrapper),
+) {
   match value {
     :nil | :bool(_) | :int(_) | :fault(_) => {}
     :text(id) => trace.marks[u32(id)] = :live
     :local(id) => trace.reach(id, holder)
-    :wrapper(wrapper) => if @is_connected(wrapper.owner) {
-      trace.reach(wrapper.target, wrapper.owner)
-    } else {
-      trace.marks[u32(wrapper.target)] = :cut
+    :wrapper(wrapper) => {
+      on_wrapper(holder, wrapper)
+      if @is_connected(wrapper.owner) {
+        trace.reach(wrapper.target, wrapper.owner)
+      } else {
+        trace.marks[u32(wrapper.target)] = :cut
+      }
     }
   }
 }
@@ -47,6 +57,16 @@ inline fn Trace.reach(edit self, id: ObjectId, owner: RealmId) {
   if @marks[u32(id)] == :live { return }
   @marks[u32(id)] = :live
   @pending.push((id, owner))
+}
+
+// Returns the realms that hold any of the owner's objects, in order, each with how many it holds.
+pub fn Heap.holders(self, roots: [Root], owner: RealmId) -> List<(RealmId, Int)> {
+  var held = Map<RealmId, Set<ObjectId>>()
+  _ = @trace(roots, (holder, wrapper) => {
+    if wrapper.owner == owner { held.get_or_insert(holder, Set()).add(wrapper.target) }
+  })
+
+  held.map((holder, objects) => (holder, objects.size)).sorted_by(((holder, _)) => u32(holder))
 }
 
 // A collection is due when memory has grown by this share of what the last one left, and by at
@@ -61,7 +81,7 @@ pub fn Heap.charge(edit self, bytes: Int) { @bytes_used += bytes }
 // Frees all that the roots don't lead to. The roots of a disconnected realm don't count.
 // `other_bytes` is how much of what was charged is still in use.
 pub fn Heap.collect(edit self, roots: [Root], other_bytes: Int) {
-  marks = @trace(roots)
+  marks = @trace(roots, (_, _) => {})
   @vacant.clear()
   @bytes_used = other_bytes
 

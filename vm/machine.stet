@@ -171,6 +171,10 @@ fn Machine.request(self) -> Request {
 // For the host to call, when all of its objects are pinned.
 pub fn Machine.collect(edit self) { @collect_in(@host_frame(host_calls), 0) }
 
+pub fn Machine.holders(self, owner: RealmId) -> List<(RealmId, Int)> {
+  @heap.holders(@roots(@host_frame(host_calls), 0), owner)
+}
+
 // Collects while `frame` is running, with this many registers in use.
 fn Machine.collect_in(edit self, frame: Frame, used: Size) {
   hint.no_inline()

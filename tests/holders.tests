@@ -1,0 +1,62 @@
+import membranes { Holding, Party }
+import ./apps { three_agents, yes }
+
+fn holding(holder: Party, objects: Size) -> Holding { Holding { holder, objects } }
+
+test "holders are listed before and after a disconnect, until they let go" {
+  var (runtime, shop, wallet, coupons) = three_agents()
+  expect runtime.holders(shop) == []
+
+  cart = runtime.invoke(shop, "make_cart", [])
+  lines = runtime.get(cart, "lines")
+  _ = runtime.invoke(coupons, "keep", [cart])
+  basket = runtime.get(runtime.invoke(wallet, "make_cart", []), "lines")
+  for object in [cart, lines, cart] { runtime.push(basket, object) }
+  runtime.release(lines)
+
+  everyone = [holding(:host, 1), holding(:app(wallet), 2), holding(:app(coupons), 1)]
+  expect runtime.holders(shop) == everyone
+  runtime.disconnect(shop)
+  expect runtime.holders(shop) == everyone
+  runtime.collect()
+  expect runtime.holders(shop) == everyone
+
+  runtime.release(cart)
+  _ = runtime.invoke(coupons, "keep", [:nil])
+  expect runtime.holders(shop) == [holding(:app(wallet), 2)]
+  runtime.disconnect(wallet)
+  expect runtime.holders(shop) == []
+}
+
+test "a realm that only passed an object on doesn't hold it" {
+  var (runtime, shop, wallet, _) = three_agents()
+  runtime.release(runtime.invoke(wallet, "echo", [runtime.invoke(shop, "make_cart", [])]))
+  expect runtime.holders(shop) == []
+}
+
+test "a callback holds what it captured, for as long as someone can call it" {
+  var (runtime, shop, wallet, _) = three_agents()
+  cart = runtime.invoke(shop, "make_cart", [])
+  getter = runtime.invoke(wallet, "make_getter", [cart])
+  _ = runtime.invoke(shop, "keep", [getter])
+  runtime.release(cart)
+  runtime.release(getter)
+  expect runtime.holders(shop) == [holding(:app(wallet), 1)]
+
+  // Only the shop could call it.
+  runtime.disconnect(shop)
+  expect runtime.holders(shop) == []
+}
+
+test "a call in progress holds its arguments" {
+  var (runtime, shop, wallet, _) = three_agents()
+  cart = runtime.invoke(shop, "make_cart", [])
+  _ = runtime.invoke(wallet, "catch", [runtime.new_function("audit", 1), cart], (edit inner, _) => {
+    inner.release(cart)
+    inner.disconnect(shop)
+    expect inner.holders(shop) == [holding(:app(wallet), 1)]
+    yes
+  })
+
+  expect runtime.holders(shop) == []
+}
