@@ -47,6 +47,7 @@ pub type Error =
   | fault(Fault)       // The runtime threw this, and nothing caught it.
   | thrown(HostValue)  // A mini app threw something else, and nothing caught it.
   | released           // The host used a handle that it no longer holds.
+  | out_of_steps
   | no_such_global(Text)
   | not_served(Text)  // A host function was called during a call that was given no `serve`.
 
@@ -57,6 +58,7 @@ Error is Shown {
       :thrown(:text(message)) => "a mini app threw an error: {message}"
       :thrown(_) => "a mini app threw an error"
       :released => "the handle was released"
+      :out_of_steps => "the call took more steps than Options.max_steps"
       :no_such_global(name) => "the mini app defines nothing named {name}"
       :not_served(name) => "nothing serves the host function {name}"
     }
@@ -70,13 +72,18 @@ pub data Options {
   // The same, for host functions that call back into mini apps. Each level takes native stack.
   max_host_depth: Size = 200,
 
+  // Each call and each pass of a loop is a step. One call by the host, with all that it leads to,
+  // fails with `:out_of_steps` rather than take more. That lets the host get back control from a
+  // mini app that is stuck, and disconnect it.
+  max_steps: Size? = none,
+
   // Garbage is collected when `memory_used` has grown by this share, and by at least this much.
   collect_after_percent: u16 = 100,
   collect_after_bytes: Size = 1 << 20,
 }
 
 // It is unique so that a realm can't be disconnected in a copy by mistake.
-pub unique type Runtime { machine: Machine, max_host_depth: Size, names: List<Text> = ["host"] }
+pub unique type Runtime { machine: Machine, options: Options, names: List<Text> = ["host"] }
 
 pub fn Runtime.new(options: Options = Options {}) -> Runtime {
   limits = Limits { max_call_depth: options.max_call_depth }
@@ -85,7 +92,7 @@ pub fn Runtime.new(options: Options = Options {}) -> Runtime {
     min_bytes: options.collect_after_bytes,
   }
 
-  Runtime { machine: Machine(limits, pace), max_host_depth: options.max_host_depth }
+  Runtime { machine: Machine(limits, pace), options }
 }
 
 // ---- Realms
@@ -187,12 +194,18 @@ fn Runtime.run(
   serve: fn(edit Runtime, HostCall) -> HostValue fails Error,
 ) -> HostValue fails Error {
   values = arguments.map(argument => @import_value(argument))
+  is_outermost = @machine.pins.open_scope_count() == 0
+  if is_outermost {
+    @machine.steps_left = @options.max_steps else Int.max_value()
+  }
+
   var progress = @machine.call(function, values)
   loop {
     match progress {
       :ended(:returned(result)) => return @export_value(result)
       :ended(:threw(:fault(fault))) => fail Error.fault(fault)
       :ended(:threw(error)) => fail Error.thrown(@export_value(error))
+      :out_of_steps => fail Error.out_of_steps
       :waiting(request) => {
         outcome = @run_host_function(request, serve) catch error {
           @machine.abandon()
@@ -210,7 +223,10 @@ fn Runtime.run_host_function(
   request: Request,
   serve: fn(edit Runtime, HostCall) -> HostValue fails Error,
 ) -> Outcome fails Error {
-  if @machine.pins.open_scope_count() >= @max_host_depth { return :threw(:fault(:too_deep)) }
+  if @machine.pins.open_scope_count() >= @options.max_host_depth {
+    return :threw(:fault(:too_deep))
+  }
+
   @machine.pins.open_scope()
   outcome = @serve_request(request, serve) catch error {
     @machine.pins.close_scope()

@@ -51,7 +51,8 @@ pub type Instruction =
   | capture(Register, Register)
   | get_captured(Register, u32)
   | jump(Address)
-  // Jumps back to a loop's start. The collector may run here, with this many registers in use.
+  // Jumps back to a loop's start. Like a call, it counts as a step, and the collector may run
+  // there. The number is of the registers in use.
   | repeat(Address, Size)
   // These jump if their test comes out as the Bool says.
   | jump_if(Register, Bool, Address)
@@ -66,7 +67,7 @@ pub type Instruction =
   // Hands control to the host. Only the host's own realm has this.
   | stop(Stop)
 
-pub type Stop = returned | threw | host_function_called
+pub type Stop = returned | threw | host_function_called | out_of_steps
 
 // Where to go on if an instruction throws, and the register that gets the error.
 pub data Catcher { address: Address, register: Register }

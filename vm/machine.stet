@@ -50,6 +50,7 @@ pub data Limits { max_call_depth: Size }
 pub type Machine {
   pub heap: Heap,
   pub pins: Pins = Pins(),
+  pub steps_left: Int = Int.max_value(),
   limits: Limits,
   apps: List<App> = [host_app()],  // By RealmId.
   symbols: Map<Text, Symbol> = Map(),
@@ -109,8 +110,8 @@ pub fn Machine.global(self, realm: RealmId, name: Str) -> Value? fails Fault {
 
 pub type Outcome = returned(Value) | threw(Value)
 
-// A call either ends, or waits for the host to `answer` a call of one of its functions.
-pub type Progress = ended(Outcome) | waiting(Request)
+// A call ends, waits for the host to `answer` a call of one of its functions, or has been given up.
+pub type Progress = ended(Outcome) | waiting(Request) | out_of_steps
 pub data Request { name: Text, caller: RealmId, arguments: List<Value> }
 
 pub fn Machine.new_host_function(edit self, name: Str, arity: u8) -> Value {
@@ -125,6 +126,9 @@ pub fn Machine.call(edit self, function: Value, arguments: [Value]) -> Progress 
   @stack[@host_base] = function
   @stack[@host_base + 1..@host_base + 1 + arguments.size].copy_from(arguments)
   @apps[u32(host)].instructions[host_calls] = :call(0, count)
+
+  // Past this point the call begins, so there is one to `abandon` if the steps run out.
+  if @steps_left == 0 { return :out_of_steps }
   @run_from(host_calls)
 }
 
@@ -135,7 +139,7 @@ pub fn Machine.answer(edit self, outcome: Outcome) -> Progress {
   @run_from(if outcome is :returned(_) { host_function_gives } else { host_function_throws })
 }
 
-// Gives up the call that is waiting, and runs none of its catchers.
+// Gives up the host's innermost call, and runs none of its catchers.
 pub fn Machine.abandon(edit self) {
   while @callers.pop() is some(frame) {
     @host_base = frame.base
@@ -152,6 +156,10 @@ fn Machine.run_from(edit self, next: Address) -> Progress {
     :returned => :ended(:returned(@stack[@host_base]))
     :threw => :ended(:threw(@stack[@host_base]))
     :host_function_called => :waiting(@request())
+    :out_of_steps => {
+      @abandon()
+      :out_of_steps
+    }
   }
 }
 
@@ -275,8 +283,17 @@ fn Machine.run(edit self, start: Frame) -> Stop {
     {
       edit app = @apps[u32(frame.realm)]
       edit window = @stack[frame.base..frame.base + window_size]
-      match run_window(frame.realm, edit app, edit window, edit @heap, edit frame.next) {
+      match run_window(
+        frame.realm,
+        edit app,
+        edit window,
+        edit @heap,
+        edit frame.next,
+        edit @steps_left,
+      ) {
         :call(at, count) => {
+          if @steps_left == 0 { return :out_of_steps }
+          @steps_left -= 1
           if @heap.is_collection_due() { @collect_in(frame, Int(at) + count + 1) }
           frame = @enter(frame, at, count)
         }
@@ -301,6 +318,7 @@ inline fn run_window(
   edit window: [Value],
   edit heap: Heap,
   edit next: Address,
+  edit steps_left: Int,
 ) -> Transfer fails Fault {
   require window.size == window_size
 
@@ -349,6 +367,8 @@ inline fn run_window(
 
       :jump(target) => next = target
       :repeat(start, used) => {
+        if steps_left == 0 { return :stop(:out_of_steps) }
+        steps_left -= 1
         next = start
         if heap.is_collection_due() { return :collect(used) }
       }
