@@ -1,0 +1,208 @@
+// Runs random mini apps in the real runtime and in the model, and compares all that can be seen.
+import membranes { Error, HostCall, HostValue, Options, Party, Program, Realm, Runtime }
+import random
+import ./model { Model, Plain }
+import ./random_programs { Kind, random_program }
+
+const max_depth = 5
+
+type Pair { real: HostValue, plain: Plain }
+
+// A realm's number in the model is its position in `parties`.
+type Both {
+  runtime: Runtime,
+  model: Model = Model { max_depth },
+  parties: List<Party> = [:host],
+  global_names: List<Text> = [],
+  held: List<Pair> = [],  // The objects that the host holds.
+}
+
+fn serve(edit runtime: Runtime, call: HostCall, victim: Realm?) -> HostValue fails Error {
+  if victim is some(realm) { runtime.disconnect(realm) }
+  match call.name {
+    "apply" => runtime.call(call.arguments[1], call.arguments, (edit inner, next) => {
+      serve(edit inner, next, victim)
+    })
+    "raise" => fail Error.thrown(call.arguments[0])
+    else => call.arguments[0]
+  }
+}
+
+// The host starts with three functions, and a record and a list to start mini apps with.
+fn Both.new(options: Options) -> Both {
+  var both = Both { runtime: Runtime(options) }
+  for title in ["echo", "raise", "apply"] {
+    both.hold(both.runtime.new_function(title, 2), both.model.make(0, :host_function(title)))
+  }
+
+  (real, plain) = (both.runtime.new_record([]), both.model.make(0, :record(Map())))
+  both.hold(real, plain)
+  both.hold(both.runtime.new_list([real]), both.model.make(0, :list([plain])))
+  values = [Pair { real: :int(3), plain: :int(3) }, both.held[3], both.held[4], both.held[2]]
+  for at, kind in Kind.all { both.runtime.set(real, kind.name, values[at].real) }
+  both.model.things[3].body =
+    :record(Map.of(Kind.all, kind => (Text(kind.name), values[Int(kind)].plain)))
+  both
+}
+
+fn Both.hold(edit self, real: HostValue, plain: Plain) {
+  if real is :object(_) { @held.push_unique(Pair { real, plain }) }
+}
+
+fn Both.realm(self, number: Int) -> Realm {
+  :app(realm) = @parties[number] else panic("only the host is number 0")
+  realm
+}
+
+fn Both.global(edit self, number: Int, name: Str) -> Pair {
+  plain = @model.globals[number].get(name) else panic("every program has the same globals")
+  Pair { real: @runtime.global(@realm(number), name), plain: @model.pass(plain, 0) }
+}
+
+fn Both.load(edit self, seed: Int) {
+  definitions = random_program(seed)
+  @global_names = definitions.map(definition => definition.name)
+  @parties.push(:app(@runtime.load("app", Program(definitions))))
+  @model.load(definitions)
+  @call(@global(@parties.size - 1, "start"), [@held[3]], none)
+}
+
+fn Both.call(edit self, function: Pair, arguments: [Pair], victim: Int?) {
+  var threw = false, model_threw = false
+  realm = victim.map(number => @realm(number))
+  values = arguments.map(pair => pair.real)
+  real = @runtime.call(
+    function.real,
+    values,
+    (edit inner, call) => serve(edit inner, call, realm),
+  ) catch error {
+    threw = true
+    match error {
+      :thrown(value) => value
+      :fault(fault) => :fault(fault)
+      else => fail error
+    }
+  }
+
+  @model.victim = victim
+  plain = @model.call(0, function.plain, arguments.map(pair => pair.plain)) catch thrown {
+    model_threw = true
+    thrown.error
+  }
+
+  expect threw == model_threw
+  @hold(function.real, function.plain)
+  @hold(real, plain)
+  @compare(Pair { real, plain })
+}
+
+// Walks all that the host can reach in both, and expects the objects to match one for one.
+fn Both.compare(edit self, result: Pair) {
+  for owner in 1..@parties.size {
+    counts = @model.holders(owner, @held.map(pair => pair.plain))
+    expected =
+      List.filled_by(counts.size, at => (@parties[at], counts[at])).filter(row => row.1 > 0)
+    expect @runtime.holders(@realm(owner)).map(row => (row.holder, Int(row.objects))) == expected
+  }
+
+  var pending = [result] + @held, seen = Map<HostValue, Plain>(), seen_plain = Set<Plain>()
+  for number in 1..@parties.size {
+    expect @runtime.is_connected(@realm(number)) != @model.disconnected.has(number)
+    if @model.disconnected.has(number) { continue }
+    for name in copy @global_names { pending.push(@global(number, name)) }
+  }
+
+  while pending.pop() is some(pair) {
+    if seen.get(pair.real) is some(known) {
+      expect known == pair.plain
+    } else {
+      seen[pair.real] = pair.plain
+      expect seen_plain.add(pair.plain)
+      pending.append(@contents(pair))
+    }
+  }
+
+  for real, _ in seen {
+    if not @held.any(pair => pair.real == real) { @runtime.release(real) }
+  }
+}
+
+// Compares two values apart from their contents, and returns those.
+fn Both.contents(edit self, pair: Pair) -> List<Pair> {
+  :thing(id) = pair.plain else {
+    expect pair.real == host_value(pair.plain)
+    return []
+  }
+
+  thing = copy @model.things[@model.original(id)]
+  expect pair.real is :object(handle) and handle.owner() == @parties[thing.realm]
+  if @model.disconnected.has(thing.realm) {
+    expect @runtime.size(pair.real) fails :fault(:disconnected)
+    return []
+  }
+
+  match thing.body {
+    :record(fields) => fields.map((field, value) => {
+      Pair { real: @runtime.get(pair.real, field), plain: @model.pass(value, 0) }
+    })
+    :list(items) => {
+      expect @runtime.size(pair.real) == items.size
+      List.filled_by(items.size, at => {
+        Pair { real: @runtime.item(pair.real, at), plain: @model.pass(items[at], 0) }
+      })
+    }
+    else => []
+  }
+}
+
+fn host_value(plain: Plain) -> HostValue {
+  match plain {
+    :nil => :nil
+    :bool(truth) => :bool(truth)
+    :int(n) => :int(n)
+    :text(text) => :text(text)
+    :fault(fault) => :fault(fault)
+    :thing(_) => panic("an object has no one counterpart")
+  }
+}
+
+fn Both.step(edit self, edit rng: random.Rng) {
+  number = 1 + rng.below(@parties.size - 1)
+  if @model.disconnected.has(number) {
+    return if rng.chance(0.4) { @load(rng.below(1 << 40)) }
+  }
+
+  // The host's first five objects are never released.
+  if @held.size > 8 {
+    @runtime.release(@held.remove(5 + rng.below(@held.size - 5)).real)
+  }
+
+  // The arguments come from any realm, which is how objects get around.
+  connected = List.filled_by(@parties.size, at => at).filter(at => not @model.disconnected.has(at))
+  arguments = [Kind.record, Kind.function].map(kind => {
+    source = connected[rng.below(connected.size)]
+    if source == 0 {
+      return @held[if kind == :record { 3 } else { rng.below(3) }]
+    }
+
+    @global(source, if kind == :record { "<record>" } else { random_function(edit rng) })
+  })
+
+  for argument in arguments { @hold(argument.real, argument.plain) }
+  victim = if rng.chance(0.1) { some(1 + rng.below(@parties.size - 1)) } else { none }
+  @call(@global(number, random_function(edit rng)), arguments, victim)
+}
+
+fn random_function(edit rng: random.Rng) -> Text {
+  rng.choice(random_programs.function_names + ["<function>"]) else panic("there are four")
+}
+
+test "random mini apps do the same in the runtime and in the model" {
+  set_time_limit(120s)
+
+  // The runtime collects at every chance, so that a value which the collector misses is noticed.
+  options = Options { max_call_depth: max_depth, collect_after_percent: 0, collect_after_bytes: 0 }
+  var rng = random.new(each(0..1000)), both = Both(options)
+  for _ in 0..3 { both.load(rng.below(1 << 40)) }
+  for _ in 0..30 { both.step(edit rng) }
+}

@@ -1,0 +1,159 @@
+// Writes random mini apps. So that most of their code gets to run, they keep to one convention, and
+// break it only now and then: a list holds records, a function takes a record and a function and
+// gives or throws a record, and each global and field holds the kind of value that it is named for.
+import random
+import membranes/syntax { Definition, Expr, Statement, assign, attempt, closure, define }
+import membranes/syntax { evaluate, fault, give, global, int, let, list, name, nil, record }
+import membranes/syntax { repeat_while, text, throw, variable, when }
+
+pub type Kind = number | record | list | function
+
+pub const function_names: List<Text> = ["<first>", "<second>", "<third>"]
+
+pub fn global_name(kind: Kind) -> Text { "<{kind.name}>" }
+
+type Local { label: Text, kind: Kind, is_variable: Bool }
+type Writer { rng: random.Rng, locals: List<Local> = [], labels: Int = 0 }
+
+// Its function "start" takes a record, and copies that record's fields to the globals.
+pub fn random_program(seed: Int) -> List<Definition> {
+  var writer = Writer { rng: random.new(seed) }
+  start = Kind.all.map(kind => assign(global_name(kind), name("<seed>").get(kind.name)))
+  functions = function_names.map(title => {
+    (parameters, body) = writer.function(2)
+    define(title, parameters, body)
+  })
+
+  globals = Kind.all.map(kind => global(global_name(kind))) + [global("<caught>")]
+  globals + functions + [define("start", ["<seed>"], start)]
+}
+
+fn Writer.kind(edit self) -> Kind { Kind.all[@rng.below(Kind.all.size)] }
+
+fn Writer.declare(edit self, kind: Kind, is_variable: Bool = false) -> Text {
+  @labels += 1
+  @locals.push(Local { label: "<{@labels}>", kind, is_variable })
+  "<{@labels}>"
+}
+
+fn Writer.function(edit self, depth: Int) -> (List<Text>, List<Statement>) {
+  outer = copy @locals
+  @locals.retain(local => not local.is_variable)
+  parameters: List<Text> = [@declare(:record), @declare(:function)]
+  body = @block(depth) + [give(@value(:record, depth))]
+  @locals = outer
+  (parameters, body)
+}
+
+fn Writer.block(edit self, depth: Int) -> List<Statement> {
+  count = @locals.size
+  statements = List.filled_by(1 + @rng.below(3), _ => @statements(depth)).join([])
+  @locals.truncate(count)
+  statements
+}
+
+fn Writer.statements(edit self, depth: Int) -> List<Statement> {
+  kind = @kind()
+  match @rng.below(if depth > 0 { 13 } else { 8 }) {
+    0 => {
+      (value, is_variable) = (@value(kind, depth), @rng.chance(0.5))
+      label = @declare(kind, is_variable)
+      [if is_variable { variable(label, value) } else { let(label, value) }]
+    }
+    1 | 2 => {
+      variables = @locals.filter(local => local.is_variable and local.kind == kind)
+      [assign(@rng.choice(variables)?.label else global_name(kind), @value(kind, depth))]
+    }
+    3 => [@value(:record, depth).set(kind.name, @value(kind, depth))]
+    4 => [@value(:list, depth).push(@value(:record, depth))]
+    5 => [@value(:list, depth).set_item(@index(), @value(:record, depth))]
+    6 => [evaluate(@call(depth))]
+    7 => [when(@condition(depth), [throw(@value(:record, depth))])]
+    8 => [when(@condition(depth), @block(depth - 1), @block(depth - 1))]
+    9 => [when(@condition(depth), [give(@value(:record, depth))])]
+    10 => {
+      // The body doesn't know of the counter, so the loop always ends.
+      @labels += 1
+      counter = "<{@labels}>"
+      body = @block(depth - 1) + [assign(counter, name(counter).plus(int(1)))]
+      [variable(counter, int(0)), repeat_while(name(counter).is_less_than(int(2)), body)]
+    }
+    else => {
+      body = @block(depth - 1) + [evaluate(@call(depth))]
+      error = @declare(:record)
+      handler = [assign("<caught>", name(error))] + @block(depth - 1)
+      _ = @locals.pop()
+      [attempt(body, error, handler)]
+    }
+  }
+}
+
+fn Writer.index(edit self) -> Expr {
+  int(if @rng.chance(0.9) { 0 } else { @rng.between(-1, 3) })
+}
+
+fn Writer.call(edit self, depth: Int) -> Expr {
+  function = @value(:function, depth - 1)
+  if @rng.chance(0.01) { return function.call([]) }
+  function.call([@value(:record, depth - 1), @value(:function, depth - 1)])
+}
+
+fn Writer.condition(edit self, depth: Int) -> Expr {
+  kind = @kind()
+  match @rng.below(if depth > 0 { 9 } else { 6 }) {
+    0 => @value(:number, depth).is_less_than(@value(:number, depth))
+    1 => @value(:number, depth).is_greater_than(@value(:number, depth))
+    2 => name("<caught>").equals(fault(:disconnected))
+    3..=5 => @value(kind, depth).equals(@value(kind, depth))
+    6 => @condition(depth - 1).negated()
+    7 => @condition(depth - 1).and_also(@condition(depth - 1))
+    else => @condition(depth - 1).or_else(@condition(depth - 1))
+  }
+}
+
+fn Writer.value(edit self, kind: Kind, depth: Int) -> Expr {
+  if @rng.chance(0.01) { return @stray_value() }
+  match @rng.below(if depth > 0 { 7 } else { 4 }) {
+    0 => name(global_name(kind))
+    1 | 2 =>
+      name(@rng.choice(@locals.filter(local => local.kind == kind))?.label else global_name(kind))
+    3 | 4 => @value(:record, depth - 1).get(kind.name)
+    else => @new_value(kind, depth)
+  }
+}
+
+fn Writer.stray_value(edit self) -> Expr {
+  match @rng.below(5) {
+    0 => nil()
+    1 => int(Int.min_value())
+    2 => text("no. ").joined(@value(:number, 0))
+    3 => @condition(1)
+    else => @value(@kind(), 0)
+  }
+}
+
+fn Writer.new_value(edit self, kind: Kind, depth: Int) -> Expr {
+  match (kind, @rng.below(4)) {
+    (:number, 0) => int(@rng.between(-3, 9))
+    (:number, 1) => @value(:list, depth - 1).size()
+    (:number, _) => {
+      operators: List<syntax.Operator> = [:plus, :minus, :times, :divided_by, :remainder]
+      operator = operators[@rng.below(operators.size)]
+      :arithmetic(operator, @value(:number, depth - 1), @value(:number, depth))
+    }
+    (:record, 0) => @call(depth)
+    (:record, 1) => @value(:list, depth - 1).item(@index())
+    (:record, _) => {
+      var fields = Kind.all.map(field => (Text(field.name), @value(field, depth - 1)))
+      fields.push(("note", text("no. ").joined(int(@labels))))
+      @rng.shuffle(edit fields)
+      record(fields)
+    }
+    (:list, _) => list(List.filled_by(1 + @rng.below(2), _ => @value(:record, depth - 1)))
+    (:function, 0) => name(function_names[@rng.below(function_names.size)])
+    (:function, _) => {
+      (parameters, body) = @function(depth - 1)
+      closure(parameters, body)
+    }
+  }
+}
