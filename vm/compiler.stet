@@ -3,7 +3,7 @@ import ../syntax { Comparison, Definition, Expr, Function, Operator, Statement }
 import ./bytecode { Address, Bytecode, Catcher, Entry, Instruction, Register, Symbol, window_size }
 
 // This many levels of blocks and expressions fit on any native stack.
-const max_nesting = 500
+const max_nesting = 300
 
 pub type Mistake =
   | defined_twice(Text)

@@ -59,7 +59,7 @@ test "a function can hold 255 values at once" {
 
 test "deep nesting is refused, and doesn't overflow the stack" {
   var sum = name("n")
-  for _ in 0..400 { sum = sum.plus(int(1)) }
+  for _ in 0..290 { sum = sum.plus(int(1)) }
   expect mistake_in([give(sum)]) is none
   for _ in 0..2000 { sum = sum.plus(int(1)) }
   expect mistake_in([give(sum)]) == :nested_too_deeply
