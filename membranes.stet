@@ -66,7 +66,7 @@ Error is Shown {
 }
 
 pub data Options {
-  // A call that would go deeper throws the fault `too_deep`. Each level takes up to 4 KB.
+  // A call that would go deeper throws the fault `too_deep`. Each level takes under 3 KB.
   max_call_depth: Size = 10_000,
 
   // The same, for host functions that call back into mini apps. Each level takes native stack.

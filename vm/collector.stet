@@ -106,9 +106,9 @@ pub fn Heap.collect(edit self, roots: [Root], other_bytes: Int) {
 pub fn Heap.generation(self, id: ObjectId) -> Int { @generations[u32(id)] }
 
 // These are estimates, which leave out a list's spare room and the allocator's own records.
-const slot_bytes = 48
-const field_bytes = 24
-const value_bytes = 16
+const slot_bytes = 40
+const field_bytes = 13
+const value_bytes = 9
 
 inline fn Object.bytes(self) -> Int {
   slot_bytes + match self {

@@ -17,7 +17,7 @@ type App {
 }
 
 // An instruction and its catcher take about this much.
-const instruction_bytes = 28
+const instruction_bytes = 24
 
 // The host's realm has a little code of its own, and the host acts by running it. That way its
 // calls take the very same path through the membrane as a mini app's.
