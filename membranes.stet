@@ -44,7 +44,7 @@ Handle is Equal
 pub type HostValue = nil | bool(Bool) | int(Int) | text(Text) | fault(Fault) | object(Handle)
 
 pub type Error =
-  | fault(Fault)       // The runtime threw this, and nothing caught it.
+  | fault(Fault)       // A fault was thrown, and nothing caught it.
   | thrown(HostValue)  // A mini app threw something else, and nothing caught it.
   | released           // The host used a handle that it no longer holds.
   | out_of_steps
