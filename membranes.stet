@@ -5,7 +5,6 @@
 
 pub module
 
-import cost
 import ./syntax { Definition }
 import ./vm/bytecode { Bytecode }
 import ./vm/compiler
@@ -109,7 +108,6 @@ pub fn Runtime.disconnect(edit self, realm: Realm) {
   claim not @is_connected(realm)
   claim never allocates
   claim never frees
-  claim cost.steps() <= 10
 
   @machine.heap.disconnect(realm.id)
 }

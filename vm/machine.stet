@@ -1,5 +1,4 @@
 // The interpreter. Calls between realms use the same stack and the same loop as local ones.
-import hint
 import ./bytecode {
   Address, Bytecode, Catcher, Entry, Instruction, Register, Stop, Symbol, window_size,
 }
@@ -185,8 +184,6 @@ pub fn Machine.holders(self, owner: RealmId) -> List<(RealmId, Int)> {
 
 // Collects while `frame` is running, with this many registers in use.
 fn Machine.collect_in(edit self, frame: Frame, used: Size) {
-  hint.no_inline()
-
   var code_bytes = 0
   for index in 1..@apps.size {
     if not @heap.is_connected(RealmId(u32(index))) { @apps[index] = App {} }
