@@ -24,6 +24,7 @@ pub data Model {
   globals: List<Names> = [Map()],
   disconnected: Set<Int> = Set(),
   depth: Int = 0,
+  log: Text = "",
   victim: Int? = none,  // Any host function disconnects this realm.
 }
 
@@ -98,7 +99,7 @@ pub fn Model.call(edit self, caller: Int, function: Plain, arguments: [Plain]) -
   body = copy @things[id].body
   arity = match body {
     :function(code, _) => code.parameters.size
-    :host_function(_) => 2
+    :host_function(title) => if title == "log" { 1 } else { 2 }
     else => fail faulted(:wrong_type)
   }
 
@@ -130,6 +131,10 @@ fn Model.run(edit self, realm: Int, body: Body, arguments: [Plain]) -> Plain fai
   match body {
     :host_function("apply") => @call(0, arguments[1], arguments)
     :host_function("raise") => fail Thrown { error: arguments[0] }
+    :host_function("log") => {
+      @log.add(spelled(arguments[0]))
+      :nil
+    }
     else => arguments[0]
   }
 }
