@@ -11,6 +11,7 @@ type Pair { real: HostValue, plain: Plain }
 // A realm's number in the model is its position in `parties`.
 type Both {
   runtime: Runtime,
+  max_steps: Int,
   model: Model = Model { max_depth },
   parties: List<Party> = [:host],
   global_names: List<Text> = [],
@@ -30,7 +31,7 @@ fn serve(edit runtime: Runtime, call: HostCall, victim: Realm?) -> HostValue fai
 
 // The host starts with three functions, and a record and a list to start mini apps with.
 fn Both.new(options: Options) -> Both {
-  var both = Both { runtime: Runtime(options) }
+  var both = Both { runtime: Runtime(options), max_steps: options.max_steps else Int.max_value() }
   for title in ["echo", "raise", "apply"] {
     both.hold(both.runtime.new_function(title, 2), both.model.make(0, :host_function(title)))
   }
@@ -68,7 +69,7 @@ fn Both.load(edit self, seed: Int) {
 }
 
 fn Both.call(edit self, function: Pair, arguments: [Pair], victim: Int?) {
-  var threw = false, model_threw = false
+  var threw = false, model_threw = false, ran_out = false
   realm = victim.map(number => @realm(number))
   values = arguments.map(pair => pair.real)
   real = @runtime.call(
@@ -80,18 +81,24 @@ fn Both.call(edit self, function: Pair, arguments: [Pair], victim: Int?) {
     match error {
       :thrown(value) => value
       :fault(fault) => :fault(fault)
+      :out_of_steps => {
+        ran_out = true
+        :nil
+      }
       else => fail error
     }
   }
 
   @model.victim = victim
+  @model.steps_left = @max_steps
   plain = @model.call(0, function.plain, arguments.map(pair => pair.plain)) catch thrown {
     model_threw = true
     thrown.error
   }
 
-  expect threw == model_threw
+  expect threw == model_threw and ran_out == (@model.steps_left < 0)
   @hold(function.real, function.plain)
+  if ran_out { return @compare(function) }
   @hold(real, plain)
   @compare(Pair { real, plain })
 }
@@ -200,9 +207,17 @@ fn random_function(edit rng: random.Rng) -> Text {
 test "random mini apps do the same in the runtime and in the model" {
   set_time_limit(120s)
 
-  // The runtime collects at every chance, so that a value which the collector misses is noticed.
-  options = Options { max_call_depth: max_depth, collect_after_percent: 0, collect_after_bytes: 0 }
-  var rng = random.new(each(0..1000)), both = Both(options)
+  var rng = random.new(each(0..1500))
+
+  // The runtime collects often, or at every chance, so that a value which the collector misses is
+  // noticed.
+  var both = Both(Options {
+    max_call_depth: max_depth,
+    max_steps: if rng.chance(0.2) { some(rng.below(12) + 1) } else { none },
+    collect_after_percent: 0,
+    collect_after_bytes: [0, 0, 200, 1000][rng.below(4)],
+  })
+
   for _ in 0..3 { both.load(rng.below(1 << 40)) }
   for _ in 0..30 { both.step(edit rng) }
 }

@@ -10,6 +10,9 @@ pub type Kind = number | record | list | function
 
 pub const function_names: List<Text> = ["<first>", "<second>", "<third>"]
 
+// A number is kept in different ways on either side of these powers of two.
+const edge_bits = [15, 30, 31, 32, 61, 62]
+
 pub fn global_name(kind: Kind) -> Text { "<{kind.name}>" }
 
 type Local { label: Text, kind: Kind, is_variable: Bool }
@@ -25,7 +28,13 @@ pub fn random_program(seed: Int) -> List<Definition> {
   })
 
   globals = Kind.all.map(kind => global(global_name(kind))) + [global("<caught>")]
-  globals + functions + [define("start", ["<seed>"], start)]
+  globals + functions + List.filled_by(6, picker) + [define("start", ["<seed>"], start)]
+}
+
+// A function of this many parameters, which gives a list of them all.
+fn picker(arity: Int) -> Definition {
+  parameters = List.filled_by(arity, at => "<argument {at}>")
+  define("<pick from {arity}>", parameters, [give(list(parameters.map(title => name(title))))])
 }
 
 fn Writer.kind(edit self) -> Kind { Kind.all[@rng.below(Kind.all.size)] }
@@ -64,8 +73,11 @@ fn Writer.statements(edit self, depth: Int) -> List<Statement> {
       variables = @locals.filter(local => local.is_variable and local.kind == kind)
       [assign(@rng.choice(variables)?.label else global_name(kind), @value(kind, depth))]
     }
-    3 => [@value(:record, depth).set(kind.name, @value(kind, depth))]
-    4 => [@value(:list, depth).push(@value(:record, depth))]
+    3 => {
+      field = if @rng.chance(0.8) { Text(kind.name) } else { "extra {@rng.below(4)}" }
+      [@value(:record, depth).set(field, @value(kind, depth))]
+    }
+    4 => List.filled([1, 1, 2, 9][@rng.below(4)], @value(:list, depth).push(@value(:record, depth)))
     5 => [@value(:list, depth).set_item(@index(), @value(:record, depth))]
     6 => [evaluate(@call(depth))]
     7 => [when(@condition(depth), [throw(@value(:record, depth))])]
@@ -74,9 +86,12 @@ fn Writer.statements(edit self, depth: Int) -> List<Statement> {
     10 => {
       // The body doesn't know of the counter, so the loop always ends.
       @labels += 1
-      counter = "<{@labels}>"
+      (counter, end) = ("<{@labels}>", "<end {@labels}>")
       body = @block(depth - 1) + [assign(counter, name(counter).plus(int(1)))]
-      [variable(counter, int(0)), repeat_while(name(counter).is_less_than(int(2)), body)]
+      first = if @rng.chance(0.8) { 0 } else { @edge() }
+      limit = int(first + @rng.below(4))
+      condition = name(counter).is_less_than(if @rng.chance(0.5) { limit } else { name(end) })
+      [let(end, limit), variable(counter, int(first)), repeat_while(condition, body)]
     }
     else => {
       body = @block(depth - 1) + [evaluate(@call(depth))]
@@ -86,6 +101,32 @@ fn Writer.statements(edit self, depth: Int) -> List<Statement> {
       [attempt(body, error, handler)]
     }
   }
+}
+
+fn Writer.edge(edit self) -> Int {
+  power = 1 << edge_bits[@rng.below(edge_bits.size)]
+  @rng.between(-2, 2) + if @rng.chance(0.7) { power } else { -power }
+}
+
+fn Writer.literal(edit self) -> Expr {
+  int(if @rng.chance(0.7) { @rng.between(-3, 9) } else { @edge() })
+}
+
+// A number for the right of an operator, where a literal is compiled in its own way.
+fn Writer.operand(edit self, depth: Int) -> Expr {
+  if @rng.chance(0.4) { @literal() } else { @value(:number, depth) }
+}
+
+// Passes a value through a literal or a call of any width.
+fn Writer.roundabout(edit self, kind: Kind, depth: Int) -> Expr {
+  values = List.filled_by(1 + @rng.below(10), _ => @value(kind, @rng.below(depth)))
+  at = @rng.below(values.size)
+  if values.size < 6 and @rng.chance(0.6) {
+    return name("<pick from {values.size}>").call(values).item(int(at))
+  }
+
+  if @rng.chance(0.5) { return list(values).item(int(at)) }
+  record(List.filled_by(values.size, n => ("f{n}", values[n]))).get("f{at}")
 }
 
 fn Writer.index(edit self) -> Expr {
@@ -101,9 +142,11 @@ fn Writer.call(edit self, depth: Int) -> Expr {
 fn Writer.condition(edit self, depth: Int) -> Expr {
   kind = @kind()
   match @rng.below(if depth > 0 { 9 } else { 6 }) {
-    0 => @value(:number, depth).is_less_than(@value(:number, depth))
-    1 => @value(:number, depth).is_greater_than(@value(:number, depth))
+    0 => @value(:number, depth).is_less_than(@operand(depth))
+    1 => @value(:number, depth).is_greater_than(@operand(depth))
     2 => name("<caught>").equals(fault(:disconnected))
+    3 if kind == :number => @value(:number, depth).equals(@operand(depth))
+    3 if kind == :list => @stray_value().equals(@stray_value())
     3..=5 => @value(kind, depth).equals(@value(kind, depth))
     6 => @condition(depth - 1).negated()
     7 => @condition(depth - 1).and_also(@condition(depth - 1))
@@ -113,6 +156,7 @@ fn Writer.condition(edit self, depth: Int) -> Expr {
 
 fn Writer.value(edit self, kind: Kind, depth: Int) -> Expr {
   if @rng.chance(0.01) { return @stray_value() }
+  if depth > 0 and @rng.chance(0.05) { return @roundabout(kind, depth) }
   match @rng.below(if depth > 0 { 7 } else { 4 }) {
     0 => name(global_name(kind))
     1 | 2 =>
@@ -123,23 +167,26 @@ fn Writer.value(edit self, kind: Kind, depth: Int) -> Expr {
 }
 
 fn Writer.stray_value(edit self) -> Expr {
-  match @rng.below(5) {
+  match @rng.below(8) {
     0 => nil()
     1 => int(Int.min_value())
     2 => text("no. ").joined(@value(:number, 0))
     3 => @condition(1)
+    4 => @literal().joined(text("é".repeat(120 + @rng.below(10)))).joined(@value(:number, 0))
+    5 => record([])
+    6 => list([])
     else => @value(@kind(), 0)
   }
 }
 
 fn Writer.new_value(edit self, kind: Kind, depth: Int) -> Expr {
   match (kind, @rng.below(4)) {
-    (:number, 0) => int(@rng.between(-3, 9))
+    (:number, 0) => @literal()
     (:number, 1) => @value(:list, depth - 1).size()
     (:number, _) => {
       operators: List<syntax.Operator> = [:plus, :minus, :times, :divided_by, :remainder]
       operator = operators[@rng.below(operators.size)]
-      :arithmetic(operator, @value(:number, depth - 1), @value(:number, depth))
+      :arithmetic(operator, @value(:number, depth - 1), @operand(depth))
     }
     (:record, 0) => @call(depth)
     (:record, 1) => @value(:list, depth - 1).item(@index())
