@@ -8,6 +8,7 @@ pub module
 import ./syntax { Definition }
 import ./vm/bytecode { Bytecode }
 import ./vm/compiler
+import ./vm/handles { Ticket }
 import ./vm/heap { Field, Pace }
 import ./vm/machine { Limits, Machine, Outcome, Request }
 import ./vm/membrane { RealmId, Value, host }
@@ -36,7 +37,7 @@ pub type Party = host | app(Realm)
 //
 // The host holds each object that it is handed until it calls `release`. But one that it first gets
 // inside a host function is let go when that returns, unless it calls `keep`.
-pub type Handle { value: Value, generation: Int }
+pub type Handle { ticket: Ticket, owner_id: RealmId }
 
 Handle is Equal
 
@@ -128,9 +129,7 @@ pub fn Runtime.name(self, party: Party) -> Str {
   @names[u32(if party is :app(realm) { realm.id } else { host })]
 }
 
-pub fn Handle.owner(self) -> Party {
-  if @value is :wrapper(wrapper) { party(wrapper.owner) } else { :host }
-}
+pub fn Handle.owner(self) -> Party { party(@owner_id) }
 
 fn party(id: RealmId) -> Party {
   if id == host { :host } else { :app(Realm { id }) }
@@ -192,7 +191,7 @@ fn Runtime.run(
   serve: fn(edit Runtime, HostCall) -> HostValue fails Error,
 ) -> HostValue fails Error {
   values = arguments.map(argument => @import_value(argument))
-  is_outermost = @machine.pins.open_scope_count() == 0
+  is_outermost = @machine.handles.open_scope_count() == 0
   if is_outermost {
     @machine.steps_left = @options.max_steps else Int.max_value()
   }
@@ -221,17 +220,17 @@ fn Runtime.run_host_function(
   request: Request,
   serve: fn(edit Runtime, HostCall) -> HostValue fails Error,
 ) -> Outcome fails Error {
-  if @machine.pins.open_scope_count() >= @options.max_host_depth {
+  if @machine.handles.open_scope_count() >= @options.max_host_depth {
     return :threw(:fault(:too_deep))
   }
 
-  @machine.pins.open_scope()
+  @machine.handles.open_scope()
   outcome = @serve_request(request, serve) catch error {
-    @machine.pins.close_scope()
+    @machine.handles.close_scope()
     fail error
   }
 
-  @machine.pins.close_scope()
+  @machine.handles.close_scope()
   outcome
 }
 
@@ -306,12 +305,14 @@ pub fn Runtime.size(edit self, list: HostValue) -> Size fails Error {
 
 // Lets go of an object, however many times it was handed over. Other values are ignored.
 pub fn Runtime.release(edit self, value: HostValue) {
-  if value is :object(handle) and @holds(handle) { @machine.pins.remove(handle.value) }
+  if value is :object(handle) { @machine.handles.release(handle.ticket) }
 }
 
 // Holds an object until it is released, even after the host function that got it has returned.
 pub fn Runtime.keep(edit self, value: HostValue) fails Error {
-  if value is :object(_) { @machine.pins.keep(@import_value(value)) }
+  :object(handle) = value else return
+  if @machine.handles.held(handle.ticket) is none { fail Error.released }
+  @machine.handles.keep(handle.ticket)
 }
 
 // Frees what nobody can reach, and the objects and code of disconnected realms. This also happens
@@ -341,7 +342,7 @@ fn Runtime.import_value(edit self, value: HostValue) -> Value fails Error {
     :int(n) => :int(n)
     :text(text) => @machine.heap.new_text(text)
     :fault(fault) => :fault(fault)
-    :object(handle) => if @holds(handle) { handle.value } else { fail Error.released }
+    :object(handle) => @machine.handles.held(handle.ticket) else fail Error.released
   }
 }
 
@@ -352,21 +353,8 @@ fn Runtime.export_value(edit self, value: Value) -> HostValue {
     :int(n) => :int(n)
     :text(id) => :text(@machine.heap.text(id))
     :fault(fault) => :fault(fault)
-    :local(_) | :wrapper(_) => {
-      @machine.pins.add(value)
-      :object(Handle { value, generation: @generation(value) })
-    }
+    :local(_) => :object(Handle { ticket: @machine.handles.hold(value), owner_id: host })
+    :wrapper(wrapper) =>
+      :object(Handle { ticket: @machine.handles.hold(value), owner_id: wrapper.owner })
   }
-}
-
-fn Runtime.holds(self, handle: Handle) -> Bool {
-  @machine.pins.has(handle.value) and @generation(handle.value) == handle.generation
-}
-
-fn Runtime.generation(self, object: Value) -> Int {
-  @machine.heap.generation(match object {
-    :local(id) => id
-    :wrapper(wrapper) => wrapper.target
-    else => panic("a handle is for an object")
-  })
 }

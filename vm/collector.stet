@@ -80,7 +80,7 @@ pub fn Heap.charge(edit self, bytes: Int) { @bytes_used += bytes }
 
 // Frees all that the roots don't lead to. The roots of a disconnected realm don't count.
 // `other_bytes` is how much of what was charged is still in use.
-pub fn Heap.collect(edit self, roots: [Root], other_bytes: Int) {
+pub fn Heap.collect(edit self, roots: [Root], other_bytes: Int) -> Survivors {
   marks = @trace(roots, (_, _) => {})
   @vacant.clear()
   @bytes_used = other_bytes
@@ -90,7 +90,6 @@ pub fn Heap.collect(edit self, roots: [Root], other_bytes: Int) {
     edit object = @objects[index]
     if mark != :live { object = :empty }
     if mark == :unreached {
-      @generations[index] += 1
       @vacant.push(ObjectId(u32(index)))
     } else {
       @bytes_used += object.bytes()
@@ -100,10 +99,18 @@ pub fn Heap.collect(edit self, roots: [Root], other_bytes: Int) {
   // Roots, vacant slots and past realms take time to go through too, so they slow the pace.
   work = @bytes_used + (roots.size + @vacant.size + @connected.size) * value_bytes
   @collect_above = @bytes_used + max(work * @pace.growth_percent / 100, @pace.min_bytes)
+  Survivors { marks }
 }
 
-// Tells an object from the earlier ones that had its id.
-pub fn Heap.generation(self, id: ObjectId) -> Int { @generations[u32(id)] }
+pub type Survivors { marks: List<Mark> }
+
+pub fn Survivors.has(self, object: Value) -> Bool {
+  match object {
+    :local(id) => @marks[u32(id)] != :unreached
+    :wrapper(wrapper) => @marks[u32(wrapper.target)] != :unreached
+    else => true
+  }
+}
 
 // These are estimates, which leave out a list's spare room and the allocator's own records.
 const slot_bytes = 40

@@ -18,7 +18,6 @@ pub type Object =
 
 pub type Heap {
   objects: List<Object> = [],
-  generations: List<Int> = [],  // One for each object.
   vacant: List<ObjectId> = [],
   pub readonly bytes_used: Int = 0,
   collect_above: Int,
@@ -70,7 +69,6 @@ inline fn Heap.allocate(edit self, take object: Object) -> ObjectId {
   }
 
   @objects.push(object)
-  @generations.push(0)
   ObjectId(u32(@objects.size - 1))
 }
 

@@ -4,7 +4,7 @@ import ./bytecode {
 }
 import ./heap { Field, Heap, Pace, Root }
 import ./membrane { Fault, RealmId, Value, cross, host }
-import ./pins { Pins }
+import ./handles { Handles }
 
 // A realm's own copy of its program, and its globals.
 type App {
@@ -48,7 +48,7 @@ pub data Limits { max_call_depth: Size }
 
 pub type Machine {
   pub heap: Heap,
-  pub pins: Pins = Pins(),
+  pub handles: Handles = Handles(),
   pub steps_left: Int = Int.max_value(),
   limits: Limits,
   apps: List<App> = [host_app()],  // By RealmId.
@@ -190,12 +190,13 @@ fn Machine.collect_in(edit self, frame: Frame, used: Size) {
     code_bytes += @apps[index].instructions.size * instruction_bytes
   }
 
-  @heap.collect(@roots(frame, used), code_bytes)
+  survivors = @heap.collect(@roots(frame, used), code_bytes)
+  @handles.update(object => if survivors.has(object) { some(object) } else { none })
 }
 
 fn Machine.roots(self, running: Frame, used: Size) -> List<Root> {
   var roots = List<Root>()
-  @pins.each(value => roots.push(Root { holder: host, value }))
+  @handles.each_held(value => roots.push(Root { holder: host, value }))
   for index, app in @apps {
     holder = RealmId(u32(index))
     for value in app.globals { roots.push(Root { holder, value }) }

@@ -1,0 +1,13 @@
+test "a ticket follows its object when it moves, and is never that of a later one" {
+  var handles = Handles()
+  (before, after) = (Value.int(1), Value.int(2))
+  ticket = handles.hold(before)
+  handles.release(ticket)
+  handles.update(_ => after)
+  expect handles.held(ticket) is none
+  expect handles.hold(after) == ticket and handles.held(ticket) == after
+
+  handles.release(ticket)
+  handles.update(_ => none)
+  expect handles.hold(after) != ticket and handles.held(ticket) is none
+}
