@@ -11,7 +11,7 @@ import ./vm/compiler
 import ./vm/handles { Ticket }
 import ./vm/heap { Field, Pace }
 import ./vm/machine { Limits, Machine, Outcome, Request }
-import ./vm/membrane { RealmId, Value, host }
+import ./vm/membrane { RealmId, Value, false_value, host, nil_value, true_value }
 
 pub type BuildError = compiler.BuildError
 pub type Mistake = compiler.Mistake
@@ -200,7 +200,7 @@ fn Runtime.run(
   loop {
     match progress {
       :ended(:returned(result)) => return @export_value(result)
-      :ended(:threw(:fault(fault))) => fail Error.fault(fault)
+      :ended(:threw(error)) if error.to_fault() is some(fault) => fail Error.fault(fault)
       :ended(:threw(error)) => fail Error.thrown(@export_value(error))
       :out_of_steps => fail Error.out_of_steps
       :waiting(request) => {
@@ -221,7 +221,7 @@ fn Runtime.run_host_function(
   serve: fn(edit Runtime, HostCall) -> HostValue fails Error,
 ) -> Outcome fails Error {
   if @machine.handles.open_scope_count() >= @options.max_host_depth {
-    return :threw(:fault(:too_deep))
+    return :threw(Value.fault(:too_deep))
   }
 
   @machine.handles.open_scope()
@@ -243,7 +243,7 @@ fn Runtime.serve_request(
   call = HostCall { name: request.name, caller: party(request.caller), arguments }
   result = serve(edit self, call) catch error {
     return match error {
-      :fault(fault) => :threw(:fault(fault))
+      :fault(fault) => :threw(Value.fault(fault))
       :thrown(value) => :threw(@import_value(value))
       else => fail error
     }
@@ -258,13 +258,13 @@ fn Runtime.serve_request(
 pub fn Runtime.new_record(edit self, fields: [(Str, HostValue)]) -> HostValue fails Error {
   @collect_if_due()
   values = Map.of(fields, ((name, value)) => (@machine.symbol(name), @import_value(value)))
-  @export_value(@machine.heap.new_record(values.map((key, value) => Field { key, value })))
+  @export_value(@machine.heap.new_record(host, values.map((key, value) => Field { key, value })))
 }
 
 pub fn Runtime.new_list(edit self, items: [HostValue]) -> HostValue fails Error {
   @collect_if_due()
   values = items.map(item => @import_value(item))
-  @export_value(@machine.heap.new_list(values))
+  @export_value(@machine.heap.new_list(host, values))
 }
 
 pub fn Runtime.get(edit self, record: HostValue, field: Str) -> HostValue fails Error {
@@ -282,13 +282,15 @@ pub fn Runtime.set(edit self, record: HostValue, field: Str, value: HostValue) f
 
 pub fn Runtime.item(edit self, list: HostValue, index: Int) -> HostValue fails Error {
   subject = @import_subject(list)
-  value = @machine.heap.item(host, subject, :int(index)) catch fault { fail Error.fault(fault) }
+  at = @machine.heap.new_number(index)
+  value = @machine.heap.item(host, subject, at) catch fault { fail Error.fault(fault) }
   @export_value(value)
 }
 
 pub fn Runtime.set_item(edit self, list: HostValue, index: Int, value: HostValue) fails Error {
   (subject, stored) = (@import_subject(list), @import_value(value))
-  @machine.heap.set_item(host, subject, :int(index), stored) catch fault { fail Error.fault(fault) }
+  at = @machine.heap.new_number(index)
+  @machine.heap.set_item(host, subject, at, stored) catch fault { fail Error.fault(fault) }
 }
 
 pub fn Runtime.push(edit self, list: HostValue, value: HostValue) fails Error {
@@ -298,7 +300,7 @@ pub fn Runtime.push(edit self, list: HostValue, value: HostValue) fails Error {
 
 pub fn Runtime.size(edit self, list: HostValue) -> Size fails Error {
   subject = @import_subject(list)
-  @machine.heap.size(subject) catch fault { fail Error.fault(fault) }
+  @machine.heap.size(host, subject) catch fault { fail Error.fault(fault) }
 }
 
 // ---- Memory
@@ -319,13 +321,13 @@ pub fn Runtime.keep(edit self, value: HostValue) fails Error {
 // by itself, as `Options` says.
 pub fn Runtime.collect(edit self) { @machine.collect() }
 
-// This can only come first in an operation, since a text that was just imported isn't pinned.
+// This can only come first in an operation, since it would free or move what was just imported.
 fn Runtime.collect_if_due(edit self) {
   if @machine.heap.is_collection_due() { @collect() }
 }
 
 // An estimate of the bytes that objects and code take, including any that are still to be freed.
-pub fn Runtime.memory_used(self) -> Int { @machine.heap.bytes_used }
+pub fn Runtime.memory_used(self) -> Int { @machine.heap.bytes_used() }
 
 // ---- Between the host's values and the machine's. Both belong to the host's realm.
 
@@ -337,24 +339,24 @@ fn Runtime.import_subject(edit self, value: HostValue) -> Value fails Error {
 
 fn Runtime.import_value(edit self, value: HostValue) -> Value fails Error {
   match value {
-    :nil => :nil
-    :bool(truth) => :bool(truth)
-    :int(n) => :int(n)
+    :nil => nil_value
+    :bool(truth) => Value.bool(truth)
+    :int(n) => @machine.heap.new_number(n)
     :text(text) => @machine.heap.new_text(text)
-    :fault(fault) => :fault(fault)
+    :fault(fault) => Value.fault(fault)
     :object(handle) => @machine.handles.held(handle.ticket) else fail Error.released
   }
 }
 
 fn Runtime.export_value(edit self, value: Value) -> HostValue {
-  match value {
-    :nil => :nil
-    :bool(truth) => :bool(truth)
-    :int(n) => :int(n)
-    :text(id) => :text(@machine.heap.text(id))
-    :fault(fault) => :fault(fault)
-    :local(_) => :object(Handle { ticket: @machine.handles.hold(value), owner_id: host })
-    :wrapper(wrapper) =>
-      :object(Handle { ticket: @machine.handles.hold(value), owner_id: wrapper.owner })
+  if @machine.heap.to_number(value) is some(n) { return :int(n) }
+  if value.is_text() { return :text(@machine.heap.text(value)) }
+  if value.is_object() {
+    owner_id = @machine.heap.owner(value.place())
+    return :object(Handle { ticket: @machine.handles.hold(value), owner_id })
   }
+
+  if value == nil_value { return :nil }
+  if value == true_value or value == false_value { return :bool(value == true_value) }
+  :fault(value.to_fault() else panic("there is no other kind of value"))
 }

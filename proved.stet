@@ -1,58 +1,83 @@
 // The laws of the membrane. This file is only here for its proofs, and users can't import it.
-import ./vm/membrane { ObjectId, RealmId, Value, cross }
+//
+// Each law is about one value. If that is an object, `owner` is the realm that the heap has as its
+// owner.
+import ./vm/membrane { RealmId, Value, cross }
 
-// No realm holds a wrapper for an object of its own. `cross` alone makes wrappers, and
-// `own_objects_are_never_wrapped` shows that it keeps to this.
-pub spec fn can_hold(holder: RealmId, value: Value) -> Bool {
-  not (value is :wrapper(wrapper) and wrapper.owner == holder)
+pub fn sent(value: Value, owner: RealmId, from: RealmId, to: RealmId) -> Value {
+  cross(value, from, to, _ => owner == to)
 }
 
-// Whether a value, in the hands of `holder`, stands for this object of this owner.
-pub spec fn stands_for(value: Value, holder: RealmId, object: ObjectId, owner: RealmId) -> Bool {
-  match value {
-    :local(target) => target == object and holder == owner
-    :wrapper(wrapper) => wrapper.target == object and wrapper.owner == owner
-    else => false
-  }
+// A realm holds its own objects unwrapped, and everyone else's wrapped.
+pub spec fn can_hold(holder: RealmId, value: Value, owner: RealmId) -> Bool {
+  if holder == owner { not value.is_wrapper() } else { not value.is_local() }
 }
 
-pub proof fn own_objects_are_never_wrapped(value: Value, from: RealmId, to: RealmId) {
-  claim can_hold(to, cross(value, from, to))
-}
-
-// What arrives is the object that was sent, with the same owner. So nobody but the owner ever gets
-// it unwrapped, and a plain value never turns into an object.
-pub proof fn crossing_keeps_the_object(
+pub proof fn only_the_owner_gets_it_unwrapped(
   value: Value,
+  owner: RealmId,
   from: RealmId,
   to: RealmId,
-  object: ObjectId,
-  owner: RealmId,
 ) {
-  claim stands_for(cross(value, from, to), to, object, owner)
-    == stands_for(value, from, object, owner)
+  require can_hold(from, value, owner)
+
+  claim can_hold(to, sent(value, owner, from, to), owner)
 }
 
-pub proof fn plain_values_cross_unchanged(value: Value, from: RealmId, to: RealmId) {
-  require value is not (:local(_) | :wrapper(_))
+// What arrives is the object that was sent.
+pub proof fn crossing_keeps_the_object(value: Value, owner: RealmId, from: RealmId, to: RealmId) {
+  require value.is_local() or value.is_wrapper()
 
-  claim cross(value, from, to) == value
+  spec arrived = sent(value, owner, from, to)
+
+  claim arrived.is_local() or arrived.is_wrapper()
+  claim arrived.place() == value.place()
 }
 
-pub proof fn returns_home_as_the_original(value: Value, home: RealmId, away: RealmId) {
-  require can_hold(home, value)
+pub proof fn plain_values_cross_unchanged(
+  value: Value,
+  owner: RealmId,
+  from: RealmId,
+  to: RealmId,
+) {
+  require not value.is_local(), not value.is_wrapper()
 
-  claim cross(cross(value, home, away), away, home) == value
+  claim sent(value, owner, from, to) == value
 }
 
-pub proof fn the_route_makes_no_difference(value: Value, from: RealmId, via: RealmId, to: RealmId) {
-  require can_hold(from, value)
+pub proof fn returns_home_as_the_original(
+  value: Value,
+  owner: RealmId,
+  home: RealmId,
+  away: RealmId,
+) {
+  require can_hold(home, value, owner)
 
-  claim cross(cross(value, from, via), via, to) == cross(value, from, to)
+  claim sent(sent(value, owner, home, away), owner, away, home) == value
 }
 
-pub proof fn different_values_stay_different(a: Value, b: Value, from: RealmId, to: RealmId) {
-  require can_hold(from, a), can_hold(from, b)
+pub proof fn the_route_makes_no_difference(
+  value: Value,
+  owner: RealmId,
+  from: RealmId,
+  via: RealmId,
+  to: RealmId,
+) {
+  require can_hold(from, value, owner)
 
-  claim (cross(a, from, to) == cross(b, from, to)) == (a == b)
+  claim sent(sent(value, owner, from, via), owner, via, to) == sent(value, owner, from, to)
+}
+
+pub proof fn different_values_stay_different(
+  a: Value,
+  a_owner: RealmId,
+  b: Value,
+  b_owner: RealmId,
+  from: RealmId,
+  to: RealmId,
+) {
+  require can_hold(from, a, a_owner), can_hold(from, b, b_owner)
+  require a.place() != b.place() or a_owner == b_owner
+
+  claim (sent(a, a_owner, from, to) == sent(b, b_owner, from, to)) == (a == b)
 }

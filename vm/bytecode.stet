@@ -16,6 +16,9 @@ pub type Address = u32
 // to one that all of a runtime's realms share.
 pub type Symbol = distinct u32
 
+// The number of a record literal's list of keys. It comes from `shapes`, and is changed likewise.
+pub type Shape = distinct u32
+
 // An instruction that has a result names its register first.
 pub type Instruction =
   | load_nil(Register)
@@ -33,11 +36,10 @@ pub type Instruction =
   | divide(Register, Register, Register)
   | remainder(Register, Register, Register)
   | join(Register, Register, Register)
-  // These start empty, with room for this many values.
-  | new_record(Register, Size)
+  // These make a literal, and `fill` then sets each of its cells, by its offset.
+  | new_record(Register, Shape)
   | new_list(Register, Size)
-  // Adds a field that a record under construction doesn't have yet.
-  | add_field(Register, Symbol, Register)
+  | fill(Register, Register, Size)
   // The u32 is where the field was last time, and is updated as the program runs.
   | get_field(Register, Register, Symbol, u32)
   | set_field(Register, Register, Symbol, u32)
@@ -46,9 +48,8 @@ pub type Instruction =
   | push(Register, Register)
   | size(Register, Register)
   // Makes a function of this arity, whose code is from the next instruction up to the address, and
-  // goes on from there. `capture` then adds each value that it keeps.
-  | new_function(Register, u8, Address)
-  | capture(Register, Register)
+  // goes on from there. It has room for this many captured values, which `fill` then sets.
+  | new_function(Register, u8, Address, u32)
   | get_captured(Register, u32)
   | jump(Address)
   // Jumps back to a loop's start. Like a call, it counts as a step, and the collector may run
@@ -79,6 +80,7 @@ pub data Bytecode {
   catchers: List<Catcher?> = [],  // One for each instruction.
   texts: List<Text> = [],
   field_names: Map<Text, Symbol> = Map(),
+  shapes: List<List<Symbol>> = [],
   global_indexes: Map<Text, u32> = Map(),
   global_functions: List<Entry?> = [],  // By a global's index. A variable has none.
 }

@@ -1,6 +1,9 @@
 // Checks a program's names, and turns it into bytecode.
 import ../syntax { Comparison, Definition, Expr, Function, Operator, Statement }
-import ./bytecode { Address, Bytecode, Catcher, Entry, Instruction, Register, Symbol, window_size }
+import ./bytecode {
+  Address, Bytecode, Catcher, Entry, Instruction, Register, Shape, Symbol, window_size,
+}
+import ./layout { captures_offset, contents_offset }
 
 // This many levels of blocks and expressions fit on any native stack.
 const max_nesting = 300
@@ -238,11 +241,11 @@ fn Compiler.closure(edit self, function: Function) -> Register {
   @enclosing.push(replace(edit @scope, Scope {}))
   entry = @function(function)
   inner = replace(edit @scope, @enclosing.pop() else panic("it was just pushed"))
-  @out.instructions[start] = :new_function(closure, entry.arity, @here())
+  @out.instructions[start] = :new_function(closure, entry.arity, @here(), u32(inner.captures.size))
 
   // If a name comes from further out, reading it here makes this function capture it too.
-  for name in inner.captures {
-    @emit(:capture(closure, @operand(:name(name))))
+  for index, name in inner.captures {
+    @emit(:fill(closure, @operand(:name(name)), captures_offset + index))
     @scope.used = Int(closure) + 1
   }
 
@@ -265,12 +268,15 @@ fn Compiler.put_arithmetic(edit self, operator: Operator, left: Expr, right: Exp
 // A literal is filled one value at a time, so that its size isn't limited by the registers.
 fn Compiler.record(edit self, fields: [(Text, Expr)]) -> Register {
   record = @scope.reserve()
-  @emit(:new_record(record, fields.size))
+  shape = @out.shapes.size
+  @out.shapes.push([])
+  @emit(:new_record(record, Shape(u32(shape))))
   var keys = Set<Symbol>()
-  for (field, value) in fields {
+  for index, (field, value) in fields {
     key = @symbol(field)
     if not keys.add(key) { fail Mistake.defined_twice(field) }
-    @emit(:add_field(record, key, @operand(value)))
+    @out.shapes[shape].push(key)
+    @emit(:fill(record, @operand(value), contents_offset + index))
     @scope.used = Int(record) + 1
   }
 
@@ -280,8 +286,8 @@ fn Compiler.record(edit self, fields: [(Text, Expr)]) -> Register {
 fn Compiler.list(edit self, items: [Expr]) -> Register {
   list = @scope.reserve()
   @emit(:new_list(list, items.size))
-  for item in items {
-    @emit(:push(list, @operand(item)))
+  for index, item in items {
+    @emit(:fill(list, @operand(item), contents_offset + index))
     @scope.used = Int(list) + 1
   }
 

@@ -1,6 +1,6 @@
 test "a ticket follows its object when it moves, and is never that of a later one" {
   var handles = Handles()
-  (before, after) = (Value.int(1), Value.int(2))
+  (before, after) = (Value.local(8), Value.local(2))
   ticket = handles.hold(before)
   handles.release(ticket)
   handles.update(_ => after)

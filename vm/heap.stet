@@ -1,25 +1,26 @@
 // The objects of all realms, and every way to use one.
 //
-// Each operation tries `:local` first, and that path looks at no realm and no wrapper. The other
-// path checks that the owner is connected, and crosses whatever goes in or comes out.
-part collector
+// Using a local object looks at no realm. Using a wrapper checks that the owner is connected, and
+// crosses whatever goes in or comes out.
+part collector, holders
 
-import ./bytecode { Entry, Symbol }
-import ./membrane { Fault, ObjectId, RealmId, Value, Wrapper, cross }
+import ./blobs { Blobs, unit_bytes }
+import ./bytecode { Entry, Shape, Symbol }
+import ./cells { Cells }
+import ./layout { Kind, arity_of, capture_count, captures_offset, cells_for, contents_offset }
+import ./layout { detail_of, function_detail, has_kind, is_any_list, owner_offset }
+import ./marks { Marks }
+import ./membrane { Fault, Place, RealmId, Value, nil_value }
 
 pub data Field { key: Symbol, value: Value }
 
-pub type Object =
-  | record(List<Field>)
-  | list(List<Value>)
-  | text(Text)
-  | function(Entry, List<Value>)  // The list has the values that it captured.
-  | empty
-
 pub type Heap {
-  objects: List<Object> = [],
-  vacant: List<ObjectId> = [],
-  pub readonly bytes_used: Int = 0,
+  cells: Cells = Cells {},
+  blobs: Blobs = Blobs {},
+  shapes: List<List<Symbol>> = [],  // The keys of each record literal that has been loaded.
+  shape_ids: Map<List<Symbol>, Shape> = Map(),
+  digits: Text = "",  // Scratch space for `join`.
+  other_bytes: Int = 0,
   collect_above: Int,
   pace: Pace,
   connected: List<Bool> = [true],  // By RealmId, starting with the host. An id is never reused.
@@ -46,46 +47,111 @@ pub fn Heap.disconnect(edit self, realm: RealmId) {
   @connected[u32(realm)] = false
 }
 
+// ---- The membrane
+
+pub inline fn Heap.owner(self, place: Place) -> RealmId {
+  RealmId(u32(@cells.get(place + owner_offset).number()))
+}
+
+// Returns what the realm `to` receives when the realm `from` gives it a value.
+pub inline fn Heap.cross(self, value: Value, from: RealmId, to: RealmId) -> Value {
+  membrane.cross(value, from, to, place => @owner(place) == to)
+}
+
 spec fn Heap.is_cut(self, value: Value) -> Bool {
-  value is :wrapper(wrapper)
-    and u32(wrapper.owner) < @connected.size
-    and not @connected[u32(wrapper.owner)]
+  value.is_wrapper() and not @is_connected(@owner(value.place()))
 }
 
-// Every use of a value that isn't local starts here.
-inline fn Heap.live_wrapper(self, subject: Value) -> Wrapper fails Fault {
-  :wrapper(wrapper) = subject else fail Fault.wrong_type
-  if not @is_connected(wrapper.owner) { fail Fault.disconnected }
-  wrapper
+// Every use of an object starts here. Returns its owner.
+inline fn Heap.reach(self, user: RealmId, subject: Value) -> RealmId fails Fault {
+  if subject.is_local() { return user }
+  if not subject.is_wrapper() { fail Fault.wrong_type }
+  owner = @owner(subject.place())
+  if not @is_connected(owner) { fail Fault.disconnected }
+  owner
 }
 
-// ---- Making objects
+// ---- Making objects. Each is returned as its owner sees it, and holds its owner's values.
 
-inline fn Heap.allocate(edit self, take object: Object) -> ObjectId {
-  @bytes_used += object.bytes()
-  if @vacant.pop() is some(id) {
-    @objects[u32(id)] = object
-    return id
+// Makes an object whose contents are this many zeros.
+fn Heap.allocate(edit self, owner: RealmId, kind: Kind, detail: Size, count: Size) -> Value {
+  place = @cells.allocate(cells_for(count))
+  @cells.set(place, layout.header(kind, detail))
+  @cells.set(place + owner_offset, Value.small(u32(owner)))
+  @cells.narrow[place + contents_offset..place + cells_for(count)].fill(0)
+  Value.local(place)
+}
+
+// Sets one of an object's cells. A literal's values are given this way, after it is made.
+pub inline fn Heap.fill(edit self, object: Value, offset: Int, value: Value) {
+  @cells.set(object.place() + offset, value)
+}
+
+pub fn Heap.shape(edit self, take keys: List<Symbol>) -> Shape {
+  if @shape_ids.get(keys) is some(known) { return known }
+  shape = Shape(u32(@shapes.size))
+  @shape_ids[keys] = shape
+  @shapes.push(keys)
+  shape
+}
+
+pub fn Heap.blank_record(edit self, owner: RealmId, shape: Shape) -> Value {
+  @allocate(owner, :record, u32(shape), @shapes[u32(shape)].size)
+}
+
+pub fn Heap.blank_list(edit self, owner: RealmId, size: Size) -> Value {
+  @allocate(owner, :list, size, size)
+}
+
+pub fn Heap.blank_function(edit self, owner: RealmId, entry: Entry, captures: u32) -> Value {
+  function = @allocate(owner, :function, function_detail(entry.arity, captures), 1 + Int(captures))
+  @fill(function, contents_offset, Value.small(entry.address))
+  function
+}
+
+// The keys have to differ. They aren't given a shape, since shapes are never freed.
+pub fn Heap.new_record(edit self, owner: RealmId, fields: [Field]) -> Value {
+  record = @allocate(owner, :grown_record, 0, 1)
+  @store_fields(record, fields)
+  record
+}
+
+pub fn Heap.new_list(edit self, owner: RealmId, items: [Value]) -> Value {
+  list = @blank_list(owner, items.size)
+  for index, item in items { @fill(list, contents_offset + index, item) }
+  list
+}
+
+// ---- Stores
+
+// A store up to this size grows quickly, and the collector takes back the room that it didn't use.
+const small_store = 64
+
+// Returns the first of the cells that hold a grown list's or record's contents.
+inline fn Heap.stored_contents(self, object: Value) -> Place {
+  @cells.get(object.place() + contents_offset).place() + contents_offset
+}
+
+// Gives the object a new store with room to spare, which starts with a copy of these cells.
+fn Heap.move_to_store(edit self, object: Value, from: Place, count: Size) {
+  room = max((count * 4).clamp(8, small_store), count * 2)
+  store = @blank_list(@owner(object.place()), room)
+  for index in 0..count {
+    @fill(store, contents_offset + index, @cells.get(from + index))
   }
 
-  @objects.push(object)
-  ObjectId(u32(@objects.size - 1))
+  @fill(object, contents_offset, store)
 }
 
-pub fn Heap.new_text(edit self, take text: Text) -> Value { :text(@allocate(:text(text))) }
+// Adds a value to a grown list's or record's store, which has `count` already.
+inline fn Heap.add_to_store(edit self, object: Value, kind: Kind, count: Size, value: Value) {
+  contents = @stored_contents(object)
+  if count == detail_of(@cells.get(contents - contents_offset)) {
+    @move_to_store(object, contents, count)
+  }
 
-// The result belongs to the realm that it is given to, which has to be the one that held the
-// values.
-pub fn Heap.new_record(edit self, take fields: List<Field>) -> Value {
-  :local(@allocate(:record(fields)))
-}
-
-pub fn Heap.new_list(edit self, take items: List<Value>) -> Value {
-  :local(@allocate(:list(items)))
-}
-
-pub fn Heap.new_function(edit self, entry: Entry) -> Value {
-  :local(@allocate(:function(entry, [])))
+  @cells.set(@stored_contents(object) + count, value)
+  @cells.set(object.place(), layout.header(kind, count + 1))
 }
 
 // ---- Functions
@@ -93,178 +159,216 @@ pub fn Heap.new_function(edit self, entry: Entry) -> Value {
 pub data Callee { owner: RealmId, entry: Entry }
 
 pub inline fn Heap.callee(self, user: RealmId, subject: Value) -> Callee fails Fault {
-  claim (fails Fault.disconnected) == @is_cut(subject)
+  tested claim (fails Fault.disconnected) == @is_cut(subject)
 
-  if subject is :local(id) { return Callee { owner: user, entry: @entry(id) } }
-  wrapper = @live_wrapper(subject)
-  Callee { owner: wrapper.owner, entry: @entry(wrapper.target) }
+  owner = @reach(user, subject)
+  header = @cells.get(subject.place())
+  if not has_kind(header, :function) { fail Fault.wrong_type }
+  address = u32(@cells.get(subject.place() + contents_offset).number())
+  Callee { owner, entry: Entry { address, arity: arity_of(header) } }
 }
 
-inline fn Heap.entry(self, id: ObjectId) -> Entry {
-  :function(entry, _) = @objects[u32(id)] else fail Fault.wrong_type
-  entry
+pub fn Heap.captured(self, function: Value, index: u32) -> Value {
+  @cells.get(function.place() + captures_offset + index)
 }
 
-pub inline fn Heap.capture(edit self, function: Value, value: Value) {
-  @captures(function).push(value)
-  @bytes_used += value_bytes
+// ---- Numbers and texts
+
+pub inline fn Heap.new_number(edit self, n: Int) -> Value {
+  if membrane.is_small(n) {
+    Value.small(n)
+  } else {
+    Value.large(@blobs.add(u64.wrap(n).le_bytes()))
+  }
 }
 
-pub inline fn Heap.captures(self, function: Value) -> edit List<Value> {
-  :local(id) = function else panic("a function runs in its own realm")
-  :function(_, captures) = edit @objects[u32(id)] else panic("only a function captures")
-  captures
+pub inline fn Heap.to_number(self, value: Value) -> Int? {
+  if value.is_small() { return value.number() }
+  if value.is_large() { @blobs.get(value.large_place()).le_i64(0) } else { none }
 }
 
-// ---- Texts
+pub fn Heap.new_text(edit self, text: Str) -> Value { Value.text(@blobs.add(text)) }
 
-pub fn Heap.text(self, id: ObjectId) -> Str {
-  :text(text) = @objects[u32(id)] else panic("a text value refers to a text")
-  text
+pub fn Heap.text(self, text: Value) -> Str {
+  @blobs.get(text.place()).utf8() else panic("a text is made of whole texts and numbers")
 }
 
 pub fn Heap.join(edit self, a: Value, b: Value) -> Value fails Fault {
-  var joined = ""
-  for part in [a, b] {
-    match part {
-      :text(id) => joined.add(@text(id))
-      :int(n) => joined.add_int(n)
-      else => fail Fault.wrong_type
-    }
+  @digits.clear()
+  (left, right) = (@spell(a), @spell(b))
+  (place, start) = @blobs.allocate(left.size + right.size)
+  @write_spelling(left, start)
+  @write_spelling(right, start + left.size)
+  Value.text(place)
+}
+
+// Some bytes of the blobs if it is a text's, and otherwise of `digits`.
+type Spelling { is_text: Bool, start: Size, size: Size }
+
+inline fn Heap.spell(edit self, part: Value) -> Spelling fails Fault {
+  if part.is_text() {
+    (start, size) = @blobs.span(part.place())
+    return Spelling { is_text: true, start, size }
   }
 
-  @new_text(joined)
+  start = @digits.size
+  @digits.add_int(@to_number(part) else fail Fault.wrong_type)
+  Spelling { is_text: false, start, size: @digits.size - start }
+}
+
+inline fn Heap.write_spelling(edit self, part: Spelling, to: Size) {
+  if part.is_text {
+    @blobs.bytes.copy_items(part.start, to, part.size)
+  } else {
+    @blobs.bytes[to..to + part.size].copy_from(@digits.bytes[part.start..part.start + part.size])
+  }
 }
 
 // Compares two values that one realm holds: texts by content, and objects by identity.
-pub inline fn Heap.are_equal(self, a: Value, b: Value) -> Bool {
-  if a is :text(left) and b is :text(right) { @text(left) == @text(right) } else { a == b }
+pub fn Heap.are_equal(self, a: Value, b: Value) -> Bool {
+  if a == b { return true }
+  if a.is_text() and b.is_text() { return @blobs.get(a.place()) == @blobs.get(b.place()) }
+  a.is_large() and @to_number(a) == @to_number(b)
 }
 
 // ---- Records
-//
-// `hint` is where the field was the last time that this instruction ran. It is checked before it is
-// trusted, so any number will do.
 
 // A field that was never set reads as nil.
-pub inline fn Heap.get(self, user: RealmId, subject: Value, key: Symbol, edit hint: u32) -> Value
+pub fn Heap.get(self, user: RealmId, subject: Value, key: Symbol, edit hint: u32) -> Value
     fails Fault {
-  claim (fails Fault.disconnected) == @is_cut(subject)
+  tested claim (fails Fault.disconnected) == @is_cut(subject)
 
-  if subject is :local(id) { return @read_field(id, key, edit hint) }
-  wrapper = @live_wrapper(subject)
-  cross(@read_field(wrapper.target, key, edit hint), wrapper.owner, user)
+  owner = @reach(user, subject)
+  at = @find_field(subject, key, edit hint) else return nil_value
+  @cross(@cells.get(at), owner, user)
 }
 
-pub inline fn Heap.set(
-  edit self,
-  user: RealmId,
-  subject: Value,
-  key: Symbol,
-  edit hint: u32,
-  value: Value,
-) fails Fault {
-  claim (fails Fault.disconnected) == (old self).is_cut(subject)
-  claim if fails { identical(self, old self) }
+pub fn Heap.set(edit self, user: RealmId, subject: Value, key: Symbol, edit hint: u32, value: Value)
+    fails Fault {
+  tested claim (fails Fault.disconnected) == (old self).is_cut(subject)
+  tested claim if fails { identical(self, old self) }
 
-  if subject is :local(id) { return @write_field(id, key, edit hint, value) }
-  wrapper = @live_wrapper(subject)
-  @write_field(wrapper.target, key, edit hint, cross(value, user, wrapper.owner))
-}
-
-// Skips the search, for a record literal's fields, which the compiler knows to be distinct.
-pub inline fn Heap.add_field(edit self, record: Value, key: Symbol, value: Value) {
-  :local(id) = record else panic("a record under construction is local")
-  :record(fields) = edit @objects[u32(id)] else panic("a record literal makes a record")
-  fields.push(Field { key, value })
-  @bytes_used += field_bytes
-}
-
-inline fn Heap.read_field(self, id: ObjectId, key: Symbol, edit hint: u32) -> Value {
-  :record(fields) = @objects[u32(id)] else fail Fault.wrong_type
-  if find_field(fields, key, edit hint) { fields[hint].value } else { :nil }
-}
-
-inline fn Heap.write_field(edit self, id: ObjectId, key: Symbol, edit hint: u32, value: Value) {
-  :record(fields) = edit @objects[u32(id)] else fail Fault.wrong_type
-  if find_field(fields, key, edit hint) {
-    fields[hint].value = value
+  stored = @cross(value, user, @reach(user, subject))
+  if @find_field(subject, key, edit hint) is some(at) {
+    @cells.set(at, stored)
   } else {
-    fields.push(Field { key, value })
-    @bytes_used += field_bytes
+    @add_field(subject, Field { key, value: stored })
   }
 }
 
-// Says whether the field is there, and if so leaves its position in `hint`.
-inline fn find_field(fields: [Field], key: Symbol, edit hint: u32) -> Bool {
-  if hint < fields.size and fields[hint].key == key { return true }
-  hint = u32(fields.find_where(field => field.key == key) else return false)
-  true
+// Returns the cell of a field's value. `hint` is the field's position the last time that this
+// instruction ran. It is checked before it is trusted, so any number will do.
+inline fn Heap.find_field(self, record: Value, key: Symbol, edit hint: u32) -> Place? fails Fault {
+  header = @cells.get(record.place())
+  if has_kind(header, :record) {
+    keys = @shapes[detail_of(header)]
+    if keys.get(hint) != key { hint = u32(try keys.find(key)) }
+    return record.place() + contents_offset + hint
+  }
+
+  if not has_kind(header, :grown_record) { fail Fault.wrong_type }
+  (first, count, wanted) = (@stored_contents(record), detail_of(header) / 2, Value.small(u32(key)))
+  if hint >= count or @cells.get(first + 2 * Int(hint)) != wanted {
+    var position = 0
+    while position < count and @cells.get(first + 2 * position) != wanted { position += 1 }
+    if position == count { return none }
+    hint = u32(position)
+  }
+
+  first + 2 * Int(hint) + 1
+}
+
+fn Heap.add_field(edit self, record: Value, field: Field) {
+  header = @cells.get(record.place())
+  if has_kind(header, :grown_record) {
+    @add_to_store(record, :grown_record, detail_of(header), Value.small(u32(field.key)))
+    return @add_to_store(record, :grown_record, detail_of(header) + 1, field.value)
+  }
+
+  (keys, first) = (@shapes[detail_of(header)][..], record.place() + contents_offset)
+  fields = List.filled_by(keys.size + 1, index => {
+    if index < keys.size {
+      Field { key: keys[index], value: @cells.get(first + index) }
+    } else {
+      field
+    }
+  })
+
+  @store_fields(record, fields)
+}
+
+// Turns a record into a grown one with these fields.
+fn Heap.store_fields(edit self, record: Value, fields: [Field]) {
+  store = @blank_list(@owner(record.place()), 2 * fields.size)
+  for index, field in fields {
+    @fill(store, contents_offset + 2 * index, Value.small(u32(field.key)))
+    @fill(store, contents_offset + 2 * index + 1, field.value)
+  }
+
+  @cells.set(record.place(), layout.header(:grown_record, 2 * fields.size))
+  @fill(record, contents_offset, store)
 }
 
 // ---- Lists
 
-pub inline fn Heap.item(self, user: RealmId, subject: Value, index: Value) -> Value fails Fault {
-  claim (fails Fault.disconnected) == @is_cut(subject)
+pub fn Heap.item(self, user: RealmId, subject: Value, index: Value) -> Value fails Fault {
+  tested claim (fails Fault.disconnected) == @is_cut(subject)
 
-  if subject is :local(id) { return @read_item(id, index) }
-  wrapper = @live_wrapper(subject)
-  cross(@read_item(wrapper.target, index), wrapper.owner, user)
+  owner = @reach(user, subject)
+  @cross(@cells.get(@find_item(subject, index)), owner, user)
 }
 
-pub inline fn Heap.set_item(edit self, user: RealmId, subject: Value, index: Value, value: Value)
+pub fn Heap.set_item(edit self, user: RealmId, subject: Value, index: Value, value: Value)
     fails Fault {
-  claim (fails Fault.disconnected) == (old self).is_cut(subject)
-  claim if fails { identical(self, old self) }
+  tested claim (fails Fault.disconnected) == (old self).is_cut(subject)
+  tested claim if fails { identical(self, old self) }
 
-  if subject is :local(id) { return @write_item(id, index, value) }
-  wrapper = @live_wrapper(subject)
-  @write_item(wrapper.target, index, cross(value, user, wrapper.owner))
+  stored = @cross(value, user, @reach(user, subject))
+  at = @find_item(subject, index)
+  @cells.set(at, stored)
 }
 
-pub inline fn Heap.push(edit self, user: RealmId, subject: Value, value: Value) fails Fault {
-  claim (fails Fault.disconnected) == (old self).is_cut(subject)
-  claim if fails { identical(self, old self) }
+pub fn Heap.push(edit self, user: RealmId, subject: Value, value: Value) fails Fault {
+  tested claim (fails Fault.disconnected) == (old self).is_cut(subject)
+  tested claim if fails { identical(self, old self) }
 
-  if subject is :local(id) { return @append_item(id, value) }
-  wrapper = @live_wrapper(subject)
-  @append_item(wrapper.target, cross(value, user, wrapper.owner))
+  stored = @cross(value, user, @reach(user, subject))
+  @append_item(subject, @list_header(subject), stored)
 }
 
 // Returns the number of a list's items, or of a text's bytes.
-pub inline fn Heap.size(self, subject: Value) -> Size fails Fault {
-  claim (fails Fault.disconnected) == @is_cut(subject)
+pub fn Heap.size(self, user: RealmId, subject: Value) -> Size fails Fault {
+  tested claim (fails Fault.disconnected) == @is_cut(subject)
 
-  id = match subject {
-    :local(id) | :text(id) => id
-    else => @live_wrapper(subject).target
+  if subject.is_text() { return @blobs.span(subject.place()).1 }
+  _ = @reach(user, subject)
+  detail_of(@list_header(subject))
+}
+
+inline fn Heap.list_header(self, list: Value) -> Value fails Fault {
+  header = @cells.get(list.place())
+  if is_any_list(header) { header } else { fail Fault.wrong_type }
+}
+
+inline fn Heap.find_item(self, list: Value, index: Value) -> Place fails Fault {
+  header = @list_header(list)
+  at = @to_number(index) else fail Fault.wrong_type
+  if not 0 <= at < detail_of(header) { fail Fault.out_of_range }
+  at + if has_kind(header, :list) { list.place() + contents_offset } else { @stored_contents(list) }
+}
+
+fn Heap.append_item(edit self, list: Value, header: Value, value: Value) {
+  (size, first) = (detail_of(header), list.place() + contents_offset)
+  if has_kind(header, :list) {
+    // An empty list has a spare cell, and the newest object can grow where it is.
+    if size == 0 or first + size == @cells.top {
+      if size > 0 { _ = @cells.allocate(1) }
+      @cells.set(first + size, value)
+      return @cells.set(list.place(), layout.header(:list, size + 1))
+    }
+
+    @move_to_store(list, first, size)
   }
 
-  match @objects[u32(id)] {
-    :list(items) => items.size
-    :text(text) => text.size
-    else => fail Fault.wrong_type
-  }
-}
-
-inline fn Heap.read_item(self, id: ObjectId, index: Value) -> Value {
-  :list(items) = @objects[u32(id)] else fail Fault.wrong_type
-  items[position(index, items.size)]
-}
-
-inline fn Heap.write_item(edit self, id: ObjectId, index: Value, value: Value) {
-  :list(items) = edit @objects[u32(id)] else fail Fault.wrong_type
-  items[position(index, items.size)] = value
-}
-
-inline fn Heap.append_item(edit self, id: ObjectId, value: Value) {
-  :list(items) = edit @objects[u32(id)] else fail Fault.wrong_type
-  items.push(value)
-  @bytes_used += value_bytes
-}
-
-inline fn position(index: Value, size: Size) -> Size {
-  :int(at) = index else fail Fault.wrong_type
-  if not 0 <= at < size { fail Fault.out_of_range }
-  at
+  @add_to_store(list, :grown_list, size, value)
 }

@@ -12,52 +12,56 @@ fn heap_with_two_realms() -> Heap {
 
 test "a field is found whatever the hint says" (start: u32) {
   var heap = heap_with_two_realms(), hint = start
-  cart = heap.new_record([Field { key: card, value: :int(1) }])
-  expect heap.get(shop, cart, total, edit hint) == :nil
-  heap.set(shop, cart, total, edit hint, :int(5))
-  heap.set(shop, cart, card, edit hint, :int(2))
-  expect heap.get(shop, cart, total, edit hint) == :int(5)
-  expect heap.get(shop, cart, card, edit hint) == :int(2)
+  literal = heap.blank_record(shop, heap.shape([card]))
+  heap.fill(literal, contents_offset, Value.small(1))
+  cart = each(literal, heap.new_record(shop, [Field { key: card, value: Value.small(1) }]))
+  expect heap.get(shop, cart, total, edit hint) == nil_value
+  heap.set(shop, cart, total, edit hint, Value.small(5))
+  heap.set(shop, cart, card, edit hint, Value.small(2))
+  expect heap.get(shop, cart, total, edit hint) == Value.small(5)
+  expect heap.get(shop, cart, card, edit hint) == Value.small(2)
 }
 
 test "what is stored through a wrapper is wrapped for the owner, and comes back as itself" {
   var heap = heap_with_two_realms(), hint: u32 = 0
-  cart = heap.new_record([])
-  lines = heap.new_list([:nil])
-  visa = heap.new_record([])
-  wrapped_visa = cross(visa, wallet, shop)
+  cart = heap.new_record(shop, [])
+  lines = heap.new_list(shop, [nil_value])
+  visa = heap.new_record(wallet, [])
+  wrapped_visa = heap.cross(visa, wallet, shop)
 
-  heap.set(wallet, cross(cart, shop, wallet), card, edit hint, visa)
+  heap.set(wallet, heap.cross(cart, shop, wallet), card, edit hint, visa)
   expect heap.get(shop, cart, card, edit hint) == wrapped_visa
-  expect heap.get(wallet, cross(cart, shop, wallet), card, edit hint) == visa
+  expect heap.get(wallet, heap.cross(cart, shop, wallet), card, edit hint) == visa
 
-  heap.set_item(wallet, cross(lines, shop, wallet), :int(0), visa)
-  heap.push(wallet, cross(lines, shop, wallet), visa)
-  index = Value.int(each(0, 1))
+  heap.set_item(wallet, heap.cross(lines, shop, wallet), Value.small(0), visa)
+  heap.push(wallet, heap.cross(lines, shop, wallet), visa)
+  index = Value.small(each(0, 1))
   expect heap.item(shop, lines, index) == wrapped_visa
-  expect heap.item(wallet, cross(lines, shop, wallet), index) == visa
+  expect heap.item(wallet, heap.cross(lines, shop, wallet), index) == visa
 }
 
 test "a disconnect cuts one realm's wrappers, and not the other's" {
   var heap = heap_with_two_realms(), hint: u32 = 0
-  cart = cross(heap.new_record([]), shop, wallet)
-  cards = cross(heap.new_list([]), wallet, membrane.host)
+  (record, list) = (heap.new_record(shop, []), heap.new_list(wallet, []))
+  cart = heap.cross(record, shop, wallet)
+  cards = heap.cross(list, wallet, membrane.host)
   heap.disconnect(shop)
   expect heap.get(wallet, cart, total, edit hint) fails :disconnected
-  expect heap.size(cards) == 0
+  expect heap.size(membrane.host, cards) == 0
 }
 
 test "an index has to be a number inside the list" {
   var heap = heap_with_two_realms()
-  lines = heap.new_list([:nil])
-  expect heap.item(shop, lines, :int(each(-1, 1, Int.min_value()))) fails :out_of_range
-  expect heap.set_item(shop, lines, :nil, :nil) fails :wrong_type
+  lines = heap.new_list(shop, [nil_value])
+  index = heap.new_number(each(-1, 1, Int.min_value()))
+  expect heap.item(shop, lines, index) fails :out_of_range
+  expect heap.set_item(shop, lines, nil_value, nil_value) fails :wrong_type
 }
 
 test "texts are equal by content, and objects by identity" {
   var heap = Heap(pace)
   texts = ["a", "a", "b"].map(text => heap.new_text(text))
-  lists = [heap.new_list([]), heap.new_list([])]
+  lists = [heap.new_list(shop, []), heap.new_list(shop, [])]
   expect heap.are_equal(texts[0], texts[1]) and not heap.are_equal(texts[0], texts[2])
   expect heap.are_equal(lists[0], lists[0]) and not heap.are_equal(lists[0], lists[1])
 }

@@ -2,8 +2,9 @@
 import ./bytecode {
   Address, Bytecode, Catcher, Entry, Instruction, Register, Stop, Symbol, window_size,
 }
-import ./heap { Field, Heap, Pace, Root }
-import ./membrane { Fault, RealmId, Value, cross, host }
+import ./heap { Heap, Pace, Root }
+import ./layout { captures_offset }
+import ./membrane { Fault, RealmId, Value, host, nil_value }
 import ./handles { Handles }
 
 // A realm's own copy of its program, and its globals.
@@ -53,7 +54,7 @@ pub type Machine {
   limits: Limits,
   apps: List<App> = [host_app()],  // By RealmId.
   symbols: Map<Text, Symbol> = Map(),
-  stack: List<Value> = List.filled(window_size, Value.nil),
+  stack: List<Value> = List.filled(window_size, nil_value),
   callers: List<Frame> = [],
   // The host's window: that of the innermost host function, or else the first.
   host_base: Size = 0,
@@ -62,18 +63,21 @@ pub type Machine {
 pub fn Machine.new(limits: Limits, pace: Pace) -> Machine { Machine { heap: Heap(pace), limits } }
 
 pub fn Machine.load(edit self, program: Bytecode) -> RealmId {
+  realm = @heap.add_realm()
   symbols = program.field_names.map((name, _) => @symbol(name))
+  shapes = program.shapes.map(keys => @heap.shape(keys.map(key => symbols[u32(key)])))
   var instructions = program.instructions
   for edit instruction in instructions {
-    if edit instruction is :add_field(_, key, _)
-        | :get_field(_, _, key, _)
-        | :set_field(_, _, key, _) {
-      key = symbols[u32(key)]
+    match edit instruction {
+      :get_field(_, _, key, _) | :set_field(_, _, key, _) => key = symbols[u32(key)]
+      :new_record(_, shape) => shape = shapes[u32(shape)]
+      else => {}
     }
   }
 
-  globals =
-    program.global_functions.map(function => { @heap.new_function(function else return Value.nil) })
+  globals = program.global_functions.map(function => {
+    @heap.blank_function(realm, function else return nil_value, 0)
+  })
 
   texts = program.texts.map(text => @heap.new_text(text))
   @heap.charge(instructions.size * instruction_bytes)
@@ -85,7 +89,7 @@ pub fn Machine.load(edit self, program: Bytecode) -> RealmId {
     texts,
   })
 
-  @heap.add_realm()
+  realm
 }
 
 pub fn Machine.symbol(edit self, name: Str) -> Symbol {
@@ -102,7 +106,7 @@ pub fn Machine.known_symbol(self, name: Str) -> Symbol {
 pub fn Machine.global(self, realm: RealmId, name: Str) -> Value? fails Fault {
   if not @heap.is_connected(realm) { fail Fault.disconnected }
   app = @apps[u32(realm)]
-  cross(app.globals[try app.global_indexes.get(name)], realm, host)
+  @heap.cross(app.globals[try app.global_indexes.get(name)], realm, host)
 }
 
 // ---- The host's calls. All of these values are the host's.
@@ -114,14 +118,14 @@ pub type Progress = ended(Outcome) | waiting(Request) | out_of_steps
 pub data Request { name: Text, caller: RealmId, arguments: List<Value> }
 
 pub fn Machine.new_host_function(edit self, name: Str, arity: u8) -> Value {
-  function = @heap.new_function(Entry { address: host_function_starts, arity })
+  function = @heap.blank_function(host, Entry { address: host_function_starts, arity }, 1)
   text = @heap.new_text(name)
-  @heap.capture(function, text)
+  @heap.fill(function, captures_offset, text)
   function
 }
 
 pub fn Machine.call(edit self, function: Value, arguments: [Value]) -> Progress {
-  count = u8.of(arguments.size) else return :ended(:threw(:fault(:wrong_argument_count)))
+  count = u8.of(arguments.size) else return :ended(:threw(Value.fault(:wrong_argument_count)))
   @stack[@host_base] = function
   @stack[@host_base + 1..@host_base + 1 + arguments.size].copy_from(arguments)
   @apps[u32(host)].instructions[host_calls] = :call(0, count)
@@ -164,10 +168,9 @@ fn Machine.run_from(edit self, next: Address) -> Progress {
 
 fn Machine.request(self) -> Request {
   window = @stack[@host_base..]
-  [:text(name)] = @heap.captures(window[0]) else panic("a host function captures its name")
   callee = @heap.callee(host, window[0]) catch _ { panic("it has just been called") }
   Request {
-    name: @heap.text(name),
+    name: @heap.text(@heap.captured(window[0], 0)),
     caller: @callers[@callers.size - 1].realm,
     arguments: window[1..1 + Int(callee.entry.arity)],
   }
@@ -175,7 +178,7 @@ fn Machine.request(self) -> Request {
 
 // ---- Memory
 
-// For the host to call, when all of its objects are pinned.
+// For the host to call, when all of its objects are held by handles.
 pub fn Machine.collect(edit self) { @collect_in(@host_frame(host_calls), 0) }
 
 pub fn Machine.holders(self, owner: RealmId) -> List<(RealmId, Int)> {
@@ -184,14 +187,27 @@ pub fn Machine.holders(self, owner: RealmId) -> List<(RealmId, Int)> {
 
 // Collects while `frame` is running, with this many registers in use.
 fn Machine.collect_in(edit self, frame: Frame, used: Size) {
-  var code_bytes = 0
   for index in 1..@apps.size {
-    if not @heap.is_connected(RealmId(u32(index))) { @apps[index] = App {} }
-    code_bytes += @apps[index].instructions.size * instruction_bytes
+    if @heap.is_connected(RealmId(u32(index))) { continue }
+    @heap.charge(-@apps[index].instructions.size * instruction_bytes)
+    @apps[index] = App {}
   }
 
-  survivors = @heap.collect(@roots(frame, used), code_bytes)
-  @handles.update(object => if survivors.has(object) { some(object) } else { none })
+  survivors = @heap.collect(@roots(frame, used), @handles.count())
+  @handles.update(object => if survivors.has(object) {
+    some(survivors.moved(object))
+  } else {
+    none
+  })
+
+  for edit app in @apps {
+    for edit value in app.globals { value = survivors.moved(value) }
+    for edit value in app.texts { value = survivors.moved(value) }
+  }
+
+  for window in @windows(frame, used) {
+    for edit value in @stack[window.start..window.end] { value = survivors.moved(value) }
+  }
 }
 
 fn Machine.roots(self, running: Frame, used: Size) -> List<Root> {
@@ -199,22 +215,35 @@ fn Machine.roots(self, running: Frame, used: Size) -> List<Root> {
   @handles.each_held(value => roots.push(Root { holder: host, value }))
   for index, app in @apps {
     holder = RealmId(u32(index))
+    if not @heap.is_connected(holder) { continue }
     for value in app.globals { roots.push(Root { holder, value }) }
     for value in app.texts { roots.push(Root { holder, value }) }
   }
 
-  for value in @stack[running.base..running.base + used] {
-    roots.push(Root { holder: running.realm, value })
+  for Window { holder, start, end } in @windows(running, used) {
+    for value in @stack[start..end] { roots.push(Root { holder, value }) }
   }
+
+  roots
+}
+
+// The part of the stack that a call is using.
+type Window { holder: RealmId, start: Size, end: Size }
+
+// A disconnected realm's windows are left out, since they will never be read again.
+fn Machine.windows(self, running: Frame, used: Size) -> List<Window> {
+  var windows: List<Window> = [
+    Window { holder: running.realm, start: running.base, end: running.base + used },
+  ]
 
   // A caller's registers in use are exactly those below its callee's window.
   var end = running.base
   for frame in reverse @callers {
-    for value in @stack[frame.base..end] { roots.push(Root { holder: frame.realm, value }) }
+    windows.push(Window { holder: frame.realm, start: frame.base, end })
     end = frame.base
   }
 
-  roots
+  windows.into_filtered(window => @heap.is_connected(window.holder))
 }
 
 // ---- Calling and returning
@@ -225,12 +254,12 @@ inline fn Machine.enter(edit self, caller: Frame, at: Register, count: Size) -> 
   callee = @heap.callee(caller.realm, @stack[base])
   if count != callee.entry.arity { fail Fault.wrong_argument_count }
   if @callers.size >= @limits.max_call_depth { fail Fault.too_deep }
-  if @stack.size < base + window_size { @stack.grow_to(base + window_size, :nil) }
+  if @stack.size < base + window_size { @stack.grow_to(base + window_size, nil_value) }
 
   // The function is crossed along with its arguments, and so arrives as a local.
   if callee.owner != caller.realm {
     for edit value in @stack[base..base + count + 1] {
-      value = cross(value, caller.realm, callee.owner)
+      value = @heap.cross(value, caller.realm, callee.owner)
     }
   }
 
@@ -247,8 +276,8 @@ inline fn Machine.leave(edit self, frame: Frame, result: Value) -> Frame {
   }
 
   // Only the host can disconnect a realm, so a frame that was cut off is always found this way.
-  if not @heap.is_connected(caller.realm) { return @unwind(caller, :fault(:disconnected)) }
-  @stack[frame.base] = cross(result, frame.realm, caller.realm)
+  if not @heap.is_connected(caller.realm) { return @unwind(caller, Value.fault(:disconnected)) }
+  @stack[frame.base] = @heap.cross(result, frame.realm, caller.realm)
   caller
 }
 
@@ -258,14 +287,14 @@ fn Machine.unwind(edit self, thrower: Frame, thrown: Value) -> Frame {
   var frame = thrower, error = thrown
   loop {
     if not @heap.is_connected(frame.realm) {
-      error = :fault(:disconnected)
+      error = Value.fault(:disconnected)
     } else if @apps[u32(frame.realm)].catchers[frame.next - 1] is some(catcher) {
       @stack[frame.base + catcher.register] = error
       return Frame { ..frame, next: catcher.address }
     }
 
     caller = @callers.pop() else panic("the host catches everything")
-    error = cross(error, frame.realm, caller.realm)
+    error = @heap.cross(error, frame.realm, caller.realm)
     frame = caller
   }
 }
@@ -304,7 +333,7 @@ fn Machine.run(edit self, start: Frame) -> Stop {
         }
       }
     } catch fault {
-      frame = @unwind(frame, :fault(fault))
+      frame = @unwind(frame, Value.fault(fault))
     }
   }
 }
@@ -324,26 +353,31 @@ inline fn run_window(
     edit instruction = app.instructions[next]
     next += 1
     match edit instruction {
-      :load_nil(to) => window[to] = :nil
-      :load_bool(to, truth) => window[to] = :bool(truth)
-      :load_int(to, n) => window[to] = :int(n)
-      :load_fault(to, fault) => window[to] = :fault(fault)
+      :load_nil(to) => window[to] = nil_value
+      :load_bool(to, truth) => window[to] = Value.bool(truth)
+      :load_int(to, n) => window[to] = heap.new_number(n)
+      :load_fault(to, fault) => window[to] = Value.fault(fault)
       :load_text(to, index) => window[to] = app.texts[index]
       :move(to, from) => window[to] = window[from]
       :get_global(to, index) => window[to] = app.globals[index]
       :set_global(index, from) => app.globals[index] = window[from]
 
-      :add(to, a, b) => window[to] = fitted(number(window[a]).checked_add(number(window[b])))
-      :add_int(to, a, n) => window[to] = fitted(number(window[a]).checked_add(n))
-      :subtract(to, a, b) => window[to] = fitted(number(window[a]).checked_sub(number(window[b])))
-      :multiply(to, a, b) => window[to] = fitted(number(window[a]).checked_mul(number(window[b])))
-      :divide(to, a, b) => window[to] = fitted(number(window[a]).checked_div(divisor(window[b])))
-      :remainder(to, a, b) => window[to] = :int(remainder(number(window[a]), divisor(window[b])))
+      :add(to, a, b) =>
+        window[to] = fitted(edit heap, number(heap, window[a]).checked_add(number(heap, window[b])))
+      :add_int(to, a, n) => window[to] = fitted(edit heap, number(heap, window[a]).checked_add(n))
+      :subtract(to, a, b) =>
+        window[to] = fitted(edit heap, number(heap, window[a]).checked_sub(number(heap, window[b])))
+      :multiply(to, a, b) =>
+        window[to] = fitted(edit heap, number(heap, window[a]).checked_mul(number(heap, window[b])))
+      :divide(to, a, b) => window[to] =
+        fitted(edit heap, number(heap, window[a]).checked_div(divisor(heap, window[b])))
+      :remainder(to, a, b) =>
+        window[to] = heap.new_number(remainder(number(heap, window[a]), divisor(heap, window[b])))
 
       :join(to, a, b) => window[to] = heap.join(window[a], window[b])
-      :new_record(to, room) => window[to] = heap.new_record(with_room<Field>(room))
-      :new_list(to, room) => window[to] = heap.new_list(with_room<Value>(room))
-      :add_field(record, key, from) => heap.add_field(window[record], key, window[from])
+      :new_record(to, shape) => window[to] = heap.blank_record(realm, shape)
+      :new_list(to, size) => window[to] = heap.blank_list(realm, size)
+      :fill(object, from, offset) => heap.fill(window[object], offset, window[from])
       :get_field(to, record, key, hint) => {
         window[to] = heap.get(realm, window[record], key, edit hint)
       }
@@ -354,14 +388,13 @@ inline fn run_window(
       :set_item(list, index, from) =>
         heap.set_item(realm, window[list], window[index], window[from])
       :push(list, from) => heap.push(realm, window[list], window[from])
-      :size(to, subject) => window[to] = :int(heap.size(window[subject]))
+      :size(to, subject) => window[to] = Value.small(heap.size(realm, window[subject]))
 
-      :new_function(to, arity, end) => {
-        window[to] = heap.new_function(Entry { address: next, arity })
+      :new_function(to, arity, end, captures) => {
+        window[to] = heap.blank_function(realm, Entry { address: next, arity }, captures)
         next = end
       }
-      :capture(function, from) => heap.capture(window[function], window[from])
-      :get_captured(to, index) => window[to] = heap.captures(window[0])[index]
+      :get_captured(to, index) => window[to] = heap.captured(window[0], index)
 
       :jump(target) => next = target
       :repeat(start, used) => {
@@ -371,17 +404,20 @@ inline fn run_window(
         if heap.is_collection_due() { return :collect(used) }
       }
       :jump_if(a, truth, target) => {
-        :bool(condition) = window[a] else fail Fault.wrong_type
-        if condition == truth { next = target }
+        if window[a] == Value.bool(truth) {
+          next = target
+        } else if window[a] != Value.bool(not truth) {
+          fail Fault.wrong_type
+        }
       }
       :jump_if_equal(a, b, truth, target) => {
         if heap.are_equal(window[a], window[b]) == truth { next = target }
       }
       :jump_if_less(a, b, truth, target) => {
-        if (number(window[a]) < number(window[b])) == truth { next = target }
+        if (number(heap, window[a]) < number(heap, window[b])) == truth { next = target }
       }
       :jump_if_less_than_int(a, truth, target, n) => {
-        if (number(window[a]) < n) == truth { next = target }
+        if (number(heap, window[a]) < n) == truth { next = target }
       }
 
       :call(at, count) => return :call(at, count)
@@ -392,26 +428,21 @@ inline fn run_window(
   }
 }
 
-inline fn number(value: Value) -> Int {
-  :int(n) = value else fail Fault.wrong_type
-  n
+inline fn number(heap: Heap, value: Value) -> Int {
+  heap.to_number(value) else fail Fault.wrong_type
 }
 
-inline fn divisor(value: Value) -> Int {
-  n = number(value)
+inline fn divisor(heap: Heap, value: Value) -> Int {
+  n = number(heap, value)
   if n == 0 { fail Fault.division_by_zero }
   n
 }
 
-inline fn fitted(result: Int?) -> Value { :int(result else fail Fault.overflow) }
+inline fn fitted(edit heap: Heap, result: Int?) -> Value {
+  heap.new_number(result else fail Fault.overflow)
+}
 
 // The smallest Int divided by -1 overflows, but its remainder is a plain 0.
 inline fn remainder(a: Int, b: Int) -> Int {
   if b == -1 { 0 } else { a % b }
-}
-
-inline fn with_room<T: Owned>(room: Size) -> List<T> {
-  var items = List<T>()
-  items.reserve(room)
-  items
 }

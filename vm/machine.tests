@@ -2,6 +2,19 @@ import ../syntax { Definition, Expr, assign, bool, define, give, global, int, na
 import ../syntax { attempt, closure, let, list, record, repeat_while, text, throw, variable, when }
 import ./compiler
 
+// A result that isn't an object or a text.
+type Plain = nil | bool(Bool) | int(Int) | fault(Fault)
+
+fn Machine.plain_result(edit self, function: Value, arguments: [Value]) -> Plain fails Fault {
+  result = @result_of(function, arguments)
+  if @heap.to_number(result) is some(n) { return :int(n) }
+  if result.to_fault() is some(fault) { return :fault(fault) }
+  if result == nil_value { return :nil }
+  :bool(
+    [false, true].first_where(truth => result == Value.bool(truth)) else panic("it isn't plain")
+  )
+}
+
 // It collects at every chance, so that a value which the collector misses is soon noticed.
 fn new_machine() -> Machine {
   Machine(Limits { max_call_depth: 100 }, Pace { growth_percent: 0, min_bytes: 0 })
@@ -11,19 +24,22 @@ fn new_machine() -> Machine {
 fn Machine.result_of(edit self, function: Value, arguments: [Value]) -> Value fails Fault {
   match @call(function, arguments) {
     :ended(:returned(result)) => result
-    :ended(:threw(:fault(fault))) => fail fault
+    :ended(:threw(error)) if error.to_fault() is some(fault) => fail fault
     else => panic("the call ended in another way")
   }
 }
 
 // Loads a program, and calls its function main.
-fn run_main(definitions: [Definition], arguments: [Value] = []) -> Value {
+fn run_main(definitions: [Definition], arguments: [Value] = []) -> Plain {
   var machine = new_machine()
   realm = machine.load(compiler.compile(definitions))
-  machine.result_of(machine.global(realm, "main") else panic("the program has a main"), arguments)
+  machine.plain_result(
+    machine.global(realm, "main") else panic("the program has a main"),
+    arguments,
+  )
 }
 
-fn value_of(expr: Expr) -> Value { run_main([define("main", [], [give(expr)])]) }
+fn value_of(expr: Expr) -> Plain { run_main([define("main", [], [give(expr)])]) }
 
 test "a loop adds up its numbers in a global" {
   main = define(
@@ -40,7 +56,7 @@ test "a loop adds up its numbers in a global" {
     ],
   )
 
-  expect run_main([global("total"), main], [:int(100)]) == :int(5050)
+  expect run_main([global("total"), main], [Value.small(100)]) == :int(5050)
 }
 
 test "a function calls itself, as deep as the limit allows" {
@@ -56,8 +72,8 @@ test "a function calls itself, as deep as the limit allows" {
     ],
   )
 
-  expect run_main([main], [:int(99)]) == :int(198)
-  expect run_main([main], [:int(100)]) fails Fault.too_deep
+  expect run_main([main], [Value.small(99)]) == :int(198)
+  expect run_main([main], [Value.small(100)]) fails Fault.too_deep
 }
 
 test "arithmetic gives the exact answer or a fault" {
@@ -99,9 +115,9 @@ test "a function that goes to another realm is called there, and comes back as i
   realms = [machine.load(program), machine.load(program)]
   main = machine.global(realms[0], "main") else panic("it is defined")
   same = machine.global(realms[1], "same") else panic("it is defined")
-  expect machine.result_of(main, [same]) == :bool(true)
+  expect machine.plain_result(main, [same]) == :bool(true)
   machine.heap.disconnect(realms[1])
-  expect machine.result_of(main, [same]) fails :disconnected
+  expect machine.plain_result(main, [same]) fails :disconnected
 }
 
 test "records and lists are built, changed and read" {
@@ -150,7 +166,7 @@ test "programs that number their fields differently agree on them once loaded" {
     machine.global(machine.load(compiler.compile([main])), "main") else panic("it is defined")
   })
 
-  expect machine.result_of(mains[1], [machine.result_of(mains[0], [])]) == :int(2)
+  expect machine.plain_result(mains[1], [machine.result_of(mains[0], [])]) == :int(2)
 }
 
 test "each closure keeps its own values, even from two functions out" {

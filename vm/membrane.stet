@@ -1,11 +1,10 @@
 // Values, and what happens to one when it passes from a realm to another.
 //
-// A wrapper isn't an object in the heap. It is a value of its own kind that names an object and the
-// realm that owns it. So making one allocates nothing, and no table is needed to make the same one
-// again. Only `cross` can make one.
+// A wrapper isn't an object in the heap. It is a value of its own kind, which names the object that
+// it forwards to. So making one allocates nothing, and no table is needed to make the same one
+// again.
 
 pub type RealmId = distinct u32
-pub type ObjectId = distinct u32
 
 // The host is a realm too, so that what it exchanges with mini apps crosses in the same way.
 pub const host = RealmId(0)
@@ -21,23 +20,72 @@ pub table Fault        | message: Str {
   too_deep             | "the calls are nested deeper than the runtime's options allow"
 }
 
-pub type Wrapper { pub readonly target: ObjectId, pub readonly owner: RealmId }
+// Where an object starts among the heap's cells, or a blob among its blobs.
+pub type Place = Int
 
-// A value only has a meaning along with the realm that holds it.
-pub type Value =
-  | nil
-  | bool(Bool)
-  | int(Int)
-  | fault(Fault)
-  | text(ObjectId)   // A text can't change and refers to nothing, so all realms share it.
-  | local(ObjectId)  // A record, a list or a function of the realm that holds this value.
-  | wrapper(Wrapper)
+// A value only has a meaning along with the realm that holds it. Its low bits say what it is:
+//
+//      …0  A small number, of up to 63 bits.
+//    …001  The place of a record, a list or a function of the realm that holds this value.
+//    …011  A wrapper, with the place of another realm's.
+//    …101  The place of a text. It can't change and refers to nothing, so all realms share it.
+//   …0111  Nil, a Bool or a fault.
+//   …1111  The place of a number that isn't small, which is kept like a text.
+pub type Value = distinct Int
 
-// Returns what the realm `to` receives when the realm `from` gives it a value.
-pub fn cross(value: Value, from: RealmId, to: RealmId) -> Value {
-  match value {
-    :local(target) if from != to => :wrapper(Wrapper { target, owner: from })
-    :wrapper(wrapper) if wrapper.owner == to => :local(wrapper.target)
-    else => value
-  }
+const local_tag = 1
+const wrapper_tag = 3
+const text_tag = 5
+const constant_tag = 7
+const large_tag = 15
+
+pub const nil_value = Value(0x07)
+pub const false_value = Value(0x17)
+pub const true_value = Value(0x27)
+const first_fault = 3
+
+// A constant that is no value at all, for the heap to use as a marker.
+pub const no_value = Value(-9)
+
+pub inline fn is_small(n: Int) -> Bool { -(1 << 62) <= n < 1 << 62 }
+
+pub inline fn Value.small(n: Int) -> Value { Value(n * 2) }
+
+pub inline fn Value.bool(truth: Bool) -> Value {
+  if truth { true_value } else { false_value }
+}
+
+pub fn Value.fault(fault: Fault) -> Value { Value((first_fault + Int(fault)) * 16 + constant_tag) }
+pub inline fn Value.local(place: Size) -> Value { Value(place * 8 + local_tag) }
+pub inline fn Value.text(place: Size) -> Value { Value(place * 8 + text_tag) }
+pub fn Value.large(place: Size) -> Value { Value(place * 16 + large_tag) }
+
+pub inline fn Value.is_small(self) -> Bool { Int(self) & 1 == 0 }
+pub inline fn Value.is_local(self) -> Bool { Int(self) & 7 == local_tag }
+pub inline fn Value.is_wrapper(self) -> Bool { Int(self) & 7 == wrapper_tag }
+pub inline fn Value.is_object(self) -> Bool { Int(self) & 5 == local_tag }
+pub inline fn Value.is_text(self) -> Bool { Int(self) & 7 == text_tag }
+pub inline fn Value.is_large(self) -> Bool { Int(self) & 15 == large_tag }
+
+pub inline fn Value.number(self) -> Int { Int(self) >> 1 }   // For a small number.
+pub inline fn Value.place(self) -> Place { Int(self) >> 3 }  // For an object or a text.
+pub inline fn Value.large_place(self) -> Place { Int(self) >> 4 }
+
+// The same object or text, after the collector has moved it down by this much.
+pub inline fn Value.moved_down(self, distance: Int) -> Value { Value(Int(self) - distance * 8) }
+
+pub fn Value.to_fault(self) -> Fault? {
+  if Int(self) & 15 == constant_tag { Fault.all.get((Int(self) >> 4) - first_fault) } else { none }
+}
+
+// Returns what the realm `to` receives when the realm `from` gives it a value. `is_home` says
+// whether `to` owns the object at a place.
+pub inline fn cross(value: Value, from: RealmId, to: RealmId, is_home: fn(Place) -> Bool) -> Value {
+  if from == to { value } else { cross_boundary(value, is_home) }
+}
+
+// The same, for two realms that are known to differ.
+pub inline fn cross_boundary(value: Value, is_home: fn(Place) -> Bool) -> Value {
+  if not value.is_object() { return value }
+  if value.is_local() or is_home(value.place()) { value ^ (local_tag ^ wrapper_tag) } else { value }
 }

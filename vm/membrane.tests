@@ -1,19 +1,31 @@
 const shop = RealmId(1)
 const wallet = RealmId(2)
 const coupons = RealmId(3)
-const cart = Value.local(ObjectId(7))
+const cart = Value.local(7)
+
+// The shop owns every object here.
+fn sent(value: Value, from: RealmId, to: RealmId) -> Value {
+  cross(value, from, to, _ => to == shop)
+}
 
 test "an object arrives as a wrapper, and goes home as itself" {
-  in_wallet = cross(cart, shop, wallet)
-  expect in_wallet == :wrapper(Wrapper { target: ObjectId(7), owner: shop })
-  expect cross(in_wallet, wallet, shop) == cart
+  in_wallet = sent(cart, shop, wallet)
+  expect in_wallet.is_wrapper() and in_wallet.place() == 7
+  expect sent(in_wallet, wallet, shop) == cart
 }
 
 test "a wrapper that is passed on isn't wrapped again" {
-  expect cross(cross(cart, shop, wallet), wallet, coupons) == cross(cart, shop, coupons)
+  expect sent(sent(cart, shop, wallet), wallet, coupons) == sent(cart, shop, coupons)
 }
 
 test "plain values cross as they are" {
-  value: Value = each(:nil, :bool(true), :int(-4), :fault(:wrong_type), :text(ObjectId(7)))
-  expect cross(value, shop, wallet) == value
+  value: Value = each(
+    nil_value,
+    true_value,
+    Value.small(-4),
+    Value.fault(:wrong_type),
+    Value.text(7),
+    Value.large(7),
+  )
+  expect sent(value, shop, wallet) == value
 }

@@ -1,0 +1,82 @@
+// The memory that objects are made of: a row of values, most of which take four bytes.
+//
+// A value that needs more, such as a large number or a place past the first gigabyte, is spilled.
+// Its cell gets a marker, and the value goes in a page beside it.
+import ./membrane { Place, Value, no_value }
+
+pub const spilled = i32(Int(no_value))
+pub const cell_bytes = 4
+
+const page_size = 256
+const page_bytes = page_size * 8
+
+// The most room that is made ahead of need. Room is filled with zeros, so it takes real memory.
+const max_spare_cells = 1 << 16
+
+pub data Cells {
+  narrow: List<i32> = [],
+  top: Size = 0,                  // The cells from here on are free.
+  pages: List<List<Value>> = [],  // A page is empty until something is spilled there.
+  page_count: Int = 0,
+}
+
+pub inline fn Cells.get(self, at: Place) -> Value {
+  cell = @narrow[at]
+  if cell != spilled { Value(cell) } else { @pages[at / page_size][at % page_size] }
+}
+
+pub inline fn Cells.set(edit self, at: Place, value: Value) {
+  if i32.of(Int(value)) is some(cell) { @narrow[at] = cell } else { @spill(at, value) }
+}
+
+fn Cells.spill(edit self, at: Place, value: Value) {
+  @pages.grow_to(at / page_size + 1, [])
+  edit page = @pages[at / page_size]
+  if page.is_empty() {
+    page = List.filled(page_size, no_value)
+    @page_count += 1
+  }
+
+  page[at % page_size] = value
+  @narrow[at] = spilled
+}
+
+// Returns the first of this many cells, which the caller has to set.
+pub inline fn Cells.allocate(edit self, count: Size) -> Size {
+  place = @top
+  @top += count
+  if @top > @narrow.size { @narrow.grow_to(@top + min(@top, max_spare_cells), 0) }
+  place
+}
+
+// Frees the cells from `top` on.
+pub fn Cells.truncate(edit self, top: Size) {
+  @top = top
+  while @pages.size > top.ceil_div(page_size) {
+    if @pages.pop() is some(page) and not page.is_empty() { @page_count -= 1 }
+  }
+}
+
+// Gives memory back if there is much more room than these further bytes need.
+pub fn Cells.trim(edit self, bytes: Int) {
+  needed = @top + bytes / cell_bytes + max_spare_cells
+  if @narrow.size > 2 * needed {
+    @narrow.truncate(needed)
+    @narrow.shrink_to_fit()
+  }
+}
+
+pub fn Cells.bytes_used(self) -> Int { @top * cell_bytes + @page_count * page_bytes }
+
+test "a cell gives back the last value that it was given" (writes: List<(u8, Int)>) {
+  var cells = Cells {}, model = List.filled(1024, Value.small(0))
+  _ = cells.allocate(model.size)
+  for (at, n) in writes {
+    cells.set(Int(at) * 4, Value.small(n / 2))
+    model[Int(at) * 4] = Value.small(n / 2)
+  }
+
+  expect List.filled_by(model.size, at => cells.get(at)) == model
+  cells.truncate(0)
+  expect cells.bytes_used() == 0
+}
