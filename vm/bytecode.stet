@@ -4,12 +4,13 @@
 // and its arguments come next. The compiler hands out registers like a stack, and counts one as in
 // use only once it has been written. So nothing ever reads what an earlier call, perhaps of another
 // realm, left in a window, and a window needn't be cleared.
-import ./membrane { Fault }
+import ./membrane { Value }
 
 pub type Register = u8
 pub const window_size = 256
 
-// A position in a program's code.
+// A position in a program's code. Loading changes it, and the index of each global, to a position
+// among those of all the runtime's realms.
 pub type Address = u32
 
 // The number of a field's name. In a Bytecode it comes from `field_names`, and loading changes it
@@ -21,16 +22,13 @@ pub type Shape = distinct u32
 
 // An instruction that has a result names its register first.
 pub type Instruction =
-  | load_nil(Register)
-  | load_bool(Register, Bool)
-  | load_int(Register, Int)
-  | load_fault(Register, Fault)
-  | load_text(Register, u32)
+  | load(Register, Value)  // Nil, a Bool, a fault or a small number.
+  | load_large(Register, Int)
   | move(Register, Register)
   | get_global(Register, u32)
   | set_global(u32, Register)
   | add(Register, Register, Register)
-  | add_int(Register, Register, Int)
+  | add_int(Register, Register, Value)
   | subtract(Register, Register, Register)
   | multiply(Register, Register, Register)
   | divide(Register, Register, Register)
@@ -59,7 +57,7 @@ pub type Instruction =
   | jump_if(Register, Bool, Address)
   | jump_if_equal(Register, Register, Bool, Address)
   | jump_if_less(Register, Register, Bool, Address)
-  | jump_if_less_than_int(Register, Bool, Address, Int)
+  | jump_if_less_than_int(Register, Bool, Address, Value)
   // Calls the function in a register, with this many arguments after it. The callee's window starts
   // at that register, and its result is left there.
   | call(Register, u8)
@@ -67,6 +65,24 @@ pub type Instruction =
   | throw(Register)
   // Hands control to the host. Only the host's own realm has this.
   | stop(Stop)
+
+pub fn Instruction.target(self) -> edit Address? {
+  match edit self {
+    :new_function(_, _, target, _)
+      | :jump(target)
+      | :repeat(target, _)
+      | :jump_if(_, _, target)
+      | :jump_if_equal(_, _, _, target)
+      | :jump_if_less(_, _, _, target)
+      | :jump_if_less_than_int(_, _, target, _) => target
+    else => none
+  }
+}
+
+pub fn Instruction.hint(self) -> edit u32 {
+  (:get_field(_, _, _, hint) | :set_field(_, _, _, hint)) = edit self else panic("it has no hint")
+  hint
+}
 
 pub type Stop = returned | threw | host_function_called | out_of_steps
 
@@ -78,7 +94,7 @@ pub data Entry { address: Address, arity: u8 }
 pub data Bytecode {
   instructions: List<Instruction> = [],
   catchers: List<Catcher?> = [],  // One for each instruction.
-  texts: List<Text> = [],
+  texts: List<Text> = [],         // These are read as globals, which come after the named ones.
   field_names: Map<Text, Symbol> = Map(),
   shapes: List<List<Symbol>> = [],
   global_indexes: Map<Text, u32> = Map(),

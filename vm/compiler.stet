@@ -4,6 +4,7 @@ import ./bytecode {
   Address, Bytecode, Catcher, Entry, Instruction, Register, Shape, Symbol, window_size,
 }
 import ./layout { captures_offset, contents_offset }
+import ./membrane { Value, false_value, is_small, nil_value, true_value }
 
 // This many levels of blocks and expressions fit on any native stack.
 const max_nesting = 300
@@ -88,7 +89,7 @@ fn Compiler.function(edit self, function: Function) -> Entry {
   @block(function.body)
 
   // Register 0 is always there, even if the parameters have taken all the others.
-  @emit(:load_nil(0))
+  @emit(:load(0, nil_value))
   @emit(:give(0))
   Entry { address, arity: u8(function.parameters.size) }
 }
@@ -195,12 +196,13 @@ fn Compiler.put(edit self, value: Expr, to: Register) {
 
   used = @scope.used
   match value {
-    :nil => @emit(:load_nil(to))
-    :bool(truth) => @emit(:load_bool(to, truth))
-    :int(number) => @emit(:load_int(to, number))
-    :fault(fault) => @emit(:load_fault(to, fault))
+    :nil => @emit(:load(to, nil_value))
+    :bool(truth) => @emit(:load(to, Value.bool(truth)))
+    :int(number) if is_small(number) => @emit(:load(to, Value.small(number)))
+    :int(number) => @emit(:load_large(to, number))
+    :fault(fault) => @emit(:load(to, Value.fault(fault)))
     :text(text) => {
-      @emit(:load_text(to, u32(@out.texts.size)))
+      @emit(:get_global(to, u32(@out.global_functions.size + @out.texts.size)))
       @out.texts.push(text)
     }
     :name(name) => @put_name(name, to)
@@ -255,8 +257,8 @@ fn Compiler.closure(edit self, function: Function) -> Register {
 fn Compiler.put_arithmetic(edit self, operator: Operator, left: Expr, right: Expr, to: Register) {
   a = @operand(left)
   match (operator, right) {
-    (:plus, :int(n)) => @emit(:add_int(to, a, n))
-    (:minus, :int(n)) if n != Int.min_value() => @emit(:add_int(to, a, -n))
+    (:plus, :int(n)) if is_small(n) => @emit(:add_int(to, a, Value.small(n)))
+    (:minus, :int(n)) if is_small(n) and is_small(-n) => @emit(:add_int(to, a, Value.small(-n)))
     (:plus, _) => @emit(:add(to, a, @operand(right)))
     (:minus, _) => @emit(:subtract(to, a, @operand(right)))
     (:times, _) => @emit(:multiply(to, a, @operand(right)))
@@ -296,10 +298,10 @@ fn Compiler.list(edit self, items: [Expr]) -> Register {
 
 fn Compiler.put_condition(edit self, condition: Expr, to: Register) {
   if_false = @jumps_if(condition, false)
-  @emit(:load_bool(to, true))
+  @emit(:load(to, true_value))
   to_end = @emit_jump(:jump(0))
   @land(if_false)
-  @emit(:load_bool(to, false))
+  @emit(:load(to, false_value))
   @land(to_end)
 }
 
@@ -339,7 +341,7 @@ fn Compiler.comparison(
 ) -> Instruction {
   a = @operand(left)
   match (comparison, right) {
-    (:less, :int(n)) => :jump_if_less_than_int(a, truth, 0, n)
+    (:less, :int(n)) if is_small(n) => :jump_if_less_than_int(a, truth, 0, Value.small(n))
     (:less, _) => :jump_if_less(a, @operand(right), truth, 0)
     (:greater, _) => :jump_if_less(@operand(right), a, truth, 0)
     (:equal, _) => :jump_if_equal(a, @operand(right), truth, 0)
@@ -408,13 +410,7 @@ fn Compiler.emit_jump(edit self, jump: Instruction) -> List<Address> {
 fn Compiler.land(edit self, jumps: [Address]) {
   here = @here()
   for at in jumps {
-    match edit @out.instructions[at] {
-      :jump(target)
-        | :jump_if(_, _, target)
-        | :jump_if_equal(_, _, _, target)
-        | :jump_if_less(_, _, _, target)
-        | :jump_if_less_than_int(_, _, target, _) => target = here
-      else => panic("only a jump is landed")
-    }
+    edit target = @out.instructions[at].target() else panic("only a jump is landed")
+    target = here
   }
 }

@@ -1,19 +1,27 @@
-// The interpreter. Calls between realms use the same stack and the same loop as local ones.
+// The realms' code, globals and calls in progress, and the host's way in to them.
+part interpreter
+
+import ../syntax { Operator }
 import ./bytecode {
   Address, Bytecode, Catcher, Entry, Instruction, Register, Stop, Symbol, window_size,
 }
+import ./handles { Handles }
 import ./heap { Heap, Pace, Root }
 import ./layout { captures_offset }
 import ./membrane { Fault, RealmId, Value, host, nil_value }
-import ./handles { Handles }
+import ./pool { Pool, Range }
 
-// A realm's own copy of its program, and its globals.
+// Where a realm's own copy of its program is, and its globals.
 type App {
-  instructions: List<Instruction> = [],
+  code: Range = Range {},
+  globals: Range = Range {},
   catchers: List<Catcher?> = [],
   global_indexes: Map<Text, u32> = Map(),
-  globals: List<Value> = [],
-  texts: List<Value> = [],
+}
+
+fn App.catcher(self, address: Address) -> Catcher? {
+  catcher = try @catchers[address - @code.start]
+  Catcher { ..catcher, address: catcher.address + u32(@code.start) }
 }
 
 // An instruction and its catcher take about this much.
@@ -27,7 +35,7 @@ const host_function_starts: Address = 3
 const host_function_gives: Address = 4
 const host_function_throws: Address = 5
 
-fn host_app() -> App {
+fn host_app(edit code: Pool<Instruction>) -> App {
   instructions: List<Instruction> = [
     :call(0, 0),
     :stop(:returned),
@@ -39,7 +47,7 @@ fn host_app() -> App {
 
   var catchers = List<Catcher?>.filled(instructions.size, none)
   catchers[host_calls] = Catcher { address: host_catches, register: 0 }
-  App { instructions, catchers }
+  App { code: code.add(instructions), catchers }
 }
 
 // A call in progress. Its window starts at `base` in the stack.
@@ -52,7 +60,9 @@ pub type Machine {
   pub handles: Handles = Handles(),
   pub steps_left: Int = Int.max_value(),
   limits: Limits,
-  apps: List<App> = [host_app()],  // By RealmId.
+  apps: List<App>,  // By RealmId.
+  code: Pool<Instruction>,
+  globals: Pool<Value> = Pool(),
   symbols: Map<Text, Symbol> = Map(),
   stack: List<Value> = List.filled(window_size, nil_value),
   callers: List<Frame> = [],
@@ -60,33 +70,45 @@ pub type Machine {
   host_base: Size = 0,
 }
 
-pub fn Machine.new(limits: Limits, pace: Pace) -> Machine { Machine { heap: Heap(pace), limits } }
+pub fn Machine.new(limits: Limits, pace: Pace) -> Machine {
+  var code = Pool<Instruction>()
+  apps: List<App> = [host_app(edit code)]
+  Machine { heap: Heap(pace), limits, apps, code }
+}
 
 pub fn Machine.load(edit self, program: Bytecode) -> RealmId {
   realm = @heap.add_realm()
   symbols = program.field_names.map((name, _) => @symbol(name))
   shapes = program.shapes.map(keys => @heap.shape(keys.map(key => symbols[u32(key)])))
-  var instructions = program.instructions
-  for edit instruction in instructions {
+  globals = @globals.add(List.filled(program.global_functions.size + program.texts.size, nil_value))
+  code = @code.add(program.instructions)
+  for edit instruction in @code.at(code) {
+    if edit instruction.target() is some(target) { target += u32(code.start) }
     match edit instruction {
+      :get_global(_, index) | :set_global(index, _) => index += u32(globals.start)
       :get_field(_, _, key, _) | :set_field(_, _, key, _) => key = symbols[u32(key)]
       :new_record(_, shape) => shape = shapes[u32(shape)]
       else => {}
     }
   }
 
-  globals = program.global_functions.map(function => {
-    @heap.blank_function(realm, function else return nil_value, 0)
-  })
+  edit values = @globals.at(globals)
+  for index, function in program.global_functions {
+    Entry { address, arity } = function else continue
+    values[index] =
+      @heap.blank_function(realm, Entry { address: address + u32(code.start), arity }, 0)
+  }
 
-  texts = program.texts.map(text => @heap.new_text(text))
-  @heap.charge(instructions.size * instruction_bytes)
+  for index, text in program.texts {
+    values[program.global_functions.size + index] = @heap.new_text(text)
+  }
+
+  @heap.charge(code.size * instruction_bytes)
   @apps.push(App {
-    instructions,
+    code,
+    globals,
     catchers: program.catchers,
     global_indexes: program.global_indexes,
-    globals,
-    texts,
   })
 
   realm
@@ -106,7 +128,7 @@ pub fn Machine.known_symbol(self, name: Str) -> Symbol {
 pub fn Machine.global(self, realm: RealmId, name: Str) -> Value? fails Fault {
   if not @heap.is_connected(realm) { fail Fault.disconnected }
   app = @apps[u32(realm)]
-  @heap.cross(app.globals[try app.global_indexes.get(name)], realm, host)
+  @heap.cross(@globals.at(app.globals)[try app.global_indexes.get(name)], realm, host)
 }
 
 // ---- The host's calls. All of these values are the host's.
@@ -128,7 +150,7 @@ pub fn Machine.call(edit self, function: Value, arguments: [Value]) -> Progress 
   count = u8.of(arguments.size) else return :ended(:threw(Value.fault(:wrong_argument_count)))
   @stack[@host_base] = function
   @stack[@host_base + 1..@host_base + 1 + arguments.size].copy_from(arguments)
-  @apps[u32(host)].instructions[host_calls] = :call(0, count)
+  @code.items[host_calls] = :call(0, count)
 
   // Past this point the call begins, so there is one to `abandon` if the steps run out.
   if @steps_left == 0 { return :out_of_steps }
@@ -187,12 +209,7 @@ pub fn Machine.holders(self, owner: RealmId) -> List<(RealmId, Int)> {
 
 // Collects while `frame` is running, with this many registers in use.
 fn Machine.collect_in(edit self, frame: Frame, used: Size) {
-  for index in 1..@apps.size {
-    if @heap.is_connected(RealmId(u32(index))) { continue }
-    @heap.charge(-@apps[index].instructions.size * instruction_bytes)
-    @apps[index] = App {}
-  }
-
+  @unload_disconnected()
   survivors = @heap.collect(@roots(frame, used), @handles.count())
   @handles.update(object => if survivors.has(object) {
     some(survivors.moved(object))
@@ -200,14 +217,26 @@ fn Machine.collect_in(edit self, frame: Frame, used: Size) {
     none
   })
 
-  for edit app in @apps {
-    for edit value in app.globals { value = survivors.moved(value) }
-    for edit value in app.texts { value = survivors.moved(value) }
+  for app in @apps {
+    for edit value in @globals.at(app.globals) { value = survivors.moved(value) }
   }
 
   for window in @windows(frame, used) {
     for edit value in @stack[window.start..window.end] { value = survivors.moved(value) }
   }
+}
+
+fn Machine.unload_disconnected(edit self) {
+  var unloaded = List<App>()
+  for index, edit app in @apps {
+    if app.globals.size > 0 and not @heap.is_connected(RealmId(u32(index))) {
+      unloaded.push(replace(edit app, App {}))
+    }
+  }
+
+  @heap.charge(-unloaded.sum(app => app.code.size * instruction_bytes))
+  @code.free(unloaded.map(app => app.code))
+  @globals.free(unloaded.map(app => app.globals))
 }
 
 fn Machine.roots(self, running: Frame, used: Size) -> List<Root> {
@@ -216,8 +245,7 @@ fn Machine.roots(self, running: Frame, used: Size) -> List<Root> {
   for index, app in @apps {
     holder = RealmId(u32(index))
     if not @heap.is_connected(holder) { continue }
-    for value in app.globals { roots.push(Root { holder, value }) }
-    for value in app.texts { roots.push(Root { holder, value }) }
+    for value in @globals.at(app.globals) { roots.push(Root { holder, value }) }
   }
 
   for Window { holder, start, end } in @windows(running, used) {
@@ -244,205 +272,4 @@ fn Machine.windows(self, running: Frame, used: Size) -> List<Window> {
   }
 
   windows.into_filtered(window => @heap.is_connected(window.holder))
-}
-
-// ---- Calling and returning
-
-// Starts a call of the function in register `at`, and returns the callee's frame.
-inline fn Machine.enter(edit self, caller: Frame, at: Register, count: Size) -> Frame fails Fault {
-  base = caller.base + at
-  callee = @heap.callee(caller.realm, @stack[base])
-  if count != callee.entry.arity { fail Fault.wrong_argument_count }
-  if @callers.size >= @limits.max_call_depth { fail Fault.too_deep }
-  if @stack.size < base + window_size { @stack.grow_to(base + window_size, nil_value) }
-
-  // The function is crossed along with its arguments, and so arrives as a local.
-  if callee.owner != caller.realm {
-    for edit value in @stack[base..base + count + 1] {
-      value = @heap.cross(value, caller.realm, callee.owner)
-    }
-  }
-
-  @callers.push(caller)
-  Frame { realm: callee.owner, next: callee.entry.address, base }
-}
-
-// Ends a call, leaves its result where the function was, and returns the caller's frame.
-inline fn Machine.leave(edit self, frame: Frame, result: Value) -> Frame {
-  caller = @callers.pop() else panic("the host's frame is below every other")
-  if caller.realm == frame.realm {
-    @stack[frame.base] = result
-    return caller
-  }
-
-  // Only the host can disconnect a realm, so a frame that was cut off is always found this way.
-  if not @heap.is_connected(caller.realm) { return @unwind(caller, Value.fault(:disconnected)) }
-  @stack[frame.base] = @heap.cross(result, frame.realm, caller.realm)
-  caller
-}
-
-// Returns the frame of the nearest catcher, which has been given the error as its realm sees it. A
-// disconnected realm catches nothing, and its caller is told that it is disconnected.
-fn Machine.unwind(edit self, thrower: Frame, thrown: Value) -> Frame {
-  var frame = thrower, error = thrown
-  loop {
-    if not @heap.is_connected(frame.realm) {
-      error = Value.fault(:disconnected)
-    } else if @apps[u32(frame.realm)].catchers[frame.next - 1] is some(catcher) {
-      @stack[frame.base + catcher.register] = error
-      return Frame { ..frame, next: catcher.address }
-    }
-
-    caller = @callers.pop() else panic("the host catches everything")
-    error = @heap.cross(error, frame.realm, caller.realm)
-    frame = caller
-  }
-}
-
-// ---- The loop
-
-// The instructions that need more than the current window.
-type Transfer = call(Register, u8) | give(Value) | throw(Value) | collect(Size) | stop(Stop)
-
-fn Machine.run(edit self, start: Frame) -> Stop {
-  var frame = start
-  loop {
-    {
-      edit app = @apps[u32(frame.realm)]
-      edit window = @stack[frame.base..frame.base + window_size]
-      match run_window(
-        frame.realm,
-        edit app,
-        edit window,
-        edit @heap,
-        edit frame.next,
-        edit @steps_left,
-      ) {
-        :call(at, count) => {
-          if @steps_left == 0 { return :out_of_steps }
-          @steps_left -= 1
-          if @heap.is_collection_due() { @collect_in(frame, Int(at) + count + 1) }
-          frame = @enter(frame, at, count)
-        }
-        :collect(used) => @collect_in(frame, used)
-        :give(result) => frame = @leave(frame, result)
-        :throw(error) => frame = @unwind(frame, error)
-        :stop(stop) => {
-          @host_base = frame.base
-          return stop
-        }
-      }
-    } catch fault {
-      frame = @unwind(frame, Value.fault(fault))
-    }
-  }
-}
-
-// Runs one function's instructions, as far as its next call or return.
-inline fn run_window(
-  realm: RealmId,
-  edit app: App,
-  edit window: [Value],
-  edit heap: Heap,
-  edit next: Address,
-  edit steps_left: Int,
-) -> Transfer fails Fault {
-  require window.size == window_size
-
-  loop {
-    edit instruction = app.instructions[next]
-    next += 1
-    match edit instruction {
-      :load_nil(to) => window[to] = nil_value
-      :load_bool(to, truth) => window[to] = Value.bool(truth)
-      :load_int(to, n) => window[to] = heap.new_number(n)
-      :load_fault(to, fault) => window[to] = Value.fault(fault)
-      :load_text(to, index) => window[to] = app.texts[index]
-      :move(to, from) => window[to] = window[from]
-      :get_global(to, index) => window[to] = app.globals[index]
-      :set_global(index, from) => app.globals[index] = window[from]
-
-      :add(to, a, b) =>
-        window[to] = fitted(edit heap, number(heap, window[a]).checked_add(number(heap, window[b])))
-      :add_int(to, a, n) => window[to] = fitted(edit heap, number(heap, window[a]).checked_add(n))
-      :subtract(to, a, b) =>
-        window[to] = fitted(edit heap, number(heap, window[a]).checked_sub(number(heap, window[b])))
-      :multiply(to, a, b) =>
-        window[to] = fitted(edit heap, number(heap, window[a]).checked_mul(number(heap, window[b])))
-      :divide(to, a, b) => window[to] =
-        fitted(edit heap, number(heap, window[a]).checked_div(divisor(heap, window[b])))
-      :remainder(to, a, b) =>
-        window[to] = heap.new_number(remainder(number(heap, window[a]), divisor(heap, window[b])))
-
-      :join(to, a, b) => window[to] = heap.join(window[a], window[b])
-      :new_record(to, shape) => window[to] = heap.blank_record(realm, shape)
-      :new_list(to, size) => window[to] = heap.blank_list(realm, size)
-      :fill(object, from, offset) => heap.fill(window[object], offset, window[from])
-      :get_field(to, record, key, hint) => {
-        window[to] = heap.get(realm, window[record], key, edit hint)
-      }
-      :set_field(record, from, key, hint) => {
-        heap.set(realm, window[record], key, edit hint, window[from])
-      }
-      :get_item(to, list, index) => window[to] = heap.item(realm, window[list], window[index])
-      :set_item(list, index, from) =>
-        heap.set_item(realm, window[list], window[index], window[from])
-      :push(list, from) => heap.push(realm, window[list], window[from])
-      :size(to, subject) => window[to] = Value.small(heap.size(realm, window[subject]))
-
-      :new_function(to, arity, end, captures) => {
-        window[to] = heap.blank_function(realm, Entry { address: next, arity }, captures)
-        next = end
-      }
-      :get_captured(to, index) => window[to] = heap.captured(window[0], index)
-
-      :jump(target) => next = target
-      :repeat(start, used) => {
-        if steps_left == 0 { return :stop(:out_of_steps) }
-        steps_left -= 1
-        next = start
-        if heap.is_collection_due() { return :collect(used) }
-      }
-      :jump_if(a, truth, target) => {
-        if window[a] == Value.bool(truth) {
-          next = target
-        } else if window[a] != Value.bool(not truth) {
-          fail Fault.wrong_type
-        }
-      }
-      :jump_if_equal(a, b, truth, target) => {
-        if heap.are_equal(window[a], window[b]) == truth { next = target }
-      }
-      :jump_if_less(a, b, truth, target) => {
-        if (number(heap, window[a]) < number(heap, window[b])) == truth { next = target }
-      }
-      :jump_if_less_than_int(a, truth, target, n) => {
-        if (number(heap, window[a]) < n) == truth { next = target }
-      }
-
-      :call(at, count) => return :call(at, count)
-      :give(from) => return :give(window[from])
-      :throw(from) => return :throw(window[from])
-      :stop(stop) => return :stop(stop)
-    }
-  }
-}
-
-inline fn number(heap: Heap, value: Value) -> Int {
-  heap.to_number(value) else fail Fault.wrong_type
-}
-
-inline fn divisor(heap: Heap, value: Value) -> Int {
-  n = number(heap, value)
-  if n == 0 { fail Fault.division_by_zero }
-  n
-}
-
-inline fn fitted(edit heap: Heap, result: Int?) -> Value {
-  heap.new_number(result else fail Fault.overflow)
-}
-
-// The smallest Int divided by -1 overflows, but its remainder is a plain 0.
-inline fn remainder(a: Int, b: Int) -> Int {
-  if b == -1 { 0 } else { a % b }
 }

@@ -1,0 +1,175 @@
+// What each instruction does. Calls between realms use the same stack and loop as local ones.
+part of machine
+
+fn Machine.run(edit self, start: Frame) -> Stop {
+  var frame = start
+  loop {
+    stop = @step(edit frame) catch fault {
+      frame = @unwind(frame, Value.fault(fault))
+      continue
+    }
+
+    return stop else continue
+  }
+}
+
+// Runs one instruction.
+inline fn Machine.step(edit self, edit frame: Frame) -> Stop? fails Fault {
+  realm = frame.realm
+  edit window = @stack[frame.base..frame.base + window_size]
+  edit heap = @heap
+  edit instruction = @code.items[frame.next]
+  frame.next += 1
+  match copy instruction {
+    :load(to, value) => window[to] = value
+    :load_large(to, n) => window[to] = heap.new_number(n)
+    :move(to, from) => window[to] = window[from]
+    :get_global(to, index) => window[to] = @globals.items[index]
+    :set_global(index, from) => @globals.items[index] = window[from]
+
+    :add(to, a, b) => window[to] = calculate(edit heap, :plus, window[a], window[b])
+    :add_int(to, a, n) => window[to] = calculate(edit heap, :plus, window[a], n)
+    :subtract(to, a, b) => window[to] = calculate(edit heap, :minus, window[a], window[b])
+    :multiply(to, a, b) => window[to] = calculate(edit heap, :times, window[a], window[b])
+    :divide(to, a, b) => window[to] = calculate(edit heap, :divided_by, window[a], window[b])
+    :remainder(to, a, b) => window[to] = calculate(edit heap, :remainder, window[a], window[b])
+
+    :join(to, a, b) => window[to] = heap.join(window[a], window[b])
+    :new_record(to, shape) => window[to] = heap.blank_record(realm, shape)
+    :new_list(to, size) => window[to] = heap.blank_list(realm, size)
+    :fill(object, from, offset) => heap.fill(window[object], offset, window[from])
+    :get_field(to, record, key, _) =>
+      window[to] = heap.get(realm, window[record], key, edit instruction.hint())
+    :set_field(record, from, key, _) =>
+      heap.set(realm, window[record], key, edit instruction.hint(), window[from])
+    :get_item(to, list, index) => window[to] = heap.item(realm, window[list], window[index])
+    :set_item(list, index, from) => heap.set_item(realm, window[list], window[index], window[from])
+    :push(list, from) => heap.push(realm, window[list], window[from])
+    :size(to, subject) => window[to] = Value.small(heap.size(realm, window[subject]))
+
+    :new_function(to, arity, end, captures) => {
+      window[to] = heap.blank_function(realm, Entry { address: frame.next, arity }, captures)
+      frame.next = end
+    }
+    :get_captured(to, index) => window[to] = heap.captured(window[0], index)
+
+    :jump(target) => frame.next = target
+    :repeat(start, used) => {
+      if not @take_step(frame, used) { return :out_of_steps }
+      frame.next = start
+    }
+    :jump_if(a, truth, target) => {
+      if window[a] == Value.bool(truth) {
+        frame.next = target
+      } else if window[a] != Value.bool(not truth) {
+        fail Fault.wrong_type
+      }
+    }
+    :jump_if_equal(a, b, truth, target) => {
+      if heap.are_equal(window[a], window[b]) == truth { frame.next = target }
+    }
+    :jump_if_less(a, b, truth, target) => {
+      if is_less(heap, window[a], window[b]) == truth { frame.next = target }
+    }
+    :jump_if_less_than_int(a, truth, target, n) => {
+      if is_less(heap, window[a], n) == truth { frame.next = target }
+    }
+
+    :call(at, count) => {
+      if not @take_step(frame, Int(at) + count + 1) { return :out_of_steps }
+      frame = @enter(frame, at, count)
+    }
+    :give(from) => frame = @leave(frame, copy window[from])
+    :throw(from) => frame = @unwind(frame, copy window[from])
+    :stop(stop) => {
+      @host_base = frame.base
+      return stop
+    }
+  }
+
+  none
+}
+
+// Returns false if there are no steps left. The collector may run, with this many registers in use.
+inline fn Machine.take_step(edit self, frame: Frame, used: Size) -> Bool {
+  if @steps_left == 0 { return false }
+  @steps_left -= 1
+  if @heap.is_collection_due() { @collect_in(frame, used) }
+  true
+}
+
+// ---- Calling and returning
+
+// Starts a call of the function in register `at`, and returns the callee's frame.
+inline fn Machine.enter(edit self, caller: Frame, at: Register, count: Size) -> Frame fails Fault {
+  base = caller.base + at
+  callee = @heap.callee(caller.realm, @stack[base])
+  if count != callee.entry.arity { fail Fault.wrong_argument_count }
+  if @callers.size >= @limits.max_call_depth { fail Fault.too_deep }
+  if @stack.size < base + window_size { @stack.grow_to(base + window_size, nil_value) }
+
+  // The function is crossed along with its arguments, and so arrives as a local.
+  if callee.owner != caller.realm {
+    for edit value in @stack[base..base + count + 1] {
+      value = @heap.cross(value, caller.realm, callee.owner)
+    }
+  }
+
+  @callers.push(caller)
+  Frame { realm: callee.owner, next: callee.entry.address, base }
+}
+
+// Ends a call, leaves its result where the function was, and returns the caller's frame.
+inline fn Machine.leave(edit self, frame: Frame, result: Value) -> Frame {
+  caller = @callers.pop() else panic("the host's frame is below every other")
+  if caller.realm == frame.realm {
+    @stack[frame.base] = result
+    return caller
+  }
+
+  // Only the host can disconnect a realm, so a frame that was cut off is always found this way.
+  if not @heap.is_connected(caller.realm) { return @unwind(caller, Value.fault(:disconnected)) }
+  @stack[frame.base] = @heap.cross(result, frame.realm, caller.realm)
+  caller
+}
+
+// Returns the frame of the nearest catcher, which has been given the error as its realm sees it. A
+// disconnected realm catches nothing, and its caller is told that it is disconnected.
+fn Machine.unwind(edit self, thrower: Frame, thrown: Value) -> Frame {
+  var frame = thrower, error = thrown
+  loop {
+    if not @heap.is_connected(frame.realm) {
+      error = Value.fault(:disconnected)
+    } else if @apps[u32(frame.realm)].catcher(frame.next - 1) is some(catcher) {
+      @stack[frame.base + catcher.register] = error
+      return Frame { ..frame, next: catcher.address }
+    }
+
+    caller = @callers.pop() else panic("the host catches everything")
+    error = @heap.cross(error, frame.realm, caller.realm)
+    frame = caller
+  }
+}
+
+// ---- Numbers
+
+inline fn number(heap: Heap, value: Value) -> Int {
+  heap.to_number(value) else fail Fault.wrong_type
+}
+
+fn is_less(heap: Heap, a: Value, b: Value) -> Bool { number(heap, a) < number(heap, b) }
+
+fn calculate(edit heap: Heap, operator: Operator, left: Value, right: Value) -> Value {
+  (a, b) = (number(heap, left), number(heap, right))
+  if b == 0 and operator is :divided_by | :remainder { fail Fault.division_by_zero }
+  result = match operator {
+    :plus => a.checked_add(b)
+    :minus => a.checked_sub(b)
+    :times => a.checked_mul(b)
+    :divided_by => a.checked_div(b)
+    // The smallest Int divided by -1 overflows, but its remainder is a plain 0.
+    :remainder => some(if b == -1 { 0 } else { a % b })
+  }
+
+  heap.new_number(result else fail Fault.overflow)
+}
