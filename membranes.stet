@@ -6,7 +6,7 @@
 pub module
 
 import ./syntax { Definition }
-import ./vm/bytecode { Bytecode }
+import ./vm/bytecode { Bytecode, Hint }
 import ./vm/compiler
 import ./vm/handles { Ticket }
 import ./vm/heap { Field, Pace }
@@ -269,14 +269,14 @@ pub fn Runtime.new_list(edit self, items: [HostValue]) -> HostValue fails Error 
 
 pub fn Runtime.get(edit self, record: HostValue, field: Str) -> HostValue fails Error {
   (subject, key) = (@import_subject(record), @machine.known_symbol(field))
-  var hint: u32 = 0
+  var hint = Hint {}
   value = @machine.heap.get(host, subject, key, edit hint) catch fault { fail Error.fault(fault) }
   @export_value(value)
 }
 
 pub fn Runtime.set(edit self, record: HostValue, field: Str, value: HostValue) fails Error {
   (subject, key, stored) = (@import_subject(record), @machine.symbol(field), @import_value(value))
-  var hint: u32 = 0
+  var hint = Hint {}
   @machine.heap.set(host, subject, key, edit hint, stored) catch fault { fail Error.fault(fault) }
 }
 

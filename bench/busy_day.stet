@@ -170,4 +170,16 @@ fn run(day: Day) -> Summary {
   summary
 }
 
-fn main() { Console.print("{run(Day {})}") }
+fn main() -> u8 {
+  day = match Env.args().map(argument => argument.to_int()) {
+    [] => Day {}
+    [some(items), some(orders)] => Day { items, orders }
+    else => {
+      Log.line("usage: busy_day [ITEMS ORDERS]")
+      return 2
+    }
+  }
+
+  Console.print("{run(day)}")
+  0
+}

@@ -20,6 +20,12 @@ pub type Symbol = distinct u32
 // The number of a record literal's list of keys. It comes from `shapes`, and is changed likewise.
 pub type Shape = distinct u32
 
+// The position at which an instruction last found its field. It is updated as the program runs. Any
+// record with this header has the field there, and for any other the position is only a guess.
+pub data Hint { header: i32 = no_header, position: u32 = 0 }
+
+const no_header = -1
+
 // An instruction that has a result names its register first.
 pub type Instruction =
   | load(Register, Value)  // Nil, a Bool, a fault or a small number.
@@ -38,9 +44,8 @@ pub type Instruction =
   | new_record(Register, Shape)
   | new_list(Register, Size)
   | fill(Register, Register, Size)
-  // The u32 is where the field was last time, and is updated as the program runs.
-  | get_field(Register, Register, Symbol, u32)
-  | set_field(Register, Register, Symbol, u32)
+  | get_field(Register, Register, Symbol, Hint)
+  | set_field(Register, Register, Symbol, Hint)
   | get_item(Register, Register, Register)
   | set_item(Register, Register, Register)
   | push(Register, Register)
@@ -79,7 +84,7 @@ pub fn Instruction.target(self) -> edit Address? {
   }
 }
 
-pub fn Instruction.hint(self) -> edit u32 {
+pub fn Instruction.hint(self) -> edit Hint {
   (:get_field(_, _, _, hint) | :set_field(_, _, _, hint)) = edit self else panic("it has no hint")
   hint
 }

@@ -1,7 +1,7 @@
 // Checks a program's names, and turns it into bytecode.
 import ../syntax { Comparison, Definition, Expr, Function, Operator, Statement }
 import ./bytecode {
-  Address, Bytecode, Catcher, Entry, Instruction, Register, Shape, Symbol, window_size,
+  Address, Bytecode, Catcher, Entry, Hint, Instruction, Register, Shape, Symbol, window_size,
 }
 import ./layout { captures_offset, contents_offset }
 import ./membrane { Value, false_value, is_small, nil_value, true_value }
@@ -136,7 +136,7 @@ fn Compiler.statement(edit self, statement: Statement) {
     :throw(error) => @emit(:throw(@operand(error)))
     :attempt(body, error, handler) => @attempt(body, error, handler)
     :set_field(record, field, value) => {
-      @emit(:set_field(@operand(record), @operand(value), @symbol(field), 0))
+      @emit(:set_field(@operand(record), @operand(value), @symbol(field), Hint {}))
     }
     :set_item(list, index, value) => {
       @emit(:set_item(@operand(list), @operand(index), @operand(value)))
@@ -218,7 +218,7 @@ fn Compiler.put(edit self, value: Expr, to: Register) {
     :concatenation(left, right) => @emit(:join(to, @operand(left), @operand(right)))
     :record(fields) => @move(to, @record(fields))
     :list(items) => @move(to, @list(items))
-    :field(record, field) => @emit(:get_field(to, @operand(record), @symbol(field), 0))
+    :field(record, field) => @emit(:get_field(to, @operand(record), @symbol(field), Hint {}))
     :element(list, index) => @emit(:get_item(to, @operand(list), @operand(index)))
     :size_of(subject) => @emit(:size(to, @operand(subject)))
   }

@@ -2,11 +2,11 @@
 //
 // Using a local object looks at no realm. Using a wrapper checks that the owner is connected, and
 // crosses whatever goes in or comes out.
-part collector, holders
+part collector, holders, shortcuts
 
 import ./blobs { Blobs, unit_bytes }
-import ./bytecode { Entry, Shape, Symbol }
-import ./cells { Cells }
+import ./bytecode { Entry, Hint, Shape, Symbol }
+import ./cells { Cells, spilled }
 import ./layout { Kind, arity_of, capture_count, captures_offset, cells_for, contents_offset }
 import ./layout { detail_of, function_detail, has_kind, is_any_list, owner_offset }
 import ./marks { Marks }
@@ -234,7 +234,7 @@ pub fn Heap.are_equal(self, a: Value, b: Value) -> Bool {
 // ---- Records
 
 // A field that was never set reads as nil.
-pub fn Heap.get(self, user: RealmId, subject: Value, key: Symbol, edit hint: u32) -> Value
+pub fn Heap.get(self, user: RealmId, subject: Value, key: Symbol, edit hint: Hint) -> Value
     fails Fault {
   tested claim (fails Fault.disconnected) == @is_cut(subject)
 
@@ -243,8 +243,14 @@ pub fn Heap.get(self, user: RealmId, subject: Value, key: Symbol, edit hint: u32
   @cross(@cells.get(at), owner, user)
 }
 
-pub fn Heap.set(edit self, user: RealmId, subject: Value, key: Symbol, edit hint: u32, value: Value)
-    fails Fault {
+pub fn Heap.set(
+  edit self,
+  user: RealmId,
+  subject: Value,
+  key: Symbol,
+  edit hint: Hint,
+  value: Value,
+) fails Fault {
   tested claim (fails Fault.disconnected) == (old self).is_cut(subject)
   tested claim if fails { identical(self, old self) }
 
@@ -256,26 +262,26 @@ pub fn Heap.set(edit self, user: RealmId, subject: Value, key: Symbol, edit hint
   }
 }
 
-// Returns the cell of a field's value. `hint` is the field's position the last time that this
-// instruction ran. It is checked before it is trusted, so any number will do.
-inline fn Heap.find_field(self, record: Value, key: Symbol, edit hint: u32) -> Place? fails Fault {
+// Returns the cell of a field's value. A hint must always be used with the same key.
+inline fn Heap.find_field(self, record: Value, key: Symbol, edit hint: Hint) -> Place? fails Fault {
   header = @cells.get(record.place())
   if has_kind(header, :record) {
     keys = @shapes[detail_of(header)]
-    if keys.get(hint) != key { hint = u32(try keys.find(key)) }
-    return record.place() + contents_offset + hint
+    position = if keys.get(hint.position) == key { hint.position } else { u32(try keys.find(key)) }
+    if i32.of(Int(header)) is some(cell) { hint = Hint { header: cell, position } }
+    return record.place() + contents_offset + position
   }
 
   if not has_kind(header, :grown_record) { fail Fault.wrong_type }
   (first, count, wanted) = (@stored_contents(record), detail_of(header) / 2, Value.small(u32(key)))
-  if hint >= count or @cells.get(first + 2 * Int(hint)) != wanted {
+  if hint.position >= count or @cells.get(first + 2 * Int(hint.position)) != wanted {
     var position = 0
     while position < count and @cells.get(first + 2 * position) != wanted { position += 1 }
     if position == count { return none }
-    hint = u32(position)
+    hint = Hint { position: u32(position) }
   }
 
-  first + 2 * Int(hint) + 1
+  first + 2 * Int(hint.position) + 1
 }
 
 fn Heap.add_field(edit self, record: Value, field: Field) {

@@ -11,19 +11,21 @@ fn heap_with_two_realms() -> Heap {
 }
 
 test "a field is found whatever the hint says" (start: u32) {
-  var heap = heap_with_two_realms(), hint = start
+  var heap = heap_with_two_realms()
+  var hint = Hint { position: start }
+  var card_hint = Hint { position: start }
   literal = heap.blank_record(shop, heap.shape([card]))
   heap.fill(literal, contents_offset, Value.small(1))
   cart = each(literal, heap.new_record(shop, [Field { key: card, value: Value.small(1) }]))
   expect heap.get(shop, cart, total, edit hint) == nil_value
   heap.set(shop, cart, total, edit hint, Value.small(5))
-  heap.set(shop, cart, card, edit hint, Value.small(2))
+  heap.set(shop, cart, card, edit card_hint, Value.small(2))
   expect heap.get(shop, cart, total, edit hint) == Value.small(5)
-  expect heap.get(shop, cart, card, edit hint) == Value.small(2)
+  expect heap.get(shop, cart, card, edit card_hint) == Value.small(2)
 }
 
 test "what is stored through a wrapper is wrapped for the owner, and comes back as itself" {
-  var heap = heap_with_two_realms(), hint: u32 = 0
+  var heap = heap_with_two_realms(), hint = Hint {}
   cart = heap.new_record(shop, [])
   lines = heap.new_list(shop, [nil_value])
   visa = heap.new_record(wallet, [])
@@ -41,7 +43,7 @@ test "what is stored through a wrapper is wrapped for the owner, and comes back 
 }
 
 test "a disconnect cuts one realm's wrappers, and not the other's" {
-  var heap = heap_with_two_realms(), hint: u32 = 0
+  var heap = heap_with_two_realms(), hint = Hint {}
   (record, list) = (heap.new_record(shop, []), heap.new_list(wallet, []))
   cart = heap.cross(record, shop, wallet)
   cards = heap.cross(list, wallet, membrane.host)

@@ -4,6 +4,8 @@ part of machine
 fn Machine.run(edit self, start: Frame) -> Stop {
   var frame = start
   loop {
+    // The quick loop never collects, so it waits until `step` has.
+    if not @heap.is_collection_due() { @run_quickly(edit frame) }
     stop = @step(edit frame) catch fault {
       frame = @unwind(frame, Value.fault(fault))
       continue
@@ -105,7 +107,7 @@ inline fn Machine.enter(edit self, caller: Frame, at: Register, count: Size) -> 
   base = caller.base + at
   callee = @heap.callee(caller.realm, @stack[base])
   if count != callee.entry.arity { fail Fault.wrong_argument_count }
-  if @callers.size >= @limits.max_call_depth { fail Fault.too_deep }
+  if @depth >= @limits.max_call_depth { fail Fault.too_deep }
   if @stack.size < base + window_size { @stack.grow_to(base + window_size, nil_value) }
 
   // The function is crossed along with its arguments, and so arrives as a local.
@@ -115,13 +117,20 @@ inline fn Machine.enter(edit self, caller: Frame, at: Register, count: Size) -> 
     }
   }
 
-  @callers.push(caller)
+  if @depth == @frames.size { @frames.push(caller) } else { @frames[@depth] = caller }
+  @depth += 1
   Frame { realm: callee.owner, next: callee.entry.address, base }
+}
+
+inline fn Machine.pop_caller(edit self) -> Frame? {
+  if @depth == 0 { return none }
+  @depth -= 1
+  @frames[@depth]
 }
 
 // Ends a call, leaves its result where the function was, and returns the caller's frame.
 inline fn Machine.leave(edit self, frame: Frame, result: Value) -> Frame {
-  caller = @callers.pop() else panic("the host's frame is below every other")
+  caller = @pop_caller() else panic("the host's frame is below every other")
   if caller.realm == frame.realm {
     @stack[frame.base] = result
     return caller
@@ -145,7 +154,7 @@ fn Machine.unwind(edit self, thrower: Frame, thrown: Value) -> Frame {
       return Frame { ..frame, next: catcher.address }
     }
 
-    caller = @callers.pop() else panic("the host catches everything")
+    caller = @pop_caller() else panic("the host catches everything")
     error = @heap.cross(error, frame.realm, caller.realm)
     frame = caller
   }

@@ -23,9 +23,15 @@ pub inline fn has_kind(header: Value, kind: Kind) -> Bool { Int(header) & 15 == 
 pub inline fn is_any_list(header: Value) -> Bool { Int(header) & 13 == 0 }
 pub inline fn detail_of(header: Value) -> Int { Int(header) >> 4 }
 
+pub inline fn with_one_more(header: Value) -> Value { header + 16 }
+
 pub inline fn function_detail(arity: u8, captures: u32) -> Size { Int(captures) * 256 + arity }
 pub inline fn arity_of(header: Value) -> u8 { u8(detail_of(header) & 255) }
 pub inline fn capture_count(header: Value) -> Int { detail_of(header) >> 8 }
+
+pub inline fn is_function_of(found: Value, arity: u8) -> Bool {
+  found & 0xfff == header(:function, function_detail(arity, 0))
+}
 
 // The cells of an object with this many values. Even an empty one has a cell for a store.
 pub inline fn cells_for(count: Size) -> Size { contents_offset + max(count, 1) }

@@ -1,12 +1,12 @@
 // The realms' code, globals and calls in progress, and the host's way in to them.
-part interpreter
+part interpreter, quick_loop
 
 import ../syntax { Operator }
 import ./bytecode {
   Address, Bytecode, Catcher, Entry, Instruction, Register, Stop, Symbol, window_size,
 }
 import ./handles { Handles }
-import ./heap { Heap, Pace, Root }
+import ./heap { Heap, Pace, Root, Unusual }
 import ./layout { captures_offset }
 import ./membrane { Fault, RealmId, Value, host, nil_value }
 import ./pool { Pool, Range }
@@ -65,7 +65,8 @@ pub type Machine {
   globals: Pool<Value> = Pool(),
   symbols: Map<Text, Symbol> = Map(),
   stack: List<Value> = List.filled(window_size, nil_value),
-  callers: List<Frame> = [],
+  frames: List<Frame> = [],  // The first `depth` are the callers. It never passes the limit.
+  depth: Size = 0,
   // The host's window: that of the innermost host function, or else the first.
   host_base: Size = 0,
 }
@@ -166,7 +167,7 @@ pub fn Machine.answer(edit self, outcome: Outcome) -> Progress {
 
 // Gives up the host's innermost call, and runs none of its catchers.
 pub fn Machine.abandon(edit self) {
-  while @callers.pop() is some(frame) {
+  while @pop_caller() is some(frame) {
     @host_base = frame.base
     if frame.realm == host { return }
   }
@@ -193,7 +194,7 @@ fn Machine.request(self) -> Request {
   callee = @heap.callee(host, window[0]) catch _ { panic("it has just been called") }
   Request {
     name: @heap.text(@heap.captured(window[0], 0)),
-    caller: @callers[@callers.size - 1].realm,
+    caller: @frames[@depth - 1].realm,
     arguments: window[1..1 + Int(callee.entry.arity)],
   }
 }
@@ -266,7 +267,7 @@ fn Machine.windows(self, running: Frame, used: Size) -> List<Window> {
 
   // A caller's registers in use are exactly those below its callee's window.
   var end = running.base
-  for frame in reverse @callers {
+  for frame in reverse @frames[..@depth] {
     windows.push(Window { holder: frame.realm, start: frame.base, end })
     end = frame.base
   }

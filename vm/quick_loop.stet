@@ -1,0 +1,151 @@
+// Runs instructions for as long as each takes its usual course: small numbers, no fault, no cut
+// wrapper, and no need for more room. It leaves any other to `step`, without having changed
+// anything.
+//
+// It has to make no calls, or its state would be kept in memory and not in registers.
+part of machine
+
+fn Machine.run_quickly(edit self, edit frame: Frame) {
+  var next: Size = frame.next, base = frame.base, realm = frame.realm
+  code = @code.items[..]
+  edit heap = @heap
+  {
+    loop {
+      edit window = @stack[base..base + window_size]
+
+      // A call or a return breaks out of this, to move the window.
+      loop {
+        match code[next] {
+          :load(to, value) => window[to] = value
+          :move(to, from) => window[to] = window[from]
+          :get_global(to, index) => window[to] = @globals.items[index]
+          :set_global(index, from) => @globals.items[index] = window[from]
+
+          :add(to, a, b) => window[to] = sum(small(window[a]), small(window[b]))
+          :add_int(to, a, n) => window[to] = sum(small(window[a]), n)
+          :subtract(to, a, b) => window[to] = difference(small(window[a]), small(window[b]))
+          :multiply(to, a, b) => window[to] = product(small(window[a]), small(window[b]).number())
+          :divide(to, a, b) =>
+            window[to] = Value.small(small(window[a]).number() / positive(window[b]))
+          :remainder(to, a, b) =>
+            window[to] = Value.small(small(window[a]).number() % positive(window[b]))
+
+          :fill(object, from, offset) => heap.quick_fill(window[object], offset, window[from])
+          :get_field(to, record, key, hint) =>
+            window[to] = heap.quick_get(realm, window[record], key, hint)
+          :set_field(record, from, key, hint) =>
+            heap.quick_set(window[record], key, hint, window[from])
+          :get_item(to, list, index) =>
+            window[to] = heap.quick_item(realm, window[list], window[index])
+          :set_item(list, index, from) =>
+            heap.quick_set_item(window[list], window[index], window[from])
+          :push(list, from) => heap.quick_push(window[list], window[from])
+          :size(to, subject) => window[to] = heap.quick_size(window[subject])
+          :get_captured(to, index) => window[to] = heap.quick_captured(window[0], index)
+
+          :jump(target) => {
+            next = target
+            continue
+          }
+          :repeat(start, _) => {
+            if @steps_left <= 0 { fail Unusual {} }
+            @steps_left -= 1
+            next = start
+            continue
+          }
+          :jump_if(a, truth, target) => {
+            if window[a] == Value.bool(truth) {
+              next = target
+              continue
+            }
+
+            if window[a] != Value.bool(not truth) { fail Unusual {} }
+          }
+          :jump_if_equal(a, b, truth, target) => if are_same(window[a], window[b]) == truth {
+            next = target
+            continue
+          }
+          :jump_if_less(a, b, truth, target) => if (small(window[a]) < small(window[b])) == truth {
+            next = target
+            continue
+          }
+          :jump_if_less_than_int(a, truth, target, n) => if (small(window[a]) < n) == truth {
+            next = target
+            continue
+          }
+
+          :call(at, count) => {
+            function = window[at]
+            if @steps_left <= 0 or @depth >= @frames.size or base + at + window_size > @stack.size {
+              fail Unusual {}
+            }
+
+            owner = if function.is_local() { realm } else { heap.quick_callee_owner(function) }
+            entry = heap.quick_entry(function, count)
+            if owner != realm {
+              for edit value in window[at..Int(at) + count + 1] {
+                value = heap.cross(value, realm, owner)
+              }
+            }
+
+            @frames[@depth] = Frame { realm, next: u32(next + 1), base }
+            @depth += 1
+            @steps_left -= 1
+            (realm, next, base) = (owner, entry, base + at)
+            break
+          }
+          :give(from) => {
+            caller = @frames[@depth - 1]
+            var result = window[from]
+            if caller.realm != realm {
+              if not heap.is_connected(caller.realm) { fail Unusual {} }
+              result = heap.quick_cross(result, caller.realm)
+            }
+
+            window[0] = result
+            (realm, next, base) = (caller.realm, caller.next, caller.base)
+            @depth -= 1
+            break
+          }
+
+          :load_large(_, _)
+            | :join(_, _, _)
+            | :new_record(_, _)
+            | :new_list(_, _)
+            | :new_function(_, _, _, _)
+            | :throw(_)
+            | :stop(_) => fail Unusual {}
+        }
+
+        next += 1
+      }
+    }
+  } catch _ {
+    frame = Frame { realm, next: u32(next), base }
+  }
+}
+
+// A small number is kept doubled, so its overflow is that of the whole value.
+inline fn small(value: Value) -> Value {
+  if value.is_small() { value } else { fail Unusual {} }
+}
+
+inline fn sum(a: Value, b: Value) -> Value {
+  Value(Int(a).checked_add(Int(b)) else fail Unusual {})
+}
+
+inline fn difference(a: Value, b: Value) -> Value {
+  Value(Int(a).checked_sub(Int(b)) else fail Unusual {})
+}
+
+inline fn product(a: Value, n: Int) -> Value { Value(Int(a).checked_mul(n) else fail Unusual {}) }
+
+inline fn positive(value: Value) -> Int {
+  n = small(value).number()
+  if n > 0 { n } else { fail Unusual {} }
+}
+
+inline fn are_same(a: Value, b: Value) -> Bool {
+  if a != b and not a.is_small() and (a.is_text() or a.is_large()) { fail Unusual {} }
+  a == b
+}
