@@ -78,6 +78,7 @@ pub data Options {
   max_steps: Size? = none,
 
   // Garbage is collected when `memory_used` has grown by this share, and by at least this much.
+  // That of recent objects is collected four times as often.
   collect_after_percent: u16 = 100,
   collect_after_bytes: Size = 1 << 20,
 }
@@ -319,11 +320,11 @@ pub fn Runtime.keep(edit self, value: HostValue) fails Error {
 
 // Frees what nobody can reach, and the objects and code of disconnected realms. This also happens
 // by itself, as `Options` says.
-pub fn Runtime.collect(edit self) { @machine.collect() }
+pub fn Runtime.collect(edit self) { @machine.collect(:all) }
 
 // This can only come first in an operation, since it would free or move what was just imported.
 fn Runtime.collect_if_due(edit self) {
-  if @machine.heap.is_collection_due() { @collect() }
+  if @machine.heap.is_collection_due() { @machine.collect(@machine.heap.extent_due()) }
 }
 
 // An estimate of the bytes that objects and code take, including any that are still to be freed.

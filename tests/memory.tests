@@ -96,6 +96,27 @@ test "a chain of a hundred thousand objects is traced without recursion" {
   expect runtime.memory_used() == before
 }
 
+test "an old list keeps the young values that it is given" {
+  var runtime = Runtime(Options { collect_after_bytes: 4000 })
+  aged = runtime.new_list(List.filled(200, HostValue.nil))
+  for _ in 0..each(1..4) { runtime.collect() }
+  runtime.push(aged, :nil)
+
+  for round in 0..3000 {
+    at = round * 7 % 201
+    if runtime.item(aged, at) is :text(note) { expect note == "note {at}" }
+    if runtime.item(aged, at) is :int(n) { expect n == Int.max_value() - at }
+    before = runtime.item(aged, at)
+    if before is :object(_) { expect runtime.item(before, 0) == :int(at << 32) }
+    runtime.release(before)
+
+    young = runtime.new_list([:int(at << 32)])
+    choices: List<HostValue> = [young, :text("note {at}"), :int(Int.max_value() - at), young]
+    runtime.set_item(aged, at, choices[round % 4])
+    runtime.release(young)
+  }
+}
+
 const frugal = Options { collect_after_bytes: 10_000 }
 
 test "garbage is collected in a loop, and in a recursion that has no loop" {

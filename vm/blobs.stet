@@ -9,7 +9,8 @@ pub const unit_bytes = 4
 // A size is one byte, or else this byte and eight more.
 const long = 255
 
-pub data Blobs { bytes: List<u8> = [] }
+// Blobs age as cells do.
+pub data Blobs { bytes: List<u8> = [], old_top: Size = 0, survived_top: Size = 0 }
 
 pub fn Blobs.top(self) -> Size { @bytes.size / unit_bytes }
 

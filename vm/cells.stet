@@ -13,9 +13,16 @@ const page_bytes = page_size * 8
 // The most room that is made ahead of need. Room is filled with zeros, so it takes real memory.
 const max_spare_cells = 1 << 16
 
+// Writes to old cells are remembered for this many at a time.
+pub const card_bits = 6
+pub const card_size = 1 << card_bits
+
 pub data Cells {
   narrow: List<i32> = [],
-  top: Size = 0,                  // The cells from here on are free.
+  top: Size = 0,  // The cells from here on are free.
+  old_top: Size = 0,  // Those before this have survived two collections.
+  survived_top: Size = 0,  // Those before this have survived one.
+  is_dirty: List<Bool> = [],  // For each card of old cells, whether it may refer to anything young.
   pages: List<List<Value>> = [],  // A page is empty until something is spilled there.
   page_count: Int = 0,
 }
@@ -27,6 +34,11 @@ pub inline fn Cells.get(self, at: Place) -> Value {
 
 pub inline fn Cells.set(edit self, at: Place, value: Value) {
   if i32.of(Int(value)) is some(cell) { @narrow[at] = cell } else { @spill(at, value) }
+  @note_write(at, value)
+}
+
+pub inline fn Cells.note_write(edit self, at: Place, value: Value) {
+  if not value.is_small() and at < @old_top { @is_dirty[at >> card_bits] = true }
 }
 
 fn Cells.spill(edit self, at: Place, value: Value) {

@@ -1,20 +1,31 @@
 // Finds what can still be reached, across all realms at once, and slides it down over the rest.
 //
 // So a new object just takes the next cells, and objects that were made together stay together.
+// The cells are in order of age, and most collections leave the old ones alone. They take all of
+// those to be alive, and look only at the cards that may refer to something young.
 part of heap
 
 // A value that a connected realm holds outside the heap, such as in a global or a register.
 pub data Root { holder: RealmId, value: Value }
 
-// A collection is due when memory has grown by this share of what the last one left, and by at
+// A full collection is due when memory has grown by this share of what the last one left, and by at
 // least this many bytes.
 pub data Pace { growth_percent: u16, min_bytes: Size }
+
+// Young objects are collected this many times as often.
+const young_pace = 4
+
+pub type Extent = young | all
 
 pub inline fn Heap.bytes_used(self) -> Int {
   @cells.bytes_used() + @blobs.bytes.size + @other_bytes
 }
 
 pub inline fn Heap.is_collection_due(self) -> Bool { @bytes_used() > @collect_above }
+
+pub fn Heap.extent_due(self) -> Extent {
+  if @bytes_used() > @collect_all_above { :all } else { :young }
+}
 
 // Counts memory outside the heap that a collection can free, or with a minus, that it has freed.
 pub fn Heap.charge(edit self, bytes: Int) { @other_bytes += bytes }
@@ -23,6 +34,13 @@ pub fn Heap.charge(edit self, bytes: Int) { @other_bytes += bytes }
 pub type Survivors { objects: Marks, blobs: Marks }
 
 pub fn Survivors.has(self, object: Value) -> Bool { @objects.has(object.place()) }
+
+// Whether the value refers to something that the collection could have moved.
+inline fn Survivors.covers(self, value: Value) -> Bool {
+  if value.is_object() { return value.place() >= @objects.start }
+  if value.is_text() { return value.place() >= @blobs.start }
+  value.is_large() and value.large_place() >= @blobs.start
+}
 
 // What a value that survived has become.
 pub inline fn Survivors.moved(self, value: Value) -> Value {
@@ -34,20 +52,34 @@ pub inline fn Survivors.moved(self, value: Value) -> Value {
 
 // Frees all that the roots don't lead to. The caller then has to move each value that it holds.
 // `other_work` counts what else the caller goes through in a collection.
-pub fn Heap.collect(edit self, roots: [Root], other_work: Size) -> Survivors {
-  var survivors = Survivors { objects: Marks(0, @cells.top), blobs: Marks(0, @blobs.top()) }
-  var pending = List<(Place, Place)>()
-  for root in roots {
-    if @mark(edit survivors, root.value) is some(contents) { pending.push(contents) }
+pub fn Heap.collect(edit self, extent: Extent, roots: [Root], other_work: Size) -> Survivors {
+  if extent == :all {
+    (@cells.old_top, @blobs.old_top) = (0, 0)
+    @cells.is_dirty.clear()
   }
 
-  @mark_from(edit survivors, pending)
+  var dirty = List<(Place, Place)>()
+  for card, is_dirty in @cells.is_dirty {
+    if is_dirty {
+      dirty.push((card * card_size, min((card + 1) * card_size, @cells.old_top)))
+    }
+  }
+
+  var survivors = Survivors {
+    objects: Marks(@cells.old_top, @cells.top),
+    blobs: Marks(@blobs.old_top, @blobs.top()),
+  }
+
+  held = roots.filter_map(root => @mark(edit survivors, root.value))
+  @mark_from(edit survivors, held + dirty.reversed())
   @compact(edit survivors)
+  @age(survivors, dirty)
 
   // Roots and past realms take time to go through too, so they slow the pace.
   work = @bytes_used() + (roots.size + @connected.size + other_work) * 8
   allowance = max(work * @pace.growth_percent / 100, @pace.min_bytes)
-  @collect_above = @bytes_used() + allowance
+  if extent == :all { @collect_all_above = @bytes_used() + allowance }
+  @collect_above = min(@bytes_used() + allowance / young_pace, @collect_all_above)
   @cells.trim(allowance)
   survivors
 }
@@ -107,6 +139,32 @@ inline fn Heap.cell_count(self, header: Value) -> Int {
   if has_kind(header, :record) { return cells_for(@shapes[detail_of(header)].size) }
   if has_kind(header, :list) { return cells_for(detail_of(header)) }
   cells_for(if has_kind(header, :function) { 1 + capture_count(header) } else { 1 })
+}
+
+// Moves what the dirty cards refer to, and makes old whatever has now survived twice.
+simd fn Heap.age(edit self, survivors: Survivors, dirty: [(Place, Place)]) {
+  edit cells = @cells
+  cells.old_top = cells.survived_top - survivors.objects.distance(cells.survived_top)
+  cells.survived_top = cells.top
+  @blobs.old_top = @blobs.survived_top - survivors.blobs.distance(@blobs.survived_top)
+  @blobs.survived_top = @blobs.top()
+
+  for (start, end) in dirty {
+    var has_young = false
+    for at in start..end {
+      value = cells.get(at)
+      if survivors.covers(value) {
+        cells.set(at, survivors.moved(value))
+        has_young = true
+      }
+    }
+
+    cells.is_dirty[start / card_size] = has_young
+  }
+
+  // The next collection finds out which of the newly old cards are clean.
+  cells.is_dirty.truncate(survivors.objects.start / card_size)
+  cells.is_dirty.grow_to(cells.old_top.ceil_div(card_size), true)
 }
 
 simd fn Heap.compact(edit self, edit survivors: Survivors) {

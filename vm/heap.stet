@@ -6,7 +6,7 @@ part collector, holders, shortcuts
 
 import ./blobs { Blobs, unit_bytes }
 import ./bytecode { Entry, Hint, Shape, Symbol }
-import ./cells { Cells, spilled }
+import ./cells { Cells, card_size, spilled }
 import ./layout { Kind, arity_of, capture_count, captures_offset, cells_for, contents_offset }
 import ./layout { detail_of, function_detail, has_kind, is_any_list, owner_offset }
 import ./marks { Marks }
@@ -22,11 +22,14 @@ pub type Heap {
   digits: Text = "",  // Scratch space for `join`.
   other_bytes: Int = 0,
   collect_above: Int,
+  collect_all_above: Int,
   pace: Pace,
   connected: List<Bool> = [true],  // By RealmId, starting with the host. An id is never reused.
 }
 
-pub fn Heap.new(pace: Pace) -> Heap { Heap { collect_above: pace.min_bytes, pace } }
+pub fn Heap.new(pace: Pace) -> Heap {
+  Heap { collect_above: pace.min_bytes, collect_all_above: pace.min_bytes, pace }
+}
 
 pub fn Heap.add_realm(edit self) -> RealmId {
   @connected.push(true)
@@ -366,8 +369,9 @@ inline fn Heap.find_item(self, list: Value, index: Value) -> Place fails Fault {
 fn Heap.append_item(edit self, list: Value, header: Value, value: Value) {
   (size, first) = (detail_of(header), list.place() + contents_offset)
   if has_kind(header, :list) {
-    // An empty list has a spare cell, and the newest object can grow where it is.
-    if size == 0 or first + size == @cells.top {
+    // An empty list has a spare cell, and the newest object can grow where it is, unless its cells
+    // would then be of two ages.
+    if size == 0 or (first + size == @cells.top and first > @cells.survived_top) {
       if size > 0 { _ = @cells.allocate(1) }
       @cells.set(first + size, value)
       return @cells.set(list.place(), layout.header(:list, size + 1))

@@ -96,7 +96,7 @@ inline fn Machine.step(edit self, edit frame: Frame) -> Stop? fails Fault {
 inline fn Machine.take_step(edit self, frame: Frame, used: Size) -> Bool {
   if @steps_left == 0 { return false }
   @steps_left -= 1
-  if @heap.is_collection_due() { @collect_in(frame, used) }
+  if @heap.is_collection_due() { @collect_in(@heap.extent_due(), frame, used) }
   true
 }
 

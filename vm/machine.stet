@@ -6,7 +6,7 @@ import ./bytecode {
   Address, Bytecode, Catcher, Entry, Instruction, Register, Stop, Symbol, window_size,
 }
 import ./handles { Handles }
-import ./heap { Heap, Pace, Root, Unusual }
+import ./heap { Extent, Heap, Pace, Root, Unusual }
 import ./layout { captures_offset }
 import ./membrane { Fault, RealmId, Value, host, nil_value }
 import ./pool { Pool, Range }
@@ -202,16 +202,18 @@ fn Machine.request(self) -> Request {
 // ---- Memory
 
 // For the host to call, when all of its objects are held by handles.
-pub fn Machine.collect(edit self) { @collect_in(@host_frame(host_calls), 0) }
+pub fn Machine.collect(edit self, extent: Extent) {
+  @collect_in(extent, @host_frame(host_calls), 0)
+}
 
 pub fn Machine.holders(self, owner: RealmId) -> List<(RealmId, Int)> {
   @heap.holders(@roots(@host_frame(host_calls), 0), owner)
 }
 
 // Collects while `frame` is running, with this many registers in use.
-fn Machine.collect_in(edit self, frame: Frame, used: Size) {
+fn Machine.collect_in(edit self, extent: Extent, frame: Frame, used: Size) {
   @unload_disconnected()
-  survivors = @heap.collect(@roots(frame, used), @handles.count())
+  survivors = @heap.collect(extent, @roots(frame, used), @handles.count())
   @handles.update(object => if survivors.has(object) {
     some(survivors.moved(object))
   } else {

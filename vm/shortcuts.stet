@@ -12,6 +12,11 @@ inline fn Heap.quick_read(self, at: Place) -> Value {
   Value(cell)
 }
 
+inline fn Heap.quick_write(edit self, at: Place, cell: i32) {
+  @cells.narrow[at] = cell
+  @cells.note_write(at, Value(cell))
+}
+
 // A spilled header needs no test of its own, since the marker has none of the kinds.
 inline fn Heap.quick_header(self, object: Value) -> Value { Value(@cells.narrow[object.place()]) }
 
@@ -49,7 +54,7 @@ inline fn Heap.quick_stored(self, subject: Value, value: Value) -> i32 {
 // ---- Making objects
 
 pub inline fn Heap.quick_fill(edit self, object: Value, offset: Size, value: Value) fails Unusual {
-  @cells.narrow[object.place() + offset] = narrowed(value)
+  @quick_write(object.place() + offset, narrowed(value))
 }
 
 // ---- Functions
@@ -80,7 +85,7 @@ pub inline fn Heap.quick_set(edit self, subject: Value, key: Symbol, hint: Hint,
     fails Unusual {
   cell = @quick_stored(subject, value)
   at = @quick_field(subject, key, hint)
-  @cells.narrow[at] = cell
+  @quick_write(at, cell)
 }
 
 inline fn Heap.quick_field(self, record: Value, key: Symbol, hint: Hint) -> Place {
@@ -110,7 +115,7 @@ pub inline fn Heap.quick_set_item(edit self, subject: Value, index: Value, value
     fails Unusual {
   cell = @quick_stored(subject, value)
   at = @quick_item_place(subject, index)
-  @cells.narrow[at] = cell
+  @quick_write(at, cell)
 }
 
 pub inline fn Heap.quick_push(edit self, subject: Value, value: Value) fails Unusual {
@@ -127,7 +132,7 @@ pub inline fn Heap.quick_push(edit self, subject: Value, value: Value) fails Unu
   }
 
   @cells.narrow[subject.place()] = narrowed(layout.with_one_more(header))
-  @cells.narrow[at] = cell
+  @quick_write(at, cell)
 }
 
 pub inline fn Heap.quick_size(self, subject: Value) -> Value fails Unusual {
