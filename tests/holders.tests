@@ -28,6 +28,24 @@ test "holders are listed before and after a disconnect, until they let go" {
   expect runtime.holders(shop) == []
 }
 
+test "a wrapper is found behind another realm's, whichever way it was stored" {
+  var (runtime, shop, wallet, coupons) = three_agents()
+  cart = runtime.invoke(shop, "make_cart", [])
+  purse = runtime.invoke(wallet, "make_cart", [])
+  lines = runtime.get(purse, "lines")
+  match each(0..4) {
+    0 => runtime.set(purse, "total", cart)
+    1 => runtime.set(purse, "new field", cart)
+    2 => runtime.set_item(lines, 0, cart)
+    else => runtime.push(lines, cart)
+  }
+
+  _ = runtime.invoke(coupons, "keep", [purse])
+  _ = runtime.invoke(wallet, "keep", [:nil])
+  for object in [cart, purse, lines] { runtime.release(object) }
+  expect runtime.holders(shop) == [holding(:app(wallet), 1)]
+}
+
 test "a realm that only passed an object on doesn't hold it" {
   var (runtime, shop, wallet, _) = three_agents()
   runtime.release(runtime.invoke(wallet, "echo", [runtime.invoke(shop, "make_cart", [])]))

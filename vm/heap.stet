@@ -25,6 +25,7 @@ pub type Heap {
   collect_all_above: Int,
   pace: Pace,
   connected: List<Bool> = [true],  // By RealmId, starting with the host. An id is never reused.
+  has_stored_wrapper: List<Bool> = [false],  // Whether any of a realm's objects has ever held one.
 }
 
 pub fn Heap.new(pace: Pace) -> Heap {
@@ -33,6 +34,7 @@ pub fn Heap.new(pace: Pace) -> Heap {
 
 pub fn Heap.add_realm(edit self) -> RealmId {
   @connected.push(true)
+  @has_stored_wrapper.push(false)
   RealmId(u32(@connected.size - 1))
 }
 
@@ -87,6 +89,7 @@ fn Heap.allocate(edit self, owner: RealmId, kind: Kind, detail: Size, count: Siz
 
 // Sets one of an object's cells. A literal's values are given this way, after it is made.
 pub inline fn Heap.fill(edit self, object: Value, offset: Int, value: Value) {
+  @note_stored(@owner(object.place()), value)
   @cells.set(object.place() + offset, value)
 }
 
@@ -140,7 +143,7 @@ fn Heap.move_to_store(edit self, object: Value, from: Place, count: Size) {
   room = max((count * 4).clamp(8, small_store), count * 2)
   store = @blank_list(@owner(object.place()), room)
   for index in 0..count {
-    @fill(store, contents_offset + index, @cells.get(from + index))
+    @cells.set(store.place() + contents_offset + index, @cells.get(from + index))
   }
 
   @fill(object, contents_offset, store)
@@ -257,12 +260,15 @@ pub fn Heap.set(
   tested claim (fails Fault.disconnected) == (old self).is_cut(subject)
   tested claim if fails { identical(self, old self) }
 
-  stored = @cross(value, user, @reach(user, subject))
+  owner = @reach(user, subject)
+  stored = @cross(value, user, owner)
   if @find_field(subject, key, edit hint) is some(at) {
     @cells.set(at, stored)
   } else {
     @add_field(subject, Field { key, value: stored })
   }
+
+  @note_stored(owner, stored)
 }
 
 // Returns the cell of a field's value. A hint must always be used with the same key.
@@ -332,17 +338,21 @@ pub fn Heap.set_item(edit self, user: RealmId, subject: Value, index: Value, val
   tested claim (fails Fault.disconnected) == (old self).is_cut(subject)
   tested claim if fails { identical(self, old self) }
 
-  stored = @cross(value, user, @reach(user, subject))
+  owner = @reach(user, subject)
+  stored = @cross(value, user, owner)
   at = @find_item(subject, index)
   @cells.set(at, stored)
+  @note_stored(owner, stored)
 }
 
 pub fn Heap.push(edit self, user: RealmId, subject: Value, value: Value) fails Fault {
   tested claim (fails Fault.disconnected) == (old self).is_cut(subject)
   tested claim if fails { identical(self, old self) }
 
-  stored = @cross(value, user, @reach(user, subject))
+  owner = @reach(user, subject)
+  stored = @cross(value, user, owner)
   @append_item(subject, @list_header(subject), stored)
+  @note_stored(owner, stored)
 }
 
 // Returns the number of a list's items, or of a text's bytes.

@@ -1,24 +1,38 @@
 // Finds who can still reach a wrapper for one of a realm's objects.
+//
+// A realm's objects lead to another's only through wrappers. So the search skips all the objects of
+// a realm that has never stored one.
 part of heap
+
+// Call this for each value that goes into one of the owner's objects.
+inline fn Heap.note_stored(edit self, owner: RealmId, value: Value) {
+  if value.is_wrapper() { @has_stored_wrapper[u32(owner)] = true }
+}
 
 // Some cells of an object of the holder's, which are still to be looked at.
 type Unvisited { holder: RealmId, start: Place, end: Place }
 
-type Census { owner: RealmId, seen: Marks, held: Map<RealmId, List<Place>> = Map() }
+// A wrapper's object is seldom in the cache, so this many are fetched before any is looked at.
+const wrapper_batch = 256
+
+type Census {
+  seen: Marks,
+  pending: List<Unvisited> = [],
+  wrappers: List<Root> = [],
+  held: Map<RealmId, List<Place>> = Map(),
+}
 
 // Returns the realms that hold any of the owner's objects, in order, each with how many it holds.
 pub fn Heap.holders(self, roots: [Root], owner: RealmId) -> List<(RealmId, Int)> {
-  var census = Census { owner, seen: Marks(0, @cells.top) }
-  var pending = roots.filter_map(root => @visit(edit census, root.holder, root.value))
-  while pending.pop() is some(next) {
-    var rest = next
-    while rest.start < rest.end {
-      value = @cells.get(rest.start)
-      rest.start += 1
-      contents = @visit(edit census, rest.holder, value) else continue
-      if rest.start < rest.end { pending.push(rest) }
-      rest = contents
-    }
+  var census = Census { seen: Marks(0, @cells.top) }
+  for Root { holder, value } in roots {
+    if value.is_local() and not @has_stored_wrapper[u32(holder)] { continue }
+    if @visit(edit census, holder, value) is some(contents) { census.pending.push(contents) }
+  }
+
+  while not census.pending.is_empty() or not census.wrappers.is_empty() {
+    @find_wrappers(edit census)
+    @follow_wrappers(edit census, owner)
   }
 
   for _, edit places in census.held {
@@ -29,19 +43,45 @@ pub fn Heap.holders(self, roots: [Root], owner: RealmId) -> List<(RealmId, Int)>
   census.held.map((holder, places) => (holder, places.size)).sorted_by(((holder, _)) => u32(holder))
 }
 
-// Counts a value, and returns its contents if they are new.
-inline fn Heap.visit(self, edit census: Census, holder: RealmId, value: Value) -> Unvisited? {
-  if not value.is_object() { return none }
-  place = value.place()
-  var owner = holder
-  if value.is_wrapper() {
-    owner = @owner(place)
-    if owner == census.owner { census.held.get_or_insert(holder, []).push(place) }
-    if not @is_connected(owner) { return none }
+fn Heap.find_wrappers(self, edit census: Census) {
+  while census.wrappers.size < wrapper_batch and census.pending.pop() is some(next) {
+    var rest = next
+    while rest.start < rest.end {
+      if census.wrappers.size >= wrapper_batch { return census.pending.push(rest) }
+      value = @cells.get(rest.start)
+      rest.start += 1
+      contents = @visit(edit census, rest.holder, value) else continue
+      if rest.start < rest.end { census.pending.push(rest) }
+      rest = contents
+    }
+  }
+}
+
+fn Heap.follow_wrappers(self, edit census: Census, wanted: RealmId) {
+  for Root { holder, value } in census.wrappers {
+    owner = @owner(value.place())
+    if owner == wanted { census.held.get_or_insert(holder, []).push(value.place()) }
+    if not @has_stored_wrapper[u32(owner)] or not @is_connected(owner) { continue }
+    if @enter(edit census.seen, owner, value.place()) is some(contents) {
+      census.pending.push(contents)
+    }
   }
 
-  if census.seen.has(place) { return none }
-  census.seen.add(place, 1)
+  census.wrappers.clear()
+}
+
+// Returns the contents of a local object that is new, and puts a wrapper aside.
+inline fn Heap.visit(self, edit census: Census, holder: RealmId, value: Value) -> Unvisited? {
+  if not value.is_object() { return none }
+  if value.is_local() { return @enter(edit census.seen, holder, value.place()) }
+  @cells.narrow.prefetch(value.place() + owner_offset)
+  census.wrappers.push(Root { holder, value })
+  none
+}
+
+inline fn Heap.enter(self, edit seen: Marks, owner: RealmId, place: Place) -> Unvisited? {
+  if seen.has(place) { return none }
+  seen.add(place, 1)
   Unvisited {
     holder: owner,
     start: place + contents_offset,

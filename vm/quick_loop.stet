@@ -30,16 +30,17 @@ fn Machine.run_quickly(edit self, edit frame: Frame) {
           :remainder(to, a, b) =>
             window[to] = Value.small(small(window[a]).number() % positive(window[b]))
 
-          :fill(object, from, offset) => heap.quick_fill(window[object], offset, window[from])
+          :fill(object, from, offset) =>
+            heap.quick_fill(realm, window[object], offset, window[from])
           :get_field(to, record, key, hint) =>
             window[to] = heap.quick_get(realm, window[record], key, hint)
           :set_field(record, from, key, hint) =>
-            heap.quick_set(window[record], key, hint, window[from])
+            heap.quick_set(realm, window[record], key, hint, window[from])
           :get_item(to, list, index) =>
             window[to] = heap.quick_item(realm, window[list], window[index])
           :set_item(list, index, from) =>
-            heap.quick_set_item(window[list], window[index], window[from])
-          :push(list, from) => heap.quick_push(window[list], window[from])
+            heap.quick_set_item(realm, window[list], window[index], window[from])
+          :push(list, from) => heap.quick_push(realm, window[list], window[from])
           :size(to, subject) => window[to] = heap.quick_size(window[subject])
           :get_captured(to, index) => window[to] = heap.quick_captured(window[0], index)
 

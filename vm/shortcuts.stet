@@ -47,14 +47,22 @@ pub inline fn Heap.quick_cross(self, value: Value, to: RealmId) -> Value fails U
 }
 
 // Returns the cell that stands for the value in one of the subject's fields or items.
-inline fn Heap.quick_stored(self, subject: Value, value: Value) -> i32 {
-  narrowed(if subject.is_local() { value } else { @quick_cross(value, @quick_owner(subject)) })
+inline fn Heap.quick_stored(edit self, user: RealmId, subject: Value, value: Value) -> i32 {
+  if subject.is_local() { return @quick_cell(user, value) }
+  owner = @quick_owner(subject)
+  @quick_cell(owner, @quick_cross(value, owner))
+}
+
+inline fn Heap.quick_cell(edit self, owner: RealmId, value: Value) -> i32 {
+  @note_stored(owner, value)
+  narrowed(value)
 }
 
 // ---- Making objects
 
-pub inline fn Heap.quick_fill(edit self, object: Value, offset: Size, value: Value) fails Unusual {
-  @quick_write(object.place() + offset, narrowed(value))
+pub inline fn Heap.quick_fill(edit self, user: RealmId, object: Value, offset: Size, value: Value)
+    fails Unusual {
+  @quick_write(object.place() + offset, @quick_cell(user, value))
 }
 
 // ---- Functions
@@ -81,9 +89,15 @@ pub inline fn Heap.quick_get(self, user: RealmId, subject: Value, key: Symbol, h
   @quick_cross(@quick_read(@quick_field(subject, key, hint)), user)
 }
 
-pub inline fn Heap.quick_set(edit self, subject: Value, key: Symbol, hint: Hint, value: Value)
-    fails Unusual {
-  cell = @quick_stored(subject, value)
+pub inline fn Heap.quick_set(
+  edit self,
+  user: RealmId,
+  subject: Value,
+  key: Symbol,
+  hint: Hint,
+  value: Value,
+) fails Unusual {
+  cell = @quick_stored(user, subject, value)
   at = @quick_field(subject, key, hint)
   @quick_write(at, cell)
 }
@@ -111,15 +125,21 @@ pub inline fn Heap.quick_item(self, user: RealmId, subject: Value, index: Value)
   @quick_cross(@quick_read(@quick_item_place(subject, index)), user)
 }
 
-pub inline fn Heap.quick_set_item(edit self, subject: Value, index: Value, value: Value)
-    fails Unusual {
-  cell = @quick_stored(subject, value)
+pub inline fn Heap.quick_set_item(
+  edit self,
+  user: RealmId,
+  subject: Value,
+  index: Value,
+  value: Value,
+) fails Unusual {
+  cell = @quick_stored(user, subject, value)
   at = @quick_item_place(subject, index)
   @quick_write(at, cell)
 }
 
-pub inline fn Heap.quick_push(edit self, subject: Value, value: Value) fails Unusual {
-  cell = @quick_stored(subject, value)
+pub inline fn Heap.quick_push(edit self, user: RealmId, subject: Value, value: Value)
+    fails Unusual {
+  cell = @quick_stored(user, subject, value)
   header = @quick_header(subject)
   size = detail_of(header)
   var at = subject.place() + contents_offset
