@@ -39,6 +39,10 @@ pub type Instruction =
   | multiply(Register, Register, Register)
   | divide(Register, Register, Register)
   | remainder(Register, Register, Register)
+  | multiply_int(Register, Register, Value)
+  // These have the divisor's shift, the divisor and its multiplier.
+  | divide_int(Register, Register, u8, u32, u64)
+  | remainder_int(Register, Register, u8, u32, u64)
   | join(Register, Register, Register)
   // These make a literal, and `fill` then sets each of its cells, by its offset.
   | new_record(Register, Shape)
@@ -58,9 +62,14 @@ pub type Instruction =
   // Jumps back to a loop's start. Like a call, it counts as a step, and the collector may run
   // there. The number is of the registers in use.
   | repeat(Address, Size)
+  // These are an `add_int` to a loop's counter, just before its `repeat`. They also have the loop's
+  // limit and the address of its body, so that the quick loop can go straight there.
+  | count(Register, Register, i32, Address)
+  | count_to_int(Register, i32, i32, Address)
   // These jump if their test comes out as the Bool says.
   | jump_if(Register, Bool, Address)
   | jump_if_equal(Register, Register, Bool, Address)
+  | jump_if_same(Register, Bool, Address, Value)  // The value is one that `load` could have.
   | jump_if_less(Register, Register, Bool, Address)
   | jump_if_less_than_int(Register, Bool, Address, Value)
   // Calls the function in a register, with this many arguments after it. The callee's window starts
@@ -76,6 +85,9 @@ pub fn Instruction.target(self) -> edit Address? {
     :new_function(_, _, target, _)
       | :jump(target)
       | :repeat(target, _)
+      | :count(_, _, _, target)
+      | :count_to_int(_, _, _, target)
+      | :jump_if_same(_, _, target, _)
       | :jump_if(_, _, target)
       | :jump_if_equal(_, _, _, target)
       | :jump_if_less(_, _, _, target)

@@ -3,6 +3,7 @@ import ../syntax { Comparison, Definition, Expr, Function, Operator, Statement }
 import ./bytecode {
   Address, Bytecode, Catcher, Entry, Hint, Instruction, Register, Shape, Symbol, window_size,
 }
+import ./division
 import ./layout { captures_offset, contents_offset }
 import ./membrane { Value, false_value, is_small, nil_value, true_value }
 
@@ -130,6 +131,7 @@ fn Compiler.statement(edit self, statement: Statement) {
       start = @here()
       exits = @jumps_if(condition, false)
       @block(body)
+      @fuse_count(start, exits)
       @emit(:repeat(start, used))
       @land(exits)
     }
@@ -145,6 +147,23 @@ fn Compiler.statement(edit self, statement: Statement) {
   }
 
   @scope.used = used
+}
+
+// Looks for a loop that only tests that a counter is under a limit, and ends by adding to it.
+fn Compiler.fuse_count(edit self, start: Address, exits: [Address]) {
+  if exits != [start] { return }
+  test = copy @out.instructions[start]
+  edit last = @out.instructions[@out.instructions.size - 1]
+  :add_int(counter, from, amount) = copy last else return
+  stride = i32.of(amount.number()) else return
+  if from != counter { return }
+  match test {
+    :jump_if_less(a, limit, false, _) if a == counter and limit != counter =>
+      last = :count(counter, limit, stride, start + 1)
+    :jump_if_less_than_int(a, false, _, limit) if a == counter =>
+      last = :count_to_int(counter, i32.of(limit.number()) else return, stride, start + 1)
+    else => {}
+  }
 }
 
 fn Compiler.assign(edit self, name: Str, value: Expr) {
@@ -182,6 +201,14 @@ fn Compiler.attempt(edit self, body: [Statement], error: Str, handler: [Statemen
 fn Compiler.operand(edit self, value: Expr) -> Register {
   if value is :name(name) and @scope.local(name) is some(local) { return local.register }
   @push(value)
+}
+
+// If the operand that was just compiled is a literal, takes back its `load` and returns its value.
+fn Compiler.take_literal(edit self, operand: Expr) -> Value? {
+  if operand is not (:nil | :bool(_) | :int(_) | :fault(_)) { return none }
+  :load(_, value) = copy @out.instructions[@here() - 1] else return none
+  @take_back()
+  value
 }
 
 fn Compiler.push(edit self, value: Expr) -> Register {
@@ -255,15 +282,34 @@ fn Compiler.closure(edit self, function: Function) -> Register {
 }
 
 fn Compiler.put_arithmetic(edit self, operator: Operator, left: Expr, right: Expr, to: Register) {
-  a = @operand(left)
-  match (operator, right) {
-    (:plus, :int(n)) if is_small(n) => @emit(:add_int(to, a, Value.small(n)))
-    (:minus, :int(n)) if is_small(n) and is_small(-n) => @emit(:add_int(to, a, Value.small(-n)))
-    (:plus, _) => @emit(:add(to, a, @operand(right)))
-    (:minus, _) => @emit(:subtract(to, a, @operand(right)))
-    (:times, _) => @emit(:multiply(to, a, @operand(right)))
-    (:divided_by, _) => @emit(:divide(to, a, @operand(right)))
-    (:remainder, _) => @emit(:remainder(to, a, @operand(right)))
+  (a, b) = (@operand(left), @operand(right))
+  if right is :int(n) and with_literal(operator, to, a, n) is some(instruction) {
+    @take_back()
+    return @emit(instruction)
+  }
+
+  @emit(match operator {
+    :plus => :add(to, a, b)
+    :minus => :subtract(to, a, b)
+    :times => :multiply(to, a, b)
+    :divided_by => :divide(to, a, b)
+    :remainder => :remainder(to, a, b)
+  })
+}
+
+fn with_literal(operator: Operator, to: Register, a: Register, n: Int) -> Instruction? {
+  if not is_small(n) or not is_small(-n) { return none }
+  match operator {
+    :plus => :add_int(to, a, Value.small(n))
+    :minus => :add_int(to, a, Value.small(-n))
+    :times => :multiply_int(to, a, Value.small(n))
+    :divided_by | :remainder => {
+      if n <= 0 { return none }
+      divisor = try u32.of(n)
+      (multiplier, shift) = division.reciprocal(divisor)
+      if operator == :remainder { return :remainder_int(to, a, shift, divisor, multiplier) }
+      :divide_int(to, a, shift, divisor, multiplier)
+    }
   }
 }
 
@@ -339,13 +385,19 @@ fn Compiler.comparison(
   right: Expr,
   truth: Bool,
 ) -> Instruction {
-  a = @operand(left)
-  match (comparison, right) {
-    (:less, :int(n)) if is_small(n) => :jump_if_less_than_int(a, truth, 0, Value.small(n))
-    (:less, _) => :jump_if_less(a, @operand(right), truth, 0)
-    (:greater, _) => :jump_if_less(@operand(right), a, truth, 0)
-    (:equal, _) => :jump_if_equal(a, @operand(right), truth, 0)
+  (a, b) = (@operand(left), @operand(right))
+  if comparison == :equal {
+    if @take_literal(right) is some(value) { return :jump_if_same(a, truth, 0, value) }
+    return :jump_if_equal(a, b, truth, 0)
   }
+
+  if right is :int(n) and is_small(n) and is_small(n + 1) {
+    @take_back()
+    if comparison == :less { return :jump_if_less_than_int(a, truth, 0, Value.small(n)) }
+    return :jump_if_less_than_int(a, not truth, 0, Value.small(n + 1))
+  }
+
+  if comparison == :less { :jump_if_less(a, b, truth, 0) } else { :jump_if_less(b, a, truth, 0) }
 }
 
 // ---- Names and registers
@@ -394,6 +446,11 @@ fn Compiler.here(self) -> Address { u32(@out.instructions.size) }
 fn Compiler.emit(edit self, instruction: Instruction) {
   @out.instructions.push(instruction)
   @out.catchers.push(@scope.catcher)
+}
+
+fn Compiler.take_back(edit self) {
+  @out.instructions.pop()
+  @out.catchers.pop()
 }
 
 fn Compiler.move(edit self, to: Register, from: Register) {

@@ -10,7 +10,7 @@ fn mistake_in(body: [Statement]) -> Mistake? {
   none
 }
 
-test "a counting loop takes three instructions a pass" {
+test "a counting loop ends each pass with one instruction" {
   program = compile([
     define(
       "count",
@@ -23,7 +23,7 @@ test "a counting loop takes three instructions a pass" {
   ])
 
   expect program.instructions[1..4]
-    == [:jump_if_less(2, 1, false, 4), :add_int(2, 2, Value.small(1)), :repeat(1, 3)]
+    == [:jump_if_less(2, 1, false, 4), :count(2, 1, 1, 2), :repeat(1, 3)]
 }
 
 test "a name has to be in scope" {

@@ -35,6 +35,13 @@ inline fn Machine.step(edit self, edit frame: Frame) -> Stop? fails Fault {
     :multiply(to, a, b) => window[to] = calculate(edit heap, :times, window[a], window[b])
     :divide(to, a, b) => window[to] = calculate(edit heap, :divided_by, window[a], window[b])
     :remainder(to, a, b) => window[to] = calculate(edit heap, :remainder, window[a], window[b])
+    :multiply_int(to, a, n) => window[to] = calculate(edit heap, :times, window[a], n)
+    :divide_int(to, a, _, n, _) =>
+      window[to] = calculate(edit heap, :divided_by, window[a], Value.small(n))
+    :remainder_int(to, a, _, n, _) =>
+      window[to] = calculate(edit heap, :remainder, window[a], Value.small(n))
+    :count(a, _, n, _) | :count_to_int(a, _, n, _) =>
+      window[a] = calculate(edit heap, :plus, window[a], Value.small(n))
 
     :join(to, a, b) => window[to] = heap.join(window[a], window[b])
     :new_record(to, shape) => window[to] = heap.blank_record(realm, shape)
@@ -69,6 +76,9 @@ inline fn Machine.step(edit self, edit frame: Frame) -> Stop? fails Fault {
     }
     :jump_if_equal(a, b, truth, target) => {
       if heap.are_equal(window[a], window[b]) == truth { frame.next = target }
+    }
+    :jump_if_same(a, truth, target, value) => if (window[a] == value) == truth {
+      frame.next = target
     }
     :jump_if_less(a, b, truth, target) => {
       if is_less(heap, window[a], window[b]) == truth { frame.next = target }

@@ -5,6 +5,7 @@ import ../syntax { Operator }
 import ./bytecode {
   Address, Bytecode, Catcher, Entry, Instruction, Register, Stop, Symbol, window_size,
 }
+import ./division
 import ./handles { Handles }
 import ./heap { Extent, Heap, Pace, Root, Unusual }
 import ./layout { captures_offset }

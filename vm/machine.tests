@@ -91,6 +91,38 @@ test "arithmetic gives the exact answer or a fault" {
   expect value_of(int(1).plus(nil())) fails Fault.wrong_type
 }
 
+test "arithmetic is exact at the edges of each way to keep a number" {
+  edges = [0, 30, 31, 32, 62].flat_map(bits => List.filled_by(3, at => (1 << bits) + at - 1))
+  numbers = edges + edges.map(n => -n) + [Int.min_value(), Int.max_value()]
+  (operator, b) = (each(Operator.all), each(numbers))
+  right = each(int(b), int(0).plus(int(b)))
+  for a in numbers {
+    sum = Expr.arithmetic(operator, int(a), right)
+    if b == 0 and operator is :divided_by | :remainder {
+      expect value_of(sum) fails Fault.division_by_zero
+      continue
+    }
+
+    exact = match operator {
+      :plus => i128(a) + b
+      :minus => i128(a) - b
+      :times => i128(a) * b
+      :divided_by => i128(a) / b
+      :remainder => i128(a) % b
+    }
+
+    if Int.of(exact) is some(n) {
+      expect value_of(sum) == :int(n)
+    } else {
+      expect value_of(sum) fails Fault.overflow
+    }
+
+    expect value_of(int(a).is_less_than(right)) == :bool(a < b)
+    expect value_of(int(a).is_greater_than(right)) == :bool(a > b)
+    expect value_of(int(a).equals(right)) == :bool(a == b)
+  }
+}
+
 test "conditions are combined, and stop as soon as they are settled" (a: Bool, b: Bool) {
   expect value_of(bool(a).and_also(bool(b))) == :bool(a and b)
   expect value_of(bool(a).or_else(bool(b).negated())) == :bool(a or not b)

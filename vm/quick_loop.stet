@@ -29,6 +29,11 @@ fn Machine.run_quickly(edit self, edit frame: Frame) {
             window[to] = Value.small(small(window[a]).number() / positive(window[b]))
           :remainder(to, a, b) =>
             window[to] = Value.small(small(window[a]).number() % positive(window[b]))
+          :multiply_int(to, a, n) => window[to] = product(small(window[a]), n.number())
+          :divide_int(to, a, shift, _, multiplier) =>
+            window[to] = Value.small(quotient(window[a], multiplier, shift))
+          :remainder_int(to, a, shift, n, multiplier) =>
+            window[to] = window[a] - Value.small(quotient(window[a], multiplier, shift) * n)
 
           :fill(object, from, offset) =>
             heap.quick_fill(realm, window[object], offset, window[from])
@@ -54,6 +59,29 @@ fn Machine.run_quickly(edit self, edit frame: Frame) {
             next = start
             continue
           }
+          :count(counter, limit, stride, body) => {
+            end = small(window[limit])
+            next = if count(edit window[counter], stride, edit @steps_left) < end {
+              body
+            } else {
+              next + 2
+            }
+
+            continue
+          }
+          :count_to_int(counter, limit, stride, body) => {
+            next = if count(edit window[counter], stride, edit @steps_left) < Value.small(limit) {
+              body
+            } else {
+              next + 2
+            }
+
+            continue
+          }
+          :jump_if_same(a, truth, target, value) => if (window[a] == value) == truth {
+            next = target
+            continue
+          }
           :jump_if(a, truth, target) => {
             if window[a] == Value.bool(truth) {
               next = target
@@ -75,16 +103,16 @@ fn Machine.run_quickly(edit self, edit frame: Frame) {
             continue
           }
 
-          :call(at, count) => {
+          :call(at, arity) => {
             function = window[at]
             if @steps_left <= 0 or @depth >= @frames.size or base + at + window_size > @stack.size {
               fail Unusual {}
             }
 
             owner = if function.is_local() { realm } else { heap.quick_callee_owner(function) }
-            entry = heap.quick_entry(function, count)
+            entry = heap.quick_entry(function, arity)
             if owner != realm {
-              for edit value in window[at..Int(at) + count + 1] {
+              for edit value in window[at..Int(at) + arity + 1] {
                 value = heap.cross(value, realm, owner)
               }
             }
@@ -140,6 +168,23 @@ inline fn difference(a: Value, b: Value) -> Value {
 }
 
 inline fn product(a: Value, n: Int) -> Value { Value(Int(a).checked_mul(n) else fail Unusual {}) }
+
+inline fn quotient(value: Value, multiplier: u64, shift: u8) -> Int {
+  doubled = Int(small(value))
+  if doubled >= 0 {
+    return Int(division.quotient(u64(doubled), multiplier, shift))
+  }
+
+  -Int(division.quotient(u64(-(doubled + 1)) + 1, multiplier, shift))
+}
+
+// Adds to a loop's counter, and takes the step for its pass.
+inline fn count(edit counter: Value, stride: i32, edit steps_left: Int) -> Value {
+  if steps_left <= 0 { fail Unusual {} }
+  counter = sum(small(counter), Value.small(stride))
+  steps_left -= 1
+  counter
+}
 
 inline fn positive(value: Value) -> Int {
   n = small(value).number()
