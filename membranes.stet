@@ -78,7 +78,7 @@ pub data Options {
   max_steps: Size? = none,
 
   // Garbage is collected when `memory_used` has grown by this share, and by at least this much.
-  // That of recent objects is collected four times as often.
+  // In a large heap, that of recent objects is collected up to four times as often.
   collect_after_percent: u16 = 100,
   collect_after_bytes: Size = 1 << 20,
 }

@@ -214,8 +214,8 @@ test "random mini apps do the same in the runtime and in the model" {
   var both = Both(Options {
     max_call_depth: max_depth,
     max_steps: if rng.chance(0.2) { some(rng.below(12) + 1) } else { none },
-    collect_after_percent: 0,
-    collect_after_bytes: [0, 0, 200, 1000][rng.below(4)],
+    collect_after_percent: [u16(0), 0, 10, 40][rng.below(4)],
+    collect_after_bytes: [0, 0, 0, 1000][rng.below(4)],
   })
 
   for _ in 0..3 { both.load(rng.below(1 << 40)) }

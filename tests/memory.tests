@@ -97,7 +97,7 @@ test "a chain of a hundred thousand objects is traced without recursion" {
 }
 
 test "an old list keeps the young values that it is given" {
-  var runtime = Runtime(Options { collect_after_bytes: 4000 })
+  var runtime = Runtime(Options { collect_after_bytes: 0 })
   aged = runtime.new_list(List.filled(200, HostValue.nil))
   for _ in 0..each(1..4) { runtime.collect() }
   runtime.push(aged, :nil)

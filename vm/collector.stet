@@ -12,8 +12,9 @@ pub data Root { holder: RealmId, value: Value }
 // least this many bytes.
 pub data Pace { growth_percent: u16, min_bytes: Size }
 
-// Young objects are collected this many times as often.
-const young_pace = 4
+// Young objects are collected four times as often. But that only pays in a large heap, where they
+// have had time to die, so it waits for eight times the least growth.
+fn Pace.young_allowance(self, allowance: Int) -> Int { max(allowance / 4, 8 * @min_bytes) }
 
 pub type Extent = young | all
 
@@ -79,7 +80,7 @@ pub fn Heap.collect(edit self, extent: Extent, roots: [Root], other_work: Size) 
   work = @bytes_used() + (roots.size + @connected.size + other_work) * 8
   allowance = max(work * @pace.growth_percent / 100, @pace.min_bytes)
   if extent == :all { @collect_all_above = @bytes_used() + allowance }
-  @collect_above = min(@bytes_used() + allowance / young_pace, @collect_all_above)
+  @collect_above = min(@bytes_used() + @pace.young_allowance(allowance), @collect_all_above)
   @cells.trim(allowance)
   survivors
 }
