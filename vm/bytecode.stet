@@ -26,6 +26,23 @@ pub data Hint { header: i32 = no_header, position: u32 = 0 }
 
 const no_header = -1
 
+pub const max_sources = 8
+
+// The registers that hold a literal's values.
+pub data Sources { count: u8 = 0, registers: [Register; max_sources] = [0; max_sources] }
+
+pub fn Sources.add(edit self, register: Register) {
+  @registers[@count] = register
+  @count += 1
+}
+
+pub inline fn Sources.each<E>(self, visit: fn(Int, Register) fails E) fails E {
+  for index in 0..max_sources {
+    if index >= @count { break }
+    visit(index, @registers[index])
+  }
+}
+
 // An instruction that has a result names its register first.
 pub type Instruction =
   | load(Register, Value)  // Nil, a Bool, a fault or a small number.
@@ -44,7 +61,9 @@ pub type Instruction =
   | divide_int(Register, Register, u8, u32, u64)
   | remainder_int(Register, Register, u8, u32, u64)
   | join(Register, Register, Register)
-  // These make a literal, and `fill` then sets each of its cells, by its offset.
+  | make_record(Register, Sources, Shape)
+  | make_list(Register, Sources)
+  // These make a wider literal, and `fill` then sets each of its cells, by its offset.
   | new_record(Register, Shape)
   | new_list(Register, Size)
   | fill(Register, Register, Size)

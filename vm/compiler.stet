@@ -1,7 +1,8 @@
 // Checks a program's names, and turns it into bytecode.
 import ../syntax { Comparison, Definition, Expr, Function, Operator, Statement }
 import ./bytecode {
-  Address, Bytecode, Catcher, Entry, Hint, Instruction, Register, Shape, Symbol, window_size,
+  Address, Bytecode, Catcher, Entry, Hint, Instruction, Register, Shape, Sources, Symbol,
+  max_sources, window_size,
 }
 import ./division
 import ./layout { captures_offset, contents_offset }
@@ -37,22 +38,32 @@ BuildError is Shown {
 
 type Local { name: Text, register: Register, is_variable: Bool }
 
-// The function that is being compiled. The registers below `used` all hold values.
+// The function that is being compiled. The registers below `used` all hold values, apart from
+// those that are `unwritten`.
 type Scope {
   locals: List<Local> = [],
   used: Size = 1,
+  unwritten: List<Register> = [],
   captures: List<Text> = [],
   catcher: Catcher? = none,
 }
 
 type Compiler {
+  is_frugal: Bool,  // Whether it builds every literal in the way that takes the fewest registers.
   out: Bytecode = Bytecode {},
   scope: Scope = Scope {},
   enclosing: List<Scope> = [],  // The functions around a closure, outermost first.
 }
 
 pub fn compile(definitions: [Definition]) -> Bytecode fails BuildError {
-  var compiler = Compiler {}
+  compile_with(definitions, is_frugal: false) catch error {
+    if error.mistake != :too_many_registers { fail error }
+    compile_with(definitions, is_frugal: true)
+  }
+}
+
+fn compile_with(definitions: [Definition], is_frugal: Bool) -> Bytecode fails BuildError {
+  var compiler = Compiler { is_frugal }
   for index, Definition { name, function } in definitions {
     if compiler.out.global_indexes.has(name) {
       fail BuildError { definition: name, mistake: :defined_twice(name) }
@@ -239,12 +250,15 @@ fn Compiler.put(edit self, value: Expr, to: Register) {
     :invocation(function, arguments) => {
       window = @push(function)
       for argument in arguments { _ = @push(argument) }
+
+      // A call lets the collector look at every register below its window.
+      for register in copy @scope.unwritten { @emit(:load(register, nil_value)) }
       @emit(:call(window, u8(arguments.size)))
       @move(to, window)
     }
     :concatenation(left, right) => @emit(:join(to, @operand(left), @operand(right)))
-    :record(fields) => @move(to, @record(fields))
-    :list(items) => @move(to, @list(items))
+    :record(fields) => @put_record(fields, to)
+    :list(items) => @put_list(items, to)
     :field(record, field) => @emit(:get_field(to, @operand(record), @symbol(field), Hint {}))
     :element(list, index) => @emit(:get_item(to, @operand(list), @operand(index)))
     :size_of(subject) => @emit(:size(to, @operand(subject)))
@@ -313,33 +327,58 @@ fn with_literal(operator: Operator, to: Register, a: Register, n: Int) -> Instru
   }
 }
 
-// A literal is filled one value at a time, so that its size isn't limited by the registers.
-fn Compiler.record(edit self, fields: [(Text, Expr)]) -> Register {
-  record = @scope.reserve()
-  shape = @out.shapes.size
-  @out.shapes.push([])
-  @emit(:new_record(record, Shape(u32(shape))))
-  var keys = Set<Symbol>()
-  for index, (field, value) in fields {
-    key = @symbol(field)
-    if not keys.add(key) { fail Mistake.defined_twice(field) }
-    @out.shapes[shape].push(key)
-    @emit(:fill(record, @operand(value), contents_offset + index))
-    @scope.used = Int(record) + 1
+// A record or a list that is being compiled. A short one is made last, from the registers in
+// `sources`. Any other is made first and filled a value at a time, so that its size isn't limited
+// by the registers.
+type Literal { register: Register, sources: Sources? }
+
+fn Compiler.start_literal(edit self, size: Size, blank: fn(Register) -> Instruction) -> Literal {
+  register = @scope.reserve()
+  if size > max_sources or @is_frugal {
+    @emit(blank(register))
+    return Literal { register, sources: none }
   }
 
-  record
+  @scope.unwritten.push(register)
+  Literal { register, sources: Sources {} }
 }
 
-fn Compiler.list(edit self, items: [Expr]) -> Register {
-  list = @scope.reserve()
-  @emit(:new_list(list, items.size))
-  for index, item in items {
-    @emit(:fill(list, @operand(item), contents_offset + index))
-    @scope.used = Int(list) + 1
+fn Compiler.add_to_literal(edit self, edit literal: Literal, index: Size, value: Expr) {
+  from = @operand(value)
+  if edit literal.sources is some(sources) { return sources.add(from) }
+  @emit(:fill(literal.register, from, contents_offset + index))
+  @scope.used = Int(literal.register) + 1
+}
+
+fn Compiler.end_literal(
+  edit self,
+  literal: Literal,
+  to: Register,
+  make: fn(Sources) -> Instruction,
+) {
+  sources = literal.sources else return @move(to, literal.register)
+  @scope.unwritten.pop()
+  @emit(make(sources))
+}
+
+fn Compiler.put_record(edit self, fields: [(Text, Expr)], to: Register) {
+  shape = Shape(u32(@out.shapes.size))
+  @out.shapes.push([])
+  var literal = @start_literal(fields.size, register => :new_record(register, shape))
+  var keys = Set<Symbol>()
+  for index, (field, value) in fields {
+    if not keys.add(@symbol(field)) { fail Mistake.defined_twice(field) }
+    @add_to_literal(edit literal, index, value)
   }
 
-  list
+  @out.shapes[u32(shape)] = keys.keys()
+  @end_literal(literal, to, sources => :make_record(to, sources, shape))
+}
+
+fn Compiler.put_list(edit self, items: [Expr], to: Register) {
+  var literal = @start_literal(items.size, register => :new_list(register, items.size))
+  for index, item in items { @add_to_literal(edit literal, index, item) }
+  @end_literal(literal, to, sources => :make_list(to, sources))
 }
 
 fn Compiler.put_condition(edit self, condition: Expr, to: Register) {

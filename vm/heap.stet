@@ -5,7 +5,7 @@
 part collector, holders, shortcuts
 
 import ./blobs { Blobs, unit_bytes }
-import ./bytecode { Entry, Hint, Shape, Symbol }
+import ./bytecode { Entry, Hint, Shape, Sources, Symbol, max_sources }
 import ./cells { Cells, card_size, spilled }
 import ./layout { Kind, arity_of, capture_count, captures_offset, cells_for, contents_offset }
 import ./layout { detail_of, function_detail, has_kind, is_any_list, owner_offset }

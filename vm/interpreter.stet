@@ -44,6 +44,16 @@ inline fn Machine.step(edit self, edit frame: Frame) -> Stop? fails Fault {
       window[a] = calculate(edit heap, :plus, window[a], Value.small(n))
 
     :join(to, a, b) => window[to] = heap.join(window[a], window[b])
+    :make_record(to, sources, shape) => {
+      record = heap.blank_record(realm, shape)
+      sources.each((index, from) => heap.fill(record, contents_offset + index, window[from]))
+      window[to] = record
+    }
+    :make_list(to, sources) => {
+      list = heap.blank_list(realm, sources.count)
+      sources.each((index, from) => heap.fill(list, contents_offset + index, window[from]))
+      window[to] = list
+    }
     :new_record(to, shape) => window[to] = heap.blank_record(realm, shape)
     :new_list(to, size) => window[to] = heap.blank_list(realm, size)
     :fill(object, from, offset) => heap.fill(window[object], offset, window[from])

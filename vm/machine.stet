@@ -3,12 +3,12 @@ part interpreter, quick_loop
 
 import ../syntax { Operator }
 import ./bytecode {
-  Address, Bytecode, Catcher, Entry, Instruction, Register, Stop, Symbol, window_size,
+  Address, Bytecode, Catcher, Entry, Instruction, Register, Sources, Stop, Symbol, window_size,
 }
 import ./division
 import ./handles { Handles }
 import ./heap { Extent, Heap, Pace, Root, Unusual }
-import ./layout { captures_offset }
+import ./layout { captures_offset, contents_offset }
 import ./membrane { Fault, RealmId, Value, host, nil_value }
 import ./pool { Pool, Range }
 
@@ -89,7 +89,7 @@ pub fn Machine.load(edit self, program: Bytecode) -> RealmId {
     match edit instruction {
       :get_global(_, index) | :set_global(index, _) => index += u32(globals.start)
       :get_field(_, _, key, _) | :set_field(_, _, key, _) => key = symbols[u32(key)]
-      :new_record(_, shape) => shape = shapes[u32(shape)]
+      :new_record(_, shape) | :make_record(_, _, shape) => shape = shapes[u32(shape)]
       else => {}
     }
   }

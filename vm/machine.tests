@@ -184,6 +184,11 @@ test "a literal can have more values than there are registers" {
   expect value_of(record(List.filled_by(1000, n => ("f{n}", int(n)))).get("f999")) == :int(999)
 }
 
+test "a literal needs only two registers" {
+  last = record([("a", int(1)), ("b", int(2)), ("c", int(3))]).get("c")
+  expect run_main([define("main", [], List.filled(253, let("m", nil())) + [give(last)])]) == :int(3)
+}
+
 test "texts are joined with texts and numbers" {
   expect value_of(text("no. ").joined(int(-7)).equals(text("no. -7"))) == :bool(true)
   expect value_of(text("é").size()) == :int(2)

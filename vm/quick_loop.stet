@@ -7,6 +7,7 @@ part of machine
 
 fn Machine.run_quickly(edit self, edit frame: Frame) {
   var next: Size = frame.next, base = frame.base, realm = frame.realm
+  last_place = @heap.quick_limit()
   code = @code.items[..]
   edit heap = @heap
   {
@@ -35,6 +36,20 @@ fn Machine.run_quickly(edit self, edit frame: Frame) {
           :remainder_int(to, a, shift, n, multiplier) =>
             window[to] = window[a] - Value.small(quotient(window[a], multiplier, shift) * n)
 
+          :make_record(to, sources, shape) => window[to] = heap.quick_literal(
+            last_place,
+            realm,
+            layout.header(:record, u32(shape)),
+            sources,
+            window,
+          )
+          :make_list(to, sources) => window[to] = heap.quick_literal(
+            last_place,
+            realm,
+            layout.header(:list, sources.count),
+            sources,
+            window,
+          )
           :fill(object, from, offset) =>
             heap.quick_fill(realm, window[object], offset, window[from])
           :get_field(to, record, key, hint) =>

@@ -60,6 +60,36 @@ inline fn Heap.quick_cell(edit self, owner: RealmId, value: Value) -> i32 {
 
 // ---- Making objects
 
+const max_quick_cells = contents_offset + max_sources
+
+// The last place for a new object at which the cells have room, and no collection becomes due.
+pub inline fn Heap.quick_limit(self) -> Int {
+  min(@cells.narrow.size, @cells.top + ((@collect_above - @bytes_used()) >> 2)) - max_quick_cells
+}
+
+pub inline fn Heap.quick_literal(
+  edit self,
+  limit: Int,
+  owner: RealmId,
+  header: Value,
+  sources: Sources,
+  window: [Value],
+) -> Value fails Unusual {
+  place = @cells.top
+  if place > limit { fail Unusual {} }
+  if not @has_stored_wrapper[u32(owner)] {
+    sources.each((_, from) => @note_stored(owner, window[from]))
+  }
+
+  edit object = @cells.narrow[place..place + max_quick_cells]
+  object[0] = narrowed(header)
+  object[owner_offset] = narrowed(Value.small(u32(owner)))
+  object[contents_offset] = 0
+  sources.each((index, from) => { object[contents_offset + index] = narrowed(window[from]) })
+  @cells.top = place + cells_for(sources.count)
+  Value.local(place)
+}
+
 pub inline fn Heap.quick_fill(edit self, user: RealmId, object: Value, offset: Size, value: Value)
     fails Unusual {
   @quick_write(object.place() + offset, @quick_cell(user, value))
