@@ -1,9 +1,9 @@
 // The instructions of the register machine, and a compiled program.
 //
 // A call has a window of registers on a stack that all realms share. Register 0 holds the function,
-// and its arguments come next. The compiler hands out registers like a stack, and counts one as in
-// use only once it has been written. So nothing ever reads what an earlier call, perhaps of another
-// realm, left in a window, and a window needn't be cleared.
+// and its arguments come next. The compiler hands out registers like a stack, and sees that each is
+// written before it is read, even by the collector. So nothing ever reads what an earlier call,
+// perhaps of another realm, left in a window, and a window needn't be cleared.
 import ./membrane { Value }
 
 pub type Register = u8
@@ -41,6 +41,28 @@ pub inline fn Sources.each<E>(self, visit: fn(Int, Register) fails E) fails E {
     if index >= @count { break }
     visit(index, @registers[index])
   }
+}
+
+pub const max_moved = 4
+
+// The callee's window starts at `window`. The call moves the function and its first arguments
+// there, and any others are in place already.
+pub data Call {
+  result: Register,
+  window: Register,
+  function: Register,
+  count: u8,
+  arguments: [Register; max_moved],
+}
+
+// Visits the callee's register for each argument, and the caller's that has it now.
+pub inline fn Call.each_argument(self, visit: fn(Int, Int)) {
+  for index in 0..max_moved {
+    if index >= @count { return }
+    visit(index + 1, @arguments[index])
+  }
+
+  for register in max_moved + 1..=Int(@count) { visit(register, @window + register) }
 }
 
 // An instruction that has a result names its register first.
@@ -91,9 +113,10 @@ pub type Instruction =
   | jump_if_same(Register, Bool, Address, Value)  // The value is one that `load` could have.
   | jump_if_less(Register, Register, Bool, Address)
   | jump_if_less_than_int(Register, Bool, Address, Value)
-  // Calls the function in a register, with this many arguments after it. The callee's window starts
-  // at that register, and its result is left there.
-  | call(Register, u8)
+  | call(Call)
+  // Calls one of the program's definitions, which is known to take that many arguments. It captures
+  // nothing, so its register 0 is just nil.
+  | call_known(Call, Address)
   | give(Register)
   | throw(Register)
   // Hands control to the host. Only the host's own realm has this.
@@ -104,6 +127,7 @@ pub fn Instruction.target(self) -> edit Address? {
     :new_function(_, _, target, _)
       | :jump(target)
       | :repeat(target, _)
+      | :call_known(_, target)
       | :count(_, _, _, target)
       | :count_to_int(_, _, _, target)
       | :jump_if_same(_, _, target, _)

@@ -1,8 +1,8 @@
 // Checks a program's names, and turns it into bytecode.
 import ../syntax { Comparison, Definition, Expr, Function, Operator, Statement }
 import ./bytecode {
-  Address, Bytecode, Catcher, Entry, Hint, Instruction, Register, Shape, Sources, Symbol,
-  max_sources, window_size,
+  Address, Bytecode, Call, Catcher, Entry, Hint, Instruction, Register, Shape, Sources, Symbol,
+  max_moved, max_sources, window_size,
 }
 import ./division
 import ./layout { captures_offset, contents_offset }
@@ -71,8 +71,11 @@ fn compile_with(definitions: [Definition], is_frugal: Bool) -> Bytecode fails Bu
 
     compiler.out.global_indexes[name] = u32(index)
 
-    // The real entry comes below. Until then, this tells a function from a variable.
-    compiler.out.global_functions.push(function.map(_ => Entry { address: 0, arity: 0 }))
+    // The real address comes below. So does the error, if there are too many parameters.
+    compiler.out.global_functions.push(function.map(code => Entry {
+      address: 0,
+      arity: u8.of(code.parameters.size) else 0,
+    }))
   }
 
   for index, definition in definitions {
@@ -85,6 +88,13 @@ fn compile_with(definitions: [Definition], is_frugal: Bool) -> Bytecode fails Bu
       }
 
       fail BuildError { definition: definition.name, mistake }
+    }
+  }
+
+  // Until now, a known call has had its definition's index in place of an address.
+  for edit instruction in compiler.out.instructions {
+    if edit instruction is :call_known(_, target) {
+      target = compiler.out.global_functions[target]?.address else panic("it calls a function")
     }
   }
 
@@ -247,15 +257,7 @@ fn Compiler.put(edit self, value: Expr, to: Register) {
     :arithmetic(operator, left, right) => @put_arithmetic(operator, left, right, to)
     :compare(_, _, _) | :negation(_) | :both(_, _) | :either(_, _) => @put_condition(value, to)
     :closure(function) => @move(to, @closure(function))
-    :invocation(function, arguments) => {
-      window = @push(function)
-      for argument in arguments { _ = @push(argument) }
-
-      // A call lets the collector look at every register below its window.
-      for register in copy @scope.unwritten { @emit(:load(register, nil_value)) }
-      @emit(:call(window, u8(arguments.size)))
-      @move(to, window)
-    }
+    :invocation(function, arguments) => @put_call(function, arguments, to)
     :concatenation(left, right) => @emit(:join(to, @operand(left), @operand(right)))
     :record(fields) => @put_record(fields, to)
     :list(items) => @put_list(items, to)
@@ -273,6 +275,54 @@ fn Compiler.put_name(edit self, name: Str, to: Register) {
   @scope.captures.push_unique(name)
   index = @scope.captures.find_where(captured => captured == name) else panic("it was just added")
   @emit(:get_captured(to, u32(index)))
+}
+
+fn Compiler.put_call(edit self, function: Expr, arguments: [Expr], to: Register) {
+  unwritten = @scope.unwritten.size
+  window = @push(function)
+  known = @known_function(function, arguments.size)
+  if known is not none {
+    @take_back()
+    @scope.unwritten.push(window)
+  }
+
+  var call = Call {
+    result: to,
+    window,
+    function: @put_off_move(function, window),
+    count: 0,
+    arguments: [0; max_moved],
+  }
+
+  for index, argument in arguments {
+    register = @push(argument)
+    if index < max_moved { call.arguments[index] = @put_off_move(argument, register) }
+    call.count += 1
+  }
+
+  // A call lets the collector look at every register below its window.
+  @scope.unwritten.truncate(unwritten)
+  for register in copy @scope.unwritten { @emit(:load(register, nil_value)) }
+  @emit(if known is some(index) { :call_known(call, index) } else { :call(call) })
+}
+
+// Returns the index of the definition that this names, if it takes this many arguments.
+fn Compiler.known_function(self, function: Expr, count: Size) -> u32? {
+  :name(name) = function else return none
+  if @scope.local(name) is not none or @is_captured(name) { return none }
+  index = @global(name)
+  entry = try @out.global_functions[index]
+  if entry.arity == count { index } else { none }
+}
+
+// If the value that was just pushed is a local, leaves it for the call to move. Returns its
+// register.
+fn Compiler.put_off_move(edit self, value: Expr, pushed: Register) -> Register {
+  :name(name) = value else return pushed
+  register = @scope.local(name)?.register else return pushed
+  @take_back()
+  @scope.unwritten.push(pushed)
+  register
 }
 
 fn Compiler.closure(edit self, function: Function) -> Register {

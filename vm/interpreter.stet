@@ -4,8 +4,7 @@ part of machine
 fn Machine.run(edit self, start: Frame) -> Stop {
   var frame = start
   loop {
-    // The quick loop never collects, so it waits until `step` has.
-    if not @heap.is_collection_due() { @run_quickly(edit frame) }
+    if @heap.allows_shortcuts() { @run_quickly(edit frame) }
     stop = @step(edit frame) catch fault {
       frame = @unwind(frame, Value.fault(fault))
       continue
@@ -67,7 +66,7 @@ inline fn Machine.step(edit self, edit frame: Frame) -> Stop? fails Fault {
     :size(to, subject) => window[to] = Value.small(heap.size(realm, window[subject]))
 
     :new_function(to, arity, end, captures) => {
-      window[to] = heap.blank_function(realm, Entry { address: frame.next, arity }, captures)
+      window[to] = heap.blank_function(realm, Entry { address: u32(frame.next), arity }, captures)
       frame.next = end
     }
     :get_captured(to, index) => window[to] = heap.captured(window[0], index)
@@ -97,10 +96,8 @@ inline fn Machine.step(edit self, edit frame: Frame) -> Stop? fails Fault {
       if is_less(heap, window[a], n) == truth { frame.next = target }
     }
 
-    :call(at, count) => {
-      if not @take_step(frame, Int(at) + count + 1) { return :out_of_steps }
-      frame = @enter(frame, at, count)
-    }
+    :call(call) => return @make_call(edit frame, call, copy window[call.function], none)
+    :call_known(call, address) => return @make_call(edit frame, call, nil_value, address)
     :give(from) => frame = @leave(frame, copy window[from])
     :throw(from) => frame = @unwind(frame, copy window[from])
     :stop(stop) => {
@@ -122,44 +119,54 @@ inline fn Machine.take_step(edit self, frame: Frame, used: Size) -> Bool {
 
 // ---- Calling and returning
 
-// Starts a call of the function in register `at`, and returns the callee's frame.
-inline fn Machine.enter(edit self, caller: Frame, at: Register, count: Size) -> Frame fails Fault {
-  base = caller.base + at
-  callee = @heap.callee(caller.realm, @stack[base])
-  if count != callee.entry.arity { fail Fault.wrong_argument_count }
+// Replaces the frame with the callee's.
+fn Machine.make_call(
+  edit self,
+  edit frame: Frame,
+  call: Call,
+  function: Value,
+  known: Address?,
+) -> Stop? fails Fault {
+  (base, size) = (frame.base + call.window, Int(call.count) + 1)
+  @stack[base] = function
+  call.each_argument((to, from) => { @stack[base + to] = @stack[frame.base + from] })
+  if not @take_step(frame, call.window + size) { return :out_of_steps }
+
+  callee = match known {
+    some(address) => Callee { owner: frame.realm, entry: Entry { address, arity: call.count } }
+    none => @heap.callee(frame.realm, @stack[base])
+  }
+
+  if call.count != callee.entry.arity { fail Fault.wrong_argument_count }
   if @depth >= @limits.max_call_depth { fail Fault.too_deep }
-  if @stack.size < base + window_size { @stack.grow_to(base + window_size, nil_value) }
+  @stack.grow_to(base + reach, nil_value)
 
   // The function is crossed along with its arguments, and so arrives as a local.
-  if callee.owner != caller.realm {
-    for edit value in @stack[base..base + count + 1] {
-      value = @heap.cross(value, caller.realm, callee.owner)
-    }
+  for edit value in @stack[base..base + size] {
+    value = @heap.cross(value, frame.realm, callee.owner)
   }
 
-  if @depth == @frames.size { @frames.push(caller) } else { @frames[@depth] = caller }
+  caller = Caller { frame, result: call.result }
+  if @depth == @callers.size { @callers.push(caller) } else { @callers[@depth] = caller }
   @depth += 1
-  Frame { realm: callee.owner, next: callee.entry.address, base }
+  frame = Frame { realm: callee.owner, next: callee.entry.address, base }
+  none
 }
 
-inline fn Machine.pop_caller(edit self) -> Frame? {
+inline fn Machine.pop_caller(edit self) -> Caller? {
   if @depth == 0 { return none }
   @depth -= 1
-  @frames[@depth]
+  @callers[@depth]
 }
 
-// Ends a call, leaves its result where the function was, and returns the caller's frame.
-inline fn Machine.leave(edit self, frame: Frame, result: Value) -> Frame {
-  caller = @pop_caller() else panic("the host's frame is below every other")
-  if caller.realm == frame.realm {
-    @stack[frame.base] = result
-    return caller
-  }
+// Ends a call, gives the caller its result, and returns the caller's frame.
+fn Machine.leave(edit self, callee: Frame, value: Value) -> Frame {
+  Caller { frame, result } = @pop_caller() else panic("the host's frame is below every other")
 
   // Only the host can disconnect a realm, so a frame that was cut off is always found this way.
-  if not @heap.is_connected(caller.realm) { return @unwind(caller, Value.fault(:disconnected)) }
-  @stack[frame.base] = @heap.cross(result, frame.realm, caller.realm)
-  caller
+  if not @heap.is_connected(frame.realm) { return @unwind(frame, Value.fault(:disconnected)) }
+  @stack[frame.base + result] = @heap.cross(value, callee.realm, frame.realm)
+  frame
 }
 
 // Returns the frame of the nearest catcher, which has been given the error as its realm sees it. A
@@ -174,7 +181,7 @@ fn Machine.unwind(edit self, thrower: Frame, thrown: Value) -> Frame {
       return Frame { ..frame, next: catcher.address }
     }
 
-    caller = @pop_caller() else panic("the host catches everything")
+    caller = @pop_caller()?.frame else panic("the host catches everything")
     error = @heap.cross(error, frame.realm, caller.realm)
     frame = caller
   }

@@ -3,11 +3,12 @@ part interpreter, quick_loop
 
 import ../syntax { Operator }
 import ./bytecode {
-  Address, Bytecode, Catcher, Entry, Instruction, Register, Sources, Stop, Symbol, window_size,
+  Address, Bytecode, Call, Catcher, Entry, Instruction, Register, Sources, Stop, Symbol,
+  window_size,
 }
 import ./division
 import ./handles { Handles }
-import ./heap { Extent, Heap, Pace, Root, Unusual }
+import ./heap { Callee, Extent, Heap, Pace, Root, Unusual }
 import ./layout { captures_offset, contents_offset }
 import ./membrane { Fault, RealmId, Value, host, nil_value }
 import ./pool { Pool, Range }
@@ -20,7 +21,7 @@ type App {
   global_indexes: Map<Text, u32> = Map(),
 }
 
-fn App.catcher(self, address: Address) -> Catcher? {
+fn App.catcher(self, address: Size) -> Catcher? {
   catcher = try @catchers[address - @code.start]
   Catcher { ..catcher, address: catcher.address + u32(@code.start) }
 }
@@ -36,9 +37,13 @@ const host_function_starts: Address = 3
 const host_function_gives: Address = 4
 const host_function_throws: Address = 5
 
+fn host_call(count: u8) -> Instruction {
+  :call(Call { result: 0, window: 0, function: 0, count, arguments: [1, 2, 3, 4] })
+}
+
 fn host_app(edit code: Pool<Instruction>) -> App {
   instructions: List<Instruction> = [
-    :call(0, 0),
+    host_call(0),
     :stop(:returned),
     :stop(:threw),
     :stop(:host_function_called),
@@ -51,8 +56,14 @@ fn host_app(edit code: Pool<Instruction>) -> App {
   App { code: code.add(instructions), catchers }
 }
 
+// The stack has this much room from any window's start, which is enough for its callee's too.
+const reach = 2 * window_size
+
 // A call in progress. Its window starts at `base` in the stack.
-type Frame { realm: RealmId, next: Address, base: Size }
+type Frame { realm: RealmId, next: Size, base: Size }
+
+// A call that is waiting for another, whose result goes in this register.
+type Caller { frame: Frame, result: Register }
 
 pub data Limits { max_call_depth: Size }
 
@@ -65,8 +76,8 @@ pub type Machine {
   code: Pool<Instruction>,
   globals: Pool<Value> = Pool(),
   symbols: Map<Text, Symbol> = Map(),
-  stack: List<Value> = List.filled(window_size, nil_value),
-  frames: List<Frame> = [],  // The first `depth` are the callers. It never passes the limit.
+  stack: List<Value> = List.filled(reach, nil_value),
+  callers: List<Caller> = [],  // The first `depth` are in use. It never grows past the limit.
   depth: Size = 0,
   // The host's window: that of the innermost host function, or else the first.
   host_base: Size = 0,
@@ -152,7 +163,7 @@ pub fn Machine.call(edit self, function: Value, arguments: [Value]) -> Progress 
   count = u8.of(arguments.size) else return :ended(:threw(Value.fault(:wrong_argument_count)))
   @stack[@host_base] = function
   @stack[@host_base + 1..@host_base + 1 + arguments.size].copy_from(arguments)
-  @code.items[host_calls] = :call(0, count)
+  @code.items[host_calls] = host_call(count)
 
   // Past this point the call begins, so there is one to `abandon` if the steps run out.
   if @steps_left == 0 { return :out_of_steps }
@@ -168,7 +179,7 @@ pub fn Machine.answer(edit self, outcome: Outcome) -> Progress {
 
 // Gives up the host's innermost call, and runs none of its catchers.
 pub fn Machine.abandon(edit self) {
-  while @pop_caller() is some(frame) {
+  while @pop_caller() is some(Caller { frame, .. }) {
     @host_base = frame.base
     if frame.realm == host { return }
   }
@@ -195,7 +206,7 @@ fn Machine.request(self) -> Request {
   callee = @heap.callee(host, window[0]) catch _ { panic("it has just been called") }
   Request {
     name: @heap.text(@heap.captured(window[0], 0)),
-    caller: @frames[@depth - 1].realm,
+    caller: @callers[@depth - 1].frame.realm,
     arguments: window[1..1 + Int(callee.entry.arity)],
   }
 }
@@ -270,7 +281,7 @@ fn Machine.windows(self, running: Frame, used: Size) -> List<Window> {
 
   // A caller's registers in use are exactly those below its callee's window.
   var end = running.base
-  for frame in reverse @frames[..@depth] {
+  for Caller { frame, .. } in reverse @callers[..@depth] {
     windows.push(Window { holder: frame.realm, start: frame.base, end })
     end = frame.base
   }

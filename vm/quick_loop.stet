@@ -12,7 +12,7 @@ fn Machine.run_quickly(edit self, edit frame: Frame) {
   edit heap = @heap
   {
     loop {
-      edit window = @stack[base..base + window_size]
+      edit window = @stack[base..base + reach]
 
       // A call or a return breaks out of this, to move the window.
       loop {
@@ -118,36 +118,53 @@ fn Machine.run_quickly(edit self, edit frame: Frame) {
             continue
           }
 
-          :call(at, arity) => {
-            function = window[at]
-            if @steps_left <= 0 or @depth >= @frames.size or base + at + window_size > @stack.size {
-              fail Unusual {}
+          :call(call) => {
+            callee_base = base + call.window
+            if @steps_left <= 0 or callee_base + reach > @stack.size { fail Unusual {} }
+            edit caller = @callers.get(@depth) else fail Unusual {}
+            caller = Caller { frame: Frame { realm, next: next + 1, base }, result: call.result }
+            function = window[call.function]
+            if function.is_local() {
+              next = heap.quick_entry(function, call.count)
+              window[call.window] = function
+              call.each_argument((to, from) => { window[call.window + to] = window[from] })
+            } else {
+              owner = heap.quick_owner(function)
+              next = heap.quick_entry(function, call.count)
+              realm = owner
+              window[call.window] = membrane.cross_boundary(function, _ => true)
+              call.each_argument((to, from) => {
+                window[call.window + to] = heap.quick_cross(window[from], owner)
+              })
             }
 
-            owner = if function.is_local() { realm } else { heap.quick_callee_owner(function) }
-            entry = heap.quick_entry(function, arity)
-            if owner != realm {
-              for edit value in window[at..Int(at) + arity + 1] {
-                value = heap.cross(value, realm, owner)
-              }
-            }
-
-            @frames[@depth] = Frame { realm, next: u32(next + 1), base }
+            base = callee_base
             @depth += 1
             @steps_left -= 1
-            (realm, next, base) = (owner, entry, base + at)
+            break
+          }
+          :call_known(call, address) => {
+            callee_base = base + call.window
+            if @steps_left <= 0 or callee_base + reach > @stack.size { fail Unusual {} }
+            edit caller = @callers.get(@depth) else fail Unusual {}
+            caller = Caller { frame: Frame { realm, next: next + 1, base }, result: call.result }
+            window[call.window] = nil_value
+            call.each_argument((to, from) => { window[call.window + to] = window[from] })
+            (next, base) = (address, callee_base)
+            @depth += 1
+            @steps_left -= 1
             break
           }
           :give(from) => {
-            caller = @frames[@depth - 1]
+            caller = @callers[@depth - 1]
             var result = window[from]
-            if caller.realm != realm {
-              if not heap.is_connected(caller.realm) { fail Unusual {} }
-              result = heap.quick_cross(result, caller.realm)
+            if caller.frame.realm != realm {
+              if not heap.is_connected(caller.frame.realm) { fail Unusual {} }
+              result = heap.quick_cross(result, caller.frame.realm)
             }
 
-            window[0] = result
-            (realm, next, base) = (caller.realm, caller.next, caller.base)
+            (realm, next, base) = (caller.frame.realm, caller.frame.next, caller.frame.base)
+            @stack[base + caller.result] = result
             @depth -= 1
             break
           }

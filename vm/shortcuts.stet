@@ -6,6 +6,11 @@ part of heap
 
 pub data Unusual {}
 
+// The shortcuts never collect, and take it that no owner's id has been spilled.
+pub inline fn Heap.allows_shortcuts(self) -> Bool {
+  not @is_collection_due() and @connected.size <= 1 << 30
+}
+
 inline fn Heap.quick_read(self, at: Place) -> Value {
   cell = @cells.narrow[at]
   if cell == spilled { fail Unusual {} }
@@ -29,7 +34,7 @@ inline fn narrowed(value: Value) -> i32 {
 // ---- The membrane
 
 // Returns the owner of a wrapper that isn't cut.
-inline fn Heap.quick_owner(self, subject: Value) -> RealmId {
+pub inline fn Heap.quick_owner(self, subject: Value) -> RealmId {
   if not subject.is_wrapper() { fail Unusual {} }
   owner = Value(@cells.narrow[subject.place() + owner_offset]).number()
   if not (@connected.get(owner) else false) { fail Unusual {} }
@@ -37,13 +42,11 @@ inline fn Heap.quick_owner(self, subject: Value) -> RealmId {
 }
 
 // Crosses a value to another realm.
-pub inline fn Heap.quick_cross(self, value: Value, to: RealmId) -> Value fails Unusual {
-  if value.is_local() { return value + 2 }
-  if value.is_wrapper() and @quick_read(value.place() + owner_offset) == Value.small(u32(to)) {
-    return value - 2
-  }
-
-  value
+pub inline fn Heap.quick_cross(self, value: Value, to: RealmId) -> Value {
+  membrane.cross_boundary(
+    value,
+    place => Value(@cells.narrow[place + owner_offset]) == Value.small(u32(to)),
+  )
 }
 
 // Returns the cell that stands for the value in one of the subject's fields or items.
@@ -96,10 +99,6 @@ pub inline fn Heap.quick_fill(edit self, user: RealmId, object: Value, offset: S
 }
 
 // ---- Functions
-
-pub inline fn Heap.quick_callee_owner(self, function: Value) -> RealmId fails Unusual {
-  @quick_owner(function)
-}
 
 pub inline fn Heap.quick_entry(self, function: Value, arity: u8) -> u32 fails Unusual {
   if not layout.is_function_of(@quick_header(function), arity) { fail Unusual {} }
