@@ -7,6 +7,7 @@ part collector, holders, shortcuts
 import ./blobs { Blobs, unit_bytes }
 import ./bytecode { Entry, Hint, Shape, Sources, Symbol, max_sources }
 import ./cells { Cells, card_size, spilled }
+import ./forecast { Forecast, large_list }
 import ./layout { Kind, arity_of, capture_count, captures_offset, cells_for, contents_offset }
 import ./layout { detail_of, function_detail, has_kind, is_any_list, owner_offset }
 import ./marks { Marks }
@@ -31,6 +32,8 @@ pub type Heap {
 pub fn Heap.new(pace: Pace) -> Heap {
   Heap { collect_above: pace.min_bytes, collect_all_above: pace.min_bytes, pace }
 }
+
+pub fn Heap.narrow_cells(self) -> [i32] { @cells.narrow }
 
 pub fn Heap.add_realm(edit self) -> RealmId {
   @connected.push(true)

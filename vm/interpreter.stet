@@ -5,6 +5,11 @@ fn Machine.run(edit self, start: Frame) -> Stop {
   var frame = start
   loop {
     if @heap.allows_shortcuts() { @run_quickly(edit frame) }
+    if @forecast.is_due() {
+      @send_scout(frame)
+      continue
+    }
+
     stop = @step(edit frame) catch fault {
       frame = @unwind(frame, Value.fault(fault))
       continue
@@ -12,6 +17,22 @@ fn Machine.run(edit self, start: Frame) -> Stop {
 
     return stop else continue
   }
+}
+
+// The frame is about to read a large list.
+fn Machine.send_scout(edit self, frame: Frame) {
+  if not @forecast.restart() { return }
+  cells = @heap.narrow_cells()
+  scene = Scene {
+    code: @code.items,
+    globals: @globals.items,
+    cells,
+    stack: @stack,
+    callers: @callers[..@depth],
+  }
+
+  scout.look_ahead(scene, frame, edit @forecast, edit @scout_registers)
+  scout.fetch_last_items(cells, @forecast)
 }
 
 // Runs one instruction.

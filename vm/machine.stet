@@ -7,11 +7,13 @@ import ./bytecode {
   window_size,
 }
 import ./division
+import ./forecast { Forecast }
 import ./handles { Handles }
 import ./heap { Callee, Extent, Heap, Pace, Root, Unusual }
 import ./layout { captures_offset, contents_offset }
 import ./membrane { Fault, RealmId, Value, host, nil_value }
 import ./pool { Pool, Range }
+import ./scout { Scene }
 
 // Where a realm's own copy of its program is, and its globals.
 type App {
@@ -60,10 +62,10 @@ fn host_app(edit code: Pool<Instruction>) -> App {
 const reach = 2 * window_size
 
 // A call in progress. Its window starts at `base` in the stack.
-type Frame { realm: RealmId, next: Size, base: Size }
+pub data Frame { realm: RealmId, next: Size, base: Size }
 
 // A call that is waiting for another, whose result goes in this register.
-type Caller { frame: Frame, result: Register }
+pub data Caller { frame: Frame, result: Register }
 
 pub data Limits { max_call_depth: Size }
 
@@ -81,6 +83,8 @@ pub type Machine {
   depth: Size = 0,
   // The host's window: that of the innermost host function, or else the first.
   host_base: Size = 0,
+  forecast: Forecast = Forecast(),
+  scout_registers: List<Value> = [],
 }
 
 pub fn Machine.new(limits: Limits, pace: Pace) -> Machine {

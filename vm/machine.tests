@@ -264,3 +264,41 @@ test "endless recursion can be caught" {
   main = define("main", [], [attempt([give(name("sink").call([]))], "e", [give(name("e"))])])
   expect run_main([sink, main]) == :fault(:too_deep)
 }
+
+test "the scout foresees each read of a large list, wherever the program keeps its index" {
+  (state, place) = (name("state"), each("variable", "global", "field"))
+  seed = if place == "field" { state.get("seed") } else { name(place) }
+  following = name("shuffle").call([seed])
+  main = define(
+    "main",
+    ["items"],
+    [
+      let("state", record([("seed", int(1))])),
+      variable("variable", int(1)),
+      assign("global", int(1)),
+      let("find", closure(["at"], [give(name("items").item(name("at")))])),
+      variable("i", int(0)),
+      variable("sum", int(0)),
+      repeat_while(name("i").is_less_than(int(20)), [
+        if place == "field" { state.set("seed", following) } else { assign(place, following) },
+        assign("sum", name("sum").plus(name("find").call([seed]))),
+        assign("i", name("i").plus(int(1))),
+      ]),
+      give(name("sum")),
+    ],
+  )
+
+  shuffle = define("shuffle", ["n"], [give(name("n").times(int(75)).remainder(int(65_537)))])
+  var machine = new_machine()
+  realm = machine.load(compiler.compile([global("global"), shuffle, main]))
+  _ = machine.handles.hold(machine.heap.new_list(host, List.filled_by(65_537, n => Value.small(n))))
+  machine.collect(:all)
+  var items = nil_value
+  machine.handles.each_held(held => { items = held })
+
+  var indexes: List<Int> = [75]
+  for at in 0..19 { indexes.push(indexes[at] * 75 % 65_537) }
+  function = machine.global(realm, "main") else panic("it is defined")
+  expect machine.plain_result(function, [items]) == :int(indexes.sum())
+  expect machine.forecast.expected() == indexes.map(at => items.place() + contents_offset + at)
+}

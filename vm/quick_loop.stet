@@ -57,7 +57,7 @@ fn Machine.run_quickly(edit self, edit frame: Frame) {
           :set_field(record, from, key, hint) =>
             heap.quick_set(realm, window[record], key, hint, window[from])
           :get_item(to, list, index) =>
-            window[to] = heap.quick_item(realm, window[list], window[index])
+            window[to] = heap.quick_item(realm, window[list], window[index], edit @forecast)
           :set_item(list, index, from) =>
             heap.quick_set_item(realm, window[list], window[index], window[from])
           :push(list, from) => heap.quick_push(realm, window[list], window[from])

@@ -147,11 +147,22 @@ inline fn Heap.quick_store(self, object: Value) -> Place {
 
 // ---- Lists
 
-pub inline fn Heap.quick_item(self, user: RealmId, subject: Value, index: Value) -> Value
-    fails Unusual {
-  if subject.is_local() { return @quick_read(@quick_item_place(subject, index)) }
+pub inline fn Heap.quick_item(
+  self,
+  user: RealmId,
+  subject: Value,
+  index: Value,
+  edit forecast: Forecast,
+) -> Value fails Unusual {
+  if subject.is_local() { return @quick_read_item(subject, index, edit forecast) }
   _ = @quick_owner(subject)
-  @quick_cross(@quick_read(@quick_item_place(subject, index)), user)
+  @quick_cross(@quick_read_item(subject, index, edit forecast), user)
+}
+
+inline fn Heap.quick_read_item(self, list: Value, index: Value, edit forecast: Forecast) -> Value {
+  at = @quick_item_place(list, index)
+  if detail_of(@quick_header(list)) >= large_list and not forecast.note_read(at) { fail Unusual {} }
+  @quick_read(at)
 }
 
 pub inline fn Heap.quick_set_item(

@@ -1,0 +1,269 @@
+// Runs ahead of a program that reads a large list out of order, and fetches the items that it is
+// about to need. Their cache misses then overlap, where each would have stalled it in turn.
+//
+// The scout can only read the machine, so it can't change an answer. It works on a copy of some
+// registers, skips all that is costly, and guesses where it must. It has to cope with any value in
+// any register, since some are stale.
+import ./bytecode { Instruction, window_size }
+import ./division
+import ./forecast { Forecast, large_list }
+import ./layout { captures_offset, contents_offset, detail_of, has_kind }
+import ./machine { Caller, Frame }
+import ./membrane { Place, Value, no_value }
+
+// What the scout reads. `cells` has `unknown` for each value that is spilled.
+pub data Scene {
+  code: [Instruction],
+  globals: [Value],
+  cells: [i32],
+  stack: [Value],
+  callers: [Caller],
+}
+
+const unknown = no_value
+
+// It copies this many registers on each side of the start of the running call's window.
+const copied = 48
+const register_count = 4 * window_size
+const max_calls = 8
+
+// It gives up after this many calls and loop passes with no read of a large list, or sooner once it
+// knows how far apart they are.
+const max_patience = 32
+
+// An item is fetched this many reads after the cell that refers to it, which has come by then.
+const lag = 6
+
+// What was made just before or after an object is likely to be part of it.
+const neighborhood = 7
+
+// The last few writes, by a cell's place or by the complement of a global's index.
+type Writes { keys: [Int; 16] = [Int.min_value(); 16], values: [Value; 16] = [unknown; 16] }
+
+inline fn Writes.get(self, key: Int) -> Value? {
+  if @keys[key & 15] == key { @values[key & 15] } else { none }
+}
+
+inline fn Writes.put(edit self, key: Int, value: Value) {
+  (@keys[key & 15], @values[key & 15]) = (key, value)
+}
+
+type Return { next: Size = 0, base: Int = 0, result: u8 = 0 }
+
+// Fills an empty forecast. `scratch` is for its registers.
+pub simd fn look_ahead(
+  scene: Scene,
+  frame: Frame,
+  edit forecast: Forecast,
+  edit scratch: List<Value>,
+) {
+  scratch.grow_to(register_count, unknown)
+  edit registers = scratch[..register_count]
+  first = max(frame.base - copied, 0)
+  registers[..2 * copied].copy_from(scene.stack[first..first + 2 * copied])
+  (code, cells) = (scene.code, scene.cells)
+
+  var next = frame.next, base = frame.base - first, writes = Writes {}
+  var returns = [Return {}; max_calls], depth = 0, real_depth = scene.callers.size
+  var patience = max_patience, allowed = max_patience, longest_gap = 0
+  while 0 <= base <= register_count - 2 * window_size and patience > 0 {
+    edit window = registers[base..base + 2 * window_size]
+    loop {
+      if not 0 <= next < code.size { return }
+      instruction = code[next]
+      next += 1
+      match instruction {
+        :load(to, value) => window[to] = value
+        :move(to, from) => window[to] = window[from]
+        :get_global(to, index) =>
+          window[to] = writes.get(~Int(index)) else scene.globals.get(index) else unknown
+        :set_global(index, from) => writes.put(~Int(index), window[from])
+
+        :add(to, a, b) => window[to] = guess(window[a] +% window[b], window[a] | window[b])
+        :add_int(to, a, n) => window[to] = guess(window[a] +% n, window[a])
+        :subtract(to, a, b) => window[to] = guess(window[a] -% window[b], window[a] | window[b])
+        :multiply(to, a, b) =>
+          window[to] = guess(Value(Int(window[a]) *% window[b].number()), window[a] | window[b])
+        :multiply_int(to, a, n) =>
+          window[to] = guess(Value(Int(window[a]) *% n.number()), window[a])
+        :divide(to, a, b) => window[to] =
+          guess(Value.small(window[a].number() / max(window[b].number(), 1)), window[a] | window[b])
+        :remainder(to, a, b) => window[to] =
+          guess(Value.small(window[a].number() % max(window[b].number(), 1)), window[a] | window[b])
+        :divide_int(to, a, shift, _, multiplier) =>
+          window[to] = guess(quotient(window[a], multiplier, shift), window[a])
+        :remainder_int(to, a, shift, n, multiplier) => window[to] = guess(
+          window[a] -% Value(Int(quotient(window[a], multiplier, shift)) *% Int(n)),
+          window[a],
+        )
+
+        :get_field(to, record, _, hint) => {
+          at = field_place(cells, window[record], hint.position)
+          window[to] = writes.get(at) else peek(cells, at)
+        }
+        :set_field(record, from, _, hint) => if window[record].is_object() {
+          writes.put(field_place(cells, window[record], hint.position), window[from])
+        }
+        :get_captured(to, index) =>
+          window[to] = peek_into(cells, window[0], captures_offset + Int(index))
+        :size(to, list) => {
+          header = peek_into(cells, window[list], 0)
+          window[to] = guess(Value.small(detail_of(header)), header)
+        }
+        :get_item(to, list, index) => {
+          header = peek_into(cells, window[list], 0)
+          at = contents_place(cells, window[list], header) + window[index].number()
+          if not window[index].is_small() or not 0 <= window[index].number() < detail_of(header) {
+            window[to] = unknown
+          } else if detail_of(header) < large_list {
+            window[to] = peek(cells, at)
+          } else {
+            window[to] = unknown
+            cells.prefetch(at)
+            forecast.add(at)
+            if forecast.expected().get(forecast.expected().size - 1 - lag) is some(earlier) {
+              fetch_item(cells, earlier)
+            }
+
+            if forecast.is_full() { return }
+            longest_gap = max(longest_gap, allowed - patience)
+            if forecast.expected().size > 3 { allowed = min(2 * longest_gap + 1, max_patience) }
+            patience = allowed
+          }
+        }
+
+        :load_large(to, _)
+          | :join(to, _, _)
+          | :make_record(to, _, _)
+          | :make_list(to, _)
+          | :new_record(to, _)
+          | :new_list(to, _) => window[to] = unknown
+        :new_function(to, _, end, _) => (window[to], next) = (unknown, end)
+        :fill(_, _, _) | :set_item(_, _, _) | :push(_, _) => {}
+
+        :jump(target) => next = target
+        :repeat(start, _) => {
+          patience -= 1
+          if patience <= 0 { return }
+          next = start
+        }
+        :count(counter, limit, stride, body) => {
+          window[counter] = window[counter] +% Value.small(stride)
+          patience -= 1
+          if window[counter] < window[limit] and patience > 0 { next = body }
+        }
+        :count_to_int(counter, limit, stride, body) => {
+          window[counter] = window[counter] +% Value.small(stride)
+          patience -= 1
+          if window[counter] < Value.small(limit) and patience > 0 { next = body }
+        }
+
+        // A test of something unknown goes whichever way it happens to.
+        :jump_if(a, truth, target) => if window[a] != Value.bool(not truth) { next = target }
+        :jump_if_equal(a, b, truth, target) => if (window[a] == window[b]) == truth {
+          next = target
+        }
+        :jump_if_same(a, truth, target, value) => if (window[a] == value) == truth { next = target }
+        :jump_if_less(a, b, truth, target) => if (window[a] < window[b]) == truth { next = target }
+        :jump_if_less_than_int(a, truth, target, n) => if (window[a] < n) == truth { next = target }
+
+        :call(call) | :call_known(call, _) => {
+          patience -= 1
+          function = copy window[call.function]
+          entry = if instruction is :call_known(_, address) {
+            some(Size(address))
+          } else {
+            entry_of(cells, function)
+          }
+
+          if entry is some(address) and depth < max_calls {
+            window[call.window] = function
+            call.each_argument((to, from) => { window[call.window + to] = window[from] })
+            returns[depth] = Return { next, base, result: call.result }
+            (next, base, depth) = (address, base + call.window, depth + 1)
+            break
+          }
+
+          window[call.result] = unknown
+        }
+        :give(from) => {
+          result = copy window[from]
+          var to = Return {}
+          if depth > 0 {
+            depth -= 1
+            to = returns[depth]
+          } else {
+            // The host's frame is below every other.
+            if real_depth <= 1 { return }
+            real_depth -= 1
+            caller = scene.callers[real_depth]
+            to = Return {
+              next: caller.frame.next,
+              base: caller.frame.base - first,
+              result: caller.result,
+            }
+
+            if to.base < 0 { return }
+          }
+
+          (next, base) = (to.next, to.base)
+          registers[base + to.result] = result
+          break
+        }
+        :stop(:host_function_called) => window[0] = unknown
+        :throw(_) | :stop(_) => return
+      }
+    }
+  }
+}
+
+// Fetches the items that `look_ahead` hadn't come to when it stopped.
+pub fn fetch_last_items(cells: [i32], forecast: Forecast) {
+  for at in forecast.expected().last_items(lag) { fetch_item(cells, at) }
+}
+
+inline fn fetch_item(cells: [i32], at: Place) {
+  item = peek(cells, at)
+  if item.is_object() {
+    cells.prefetch(item.place() - neighborhood)
+    cells.prefetch(item.place() + neighborhood)
+  }
+}
+
+// A result may wrap, since the program itself would have stopped with a fault.
+inline fn guess(result: Value, operands: Value) -> Value {
+  if operands.is_small() { result } else { unknown }
+}
+
+// It is only right for a number that isn't negative, as one that leads to an index seldom is.
+inline fn quotient(value: Value, multiplier: u64, shift: u8) -> Value {
+  Value(Int.wrap(division.quotient(u64.wrap(Int(value)), multiplier, shift) <<% 1))
+}
+
+inline fn peek(cells: [i32], at: Place) -> Value { Value(cells.get(at) else return unknown) }
+
+inline fn peek_into(cells: [i32], object: Value, offset: Int) -> Value {
+  if object.is_object() { peek(cells, object.place() + offset) } else { unknown }
+}
+
+inline fn contents_place(cells: [i32], object: Value, header: Value) -> Place {
+  is_grown = has_kind(header, :grown_list) or has_kind(header, :grown_record)
+  (if is_grown { peek(cells, object.place() + contents_offset) } else { object }).place()
+    + contents_offset
+}
+
+// It trusts the instruction's hint. The place is outside the cells if the record is unknown.
+inline fn field_place(cells: [i32], record: Value, position: u32) -> Place {
+  header = peek_into(cells, record, 0)
+  if has_kind(header, :record) { return record.place() + contents_offset + position }
+  if has_kind(header, :grown_record) {
+    contents_place(cells, record, header) + 2 * Int(position) + 1
+  } else {
+    -1
+  }
+}
+
+inline fn entry_of(cells: [i32], function: Value) -> Size? {
+  if not has_kind(peek_into(cells, function, 0), :function) { return none }
+  Size.of(peek(cells, function.place() + contents_offset).number())
+}
