@@ -1,5 +1,5 @@
 import membranes { Holding, Party }
-import ./apps { three_agents, yes }
+import ./apps { agent, three_agents, yes }
 
 fn holding(holder: Party, objects: Size) -> Holding { Holding { holder, objects } }
 
@@ -44,6 +44,17 @@ test "a wrapper is found behind another realm's, whichever way it was stored" {
   _ = runtime.invoke(wallet, "keep", [:nil])
   for object in [cart, purse, lines] { runtime.release(object) }
   expect runtime.holders(shop) == [holding(:app(wallet), 1)]
+}
+
+test "a wrapper is found at the end of a chain through a hundred realms" {
+  var (runtime, shop, _, _) = three_agents()
+  program = agent()
+  realms = List.filled_by(100, _ => runtime.load("link", program)).reversed()
+  var chain = runtime.invoke(shop, "make_cart", [])
+  for realm in realms {
+    runtime.release(replace(edit chain, runtime.invoke(realm, "make_getter", [chain])))
+    expect runtime.holders(shop) == [holding(:app(realms[0]), 1)]
+  }
 }
 
 test "a realm that only passed an object on doesn't hold it" {

@@ -26,7 +26,7 @@ pub type Heap {
   collect_all_above: Int,
   pace: Pace,
   connected: List<Bool> = [true],  // By RealmId, starting with the host. An id is never reused.
-  has_stored_wrapper: List<Bool> = [false],  // Whether any of a realm's objects has ever held one.
+  stored_owners: List<RealmSet> = [0],  // Whose wrappers each realm's objects have ever held.
 }
 
 pub fn Heap.new(pace: Pace) -> Heap {
@@ -37,7 +37,7 @@ pub fn Heap.narrow_cells(self) -> [i32] { @cells.narrow }
 
 pub fn Heap.add_realm(edit self) -> RealmId {
   @connected.push(true)
-  @has_stored_wrapper.push(false)
+  @stored_owners.push(0)
   RealmId(u32(@connected.size - 1))
 }
 

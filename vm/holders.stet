@@ -1,12 +1,19 @@
 // Finds who can still reach a wrapper for one of a realm's objects.
 //
 // A realm's objects lead to another's only through wrappers. So the search skips all the objects of
-// a realm that has never stored one.
+// a realm that has never stored one that could lead to the realm in question.
 part of heap
+
+// Realms share the 64 bits, so a set may seem to have more of them than it does.
+type RealmSet = u64
+
+inline fn realm_set(id: Int) -> RealmSet { u64(1) << (id & 63) }
 
 // Call this for each value that goes into one of the owner's objects.
 inline fn Heap.note_stored(edit self, owner: RealmId, value: Value) {
-  if value.is_wrapper() { @has_stored_wrapper[u32(owner)] = true }
+  if value.is_wrapper() {
+    @stored_owners[u32(owner)] |= realm_set(u32(@owner(value.place())))
+  }
 }
 
 // Some cells of an object of the holder's, which are still to be looked at.
@@ -16,6 +23,7 @@ type Unvisited { holder: RealmId, start: Place, end: Place }
 const wrapper_batch = 256
 
 type Census {
+  leads: RealmSet,  // The realms whose wrappers may matter.
   seen: Marks,
   pending: List<Unvisited> = [],
   wrappers: List<Root> = [],
@@ -24,9 +32,9 @@ type Census {
 
 // Returns the realms that hold any of the owner's objects, in order, each with how many it holds.
 pub fn Heap.holders(self, roots: [Root], owner: RealmId) -> List<(RealmId, Int)> {
-  var census = Census { seen: Marks(0, @cells.top) }
+  var census = Census { leads: @leads_to(owner), seen: Marks(0, @cells.top) }
   for Root { holder, value } in roots {
-    if value.is_local() and not @has_stored_wrapper[u32(holder)] { continue }
+    if value.is_local() and @stored_owners[u32(holder)] & census.leads == 0 { continue }
     if @visit(edit census, holder, value) is some(contents) { census.pending.push(contents) }
   }
 
@@ -41,6 +49,19 @@ pub fn Heap.holders(self, roots: [Root], owner: RealmId) -> List<(RealmId, Int)>
   }
 
   census.held.map((holder, places) => (holder, places.size)).sorted_by(((holder, _)) => u32(holder))
+}
+
+// Returns the owner, and each realm whose objects may lead to the owner's.
+fn Heap.leads_to(self, owner: RealmId) -> RealmSet {
+  var leads = realm_set(u32(owner))
+  loop {
+    before = leads
+    for id, owners in @stored_owners {
+      if owners & leads != 0 and @connected[id] { leads |= realm_set(id) }
+    }
+
+    if leads == before { return leads }
+  }
 }
 
 fn Heap.find_wrappers(self, edit census: Census) {
@@ -61,7 +82,7 @@ fn Heap.follow_wrappers(self, edit census: Census, wanted: RealmId) {
   for Root { holder, value } in census.wrappers {
     owner = @owner(value.place())
     if owner == wanted { census.held.get_or_insert(holder, []).push(value.place()) }
-    if not @has_stored_wrapper[u32(owner)] or not @is_connected(owner) { continue }
+    if @stored_owners[u32(owner)] & census.leads == 0 or not @is_connected(owner) { continue }
     if @enter(edit census.seen, owner, value.place()) is some(contents) {
       census.pending.push(contents)
     }
