@@ -28,13 +28,21 @@ pub fn random_program(seed: Int) -> List<Definition> {
   })
 
   globals = Kind.all.map(kind => global(global_name(kind))) + [global("<caught>")]
-  globals + functions + List.filled_by(6, picker) + [define("start", ["<seed>"], start)]
+  globals
+    + functions
+    + List.filled_by(6, arity => picker(arity, writer.rng.chance(0.5)))
+    + [define("start", ["<seed>"], start)]
 }
 
-// A function of this many parameters, which gives a list of them all.
-fn picker(arity: Int) -> Definition {
+// A function of this many parameters, which gives a list of them all. Only some can be inlined.
+fn picker(arity: Int, is_formula: Bool) -> Definition {
   parameters = List.filled_by(arity, at => "<argument {at}>")
-  define("<pick from {arity}>", parameters, [give(list(parameters.map(title => name(title))))])
+  padding = List.filled(Int(not is_formula), evaluate(nil()))
+  define(
+    "<pick from {arity}>",
+    parameters,
+    padding + [give(list(parameters.map(title => name(title))))],
+  )
 }
 
 fn Writer.kind(edit self) -> Kind { Kind.all[@rng.below(Kind.all.size)] }

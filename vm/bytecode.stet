@@ -117,6 +117,8 @@ pub type Instruction =
   // Calls one of the program's definitions, which is known to take that many arguments. It captures
   // nothing, so its register 0 is just nil.
   | call_known(Call, Address)
+  // Stands for a call whose code follows in place. It takes a step, and fails if it is too deep.
+  | call_inline
   | give(Register)
   | throw(Register)
   // Hands control to the host. Only the host's own realm has this.

@@ -49,17 +49,17 @@ type Scope {
 }
 
 type Compiler {
-  is_frugal: Bool,  // Whether it builds every literal in the way that takes the fewest registers.
+  is_frugal: Bool,  // Whether it fills every literal a value at a time, and inlines no calls.
   out: Bytecode = Bytecode {},
+  formulas: Map<u32, Formula> = Map(),  // By a definition's index.
   scope: Scope = Scope {},
   enclosing: List<Scope> = [],  // The functions around a closure, outermost first.
 }
 
 pub fn compile(definitions: [Definition]) -> Bytecode fails BuildError {
-  compile_with(definitions, is_frugal: false) catch error {
-    if error.mistake != :too_many_registers { fail error }
-    compile_with(definitions, is_frugal: true)
-  }
+  // Faster code can take more registers and nesting, so only the frugal kind decides what is
+  // refused.
+  compile_with(definitions, is_frugal: false) catch _ { compile_with(definitions, is_frugal: true) }
 }
 
 fn compile_with(definitions: [Definition], is_frugal: Bool) -> Bytecode fails BuildError {
@@ -70,6 +70,9 @@ fn compile_with(definitions: [Definition], is_frugal: Bool) -> Bytecode fails Bu
     }
 
     compiler.out.global_indexes[name] = u32(index)
+    if not is_frugal and formula_of(function) is some(formula) {
+      compiler.formulas[u32(index)] = formula
+    }
 
     // The real address comes below. So does the error, if there are too many parameters.
     compiler.out.global_functions.push(function.map(code => Entry {
@@ -286,6 +289,12 @@ fn Compiler.put_call(edit self, function: Expr, arguments: [Expr], to: Register)
     @scope.unwritten.push(window)
   }
 
+  if known is some(index) and copy @formulas.get(index) is some(formula) {
+    registers = arguments.map(argument => @put_off_move(argument, @push(argument)))
+    @scope.unwritten.truncate(unwritten)
+    return @put_formula(formula, registers, to)
+  }
+
   var call = Call {
     result: to,
     window,
@@ -487,6 +496,57 @@ fn Compiler.comparison(
   }
 
   if comparison == :less { :jump_if_less(a, b, truth, 0) } else { :jump_if_less(b, a, truth, 0) }
+}
+
+// ---- Inlining
+
+// A definition that only gives a short expression. That has no calls, so neither the collector nor
+// the host can run during it, and nobody can tell that it has no window of its own.
+type Formula { parameters: List<Text>, result: Expr }
+
+const max_formula_parts = 24
+
+fn formula_of(definition: Function?) -> Formula? {
+  function = try definition
+  [:give(result)] = function.body else return none
+  var parts_left = max_formula_parts
+  if is_formula(result, edit parts_left) {
+    Formula { parameters: function.parameters, result }
+  } else {
+    none
+  }
+}
+
+fn is_formula(value: Expr, edit parts_left: Int) -> Bool {
+  parts_left -= 1
+  parts_left >= 0 and match value {
+    :nil | :bool(_) | :int(_) | :fault(_) | :name(_) => true
+    :negation(a) | :field(a, _) | :size_of(a) => is_formula(a, edit parts_left)
+    :arithmetic(_, a, b)
+      | :compare(_, a, b)
+      | :both(a, b)
+      | :either(a, b)
+      | :element(a, b)
+      | :concatenation(a, b) => is_formula(a, edit parts_left) and is_formula(b, edit parts_left)
+    :record(fields) => fields.all(((_, field)) => is_formula(field, edit parts_left))
+    :list(items) => items.all(item => is_formula(item, edit parts_left))
+    // A text would be stored again for each call.
+    :text(_) | :closure(_) | :invocation(_, _) => false
+  }
+}
+
+// The formula sees its parameters, which are in these registers, and none of the caller's names.
+fn Compiler.put_formula(edit self, formula: Formula, registers: [Register], to: Register) {
+  parameters = List.filled_by(registers.size, at => Local {
+    name: formula.parameters[at],
+    register: registers[at],
+    is_variable: false,
+  })
+
+  (locals, enclosing) = (replace(edit @scope.locals, parameters), @enclosing.take())
+  @emit(:call_inline)
+  @put(formula.result, to)
+  (@scope.locals, @enclosing) = (locals, enclosing)
 }
 
 // ---- Names and registers

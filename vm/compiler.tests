@@ -32,6 +32,11 @@ test "a name has to be in scope" {
   expect mistake_in([when(name("n"), [let("m", nil())]), give(name("m"))]) == :unknown_name("m")
 }
 
+test "a mistake in a short function isn't blamed on its caller" {
+  definitions = [define("f", [], [give(name("g").call([]))]), define("g", [], [give(name("m"))])]
+  expect compile(definitions) fails BuildError { definition: "g", mistake: :unknown_name("m") }
+}
+
 test "only variables and globals can be assigned to" {
   expect mistake_in([variable("m", nil()), assign("m", nil()), assign("total", nil())]) is none
   target = each("m", "n", "f")

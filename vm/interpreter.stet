@@ -119,6 +119,11 @@ inline fn Machine.step(edit self, edit frame: Frame) -> Stop? fails Fault {
 
     :call(call) => return @make_call(edit frame, call, copy window[call.function], none)
     :call_known(call, address) => return @make_call(edit frame, call, nil_value, address)
+    :call_inline => {
+      if @steps_left == 0 { return :out_of_steps }
+      @steps_left -= 1
+      if @depth >= @limits.max_call_depth { fail Fault.too_deep }
+    }
     :give(from) => frame = @leave(frame, copy window[from])
     :throw(from) => frame = @unwind(frame, copy window[from])
     :stop(stop) => {

@@ -137,6 +137,22 @@ test "a call needs a function and the right number of arguments" {
   expect run_main([define("main", [], [])]) == :nil
 }
 
+test "a short function sees its own names, and not its caller's" {
+  less_fee = define("less_fee", ["a", "b"], [give(name("a").minus(name("b")).minus(name("fee")))])
+  call = name("less_fee").call([name("b"), name("a")])
+  main = define(
+    "main",
+    ["a", "b"],
+    [
+      assign("fee", int(1)),
+      let("fee", int(50)),
+      give(each(call, closure([], [give(call)]).call([]))),
+    ],
+  )
+
+  expect run_main([global("fee"), less_fee, main], [Value.small(10), Value.small(300)]) == :int(289)
+}
+
 test "a function that goes to another realm is called there, and comes back as itself" {
   var machine = new_machine()
   program = compiler.compile([

@@ -155,6 +155,10 @@ fn Machine.run_quickly(edit self, edit frame: Frame) {
             @steps_left -= 1
             break
           }
+          :call_inline => {
+            if @steps_left <= 0 or @depth >= @limits.max_call_depth { fail Unusual {} }
+            @steps_left -= 1
+          }
           :give(from) => {
             caller = @callers[@depth - 1]
             var result = window[from]
