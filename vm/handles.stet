@@ -2,7 +2,7 @@
 //
 // An object keeps its ticket for as long as it lives, even while the host doesn't hold it. That is
 // why the host gets the same handle each time.
-import ./membrane { Value }
+import ./membrane { Place, Value }
 
 // The generation tells an object from the earlier ones that had its slot.
 pub type Ticket { slot: Size, generation: Int }
@@ -15,7 +15,12 @@ type Slot { object: Value, generation: Int = 0, scope: Size? = none }
 
 pub type Handles {
   slots: List<Slot> = [],
-  slot_of: Map<Value, Size> = Map(),
+  taken: List<Size> = [],
+
+  // Most objects are handed over once, soon after they are made. One that is newer than all the
+  // others can't have a slot yet, so `slot_of` is only brought up to date when an older one comes.
+  newest: Place = -1,
+  slot_of: Map<Value, Size> = Map(),  // It covers the start of `taken`.
   vacant: List<Size> = [],
   scopes: List<Set<Size>> = [],  // The slots that each scope after the first has been given.
 }
@@ -24,20 +29,28 @@ pub fn Handles.new() -> Handles { Handles {} }
 
 // Holds the object at least until the innermost scope is closed.
 pub fn Handles.hold(edit self, object: Value) -> Ticket {
-  index = copy @slot_of.get_or_insert_by(object, () => {
-    if @vacant.pop() is some(reused) { return reused }
-    @slots.push(Slot { object })
-    @slots.size - 1
-  })
-
+  index = @find(object) else @add(object)
   edit slot = @slots[index]
-  slot.object = object
   if slot.scope is none {
     slot.scope = @scopes.size
     if edit @scopes.last() is some(scope) { scope.add(index) }
   }
 
   Ticket { slot: index, generation: slot.generation }
+}
+
+fn Handles.find(edit self, object: Value) -> Size? {
+  if object.place() > @newest { return none }
+  for index in @taken[@slot_of.size..] { @slot_of[@slots[index].object] = index }
+  @slot_of.get(object)
+}
+
+fn Handles.add(edit self, object: Value) -> Size {
+  index = @vacant.pop() else @slots.size
+  if index == @slots.size { @slots.push(Slot { object }) } else { @slots[index].object = object }
+  @taken.push(index)
+  @newest = max(@newest, object.place())
+  index
 }
 
 // Returns the object, if the host holds it.
@@ -65,26 +78,26 @@ pub fn Handles.close_scope(edit self) {
 }
 
 pub fn Handles.each_held(self, visit: fn(Value)) {
-  for object, index in @slot_of {
-    if @slots[index].scope is not none { visit(object) }
+  for index in @taken {
+    if @slots[index].scope is not none { visit(@slots[index].object) }
   }
 }
 
-pub fn Handles.count(self) -> Size { @slot_of.size }
+pub fn Handles.count(self) -> Size { @taken.size }
 
 // Follows a collection. `survivor` says what became of an object, or none if it was freed.
 pub fn Handles.update(edit self, survivor: fn(Value) -> Value?) {
-  var kept = List<Size>()
-  for object, index in @slot_of {
-    if survivor(object) is some(moved) {
-      @slots[index].object = moved
-      kept.push(index)
-    } else {
-      @slots[index].generation += 1
-      @vacant.push(index)
-    }
-  }
-
   @slot_of.clear()
-  for index in kept { @slot_of[@slots[index].object] = index }
+  @newest = -1
+  @taken.retain(index => {
+    edit slot = @slots[index]
+    slot.object = survivor(slot.object) else {
+      slot.generation += 1
+      @vacant.push(index)
+      return false
+    }
+
+    @newest = max(@newest, slot.object.place())
+    true
+  })
 }
