@@ -98,8 +98,17 @@ fn Writer.statements(edit self, depth: Int) -> List<Statement> {
       body = @block(depth - 1) + [assign(counter, name(counter).plus(int(1)))]
       first = if @rng.chance(0.8) { 0 } else { @edge() }
       limit = int(first + @rng.below(4))
-      condition = name(counter).is_less_than(if @rng.chance(0.5) { limit } else { name(end) })
-      [let(end, limit), variable(counter, int(first)), repeat_while(condition, body)]
+      (kept, bound) = match @rng.below(3) {
+        0 if first >= 0 => (list(List.filled(@rng.below(4), nil())), name(end).size())
+        1 => (limit, name(end))
+        else => (limit, limit)
+      }
+
+      [
+        let(end, kept),
+        variable(counter, int(first)),
+        repeat_while(name(counter).is_less_than(bound), body),
+      ]
     }
     else => {
       body = @block(depth - 1) + [evaluate(@call(depth))]

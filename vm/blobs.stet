@@ -31,6 +31,17 @@ pub inline fn Blobs.units(self, place: Place) -> Int {
   (start + size).ceil_div(unit_bytes) - place
 }
 
+// The sizes come first and the padding is zeros, so whole units can be compared.
+pub inline fn Blobs.are_equal(self, a: Place, b: Place) -> Bool {
+  for unit in 0..@units(a) {
+    if @bytes.load_le32((a + unit) * unit_bytes) != @bytes.load_le32((b + unit) * unit_bytes) {
+      return false
+    }
+  }
+
+  true
+}
+
 // Makes a blob of zeros. Returns its place, and where its bytes start.
 pub inline fn Blobs.allocate(edit self, size: Size) -> (Size, Size) {
   at = @bytes.size
@@ -52,5 +63,7 @@ test "a blob of any size is read back, and the next starts where it ends" {
   bytes = List.filled_by(each(0..8) + each(0, 251), at => u8.wrap(at + 250))
   (first, second) = (blobs.add(bytes), blobs.add("next"))
   expect blobs.get(first) == bytes and blobs.get(second) == "next"
+  (same, longer) = (blobs.add(bytes), blobs.add(bytes + [0]))
+  expect blobs.are_equal(first, same) and not blobs.are_equal(longer, same)
   expect first + blobs.units(first) == second
 }

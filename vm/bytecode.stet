@@ -4,6 +4,7 @@
 // and its arguments come next. The compiler hands out registers like a stack, and sees that each is
 // written before it is read, even by the collector. So nothing ever reads what an earlier call,
 // perhaps of another realm, left in a window, and a window needn't be cleared.
+import ./division { Shift }
 import ./membrane { Value }
 
 pub type Register = u8
@@ -80,8 +81,8 @@ pub type Instruction =
   | remainder(Register, Register, Register)
   | multiply_int(Register, Register, Value)
   // These have the divisor's shift, the divisor and its multiplier.
-  | divide_int(Register, Register, u8, u32, u64)
-  | remainder_int(Register, Register, u8, u32, u64)
+  | divide_int(Register, Register, Shift, u32, u64)
+  | remainder_int(Register, Register, Shift, u32, u64)
   | join(Register, Register, Register)
   | make_record(Register, Sources, Shape)
   | make_list(Register, Sources)
@@ -107,6 +108,7 @@ pub type Instruction =
   // limit and the address of its body, so that the quick loop can go straight there.
   | count(Register, Register, i32, Address)
   | count_to_int(Register, i32, i32, Address)
+  | count_to_size(Register, Register, i32, Address)
   // These jump if their test comes out as the Bool says.
   | jump_if(Register, Bool, Address)
   | jump_if_equal(Register, Register, Bool, Address)
@@ -130,6 +132,7 @@ pub fn Instruction.target(self) -> edit Address? {
       | :jump(target)
       | :repeat(target, _)
       | :call_known(_, target)
+      | :count_to_size(_, _, _, target)
       | :count(_, _, _, target)
       | :count_to_int(_, _, _, target)
       | :jump_if_same(_, _, target, _)

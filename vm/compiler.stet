@@ -175,19 +175,22 @@ fn Compiler.statement(edit self, statement: Statement) {
 
 // Looks for a loop that only tests that a counter is under a limit, and ends by adding to it.
 fn Compiler.fuse_count(edit self, start: Address, exits: [Address]) {
-  if exits != [start] { return }
-  test = copy @out.instructions[start]
-  edit last = @out.instructions[@out.instructions.size - 1]
-  :add_int(counter, from, amount) = copy last else return
+  [exit] = exits else return
+  :add_int(counter, from, amount) = copy @out.instructions[@here() - 1] else return
   stride = i32.of(amount.number()) else return
   if from != counter { return }
-  match test {
-    :jump_if_less(a, limit, false, _) if a == counter and limit != counter =>
-      last = :count(counter, limit, stride, start + 1)
-    :jump_if_less_than_int(a, false, _, limit) if a == counter =>
-      last = :count_to_int(counter, i32.of(limit.number()) else return, stride, start + 1)
-    else => {}
+  fused: Instruction = match @out.instructions[start..exit + 1] {
+    [:jump_if_less(a, limit, false, _)] if a == counter and limit != counter =>
+      :count(counter, limit, stride, exit + 1)
+    [:jump_if_less_than_int(a, false, _, limit)] if a == counter =>
+      :count_to_int(counter, i32.of(limit.number()) else return, stride, exit + 1)
+    [:size(size, list), :jump_if_less(a, b, false, _)]
+      if (a, b) == (counter, size) and list != counter =>
+        :count_to_size(counter, list, stride, exit + 1)
+    else => return
   }
+
+  @out.instructions[@here() - 1] = fused
 }
 
 fn Compiler.assign(edit self, name: Str, value: Expr) {

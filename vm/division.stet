@@ -1,7 +1,9 @@
 // Divides by a number that is known in advance, by multiplying.
 
+pub type Shift = u8 where it <= 32
+
 // Returns the multiplier and the shift that `quotient` needs.
-pub fn reciprocal(divisor: u32) -> (u64, u8) {
+pub fn reciprocal(divisor: u32) -> (u64, Shift) {
   require divisor > 0
 
   shift = (divisor - 1).bit_width()
@@ -9,7 +11,7 @@ pub fn reciprocal(divisor: u32) -> (u64, u8) {
 }
 
 // `doubled` is twice the number to divide, which is how a value holds it.
-pub inline fn quotient(doubled: u64, multiplier: u64, shift: u8) -> u64 {
+pub inline fn quotient(doubled: u64, multiplier: u64, shift: Shift) -> u64 {
   doubled.mul_high(multiplier) >> shift
 }
 

@@ -236,7 +236,7 @@ inline fn Heap.write_spelling(edit self, part: Spelling, to: Size) {
 // Compares two values that one realm holds: texts by content, and objects by identity.
 pub fn Heap.are_equal(self, a: Value, b: Value) -> Bool {
   if a == b { return true }
-  if a.is_text() and b.is_text() { return @blobs.get(a.place()) == @blobs.get(b.place()) }
+  if a.is_text() and b.is_text() { return @blobs.are_equal(a.place(), b.place()) }
   a.is_large() and @to_number(a) == @to_number(b)
 }
 

@@ -60,7 +60,7 @@ inline fn Machine.step(edit self, edit frame: Frame) -> Stop? fails Fault {
       window[to] = calculate(edit heap, :divided_by, window[a], Value.small(n))
     :remainder_int(to, a, _, n, _) =>
       window[to] = calculate(edit heap, :remainder, window[a], Value.small(n))
-    :count(a, _, n, _) | :count_to_int(a, _, n, _) =>
+    :count(a, _, n, _) | :count_to_int(a, _, n, _) | :count_to_size(a, _, n, _) =>
       window[a] = calculate(edit heap, :plus, window[a], Value.small(n))
 
     :join(to, a, b) => window[to] = heap.join(window[a], window[b])

@@ -93,6 +93,16 @@ fn Machine.run_quickly(edit self, edit frame: Frame) {
 
             continue
           }
+          :count_to_size(counter, list, stride, body) => {
+            end = heap.quick_size(window[list])
+            next = if count(edit window[counter], stride, edit @steps_left) < end {
+              body
+            } else {
+              next + 2
+            }
+
+            continue
+          }
           :jump_if_same(a, truth, target, value) => if (window[a] == value) == truth {
             next = target
             continue
@@ -105,7 +115,8 @@ fn Machine.run_quickly(edit self, edit frame: Frame) {
 
             if window[a] != Value.bool(not truth) { fail Unusual {} }
           }
-          :jump_if_equal(a, b, truth, target) => if are_same(window[a], window[b]) == truth {
+          :jump_if_equal(a, b, truth, target) => if heap.quick_equal(window[a], window[b])
+              == truth {
             next = target
             continue
           }
@@ -205,7 +216,7 @@ inline fn difference(a: Value, b: Value) -> Value {
 
 inline fn product(a: Value, n: Int) -> Value { Value(Int(a).checked_mul(n) else fail Unusual {}) }
 
-inline fn quotient(value: Value, multiplier: u64, shift: u8) -> Int {
+inline fn quotient(value: Value, multiplier: u64, shift: division.Shift) -> Int {
   doubled = Int(small(value))
   if doubled >= 0 {
     return Int(division.quotient(u64(doubled), multiplier, shift))
@@ -225,9 +236,4 @@ inline fn count(edit counter: Value, stride: i32, edit steps_left: Int) -> Value
 inline fn positive(value: Value) -> Int {
   n = small(value).number()
   if n > 0 { n } else { fail Unusual {} }
-}
-
-inline fn are_same(a: Value, b: Value) -> Bool {
-  if a != b and not a.is_small() and (a.is_text() or a.is_large()) { fail Unusual {} }
-  a == b
 }

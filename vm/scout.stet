@@ -5,7 +5,7 @@
 // registers, skips all that is costly, and guesses where it must. It has to cope with any value in
 // any register, since some are stale.
 import ./bytecode { Instruction, window_size }
-import ./division
+import ./division { Shift }
 import ./forecast { Forecast, large_list }
 import ./layout { captures_offset, contents_offset, detail_of, has_kind }
 import ./machine { Caller, Frame }
@@ -79,23 +79,21 @@ pub simd fn look_ahead(
           window[to] = writes.get(~Int(index)) else scene.globals.get(index) else unknown
         :set_global(index, from) => writes.put(~Int(index), window[from])
 
-        :add(to, a, b) => window[to] = guess(window[a] +% window[b], window[a] | window[b])
-        :add_int(to, a, n) => window[to] = guess(window[a] +% n, window[a])
-        :subtract(to, a, b) => window[to] = guess(window[a] -% window[b], window[a] | window[b])
-        :multiply(to, a, b) =>
-          window[to] = guess(Value(Int(window[a]) *% window[b].number()), window[a] | window[b])
-        :multiply_int(to, a, n) =>
-          window[to] = guess(Value(Int(window[a]) *% n.number()), window[a])
-        :divide(to, a, b) => window[to] =
-          guess(Value.small(window[a].number() / max(window[b].number(), 1)), window[a] | window[b])
-        :remainder(to, a, b) => window[to] =
-          guess(Value.small(window[a].number() % max(window[b].number(), 1)), window[a] | window[b])
+        // Where a result would be a fault, or comes from something unknown, any guess will do.
+        :add(to, a, b) => window[to] = window[a] +% window[b]
+        :add_int(to, a, n) => window[to] = window[a] +% n
+        :subtract(to, a, b) => window[to] = window[a] -% window[b]
+        :multiply(to, a, b) => window[to] = window[a] *% window[b].number()
+        :multiply_int(to, a, n) => window[to] = window[a] *% n.number()
+        :divide(to, a, b) =>
+          window[to] = Value.small(window[a].number() / max(window[b].number(), 1))
+        :remainder(to, a, b) =>
+          window[to] = Value.small(window[a].number() % max(window[b].number(), 1))
         :divide_int(to, a, shift, _, multiplier) =>
-          window[to] = guess(quotient(window[a], multiplier, shift), window[a])
-        :remainder_int(to, a, shift, n, multiplier) => window[to] = guess(
-          window[a] -% Value(Int(quotient(window[a], multiplier, shift)) *% Int(n)),
-          window[a],
-        )
+          window[to] = quotient(window[a], multiplier, shift)
+        :remainder_int(to, a, shift, n, multiplier) => {
+          window[to] = window[a] -% quotient(window[a], multiplier, shift) *% Int(n)
+        }
 
         :get_field(to, record, _, hint) => {
           at = field_place(cells, window[record], hint.position)
@@ -106,10 +104,7 @@ pub simd fn look_ahead(
         }
         :get_captured(to, index) =>
           window[to] = peek_into(cells, window[0], captures_offset + Int(index))
-        :size(to, list) => {
-          header = peek_into(cells, window[list], 0)
-          window[to] = guess(Value.small(detail_of(header)), header)
-        }
+        :size(to, list) => window[to] = Value.small(detail_of(peek_into(cells, window[list], 0)))
         :get_item(to, list, index) => {
           header = peek_into(cells, window[list], 0)
           at = contents_place(cells, window[list], header) + window[index].number()
@@ -151,6 +146,12 @@ pub simd fn look_ahead(
           window[counter] = window[counter] +% Value.small(stride)
           patience -= 1
           if window[counter] < window[limit] and patience > 0 { next = body }
+        }
+        :count_to_size(counter, list, stride, body) => {
+          window[counter] = window[counter] +% Value.small(stride)
+          patience -= 1
+          size = detail_of(peek_into(cells, window[list], 0))
+          if window[counter].number() < size and patience > 0 { next = body }
         }
         :count_to_int(counter, limit, stride, body) => {
           window[counter] = window[counter] +% Value.small(stride)
@@ -230,13 +231,8 @@ inline fn fetch_item(cells: [i32], at: Place) {
   }
 }
 
-// A result may wrap, since the program itself would have stopped with a fault.
-inline fn guess(result: Value, operands: Value) -> Value {
-  if operands.is_small() { result } else { unknown }
-}
-
 // It is only right for a number that isn't negative, as one that leads to an index seldom is.
-inline fn quotient(value: Value, multiplier: u64, shift: u8) -> Value {
+inline fn quotient(value: Value, multiplier: u64, shift: Shift) -> Value {
   Value(Int.wrap(division.quotient(u64.wrap(Int(value)), multiplier, shift) <<% 1))
 }
 

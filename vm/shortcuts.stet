@@ -114,6 +114,15 @@ pub inline fn Heap.quick_captured(self, function: Value, index: u32) -> Value fa
   @quick_read(function.place() + captures_offset + index)
 }
 
+// ---- Texts
+
+pub inline fn Heap.quick_equal(self, a: Value, b: Value) -> Bool fails Unusual {
+  if a == b { return true }
+  if a.is_text() and b.is_text() { return @blobs.are_equal(a.place(), b.place()) }
+  if a.is_large() { fail Unusual {} }
+  false
+}
+
 // ---- Records
 
 pub inline fn Heap.quick_get(self, user: RealmId, subject: Value, key: Symbol, hint: Hint) -> Value
@@ -201,7 +210,13 @@ pub inline fn Heap.quick_push(edit self, user: RealmId, subject: Value, value: V
 }
 
 pub inline fn Heap.quick_size(self, subject: Value) -> Value fails Unusual {
-  if not subject.is_local() { _ = @quick_owner(subject) }
+  if subject.is_wrapper() {
+    _ = @quick_owner(subject)
+  } else if not subject.is_local() {
+    if not subject.is_text() { fail Unusual {} }
+    return Value.small(@blobs.span(subject.place()).1)
+  }
+
   header = @quick_header(subject)
   if not is_any_list(header) { fail Unusual {} }
   Value.small(detail_of(header))
