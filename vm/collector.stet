@@ -172,10 +172,17 @@ simd fn Heap.compact(edit self, edit survivors: Survivors) {
   survivors.objects.count_gaps()
   survivors.blobs.count_gaps()
 
-  var top = survivors.objects.start
+  var top: Int = survivors.objects.start
   survivors.objects.each(from => {
-    value = @cells.get(from)
-    @cells.set(top, if value.is_small() { value } else { survivors.moved(value) })
+    cell = @cells.narrow[from]
+    if Value(cell).is_small() {
+      @cells.narrow[top] = cell
+    } else if cell != spilled {
+      @cells.narrow[top] = i32(Int(survivors.moved(Value(cell))))
+    } else {
+      @cells.set(top, survivors.moved(@cells.get(from)))
+    }
+
     top += 1
   })
 
@@ -183,9 +190,9 @@ simd fn Heap.compact(edit self, edit survivors: Survivors) {
 
   edit bytes = @blobs.bytes
   var end = survivors.blobs.start * unit_bytes
-  survivors.blobs.each(from => {
-    bytes.store_le32(end, bytes.load_le32(from * unit_bytes))
-    end += unit_bytes
+  survivors.blobs.each_run((from, count) => {
+    if from * unit_bytes != end { bytes.copy_items(from * unit_bytes, end, count * unit_bytes) }
+    end += count * unit_bytes
   })
 
   is_mostly_free = bytes.size > 4 * (end + @pace.min_bytes)

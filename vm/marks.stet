@@ -57,6 +57,20 @@ pub inline fn Marks.each(self, visit: fn(Place)) {
   }
 }
 
+// Visits the same places as runs, each with its first place and its length.
+pub inline fn Marks.each_run(self, visit: fn(Place, Int)) {
+  for index, block in @blocks {
+    var bits = block.bits
+    while bits != 0 {
+      // Adding the lowest bit clears its run, and carries into the place after it.
+      first = bits.trailing_zeros()
+      carried = bits +% (u64(1) << first)
+      visit(@start + index * 64 + first, carried.trailing_zeros() - first)
+      bits &= carried
+    }
+  }
+}
+
 test "the marked places move down until they touch" (start: u8, runs: List<(u8, u8)>) {
   var marks = Marks(start, Int(start) + 1100), places = Set<Int>(), visited = List<Int>()
   for (at, extra) in runs {
@@ -68,6 +82,9 @@ test "the marked places move down until they touch" (start: u8, runs: List<(u8, 
   marks.count_gaps()
   marks.each(place => visited.push(place))
   expect visited == places.keys().sorted()
+  var in_runs = List<Int>()
+  marks.each_run((first, count) => in_runs.append(List.filled_by(count, at => first + at)))
+  expect in_runs == visited
   for index, place in visited { expect place - marks.distance(place) == start + index }
   for place in 0..1100 {
     expect marks.has(place) == (place < start or places.has(place))
