@@ -27,6 +27,8 @@ pub data Hint { header: i32 = no_header, position: u32 = 0 }
 
 const no_header = -1
 
+pub inline fn Hint.is_blank(self) -> Bool { @header == no_header }
+
 pub const max_sources = 8
 
 // The registers that hold a literal's values.

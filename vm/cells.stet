@@ -7,7 +7,8 @@ import ./membrane { Place, Value, no_value }
 pub const spilled = i32(Int(no_value))
 pub const cell_bytes = 4
 
-const page_size = 256
+const page_bits = 8
+const page_size = 1 << page_bits
 const page_bytes = page_size * 8
 
 // The most room that is made ahead of need. Room is filled with zeros, so it takes real memory.
@@ -29,7 +30,7 @@ pub data Cells {
 
 pub inline fn Cells.get(self, at: Place) -> Value {
   cell = @narrow[at]
-  if cell != spilled { Value(cell) } else { @pages[at / page_size][at % page_size] }
+  if cell != spilled { Value(cell) } else { @pages[at >> page_bits][at & (page_size - 1)] }
 }
 
 pub inline fn Cells.set(edit self, at: Place, value: Value) {
@@ -37,7 +38,23 @@ pub inline fn Cells.set(edit self, at: Place, value: Value) {
   @note_write(at, value)
 }
 
-pub inline fn Cells.note_write(edit self, at: Place, value: Value) {
+// Like `set`, but it returns false rather than make a page.
+pub inline fn Cells.set_in_place(edit self, at: Place, value: Value) -> Bool {
+  cell = i32.wrap(Int(value))
+  if Value(cell) == value {
+    @narrow[at] = cell
+  } else {
+    edit page = @pages.get(at >> page_bits) else return false
+    edit wide = page.get(at & (page_size - 1)) else return false
+    wide = value
+    @narrow[at] = spilled
+  }
+
+  @note_write(at, value)
+  true
+}
+
+inline fn Cells.note_write(edit self, at: Place, value: Value) {
   if not value.is_small() and at < @old_top { @is_dirty[at >> card_bits] = true }
 }
 

@@ -120,8 +120,14 @@ pub fn Heap.blank_function(edit self, owner: RealmId, entry: Entry, captures: u3
 
 // The keys have to differ. They aren't given a shape, since shapes are never freed.
 pub fn Heap.new_record(edit self, owner: RealmId, fields: [Field]) -> Value {
-  record = @allocate(owner, :grown_record, 0, 1)
-  @store_fields(record, fields)
+  record = @allocate(owner, :grown_record, 2 * fields.size, 1)
+  store = @blank_list(owner, 2 * fields.size)
+  for index, field in fields {
+    @fill(store, contents_offset + 2 * index, Value.small(u32(field.key)))
+    @fill(store, contents_offset + 2 * index + 1, field.value)
+  }
+
+  @fill(record, contents_offset, store)
   record
 }
 
@@ -297,33 +303,24 @@ inline fn Heap.find_field(self, record: Value, key: Symbol, edit hint: Hint) -> 
 }
 
 fn Heap.add_field(edit self, record: Value, field: Field) {
-  header = @cells.get(record.place())
-  if has_kind(header, :grown_record) {
-    @add_to_store(record, :grown_record, detail_of(header), Value.small(u32(field.key)))
-    return @add_to_store(record, :grown_record, detail_of(header) + 1, field.value)
-  }
-
-  (keys, first) = (@shapes[detail_of(header)][..], record.place() + contents_offset)
-  fields = List.filled_by(keys.size + 1, index => {
-    if index < keys.size {
-      Field { key: keys[index], value: @cells.get(first + index) }
-    } else {
-      field
-    }
-  })
-
-  @store_fields(record, fields)
+  if has_kind(@cells.get(record.place()), :record) { @drop_shape(record) }
+  count = detail_of(@cells.get(record.place()))
+  @add_to_store(record, :grown_record, count, Value.small(u32(field.key)))
+  @add_to_store(record, :grown_record, count + 1, field.value)
 }
 
-// Turns a record into a grown one with these fields.
-fn Heap.store_fields(edit self, record: Value, fields: [Field]) {
-  store = @blank_list(@owner(record.place()), 2 * fields.size)
-  for index, field in fields {
-    @fill(store, contents_offset + 2 * index, Value.small(u32(field.key)))
-    @fill(store, contents_offset + 2 * index + 1, field.value)
+// Turns a record into a grown one, with room for four more fields.
+fn Heap.drop_shape(edit self, record: Value) {
+  shape = detail_of(@cells.get(record.place()))
+  count = @shapes[shape].size
+  store = @blank_list(@owner(record.place()), 2 * (count + 4))
+  for index, key in @shapes[shape] {
+    at = store.place() + contents_offset + 2 * index
+    @cells.set(at, Value.small(u32(key)))
+    @cells.set(at + 1, @cells.get(record.place() + contents_offset + index))
   }
 
-  @cells.set(record.place(), layout.header(:grown_record, 2 * fields.size))
+  @cells.set(record.place(), layout.header(:grown_record, 2 * count))
   @fill(record, contents_offset, store)
 }
 

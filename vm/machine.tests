@@ -297,7 +297,7 @@ test "the scout foresees each read of a large list, wherever the program keeps i
       variable("sum", int(0)),
       repeat_while(name("i").is_less_than(int(20)), [
         if place == "field" { state.set("seed", following) } else { assign(place, following) },
-        assign("sum", name("sum").plus(name("find").call([seed]))),
+        assign("sum", name("sum").plus(name("find").call([seed]).item(int(0)))),
         assign("i", name("i").plus(int(1))),
       ]),
       give(name("sum")),
@@ -307,7 +307,8 @@ test "the scout foresees each read of a large list, wherever the program keeps i
   shuffle = define("shuffle", ["n"], [give(name("n").times(int(75)).remainder(int(65_537)))])
   var machine = new_machine()
   realm = machine.load(compiler.compile([global("global"), shuffle, main]))
-  _ = machine.handles.hold(machine.heap.new_list(host, List.filled_by(65_537, n => Value.small(n))))
+  boxes = List.filled_by(65_537, n => machine.heap.new_list(host, [Value.small(n)]))
+  _ = machine.handles.hold(machine.heap.new_list(host, boxes))
   machine.collect(:all)
   var items = nil_value
   machine.handles.each_held(held => { items = held })

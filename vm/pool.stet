@@ -4,29 +4,34 @@ pub data Range { start: Size = 0, size: Size = 0 }
 
 pub type Pool<T: Plain> {
   pub items: List<T> = [],
-  gaps: List<Range> = [],  // In order, and none of them touch.
+  gaps: List<Range> = [],  // Smallest first, and none of them touch.
 }
 
 pub fn Pool.new() -> Pool<T> { Pool {} }
 
-// Copies the items to the first gap that they fit in, or else to the end.
+// Copies the items to the smallest gap that they fit in, or else to the end.
 pub fn Pool.add(edit self, more: [T]) -> Range {
   if more.is_empty() { return Range {} }
-  index = @gaps.find_where(gap => gap.size >= more.size) else {
+  index = @gaps.partition_point(gap => gap.size < more.size)
+  if index == @gaps.size {
     @items.extend(more)
     return Range { start: @items.size - more.size, size: more.size }
   }
 
-  Range { start, size } = copy @gaps[index]
+  Range { start, size } = @gaps.remove(index)
   @items[start..start + more.size].copy_from(more)
-  @gaps[index] = Range { start: start + more.size, size: size - more.size }
-  if size == more.size { @gaps.remove(index) }
+  rest = Range { start: start + more.size, size: size - more.size }
+  if rest.size > 0 {
+    @gaps.insert(@gaps.partition_point(gap => gap.size < rest.size), rest)
+  }
+
   Range { start, size: more.size }
 }
 
 pub fn Pool.at(self, range: Range) -> edit [T] { @items[range.start..range.start + range.size] }
 
 pub fn Pool.free(edit self, ranges: [Range]) {
+  if ranges.is_empty() { return }
   for range in (@gaps.take() + ranges).sorted_by(gap => gap.start) {
     if edit @gaps.last() is some(last) and last.start + last.size == range.start {
       last.size += range.size
@@ -39,6 +44,8 @@ pub fn Pool.free(edit self, ranges: [Range]) {
     @items.truncate(last.start)
     @gaps.pop()
   }
+
+  @gaps.sort_by_int(gap => gap.size)
 }
 
 test "a range keeps its items until it is freed, and no room is lost" (steps: List<(u8, Bool)>) {

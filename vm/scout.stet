@@ -107,13 +107,17 @@ pub simd fn look_ahead(
         :size(to, list) => window[to] = Value.small(detail_of(peek_into(cells, window[list], 0)))
         :get_item(to, list, index) => {
           header = peek_into(cells, window[list], 0)
-          at = contents_place(cells, window[list], header) + window[index].number()
+          first_item = contents_place(cells, window[list], header)
+          at = first_item + window[index].number()
           if not window[index].is_small() or not 0 <= window[index].number() < detail_of(header) {
             window[to] = unknown
           } else if detail_of(header) < large_list {
             window[to] = peek(cells, at)
           } else {
             window[to] = unknown
+
+            // For a list of plain values, the scout would cost more than it saved.
+            if forecast.expected().is_empty() and not peek(cells, first_item).is_object() { return }
             cells.prefetch(at)
             forecast.add(at)
             if forecast.expected().get(forecast.expected().size - 1 - lag) is some(earlier) {

@@ -11,15 +11,8 @@ pub inline fn Heap.allows_shortcuts(self) -> Bool {
   not @is_collection_due() and @connected.size <= 1 << 30
 }
 
-inline fn Heap.quick_read(self, at: Place) -> Value {
-  cell = @cells.narrow[at]
-  if cell == spilled { fail Unusual {} }
-  Value(cell)
-}
-
-inline fn Heap.quick_write(edit self, at: Place, cell: i32) {
-  @cells.narrow[at] = cell
-  @cells.note_write(at, Value(cell))
+inline fn Heap.quick_write(edit self, at: Place, value: Value) {
+  if not @cells.set_in_place(at, value) { fail Unusual {} }
 }
 
 // A spilled header needs no test of its own, since the marker has none of the kinds.
@@ -49,21 +42,22 @@ pub inline fn Heap.quick_cross(self, value: Value, to: RealmId) -> Value {
   )
 }
 
-// Returns the cell that stands for the value in one of the subject's fields or items.
-inline fn Heap.quick_stored(edit self, user: RealmId, subject: Value, value: Value) -> i32 {
-  if subject.is_local() { return @quick_cell(user, value) }
+// Returns the value as one of the subject's fields or items would hold it.
+inline fn Heap.quick_stored(edit self, user: RealmId, subject: Value, value: Value) -> Value {
+  if subject.is_local() { return @quick_noted(user, value) }
   owner = @quick_owner(subject)
-  @quick_cell(owner, @quick_cross(value, owner))
+  @quick_noted(owner, @quick_cross(value, owner))
 }
 
-inline fn Heap.quick_cell(edit self, owner: RealmId, value: Value) -> i32 {
+// Does what `note_stored` does. It is harmless if the value then isn't stored.
+inline fn Heap.quick_noted(edit self, owner: RealmId, value: Value) -> Value {
   if value.is_wrapper() {
     @stored_owners[u32(owner)] |= realm_set(
       Value(@cells.narrow[value.place() + owner_offset]).number()
     )
   }
 
-  narrowed(value)
+  value
 }
 
 // ---- Making objects
@@ -90,7 +84,7 @@ pub inline fn Heap.quick_literal(
   @cells.narrow[place + owner_offset] = i32(Int(Value.small(u32(owner))))
   @cells.narrow[place + contents_offset] = 0
   sources.each((index, from) => {
-    cell = @quick_cell(owner, window[from])
+    cell = narrowed(@quick_noted(owner, window[from]))
     @cells.narrow[place + contents_offset + index] = cell
   })
 
@@ -100,7 +94,7 @@ pub inline fn Heap.quick_literal(
 
 pub inline fn Heap.quick_fill(edit self, user: RealmId, object: Value, offset: Size, value: Value)
     fails Unusual {
-  @quick_write(object.place() + offset, @quick_cell(user, value))
+  @quick_write(object.place() + offset, @quick_noted(user, value))
 }
 
 // ---- Functions
@@ -111,7 +105,7 @@ pub inline fn Heap.quick_entry(self, function: Value, arity: u8) -> u32 fails Un
 }
 
 pub inline fn Heap.quick_captured(self, function: Value, index: u32) -> Value fails Unusual {
-  @quick_read(function.place() + captures_offset + index)
+  @cells.get(function.place() + captures_offset + index)
 }
 
 // ---- Texts
@@ -127,9 +121,9 @@ pub inline fn Heap.quick_equal(self, a: Value, b: Value) -> Bool fails Unusual {
 
 pub inline fn Heap.quick_get(self, user: RealmId, subject: Value, key: Symbol, hint: Hint) -> Value
     fails Unusual {
-  if subject.is_local() { return @quick_read(@quick_field(subject, key, hint)) }
+  if subject.is_local() { return @quick_read_field(subject, key, hint) }
   _ = @quick_owner(subject)
-  @quick_cross(@quick_read(@quick_field(subject, key, hint)), user)
+  @quick_cross(@quick_read_field(subject, key, hint), user)
 }
 
 pub inline fn Heap.quick_set(
@@ -140,14 +134,33 @@ pub inline fn Heap.quick_set(
   hint: Hint,
   value: Value,
 ) fails Unusual {
-  cell = @quick_stored(user, subject, value)
-  at = @quick_field(subject, key, hint)
-  @quick_write(at, cell)
+  stored = @quick_stored(user, subject, value)
+  at = @quick_field(subject, key, hint) else fail Unusual {}
+  @quick_write(at, stored)
 }
 
-inline fn Heap.quick_field(self, record: Value, key: Symbol, hint: Hint) -> Place {
+inline fn Heap.quick_read_field(self, record: Value, key: Symbol, hint: Hint) -> Value {
+  @cells.get(@quick_field(record, key, hint) else return nil_value)
+}
+
+// A record with more fields is left to the full operation, which also updates the hint.
+const max_quick_search = 8
+
+inline fn Heap.quick_field(self, record: Value, key: Symbol, hint: Hint) -> Place? {
   header = @quick_header(record)
   if header == Value(hint.header) { return record.place() + contents_offset + hint.position }
+  if has_kind(header, :record) {
+    keys = @shapes[detail_of(header)]
+    if keys.size > max_quick_search { fail Unusual {} }
+    for position, found in keys {
+      if found != key { continue }
+      if hint.is_blank() { fail Unusual {} }
+      return record.place() + contents_offset + position
+    }
+
+    return none
+  }
+
   offset = 2 * Int(hint.position)
   if not has_kind(header, :grown_record) or offset >= detail_of(header) { fail Unusual {} }
   at = @quick_store(record) + contents_offset + offset
@@ -156,7 +169,9 @@ inline fn Heap.quick_field(self, record: Value, key: Symbol, hint: Hint) -> Plac
 }
 
 inline fn Heap.quick_store(self, object: Value) -> Place {
-  @quick_read(object.place() + contents_offset).place()
+  cell = @cells.narrow[object.place() + contents_offset]
+  if cell == spilled { fail Unusual {} }
+  Value(cell).place()
 }
 
 // ---- Lists
@@ -176,7 +191,7 @@ pub inline fn Heap.quick_item(
 inline fn Heap.quick_read_item(self, list: Value, index: Value, edit forecast: Forecast) -> Value {
   at = @quick_item_place(list, index)
   if detail_of(@quick_header(list)) >= large_list and not forecast.note_read(at) { fail Unusual {} }
-  @quick_read(at)
+  @cells.get(at)
 }
 
 pub inline fn Heap.quick_set_item(
@@ -186,14 +201,14 @@ pub inline fn Heap.quick_set_item(
   index: Value,
   value: Value,
 ) fails Unusual {
-  cell = @quick_stored(user, subject, value)
+  stored = @quick_stored(user, subject, value)
   at = @quick_item_place(subject, index)
-  @quick_write(at, cell)
+  @quick_write(at, stored)
 }
 
 pub inline fn Heap.quick_push(edit self, user: RealmId, subject: Value, value: Value)
     fails Unusual {
-  cell = @quick_stored(user, subject, value)
+  stored = @quick_stored(user, subject, value)
   header = @quick_header(subject)
   size = detail_of(header)
   var at = subject.place() + contents_offset
@@ -205,8 +220,9 @@ pub inline fn Heap.quick_push(edit self, user: RealmId, subject: Value, value: V
     fail Unusual {}
   }
 
-  @cells.narrow[subject.place()] = narrowed(layout.with_one_more(header))
-  @quick_write(at, cell)
+  longer = narrowed(layout.with_one_more(header))
+  @quick_write(at, stored)
+  @cells.narrow[subject.place()] = longer
 }
 
 pub inline fn Heap.quick_size(self, subject: Value) -> Value fails Unusual {
