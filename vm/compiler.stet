@@ -293,7 +293,8 @@ fn Compiler.put_call(edit self, function: Expr, arguments: [Expr], to: Register)
   }
 
   if known is some(index) and copy @formulas.get(index) is some(formula) {
-    registers = arguments.map(argument => @put_off_move(argument, @push(argument)))
+    var registers = List<Register>()
+    for argument in arguments { registers.push(@put_off_move(argument, @push(argument))) }
     @scope.unwritten.truncate(unwritten)
     return @put_formula(formula, registers, to)
   }
@@ -405,8 +406,7 @@ fn Compiler.start_literal(edit self, size: Size, blank: fn(Register) -> Instruct
   Literal { register, sources: Sources {} }
 }
 
-fn Compiler.add_to_literal(edit self, edit literal: Literal, index: Size, value: Expr) {
-  from = @operand(value)
+fn Compiler.add_to_literal(edit self, edit literal: Literal, index: Size, from: Register) {
   if edit literal.sources is some(sources) { return sources.add(from) }
   @emit(:fill(literal.register, from, contents_offset + index))
   @scope.used = Int(literal.register) + 1
@@ -430,7 +430,7 @@ fn Compiler.put_record(edit self, fields: [(Text, Expr)], to: Register) {
   var keys = Set<Symbol>()
   for index, (field, value) in fields {
     if not keys.add(@symbol(field)) { fail Mistake.defined_twice(field) }
-    @add_to_literal(edit literal, index, value)
+    @add_to_literal(edit literal, index, @operand(value))
   }
 
   @out.shapes[u32(shape)] = keys.keys()
@@ -439,7 +439,7 @@ fn Compiler.put_record(edit self, fields: [(Text, Expr)], to: Register) {
 
 fn Compiler.put_list(edit self, items: [Expr], to: Register) {
   var literal = @start_literal(items.size, register => :new_list(register, items.size))
-  for index, item in items { @add_to_literal(edit literal, index, item) }
+  for index, item in items { @add_to_literal(edit literal, index, @operand(item)) }
   @end_literal(literal, to, sources => :make_list(to, sources))
 }
 

@@ -7,9 +7,11 @@ pub const large_list = 1 << 16
 const max_reads = 48
 const max_pause = 1 << 12
 
+type Count = Int where 0 <= it <= max_reads
+
 pub type Forecast {
   reads: [Place; max_reads] = [0; max_reads],
-  count: Size = 0,
+  count: Count = 0,
   is_made: Bool = false,
   confirmed: Size = 0,  // How many of them have come true.
   pause: Int = 0,       // It doubles after each forecast that wasn't worth making.
@@ -19,7 +21,7 @@ pub type Forecast {
 pub fn Forecast.new() -> Forecast { Forecast {} }
 
 pub inline fn Forecast.expected(self) -> [Place] { @reads[..@count] }
-pub inline fn Forecast.is_full(self) -> Bool { @count == max_reads }
+pub inline fn Forecast.is_full(self) -> Bool { @count >= max_reads }
 
 pub inline fn Forecast.add(edit self, place: Place) {
   @reads[@count] = place

@@ -31,6 +31,20 @@ const max_calls = 8
 // knows how far apart they are.
 const max_patience = 32
 
+type Steps = Int where 0 <= it <= max_patience
+type Patience { spent: Steps = 0, allowed: Steps = max_patience, longest_gap: Steps = 0 }
+
+inline fn Patience.spend(edit self) -> Bool {
+  if @spent >= @allowed { return false }
+  @spent += 1
+  true
+}
+
+inline fn Patience.renew(edit self, reads: Size) {
+  @longest_gap = max(@longest_gap, replace(edit @spent, 0))
+  if reads > 3 { @allowed = min(2 * @longest_gap, max_patience) }
+}
+
 // An item is fetched this many reads after the cell that refers to it, which has come by then.
 const lag = 6
 
@@ -48,7 +62,7 @@ inline fn Writes.put(edit self, key: Int, value: Value) {
   (@keys[key & 15], @values[key & 15]) = (key, value)
 }
 
-type Return { next: Size = 0, base: Int = 0, result: u8 = 0 }
+type Return { next: Size = 0, base: Size = 0, result: u8 = 0 }
 
 // Fills an empty forecast. `scratch` is for its registers.
 pub simd fn look_ahead(
@@ -57,6 +71,10 @@ pub simd fn look_ahead(
   edit forecast: Forecast,
   edit scratch: List<Value>,
 ) {
+  require not forecast.is_full(), frame.base + 2 * copied <= scene.stack.size
+
+  claim never panics
+
   scratch.grow_to(register_count, unknown)
   edit registers = scratch[..register_count]
   first = max(frame.base - copied, 0)
@@ -64,9 +82,9 @@ pub simd fn look_ahead(
   (code, cells) = (scene.code, scene.cells)
 
   var next = frame.next, base = frame.base - first, writes = Writes {}
-  var returns = [Return {}; max_calls], depth = 0, real_depth = scene.callers.size
-  var patience = max_patience, allowed = max_patience, longest_gap = 0
-  while 0 <= base <= register_count - 2 * window_size and patience > 0 {
+  var returns = [Return {}; max_calls], depth: Size = 0, real_depth = scene.callers.size
+  var patience = Patience {}
+  while 0 <= base <= register_count - 2 * window_size {
     edit window = registers[base..base + 2 * window_size]
     loop {
       if not 0 <= next < code.size { return }
@@ -125,9 +143,7 @@ pub simd fn look_ahead(
             }
 
             if forecast.is_full() { return }
-            longest_gap = max(longest_gap, allowed - patience)
-            if forecast.expected().size > 3 { allowed = min(2 * longest_gap + 1, max_patience) }
-            patience = allowed
+            patience.renew(forecast.expected().size)
           }
         }
 
@@ -142,25 +158,24 @@ pub simd fn look_ahead(
 
         :jump(target) => next = target
         :repeat(start, _) => {
-          patience -= 1
-          if patience <= 0 { return }
+          if not patience.spend() { return }
           next = start
         }
         :count(counter, limit, stride, body) => {
           window[counter] = window[counter] +% Value.small(stride)
-          patience -= 1
-          if window[counter] < window[limit] and patience > 0 { next = body }
+          if not patience.spend() { return }
+          if window[counter] < window[limit] { next = body }
         }
         :count_to_size(counter, list, stride, body) => {
           window[counter] = window[counter] +% Value.small(stride)
-          patience -= 1
+          if not patience.spend() { return }
           size = detail_of(peek_into(cells, window[list], 0))
-          if window[counter].number() < size and patience > 0 { next = body }
+          if window[counter].number() < size { next = body }
         }
         :count_to_int(counter, limit, stride, body) => {
           window[counter] = window[counter] +% Value.small(stride)
-          patience -= 1
-          if window[counter] < Value.small(limit) and patience > 0 { next = body }
+          if not patience.spend() { return }
+          if window[counter] < Value.small(limit) { next = body }
         }
 
         // A test of something unknown goes whichever way it happens to.
@@ -173,7 +188,7 @@ pub simd fn look_ahead(
         :jump_if_less_than_int(a, truth, target, n) => if (window[a] < n) == truth { next = target }
 
         :call(call) | :call_known(call, _) => {
-          patience -= 1
+          if not patience.spend() { return }
           function = copy window[call.function]
           entry = if instruction is :call_known(_, address) {
             some(Size(address))
@@ -202,17 +217,17 @@ pub simd fn look_ahead(
             if real_depth <= 1 { return }
             real_depth -= 1
             caller = scene.callers[real_depth]
+            if caller.frame.base < first { return }
             to = Return {
               next: caller.frame.next,
               base: caller.frame.base - first,
               result: caller.result,
             }
-
-            if to.base < 0 { return }
           }
 
           (next, base) = (to.next, to.base)
-          registers[base + to.result] = result
+          edit register = registers.get(base + to.result) else return
+          register = result
           break
         }
         :stop(:host_function_called) => window[0] = unknown
