@@ -117,6 +117,21 @@ test "an old list keeps the young values that it is given" {
   }
 }
 
+test "an empty list holds nothing of the garbage whose memory it takes" {
+  var (runtime, shop, _, _) = three_agents()
+  wallet = runtime.load("wallet", Program([
+    define("wrap", ["x"], [give(list([name("x")]))]),
+    define("empty", [], [give(list([]))]),
+  ]))
+
+  cart = runtime.invoke(shop, "make_cart", [])
+  runtime.release(runtime.invoke(wallet, "wrap", [cart]))
+  runtime.collect()
+  _ = runtime.invoke(wallet, "empty", [])
+  runtime.release(cart)
+  expect runtime.holders(shop) == []
+}
+
 const frugal = Options { collect_after_bytes: 10_000 }
 
 test "garbage is collected in a loop, and in a recursion that has no loop" {
