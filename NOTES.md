@@ -24,6 +24,6 @@
 - A missing field reads as nil. An index outside a list, an overflow, a condition that isn't a Bool and a wrong number of arguments are faults.
 - A closure keeps copies of the parameters and `let`s that it uses. A program whose closure uses an outer `variable` is refused.
 - A function can hold 255 values at once, counting parameters, locals and unfinished expressions, and code can nest 300 deep. Larger programs are refused when they are built.
-- Records are for named fields, and aren't hash tables. A lookup searches the fields unless the same instruction last found its field at the same position, and the host's lookups always search.
-- A runtime never forgets a field's name or a realm's name, and its table of objects doesn't shrink, though the slots are reused.
+- Records are for named fields, and aren't hash tables. A lookup searches the fields unless the instruction remembers where such a record has that one, and the host's lookups always search.
+- A runtime never forgets a field's name, a realm's name, or the list of fields of a record literal that it has loaded.
 - A `Realm` or a `Handle` means nothing to another runtime. Using it there may panic or name something else.

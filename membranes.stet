@@ -121,7 +121,7 @@ pub data Holding { holder: Party, objects: Size }
 
 // Lists who can still reach a wrapper for one of the realm's objects: the host, and then mini apps
 // in the order that they were loaded. It works before or after a disconnect. So that a wrapper in
-// garbage doesn't count, it visits every live object in the runtime.
+// garbage doesn't count, it may have to visit every live object in the runtime.
 pub fn Runtime.holders(self, realm: Realm) -> List<Holding> {
   @machine.holders(realm.id).map(((holder, objects)) => Holding { holder: party(holder), objects })
 }
