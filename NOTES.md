@@ -26,4 +26,4 @@
 - A function can hold 255 values at once, counting parameters, locals and unfinished expressions, and code can nest 300 deep. Larger programs are refused when they are built.
 - Records are for named fields, and aren't hash tables. A lookup searches the fields unless the instruction remembers where such a record has that one, and the host's lookups always search.
 - A runtime never forgets a field's name, a realm's name, or the list of fields of a record literal that it has loaded.
-- A `Realm` or a `Handle` means nothing to another runtime. Using it there may panic or name something else.
+- A `Realm` or a `Handle` never equals one of another runtime, and giving it to another runtime is a mistake of the host's that panics. Runtimes are told apart by a random 63-bit id.

@@ -24,8 +24,11 @@ pub fn Program.new(definitions: [Definition]) -> Program fails BuildError {
   Program { bytecode: compiler.compile(definitions) }
 }
 
-// A loaded mini app. Use it only with the runtime that it came from.
-pub type Realm { id: RealmId }
+// Two runtimes number their realms and objects alike, so each also has a random id.
+type RuntimeId = distinct Int
+
+// A loaded mini app. Any runtime but the one that it came from panics if it is given this.
+pub type Realm { runtime: RuntimeId, id: RealmId }
 
 Realm is Equal
 
@@ -33,11 +36,11 @@ Realm is Equal
 pub type Party = host | app(Realm)
 
 // The host's wrapper for an object. Handles are equal exactly when their objects are the same one.
-// Use it only with the runtime that it came from.
+// Any runtime but the one that it came from panics if it is given this.
 //
 // The host holds each object that it is handed until it calls `release`. But one that it first gets
 // inside a host function is let go when that returns, unless it calls `keep`.
-pub type Handle { ticket: Ticket, owner_id: RealmId }
+pub type Handle { runtime: RuntimeId, ticket: Ticket, owner_id: RealmId }
 
 Handle is Equal
 
@@ -84,16 +87,29 @@ pub data Options {
 }
 
 // It is unique so that a realm can't be disconnected in a copy by mistake.
-pub unique type Runtime { machine: Machine, options: Options, names: List<Text> = ["host"] }
+pub unique type Runtime {
+  id: RuntimeId,
+  machine: Machine,
+  options: Options,
+  names: List<Text> = ["host"],
+}
 
-pub fn Runtime.new(options: Options = Options {}) -> Runtime {
+pub fn Runtime.new(options: Options = Options {}) -> Runtime uses Random {
   limits = Limits { max_call_depth: options.max_call_depth }
   pace = Pace {
     growth_percent: options.collect_after_percent,
     min_bytes: options.collect_after_bytes,
   }
 
-  Runtime { machine: Machine(limits, pace), options }
+  Runtime { id: RuntimeId(Random.below(Int.max_value())), machine: Machine(limits, pace), options }
+}
+
+fn Runtime.realm_id(self, realm: Realm) -> RealmId {
+  if realm.runtime == @id { realm.id } else { panic("the realm is another runtime's") }
+}
+
+fn Runtime.ticket(self, handle: Handle) -> Ticket {
+  if handle.runtime == @id { handle.ticket } else { panic("the handle is another runtime's") }
 }
 
 // ---- Realms
@@ -102,7 +118,7 @@ pub fn Runtime.new(options: Options = Options {}) -> Runtime {
 pub fn Runtime.load(edit self, take name: Text, program: Program) -> Realm {
   @collect_if_due()
   @names.push(name)
-  Realm { id: @machine.load(program.bytecode) }
+  Realm { runtime: @id, id: @machine.load(program.bytecode) }
 }
 
 // Cuts off all of the realm's objects for good, in constant time. Doing it again changes nothing.
@@ -111,10 +127,12 @@ pub fn Runtime.disconnect(edit self, realm: Realm) {
   claim never allocates
   claim never frees
 
-  @machine.heap.disconnect(realm.id)
+  @machine.heap.disconnect(@realm_id(realm))
 }
 
-pub fn Runtime.is_connected(self, realm: Realm) -> Bool { @machine.heap.is_connected(realm.id) }
+pub fn Runtime.is_connected(self, realm: Realm) -> Bool {
+  @machine.heap.is_connected(@realm_id(realm))
+}
 
 // `objects` counts the different objects that the holder has wrappers for.
 pub data Holding { holder: Party, objects: Size }
@@ -123,17 +141,18 @@ pub data Holding { holder: Party, objects: Size }
 // in the order that they were loaded. It works before or after a disconnect. So that a wrapper in
 // garbage doesn't count, it may have to visit every live object in the runtime.
 pub fn Runtime.holders(self, realm: Realm) -> List<Holding> {
-  @machine.holders(realm.id).map(((holder, objects)) => Holding { holder: party(holder), objects })
+  @machine.holders(@realm_id(realm))
+    .map(((holder, objects)) => Holding { holder: party(@id, holder), objects })
 }
 
 pub fn Runtime.name(self, party: Party) -> Str {
-  @names[u32(if party is :app(realm) { realm.id } else { host })]
+  @names[u32(if party is :app(realm) { @realm_id(realm) } else { host })]
 }
 
-pub fn Handle.owner(self) -> Party { party(@owner_id) }
+pub fn Handle.owner(self) -> Party { party(@runtime, @owner_id) }
 
-fn party(id: RealmId) -> Party {
-  if id == host { :host } else { :app(Realm { id }) }
+fn party(runtime: RuntimeId, id: RealmId) -> Party {
+  if id == host { :host } else { :app(Realm { runtime, id }) }
 }
 
 // Reads one of the program's definitions.
@@ -142,7 +161,7 @@ pub fn Runtime.global(edit self, realm: Realm, name: Str) -> HostValue fails Err
 }
 
 fn Runtime.find_global(self, realm: Realm, name: Str) -> Value fails Error {
-  found = @machine.global(realm.id, name) catch fault { fail Error.fault(fault) }
+  found = @machine.global(@realm_id(realm), name) catch fault { fail Error.fault(fault) }
   found else fail Error.no_such_global(name)
 }
 
@@ -241,7 +260,7 @@ fn Runtime.serve_request(
   serve: fn(edit Runtime, HostCall) -> HostValue fails Error,
 ) -> Outcome fails Error {
   arguments = request.arguments.map(argument => @export_value(argument))
-  call = HostCall { name: request.name, caller: party(request.caller), arguments }
+  call = HostCall { name: request.name, caller: party(@id, request.caller), arguments }
   result = serve(edit self, call) catch error {
     return match error {
       :fault(fault) => :threw(Value.fault(fault))
@@ -308,14 +327,14 @@ pub fn Runtime.size(edit self, list: HostValue) -> Size fails Error {
 
 // Lets go of an object, however many times it was handed over. Other values are ignored.
 pub fn Runtime.release(edit self, value: HostValue) {
-  if value is :object(handle) { @machine.handles.release(handle.ticket) }
+  if value is :object(handle) { @machine.handles.release(@ticket(handle)) }
 }
 
 // Holds an object until it is released, even after the host function that got it has returned.
 pub fn Runtime.keep(edit self, value: HostValue) fails Error {
   :object(handle) = value else return
-  if @machine.handles.held(handle.ticket) is none { fail Error.released }
-  @machine.handles.keep(handle.ticket)
+  if @machine.handles.held(@ticket(handle)) is none { fail Error.released }
+  @machine.handles.keep(@ticket(handle))
 }
 
 // Frees what nobody can reach, and the objects and code of disconnected realms. This also happens
@@ -339,13 +358,16 @@ fn Runtime.import_subject(edit self, value: HostValue) -> Value fails Error {
 }
 
 fn Runtime.import_value(edit self, value: HostValue) -> Value fails Error {
+  // Another runtime's handle is never taken for one of this one's objects.
+  claim if value is :object(handle) { handle.runtime == @id }
+
   match value {
     :nil => nil_value
     :bool(truth) => Value.bool(truth)
     :int(n) => @machine.heap.new_number(n)
     :text(text) => @machine.heap.new_text(text)
     :fault(fault) => Value.fault(fault)
-    :object(handle) => @machine.handles.held(handle.ticket) else fail Error.released
+    :object(handle) => @machine.handles.held(@ticket(handle)) else fail Error.released
   }
 }
 
@@ -354,7 +376,7 @@ fn Runtime.export_value(edit self, value: Value) -> HostValue {
   if value.is_text() { return :text(@machine.heap.text(value)) }
   if value.is_object() {
     owner_id = @machine.heap.owner(value.place())
-    return :object(Handle { ticket: @machine.handles.hold(value), owner_id })
+    return :object(Handle { runtime: @id, ticket: @machine.handles.hold(value), owner_id })
   }
 
   if value == nil_value { return :nil }
