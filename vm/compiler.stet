@@ -375,6 +375,12 @@ fn Compiler.put_arithmetic(edit self, operator: Operator, left: Expr, right: Exp
 }
 
 fn with_literal(operator: Operator, to: Register, a: Register, n: Int) -> Instruction? {
+  claim if result is some(
+    :divide_int(_, _, shift, divisor, multiplier) | :remainder_int(_, _, shift, divisor, multiplier)
+  ) {
+    divisor == n and division.is_reciprocal(divisor, multiplier, shift)
+  }
+
   if not is_small(n) or not is_small(-n) { return none }
   match operator {
     :plus => :add_int(to, a, Value.small(n))

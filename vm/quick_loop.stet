@@ -217,6 +217,14 @@ inline fn difference(a: Value, b: Value) -> Value {
 inline fn product(a: Value, n: Int) -> Value { Value(Int(a).checked_mul(n) else fail Unusual {}) }
 
 inline fn quotient(value: Value, multiplier: u64, shift: division.Shift) -> Int {
+  // It is exact for every small number, and rounds toward zero as the interpreter does.
+  claim succeeds == value.is_small()
+  claim every divisor: u32 {
+    if succeeds and division.is_reciprocal(divisor, multiplier, shift) {
+      result == value.number() / divisor
+    }
+  }
+
   doubled = Int(small(value))
   if doubled >= 0 {
     return Int(division.quotient(u64(doubled), multiplier, shift))
