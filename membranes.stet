@@ -5,6 +5,7 @@
 
 pub module
 
+import cost
 import ./syntax { Definition }
 import ./vm/bytecode { Bytecode, Hint }
 import ./vm/compiler
@@ -29,6 +30,7 @@ type RuntimeId = distinct Int
 
 // A loaded mini app. Any runtime but the one that it came from panics if it is given this.
 pub type Realm { runtime: RuntimeId, id: RealmId }
+  claim @id != host
 
 Realm is Equal
 
@@ -93,6 +95,11 @@ pub unique type Runtime {
   options: Options,
   names: List<Text> = ["host"],
 }
+  // A disconnected realm stays so. The exceptions lend the runtime to `serve`, which could replace
+  // it with another. All else that they do is covered.
+  claim every method except [call, invoke, run, run_host_function, serve_request] {
+    @machine.reconnects_nothing(old @machine)
+  }
 
 pub fn Runtime.new(options: Options = Options {}) -> Runtime uses Random {
   limits = Limits { max_call_depth: options.max_call_depth }
@@ -124,6 +131,7 @@ pub fn Runtime.load(edit self, take name: Text, program: Program) -> Realm {
 // Cuts off all of the realm's objects for good, in constant time. Doing it again changes nothing.
 pub fn Runtime.disconnect(edit self, realm: Realm) {
   claim not @is_connected(realm)
+  claim cost.steps() <= 1
   claim never allocates
   claim never frees
 

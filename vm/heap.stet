@@ -28,6 +28,8 @@ pub type Heap {
   connected: List<Bool> = [true],  // By RealmId, starting with the host. An id is never reused.
   stored_owners: List<RealmSet> = [0],  // Whose wrappers each realm's objects have ever held.
 }
+  claim @is_live(membrane.host)
+  claim every method except [add_realm, disconnect] { @connected == old @connected }
 
 pub fn Heap.new(pace: Pace) -> Heap {
   Heap { collect_above: pace.min_bytes, collect_all_above: pace.min_bytes, pace }
@@ -36,6 +38,9 @@ pub fn Heap.new(pace: Pace) -> Heap {
 pub fn Heap.narrow_cells(self) -> [i32] { @cells.narrow }
 
 pub fn Heap.add_realm(edit self) -> RealmId {
+  // A new realm never takes the id of an earlier one.
+  claim u32(result) == old @connected.size and @connected == old @connected + [true]
+
   @connected.push(true)
   @stored_owners.push(0)
   RealmId(u32(@connected.size - 1))
@@ -43,8 +48,13 @@ pub fn Heap.add_realm(edit self) -> RealmId {
 
 pub fn Heap.is_connected(self, realm: RealmId) -> Bool { @connected[u32(realm)] }
 
+pub spec fn Heap.is_live(self, realm: RealmId) -> Bool { @connected.get(u32(realm)) == true }
+pub spec fn Heap.is_cut_off(self, realm: RealmId) -> Bool { @connected.get(u32(realm)) == false }
+
 // Cuts every wrapper for the realm's objects, since each use of one reads this flag.
 pub fn Heap.disconnect(edit self, realm: RealmId) {
+  proved require realm != membrane.host
+
   claim not @is_connected(realm)
   claim identical(self, Heap { ..old self, connected: @connected })
   claim @connected.size == old @connected.size

@@ -2,8 +2,14 @@
 part of machine
 
 fn Machine.run(edit self, start: Frame) -> Stop {
+  proved require @heap.is_live(start.realm)
+
+  claim @reconnects_nothing(old self)
+
   var frame = start
   loop {
+    invariant @heap.is_live(frame.realm) and @reconnects_nothing(old self)
+
     if @heap.allows_shortcuts() { @run_quickly(edit frame) }
     if @forecast.is_due() {
       @send_scout(frame)
@@ -37,6 +43,11 @@ fn Machine.send_scout(edit self, frame: Frame) {
 
 // Runs one instruction.
 inline fn Machine.step(edit self, edit frame: Frame) -> Stop? fails Fault {
+  // No instruction runs for a disconnected realm.
+  proved require @heap.is_live(frame.realm)
+
+  claim @heap.is_live(frame.realm) and @reconnects_nothing(old self)
+
   realm = frame.realm
   edit window = @stack[frame.base..frame.base + window_size]
   edit heap = @heap
@@ -153,6 +164,8 @@ fn Machine.make_call(
   function: Value,
   known: Address?,
 ) -> Stop? fails Fault {
+  claim if (old @heap).is_live(old frame.realm) { @heap.is_live(frame.realm) }
+
   (base, size) = (frame.base + call.window, Int(call.count) + 1)
   @stack[base] = function
   call.each_argument((to, from) => { @stack[base + to] = @stack[frame.base + from] })
@@ -187,6 +200,8 @@ inline fn Machine.pop_caller(edit self) -> Caller? {
 
 // Ends a call, gives the caller its result, and returns the caller's frame.
 fn Machine.leave(edit self, callee: Frame, value: Value) -> Frame {
+  claim @heap.is_live(result.realm)
+
   Caller { frame, result } = @pop_caller() else panic("the host's frame is below every other")
 
   // Only the host can disconnect a realm, so a frame that was cut off is always found this way.
@@ -198,6 +213,8 @@ fn Machine.leave(edit self, callee: Frame, value: Value) -> Frame {
 // Returns the frame of the nearest catcher, which has been given the error as its realm sees it. A
 // disconnected realm catches nothing, and its caller is told that it is disconnected.
 fn Machine.unwind(edit self, thrower: Frame, thrown: Value) -> Frame {
+  claim @heap.is_live(result.realm)
+
   var frame = thrower, error = thrown
   loop {
     if not @heap.is_connected(frame.realm) {

@@ -6,6 +6,10 @@
 part of machine
 
 fn Machine.run_quickly(edit self, edit frame: Frame) {
+  proved require @heap.is_live(frame.realm)
+
+  claim @heap.is_live(frame.realm) and @reconnects_nothing(old self)
+
   var next: Size = frame.next, base = frame.base, realm = frame.realm
   last_place = @heap.quick_limit()
   code = @code.items[..]
@@ -16,6 +20,9 @@ fn Machine.run_quickly(edit self, edit frame: Frame) {
 
       // A call or a return breaks out of this, to move the window.
       loop {
+        // No instruction runs for a disconnected realm.
+        invariant heap.is_live(realm)
+
         match code[next] {
           :load(to, value) => window[to] = value
           :move(to, from) => window[to] = window[from]
