@@ -28,18 +28,52 @@ pub data Cells {
   page_count: Int = 0,
 }
 
+// What a cell holds. It is `no_value` if there is no such cell, or `set` couldn't have left it so.
+pub spec fn Cells.value(self, at: Int) -> Value {
+  opaque
+
+  cell = @narrow.get(at) else return no_value
+  if cell != spilled { return Value(cell) }
+  page = @pages.get(at / page_size) else return no_value
+  wide = page.get(at % page_size) else return no_value
+  if -(1 << 31) <= Int(wide) < 1 << 31 { no_value } else { wide }
+}
+
+pub spec fn Cells.is_on_dirty_card(self, at: Int) -> Bool { @is_dirty.get(at / card_size) == true }
+
+// This one cell has been given the value, and its card is marked if it needs to be.
+pub spec fn Cells.is_after_write(self, before: Cells, at: Int, value: Value) -> Bool {
+  (value == no_value or @value(at) == value)
+    and (every other in 0..@narrow.size { other == at or @value(other) == before.value(other) })
+    and (value.is_small() or at >= @old_top or @is_on_dirty_card(at))
+    and (every other in 0..@old_top {
+      if before.is_on_dirty_card(other) { @is_on_dirty_card(other) }
+    })
+    and @narrow.size == before.narrow.size
+    and @is_dirty.size == before.is_dirty.size
+    and @top == before.top
+    and @old_top == before.old_top
+    and @survived_top == before.survived_top
+}
+
 pub inline fn Cells.get(self, at: Place) -> Value {
+  claim @value(at) == no_value or result == @value(at)
+
   cell = @narrow[at]
   if cell != spilled { Value(cell) } else { @pages[at >> page_bits][at & (page_size - 1)] }
 }
 
 pub inline fn Cells.set(edit self, at: Place, value: Value) {
+  claim @is_after_write(old self, at, value)
+
   if i32.of(Int(value)) is some(cell) { @narrow[at] = cell } else { @spill(at, value) }
   @note_write(at, value)
 }
 
 // Like `set`, but it returns false rather than make a page.
 pub inline fn Cells.set_in_place(edit self, at: Place, value: Value) -> Bool {
+  claim if result { @is_after_write(old self, at, value) } else { identical(self, old self) }
+
   cell = i32.wrap(Int(value))
   if Value(cell) == value {
     @narrow[at] = cell
@@ -72,6 +106,9 @@ fn Cells.spill(edit self, at: Place, value: Value) {
 
 // Returns the first of this many cells, which the caller has to set.
 pub inline fn Cells.allocate(edit self, count: Size) -> Size {
+  claim result == old @top and @top == result + count and @top <= @narrow.size
+  claim every at in 0..old @narrow.size { @value(at) == (old self).value(at) }
+
   place = @top
   @top += count
   if @top > @narrow.size { @narrow.grow_to(@top + min(@top, max_spare_cells), 0) }
@@ -80,6 +117,9 @@ pub inline fn Cells.allocate(edit self, count: Size) -> Size {
 
 // Frees the cells from `top` on.
 pub fn Cells.truncate(edit self, top: Size) {
+  claim @top == top
+  claim every at in 0..top { @value(at) == (old self).value(at) }
+
   @top = top
   while @pages.size > top.ceil_div(page_size) {
     if @pages.pop() is some(page) and not page.is_empty() { @page_count -= 1 }
@@ -88,6 +128,10 @@ pub fn Cells.truncate(edit self, top: Size) {
 
 // Gives memory back if there is much more room than these further bytes need.
 pub fn Cells.trim(edit self, bytes: Int) {
+  claim if bytes >= 0 and old @top <= old @narrow.size {
+    @top <= @narrow.size and every at in 0..@top { @value(at) == (old self).value(at) }
+  }
+
   needed = @top + bytes / cell_bytes + max_spare_cells
   if @narrow.size > 2 * needed {
     @narrow.truncate(needed)
