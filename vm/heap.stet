@@ -100,10 +100,15 @@ fn Heap.allocate(edit self, owner: RealmId, kind: Kind, detail: Size, count: Siz
   Value.local(place)
 }
 
+// Puts a value in a cell of one of the owner's objects.
+inline fn Heap.put(edit self, owner: RealmId, at: Place, value: Value) {
+  @note_stored(owner, value)
+  @cells.set(at, value)
+}
+
 // Sets one of an object's cells. A literal's values are given this way, after it is made.
 pub inline fn Heap.fill(edit self, object: Value, offset: Int, value: Value) {
-  @note_stored(@owner(object.place()), value)
-  @cells.set(object.place() + offset, value)
+  @put(@owner(object.place()), object.place() + offset, value)
 }
 
 pub fn Heap.shape(edit self, take keys: List<Symbol>) -> Shape {
@@ -130,14 +135,10 @@ pub fn Heap.blank_function(edit self, owner: RealmId, entry: Entry, captures: u3
 
 // The keys have to differ. They aren't given a shape, since shapes are never freed.
 pub fn Heap.new_record(edit self, owner: RealmId, fields: [Field]) -> Value {
-  record = @allocate(owner, :grown_record, 2 * fields.size, 1)
-  store = @blank_list(owner, 2 * fields.size)
-  for index, field in fields {
-    @fill(store, contents_offset + 2 * index, Value.small(u32(field.key)))
-    @fill(store, contents_offset + 2 * index + 1, field.value)
-  }
-
-  @fill(record, contents_offset, store)
+  record = @blank_list(owner, 0)
+  store = @blank_store(record, 2 * fields.size)
+  @attach_store(record, store, :grown_record, 0)
+  for field in fields { @add_field(owner, record, field) }
   record
 }
 
@@ -157,26 +158,34 @@ inline fn Heap.stored_contents(self, object: Value) -> Place {
   @cells.get(object.place() + contents_offset).place() + contents_offset
 }
 
+inline fn Heap.store_size(self, object: Value) -> Int {
+  detail_of(@cells.get(@stored_contents(object) - contents_offset))
+}
+
+// Makes a store for this object, and no other.
+inline fn Heap.blank_store(edit self, object: Value, size: Size) -> Value {
+  @allocate(@owner(object.place()), :list, size, size)
+}
+
+// Makes the object a grown one, whose contents are the first `count` of the store's values.
+inline fn Heap.attach_store(edit self, object: Value, store: Value, kind: Kind, count: Size) {
+  @cells.set(object.place(), layout.header(kind, count))
+  @cells.set(object.place() + contents_offset, store)
+}
+
 // Gives the object a new store with room to spare, which starts with a copy of these cells.
-fn Heap.move_to_store(edit self, object: Value, from: Place, count: Size) {
-  room = max((count * 4).clamp(8, small_store), count * 2)
-  store = @blank_list(@owner(object.place()), room)
+fn Heap.move_to_store(edit self, object: Value, kind: Kind, from: Place, count: Size) {
+  store = @blank_store(object, max((count * 4).clamp(8, small_store), count * 2))
   for index in 0..count {
     @cells.set(store.place() + contents_offset + index, @cells.get(from + index))
   }
 
-  @fill(object, contents_offset, store)
+  @attach_store(object, store, kind, count)
 }
 
-// Adds a value to a grown list's or record's store, which has `count` already.
-inline fn Heap.add_to_store(edit self, object: Value, kind: Kind, count: Size, value: Value) {
-  contents = @stored_contents(object)
-  if count == detail_of(@cells.get(contents - contents_offset)) {
-    @move_to_store(object, contents, count)
-  }
-
-  @cells.set(@stored_contents(object) + count, value)
-  @cells.set(object.place(), layout.header(kind, count + 1))
+// The object has to have cells for this many values.
+inline fn Heap.resize(edit self, object: Value, kind: Kind, count: Size) {
+  @cells.set(object.place(), layout.header(kind, count))
 }
 
 // ---- Functions
@@ -282,12 +291,10 @@ pub fn Heap.set(
   owner = @reach(user, subject)
   stored = @cross(value, user, owner)
   if @find_field(subject, key, edit hint) is some(at) {
-    @cells.set(at, stored)
+    @put(owner, at, stored)
   } else {
-    @add_field(subject, Field { key, value: stored })
+    @add_field(owner, subject, Field { key, value: stored })
   }
-
-  @note_stored(owner, stored)
 }
 
 // Returns the cell of a field's value. A hint must always be used with the same key.
@@ -312,26 +319,31 @@ inline fn Heap.find_field(self, record: Value, key: Symbol, edit hint: Hint) -> 
   first + 2 * Int(hint.position) + 1
 }
 
-fn Heap.add_field(edit self, record: Value, field: Field) {
+fn Heap.add_field(edit self, owner: RealmId, record: Value, field: Field) {
   if has_kind(@cells.get(record.place()), :record) { @drop_shape(record) }
   count = detail_of(@cells.get(record.place()))
-  @add_to_store(record, :grown_record, count, Value.small(u32(field.key)))
-  @add_to_store(record, :grown_record, count + 1, field.value)
+  if count + 2 > @store_size(record) {
+    @move_to_store(record, :grown_record, @stored_contents(record), count)
+  }
+
+  at = @stored_contents(record) + count
+  @put(owner, at, Value.small(u32(field.key)))
+  @put(owner, at + 1, field.value)
+  @resize(record, :grown_record, count + 2)
 }
 
 // Turns a record into a grown one, with room for four more fields.
 fn Heap.drop_shape(edit self, record: Value) {
   shape = detail_of(@cells.get(record.place()))
   count = @shapes[shape].size
-  store = @blank_list(@owner(record.place()), 2 * (count + 4))
+  store = @blank_store(record, 2 * (count + 4))
   for index, key in @shapes[shape] {
     at = store.place() + contents_offset + 2 * index
     @cells.set(at, Value.small(u32(key)))
     @cells.set(at + 1, @cells.get(record.place() + contents_offset + index))
   }
 
-  @cells.set(record.place(), layout.header(:grown_record, 2 * count))
-  @fill(record, contents_offset, store)
+  @attach_store(record, store, :grown_record, 2 * count)
 }
 
 // ---- Lists
@@ -349,10 +361,7 @@ pub fn Heap.set_item(edit self, user: RealmId, subject: Value, index: Value, val
   claim if fails { identical(self, old self) }
 
   owner = @reach(user, subject)
-  stored = @cross(value, user, owner)
-  at = @find_item(subject, index)
-  @cells.set(at, stored)
-  @note_stored(owner, stored)
+  @put(owner, @find_item(subject, index), @cross(value, user, owner))
 }
 
 pub fn Heap.push(edit self, user: RealmId, subject: Value, value: Value) fails Fault {
@@ -360,9 +369,7 @@ pub fn Heap.push(edit self, user: RealmId, subject: Value, value: Value) fails F
   claim if fails { identical(self, old self) }
 
   owner = @reach(user, subject)
-  stored = @cross(value, user, owner)
-  @append_item(subject, @list_header(subject), stored)
-  @note_stored(owner, stored)
+  @append_item(owner, subject, @list_header(subject), @cross(value, user, owner))
 }
 
 // Returns the number of a list's items, or of a text's bytes.
@@ -386,19 +393,28 @@ inline fn Heap.find_item(self, list: Value, index: Value) -> Place fails Fault {
   at + if has_kind(header, :list) { list.place() + contents_offset } else { @stored_contents(list) }
 }
 
-fn Heap.append_item(edit self, list: Value, header: Value, value: Value) {
+fn Heap.append_item(edit self, owner: RealmId, list: Value, header: Value, value: Value) {
   (size, first) = (detail_of(header), list.place() + contents_offset)
   if has_kind(header, :list) {
     // An empty list has a spare cell, and the newest object can grow where it is, unless its cells
     // would then be of two ages.
     if size == 0 or (first + size == @cells.top and first > @cells.survived_top) {
-      if size > 0 { _ = @cells.allocate(1) }
-      @cells.set(first + size, value)
-      return @cells.set(list.place(), layout.header(:list, size + 1))
+      if size > 0 { @add_cell() }
+      @put(owner, first + size, value)
+      return @resize(list, :list, size + 1)
     }
 
-    @move_to_store(list, first, size)
+    @move_to_store(list, :grown_list, first, size)
+  } else if size == @store_size(list) {
+    @move_to_store(list, :grown_list, @stored_contents(list), size)
   }
 
-  @add_to_store(list, :grown_list, size, value)
+  @put(owner, @stored_contents(list) + size, value)
+  @resize(list, :grown_list, size + 1)
+}
+
+// Gives the newest object another cell.
+inline fn Heap.add_cell(edit self) {
+  at = @cells.allocate(1)
+  @cells.narrow[at] = 0
 }
