@@ -63,7 +63,13 @@ pub fn Value.large(place: Size) -> Value { Value(place * 16 + large_tag) }
 pub inline fn Value.is_small(self) -> Bool { Int(self) & 1 == 0 }
 pub inline fn Value.is_local(self) -> Bool { Int(self) & 7 == local_tag }
 pub inline fn Value.is_wrapper(self) -> Bool { Int(self) & 7 == wrapper_tag }
-pub inline fn Value.is_object(self) -> Bool { Int(self) & 5 == local_tag }
+
+pub inline fn Value.is_object(self) -> Bool {
+  claim result == (@is_local() or @is_wrapper())
+
+  Int(self) & 5 == local_tag
+}
+
 pub inline fn Value.is_text(self) -> Bool { Int(self) & 7 == text_tag }
 pub inline fn Value.is_large(self) -> Bool { Int(self) & 15 == large_tag }
 
