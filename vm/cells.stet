@@ -63,6 +63,13 @@ pub inline fn Cells.get(self, at: Place) -> Value {
   if cell != spilled { Value(cell) } else { @pages[at >> page_bits][at & (page_size - 1)] }
 }
 
+// Like `get`, but a value that is spilled reads as `no_value`.
+pub inline fn Cells.peek(self, at: Place) -> Value {
+  claim result == if -(1 << 31) <= Int(@value(at)) < 1 << 31 { @value(at) } else { no_value }
+
+  Value(@narrow[at])
+}
+
 pub inline fn Cells.set(edit self, at: Place, value: Value) {
   claim @is_after_write(old self, at, value)
 

@@ -20,8 +20,13 @@ pub const captures_offset = contents_offset + 1
 
 pub inline fn header(kind: Kind, detail: Size) -> Value { Value.small(detail * 8 + Int(kind)) }
 pub inline fn has_kind(header: Value, kind: Kind) -> Bool { Int(header) & 15 == Int(kind) * 2 }
-pub inline fn is_any_list(header: Value) -> Bool { Int(header) & 13 == 0 }
 pub inline fn detail_of(header: Value) -> Int { Int(header) >> 4 }
+
+pub inline fn is_any_list(header: Value) -> Bool {
+  claim result == (has_kind(header, :list) or has_kind(header, :grown_list))
+
+  Int(header) & 13 == 0
+}
 
 pub inline fn with_one_more(header: Value) -> Value { header + 16 }
 
