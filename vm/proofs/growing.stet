@@ -21,3 +21,15 @@ spec fn Heap.differs_only_in_cells(self, before: Heap) -> Bool {
       if before.cells.is_on_dirty_card(at) { @cells.is_on_dirty_card(at) }
     }
 }
+
+proof fn writing_keeps_it_sound(before: Heap, after: Heap, written: Int, value: Value) {
+  require before.can_write(written, value), after.cells.is_after_write(before.cells, written, value)
+  require after.differs_only_in_cells(before), after.deeds == before.deeds
+
+  claim after.is_sound()
+
+  prove every at in 0..before.cells.top { after.is_sound_at(at) } by {
+    prove before.is_sound_at(at)
+    cases before.role(at)
+  }
+}
