@@ -39,6 +39,10 @@ pub spec fn Cells.value(self, at: Int) -> Value {
   if -(1 << 31) <= Int(wide) < 1 << 31 { no_value } else { wide }
 }
 
+pub spec fn Cells.agrees_below(self, end: Int, other: Cells) -> Bool {
+  every at in 0..end { @value(at) == other.value(at) }
+}
+
 pub spec fn Cells.is_on_dirty_card(self, at: Int) -> Bool { @is_dirty.get(at / card_size) == true }
 
 // This one cell has been given the value, and its card is marked if it needs to be.

@@ -212,10 +212,23 @@ pub fn Heap.blank_function(edit self, owner: RealmId, entry: Entry, captures: u3
 
 // The keys have to differ. They aren't given a shape, since shapes are never freed.
 pub fn Heap.new_record(edit self, owner: RealmId, fields: [Field]) -> Value {
+  spec is_fair = (old self).is_sound()
+    and (old self).is_live(owner)
+    and every field in fields { (old self).can_hold(owner, field.value) }
+
+  claim if is_fair { @has_made(old self, owner, result) }
+
   record = @blank_list(owner, 0)
   store = @blank_store(record, 2 * fields.size)
   @attach_store(record, store, :grown_record, 0)
-  for field in fields { @add_field(owner, record, field) }
+  for field in fields {
+    invariant if is_fair {
+      @has_made(old self, owner, record) and @is_a(record, :grown_record)
+    }
+
+    @add_field(owner, record, field)
+  }
+
   record
 }
 
@@ -243,15 +256,29 @@ const small_store = 64
 
 // Returns the first of the cells that hold a grown list's or record's contents.
 inline fn Heap.stored_contents(self, object: Value) -> Place {
-  @cells.get(object.place() + contents_offset).place() + contents_offset
-}
+  claim if @is_usable(object) and is_grown(@cells.value(object.place())) {
+    result == @first_cell(object)
+      and @item_count(object) <= @room(object)
+      and are_values(@deeds, @maker(object.place()), result, result + @room(object))
+  }
 
-inline fn Heap.store_size(self, object: Value) -> Int {
-  detail_of(@cells.get(@stored_contents(object) - contents_offset))
+  @cells.get(object.place() + contents_offset).place() + contents_offset
 }
 
 // Makes a store for this object, and no other.
 inline fn Heap.blank_store(edit self, object: Value, size: Size) -> Value {
+  claim if (old self).is_usable(object) {
+    (owner, first) = (@maker(object.place()), result.place() + contents_offset)
+    @is_sound()
+      and @keeps_cells(old self)
+      and result.is_local()
+      and result.place() == old @cells.top
+      and @role(result.place()) == :store_header(object.place() + contents_offset)
+      and @maker(result.place()) == owner
+      and @item_count(result) == size
+      and are_values(@deeds, owner, first, first + size)
+  }
+
   @allocate(
     @owner(object.place()),
     :list,
@@ -263,23 +290,113 @@ inline fn Heap.blank_store(edit self, object: Value, size: Size) -> Value {
 
 // Makes the object a grown one, whose contents are the first `count` of the store's values.
 inline fn Heap.attach_store(edit self, object: Value, store: Value, kind: Kind, count: Size) {
+  spec owner = (old self).maker(object.place())
+  spec link = object.place() + contents_offset
+  spec is_fair = (old self).is_usable(object)
+    and store.is_local()
+    and (old self).role(store.place()) == :store_header(link)
+    and (old self).maker(store.place()) == owner
+    and can_store(kind, count)
+    and count <= (old self).item_count(store)
+
+  claim if is_fair { @is_after_change(old self, owner) }
+
   @cells.set(object.place(), layout.header(kind, count))
   @cells.set(object.place() + contents_offset, store)
+  @deeds = proof_only(
+    if 0 <= link < @deeds.size {
+      @deeds.with_item_at(link, Deed { maker: owner, role: :link })
+    } else {
+      @deeds
+    }
+  )
+  prove if is_fair { (old self).is_sound_at(object.place()) }
+  prove every at in 0..@cells.top {
+    if is_fair { @is_sound_at(at) }
+  } by {
+    prove (old self).is_sound_at(at)
+    cases (old self).role(at)
+  }
 }
 
 // Gives the object a new store with room to spare, which starts with a copy of these cells.
 fn Heap.move_to_store(edit self, object: Value, kind: Kind, from: Place, count: Size) {
+  spec owner = (old self).maker(object.place())
+  spec is_fair = (old self).is_usable(object)
+    and can_store(kind, count)
+    and are_values(old @deeds, owner, from, from + count)
+
+  claim if is_fair {
+    @is_after_change(old self, owner)
+      and @is_a(object, kind)
+      and @room(object) >= count + 2
+      and every index in 0..count { @item_at(object, index) == (old @cells).value(from + index) }
+  }
+
   store = @blank_store(object, max((count * 4).clamp(8, small_store), count * 2))
+  first = store.place() + contents_offset
+  spec blank = self
   for index in 0..count {
-    @cells.set(store.place() + contents_offset + index, @cells.get(from + index))
+    invariant if is_fair { @is_sound() and @cells.agrees_below(first, blank.cells) }
+    invariant if is_fair {
+      every done in 0..index {
+        @cells.value(first + done) == (old @cells).value(from + done)
+      }
+    }
+
+    @write(first + index, @cells.get(from + index))
   }
 
   @attach_store(object, store, kind, count)
 }
 
+// Sees that a grown object has room for one or two more values, and returns the first's cell.
+inline fn Heap.make_room(edit self, object: Value, kind: Kind, count: Size, more: Size) -> Place {
+  claim if (old self).is_usable(object)
+      and (old self).is_a(object, kind)
+      and count == (old self).item_count(object)
+      and can_store(kind, count)
+      and more <= 2 {
+    @is_after_change(old self, @maker(object.place()))
+      and @is_a(object, kind)
+      and result == @first_cell(object) + count
+      and count + more <= @room(object)
+      and are_values(@deeds, @maker(object.place()), @first_cell(object), result + more)
+      and @role(object.place() + contents_offset) == :link
+      and @role(@first_cell(object) - contents_offset) != :value
+      and every index in 0..count { @item_at(object, index) == (old self).item_at(object, index) }
+  }
+
+  first = @stored_contents(object)
+  if count + more > detail_of(@cells.get(first - contents_offset)) {
+    @move_to_store(object, kind, first, count)
+  }
+
+  @stored_contents(object) + count
+}
+
 // The object has to have cells for this many values.
 inline fn Heap.resize(edit self, object: Value, kind: Kind, count: Size) {
+  spec first = object.place() + contents_offset
+  spec has_room = if kind == :list {
+    are_values(old @deeds, (old self).maker(object.place()), first, first + count)
+      and (count <= 1 or object.place() >= old @cells.survived_top)
+  } else {
+    can_store(kind, count) and count <= (old self).room(object)
+  }
+
+  spec is_fair = (old self).is_usable(object) and (old self).is_a(object, kind) and has_room
+
+  claim @cells.is_after_write(old @cells, object.place(), layout.header(kind, count))
+  claim if is_fair { @is_sound() }
+
   @cells.set(object.place(), layout.header(kind, count))
+  prove every at in 0..@cells.top {
+    if is_fair { @is_sound_at(at) }
+  } by {
+    prove (old self).is_sound_at(at)
+    cases (old self).role(at)
+  }
 }
 
 // ---- Functions
@@ -392,6 +509,12 @@ pub fn Heap.set(
 ) fails Fault {
   claim (fails Fault.disconnected) == (old self).is_cut(subject)
   claim if fails { identical(self, old self) }
+  claim if (old self).is_fair_use(user, subject) and (old self).can_hold(user, value) and succeeds {
+    owner = @maker(subject.place())
+    @is_after_change(old self, owner) and any at in 0..@cells.top {
+      @is_field(subject, key, at) and @cells.value(at) == @seen_by(owner, value)
+    }
+  }
 
   owner = @reach(user, subject)
   stored = @cross(value, user, owner)
@@ -411,6 +534,8 @@ inline fn Heap.find_field(self, record: Value, key: Symbol, edit hint: Hint) -> 
       every at in 0..@cells.top { not @is_field(record, key, at) }
     }
   }
+
+  claim never fails Fault.disconnected
 
   header = @cells.get(record.place())
   if has_kind(header, :record) {
@@ -440,13 +565,18 @@ inline fn Heap.find_field(self, record: Value, key: Symbol, edit hint: Hint) -> 
 }
 
 fn Heap.add_field(edit self, owner: RealmId, record: Value, field: Field) {
-  if has_kind(@cells.get(record.place()), :record) { @drop_shape(record) }
-  count = detail_of(@cells.get(record.place()))
-  if count + 2 > @store_size(record) {
-    @move_to_store(record, :grown_record, @stored_contents(record), count)
+  claim if (old self).can_change(owner, record, field.value)
+      and ((old self).is_a(record, :record) or (old self).is_a(record, :grown_record)) {
+    last = @first_cell(record) + @item_count(record) - 1
+    @is_after_change(old self, owner)
+      and @is_a(record, :grown_record)
+      and @is_field(record, field.key, last)
+      and @cells.value(last) == field.value
   }
 
-  at = @stored_contents(record) + count
+  if has_kind(@cells.get(record.place()), :record) { @drop_shape(record) }
+  count = detail_of(@cells.get(record.place()))
+  at = @make_room(record, :grown_record, count, 2)
   @put(owner, at, Value.small(u32(field.key)))
   @put(owner, at + 1, field.value)
   @resize(record, :grown_record, count + 2)
@@ -454,13 +584,38 @@ fn Heap.add_field(edit self, owner: RealmId, record: Value, field: Field) {
 
 // Turns a record into a grown one, with room for four more fields.
 fn Heap.drop_shape(edit self, record: Value) {
+  spec is_fair = (old self).is_usable(record) and (old self).is_a(record, :record)
+
+  claim if is_fair {
+    @is_after_change(old self, @maker(record.place())) and @is_a(record, :grown_record)
+  }
+
   shape = detail_of(@cells.get(record.place()))
   count = @shapes[shape].size
+  first = record.place() + contents_offset
+  prove if is_fair { @is_sound_at(record.place()) }
+  prove if is_fair {
+    are_values(@deeds, @maker(record.place()), first, first + count)
+  }
+
   store = @blank_store(record, 2 * (count + 4))
-  for index, key in @shapes[shape] {
+  spec blank = self
+  for index in 0..count {
+    invariant if is_fair {
+      @is_sound() and @cells.agrees_below(store.place() + contents_offset, blank.cells)
+    }
+
     at = store.place() + contents_offset + 2 * index
-    @cells.set(at, Value.small(u32(key)))
-    @cells.set(at + 1, @cells.get(record.place() + contents_offset + index))
+    key = Value.small(u32(@shapes[shape][index]))
+    prove if is_fair { @can_write(at, key) }
+    @write(at, key)
+    prove if is_fair {
+      @is_value_of(@maker(record.place()), first + index) and @is_sound_at(first + index)
+    }
+
+    value = @cells.get(first + index)
+    prove if is_fair { @can_write(at + 1, value) }
+    @write(at + 1, value)
   }
 
   @attach_store(record, store, :grown_record, 2 * count)
@@ -498,6 +653,10 @@ pub fn Heap.set_item(edit self, user: RealmId, subject: Value, index: Value, val
 pub fn Heap.push(edit self, user: RealmId, subject: Value, value: Value) fails Fault {
   claim (fails Fault.disconnected) == (old self).is_cut(subject)
   claim if fails { identical(self, old self) }
+  claim if (old self).is_fair_use(user, subject) and (old self).can_hold(user, value) and succeeds {
+    owner = @maker(subject.place())
+    @is_after_change(old self, owner) and @has_appended(old self, subject, @seen_by(owner, value))
+  }
 
   owner = @reach(user, subject)
   @append_item(owner, subject, @list_header(subject), @cross(value, user, owner))
@@ -535,27 +694,88 @@ inline fn Heap.find_item(self, list: Value, index: Value) -> Place fails Fault {
 }
 
 fn Heap.append_item(edit self, owner: RealmId, list: Value, header: Value, value: Value) {
+  spec is_fair = (old self).can_change(owner, list, value)
+    and header == (old @cells).value(list.place())
+    and is_any_list(header)
+
+  claim if is_fair {
+    @is_after_change(old self, owner) and @has_appended(old self, list, value)
+  }
+
   (size, first) = (detail_of(header), list.place() + contents_offset)
   if has_kind(header, :list) {
     // An empty list has a spare cell, and the newest object can grow where it is, unless its cells
     // would then be of two ages.
     if size == 0 or (first + size == @cells.top and first > @cells.survived_top) {
-      if size > 0 { @add_cell() }
-      @put(owner, first + size, value)
-      return @resize(list, :list, size + 1)
+      return @append_in_place(owner, list, size, value)
+    }
+
+    prove if is_fair {
+      @is_sound_at(list.place()) and are_values(@deeds, owner, first, first + size)
     }
 
     @move_to_store(list, :grown_list, first, size)
-  } else if size == @store_size(list) {
-    @move_to_store(list, :grown_list, @stored_contents(list), size)
   }
 
-  @put(owner, @stored_contents(list) + size, value)
+  prove if is_fair {
+    @is_after_change(old self, owner) and @is_a(list, :grown_list) and @item_count(list) == size
+  }
+
+  prove if is_fair {
+    every index in 0..size { @item_at(list, index) == (old self).item_at(list, index) }
+  }
+
+  at = @make_room(list, :grown_list, size, 1)
+  spec roomy = self
+  prove if is_fair {
+    @is_after_change(old self, owner) and @is_value_of(owner, at)
+  }
+
+  @put(owner, at, value)
+  prove if is_fair {
+    @is_usable(list) and @is_a(list, :grown_list) and size < @room(list)
+  }
+
   @resize(list, :grown_list, size + 1)
+  prove if is_fair { @first_cell(list) == roomy.first_cell(list) }
+  prove if is_fair {
+    every index in 0..size { @item_at(list, index) == roomy.item_at(list, index) }
+  }
+}
+
+inline fn Heap.append_in_place(edit self, owner: RealmId, list: Value, size: Size, value: Value) {
+  spec first = list.place() + contents_offset
+  spec is_fair = (old self).can_change(owner, list, value)
+    and (old self).is_a(list, :list)
+    and size == (old self).item_count(list)
+    and (size == 0 or (first + size == old @cells.top and first > old @cells.survived_top))
+
+  claim if is_fair {
+    @is_after_change(old self, owner) and @has_appended(old self, list, value)
+  }
+
+  prove if is_fair {
+    @is_sound_at(list.place()) and @length(list.place()) == contents_offset + max(size, 1)
+  }
+
+  if size > 0 { @add_cell(owner) }
+  prove if is_fair {
+    @is_sound() and are_values(@deeds, owner, first, first + size + 1)
+  }
+
+  @put(owner, list.place() + contents_offset + size, value)
+  prove if is_fair { @is_usable(list) and @is_a(list, :list) }
+  @resize(list, :list, size + 1)
 }
 
 // Gives the newest object another cell.
-inline fn Heap.add_cell(edit self) {
+inline fn Heap.add_cell(edit self, _owner: RealmId) {
+  claim if (old self).is_sound() {
+    @is_sound() and @keeps_cells(old self) and @is_value_of(_owner, old @cells.top)
+  }
+
   at = @cells.allocate(1)
-  @cells.narrow[at] = 0
+  @cells.set(at, Value.small(0))
+  @deeds = proof_only(@deeds + [Deed { maker: _owner, role: :value }])
+  proof if (old self).is_sound() { earlier_cells_stay_sound(old self, self) }
 }

@@ -18,7 +18,13 @@ pub type Kind =
 
 pub const captures_offset = contents_offset + 1
 
-pub inline fn header(kind: Kind, detail: Size) -> Value { Value.small(detail * 8 + Int(kind)) }
+pub inline fn header(kind: Kind, detail: Size) -> Value {
+  claim result.is_small() and Int(result) >= 0 and detail_of(result) == detail
+  claim every other: Kind { has_kind(result, other) == (other == kind) }
+
+  Value.small(detail * 8 + Int(kind))
+}
+
 pub inline fn has_kind(header: Value, kind: Kind) -> Bool { Int(header) & 15 == Int(kind) * 2 }
 pub inline fn detail_of(header: Value) -> Int { Int(header) >> 4 }
 
