@@ -84,6 +84,7 @@ pub inline fn Cells.set(edit self, at: Place, value: Value) {
 // Like `set`, but it returns false rather than make a page.
 pub inline fn Cells.set_in_place(edit self, at: Place, value: Value) -> Bool {
   claim if result { @is_after_write(old self, at, value) } else { identical(self, old self) }
+  claim if result { identical(self, (old self).after_set(at, value)) }
 
   cell = i32.wrap(Int(value))
   if Value(cell) == value {
@@ -97,6 +98,13 @@ pub inline fn Cells.set_in_place(edit self, at: Place, value: Value) -> Bool {
 
   @note_write(at, value)
   true
+}
+
+// For claims, which can't call `set` itself.
+pub fn Cells.after_set(self, at: Place, value: Value) -> Cells {
+  var cells = self
+  cells.set(at, value)
+  cells
 }
 
 inline fn Cells.note_write(edit self, at: Place, value: Value) {
