@@ -58,6 +58,22 @@ pub data Call {
   arguments: [Register; max_moved],
 }
 
+// The caller's register that has the value for one of the callee's.
+pub spec fn Call.source(self, register: Int) -> Int {
+  if register == 0 {
+    @function
+  } else if 1 <= register <= max_moved {
+    @arguments[register - 1]
+  } else {
+    @window + register
+  }
+}
+
+// Moving one argument doesn't overwrite a later one. The compiler sees to this.
+pub spec fn Call.keeps_its_sources(self) -> Bool {
+  every register in 1..=Int(@count) { not @window <= @source(register) < @window + register }
+}
+
 // Visits the callee's register for each argument, and the caller's that has it now.
 pub inline fn Call.each_argument(self, visit: fn(Int, Int)) {
   for index in 0..max_moved {
