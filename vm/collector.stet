@@ -172,18 +172,15 @@ simd fn Heap.compact(edit self, edit survivors: Survivors) {
   survivors.objects.count_gaps()
   survivors.blobs.count_gaps()
 
-  var top: Int = survivors.objects.start
-  survivors.objects.each(from => {
+  top = survivors.objects.each((from, to) => {
     cell = @cells.narrow[from]
     if Value(cell).is_small() {
-      @cells.narrow[top] = cell
+      @cells.narrow[to] = cell
     } else if cell != spilled {
-      @cells.narrow[top] = i32(Int(survivors.moved(Value(cell))))
+      @cells.narrow[to] = i32(Int(survivors.moved(Value(cell))))
     } else {
-      @cells.set(top, survivors.moved(@cells.get(from)))
+      @cells.set(to, survivors.moved(@cells.get(from)))
     }
-
-    top += 1
   })
 
   @cells.truncate(top)
