@@ -111,6 +111,11 @@ inline fn Cells.note_write(edit self, at: Place, value: Value) {
   if not value.is_small() and at < @old_top { @is_dirty[at >> card_bits] = true }
 }
 
+// Where a card's old cells start and end.
+pub inline fn Cells.card_range(self, card: Size) -> (Place, Place) {
+  (card * card_size, min((card + 1) * card_size, @old_top))
+}
+
 fn Cells.spill(edit self, at: Place, value: Value) {
   @pages.grow_to(at / page_size + 1, [])
   edit page = @pages[at / page_size]

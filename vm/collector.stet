@@ -54,27 +54,9 @@ pub inline fn Survivors.moved(self, value: Value) -> Value {
 // Frees all that the roots don't lead to. The caller then has to move each value that it holds.
 // `other_work` counts what else the caller goes through in a collection.
 pub fn Heap.collect(edit self, extent: Extent, roots: [Root], other_work: Size) -> Survivors {
-  if extent == :all {
-    (@cells.old_top, @blobs.old_top) = (0, 0)
-    @cells.is_dirty.clear()
-  }
-
-  var dirty = List<(Place, Place)>()
-  for card, is_dirty in @cells.is_dirty {
-    if is_dirty {
-      dirty.push((card * card_size, min((card + 1) * card_size, @cells.old_top)))
-    }
-  }
-
-  var survivors = Survivors {
-    objects: Marks(@cells.old_top, @cells.top),
-    blobs: Marks(@blobs.old_top, @blobs.top()),
-  }
-
-  held = roots.filter_map(root => @mark(edit survivors, root.value))
-  @mark_from(edit survivors, held + dirty.reversed())
+  var survivors = @find_survivors(extent, roots)
   @compact(edit survivors)
-  @age(survivors, dirty)
+  @age(survivors)
 
   // Roots and past realms take time to go through too, so they slow the pace.
   work = @bytes_used() + (roots.size + @connected.size + other_work) * 8
@@ -85,11 +67,100 @@ pub fn Heap.collect(edit self, extent: Extent, roots: [Root], other_work: Size) 
   survivors
 }
 
+// Marks the roots' objects, and whatever a marked or old cell refers to.
+fn Heap.find_survivors(edit self, extent: Extent, roots: [Root]) -> Survivors {
+  spec is_fair = (old self).is_sound() and (old self).can_hold_all(roots)
+
+  claim if is_fair {
+    @is_fully_marked(result.objects) and @has_only_trimmed(old self)
+  }
+
+  claim if is_fair {
+    every root in roots { is_kept(result.objects, root.value) }
+  }
+
+  if extent == :all { @make_all_young() }
+
+  var survivors = Survivors {
+    objects: Marks(@cells.old_top, @cells.top),
+    blobs: Marks(@blobs.old_top, @blobs.top()),
+  }
+
+  // The last range is looked at first, so the dirty cards come before the roots.
+  var pending = List<(Place, Place)>()
+  for index, root in roots {
+    invariant if is_fair {
+      @is_marking(survivors.objects) and @has_only_trimmed(old self)
+    }
+
+    invariant if is_fair {
+      @is_traced_from(@cells.old_top, survivors.objects, pending, 0, 0)
+    }
+
+    invariant if is_fair {
+      every done in 0..index { is_kept(survivors.objects, roots[done].value) }
+    }
+
+    if @mark(edit survivors, root.value) is some(contents) { pending.push(contents) }
+  }
+
+  for card in reverse 0..@cells.is_dirty.size {
+    invariant if is_fair {
+      @is_traced_from(min(card * card_size, @cells.old_top), survivors.objects, pending, 0, 0)
+    }
+
+    if @cells.is_dirty[card] { pending.push(@cells.card_range(card)) }
+  }
+
+  @mark_from(edit survivors, pending)
+  survivors
+}
+
+inline fn Heap.make_all_young(edit self) {
+  claim if (old self).is_sound() { @is_sound() and @keeps_cells(old self) }
+
+  (@cells.old_top, @blobs.old_top) = (0, 0)
+  @cells.is_dirty.clear()
+  prove @cells.agrees_below(@cells.top, old @cells)
+  prove every at in 0..@cells.top {
+    if (old self).is_sound() { @is_sound_at(at) }
+  } by {
+    prove (old self).is_sound_at(at)
+    cases (old self).role(at)
+  }
+}
+
 // Marks all that these ranges of cells lead to.
 simd fn Heap.mark_from(edit self, edit survivors: Survivors, take pending: List<(Place, Place)>) {
+  spec is_fair = (old self).is_marking(old survivors.objects)
+    and (old self).is_traced_from(0, old survivors.objects, old pending, 0, 0)
+
+  claim if is_fair {
+    @is_fully_marked(survivors.objects)
+      and @has_only_trimmed(old self)
+      and survivors.objects.includes(old survivors.objects)
+  }
+
   while pending.pop() is some(range) {
+    invariant if is_fair {
+      @is_marking(survivors.objects)
+        and @has_only_trimmed(old self)
+        and survivors.objects.includes(old survivors.objects)
+    }
+
+    invariant if is_fair { @is_traced_from(0, survivors.objects, pending, 0, 0) }
+
     var (at, end) = range
     while at < end {
+      invariant if is_fair {
+        @is_marking(survivors.objects)
+          and @has_only_trimmed(old self)
+          and survivors.objects.includes(old survivors.objects)
+      }
+
+      invariant if is_fair { @is_traced_from(0, survivors.objects, pending, at, end) }
+
+      proof if is_fair { refers_to_an_object(self, at) }
       value = @cells.get(at)
       at += 1
       if value.is_small() { continue }
@@ -102,27 +173,7 @@ simd fn Heap.mark_from(edit self, edit survivors: Survivors, take pending: List<
 
 // If the value is an object that wasn't marked yet, returns the range of its contents.
 inline fn Heap.mark(edit self, edit survivors: Survivors, value: Value) -> (Place, Place)? {
-  if value.is_object() {
-    place = value.place()
-    if survivors.objects.has(place) { return none }
-
-    // A disconnected realm's object loses its contents. It keeps a place and an owner, so that its
-    // wrappers still fail, and are never confused with another's.
-    if not @is_connected(@owner(place)) {
-      survivors.objects.add(place, contents_offset)
-      return none
-    }
-
-    header = @cells.get(place)
-    if has_kind(header, :grown_list) or has_kind(header, :grown_record) {
-      @trim_store(survivors.objects, value, detail_of(header))
-    }
-
-    size = @cell_count(header)
-    survivors.objects.add(place, size)
-    return (place + contents_offset, place + size)
-  }
-
+  if value.is_object() { return @mark_object(edit survivors.objects, value) }
   if value.is_text() or value.is_large() {
     place = if value.is_text() { value.place() } else { value.large_place() }
     if not survivors.blobs.has(place) { survivors.blobs.add(place, @blobs.units(place)) }
@@ -131,26 +182,88 @@ inline fn Heap.mark(edit self, edit survivors: Survivors, value: Value) -> (Plac
   none
 }
 
+inline fn Heap.mark_object(edit self, edit marks: Marks, object: Value) -> (Place, Place)? {
+  spec is_fair = (old self).is_marking(old marks) and (old self).starts_object(object.place())
+
+  claim if is_fair {
+    (start, end) = result else (0, 0)
+    @is_marking(marks)
+      and @has_only_trimmed(old self)
+      and marks.includes(old marks)
+      and marks.is_marked(object.place())
+      and 0 <= start
+      and end <= @cells.top
+      and every at in 0..@cells.top {
+        if marks.is_marked(at) and @cells.value(at).is_object() {
+          (old marks).is_marked(at) or start <= at < end
+        }
+      }
+  }
+
+  place = object.place()
+  if marks.has(place) { return none }
+  prove if is_fair { @is_sound_at(place) and @is_sound_at(place + owner_offset) }
+
+  // A disconnected realm's object loses its contents. It keeps a place and an owner, so that its
+  // wrappers still fail, and are never confused with another's.
+  if not @is_connected(@owner(place)) {
+    marks.add(place, contents_offset)
+    proof if is_fair { marks_one_object(self, old marks, marks, place) }
+    return none
+  }
+
+  header = @cells.get(place)
+  if has_kind(header, :grown_list) or has_kind(header, :grown_record) {
+    @trim_store(marks, object, detail_of(header))
+  }
+
+  size = @cell_count(header)
+  marks.add(place, size)
+  proof if is_fair { marks_one_object(self, old marks, marks, place) }
+  (place + contents_offset, place + size)
+}
+
 inline fn Heap.trim_store(edit self, marks: Marks, object: Value, used: Int) {
+  spec is_fair = (old self).is_marking(marks)
+    and (old self).is_usable(object)
+    and is_grown((old @cells).value(object.place()))
+    and used == (old self).item_count(object)
+
+  claim if is_fair { @is_marking(marks) and @has_only_trimmed(old self) }
+
   store = @stored_contents(object) - contents_offset
-  if used < small_store and not marks.has(store) { @cells.set(store, layout.header(:list, used)) }
+  if used >= small_store or marks.has(store) { return }
+  prove if is_fair {
+    @is_sound_at(object.place()) and @is_sound_at(object.place() + contents_offset)
+  }
+
+  prove if is_fair {
+    @role(store) == :store_header(object.place() + contents_offset) and @is_sound_at(store)
+  }
+
+  @cells.set(store, layout.header(:list, used))
+  prove every at in 0..@cells.top {
+    if is_fair { @is_sound_at(at) }
+  } by {
+    prove (old self).is_sound_at(at)
+    cases (old self).role(at)
+  }
 }
 
 inline fn Heap.cell_count(self, header: Value) -> Int {
+  claim if Int(header) >= 0 { result == full_length(@shapes, header) }
+
   if has_kind(header, :record) { return cells_for(@shapes[detail_of(header)].size) }
   if has_kind(header, :list) { return cells_for(detail_of(header)) }
   cells_for(if has_kind(header, :function) { 1 + capture_count(header) } else { 1 })
 }
 
 // Moves what the dirty cards refer to, and makes old whatever has now survived twice.
-simd fn Heap.age(edit self, survivors: Survivors, dirty: [(Place, Place)]) {
+simd fn Heap.age(edit self, survivors: Survivors) {
   edit cells = @cells
-  cells.old_top = cells.survived_top - survivors.objects.distance(cells.survived_top)
-  cells.survived_top = cells.top
-  @blobs.old_top = @blobs.survived_top - survivors.blobs.distance(@blobs.survived_top)
-  @blobs.survived_top = @blobs.top()
-
-  for (start, end) in dirty {
+  for card in 0..cells.is_dirty.size {
+    if not cells.is_dirty[card] { continue }
+    (start, end) = cells.card_range(card)
     var has_young = false
     for at in start..end {
       value = cells.get(at)
@@ -160,8 +273,13 @@ simd fn Heap.age(edit self, survivors: Survivors, dirty: [(Place, Place)]) {
       }
     }
 
-    cells.is_dirty[start / card_size] = has_young
+    cells.is_dirty[card] = has_young
   }
+
+  cells.old_top = cells.survived_top - survivors.objects.distance(cells.survived_top)
+  cells.survived_top = cells.top
+  @blobs.old_top = @blobs.survived_top - survivors.blobs.distance(@blobs.survived_top)
+  @blobs.survived_top = @blobs.top()
 
   // The next collection finds out which of the newly old cards are clean.
   cells.is_dirty.truncate(survivors.objects.start / card_size)

@@ -18,6 +18,18 @@ pub spec fn Marks.is_marked(self, place: Int) -> Bool {
   offset < 0 or (@blocks.get(offset / 64) is some(block) and has_bit(block.bits, offset % 64))
 }
 
+pub spec fn Marks.includes(self, earlier: Marks) -> Bool {
+  every place: Int {
+    if earlier.is_marked(place) { @is_marked(place) }
+  }
+}
+
+pub spec fn Marks.ends_by(self, end: Int) -> Bool {
+  every place: Int {
+    if @is_marked(place) { place < end }
+  }
+}
+
 // Where a place will be, which is the number of marked places before it.
 pub spec fn Marks.rank(self, place: Int) -> Int {
   opaque
