@@ -45,6 +45,8 @@ inline fn Survivors.covers(self, value: Value) -> Bool {
 
 // What a value that survived has become.
 pub inline fn Survivors.moved(self, value: Value) -> Value {
+  claim if @objects.is_counted() { is_moved(@objects, value, result) }
+
   if value.is_object() { return value.moved_down(@objects.distance(value.place())) }
   if value.is_text() { return value.moved_down(@blobs.distance(value.place())) }
   if not value.is_large() { return value }
@@ -54,8 +56,22 @@ pub inline fn Survivors.moved(self, value: Value) -> Value {
 // Frees all that the roots don't lead to. The caller then has to move each value that it holds.
 // `other_work` counts what else the caller goes through in a collection.
 pub fn Heap.collect(edit self, extent: Extent, roots: [Root], other_work: Size) -> Survivors {
+  spec is_fair = (old self).is_sound() and (old self).can_hold_all(roots)
+
+  claim if is_fair { @is_sound() and @is_after_collection(old self, result) }
+  claim if is_fair {
+    every root in roots { result.keeps(root.value) }
+  }
+
   var survivors = @find_survivors(extent, roots)
-  @compact(edit survivors)
+  survivors.objects.count_gaps()
+  survivors.blobs.count_gaps()
+  spec marked = self
+  prove if is_fair { @is_fully_marked(survivors.objects) }
+  proof if is_fair { can_be_moved(self, survivors.objects) }
+  @compact_cells(survivors)
+  @compact_blobs(survivors)
+  @update_cards(survivors)
   @age(survivors)
 
   // Roots and past realms take time to go through too, so they slow the pace.
@@ -64,6 +80,7 @@ pub fn Heap.collect(edit self, extent: Extent, roots: [Root], other_work: Size) 
   if extent == :all { @collect_all_above = @bytes_used() + allowance }
   @collect_above = min(@bytes_used() + @pace.young_allowance(allowance), @collect_all_above)
   @cells.trim(allowance)
+  proof if is_fair { moving_keeps_it_sound(marked, self, survivors.objects) }
   survivors
 }
 
@@ -258,14 +275,43 @@ inline fn Heap.cell_count(self, header: Value) -> Int {
   cells_for(if has_kind(header, :function) { 1 + capture_count(header) } else { 1 })
 }
 
-// Moves what the dirty cards refer to, and makes old whatever has now survived twice.
-simd fn Heap.age(edit self, survivors: Survivors) {
+// Moves what the dirty cards refer to. A card is clean if none of that was young.
+simd fn Heap.update_cards(edit self, survivors: Survivors) {
+  spec marks = survivors.objects
+  spec is_fair =
+    marks.is_counted() and marks.start == old @cells.old_top and remembers_young(old @cells)
+
+  claim if is_fair {
+    has_updated(marks, old @cells, @cells, marks.start) and are_carded(marks, @cells, marks.start)
+  }
+
+  claim @cells.narrow.size == old @cells.narrow.size
+
   edit cells = @cells
+  spec before = cells
   for card in 0..cells.is_dirty.size {
+    spec done = min(card * card_size, marks.start)
+
+    invariant cells.narrow.size == before.narrow.size
+      and cells.is_dirty.size == before.is_dirty.size
+    invariant if is_fair {
+      has_updated(marks, before, cells, done) and are_carded(marks, cells, done)
+    }
+
     if not cells.is_dirty[card] { continue }
     (start, end) = cells.card_range(card)
     var has_young = false
     for at in start..end {
+      invariant cells.narrow.size == before.narrow.size
+        and cells.is_dirty.size == before.is_dirty.size
+      invariant if is_fair {
+        has_updated(marks, before, cells, min(at, end)) and are_carded(marks, cells, done)
+      }
+
+      invariant if is_fair and not has_young {
+        every seen in start..at { not is_young(cells.value(seen), marks.start) }
+      }
+
       value = cells.get(at)
       if survivors.covers(value) {
         cells.set(at, survivors.moved(value))
@@ -273,9 +319,23 @@ simd fn Heap.age(edit self, survivors: Survivors) {
       }
     }
 
+    spec updated = cells
     cells.is_dirty[card] = has_young
+    prove cells.agrees_below(cells.narrow.size, updated)
+  }
+}
+
+// Makes old whatever has now survived twice.
+fn Heap.age(edit self, survivors: Survivors) {
+  spec marks = survivors.objects
+
+  claim @cells.agrees_below(@cells.top, old @cells) and @cells.survived_top == @cells.top
+  claim if marks.is_counted() { @cells.old_top == marks.rank(old @cells.survived_top) }
+  claim if are_carded(marks, old @cells, marks.start) {
+    are_carded(marks, @cells, min(@cells.old_top, @cells.top))
   }
 
+  edit cells = @cells
   cells.old_top = cells.survived_top - survivors.objects.distance(cells.survived_top)
   cells.survived_top = cells.top
   @blobs.old_top = @blobs.survived_top - survivors.blobs.distance(@blobs.survived_top)
@@ -286,23 +346,66 @@ simd fn Heap.age(edit self, survivors: Survivors) {
   cells.is_dirty.grow_to(cells.old_top.ceil_div(card_size), true)
 }
 
-simd fn Heap.compact(edit self, edit survivors: Survivors) {
-  survivors.objects.count_gaps()
-  survivors.blobs.count_gaps()
+simd fn Heap.compact_cells(edit self, survivors: Survivors) {
+  spec marks = survivors.objects
+  spec is_fair =
+    marks.is_counted() and marks.ends_by(old @cells.top) and are_written(old @cells, old @cells.top)
 
+  claim if is_fair {
+    @cells.top == marks.rank(old @cells.top) and has_slid(marks, old @cells, @cells, @cells.top)
+  }
+
+  claim @deeds == moved_deeds(marks, old @deeds, old @deeds.size)
+  claim @cells.narrow.size == old @cells.narrow.size
+  claim every at in 0..@cells.old_top {
+    if (old @cells).is_on_dirty_card(at) { @cells.is_on_dirty_card(at) }
+  }
+
+  spec before = @cells
   top = survivors.objects.each((from, to) => {
-    cell = @cells.narrow[from]
-    if Value(cell).is_small() {
-      @cells.narrow[to] = cell
-    } else if cell != spilled {
-      @cells.narrow[to] = i32(Int(survivors.moved(Value(cell))))
-    } else {
-      @cells.set(to, survivors.moved(@cells.get(from)))
+    invariant @cells.narrow.size == before.narrow.size
+    invariant every at in 0..@cells.old_top {
+      if before.is_on_dirty_card(at) { @cells.is_on_dirty_card(at) }
     }
+
+    invariant if is_fair { has_slid(marks, before, @cells, to) }
+    invariant if is_fair {
+      every at in to..before.top { @cells.value(at) == before.value(at) }
+    }
+
+    prove marks.is_marked(from) and marks.rank(from) == to and from >= marks.start
+    prove every other in 0..before.top {
+      if marks.is_marked(other) and marks.rank(other) == to { other == from }
+    } by {
+      keeps_order(marks, other, from)
+      keeps_order(marks, from, other)
+    }
+
+    move_cell(edit @cells, survivors, from, to)
   })
 
   @cells.truncate(top)
+  @deeds = proof_only(moved_deeds(marks, @deeds, @deeds.size))
+}
 
+inline fn move_cell(edit cells: Cells, survivors: Survivors, from: Place, to: Place) {
+  claim cells.narrow.size == old cells.narrow.size
+  claim every at in 0..cells.narrow.size { at == to or cells.value(at) == (old cells).value(at) }
+  claim if survivors.objects.is_counted() and (old cells).value(from) != no_value {
+    is_moved(survivors.objects, (old cells).value(from), cells.value(to))
+  }
+
+  cell = cells.narrow[from]
+  if Value(cell).is_small() {
+    cells.narrow[to] = cell
+  } else if cell != spilled {
+    cells.narrow[to] = i32(Int(survivors.moved(Value(cell))))
+  } else {
+    cells.set(to, survivors.moved(cells.get(from)))
+  }
+}
+
+simd fn Heap.compact_blobs(edit self, survivors: Survivors) {
   edit bytes = @blobs.bytes
   var end = survivors.blobs.start * unit_bytes
   survivors.blobs.each_run((from, count) => {

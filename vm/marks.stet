@@ -133,6 +133,10 @@ inline fn zeros_below(bits: u64, bit: Bit) -> Int {
 // Visits the marked places from `start` on, in order, each with the place that it moves to. Returns
 // the first place that is then free.
 pub inline fn Marks.each(self, visit: fn(Place, Place)) -> Place {
+  claim every end: Size {
+    if @ends_by(end) { result == @rank(end) }
+  }
+
   var to: Int = @start
   for index, block in @blocks {
     invariant to == @rank(@start + index * 64)
@@ -151,6 +155,13 @@ pub inline fn Marks.each(self, visit: fn(Place, Place)) -> Place {
     }
 
     proof finds_the_next_mark(self, index, done, bits)
+  }
+
+  spec last = @start + @blocks.size * 64
+  prove every end: Size {
+    if @ends_by(end) { @rank(last) == @rank(end) }
+  } by {
+    moves_runs(self, min(last, end), max(last, end), false)
   }
 
   to
