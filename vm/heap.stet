@@ -6,7 +6,7 @@ part collector
 part holders
 part shortcuts
 part soundness
-part proofs/full_operations
+part proofs/census, proofs/full_operations
 part proofs/growing
 part proofs/marking, proofs/moving
 
