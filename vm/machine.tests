@@ -1,6 +1,8 @@
+import random
 import ../syntax { Definition, Expr, assign, bool, define, give, global, int, name, nil }
 import ../syntax { attempt, closure, let, list, record, repeat_while, text, throw, variable, when }
 import ./compiler
+import ../tests/random_programs { Kind, function_names, random_program }
 
 // A result that isn't an object or a text.
 type Plain = nil | bool(Bool) | int(Int) | fault(Fault)
@@ -318,4 +320,140 @@ test "the scout foresees each read of a large list, wherever the program keeps i
   function = machine.global(realm, "main") else panic("it is defined")
   expect machine.plain_result(function, [items]) == :int(indexes.sum())
   expect machine.forecast.expected() == indexes.map(at => items.place() + contents_offset + at)
+}
+
+// ---- Random programs, an instruction at a time. This checks what the proofs take for granted.
+
+fn Machine.cell_of(self, object: Value, offset: Int) -> Value {
+  Value(@heap.narrow_cells()[object.place() + offset])
+}
+
+fn Machine.expect_can_hold(self, holder: RealmId, value: Value) {
+  expect value != membrane.no_value
+  if not value.is_object() { return }
+  expect @cell_of(value, 0).is_small() and @cell_of(value, layout.owner_offset).is_small()
+  expect value.is_local() == (@heap.owner(value.place()) == holder)
+}
+
+// The registers whose values an instruction gives to the heap, or to another realm.
+fn shared_registers(instruction: Instruction) -> List<Int> {
+  var registers = List<Int>()
+  match instruction {
+    :make_record(_, sources, _) | :make_list(_, sources) =>
+      sources.each((_, from) => registers.push(from))
+    :get_field(_, a, _, _) | :size(_, a) | :give(a) | :throw(a) => registers = [a]
+    :fill(a, b, _) | :set_field(a, b, _, _) | :get_item(_, a, b) | :push(a, b) => registers = [a, b]
+    :set_item(a, b, c) => registers = [a, b, c]
+    :get_captured(_, _) => registers = [0]
+    :call(call) | :call_known(call, _) => {
+      if instruction is :call(_) { registers.push(call.function) }
+      call.each_argument((to, from) => {
+        expect not call.window <= from < call.window + to
+        registers.push(from)
+      })
+    }
+    else => {}
+  }
+
+  registers
+}
+
+fn Machine.expect_fair_instruction(self, frame: Frame) {
+  (instruction, window) = (@code.items[frame.next], @stack[frame.base..])
+  App { code, globals, .. } = @apps[u32(frame.realm)]
+  expect code.start <= frame.next < code.start + code.size
+  for register in shared_registers(instruction) { @expect_can_hold(frame.realm, window[register]) }
+  match instruction {
+    :get_global(_, index) | :set_global(index, _) =>
+      expect globals.start <= index < globals.start + globals.size
+    :get_captured(_, index) =>
+      expect window[0].is_local() and index < layout.capture_count(@cell_of(window[0], 0))
+    :fill(object, _, offset) => expect window[object].is_local() and offset >= contents_offset
+    :repeat(_, used) => @expect_fair_roots(frame, used)
+    :call(call) | :call_known(call, _) => @expect_fair_roots(frame, call.window)
+    else => {}
+  }
+}
+
+fn Machine.expect_fair_roots(self, frame: Frame, used: Size) {
+  for Root { holder, value } in @roots(frame, used) { @expect_can_hold(holder, value) }
+}
+
+// The cells in use end where a new object would start.
+fn cells_in_use(take heap: Heap) -> List<i32> {
+  top = heap.blank_list(host, 0).place()
+  heap.narrow_cells()[..top]
+}
+
+// Runs the quick loop in a copy, has the interpreter catch up, and expects the same state in both.
+fn Machine.follow_quick_loop(edit self, edit frame: Frame) {
+  var quick = copy self, end = copy frame, unwritten = List<Int>()
+  quick.run_quickly(edit end)
+  while (frame, @depth, @steps_left) != (end, quick.depth, quick.steps_left) {
+    expect @steps_left >= quick.steps_left
+    @expect_fair_instruction(frame)
+
+    // The quick loop doesn't store the size that a loop counts to, which is only read by its test.
+    if @code.items[frame.next] is :count_to_size(_, _, _, body)
+        and @code.items[body - 2] is :size(register, _) {
+      unwritten.push(frame.base + register)
+    }
+
+    expect @step(edit frame) is none
+  }
+
+  for at in unwritten { quick.stack[at] = @stack[at] }
+  expect @stack == quick.stack and @globals.items == quick.globals.items
+  expect @callers[..@depth] == quick.callers[..@depth]
+  expect cells_in_use(@heap) == cells_in_use(quick.heap)
+}
+
+// Does what `call` does, for a function that calls no host function.
+fn Machine.audited_call(edit self, function: Value, arguments: [Value]) {
+  @stack[..1 + arguments.size].copy_from([function] + arguments)
+  @code.items[host_calls] = host_call(u8(arguments.size))
+  var frame = @host_frame(host_calls)
+  loop {
+    if @heap.allows_shortcuts() { @follow_quick_loop(edit frame) }
+    @expect_fair_instruction(frame)
+    stop = @step(edit frame) catch fault {
+      frame = @unwind(frame, Value.fault(fault))
+      continue
+    }
+
+    if stop is not none { return @expect_can_hold(host, @stack[0]) }
+  }
+}
+
+fn Machine.definition(self, realm: RealmId, title: Str) -> Value {
+  @global(realm, title) else panic("every random program has it")
+}
+
+fn Machine.start_random_program(edit self, seed: Int) -> RealmId {
+  realm = @load(compiler.compile(random_program(seed)))
+  inner = @heap.new_record(host, [])
+  values = [Value.small(3), inner, @heap.new_list(host, [inner]), @definition(realm, "<first>")]
+  for kind in Kind.all {
+    var hint = bytecode.Hint {}
+    key = @symbol(kind.name)
+    @heap.set(host, inner, key, edit hint, values[Int(kind)])
+  }
+
+  @audited_call(@definition(realm, "start"), [inner])
+  realm
+}
+
+test "a realm only runs its own code on values that it can hold, and the quick loop agrees" {
+  set_time_limit(120s)
+
+  var rng = random.new(each(0..300))
+  pace = Pace { growth_percent: [u16(0), 5][rng.below(2)], min_bytes: 0 }
+  var machine = Machine(Limits { max_call_depth: 5 }, pace)
+  var realms = List.filled_by(4, _ => machine.start_random_program(rng.below(1 << 40)))
+  for round in 0..20 {
+    if round == 12 { machine.heap.disconnect(realms.remove(0)) }
+    titles: List<Text> = [function_names[rng.below(3)], "<record>", function_names[rng.below(3)]]
+    values = titles.map(title => machine.definition(realms[rng.below(realms.size)], title))
+    machine.audited_call(values[0], values[1..])
+  }
 }
