@@ -1,4 +1,5 @@
-import membranes { Holding, Party }
+import membranes { Holding, Party, Program }
+import membranes/syntax { assign, closure, define, give, global, int, list, name, nil, record }
 import ./apps { agent, three_agents, yes }
 
 fn holding(holder: Party, objects: Size) -> Holding { Holding { holder, objects } }
@@ -46,6 +47,31 @@ test "a wrapper is found behind another realm's, whichever way it was stored" {
   expect runtime.holders(shop) == [holding(:app(wallet), 1)]
 }
 
+test "a wrapper is found in a mini app's own object, whichever way it put it there" {
+  (x, box) = (name("x"), name("box"))
+  ways: List<List<syntax.Statement>> = [
+    [assign("box", list([x]))],
+    [assign("box", list(List.filled(9, x)))],
+    [assign("box", record([("a", x)]))],
+    [assign("box", closure([], [give(x)]))],
+    [assign("box", list([])), box.push(x)],
+    [assign("box", list([nil()])), box.push(x)],
+    [assign("box", list([nil()])), box.set_item(int(0), x)],
+    [assign("box", record([])), box.set("a", x)],
+    [assign("box", record([("a", nil())])), box.set("a", x)],
+  ]
+
+  var (runtime, shop, _, _) = three_agents()
+  wallet = runtime.load("wallet", Program([global("box"), define("store", ["x"], each(ways))]))
+
+  // The first call readies the instructions' shortcuts.
+  if each(false, true) { _ = runtime.invoke(wallet, "store", [:nil]) }
+  cart = runtime.invoke(shop, "make_cart", [])
+  _ = runtime.invoke(wallet, "store", [cart])
+  runtime.release(cart)
+  expect runtime.holders(shop) == [holding(:app(wallet), 1)]
+}
+
 test "a wrapper is found at the end of a chain through a hundred realms" {
   var (runtime, shop, _, _) = three_agents()
   program = agent()
@@ -88,4 +114,28 @@ test "a call in progress holds its arguments" {
   })
 
   expect runtime.holders(shop) == []
+}
+
+test "a disconnected realm's unfinished call holds nothing" {
+  var (runtime, shop, wallet, _) = three_agents()
+  cart = runtime.invoke(shop, "make_cart", [])
+  audit = runtime.new_function("audit", 1)
+  expect runtime.invoke(wallet, "catch", [audit, cart], (edit inner, _) => {
+    inner.release(cart)
+    inner.disconnect(wallet)
+    expect inner.holders(shop) == []
+    yes
+  }) fails :fault(:disconnected)
+}
+
+test "a call that the host gave up leaves nothing held by the call around it" {
+  var (runtime, shop, wallet, coupons) = three_agents()
+  audit = runtime.new_function("audit", 1)
+  _ = runtime.invoke(wallet, "call", [audit], (edit inner, _) => {
+    cart = inner.invoke(shop, "make_cart", [])
+    expect inner.invoke(coupons, "catch", [audit, cart]) fails :not_served("audit")
+    inner.release(cart)
+    expect inner.holders(shop) == []
+    yes
+  })
 }
