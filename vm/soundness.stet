@@ -169,6 +169,22 @@ spec fn can_store(kind: Kind, count: Int) -> Bool {
   kind == :grown_list or (kind == :grown_record and count % 2 == 0)
 }
 
+spec fn Heap.is_live_record(self, value: Value) -> Bool {
+  value.is_object()
+    and @is_live(@maker(value.place()))
+    and (@is_a(value, :record) or @is_a(value, :grown_record))
+}
+
+spec fn Heap.is_live_list(self, value: Value) -> Bool {
+  value.is_object()
+    and @is_live(@maker(value.place()))
+    and (@is_a(value, :list) or @is_a(value, :grown_list))
+}
+
+spec fn Heap.has_item(self, list: Value, index: Int) -> Bool {
+  @is_live_list(list) and 0 <= index < @item_count(list)
+}
+
 spec fn Heap.item_count(self, list: Value) -> Int { detail_of(@cells.value(list.place())) }
 
 spec fn Heap.item_at(self, list: Value, index: Int) -> Value {
