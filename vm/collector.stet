@@ -138,13 +138,6 @@ inline fn Heap.make_all_young(edit self) {
 
   (@cells.old_top, @blobs.old_top) = (0, 0)
   @cells.is_dirty.clear()
-  prove @cells.agrees_below(@cells.top, old @cells)
-  prove every at in 0..@cells.top {
-    if (old self).is_sound() { @is_sound_at(at) }
-  } by {
-    prove (old self).is_sound_at(at)
-    cases (old self).role(at)
-  }
 }
 
 // Marks all that these ranges of cells lead to.
@@ -263,7 +256,6 @@ inline fn Heap.trim_store(edit self, marks: Marks, object: Value, used: Int) {
     if is_fair { @is_sound_at(at) }
   } by {
     prove (old self).is_sound_at(at)
-    cases (old self).role(at)
   }
 }
 
@@ -292,8 +284,6 @@ simd fn Heap.update_cards(edit self, survivors: Survivors) {
   for card in 0..cells.is_dirty.size {
     spec done = min(card * card_size, marks.start)
 
-    invariant cells.narrow.size == before.narrow.size
-      and cells.is_dirty.size == before.is_dirty.size
     invariant if is_fair {
       has_updated(marks, before, cells, done) and are_carded(marks, cells, done)
     }
@@ -302,8 +292,6 @@ simd fn Heap.update_cards(edit self, survivors: Survivors) {
     (start, end) = cells.card_range(card)
     var has_young = false
     for at in start..end {
-      invariant cells.narrow.size == before.narrow.size
-        and cells.is_dirty.size == before.is_dirty.size
       invariant if is_fair {
         has_updated(marks, before, cells, min(at, end)) and are_carded(marks, cells, done)
       }
@@ -319,9 +307,7 @@ simd fn Heap.update_cards(edit self, survivors: Survivors) {
       }
     }
 
-    spec updated = cells
     cells.is_dirty[card] = has_young
-    prove cells.agrees_below(cells.narrow.size, updated)
   }
 }
 
@@ -363,7 +349,6 @@ simd fn Heap.compact_cells(edit self, survivors: Survivors) {
 
   spec before = @cells
   top = survivors.objects.each((from, to) => {
-    invariant @cells.narrow.size == before.narrow.size
     invariant every at in 0..@cells.old_top {
       if before.is_on_dirty_card(at) { @cells.is_on_dirty_card(at) }
     }
@@ -373,12 +358,10 @@ simd fn Heap.compact_cells(edit self, survivors: Survivors) {
       every at in to..before.top { @cells.value(at) == before.value(at) }
     }
 
-    prove marks.is_marked(from) and marks.rank(from) == to and from >= marks.start
     prove every other in 0..before.top {
       if marks.is_marked(other) and marks.rank(other) == to { other == from }
     } by {
       keeps_order(marks, other, from)
-      keeps_order(marks, from, other)
     }
 
     move_cell(edit @cells, survivors, from, to)

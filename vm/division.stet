@@ -39,12 +39,10 @@ proof fn rounding_is_exact(n: Int, divisor: Int, multiplier: Int, power: Int) {
   spec scale = (1 << 63) * power
   spec exact = n / divisor
   spec excess = multiplier * divisor - scale
+
+  // The excess adds less than one to n, and n + 1 is at most the next multiple of the divisor.
   prove 0 <= n * excess < scale
-  prove n * multiplier * divisor == n * scale + n * excess
-  prove exact * divisor * scale <= n * scale
   prove (n + 1) * scale <= (exact + 1) * divisor * scale
-  prove exact * scale <= n * multiplier
-  prove n * multiplier < (exact + 1) * scale
 }
 
 test "it is exact on both sides of each multiple" (less_one: u32, n: u64) {

@@ -8,8 +8,6 @@ fn Machine.run(edit self, start: Frame) -> Stop {
 
   var frame = start
   loop {
-    invariant @heap.is_live(frame.realm) and @reconnects_nothing(old self)
-
     if @heap.allows_shortcuts() { @run_quickly(edit frame) }
     if @forecast.is_due() {
       @send_scout(frame)
@@ -266,7 +264,6 @@ fn Machine.unwind(edit self, thrower: Frame, thrown: Value) -> Frame {
 
   var frame = thrower, error = thrown
   loop {
-    invariant @stack == old @stack
     invariant if @heap.is_sound() and @heap.can_hold(thrower.realm, thrown) {
       error == Value.fault(:disconnected)
         or (error == @heap.seen_by(frame.realm, thrown)

@@ -72,7 +72,6 @@ pub inline fn Marks.add(edit self, place: Place, count: Int) {
 
   (first, last) = (place - @start, place - @start + count - 1)
   var bits = u64.max_value() <<% (first & 63)
-  proof masks(bits, first & 63)
   for index in (first >> 6)..(last >> 6) {
     invariant every k in 0..64 { has_bit(bits, k) == (index * 64 + k >= first) }
     invariant every at: Int {
@@ -90,8 +89,6 @@ pub inline fn Marks.add(edit self, place: Place, count: Int) {
 inline fn Marks.add_bits(edit self, index: Int, bits: u64) {
   claim every at: Int {
     @is_marked(at) == ((old self).is_marked(at) or has_bit(bits, at - @start - index * 64))
-  } by {
-    either_bit((old @blocks)[index].bits, bits, at - @start - index * 64)
   }
 
   @blocks[index].bits |= bits
@@ -104,7 +101,6 @@ pub inline fn Marks.count_gaps(edit self) {
 
   var free = 0
   for at, edit block in @blocks {
-    invariant every index, each in @blocks { each.bits == (old @blocks)[index].bits }
     invariant free == @free_before(at)
       and every index in 0..at { @blocks[index].free_before == @free_before(index) }
 

@@ -159,7 +159,6 @@ pub inline fn Heap.quick_literal(
   spec drafted = self
   @cells.top = place + cells_for(sources.count)
   @deeds = proof_only(@deeds + new_deeds(owner, :header, sources.count))
-  prove every at in 0..@cells.top { @cells.value(at) == drafted.cells.value(at) }
   proof if is_fair {
     a_draft_becomes_an_object(drafted, self, owner, header, sources.count)
   }

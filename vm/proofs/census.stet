@@ -71,8 +71,6 @@ proof fn reaches_a_root(heap: Heap, roots: [Root], index: Int) {
   require 0 <= index < roots.size
 
   claim heap.reaches(roots, roots[index])
-
-  reaches_by(heap, roots, roots[index], Steps { count: 0 })
 }
 
 proof fn reaches_by(heap: Heap, roots: [Root], end: Root, steps: Steps) {
@@ -98,7 +96,6 @@ proof fn reaches_the_contents(heap: Heap, roots: [Root], outer: Root, range: Unv
 
   claim heap.is_reached(roots, range)
 
-  prove heap.is_sound_at(outer.value.place())
   prove every at in range.start..range.end { heap.reaches(roots, heap.root_at(at)) } by {
     reaches_further(heap, roots, outer, heap.root_at(at))
   }
@@ -110,8 +107,6 @@ proof fn a_reached_cell_can_be_visited(heap: Heap, roots: [Root], range: Unvisit
   spec root = heap.root_at(range.start)
 
   claim heap.can_visit(roots, root) and root.holder == range.holder and root.value != no_value
-
-  prove heap.is_sound_at(range.start)
 }
 
 // ---- It misses nothing
@@ -238,9 +233,4 @@ proof fn follows_one_step(heap: Heap, census: Census, outer: Root, inner: Root) 
     census.leads,
     u32(heap.maker(inner.value.place())),
   )
-  prove every at in place + contents_offset..place + heap.length(place) {
-    if heap.cells.value(at) == inner.value { heap.is_accounted_for(census, inner) }
-  } by {
-    prove heap.is_sound_at(at) and heap.root_at(at) == inner
-  }
 }

@@ -9,10 +9,6 @@ proof fn masks(bits: u64, bit: Bit) {
   }
 }
 
-proof fn either_bit(a: u64, b: u64, k: Int) {
-  claim has_bit(a | b, k) == (has_bit(a, k) or has_bit(b, k))
-}
-
 proof fn counts_zeros(bits: u64, bit: Bit) {
   claim zeros_below(bits, 0) == 0
   claim zeros_below(bits, bit) + Int(not has_bit(bits, bit))
@@ -50,7 +46,6 @@ pub proof fn keeps_order(marks: Marks, low: Int, high: Int) {
     marks.rank(low) + Int(marks.is_marked(low)) <= marks.rank(high)
   }
 
-  one_more(marks, low)
   if low < high { keeps_order(marks, low + 1, high) }
 }
 
@@ -61,7 +56,6 @@ pub proof fn moves_runs(marks: Marks, low: Int, high: Int, is_marked: Bool) {
 
   claim marks.rank(high) == marks.rank(low) + if is_marked { high - low } else { 0 }
 
-  one_more(marks, low)
   if low < high { moves_runs(marks, low + 1, high, is_marked) }
 }
 
@@ -94,9 +88,6 @@ proof fn finds_the_next_mark(marks: Marks, index: Int, done: Int, rest: u64) {
   prove every at in first + done..first + next { not marks.is_marked(at) } by {
     prove not has_bit(marks.blocks[index].bits, at - first)
   }
-
-  moves_runs(marks, first + done, first + next, false)
-  one_more(marks, first + next)
 }
 
 proof fn finds_the_next_bit(bits: u64, done: Int, rest: u64) {

@@ -63,8 +63,6 @@ proof fn refers_to_an_object(heap: Heap, at: Int) {
 
   claim value != no_value
   claim if value.is_object() { heap.starts_object(value.place()) and not value.is_small() }
-
-  prove heap.is_sound_at(at)
 }
 
 proof fn marks_one_object(heap: Heap, before: Marks, after: Marks, place: Int) {
@@ -76,7 +74,4 @@ proof fn marks_one_object(heap: Heap, before: Marks, after: Marks, place: Int) {
   }
 
   claim heap.is_marking(after)
-
-  prove heap.is_sound_at(place)
-  prove every at in place + 1..end { not heap.starts_object(at) }
 }

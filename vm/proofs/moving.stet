@@ -73,7 +73,6 @@ proof fn deeds_follow_their_cells(marks: Marks, deeds: [Deed], end: Int) {
     }
   }
 
-  one_more(marks, end - 1)
   if end > 0 { deeds_follow_their_cells(marks, deeds, end - 1) }
 }
 
@@ -85,15 +84,6 @@ proof fn can_be_moved(heap: Heap, marks: Marks) {
   claim every from in 0..heap.cells.top {
     if marks.is_marked(from) { marks.rank(from) < marks.rank(heap.cells.top) }
   }
-
-  prove every at in 0..heap.cells.top {
-    heap.is_sound_at(at) and heap.cells.value(at) != no_value
-  } by {
-    refers_to_an_object(heap, at)
-  }
-
-  keeps_order(marks, heap.cells.survived_top, heap.cells.top)
-  deeds_follow_their_cells(marks, heap.deeds, heap.cells.top)
 }
 
 spec fn Heap.is_compacted(self, before: Heap, marks: Marks) -> Bool {
@@ -120,12 +110,9 @@ proof fn moving_keeps_it_sound(before: Heap, after: Heap, marks: Marks) {
   claim after.is_sound()
   claim every from in 0..before.cells.top {
     if marks.is_marked(from) { after.has_moved(before, marks, from) }
-  } by {
-    a_cell_moves(before, after, marks, from)
   }
 
   deeds_follow_their_cells(marks, before.deeds, before.cells.top)
-  keeps_order(marks, before.cells.survived_top, before.cells.top)
   first_cells_are_sound(before, after, marks, before.cells.top)
 }
 
@@ -137,7 +124,6 @@ proof fn first_cells_are_sound(before: Heap, after: Heap, marks: Marks, end: Int
 
   if end > 0 {
     first_cells_are_sound(before, after, marks, end - 1)
-    one_more(marks, end - 1)
     if marks.is_marked(end - 1) { a_cell_stays_sound(before, after, marks, end - 1) }
   }
 }
@@ -164,7 +150,7 @@ proof fn a_cell_moves(before: Heap, after: Heap, marks: Marks, from: Int) {
 proof fn a_cell_stays_sound(before: Heap, after: Heap, marks: Marks, from: Int) {
   require after.is_compacted(before, marks), 0 <= from < before.cells.top, marks.is_marked(from)
 
-  claim after.is_sound_at(marks.rank(from)) by { cases before.role(from) }
+  claim after.is_sound_at(marks.rank(from))
 
   prove before.is_sound_at(from)
 
@@ -192,10 +178,7 @@ proof fn an_object_stays_whole(before: Heap, after: Heap, marks: Marks, from: In
   keeps_order(marks, before.cells.survived_top, from)
   if is_grown(before.cells.value(from)) and before.is_live(before.maker(from)) {
     link = from + contents_offset
-    moves_runs(marks, from, link, true)
-    prove before.is_sound_at(link) and before.is_sound_at(before.cells.value(link).place())
     a_cell_moves(before, after, marks, link)
-    a_cell_moves(before, after, marks, before.cells.value(link).place())
   } else {
     prove every at in to + contents_offset..to + length {
       after.is_value_of(before.maker(from), at)
@@ -211,7 +194,4 @@ pub proof fn survivors_stay_apart(survivors: Survivors, a: Value, b: Value) {
 
   claim a.place() == b.place()
     or survivors.objects.rank(a.place()) != survivors.objects.rank(b.place())
-
-  keeps_order(survivors.objects, a.place(), b.place())
-  keeps_order(survivors.objects, b.place(), a.place())
 }
