@@ -5,6 +5,7 @@
 - **"Who still held its objects": at which moment?** A constant-time disconnect can't take a census, so the list is of those who hold them when the host asks. Asked straight after the disconnect, it is exactly those who held them then.
 - **What is "the same boundary" when an object travels from A through B to C?** We take it to be between the owner and the holder. C gets the same wrapper by any route, and it keeps working if B is disconnected.
 - **Must a mini app's memory be limited?** The spec gives no limit, so there is none, and one that allocates without end can exhaust the host's.
+- **May the package use a port?** The spec doesn't say. Rule 6 needs runtimes to be told apart, which takes a random id, so an importer has to grant `may use Random`. Without it, the host would have to give each runtime a different id itself.
 
 ## Rules that must always hold
 1. Nobody gets hold of another realm's object except through a wrapper, whether it comes as an argument, a result, a thrown error, a field or an item.
@@ -26,4 +27,4 @@
 - A function can hold 255 values at once, counting parameters, locals and unfinished expressions, and code can nest 300 deep. Larger programs are refused when they are built.
 - Records are for named fields, and aren't hash tables. A lookup searches the fields unless the instruction remembers where such a record has that one, and the host's lookups always search.
 - A runtime never forgets a field's name, a realm's name, or the list of fields of a record literal that it has loaded.
-- A `Realm` or a `Handle` never equals one of another runtime, and giving it to another runtime is a mistake of the host's that panics. Runtimes are told apart by a random 63-bit id.
+- A `Realm` or a `Handle` never equals one of another runtime, and giving it to another runtime is a mistake of the host's that panics.
