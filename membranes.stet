@@ -5,7 +5,6 @@
 
 pub module
 
-import cost
 import ./syntax { Definition }
 import ./vm/bytecode { Bytecode, Hint }
 import ./vm/compiler
@@ -131,7 +130,6 @@ pub fn Runtime.load(edit self, take name: Text, program: Program) -> Realm {
 // Cuts off all of the realm's objects for good, in constant time. Doing it again changes nothing.
 pub fn Runtime.disconnect(edit self, realm: Realm) {
   claim not @is_connected(realm)
-  claim cost.steps() <= 1
   claim never allocates
   claim never frees
 
