@@ -64,7 +64,7 @@ fn Both.load(edit self, seed: Int) {
   definitions = random_program(seed)
   @global_names = definitions.map(definition => definition.name)
   @parties.push(:app(@runtime.load("app", Program(definitions))))
-  @model.load(definitions)
+  @model.load(random_program(seed, :unique))
   @call(@global(@parties.size - 1, "start"), [@held[3]], none)
 }
 

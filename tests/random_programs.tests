@@ -13,14 +13,24 @@ pub const function_names: List<Text> = ["<first>", "<second>", "<third>"]
 // A number is kept in different ways on either side of these powers of two.
 const edge_bits = [15, 30, 31, 32, 61, 62]
 
+const max_picked = 7
+
 pub fn global_name(kind: Kind) -> Text { "<{kind.name}>" }
 
-type Local { label: Text, kind: Kind, is_variable: Bool }
-type Writer { rng: random.Rng, locals: List<Local> = [], labels: Int = 0 }
+// The model needs each local to have a name of its own. With `reused`, the same program is written
+// with just a few, so that one local often hides another.
+pub type Naming = unique | reused
+
+const reused_names = 8
+
+// `alias` is the number of its reused name. A closure can't use a variable from outside.
+type Local { label: Text, alias: Int, kind: Kind, is_variable: Bool, is_usable: Bool = true }
+
+type Writer { rng: random.Rng, naming: Naming, locals: List<Local> = [], labels: Int = 0 }
 
 // Its function "start" takes a record, and copies that record's fields to the globals.
-pub fn random_program(seed: Int) -> List<Definition> {
-  var writer = Writer { rng: random.new(seed) }
+pub fn random_program(seed: Int, naming: Naming = :reused) -> List<Definition> {
+  var writer = Writer { rng: random.new(seed), naming }
   start = Kind.all.map(kind => assign(global_name(kind), name("<seed>").get(kind.name)))
   functions = function_names.map(title => {
     (parameters, body) = writer.function(2)
@@ -30,8 +40,23 @@ pub fn random_program(seed: Int) -> List<Definition> {
   globals = Kind.all.map(kind => global(global_name(kind))) + [global("<caught>")]
   globals
     + functions
-    + List.filled_by(6, arity => picker(arity, writer.rng.chance(0.5)))
-    + [define("start", ["<seed>"], start)]
+    + Kind.all.map(kind => writer.formula(kind))
+    + List.filled_by(max_picked + 1, arity => picker(arity, writer.rng.chance(0.5)))
+    + [define("start", ["<seed>"], start), crowded(writer.rng.chance(0.1))]
+}
+
+// If it is full, its literal has no registers to spare, so the whole program is compiled frugally.
+fn crowded(is_full: Bool) -> Definition {
+  lets = List.filled(if is_full { 253 } else { 0 }, let("<filler>", nil()))
+  define("<crowded>", [], lets + [give(list([nil(), nil()]))])
+}
+
+// A function that takes a number and a record, and is often simple enough to be inlined.
+fn Writer.formula(edit self, kind: Kind) -> Definition {
+  parameters = @parameters([:number, :record])
+  result = @value(kind, 1)
+  @locals.clear()
+  define("<{kind.name} formula>", parameters, [give(result)])
 }
 
 // A function of this many parameters, which gives a list of them all. Only some can be inlined.
@@ -48,25 +73,47 @@ fn picker(arity: Int, is_formula: Bool) -> Definition {
 fn Writer.kind(edit self) -> Kind { Kind.all[@rng.below(Kind.all.size)] }
 
 fn Writer.declare(edit self, kind: Kind, is_variable: Bool = false) -> Text {
+  @declare_as(@rng.below(reused_names), kind, is_variable)
+}
+
+fn Writer.declare_as(edit self, alias: Int, kind: Kind, is_variable: Bool) -> Text {
   @labels += 1
-  @locals.push(Local { label: "<{@labels}>", kind, is_variable })
-  "<{@labels}>"
+  label: Text = if @naming == :unique { "<{@labels}>" } else { "<local {alias}>" }
+  @locals.push(Local { label, alias, kind, is_variable })
+  label
+}
+
+fn Writer.parameters(edit self, kinds: [Kind]) -> List<Text> {
+  first = @rng.below(reused_names)
+  List.filled_by(kinds.size, at => @declare_as((first + at) % reused_names, kinds[at], false))
+}
+
+// The locals of this kind that can be used here, and that no later one hides.
+fn Writer.visible(self, kind: Kind) -> List<Local> {
+  var aliases = Set<Int>()
+  @locals.reversed()
+    .filter(local => aliases.add(local.alias) and local.is_usable and local.kind == kind)
 }
 
 fn Writer.function(edit self, depth: Int) -> (List<Text>, List<Statement>) {
   outer = copy @locals
-  @locals.retain(local => not local.is_variable)
-  parameters: List<Text> = [@declare(:record), @declare(:function)]
-  body = @block(depth) + [give(@value(:record, depth))]
+  for edit local in @locals { local.is_usable = not local.is_variable }
+  parameters = @parameters([:record, :function])
+  body = @open_block(depth) + [give(@value(:record, depth))]
   @locals = outer
   (parameters, body)
 }
 
 fn Writer.block(edit self, depth: Int) -> List<Statement> {
   count = @locals.size
-  statements = List.filled_by(1 + @rng.below(3), _ => @statements(depth)).join([])
+  statements = @open_block(depth)
   @locals.truncate(count)
   statements
+}
+
+// Leaves its locals in scope, for a statement that is added to its end.
+fn Writer.open_block(edit self, depth: Int) -> List<Statement> {
+  List.filled_by(1 + @rng.below(3), _ => @statements(depth)).join([])
 }
 
 fn Writer.statements(edit self, depth: Int) -> List<Statement> {
@@ -78,7 +125,7 @@ fn Writer.statements(edit self, depth: Int) -> List<Statement> {
       [if is_variable { variable(label, value) } else { let(label, value) }]
     }
     1 | 2 => {
-      variables = @locals.filter(local => local.is_variable and local.kind == kind)
+      variables = @visible(kind).filter(local => local.is_variable)
       [assign(@rng.choice(variables)?.label else global_name(kind), @value(kind, depth))]
     }
     3 => {
@@ -111,10 +158,12 @@ fn Writer.statements(edit self, depth: Int) -> List<Statement> {
       ]
     }
     else => {
-      body = @block(depth - 1) + [evaluate(@call(depth))]
+      count = @locals.size
+      body = @open_block(depth - 1) + [evaluate(@call(depth))]
+      @locals.truncate(count)
       error = @declare(:record)
       handler = [assign("<caught>", name(error))] + @block(depth - 1)
-      _ = @locals.pop()
+      @locals.truncate(count)
       [attempt(body, error, handler)]
     }
   }
@@ -138,7 +187,7 @@ fn Writer.operand(edit self, depth: Int) -> Expr {
 fn Writer.roundabout(edit self, kind: Kind, depth: Int) -> Expr {
   values = List.filled_by(1 + @rng.below(10), _ => @value(kind, @rng.below(depth)))
   at = @rng.below(values.size)
-  if values.size < 6 and @rng.chance(0.6) {
+  if values.size <= max_picked and @rng.chance(0.6) {
     return name("<pick from {values.size}>").call(values).item(int(at))
   }
 
@@ -174,10 +223,14 @@ fn Writer.condition(edit self, depth: Int) -> Expr {
 fn Writer.value(edit self, kind: Kind, depth: Int) -> Expr {
   if @rng.chance(0.01) { return @stray_value() }
   if depth > 0 and @rng.chance(0.05) { return @roundabout(kind, depth) }
+  if depth > 0 and @rng.chance(0.1) {
+    return name("<{kind.name} formula>")
+      .call([@value(:number, depth - 1), @value(:record, depth - 1)])
+  }
+
   match @rng.below(if depth > 0 { 7 } else { 4 }) {
     0 => name(global_name(kind))
-    1 | 2 =>
-      name(@rng.choice(@locals.filter(local => local.kind == kind))?.label else global_name(kind))
+    1 | 2 => name(@rng.choice(@visible(kind))?.label else global_name(kind))
     3 | 4 => @value(:record, depth - 1).get(kind.name)
     else => @new_value(kind, depth)
   }
@@ -199,6 +252,7 @@ fn Writer.stray_value(edit self) -> Expr {
 fn Writer.new_value(edit self, kind: Kind, depth: Int) -> Expr {
   match (kind, @rng.below(4)) {
     (:number, 0) => @literal()
+    (:number, 1) if @rng.chance(0.5) => @value(:number, depth - 1).joined(@operand(depth)).size()
     (:number, 1) => @value(:list, depth - 1).size()
     (:number, _) => {
       operators: List<syntax.Operator> = [:plus, :minus, :times, :divided_by, :remainder]
@@ -209,7 +263,7 @@ fn Writer.new_value(edit self, kind: Kind, depth: Int) -> Expr {
     (:record, 1) => @value(:list, depth - 1).item(@index())
     (:record, _) => {
       var fields = Kind.all.map(field => (Text(field.name), @value(field, depth - 1)))
-      fields.push(("note", text("no. ").joined(int(@labels))))
+      if @rng.chance(0.7) { fields.push(("note", text("no. ").joined(int(@labels)))) }
       @rng.shuffle(edit fields)
       record(fields)
     }
