@@ -163,6 +163,21 @@ test "garbage is collected in a loop, and in a recursion that has no loop" {
   expect runtime.memory_used() < 20_000
 }
 
+test "a text that is built up as a recursion returns doesn't keep all its drafts" {
+  var runtime = Runtime(frugal)
+  rest = name("page").call([name("lines").minus(int(1))])
+  shop = runtime.load("shop", Program([
+    define(
+      "page",
+      ["lines"],
+      [when(name("lines").equals(int(0)), [give(text(""))]), give(rest.joined(text("a line\n")))],
+    ),
+  ]))
+
+  expect runtime.invoke(shop, "page", [:int(2000)]) == :text("a line\n".repeat(2000))
+  expect runtime.memory_used() < 100_000
+}
+
 test "the host's own garbage is collected, even if it never calls a mini app" {
   var runtime = Runtime(frugal)
   (program, cart, way) = (agent(), runtime.new_record([]), each(0..4))
