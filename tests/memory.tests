@@ -192,3 +192,28 @@ test "the host's own garbage is collected, even if it never calls a mini app" {
 
   expect runtime.memory_used() < 30_000
 }
+
+test "what the host passes to an operation is collected, even if that is always refused" {
+  var runtime = Runtime(frugal)
+  shop = runtime.load("shop", agent())
+  (echo, note, gone) =
+    (runtime.global(shop, "echo"), HostValue.text("a note"), runtime.new_list([]))
+  runtime.release(gone)
+  ways: List<List<HostValue>> = [[note, gone], List.filled(256, note)]
+  (values, way) = (each(ways), each(0..5))
+  for _ in 0..5000 {
+    {
+      match way {
+        0 => _ = runtime.call(echo, values)
+        1 => _ = runtime.invoke(shop, "echo", values)
+        2 => _ = runtime.new_list(values + [gone])
+        3 => runtime.set(echo, "note", note)
+        else => runtime.push(echo, note)
+      }
+
+      panic("it is refused")
+    } catch _ {}
+  }
+
+  expect runtime.memory_used() < 30_000
+}

@@ -1,6 +1,7 @@
 import random
 import ../syntax { Definition, Expr, assign, bool, define, give, global, int, name, nil }
-import ../syntax { attempt, closure, let, list, record, repeat_while, text, throw, variable, when }
+import ../syntax { Statement, attempt, closure, evaluate, let, list, record, repeat_while, text }
+import ../syntax { throw, variable, when }
 import ./compiler
 import ../tests/random_programs { Kind, function_names, random_program }
 
@@ -322,6 +323,80 @@ test "the scout foresees each read of a large list, wherever the program keeps i
   expect machine.forecast.expected() == indexes.map(at => items.place() + contents_offset + at)
 }
 
+// ---- Garbage
+
+// Sets up what `call` would, for a test that then runs the instructions itself.
+fn Machine.begin_call(edit self, function: Value, arguments: [Value]) -> Frame {
+  @stack[..1 + arguments.size].copy_from([function] + arguments)
+  @code.items[host_calls] = host_call(u8(arguments.size))
+  @host_frame(host_calls)
+}
+
+// Returns the most memory that was in use after any instruction of the call.
+fn Machine.peak_bytes(edit self, function: Value, arguments: [Value]) -> Int {
+  var frame = @begin_call(function, arguments), peak = 0
+  loop {
+    peak = max(peak, @heap.bytes_used())
+    stop = @step(edit frame) catch fault {
+      frame = @unwind(frame, Value.fault(fault))
+      continue
+    }
+
+    if stop is not none { return peak }
+  }
+}
+
+// Each way for main(n, long) to allocate.
+fn ways_to_make_garbage() -> List<Statement> {
+  (n, long) = (name("n"), name("long"))
+  values = [
+    long.joined(n),
+    name("doubled").call([long]),
+    list([n, long.joined(n).joined(long)]),
+    list([n]),
+    list(List.filled(20, n)),
+    record([("a", n)]),
+    record(List.filled_by(20, at => ("f{at}", n))),
+    closure([], [give(n)]),
+    int(Int.max_value()).minus(n),
+  ]
+
+  values.map(value => evaluate(value)) + [list([n]).push(n), record([]).set("a", n)]
+}
+
+// Each body for main(n, long) that runs the statement n times, given that n is this.
+fn ways_to_repeat(statement: Statement, times: Size) -> List<List<Statement>> {
+  (n, i) = (name("n"), name("i"))
+  again = evaluate(name("main").call([n.minus(int(1)), name("long")]))
+  returns = when(n.equals(int(0)), [give(nil())])
+  throws = when(n.equals(int(0)), [throw(nil())])
+  [
+    List.filled(times, statement),
+    [
+      variable("i", int(0)),
+      repeat_while(i.is_less_than(n), [statement, assign("i", i.plus(int(1)))]),
+    ],
+    [returns, statement, again],
+    [returns, again, statement],
+    [throws, attempt([again], "e", [statement, throw(name("e"))])],
+    [throws, attempt([again], "e", [statement, evaluate(nil().size())])],
+  ]
+}
+
+test "however a mini app makes garbage and goes on, the garbage never piles up" {
+  (times, allowance) = (3000, 5000)
+  main = define("main", ["n", "long"], each(ways_to_repeat(each(ways_to_make_garbage()), times)))
+  doubled = define("doubled", ["x"], [give(name("x").joined(name("x")))])
+  pace = Pace { growth_percent: 0, min_bytes: allowance }
+  var machine = Machine(Limits { max_call_depth: 2 * times }, pace)
+  realm = machine.load(compiler.compile([main, doubled]))
+  arguments = [Value.small(times), machine.heap.new_text("x".repeat(1000))]
+
+  // It may go over by a text or two, and by as much as the function's own code takes.
+  limit = 2 * machine.heap.bytes_used() + 2 * allowance
+  expect machine.peak_bytes(machine.definition(realm, "main"), arguments) <= limit
+}
+
 // ---- Random programs, an instruction at a time. This checks what the proofs take for granted.
 
 fn Machine.cell_of(self, object: Value, offset: Int) -> Value {
@@ -410,9 +485,7 @@ fn Machine.follow_quick_loop(edit self, edit frame: Frame) {
 
 // Does what `call` does, for a function that calls no host function.
 fn Machine.audited_call(edit self, function: Value, arguments: [Value]) {
-  @stack[..1 + arguments.size].copy_from([function] + arguments)
-  @code.items[host_calls] = host_call(u8(arguments.size))
-  var frame = @host_frame(host_calls)
+  var frame = @begin_call(function, arguments)
   loop {
     if @heap.allows_shortcuts() { @follow_quick_loop(edit frame) }
     @expect_fair_instruction(frame)
@@ -426,7 +499,7 @@ fn Machine.audited_call(edit self, function: Value, arguments: [Value]) {
 }
 
 fn Machine.definition(self, realm: RealmId, title: Str) -> Value {
-  @global(realm, title) else panic("every random program has it")
+  @global(realm, title) else panic("the program defines it")
 }
 
 fn Machine.start_random_program(edit self, seed: Int) -> RealmId {
