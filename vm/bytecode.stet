@@ -122,6 +122,10 @@ pub type Instruction =
   // Jumps back to a loop's start. Like a call, it counts as a step, and the collector may run
   // there. The number is of the registers in use.
   | repeat(Address, Size)
+  // The collector may run here too, with this many registers in use. It comes first in a handler,
+  // and before a `join`. Along with calls, returns and loops, that leaves only a stretch of one
+  // function's code between two chances, whose garbage is in proportion to its length.
+  | may_collect(Size)
   // These are an `add_int` to a loop's counter, just before its `repeat`. They also have the loop's
   // limit and the address of its body, so that the quick loop can go straight there.
   | count(Register, Register, i32, Address)

@@ -210,6 +210,7 @@ fn Compiler.attempt(edit self, body: [Statement], error: Str, handler: [Statemen
   to_body = @emit_jump(:jump(0))
   catcher = Catcher { address: @here(), register: @scope.free_register() }
   @declare(error, is_variable: false)
+  @emit(:may_collect(@scope.used))
   @block(handler)
   _ = @scope.locals.pop()
   @scope.used -= 1
@@ -264,7 +265,7 @@ fn Compiler.put(edit self, value: Expr, to: Register) {
     :compare(_, _, _) | :negation(_) | :both(_, _) | :either(_, _) => @put_condition(value, to)
     :closure(function) => @move(to, @closure(function))
     :invocation(function, arguments) => @put_call(function, arguments, to)
-    :concatenation(left, right) => @emit(:join(to, @operand(left), @operand(right)))
+    :concatenation(left, right) => @put_join(left, right, to)
     :record(fields) => @put_record(fields, to)
     :list(items) => @put_list(items, to)
     :field(record, field) => @emit(:get_field(to, @operand(record), @symbol(field), Hint {}))
@@ -283,6 +284,18 @@ fn Compiler.put_name(edit self, name: Str, to: Register) {
   @emit(:get_captured(to, u32(index)))
 }
 
+fn Compiler.put_join(edit self, left: Expr, right: Expr, to: Register) {
+  (a, b) = (@operand(left), @operand(right))
+  @clear_unwritten()
+  @emit(:may_collect(@scope.used))
+  @emit(:join(to, a, b))
+}
+
+// Readies the registers in use for the collector, which looks at them all.
+fn Compiler.clear_unwritten(edit self) {
+  for register in copy @scope.unwritten { @emit(:load(register, nil_value)) }
+}
+
 fn Compiler.put_call(edit self, function: Expr, arguments: [Expr], to: Register) {
   unwritten = @scope.unwritten.size
   window = @push(function)
@@ -295,8 +308,8 @@ fn Compiler.put_call(edit self, function: Expr, arguments: [Expr], to: Register)
   if known is some(index) and copy @formulas.get(index) is some(formula) {
     var registers = List<Register>()
     for argument in arguments { registers.push(@put_off_move(argument, @push(argument))) }
-    @scope.unwritten.truncate(unwritten)
-    return @put_formula(formula, registers, to)
+    @put_formula(formula, registers, to)
+    return @scope.unwritten.truncate(unwritten)
   }
 
   var call = Call {
@@ -315,7 +328,7 @@ fn Compiler.put_call(edit self, function: Expr, arguments: [Expr], to: Register)
 
   // A call lets the collector look at every register below its window.
   @scope.unwritten.truncate(unwritten)
-  for register in copy @scope.unwritten { @emit(:load(register, nil_value)) }
+  @clear_unwritten()
   @emit(if known is some(index) { :call_known(call, index) } else { :call(call) })
 }
 
@@ -509,8 +522,8 @@ fn Compiler.comparison(
 
 // ---- Inlining
 
-// A definition that only gives a short expression. That has no calls, so neither the collector nor
-// the host can run during it, and nobody can tell that it has no window of its own.
+// A definition that only gives a short expression. That has no calls, so the host can't run during
+// it, and nobody can tell that it has no window of its own.
 type Formula { parameters: List<Text>, result: Expr }
 
 const max_formula_parts = 24

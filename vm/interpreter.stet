@@ -106,6 +106,7 @@ inline fn Machine.step(edit self, edit frame: Frame) -> Stop? fails Fault {
       if not @take_step(frame, used) { return :out_of_steps }
       frame.next = start
     }
+    :may_collect(used) => @collect_if_due(frame, used)
     :jump_if(a, truth, target) => {
       if window[a] == Value.bool(truth) {
         frame.next = target
@@ -133,7 +134,10 @@ inline fn Machine.step(edit self, edit frame: Frame) -> Stop? fails Fault {
       @steps_left -= 1
       if @depth >= @limits.max_call_depth { fail Fault.too_deep }
     }
-    :give(from) => frame = @leave(frame, copy window[from])
+    :give(from) => {
+      result = @collect_on_leaving(frame, copy window[from])
+      frame = @leave(frame, result)
+    }
     :throw(from) => frame = @unwind(frame, copy window[from])
     :stop(stop) => {
       @host_base = frame.base
@@ -148,8 +152,20 @@ inline fn Machine.step(edit self, edit frame: Frame) -> Stop? fails Fault {
 inline fn Machine.take_step(edit self, frame: Frame, used: Size) -> Bool {
   if @steps_left == 0 { return false }
   @steps_left -= 1
-  if @heap.is_collection_due() { @collect_in(@heap.extent_due(), frame, used) }
+  @collect_if_due(frame, used)
   true
+}
+
+inline fn Machine.collect_if_due(edit self, frame: Frame, used: Size) {
+  if @heap.is_collection_due() { @collect_in(@heap.extent_due(), frame, used) }
+}
+
+// The collector may run as a call ends, when that only needs its result. Returns what that becomes.
+inline fn Machine.collect_on_leaving(edit self, frame: Frame, value: Value) -> Value {
+  if not @heap.is_collection_due() { return value }
+  @stack[frame.base] = value
+  @collect_in(@heap.extent_due(), frame, 1)
+  @stack[frame.base]
 }
 
 // ---- Calling and returning

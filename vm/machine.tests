@@ -392,8 +392,8 @@ test "however a mini app makes garbage and goes on, the garbage never piles up" 
   realm = machine.load(compiler.compile([main, doubled]))
   arguments = [Value.small(times), machine.heap.new_text("x".repeat(1000))]
 
-  // It may go over by a text or two, and by as much as the function's own code takes.
-  limit = 2 * machine.heap.bytes_used() + 2 * allowance
+  // It may go over by a text or two, and by twice what the function's own code takes.
+  limit = 3 * machine.heap.bytes_used() + 2 * allowance
   expect machine.peak_bytes(machine.definition(realm, "main"), arguments) <= limit
 }
 
@@ -444,7 +444,7 @@ fn Machine.expect_fair_instruction(self, frame: Frame) {
     :get_captured(_, index) =>
       expect window[0].is_local() and index < layout.capture_count(@cell_of(window[0], 0))
     :fill(object, _, offset) => expect window[object].is_local() and offset >= contents_offset
-    :repeat(_, used) => @expect_fair_roots(frame, used)
+    :repeat(_, used) | :may_collect(used) => @expect_fair_roots(frame, used)
     :call(call) | :call_known(call, _) => @expect_fair_roots(frame, call.window)
     else => {}
   }

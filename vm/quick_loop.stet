@@ -81,6 +81,7 @@ fn Machine.run_quickly(edit self, edit frame: Frame) {
             next = start
             continue
           }
+          :may_collect(_) => {}  // No collection is due while this loop runs.
           :count(counter, limit, stride, body) => {
             end = small(window[limit])
             next = if count(edit window[counter], stride, edit @steps_left) < end {

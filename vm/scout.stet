@@ -154,7 +154,7 @@ pub simd fn look_ahead(
           | :new_record(to, _)
           | :new_list(to, _) => window[to] = unknown
         :new_function(to, _, end, _) => (window[to], next) = (unknown, end)
-        :fill(_, _, _) | :set_item(_, _, _) | :push(_, _) | :call_inline => {}
+        :fill(_, _, _) | :set_item(_, _, _) | :push(_, _) | :call_inline | :may_collect(_) => {}
 
         :jump(target) => next = target
         :repeat(start, _) => {
