@@ -1,5 +1,5 @@
 import membranes { HostValue, Options, Program, Runtime }
-import membranes/syntax { assign, define, give, int, let, list, name, record, repeat_while }
+import membranes/syntax { assign, define, give, global, int, let, list, name, record, repeat_while }
 import membranes/syntax { text, variable, when }
 import ./apps { agent, three_agents, yes }
 
@@ -216,4 +216,15 @@ test "what the host passes to an operation is collected, even if that is always 
   }
 
   expect runtime.memory_used() < 30_000
+}
+
+test "reloading a mini app with many globals and little code sets off a collection" {
+  var runtime = Runtime(frugal)
+  settings = Program(List.filled_by(1000, at => global("setting {at}")))
+  runtime.release(runtime.new_list([:text("x".repeat(5000))]))
+  for _ in 0..100 { runtime.disconnect(runtime.load("settings", settings)) }
+
+  // This operation comes after the last disconnect, so nothing is left if it collects.
+  _ = runtime.new_list([])
+  expect runtime.memory_used() < 1000
 }
