@@ -1,6 +1,6 @@
 import membranes { HostValue, Options, Program, Runtime }
 import membranes/syntax { assign, define, give, global, int, let, list, name, record, repeat_while }
-import membranes/syntax { text, variable, when }
+import membranes/syntax { Definition, evaluate, nil, text, variable, when }
 import ./apps { agent, three_agents, yes }
 
 test "a cycle through two realms and the host is freed once nobody holds it" {
@@ -227,4 +227,28 @@ test "reloading a mini app with many globals and little code sets off a collecti
   // This operation comes after the last disconnect, so nothing is left if it collects.
   _ = runtime.new_list([])
   expect runtime.memory_used() < 1000
+}
+
+// Programs that are each large in one way, with the fewest bytes that a realm's copy could take.
+fn lopsided_programs(count: Size) -> List<(List<Definition>, Int)> {
+  (long, word_bytes) = ("x".repeat(count), 8)
+  [
+    (List.filled_by(count, at => global("{at}")), count * word_bytes),
+    (List.filled_by(count, at => define("{at}", [], [])), count * word_bytes),
+    ([global(long)], count),
+    ([define(long, [], [])], count),
+    ([define("f", [], [give(text(long))])], count),
+    ([define("f", [], List.filled(count, evaluate(text(""))))], count * word_bytes),
+    ([define("f", [], List.filled(count, evaluate(nil())))], count * word_bytes),
+  ]
+}
+
+test "all of a realm's program counts as memory in use, until it is freed" (count: u8) {
+  (definitions, least) = each(lopsided_programs(Int(count) * 10))
+  var runtime = Runtime()
+  realm = runtime.load("shop", Program(definitions))
+  expect runtime.memory_used() >= least
+  runtime.disconnect(realm)
+  runtime.collect()
+  expect runtime.memory_used() == 0
 }
