@@ -353,7 +353,7 @@ fn Runtime.collect_if_due(edit self) {
   if @machine.heap.is_collection_due() { @machine.collect(@machine.heap.extent_due()) }
 }
 
-// An estimate of the bytes that objects and code take, including any that are still to be freed.
+// An estimate of the bytes that objects and programs take, including any still to be freed.
 pub fn Runtime.memory_used(self) -> Int { @machine.heap.bytes_used() }
 
 // ---- Between the host's values and the machine's. Both belong to the host's realm.

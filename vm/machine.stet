@@ -28,8 +28,17 @@ fn App.catcher(self, address: Size) -> Catcher? {
   Catcher { ..catcher, address: catcher.address + u32(@code.start) }
 }
 
-// An instruction and its catcher take about this much.
+// Each takes about this much: an instruction with its catcher, a global, and a name apart from its
+// letters.
 const instruction_bytes = 24
+const global_bytes = 8
+const name_bytes = 64
+
+// What unloading it frees outside the heap.
+fn App.bytes(self) -> Int {
+  names = @global_indexes.map((name, _) => name_bytes + name.size).sum()
+  @code.size * instruction_bytes + @globals.size * global_bytes + names
+}
 
 // The host's realm has a little code of its own, and the host acts by running it. That way its
 // calls take the very same path through the membrane as a mini app's.
@@ -126,14 +135,9 @@ pub fn Machine.load(edit self, program: Bytecode) -> RealmId {
     values[program.global_functions.size + index] = @heap.new_text(text)
   }
 
-  @heap.charge(code.size * instruction_bytes)
-  @apps.push(App {
-    code,
-    globals,
-    catchers: program.catchers,
-    global_indexes: program.global_indexes,
-  })
-
+  app = App { code, globals, catchers: program.catchers, global_indexes: program.global_indexes }
+  @heap.charge(app.bytes())
+  @apps.push(app)
   realm
 }
 
@@ -276,7 +280,7 @@ fn Machine.unload_disconnected(edit self) {
     }
   }
 
-  @heap.charge(-unloaded.sum(app => app.code.size * instruction_bytes))
+  @heap.charge(-unloaded.sum(app => app.bytes()))
   @code.free(unloaded.map(app => app.code))
   @globals.free(unloaded.map(app => app.globals))
 }
