@@ -94,10 +94,10 @@ pub unique type Runtime {
   options: Options,
   names: List<Text> = ["host"],
 }
-  // A disconnected realm stays so. The exceptions lend the runtime to `serve`, which could replace
-  // it with another. All else that they do is covered.
-  claim every method except [call, invoke, run, run_host_function, serve_request] {
-    @machine.reconnects_nothing(old @machine)
+  // Only `disconnect` disconnects a realm, and nothing connects it again. The other exceptions lend
+  // the runtime to `serve`, which could replace it with another. All else that they do is covered.
+  claim every method except [disconnect, call, invoke, run, run_host_function, serve_request] {
+    @machine.keeps_connections(old @machine)
   }
 
 pub fn Runtime.new(options: Options = Options {}) -> Runtime uses Random {
@@ -122,6 +122,9 @@ fn Runtime.ticket(self, handle: Handle) -> Ticket {
 
 // Makes a new realm for the program, and runs none of its code. The name is only for reports.
 pub fn Runtime.load(edit self, take name: Text, program: Program) -> Realm {
+  claim @is_connected(result)
+  claim not (old @machine.heap).is_live(result.id) and not (old @machine.heap).is_cut_off(result.id)
+
   @collect_if_due()
   @names.push(name)
   Realm { runtime: @id, id: @machine.load(program.bytecode) }
@@ -130,6 +133,7 @@ pub fn Runtime.load(edit self, take name: Text, program: Program) -> Realm {
 // Cuts off all of the realm's objects for good, in constant time. Doing it again changes nothing.
 pub fn Runtime.disconnect(edit self, realm: Realm) {
   claim not @is_connected(realm)
+  claim @machine.heap.has_only_cut_off(old @machine.heap, realm.id)
   claim never allocates
   claim never frees
 

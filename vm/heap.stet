@@ -75,16 +75,21 @@ pub fn Heap.is_connected(self, realm: RealmId) -> Bool { @connected[u32(realm)] 
 pub spec fn Heap.is_live(self, realm: RealmId) -> Bool { @connected.get(u32(realm)) == true }
 pub spec fn Heap.is_cut_off(self, realm: RealmId) -> Bool { @connected.get(u32(realm)) == false }
 
+// The realm is cut off, and nothing else has changed.
+pub spec fn Heap.has_only_cut_off(self, before: Heap, realm: RealmId) -> Bool {
+  @is_cut_off(realm)
+    and identical(self, Heap { ..before, connected: @connected })
+    and @connected.size == before.connected.size
+    and every other in 0..@connected.size {
+      other == u32(realm) or @connected[other] == before.connected[other]
+    }
+}
+
 // Cuts every wrapper for the realm's objects, since each use of one reads this flag.
 pub fn Heap.disconnect(edit self, realm: RealmId) {
   proved require realm != membrane.host
 
-  claim not @is_connected(realm)
-  claim identical(self, Heap { ..old self, connected: @connected })
-  claim @connected.size == old @connected.size
-  claim every other in 0..@connected.size {
-    other == u32(realm) or @connected[other] == (old @connected)[other]
-  }
+  claim @has_only_cut_off(old self, realm)
 
   @connected[u32(realm)] = false
 }
