@@ -4,7 +4,9 @@
 - **Is it a "use" to hold, compare or pass on a wrapper whose realm is disconnected?** We say no. Reading, writing, measuring and calling fail. A cut wrapper can still be stored, compared and handed over, so that a list with one dead item in it stays usable.
 - **"Who still held its objects": at which moment?** A constant-time disconnect can't take a census, so the list is of those who hold them when the host asks. Asked straight after the disconnect, it is exactly those who held them then.
 - **What is "the same boundary" when an object travels from A through B to C?** We take it to be between the owner and the holder. C gets the same wrapper by any route, and it keeps working if B is disconnected.
-- **Must a mini app's memory be limited?** The spec gives no limit, so there is none, and one that allocates without end can exhaust the host's.
+- **Must a mini app's memory be limited?** The spec gives no limit, so there is none, and one that allocates without end can exhaust the host's. `max_steps` is no protection: doubling a text 30 times takes 31 steps and makes a gigabyte. The alternative is a limit in `Options` that ends the call.
+- **May one mini app's steps run out inside another's function?** They can, since a call's steps are shared by all that it leads to. So a mini app can spend nearly all of them and then call another, which stops halfway through an update, with none of its handlers run. The alternative is to give each realm its own steps, which makes the total harder to bound.
+- **Will records be used as tables, with ids for field names?** We take it that they won't. Setting 100,000 different fields of one record takes seconds, and each name costs about 65 bytes for good, which `memory_used` leaves out. So does each realm that was ever loaded, at about 170. The alternative is a kind of object for maps.
 - **May the package use a port?** The spec doesn't say. Rule 6 needs runtimes to be told apart, which takes a random id, so an importer has to grant `may use Random`. Without it, the host would have to give each runtime a different id itself.
 
 ## Rules that must always hold
