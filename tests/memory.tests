@@ -231,20 +231,20 @@ test "reloading a mini app with many globals and little code sets off a collecti
 
 // Programs that are each large in one way, with the fewest bytes that a realm's copy could take.
 fn lopsided_programs(count: Size) -> List<(List<Definition>, Int)> {
-  (long, word_bytes) = ("x".repeat(count), 8)
+  (long, word_bytes) = ("x".repeat(count * 100), 8)
   [
     (List.filled_by(count, at => global("{at}")), count * word_bytes),
     (List.filled_by(count, at => define("{at}", [], [])), count * word_bytes),
-    ([global(long)], count),
-    ([define(long, [], [])], count),
-    ([define("f", [], [give(text(long))])], count),
+    ([global(long)], long.size),
+    ([define(long, [], [])], long.size),
+    ([define("f", [], [give(text(long))])], long.size),
     ([define("f", [], List.filled(count, evaluate(text(""))))], count * word_bytes),
     ([define("f", [], List.filled(count, evaluate(nil())))], count * word_bytes),
   ]
 }
 
 test "all of a realm's program counts as memory in use, until it is freed" (count: u8) {
-  (definitions, least) = each(lopsided_programs(Int(count) * 10))
+  (definitions, least) = each(lopsided_programs(count))
   var runtime = Runtime()
   realm = runtime.load("shop", Program(definitions))
   expect runtime.memory_used() >= least
