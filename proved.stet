@@ -81,4 +81,10 @@ pub proof fn a_collection_keeps_owners_and_identities(
   }
 
   heap.survivors_stay_apart(survivors, a, b)
+
+  // The object has a header at both places, so its owner's cell says whom it was made for.
+  prove before.owner(a.place()) == before.maker(a.place())
+  prove if survivors.moved(a) returns new_a {
+    after.can_hold(holder, new_a) and after.maker(new_a.place()) == before.maker(a.place())
+  }
 }
