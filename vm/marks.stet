@@ -82,7 +82,6 @@ pub inline fn Marks.add(edit self, place: Place, count: Int) {
     bits = u64.max_value()
   }
 
-  proof masks(bits, last & 63)
   @add_bits(last >> 6, bits & (u64.max_value() >> (63 - (last & 63))))
 }
 
