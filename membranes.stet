@@ -80,6 +80,7 @@ pub data Options {
   // fails with `:out_of_steps` rather than take more. That lets the host get back control from a
   // mini app that is stuck, and disconnect it.
   max_steps: Size? = none,
+  finishing_steps: Size = 1000,
 
   // Garbage is collected when `memory_used` has grown by this share, and by at least this much.
   // In a large heap, that of recent objects is collected up to four times as often.

@@ -32,6 +32,7 @@ fn serve(edit runtime: Runtime, call: HostCall, victim: Realm?) -> HostValue fai
 // The host starts with three functions, and a record and a list to start mini apps with.
 fn Both.new(options: Options) -> Both {
   var both = Both { runtime: Runtime(options), max_steps: options.max_steps else Int.max_value() }
+  both.model.finishing_steps = options.finishing_steps
   for title in ["echo", "raise", "apply"] {
     both.hold(both.runtime.new_function(title, 2), both.model.make(0, :host_function(title)))
   }
@@ -96,7 +97,7 @@ fn Both.call(edit self, function: Pair, arguments: [Pair], victim: Int?) {
     thrown.error
   }
 
-  expect threw == model_threw and ran_out == (@model.steps_left < 0)
+  expect threw == model_threw and ran_out == @model.has_run_out()
   @hold(function.real, function.plain)
   if ran_out { return @compare(function) }
   @hold(real, plain)
@@ -200,6 +201,11 @@ fn Both.step(edit self, edit rng: random.Rng) {
   @call(@global(number, random_function(edit rng)), arguments, victim)
 }
 
+fn Both.play(edit self, edit rng: random.Rng) {
+  for _ in 0..3 { @load(rng.below(1 << 40)) }
+  for _ in 0..30 { @step(edit rng) }
+}
+
 fn random_function(edit rng: random.Rng) -> Text {
   rng.choice(random_programs.function_names + ["<function>"]) else panic("there are four")
 }
@@ -218,6 +224,20 @@ test "random mini apps do the same in the runtime and in the model" {
     collect_after_bytes: [0, 0, 0, 1000][rng.below(4)],
   })
 
-  for _ in 0..3 { both.load(rng.below(1 << 40)) }
-  for _ in 0..30 { both.step(edit rng) }
+  both.play(edit rng)
+}
+
+test "wherever the steps run out, each visit finishes or stops as it does in the model" {
+  set_time_limit(120s)
+
+  var rng = random.new(each(2000..3000))
+  var both = Both(Options {
+    max_call_depth: max_depth,
+    max_steps: 1 + rng.below(6),
+    finishing_steps: [0, 1, 2, 3, 5, 1000][rng.below(6)],
+    collect_after_percent: 0,
+    collect_after_bytes: [0, 1000][rng.below(2)],
+  })
+
+  both.play(edit rng)
 }

@@ -18,6 +18,7 @@ pub table Fault        | message: Str {
   overflow             | "the number doesn't fit in 64 bits"
   division_by_zero     | "a number was divided by zero"
   too_deep             | "the calls are nested deeper than the runtime's options allow"
+  out_of_steps         | "the steps ran out, so the call was stopped or never started"
 }
 
 // Where an object starts among the heap's cells, or a blob among its blobs.
