@@ -2,7 +2,6 @@
 
 ## Open questions about the spec
 - **Must a mini app's memory be limited?** The spec gives no limit, so there is none, and one that allocates without end can exhaust the host's. `max_steps` is no protection: doubling a text 30 times takes 31 steps and makes a gigabyte. The alternative is a limit in `Options` that ends the call.
-- **May one mini app's steps run out inside another's function?** They can, since a call's steps are shared by all that it leads to. So a mini app can spend nearly all of them and then call another, which stops halfway through an update, with none of its handlers run. The alternative is to give each realm its own steps, which makes the total harder to bound.
 
 ## Rules that must always hold
 1. Nobody gets hold of another realm's object except through a wrapper, whether it comes as an argument, a result, a thrown error, a field or an item.
@@ -12,6 +11,7 @@
 5. The list of holders names everyone who can still reach one of the realm's objects, and nobody else.
 6. An object that someone can still use is never freed or mistaken for another.
 7. A mini app's mistake is an error in that call, and doesn't crash the host, short of using up the machine's memory.
+8. Running out of steps never stops a visit that takes at most `finishing_steps` of its own. Yet the host always gets control back within `max_steps`, plus `finishing_steps` for each visit then in progress.
 
 ## Other rules that a user would notice
 - Holding, comparing or passing on a cut wrapper isn't a use of it, so a list with one dead item stays usable. Reading, writing, measuring and calling are uses, and fail.
@@ -24,6 +24,8 @@
 - When a realm is disconnected in the middle of a call, the calls that it made into other realms run to their end. Its own handlers don't run, and its caller gets `disconnected` in place of any result or error.
 - A call in progress holds whatever its parameters, locals and captures refer to. An object that only a disconnected realm could reach holds nothing.
 - A mini app can throw a fault itself, so `is_connected` is the way to be sure of a realm's state.
+- After the steps run out, a call that couldn't have started anyway still gives its usual error, such as `disconnected`, `wrong_argument_count` or `too_deep` for a mini app. The host still gets the error for a name or a handle that can't be looked up, or for over 255 arguments.
+- A `serve` that fails with `out_of_steps` before they have run out ends the whole call, like its other failures. Those reach the host as they are, even after the steps have run out.
 - A missing field reads as nil. An index outside a list, an overflow, a condition that isn't a Bool and a wrong number of arguments are faults.
 - A closure keeps copies of the parameters and `let`s that it uses. A program whose closure uses an outer `variable` is refused.
 - A function can hold 255 values at once, counting parameters, locals and unfinished expressions, and code can nest 300 deep. Larger programs are refused when they are built.

@@ -77,9 +77,12 @@ pub data Options {
   max_host_depth: Size = 200,
 
   // Each call and each pass of a loop is a step. One call by the host, with all that it leads to,
-  // fails with `:out_of_steps` rather than take more. That lets the host get back control from a
-  // mini app that is stuck, and disconnect it.
+  // fails with `:out_of_steps` if it needs more. That lets the host get back control from a mini
+  // app that is stuck, and disconnect it.
   max_steps: Size? = none,
+
+  // Before it fails, each visit in progress may take this many more steps of its own, but can't
+  // call another realm. A visit is a call into a mini app from outside it, with its local calls.
   finishing_steps: Size = 1000,
 
   // Garbage is collected when `memory_used` has grown by this share, and by at least this much.
@@ -102,7 +105,11 @@ pub unique type Runtime {
   }
 
 pub fn Runtime.new(options: Options = Options {}) -> Runtime uses Random {
-  limits = Limits { max_call_depth: options.max_call_depth }
+  limits = Limits {
+    max_call_depth: options.max_call_depth,
+    finishing_steps: options.finishing_steps,
+  }
+
   pace = Pace {
     growth_percent: options.collect_after_percent,
     min_bytes: options.collect_after_bytes,
@@ -189,7 +196,8 @@ pub fn Runtime.new_function(edit self, name: Str, arity: u8) -> HostValue {
 
 // Calls a function. `serve` runs each host function that is called on the way, and may use the
 // runtime in any way, even to disconnect its caller. If it fails with `:fault` or `:thrown`, that
-// is thrown to its caller. Any other error ends the whole call, and no mini app can catch it.
+// is thrown to its caller, and if it passes on `:out_of_steps`, its caller gets the fault of that
+// name. Any other error ends the whole call, and no mini app can catch it.
 pub fn Runtime.call(
   edit self,
   function: HostValue,
@@ -225,7 +233,7 @@ fn Runtime.run(
   values = arguments.map(argument => @import_value(argument))
   is_outermost = @machine.handles.open_scope_count() == 0
   if is_outermost {
-    @machine.steps_left = @options.max_steps else Int.max_value()
+    @machine.reset_steps(@options.max_steps else Int.max_value())
   }
 
   var progress = @machine.call(function, values)
@@ -277,6 +285,7 @@ fn Runtime.serve_request(
     return match error {
       :fault(fault) => :threw(Value.fault(fault))
       :thrown(value) => :threw(@import_value(value))
+      :out_of_steps if @machine.has_run_out => :threw(Value.fault(:out_of_steps))
       else => fail error
     }
   }

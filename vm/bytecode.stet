@@ -171,7 +171,7 @@ pub fn Instruction.hint(self) -> edit Hint {
   hint
 }
 
-pub type Stop = returned | threw | host_function_called | out_of_steps
+pub type Stop = returned | threw | host_function_called
 
 // Where to go on if an instruction throws, and the register that gets the error.
 pub data Catcher { address: Address, register: Register }

@@ -103,8 +103,8 @@ inline fn Machine.step(edit self, edit frame: Frame) -> Stop? fails Fault {
 
     :jump(target) => frame.next = target
     :repeat(start, used) => {
-      if not @take_step(frame, used) { return :out_of_steps }
-      frame.next = start
+      @collect_if_due(frame, used)
+      if @take_step(realm) { frame.next = start } else { frame = @stop_visit(realm) }
     }
     :may_collect(used) => @collect_if_due(frame, used)
     :jump_if(a, truth, target) => {
@@ -127,12 +127,14 @@ inline fn Machine.step(edit self, edit frame: Frame) -> Stop? fails Fault {
       if is_less(heap, window[a], n) == truth { frame.next = target }
     }
 
-    :call(call) => return @make_call(edit frame, call, copy window[call.function], none)
-    :call_known(call, address) => return @make_call(edit frame, call, nil_value, address)
+    :call(call) => @make_call(edit frame, call, copy window[call.function], none)
+    :call_known(call, address) => @make_call(edit frame, call, nil_value, address)
     :call_inline => {
-      if @steps_left == 0 { return :out_of_steps }
-      @steps_left -= 1
-      if @depth >= @limits.max_call_depth { fail Fault.too_deep }
+      if not @take_step(realm) {
+        frame = @stop_visit(realm)
+      } else if @depth >= @limits.max_call_depth {
+        fail Fault.too_deep
+      }
     }
     :give(from) => {
       result = @collect_on_leaving(frame, copy window[from])
@@ -148,14 +150,7 @@ inline fn Machine.step(edit self, edit frame: Frame) -> Stop? fails Fault {
   none
 }
 
-// Returns false if there are no steps left. The collector may run, with this many registers in use.
-inline fn Machine.take_step(edit self, frame: Frame, used: Size) -> Bool {
-  if @steps_left == 0 { return false }
-  @steps_left -= 1
-  @collect_if_due(frame, used)
-  true
-}
-
+// The collector may run, with this many registers in use.
 inline fn Machine.collect_if_due(edit self, frame: Frame, used: Size) {
   if @heap.is_collection_due() { @collect_in(@heap.extent_due(), frame, used) }
 }
@@ -171,21 +166,19 @@ inline fn Machine.collect_on_leaving(edit self, frame: Frame, value: Value) -> V
 // ---- Calling and returning
 
 // Replaces the frame with the callee's.
-fn Machine.make_call(
-  edit self,
-  edit frame: Frame,
-  call: Call,
-  function: Value,
-  known: Address?,
-) -> Stop? fails Fault {
+fn Machine.make_call(edit self, edit frame: Frame, call: Call, function: Value, known: Address?)
+    fails Fault {
   claim if (old @heap).is_live(old frame.realm) { @heap.is_live(frame.realm) }
 
   (base, size) = (frame.base + call.window, Int(call.count) + 1)
   @stack[base] = function
   call.each_argument((to, from) => { @stack[base + to] = @stack[frame.base + from] })
-  if not @take_step(frame, call.window + size) { return :out_of_steps }
-  @enter(edit frame, call, known)
-  none
+  @collect_if_due(frame, call.window + size)
+  if @take_step(frame.realm) {
+    @enter(edit frame, call, known)
+  } else {
+    frame = @stop_visit(frame.realm)
+  }
 }
 
 // The function and its arguments are in the callee's window by now, as the caller sees them.
@@ -220,6 +213,7 @@ inline fn Machine.enter(edit self, edit frame: Frame, call: Call, known: Address
 
   if call.count != callee.entry.arity { fail Fault.wrong_argument_count }
   if @depth >= @limits.max_call_depth { fail Fault.too_deep }
+  if @has_run_out and callee.owner != frame.realm { fail Fault.out_of_steps }
   @stack.grow_to(base + reach, nil_value)
 
   // The function is crossed along with its arguments, and so arrives as a local.

@@ -1,5 +1,5 @@
 // The realms' code, globals and calls in progress, and the host's way in to them.
-part interpreter, quick_loop
+part interpreter, quick_loop, steps
 
 import ../syntax { Operator }
 import ./bytecode {
@@ -76,12 +76,14 @@ pub data Frame { realm: RealmId, next: Size, base: Size }
 // A call that is waiting for another, whose result goes in this register.
 pub data Caller { frame: Frame, result: Register }
 
-pub data Limits { max_call_depth: Size }
+pub data Limits { max_call_depth: Size, finishing_steps: Size = 0 }
 
 pub type Machine {
   pub heap: Heap,
   pub handles: Handles = Handles(),
-  pub steps_left: Int = Int.max_value(),
+  steps_left: Int = Int.max_value(),
+  pub readonly has_run_out: Bool = false,  // Whether a step was needed when none was left.
+  finishing: Visit? = none,                // The last visit to have taken a step since then.
   limits: Limits,
   apps: List<App>,  // By RealmId.
   code: Pool<Instruction>,
@@ -175,7 +177,7 @@ pub fn Machine.global(self, realm: RealmId, name: Str) -> Value? fails Fault {
 
 pub type Outcome = returned(Value) | threw(Value)
 
-// A call ends, waits for the host to `answer` a call of one of its functions, or has been given up.
+// A call ends, waits for the host to `answer` a call of one of its functions, or ran out of steps.
 pub type Progress = ended(Outcome) | waiting(Request) | out_of_steps
 pub data Request { name: Text, caller: RealmId, arguments: List<Value> }
 
@@ -194,8 +196,9 @@ pub fn Machine.call(edit self, function: Value, arguments: [Value]) -> Progress 
   @stack[@host_base + 1..@host_base + 1 + arguments.size].copy_from(arguments)
   @code.items[host_calls] = host_call(count)
 
-  // Past this point the call begins, so there is one to `abandon` if the steps run out.
-  if @steps_left == 0 { return :out_of_steps }
+  // The host has no finishing steps.
+  if @steps_left == 0 { @has_run_out = true }
+  if @has_run_out { return :out_of_steps }
   @run_from(host_calls)
 }
 
@@ -224,13 +227,10 @@ fn Machine.host_frame(self, next: Address) -> Frame {
 
 fn Machine.run_from(edit self, next: Address) -> Progress {
   match @run(@host_frame(next)) {
+    :returned | :threw if @has_run_out => :out_of_steps
     :returned => :ended(:returned(@stack[@host_base]))
     :threw => :ended(:threw(@stack[@host_base]))
     :host_function_called => :waiting(@request())
-    :out_of_steps => {
-      @abandon()
-      :out_of_steps
-    }
   }
 }
 
