@@ -19,6 +19,7 @@ pub table Fault        | message: Str {
   division_by_zero     | "a number was divided by zero"
   too_deep             | "the calls are nested deeper than the runtime's options allow"
   out_of_steps         | "the steps ran out, so the call was stopped or never started"
+  out_of_memory        | "there isn't room for it within Options.max_memory"
 }
 
 // Where an object starts among the heap's cells, or a blob among its blobs.
