@@ -52,3 +52,11 @@ pub fn three_agents(options: Options = Options {}) -> (Runtime, Realm, Realm, Re
 
 pub const yes = HostValue.bool(true)
 pub const no = HostValue.bool(false)
+
+// Has the host hold a list that takes `memory_used` up to this, or at most three bytes short of it.
+pub fn fill_memory(edit runtime: Runtime, bytes: Int) -> HostValue {
+  overhead = 21  // The list's cells, and the size of a long text.
+  filler = runtime.new_list([:text("x".repeat(bytes - 3 - runtime.memory_used() - overhead))])
+  expect bytes - 3 <= runtime.memory_used() <= bytes
+  filler
+}
