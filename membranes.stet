@@ -85,6 +85,9 @@ pub data Options {
   // call another realm. A visit is a call into a mini app from outside it, with its local calls.
   finishing_steps: Size = 1000,
 
+  // A mini app's operation throws the fault `out_of_memory` rather than take `memory_used` above
+  // this many bytes. It may do so from when half of them are taken by more than garbage. All mini
+  // apps share the limit, and the host is never refused.
   max_memory: Size? = none,
 
   // Garbage is collected when `memory_used` has grown by this share, and by at least this much.
@@ -110,6 +113,7 @@ pub fn Runtime.new(options: Options = Options {}) -> Runtime uses Random {
   limits = Limits {
     max_call_depth: options.max_call_depth,
     finishing_steps: options.finishing_steps,
+    max_bytes: options.max_memory,
   }
 
   pace = Pace {

@@ -42,14 +42,20 @@ pub inline fn Blobs.are_equal(self, a: Place, b: Place) -> Bool {
   true
 }
 
+inline fn size_bytes(size: Size) -> Int {
+  if size < long { 1 } else { 9 }
+}
+
+// All that a blob of this size takes.
+pub inline fn blob_bytes(size: Size) -> Int { (size_bytes(size) + size).round_up(unit_bytes) }
+
 // Makes a blob of zeros. Returns its place, and where its bytes start.
 pub inline fn Blobs.allocate(edit self, size: Size) -> (Size, Size) {
   at = @bytes.size
-  start = at + if size < long { 1 } else { 9 }
-  @bytes.grow_to((start + size).round_up(unit_bytes), 0)
+  @bytes.grow_to(at + blob_bytes(size), 0)
   @bytes[at] = u8(min(size, long))
   if size >= long { @bytes.store_le64(at + 1, u64(size)) }
-  (at / unit_bytes, start)
+  (at / unit_bytes, at + size_bytes(size))
 }
 
 pub fn Blobs.add(edit self, bytes: [u8]) -> Size {

@@ -165,6 +165,34 @@ pub fn Cells.trim(edit self, bytes: Int) {
 
 pub fn Cells.bytes_used(self) -> Int { @top * cell_bytes + @page_count * page_bytes }
 
+// What `set` would add to `bytes_used`.
+pub inline fn Cells.bytes_to_set(self, at: Place, value: Value) -> Int {
+  if i32.of(Int(value)) is not none { return 0 }
+  if @pages.get(at >> page_bits) is some(page) and not page.is_empty() { 0 } else { page_bytes }
+}
+
+// The same, for this many cells in a row. Several of them may share a new page.
+pub inline fn Cells.bytes_to_set_all(
+  self,
+  start: Place,
+  count: Size,
+  value_at: fn(Int) -> Value,
+) -> Int {
+  var bytes = 0, at = start
+  while at < start + count {
+    more = @bytes_to_set(at, value_at(at - start))
+    bytes += more
+    at = if more == 0 { at + 1 } else { (at + 1).round_up(page_size) }
+  }
+
+  bytes
+}
+
+// The same, for cells that have yet to be allocated.
+pub inline fn Cells.bytes_to_add(self, count: Size, value_at: fn(Int) -> Value) -> Int {
+  count * cell_bytes + @bytes_to_set_all(@top, count, value_at)
+}
+
 test "a cell gives back the last value that it was given" (writes: List<(u8, Int)>) {
   var cells = Cells {}, model = List.filled(1024, Value.small(0))
   _ = cells.allocate(model.size)

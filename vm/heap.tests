@@ -67,3 +67,40 @@ test "texts are equal by content, and objects by identity" {
   expect heap.are_equal(texts[0], texts[1]) and not heap.are_equal(texts[0], texts[2])
   expect heap.are_equal(lists[0], lists[0]) and not heap.are_equal(lists[0], lists[1])
 }
+
+// Does one thing to the list or the record, with a value that may not fit in a cell.
+fn Heap.change(edit self, list: Value, record: Value, choice: u8) fails Fault {
+  var hint = Hint {}
+  value = Value.small(if choice >= 200 { 1 << 40 } else { 1 })
+  match choice % 8 {
+    0 => @set_item(shop, list, Value.small(0), value)
+    1..=3 => @set(shop, record, Symbol(choice / 8), edit hint, value)
+    else => @push(shop, list, value)
+  }
+}
+
+type Choices = List<u8> where it.size <= 100
+
+test "a change is refused just if it can't fit, wherever the pages start" (choices: Choices) {
+  var heap = heap_with_two_realms()
+  _ = heap.blank_list(shop, 180 + choices.sum(choice => Int(choice)) % 80)
+  record = heap.blank_record(shop, heap.shape([total, card]))
+  list = heap.new_list(shop, [nil_value])
+  for choice in choices {
+    var free = copy heap, least = heap.bytes_used()
+    free.max_bytes = none
+    free.change(list, record, choice)
+    loop {
+      heap.max_bytes = least
+      heap.change(list, record, choice) catch :out_of_memory {
+        least += cell_bytes
+        continue
+      }
+
+      break
+    }
+
+    expect heap.bytes_used() == least <= free.bytes_used()
+    if choice % 3 > 0 { heap = free }
+  }
+}

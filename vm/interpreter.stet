@@ -53,7 +53,7 @@ inline fn Machine.step(edit self, edit frame: Frame) -> Stop? fails Fault {
   frame.next += 1
   match copy instruction {
     :load(to, value) => window[to] = value
-    :load_large(to, n) => window[to] = heap.new_number(n)
+    :load_large(to, n) => window[to] = heap.checked_number(n)
     :move(to, from) => window[to] = window[from]
     :get_global(to, index) => window[to] = @globals.items[index]
     :set_global(index, from) => @globals.items[index] = window[from]
@@ -74,18 +74,29 @@ inline fn Machine.step(edit self, edit frame: Frame) -> Stop? fails Fault {
 
     :join(to, a, b) => window[to] = heap.join(window[a], window[b])
     :make_record(to, sources, shape) => {
+      heap.check_record(realm, shape, at => window[sources.registers[at]])
       record = heap.blank_record(realm, shape)
       sources.each((index, from) => heap.fill(record, contents_offset + index, window[from]))
       window[to] = record
     }
     :make_list(to, sources) => {
+      heap.check_list(realm, sources.count, at => window[sources.registers[at]])
       list = heap.blank_list(realm, sources.count)
       sources.each((index, from) => heap.fill(list, contents_offset + index, window[from]))
       window[to] = list
     }
-    :new_record(to, shape) => window[to] = heap.blank_record(realm, shape)
-    :new_list(to, size) => window[to] = heap.blank_list(realm, size)
-    :fill(object, from, offset) => heap.fill(window[object], offset, window[from])
+    :new_record(to, shape) => {
+      heap.check_record(realm, shape, _ => nil_value)
+      window[to] = heap.blank_record(realm, shape)
+    }
+    :new_list(to, size) => {
+      heap.check_list(realm, size, _ => nil_value)
+      window[to] = heap.blank_list(realm, size)
+    }
+    :fill(object, from, offset) => {
+      heap.check_fill(window[object], offset, window[from])
+      heap.fill(window[object], offset, window[from])
+    }
     :get_field(to, record, key, _) =>
       window[to] = heap.get(realm, window[record], key, edit instruction.hint())
     :set_field(record, from, key, _) =>
@@ -96,7 +107,9 @@ inline fn Machine.step(edit self, edit frame: Frame) -> Stop? fails Fault {
     :size(to, subject) => window[to] = Value.small(heap.size(realm, window[subject]))
 
     :new_function(to, arity, end, captures) => {
-      window[to] = heap.blank_function(realm, Entry { address: u32(frame.next), arity }, captures)
+      entry = Entry { address: u32(frame.next), arity }
+      heap.check_function(realm, entry, captures)
+      window[to] = heap.blank_function(realm, entry, captures)
       frame.next = end
     }
     :get_captured(to, index) => window[to] = heap.captured(window[0], index)
@@ -314,5 +327,5 @@ fn calculate(edit heap: Heap, operator: Operator, left: Value, right: Value) -> 
     :remainder => some(if b == -1 { 0 } else { a % b })
   }
 
-  heap.new_number(result else fail Fault.overflow)
+  heap.checked_number(result else fail Fault.overflow)
 }

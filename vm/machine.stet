@@ -76,7 +76,7 @@ pub data Frame { realm: RealmId, next: Size, base: Size }
 // A call that is waiting for another, whose result goes in this register.
 pub data Caller { frame: Frame, result: Register }
 
-pub data Limits { max_call_depth: Size, finishing_steps: Size = 0 }
+pub data Limits { max_call_depth: Size, finishing_steps: Size = 0, max_bytes: Size? = none }
 
 pub type Machine {
   pub heap: Heap,
@@ -101,7 +101,7 @@ pub type Machine {
 pub fn Machine.new(limits: Limits, pace: Pace) -> Machine {
   var code = Pool<Instruction>()
   apps: List<App> = [host_app(edit code)]
-  Machine { heap: Heap(pace), limits, apps, code }
+  Machine { heap: Heap(pace, limits.max_bytes), limits, apps, code }
 }
 
 // No realm has been disconnected, or connected again.

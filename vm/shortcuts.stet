@@ -103,9 +103,11 @@ inline fn Heap.quick_noted(edit self, owner: RealmId, value: Value) -> Value {
 
 const max_quick_cells = contents_offset + max_sources
 
-// The last place for a new object at which the cells have room, and no collection becomes due.
+// The last place for a new object at which the cells have room, no collection becomes due, and
+// memory stays within its limit.
 pub inline fn Heap.quick_limit(self) -> Int {
-  min(@cells.narrow.size, @cells.top + ((@collect_above - @bytes_used()) >> 2)) - max_quick_cells
+  most = min(@collect_above, @max_bytes else unlimited)
+  min(@cells.narrow.size, @cells.top + ((most - @bytes_used()) >> 2)) - max_quick_cells
 }
 
 pub inline fn Heap.quick_literal(

@@ -69,8 +69,11 @@ inline fn Heap.attach_store(edit self, object: Value, store: Value, kind: Kind, 
   }
 }
 
-// Gives the object a new store with room to spare, which starts with a copy of these cells.
-fn Heap.move_to_store(edit self, object: Value, kind: Kind, from: Place, count: Size) {
+inline fn roomy_store(count: Size) -> Size { max((count * 4).clamp(8, small_store), count * 2) }
+
+// Gives the object a new store, which starts with a copy of these cells. It has room for two more,
+// and takes up to `spare` bytes besides, so that room which nobody needs yet causes no refusal.
+fn Heap.move_to_store(edit self, object: Value, kind: Kind, from: Place, count: Size, spare: Size) {
   spec owner = (old self).maker(object.place())
   spec is_fair = (old self).is_usable(object)
     and can_store(kind, count)
@@ -83,7 +86,7 @@ fn Heap.move_to_store(edit self, object: Value, kind: Kind, from: Place, count: 
       and every index in 0..count { @item_at(object, index) == (old @cells).value(from + index) }
   }
 
-  store = @blank_store(object, max((count * 4).clamp(8, small_store), count * 2))
+  store = @blank_store(object, min(roomy_store(count), count + 2 + spare / cell_bytes))
   first = store.place() + contents_offset
   spec blank = self
   for index in 0..count {
@@ -100,8 +103,20 @@ fn Heap.move_to_store(edit self, object: Value, kind: Kind, from: Place, count: 
   @attach_store(object, store, kind, count)
 }
 
+// Whether a grown object's store has cells for this many values.
+inline fn Heap.has_room(self, object: Value, count: Int) -> Bool {
+  count <= detail_of(@cells.get(@stored_contents(object) - contents_offset))
+}
+
 // Sees that a grown object has room for one or two more values, and returns the first's cell.
-inline fn Heap.make_room(edit self, object: Value, kind: Kind, count: Size, more: Size) -> Place {
+inline fn Heap.make_room(
+  edit self,
+  object: Value,
+  kind: Kind,
+  count: Size,
+  more: Size,
+  spare: Size,
+) -> Place {
   claim if (old self).is_usable(object)
       and (old self).is_a(object, kind)
       and count == (old self).item_count(object)
@@ -123,9 +138,8 @@ inline fn Heap.make_room(edit self, object: Value, kind: Kind, count: Size, more
     identical(self, old self) and result == @first_cell(object) + count
   }
 
-  first = @stored_contents(object)
-  if count + more > detail_of(@cells.get(first - contents_offset)) {
-    @move_to_store(object, kind, first, count)
+  if not @has_room(object, count + more) {
+    @move_to_store(object, kind, @stored_contents(object), count, spare)
   }
 
   @stored_contents(object) + count

@@ -1,0 +1,123 @@
+// The limit on memory, and what each operation would add to `bytes_used`.
+//
+// An operation is priced before it begins, so one that is refused has nothing to undo. The prices
+// are exact, except that in a heap of over 512 MB they may count a page that isn't needed.
+part of heap
+
+const unlimited: Size = 1 << 56
+const zero = Value(0)
+
+inline fn Heap.room_under(self, limit: Size) -> Int { max(limit - @bytes_used(), 0) }
+
+// Fails if a mini app may not take this many bytes. They are only worked out if there is a limit.
+inline fn Heap.check_room(self, bytes: fn() -> Int) fails Fault {
+  if @max_bytes is some(limit) and bytes() > @room_under(limit) { fail Fault.out_of_memory }
+}
+
+// The same for any user, though the host is never refused. Returns how many more it could take.
+inline fn Heap.room_after(self, user: RealmId, bytes: fn() -> Int) -> Size fails Fault {
+  limit = @max_bytes else return unlimited
+  if user == membrane.host { return unlimited }
+  spare = @room_under(limit) - bytes()
+  if spare >= 0 { spare } else { fail Fault.out_of_memory }
+}
+
+// ---- New objects. The interpreter makes one of these checks before a `blank_` call or a `fill`.
+
+// For an object of this many values, which `value_at` gives.
+fn Heap.object_bytes(
+  self,
+  owner: RealmId,
+  header: Value,
+  count: Size,
+  value_at: fn(Int) -> Value,
+) -> Int {
+  @cells.bytes_to_add(cells_for(count), offset => match offset {
+    0 => header
+    layout.owner_offset => Value.small(u32(owner))
+    else => if offset - contents_offset < count { value_at(offset - contents_offset) } else { zero }
+  })
+}
+
+pub inline fn Heap.check_record(self, owner: RealmId, shape: Shape, value_at: fn(Int) -> Value)
+    fails Fault {
+  id = u32(shape)
+  @check_room(() => @object_bytes(owner, layout.header(:record, id), @shapes[id].size, value_at))
+}
+
+pub inline fn Heap.check_list(self, owner: RealmId, size: Size, value_at: fn(Int) -> Value)
+    fails Fault {
+  @check_room(() => @object_bytes(owner, layout.header(:list, size), size, value_at))
+}
+
+pub inline fn Heap.check_function(self, owner: RealmId, entry: Entry, captures: u32) fails Fault {
+  @check_room(() => {
+    header = layout.header(:function, function_detail(entry.arity, captures))
+    address = Value.small(entry.address)
+    @object_bytes(owner, header, 1 + Int(captures), at => if at == 0 { address } else { zero })
+  })
+}
+
+pub inline fn Heap.check_fill(self, object: Value, offset: Int, value: Value) fails Fault {
+  @check_room(() => @cells.bytes_to_set(object.place() + offset, value))
+}
+
+// ---- Growing objects
+
+fn Heap.bytes_to_append(self, list: Value, header: Value, value: Value) -> Int {
+  (size, first) = (detail_of(header), list.place() + contents_offset)
+  if has_kind(header, :grown_list) { return @bytes_to_extend(list, size, [value]) }
+  @bytes_to_resize(list, size + 1)
+    + if size == 0 {
+      @cells.bytes_to_set(first, value)
+    } else if @can_grow_in_place(list, size) {
+      @cells.bytes_to_add(1, _ => value)
+    } else {
+      @bytes_to_move(list, first, size, [value])
+    }
+}
+
+fn Heap.bytes_to_add_field(self, record: Value, field: Field) -> Int {
+  (header, more) = (@cells.get(record.place()), [Value.small(u32(field.key)), field.value])
+  if has_kind(header, :grown_record) { return @bytes_to_extend(record, detail_of(header), more) }
+
+  var values = List<Value>()
+  for index, key in @shapes[detail_of(header)] {
+    values.extend([Value.small(u32(key)), @cells.get(record.place() + contents_offset + index)])
+  }
+
+  size = values.size + 2 * spare_fields
+  values.extend(more)
+  owner = @owner(record.place())
+  @object_bytes(owner, layout.header(:list, size), size, index => values.get(index) else zero)
+    + @bytes_to_attach(record)
+    + @bytes_to_resize(record, values.size)
+}
+
+// For adding one or two values to a grown object that has this many.
+fn Heap.bytes_to_extend(self, object: Value, count: Size, more: [Value]) -> Int {
+  first = @stored_contents(object)
+  @bytes_to_resize(object, count + more.size)
+    + if @has_room(object, count + more.size) {
+      @cells.bytes_to_set_all(first + count, more.size, index => more[index])
+    } else {
+      @bytes_to_move(object, first, count, more)
+    }
+}
+
+// For the smallest store that `move_to_store` would make of these cells, and the values to follow.
+fn Heap.bytes_to_move(self, object: Value, from: Place, count: Size, more: [Value]) -> Int {
+  header = layout.header(:list, roomy_store(count))
+  @bytes_to_attach(object) + @object_bytes(@owner(object.place()), header, count + 2, index => {
+    if index < count { @cells.get(from + index) } else { more.get(index - count) else zero }
+  })
+}
+
+// A link or a header is a value like any other, and takes a page if it doesn't fit in its cell.
+fn Heap.bytes_to_attach(self, object: Value) -> Int {
+  @cells.bytes_to_set(object.place() + contents_offset, Value.local(@cells.top))
+}
+
+fn Heap.bytes_to_resize(self, object: Value, count: Size) -> Int {
+  @cells.bytes_to_set(object.place(), layout.header(:list, count))
+}
