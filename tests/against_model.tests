@@ -1,6 +1,7 @@
 // Runs random mini apps in the real runtime and in the model, and compares all that can be seen.
 import membranes { Error, HostCall, HostValue, Options, Party, Program, Realm, Runtime }
 import random
+import ./apps { fill_memory }
 import ./model { Model, Plain }
 import ./random_programs { Kind, random_program }
 
@@ -12,6 +13,7 @@ type Pair { real: HostValue, plain: Plain }
 type Both {
   runtime: Runtime,
   max_steps: Int,
+  litter: Int? = none,  // Before each call, garbage takes memory up to this.
   model: Model = Model { max_depth },
   parties: List<Party> = [:host],
   global_names: List<Text> = [],
@@ -73,6 +75,11 @@ fn Both.call(edit self, function: Pair, arguments: [Pair], victim: Int?) {
   var threw = false, model_threw = false, ran_out = false
   realm = victim.map(number => @realm(number))
   values = arguments.map(pair => pair.real)
+  if @litter is some(bytes) {
+    @runtime.collect()
+    @runtime.release(fill_memory(edit @runtime, bytes))
+  }
+
   real = @runtime.call(
     function.real,
     values,
@@ -239,5 +246,15 @@ test "wherever the steps run out, each visit finishes or stops as it does in the
     collect_after_bytes: [0, 1000][rng.below(2)],
   })
 
+  both.play(edit rng)
+}
+
+test "garbage can fill memory at any instruction, and nobody is refused or loses a value" {
+  set_time_limit(120s)
+
+  var rng = random.new(each(4000..4500))
+  max_memory = 2_000_000
+  var both = Both(Options { max_call_depth: max_depth, max_memory, collect_after_bytes: 1 << 40 })
+  both.litter = max_memory - rng.below([20, 100, 400][rng.below(3)])
   both.play(edit rng)
 }

@@ -1,6 +1,8 @@
 import membranes { HostValue, Options, Program, Realm, Runtime }
 import membranes/syntax { Expr, Statement, assign, bool, define, give, int, name, repeat_while }
-import membranes/syntax { attempt, closure, evaluate, fault, let, list, record, text, variable }
+import membranes/syntax {
+  attempt, closure, evaluate, global, let, list, nil, record, text, variable,
+}
 import ./apps { fill_memory }
 
 const max_memory = 16_000_000
@@ -14,7 +16,41 @@ fn counting(limit: Expr, body: [Statement]) -> List<Statement> {
 
 fn hog_program() -> Program {
   doubling = counting(name("k"), [assign("x", name("x").joined(name("x")))])
+  (hoard, pair) = (name("hoard"), record([("a", int(1)), ("b", int(2))]))
   Program([
+    global("hoard"),
+    global("seen"),
+    define(
+      "gorge",
+      [],
+      [
+        assign("hoard", list([])),
+        variable("count", int(0)),
+        attempt([repeat_while(bool(true), [hoard.push(pair), add_one("count")])], "error", [
+          assign("seen", name("error")),
+          give(hoard.size().equals(name("count"))),
+        ]),
+      ],
+    ),
+    define("relent", ["x"], [assign("hoard", nil()), give(name("x").joined(name("x")).size())]),
+    define(
+      "gather",
+      ["n"],
+      [let("xs", list([]))]
+        + counting(name("n"), [name("xs").push(name("i"))])
+        + [give(name("xs").size())],
+    ),
+    define("churn", ["n"], counting(name("n"), [evaluate(pair)]) + [give(int(1))]),
+    define(
+      "update",
+      ["x", "xs"],
+      [
+        name("x").set("a", name("xs")),
+        name("xs").push(text("a text")),
+        name("xs").set_item(int(0), name("churn").call([int(0)]).plus(int(1))),
+        give(name("x").get("a").item(int(0))),
+      ],
+    ),
     define("double", ["k"], [variable("x", text("x"))] + doubling + [give(name("x").size())]),
     define("flood", ["list", "x"], counting(int(max_memory), [name("list").push(name("x"))])),
   ])
@@ -41,6 +77,57 @@ test "a mini app can't grow the host's list past the limit, but the host can" {
   size = runtime.size(items)
   runtime.push(items, :int(2))
   expect runtime.item(items, size) == :int(2)
+}
+
+test "a hog can catch its refusal, and its memory is free as soon as it is disconnected" {
+  var (runtime, hog) = with_hog(Options { max_memory, collect_after_bytes: each(1 << 20, 1 << 40) })
+  expect runtime.invoke(hog, "gorge", []) == :bool(true)
+  expect runtime.global(hog, "seen") == :fault(:out_of_memory)
+  expect max_memory / 2 <= runtime.memory_used() <= max_memory
+
+  other = runtime.load("other", hog_program())
+  runtime.disconnect(hog)
+  expect runtime.invoke(other, "gather", [:int(100_000)]) == :int(100_000)
+}
+
+test "what a mini app lets go of is free for its very next operation" {
+  var (runtime, hog) = with_hog(Options { max_memory, collect_after_bytes: 1 << 40 })
+  _ = runtime.invoke(hog, "gorge", [])
+  expect runtime.invoke(hog, "relent", [:text("x".repeat(2_600_000))]) == :int(5_200_000)
+}
+
+test "garbage isn't held against a mini app, whatever the options for collecting say" {
+  var (runtime, hog) = with_hog(Options { max_memory, collect_after_bytes: 1_000_000_000 })
+  expect runtime.invoke(hog, "churn", [:int(5_000_000)]) == :int(1)
+  expect runtime.memory_used() <= max_memory
+}
+
+test "a list isn't refused until its items take half of the limit" {
+  limit = 20_000 + 997 * each(0..60)
+  var (runtime, hog) =
+    with_hog(Options { max_memory: limit, collect_after_bytes: each(0, 1 << 20) })
+  (items, fixed) = (runtime.new_list([]), runtime.memory_used())
+  expect runtime.invoke(hog, "flood", [items, :int(1)]) fails :fault(:out_of_memory)
+  expect fixed + 4 * runtime.size(items) >= limit / 2 and runtime.memory_used() <= limit
+}
+
+test "a mini app is refused, and doesn't crawl on, if collecting leaves hardly any room" {
+  var (runtime, hog) = with_hog()
+  _ = fill_memory(edit runtime, max_memory - 100)
+  expect runtime.invoke(hog, "churn", [:int(5_000_000)]) fails :fault(:out_of_memory)
+}
+
+test "above the limit, the host isn't refused, and nor is what needs no memory" {
+  var (runtime, hog) = with_hog(Options { max_memory: 0 })
+  (cart, lines) = (runtime.new_record([("a", :text("a text"))]), runtime.new_list([]))
+  expect runtime.invoke(hog, "update", [cart, lines]) == :int(2)
+
+  runtime.set(cart, "b", runtime.new_function("pay", 0))
+  runtime.push(lines, :int(large))
+  runtime.set_item(lines, 0, :int(wide))
+  before = runtime.memory_used()
+  expect runtime.invoke(hog, "churn", [:int(1)]) fails :fault(:out_of_memory)
+  expect runtime.memory_used() <= before
 }
 
 // A number that doesn't fit in a cell, and one that doesn't fit in a value.

@@ -22,6 +22,12 @@ inline fn Heap.room_after(self, user: RealmId, bytes: fn() -> Int) -> Size fails
   if spare >= 0 { spare } else { fail Fault.out_of_memory }
 }
 
+// If a collection leaves this little room, the refusal that led to it stands. Otherwise a mini app
+// could crawl on with a full collection for every few objects that it makes.
+pub fn Heap.is_nearly_full(self) -> Bool {
+  @max_bytes is some(limit) and @room_under(limit) < limit / 8
+}
+
 // ---- New objects. The interpreter makes one of these checks before a `blank_` call or a `fill`.
 
 // For an object of this many values, which `value_at` gives.

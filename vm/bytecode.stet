@@ -176,12 +176,18 @@ pub type Stop = returned | threw | host_function_called
 // Where to go on if an instruction throws, and the register that gets the error.
 pub data Catcher { address: Address, register: Register }
 
+// The registers in use as an instruction begins. They are the first `count`, and all but the
+// `unwritten` hold values.
+pub data Usage { count: Size, unwritten: List<Register> }
+
 pub data Entry { address: Address, arity: u8 }
 
 pub data Bytecode {
   instructions: List<Instruction> = [],
   catchers: List<Catcher?> = [],  // One for each instruction.
-  texts: List<Text> = [],         // These are read as globals, which come after the named ones.
+  usage_indexes: List<u32> = [],  // One for each instruction.
+  usages: List<Usage> = [],
+  texts: List<Text> = [],  // These are read as globals, which come after the named ones.
   field_names: Map<Text, Symbol> = Map(),
   shapes: List<List<Symbol>> = [],
   global_indexes: Map<Text, u32> = Map(),

@@ -2,7 +2,7 @@
 import ../syntax { Comparison, Definition, Expr, Function, Operator, Statement }
 import ./bytecode {
   Address, Bytecode, Call, Catcher, Entry, Hint, Instruction, Register, Shape, Sources, Symbol,
-  max_moved, max_sources, window_size,
+  Usage, max_moved, max_sources, window_size,
 }
 import ./division
 import ./layout { captures_offset, contents_offset }
@@ -52,6 +52,7 @@ type Compiler {
   is_frugal: Bool,  // Whether it fills every literal a value at a time, and inlines no calls.
   out: Bytecode = Bytecode {},
   formulas: Map<u32, Formula> = Map(),  // By a definition's index.
+  usages: Map<Usage, u32> = Map(),
   scope: Scope = Scope {},
   enclosing: List<Scope> = [],  // The functions around a closure, outermost first.
 }
@@ -101,6 +102,7 @@ fn compile_with(definitions: [Definition], is_frugal: Bool) -> Bytecode fails Bu
     }
   }
 
+  compiler.out.usages = compiler.usages.keys()
   compiler.out
 }
 
@@ -352,11 +354,11 @@ fn Compiler.put_off_move(edit self, value: Expr, pushed: Register) -> Register {
 }
 
 fn Compiler.closure(edit self, function: Function) -> Register {
-  closure = @scope.reserve()
   start = @here()
 
   // This keeps a place for `new_function`, which needs to know where the code ends.
   @emit(:jump(0))
+  closure = @scope.reserve()
   @enclosing.push(replace(edit @scope, Scope {}))
   entry = @function(function)
   inner = replace(edit @scope, @enclosing.pop() else panic("it was just pushed"))
@@ -375,6 +377,7 @@ fn Compiler.put_arithmetic(edit self, operator: Operator, left: Expr, right: Exp
   (a, b) = (@operand(left), @operand(right))
   if right is :int(n) and with_literal(operator, to, a, n) is some(instruction) {
     @take_back()
+    @scope.used = b
     return @emit(instruction)
   }
 
@@ -415,12 +418,12 @@ fn with_literal(operator: Operator, to: Register, a: Register, n: Int) -> Instru
 type Literal { register: Register, sources: Sources? }
 
 fn Compiler.start_literal(edit self, size: Size, blank: fn(Register) -> Instruction) -> Literal {
-  register = @scope.reserve()
   if size > max_sources or @is_frugal {
-    @emit(blank(register))
-    return Literal { register, sources: none }
+    @emit(blank(@scope.free_register()))
+    return Literal { register: @scope.reserve(), sources: none }
   }
 
+  register = @scope.reserve()
   @scope.unwritten.push(register)
   Literal { register, sources: Sources {} }
 }
@@ -438,8 +441,8 @@ fn Compiler.end_literal(
   make: fn(Sources) -> Instruction,
 ) {
   sources = literal.sources else return @move(to, literal.register)
-  @scope.unwritten.pop()
   @emit(make(sources))
+  @scope.unwritten.pop()
 }
 
 fn Compiler.put_record(edit self, fields: [(Text, Expr)], to: Register) {
@@ -617,11 +620,14 @@ fn Compiler.here(self) -> Address { u32(@out.instructions.size) }
 fn Compiler.emit(edit self, instruction: Instruction) {
   @out.instructions.push(instruction)
   @out.catchers.push(@scope.catcher)
+  (usage, unused) = (Usage { count: @scope.used, unwritten: @scope.unwritten }, u32(@usages.size))
+  @out.usage_indexes.push(@usages.get_or_insert(usage, unused))
 }
 
 fn Compiler.take_back(edit self) {
   @out.instructions.pop()
   @out.catchers.pop()
+  @out.usage_indexes.pop()
 }
 
 fn Compiler.move(edit self, to: Register, from: Register) {

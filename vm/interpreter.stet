@@ -15,12 +15,36 @@ fn Machine.run(edit self, start: Frame) -> Stop {
     }
 
     stop = @step(edit frame) catch fault {
-      frame = @unwind(frame, Value.fault(fault))
+      frame = @recover(frame, fault)
       continue
     }
 
     return stop else continue
   }
+}
+
+// Returns where to go on after an instruction has failed. One that was refused memory is tried
+// again if a collection helps, and that can't go on for ever, since each has to free something.
+fn Machine.recover(edit self, frame: Frame, fault: Fault) -> Frame {
+  proved require @heap.is_live(frame.realm)
+
+  claim @heap.is_live(result.realm) and @keeps_connections(old self)
+
+  if fault == :out_of_memory {
+    (again, before) = (Frame { ..frame, next: frame.next - 1 }, @heap.bytes_used())
+    used = @clear_unwritten(again)
+    @collect_in(:all, again, used)
+    if @heap.bytes_used() < before and not @heap.is_nearly_full() { return again }
+  }
+
+  @unwind(frame, Value.fault(fault))
+}
+
+// Readies a mini app's frame for the collector, and returns the number of its registers in use.
+fn Machine.clear_unwritten(edit self, frame: Frame) -> Size {
+  usage = @apps[u32(frame.realm)].usage(frame.next)
+  for register in usage.unwritten { @stack[frame.base + register] = nil_value }
+  usage.count
 }
 
 // The frame is about to read a large list.

@@ -3,7 +3,7 @@ part interpreter, quick_loop, steps
 
 import ../syntax { Operator }
 import ./bytecode {
-  Address, Bytecode, Call, Catcher, Entry, Instruction, Register, Sources, Stop, Symbol,
+  Address, Bytecode, Call, Catcher, Entry, Instruction, Register, Sources, Stop, Symbol, Usage,
   window_size,
 }
 import ./division
@@ -20,6 +20,8 @@ type App {
   code: Range = Range {},
   globals: Range = Range {},
   catchers: List<Catcher?> = [],
+  usage_indexes: List<u32> = [],
+  usages: List<Usage> = [],
   global_indexes: Map<Text, u32> = Map(),
 }
 
@@ -28,7 +30,9 @@ fn App.catcher(self, address: Size) -> Catcher? {
   Catcher { ..catcher, address: catcher.address + u32(@code.start) }
 }
 
-// Each takes about this much: an instruction with its catcher, a global, and a name apart from its
+fn App.usage(self, address: Size) -> read Usage { @usages[@usage_indexes[address - @code.start]] }
+
+// Each takes about this much: an instruction with its tables, a global, and a name apart from its
 // letters.
 const instruction_bytes = 24
 const global_bytes = 8
@@ -139,7 +143,15 @@ pub fn Machine.load(edit self, program: Bytecode) -> RealmId {
     values[program.global_functions.size + index] = @heap.new_text(text)
   }
 
-  app = App { code, globals, catchers: program.catchers, global_indexes: program.global_indexes }
+  app = App {
+    code,
+    globals,
+    catchers: program.catchers,
+    usage_indexes: program.usage_indexes,
+    usages: program.usages,
+    global_indexes: program.global_indexes,
+  }
+
   @heap.charge(app.bytes())
   @apps.push(app)
   realm

@@ -338,7 +338,7 @@ fn Machine.peak_bytes(edit self, function: Value, arguments: [Value]) -> Int {
   loop {
     peak = max(peak, @heap.bytes_used())
     stop = @step(edit frame) catch fault {
-      frame = @unwind(frame, Value.fault(fault))
+      frame = @recover(frame, fault)
       continue
     }
 
@@ -490,7 +490,7 @@ fn Machine.audited_call(edit self, function: Value, arguments: [Value]) {
     if @heap.allows_shortcuts() { @follow_quick_loop(edit frame) }
     @expect_fair_instruction(frame)
     stop = @step(edit frame) catch fault {
-      frame = @unwind(frame, Value.fault(fault))
+      frame = @recover(frame, fault)
       continue
     }
 
