@@ -178,3 +178,29 @@ test "however a mini app takes memory, and wherever the limit falls, it stays wi
   expect runtime.invoke(shop, "use", [shared, :int(each(1, wide))]) fails :fault(:out_of_memory)
   expect runtime.memory_used() <= limit
 }
+
+test "wide numbers that are gone aren't held against anyone" {
+  var (runtime, hog) = with_hog(Options { max_memory: 1_000_000 })
+  items = runtime.new_list(List.filled(80_000, HostValue.int(wide)))
+  for at in 0..80_000 { runtime.set_item(items, at, :nil) }
+  expect runtime.invoke(hog, "double", [:int(16)]) == :int(65_536)
+}
+
+test "a collection doesn't pass the limit by spreading wide numbers over more pages" {
+  (limit, size) = (900_000, 100_000)
+  var runtime = Runtime(Options { max_memory: limit, collect_after_bytes: each(0, 1 << 40) })
+
+  // The items start at cell 5, and the wide ones fill every other page until `first` is freed.
+  first = runtime.new_list([])
+  values = List.filled_by(size, at => HostValue.int(if (at + 5) / 256 % 2 == 0 { wide } else { 0 }))
+  items = runtime.new_list(values)
+  hog = runtime.load("hog", hog_program())
+  expect runtime.memory_used() <= limit
+  runtime.release(first)
+
+  expect runtime.invoke(hog, "double", [:int(20)]) fails :fault(:out_of_memory)
+  expect runtime.memory_used() <= limit
+  expect List.filled_by(size, at => runtime.item(items, at)) == values
+  runtime.release(items)
+  expect runtime.invoke(hog, "double", [:int(18)]) == :int(1 << 18)
+}

@@ -28,6 +28,18 @@ pub fn Heap.is_nearly_full(self) -> Bool {
   @max_bytes is some(limit) and @room_under(limit) < limit / 8
 }
 
+// Sliding the survivors can spread their spilled values over more pages than it frees.
+fn Heap.has_room_to_slide(self, survivors: Survivors) -> Bool {
+  limit = @max_bytes else return true
+  Survivors { objects, blobs } = survivors
+  freed = objects.distance(@cells.top) * cell_bytes + blobs.distance(@blobs.top()) * unit_bytes
+  gained = @cells.page_growth(objects.start, at => {
+    if objects.has(at) { some(at - objects.distance(at)) } else { none }
+  })
+
+  gained - freed <= @room_under(limit)
+}
+
 // ---- New objects. The interpreter makes one of these checks before a `blank_` call or a `fill`.
 
 // For an object of this many values, which `value_at` gives.

@@ -150,6 +150,42 @@ pub fn Cells.truncate(edit self, top: Size) {
   }
 }
 
+// Where a page's cells in use start and end.
+inline fn Cells.page_range(self, index: Size) -> (Place, Place) {
+  (index * page_size, min((index + 1) * page_size, @top))
+}
+
+// Frees each page that no cell needs any more, from this cell's on.
+pub fn Cells.free_unused_pages(edit self, first: Size) {
+  claim every at in 0..@top { @value(at) == (old self).value(at) }
+
+  for index in first / page_size..@pages.size {
+    (start, end) = @page_range(index)
+    if not @pages[index].is_empty() and not @narrow[start..end].has(spilled) {
+      @pages[index] = []
+      @page_count -= 1
+    }
+  }
+}
+
+// The bytes that those pages would gain if their cells slid to these places, or were freed.
+pub fn Cells.page_growth(self, first: Size, destination: fn(Place) -> Place?) -> Int {
+  var gained = 0, last = -1
+  for index in first / page_size..@pages.size {
+    if @pages[index].is_empty() { continue }
+    gained -= 1
+    (start, end) = @page_range(index)
+    for at in start..end {
+      if @narrow[at] == spilled and destination(at) is some(to) and to / page_size != last {
+        gained += 1
+        last = to / page_size
+      }
+    }
+  }
+
+  gained * page_bytes
+}
+
 // Gives memory back if there is much more room than these further bytes need.
 pub fn Cells.trim(edit self, bytes: Int) {
   claim if bytes >= 0 and old @top <= old @narrow.size {

@@ -53,8 +53,8 @@ pub inline fn Survivors.moved(self, value: Value) -> Value {
   Value.large(value.large_place() - @blobs.distance(value.large_place()))
 }
 
-// Frees all that the roots don't lead to. The caller then has to move each value that it holds.
-// `other_work` counts what else the caller goes through in a collection.
+// Frees all that the roots don't lead to, unless that would take memory past its limit. The caller
+// then has to move each value that it holds. `other_work` counts what else it goes through.
 pub fn Heap.collect(edit self, extent: Extent, roots: [Root], other_work: Size) -> Survivors {
   spec is_fair = (old self).is_sound() and (old self).can_hold_all(roots)
 
@@ -66,6 +66,11 @@ pub fn Heap.collect(edit self, extent: Extent, roots: [Root], other_work: Size) 
   var survivors = @find_survivors(extent, roots)
   survivors.objects.count_gaps()
   survivors.blobs.count_gaps()
+  if not @has_room_to_slide(survivors) {
+    _ = @plan_next_collection(extent, roots.size + other_work)
+    return @keep_all()
+  }
+
   spec marked = self
   prove if is_fair { @is_fully_marked(survivors.objects) }
   proof if is_fair { can_be_moved(self, survivors.objects) }
@@ -73,15 +78,25 @@ pub fn Heap.collect(edit self, extent: Extent, roots: [Root], other_work: Size) 
   @compact_blobs(survivors)
   @update_cards(survivors)
   @age(survivors)
-
-  // Roots and past realms take time to go through too, so they slow the pace.
-  work = @bytes_used() + (roots.size + @connected.size + other_work) * 8
-  allowance = max(work * @pace.growth_percent / 100, @pace.min_bytes)
-  if extent == :all { @collect_all_above = @bytes_used() + allowance }
-  @collect_above = min(@bytes_used() + @pace.young_allowance(allowance), @collect_all_above)
+  allowance = @plan_next_collection(extent, roots.size + other_work)
   @cells.trim(allowance)
   proof if is_fair { moving_keeps_it_sound(marked, self, survivors.objects) }
   survivors
+}
+
+// For a collection that leaves everything where it is.
+fn Heap.keep_all(self) -> Survivors {
+  Survivors { objects: Marks(@cells.top, @cells.top), blobs: Marks(@blobs.top(), @blobs.top()) }
+}
+
+// Returns the growth that is allowed before a full one.
+inline fn Heap.plan_next_collection(edit self, extent: Extent, other_work: Int) -> Int {
+  // Roots and past realms take time to go through too, so they slow the pace.
+  work = @bytes_used() + (@connected.size + other_work) * 8
+  allowance = max(work * @pace.growth_percent / 100, @pace.min_bytes)
+  if extent == :all { @collect_all_above = @bytes_used() + allowance }
+  @collect_above = min(@bytes_used() + @pace.young_allowance(allowance), @collect_all_above)
+  allowance
 }
 
 // Marks the roots' objects, and whatever a marked or old cell refers to.
@@ -368,6 +383,7 @@ simd fn Heap.compact_cells(edit self, survivors: Survivors) {
   })
 
   @cells.truncate(top)
+  @cells.free_unused_pages(survivors.objects.start)
   @deeds = proof_only(moved_deeds(marks, @deeds, @deeds.size))
 }
 
