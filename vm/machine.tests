@@ -483,17 +483,29 @@ fn Machine.follow_quick_loop(edit self, edit frame: Frame) {
   expect cells_in_use(@heap) == cells_in_use(quick.heap)
 }
 
+// The instruction before this one was refused when this many bytes were in use.
+fn Machine.expect_fair_refusal(edit self, frame: Frame, bytes: Int) {
+  expect @heap.bytes_used() == bytes
+  used = @clear_unwritten(Frame { ..frame, next: frame.next - 1 })
+  @expect_fair_roots(frame, used)
+}
+
 // Does what `call` does, for a function that calls no host function.
 fn Machine.audited_call(edit self, function: Value, arguments: [Value]) {
   var frame = @begin_call(function, arguments)
+  most = max(@limits.max_bytes else Int.max_value(), @heap.bytes_used())
   loop {
     if @heap.allows_shortcuts() { @follow_quick_loop(edit frame) }
+    expect @heap.bytes_used() <= most
     @expect_fair_instruction(frame)
+    bytes = @heap.bytes_used()
     stop = @step(edit frame) catch fault {
+      if fault == :out_of_memory { @expect_fair_refusal(frame, bytes) }
       frame = @recover(frame, fault)
       continue
     }
 
+    expect @heap.bytes_used() <= most
     if stop is not none { return @expect_can_hold(host, @stack[0]) }
   }
 }
@@ -516,17 +528,36 @@ fn Machine.start_random_program(edit self, seed: Int) -> RealmId {
   realm
 }
 
+fn Machine.audit_random_calls(edit self, take realms: List<RealmId>, edit rng: random.Rng) {
+  for round in 0..20 {
+    if round == 12 { @heap.disconnect(realms.remove(0)) }
+    titles: List<Text> = [function_names[rng.below(3)], "<record>", function_names[rng.below(3)]]
+    values = titles.map(title => @definition(realms[rng.below(realms.size)], title))
+    @audited_call(values[0], values[1..])
+  }
+}
+
 test "a realm only runs its own code on values that it can hold, and the quick loop agrees" {
   set_time_limit(120s)
 
   var rng = random.new(each(0..300))
   pace = Pace { growth_percent: [u16(0), 5][rng.below(2)], min_bytes: 0 }
   var machine = Machine(Limits { max_call_depth: 5 }, pace)
-  var realms = List.filled_by(4, _ => machine.start_random_program(rng.below(1 << 40)))
-  for round in 0..20 {
-    if round == 12 { machine.heap.disconnect(realms.remove(0)) }
-    titles: List<Text> = [function_names[rng.below(3)], "<record>", function_names[rng.below(3)]]
-    values = titles.map(title => machine.definition(realms[rng.below(realms.size)], title))
-    machine.audited_call(values[0], values[1..])
-  }
+  realms = List.filled_by(4, _ => machine.start_random_program(rng.below(1 << 40)))
+  machine.audit_random_calls(realms, edit rng)
+}
+
+test "no instruction takes memory past the limit, and one that is refused takes none" {
+  set_time_limit(120s)
+
+  var rng = random.new(each(300..500))
+  pace = Pace { growth_percent: 5, min_bytes: [0, 1 << 40][rng.below(2)] }
+  seeds = List.filled_by(4, _ => rng.below(1 << 40))
+  var trial = Machine(Limits { max_call_depth: 5 }, pace)
+  for seed in seeds { _ = trial.start_random_program(seed) }
+
+  max_bytes = trial.heap.bytes_used() + rng.below([100, 3000][rng.below(2)])
+  var machine = Machine(Limits { max_call_depth: 5, max_bytes }, pace)
+  realms = seeds.map(seed => machine.start_random_program(seed))
+  machine.audit_random_calls(realms, edit rng)
 }
