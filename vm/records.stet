@@ -31,7 +31,11 @@ pub fn Heap.set(
   value: Value,
 ) fails Fault {
   claim (fails Fault.disconnected) == (old self).is_cut(subject)
-  claim if (old self).is_fair_use(user, subject) { succeeds == (old self).is_live_record(subject) }
+  claim if (old self).is_fair_use(user, subject) {
+    (succeeds or fails Fault.out_of_memory) == (old self).is_live_record(subject)
+  }
+
+  claim if fails Fault.out_of_memory { @is_limited(user) }
   claim if fails { identical(self, old self) }
   claim if (old self).is_fair_use(user, subject) and (old self).can_hold(user, value) and succeeds {
     owner = @maker(subject.place())
