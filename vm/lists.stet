@@ -142,11 +142,12 @@ fn Heap.append_item(
     @is_after_change(old self, owner) and @is_value_of(owner, at)
   }
 
+  prove if is_fair and fits { identical(self, old self) and at == @first_cell(list) + size }
+
   prove if is_fair and fits {
-    identical(self, old self) and at == @first_cell(list) + size
+    layout.header(:grown_list, size + 1) == layout.with_one_more(header)
   }
 
-  prove if is_fair and fits { layout.header(:grown_list, size + 1) == layout.with_one_more(header) }
   @put(owner, at, value)
   prove if is_fair {
     @is_usable(list) and @is_a(list, :grown_list) and size < @room(list)

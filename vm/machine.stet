@@ -202,6 +202,11 @@ pub fn Machine.new_host_function(edit self, name: Str, arity: u8) -> Value {
 
 pub fn Machine.call(edit self, function: Value, arguments: [Value]) -> Progress {
   claim @keeps_connections(old self)
+  claim if arguments.size < window_size and result is not :waiting(_) {
+    (result is :out_of_steps) == @has_run_out
+  }
+
+  claim if old @has_run_out { @has_run_out and identical(@heap, old @heap) }
 
   count = u8.of(arguments.size) else return :ended(:threw(Value.fault(:wrong_argument_count)))
   @stack[@host_base] = function
@@ -217,6 +222,8 @@ pub fn Machine.call(edit self, function: Value, arguments: [Value]) -> Progress 
 // Ends the innermost host function, and carries on with the call that was waiting for it.
 pub fn Machine.answer(edit self, outcome: Outcome) -> Progress {
   claim @keeps_connections(old self)
+  claim if result is not :waiting(_) { (result is :out_of_steps) == @has_run_out }
+  claim if old @has_run_out { @has_run_out }
 
   (:returned(value) | :threw(value)) = outcome
   @stack[@host_base] = value

@@ -15,6 +15,10 @@ pub fn Machine.reset_steps(edit self, steps: Int) {
 
 // Returns false if the running visit has to stop.
 inline fn Machine.take_step(edit self, realm: RealmId) -> Bool {
+  // The steps only run out when one is needed and none is left, and nobody is stopped before that.
+  claim @has_run_out == (old @has_run_out or old @steps_left == 0)
+  claim result or @has_run_out
+
   if @steps_left == 0 { return @take_finishing_step(realm) }
   @steps_left -= 1
   true
@@ -43,6 +47,9 @@ fn Machine.visit_depth(self, realm: RealmId) -> Size {
 // Ends the running visit without its handlers, and returns the frame that catches the fault.
 fn Machine.stop_visit(edit self, realm: RealmId) -> Frame {
   claim @heap.is_live(result.realm)
+
+  // The catcher is the caller from another realm, or is further out.
+  claim any at in @depth..old @depth { @callers[at].frame.realm != realm }
 
   @depth = @visit_depth(realm) - 1
   @unwind(copy @callers[@depth].frame, Value.fault(:out_of_steps))
