@@ -433,11 +433,30 @@ fn shared_registers(instruction: Instruction) -> List<Int> {
   registers
 }
 
+fn can_take_memory(instruction: Instruction) -> Bool {
+  match instruction {
+    :load_large(_, _) | :add(_, _, _) | :subtract(_, _, _) | :multiply(_, _, _) => true
+    :divide(_, _, _) | :remainder(_, _, _) | :add_int(_, _, _) | :multiply_int(_, _, _) => true
+    :divide_int(_, _, _, _, _) | :join(_, _, _) | :new_function(_, _, _, _) => true
+    :count(_, _, _, _) | :count_to_int(_, _, _, _) | :count_to_size(_, _, _, _) => true
+    :make_record(_, _, _) | :make_list(_, _) | :new_record(_, _) | :new_list(_, _) => true
+    :fill(_, _, _) | :set_field(_, _, _, _) | :set_item(_, _, _) | :push(_, _) => true
+    else => false
+  }
+}
+
 fn Machine.expect_fair_instruction(self, frame: Frame) {
   (instruction, window) = (@code.items[frame.next], @stack[frame.base..])
   App { code, globals, .. } = @apps[u32(frame.realm)]
   expect code.start <= frame.next < code.start + code.size
   for register in shared_registers(instruction) { @expect_can_hold(frame.realm, window[register]) }
+  if can_take_memory(instruction) {
+    Usage { count, unwritten } = @apps[u32(frame.realm)].usage(frame.next)
+    for register in 0..count {
+      if not unwritten.has(u8(register)) { @expect_can_hold(frame.realm, window[register]) }
+    }
+  }
+
   match instruction {
     :get_global(_, index) | :set_global(index, _) =>
       expect globals.start <= index < globals.start + globals.size
@@ -483,13 +502,6 @@ fn Machine.follow_quick_loop(edit self, edit frame: Frame) {
   expect cells_in_use(@heap) == cells_in_use(quick.heap)
 }
 
-// The instruction before this one was refused when this many bytes were in use.
-fn Machine.expect_fair_refusal(edit self, frame: Frame, bytes: Int) {
-  expect @heap.bytes_used() == bytes
-  used = @clear_unwritten(Frame { ..frame, next: frame.next - 1 })
-  @expect_fair_roots(frame, used)
-}
-
 // Does what `call` does, for a function that calls no host function.
 fn Machine.audited_call(edit self, function: Value, arguments: [Value]) {
   var frame = @begin_call(function, arguments)
@@ -500,7 +512,10 @@ fn Machine.audited_call(edit self, function: Value, arguments: [Value]) {
     @expect_fair_instruction(frame)
     bytes = @heap.bytes_used()
     stop = @step(edit frame) catch fault {
-      if fault == :out_of_memory { @expect_fair_refusal(frame, bytes) }
+      if fault == :out_of_memory {
+        expect can_take_memory(@code.items[frame.next - 1]) and @heap.bytes_used() == bytes
+      }
+
       frame = @recover(frame, fault)
       continue
     }
