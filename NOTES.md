@@ -1,7 +1,8 @@
 # Notes
 
 ## Open questions about the spec
-- **Must a mini app's memory be limited?** The spec gives no limit, so there is none, and one that allocates without end can exhaust the host's. `max_steps` is no protection: doubling a text 30 times takes 31 steps and makes a gigabyte. The alternative is a limit in `Options` that ends the call.
+- **Should a refusal of memory cost steps?** Garbage mustn't be held against anyone, so each refusal takes a full collection: about 20 ms with 16 MB of small records. A mini app that catches the fault and keeps trying can so make each step that slow, and `max_steps` then bounds the time only loosely. We leave it, since the steps have to run out at the same moment as before. The alternative is to charge steps for a refusal, or to limit a call's refusals.
+- **May a hog have another mini app refused halfway through an update?** It can, since `max_memory` is for the whole runtime. The other's handlers run, but may be refused too. The alternative is a limit for each realm.
 
 ## Rules that must always hold
 1. Nobody gets hold of another realm's object except through a wrapper, whether it comes as an argument, a result, a thrown error, a field or an item.
@@ -10,8 +11,11 @@
 4. Disconnecting takes the same time however much was shared, and leaves the other realms' objects working.
 5. The list of holders names everyone who can still reach one of the realm's objects, and nobody else.
 6. An object that someone can still use is never freed or mistaken for another.
-7. A mini app's mistake is an error in that call, and doesn't crash the host, short of using up the machine's memory.
+7. A mini app's mistake is an error in that call, and doesn't crash the host, short of using up the machine's memory when `max_memory` allows that.
 8. Running out of steps never stops a visit that takes at most `finishing_steps` of its own. Yet the host always gets control back within `max_steps`, plus `finishing_steps` for each visit then in progress.
+9. No mini app takes `memory_used` above `max_memory`, or further above it, and a refused operation leaves every object as it was.
+10. Memory is never refused to the host, or to an operation that needs none. Nor is it while the programs and all that can be reached, with what is being made, take under half of the limit.
+11. A call that meets neither limit answers as it would without them, and a limit that isn't set costs no noticeable time.
 
 ## Other rules that a user would notice
 - Holding, comparing or passing on a cut wrapper isn't a use of it, so a list with one dead item stays usable. Reading, writing, measuring and calling are uses, and fail.
@@ -26,6 +30,9 @@
 - A mini app can throw a fault itself, so `is_connected` is the way to be sure of a realm's state.
 - After the steps run out, a call that couldn't have started anyway still gives its usual error, such as `disconnected`, `wrong_argument_count` or `too_deep` for a mini app. The host still gets the error for a name or a handle that can't be looked up, or for over 255 arguments.
 - A `serve` that fails with `out_of_steps` before they have run out ends the whole call, like its other failures. Those reach the host as they are, even after the steps have run out.
+- An operation that doesn't fit is tried again after a full collection. It is refused early if that leaves under an eighth of `max_memory` free.
+- An operation that would fail anyway gives its usual fault, and not `out_of_memory`.
+- Moving wide numbers can take more memory than a collection frees. One that would pass `max_memory` that way frees no object, even if the host asked for it.
 - A missing field reads as nil. An index outside a list, an overflow, a condition that isn't a Bool and a wrong number of arguments are faults.
 - A closure keeps copies of the parameters and `let`s that it uses. A program whose closure uses an outer `variable` is refused.
 - A function can hold 255 values at once, counting parameters, locals and unfinished expressions, and code can nest 300 deep. Larger programs are refused when they are built.
