@@ -174,7 +174,6 @@ fn Heap.allocate(
   @cells.narrow[place + contents_offset..place + cells_for(count)].fill(0)
   @deeds = proof_only(@deeds + new_deeds(owner, role, count))
   proof if (old self).is_sound() { earlier_cells_stay_sound(old self, self) }
-  prove every at in place + contents_offset..@cells.top { @cells.value(at) == Value(0) }
   Value.local(place)
 }
 

@@ -159,7 +159,6 @@ fn Heap.drop_shape(edit self, record: Value) {
     }
 
     value = @cells.get(first + index)
-    prove if is_fair { @can_write(at + 1, value) }
     @write(at + 1, value)
   }
 

@@ -70,7 +70,6 @@ inline fn Heap.attach_store(edit self, object: Value, store: Value, kind: Kind, 
     if is_fair { @is_sound_at(at) }
   } by {
     prove (old self).is_sound_at(at)
-    cases (old self).role(at)
   }
 }
 
