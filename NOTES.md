@@ -1,27 +1,33 @@
 # Notes
 
 ## Open questions about the spec
-- **Should a refusal of memory cost steps?** Garbage mustn't be held against anyone, so each refusal takes a full collection: about 20 ms with 16 MB of small records. A mini app that catches the fault and keeps trying can so make each step that slow, and `max_steps` then bounds the time only loosely. We leave it, since the steps have to run out at the same moment as before. The alternative is to charge steps for a refusal, or to limit a call's refusals.
-- **May a hog have another mini app refused halfway through an update?** It can, since `max_memory` is for the whole runtime. The other's handlers run, but may be refused too. The alternative is a limit for each realm.
+- **May handles stop being keys?** A view's handle has to equal the original's and yet keep its own access. That takes a custom `==`, and Stet lets no such type be the key of a Map or a Set. So a host that used a `Handle` or a `HostValue` as a key now has to use `handle.id()`, even if it makes no views. The alternative is for the two handles to differ, and only their ids to be equal.
 
 ## Rules that must always hold
-1. Nobody gets hold of another realm's object except through a wrapper, whether it comes as an argument, a result, a thrown error, a field or an item.
-2. The same object always arrives as the same wrapper, different objects never do, and a wrapper that goes home is the original.
+1. Nobody gets hold of another realm's object except through a wrapper or a view, whether it comes as an argument, a result, a thrown error, a field or an item.
+2. The same object always arrives as the same wrapper, different objects never do, and a wrapper that goes home is the original. A view stays a view wherever it goes, and equals every other reference to its object.
 3. Once a realm is disconnected, every use of its objects fails with an error that can be caught, and none of its code runs again, even if it was in the middle of a call.
 4. Disconnecting takes the same time however much was shared, and leaves the other realms' objects working.
-5. The list of holders names everyone who can still reach one of the realm's objects, and nobody else.
+5. The list of holders names everyone else who can still reach one of the realm's objects, by a wrapper or a view, and nobody besides. It never names the owner.
 6. An object that someone can still use is never freed or mistaken for another.
 7. A mini app's mistake is an error in that call, and doesn't crash the host, short of using up the machine's memory when `max_memory` allows that.
 8. Running out of steps never stops a visit that takes at most `finishing_steps` of its own. Yet the host always gets control back within `max_steps`, plus `finishing_steps` for each visit then in progress.
 9. No mini app takes `memory_used` above `max_memory`, or further above it, and a refused operation leaves every object as it was.
-10. Memory is never refused to the host, or to an operation that needs none. Nor is it while the programs and all that can be reached, with what is being made, take under half of the limit.
+10. Memory is never refused to the host, or to an operation that needs none. Nor is it while the programs and all that can be reached, with what is being made, take under half of the limit. After ten refusals in one of the host's calls from outside, garbage counts toward that half for the rest of the call, and further refusals are quick.
 11. A call that meets neither limit answers as it would without them, and a limit that isn't set costs no noticeable time.
+12. No write through a view ever succeeds, and every object that is read, returned or thrown through one arrives as a view.
+13. Nothing but its owner's `writable` turns a view into something that can be written to.
+14. A view keeps its object alive, and is cut when the owner is disconnected, whoever made it.
+15. `read_only`, `is_read_only` and `writable` copy nothing, and take no step and no memory. Reading through a view costs about as much as through a wrapper, and a program without views doesn't pay for them.
 
 ## Other rules that a user would notice
 - Holding, comparing or passing on a cut wrapper isn't a use of it, so a list with one dead item stays usable. Reading, writing, measuring and calling are uses, and fail.
 - `holders` lists those who hold a realm's objects when the host asks. Asked straight after the disconnect, that is exactly those who held them then.
 - A boundary is between an object's owner and its holder. If it travels from A through B to C, then C gets the same wrapper as by any other route, and that keeps working if B is disconnected.
 - An importer has to grant `may use Random`, since rule 6 needs a random id to tell runtimes apart.
+- The host holds an object, and not a handle. So a released handle works again, with the access that it had, once the host is handed that object in either way.
+- The host's `read_only`, `is_read_only` and `writable` fail with `released` for a released handle, and never change how long an object is held.
+- Setting a list's item through a view throws `read_only` even if the index isn't a number.
 - Records are for named fields, and aren't tables. A lookup searches the fields unless the instruction remembers where such a record has that one, and the host's lookups always search.
 - The host is a realm that can't be disconnected. It appears among the holders while it holds a handle.
 - Texts, numbers and faults cross as they are, and stay usable after their sender is disconnected.
@@ -30,7 +36,9 @@
 - A mini app can throw a fault itself, so `is_connected` is the way to be sure of a realm's state.
 - After the steps run out, a call that couldn't have started anyway still gives its usual error, such as `disconnected`, `wrong_argument_count` or `too_deep` for a mini app. The host still gets the error for a name or a handle that can't be looked up, or for over 255 arguments.
 - A `serve` that fails with `out_of_steps` before they have run out ends the whole call, like its other failures. Those reach the host as they are, even after the steps have run out.
+- `max_memory` is shared, so a hog can have another mini app refused, even halfway through an update. A refusal takes no step.
 - An operation that doesn't fit is tried again after a full collection. It is refused early if that leaves under an eighth of `max_memory` free.
+- The ten refusals are counted over all mini apps, and over the calls that `serve` makes. A mini app's own throw of `out_of_memory` isn't one. After them, a refusal sets off no collection, but the usual ones go on.
 - An operation that would fail anyway gives its usual fault, and not `out_of_memory`.
 - Moving wide numbers can take more memory than a collection frees. One that would pass `max_memory` that way frees no object, even if the host asked for it.
 - A missing field reads as nil. An index outside a list, an overflow, a condition that isn't a Bool and a wrong number of arguments are faults.
