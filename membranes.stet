@@ -240,6 +240,7 @@ fn Runtime.run(
   is_outermost = @machine.handles.open_scope_count() == 0
   if is_outermost {
     @machine.reset_steps(@options.max_steps else Int.max_value())
+    @machine.heap.forget_refusals()
   }
 
   var progress = @machine.call(function, values)

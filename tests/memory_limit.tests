@@ -1,7 +1,7 @@
 import membranes { HostValue, Options, Program, Realm, Runtime }
 import membranes/syntax { Expr, Statement, assign, bool, define, give, int, name, repeat_while }
 import membranes/syntax {
-  attempt, closure, evaluate, global, let, list, nil, record, text, variable,
+  attempt, closure, evaluate, global, let, list, nil, record, text, throw, variable,
 }
 import ./apps { fill_memory }
 
@@ -32,6 +32,23 @@ fn hog_program() -> Program {
         ]),
       ],
     ),
+    define(
+      "persist",
+      ["n"],
+      [variable("refused", int(0))]
+        + counting(name("n"), [attempt([hoard.push(pair)], "error", [add_one("refused")])])
+        + [give(name("refused"))],
+    ),
+
+    // Calls f(x) n times, whatever it throws, and then makes far more garbage than there is room
+    // for.
+    define(
+      "pester",
+      ["n", "f", "x"],
+      counting(name("n"), [attempt([evaluate(name("f").call([name("x")]))], "error", [])])
+        + [give(name("churn").call([int(100_000)]))],
+    ),
+    define("throw", ["x"], [throw(name("x"))]),
     define("relent", ["x"], [assign("hoard", nil()), give(name("x").joined(name("x")).size())]),
     define(
       "gather",
@@ -40,6 +57,7 @@ fn hog_program() -> Program {
         + counting(name("n"), [name("xs").push(name("i"))])
         + [give(name("xs").size())],
     ),
+    define("start_over", ["n"], [assign("hoard", nil()), give(name("gather").call([name("n")]))]),
     define("churn", ["n"], counting(name("n"), [evaluate(pair)]) + [give(int(1))]),
     define(
       "update",
@@ -100,6 +118,40 @@ test "garbage isn't held against a mini app, whatever the options for collecting
   var (runtime, hog) = with_hog(Options { max_memory, collect_after_bytes: 1_000_000_000 })
   expect runtime.invoke(hog, "churn", [:int(5_000_000)]) == :int(1)
   expect runtime.memory_used() <= max_memory
+}
+
+test "a million refusals don't stall the host, and its next call starts afresh" {
+  var (runtime, hog) = with_hog()
+  expect runtime.invoke(hog, "gorge", []) == :bool(true)
+  expect runtime.invoke(hog, "persist", [:int(1_000_000)]) == :int(1_000_000)
+  expect runtime.memory_used() <= max_memory
+  expect runtime.invoke(hog, "start_over", [:int(100_000)]) == :int(100_000)
+}
+
+// Only a refusal sets off a collection.
+const cramped = Options { max_memory: 100_000, collect_after_bytes: 1 << 40 }
+
+test "garbage is only held against a call after its tenth refusal, whoever was refused" {
+  var (runtime, hog) = with_hog(cramped)
+  double = runtime.global(each(hog, runtime.load("other", hog_program())), "double")
+  for _ in 0..2 {
+    expect runtime.invoke(hog, "pester", [:int(9), double, :int(30)]) == :int(1)
+    expect runtime.invoke(hog, "pester", [:int(10), double, :int(30)]) fails :fault(:out_of_memory)
+  }
+}
+
+test "a call that serve makes doesn't start the count of refusals afresh" {
+  var (runtime, hog) = with_hog(cramped)
+  arguments: List<HostValue> = [:int(10), runtime.new_function("double", 1), :int(30)]
+  expect runtime.invoke(hog, "pester", arguments, (edit inner, call) => {
+    inner.invoke(hog, call.name, call.arguments)
+  }) fails :fault(:out_of_memory)
+}
+
+test "a mini app that throws the fault itself hasn't been refused" {
+  var (runtime, hog) = with_hog(cramped)
+  arguments: List<HostValue> = [:int(20), runtime.global(hog, "throw"), :fault(:out_of_memory)]
+  expect runtime.invoke(hog, "pester", arguments) == :int(1)
 }
 
 test "a list isn't refused until its items take half of the limit" {

@@ -30,12 +30,14 @@ fn Machine.recover(edit self, frame: Frame, fault: Fault) -> Frame {
   proved require @heap.is_live(frame.realm)
 
   claim @heap.is_live(result.realm) and @keeps_connections(old self)
+  claim if (old @heap).must_refuse_quickly() { identical(@heap, old @heap) }
 
-  if fault == :out_of_memory {
+  if fault == :out_of_memory and not @heap.must_refuse_quickly() {
     (again, before) = (Frame { ..frame, next: frame.next - 1 }, @heap.bytes_used())
     used = @clear_unwritten(again)
     @collect_in(:all, again, used)
     if @heap.bytes_used() < before and not @heap.is_nearly_full() { return again }
+    @heap.count_slow_refusal()
   }
 
   @unwind(frame, Value.fault(fault))
