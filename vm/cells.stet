@@ -8,7 +8,7 @@ pub const spilled = i32(Int(no_value))
 pub const cell_bytes = 4
 
 const page_bits = 8
-const page_size = 1 << page_bits
+pub const page_size = 1 << page_bits
 const page_bytes = page_size * 8
 
 // The most room that is made ahead of need. Room is filled with zeros, so it takes real memory.
@@ -224,7 +224,13 @@ pub inline fn Cells.bytes_to_set_all(
   bytes
 }
 
-// The same, for cells that have yet to be allocated.
+// The most that it could be for a copy of any run of cells, worked out in constant time. Each page
+// that is in use can spread over two.
+pub fn Cells.most_bytes_to_copy(self, count: Size) -> Int {
+  min(2 * @page_count, count / page_size + 2) * page_bytes
+}
+
+// What allocating these cells and then setting them would add.
 pub inline fn Cells.bytes_to_add(self, count: Size, value_at: fn(Int) -> Value) -> Int {
   count * cell_bytes + @bytes_to_set_all(@top, count, value_at)
 }

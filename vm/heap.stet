@@ -7,7 +7,7 @@ part proofs/census, proofs/full_operations, proofs/growing, proofs/marking, proo
 
 import ./blobs { Blobs, blob_bytes, unit_bytes }
 import ./bytecode { Entry, Hint, Shape, Sources, Symbol, max_sources }
-import ./cells { Cells, card_size, cell_bytes, spilled }
+import ./cells { Cells, card_size, cell_bytes, page_size, spilled }
 import ./forecast { Forecast, large_list }
 import ./layout { Kind, arity_of, capture_count, captures_offset, cells_for, contents_offset }
 import ./layout { detail_of, function_detail, has_kind, is_any_list, owner_offset }

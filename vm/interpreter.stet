@@ -102,23 +102,23 @@ inline fn Machine.step(edit self, edit frame: Frame) -> Stop? fails Fault {
 
     :join(to, a, b) => window[to] = heap.join(window[a], window[b])
     :make_record(to, sources, shape) => {
-      heap.check_record(realm, shape, at => window[sources.registers[at]])
+      heap.check_record(realm, shape, sources.count, at => window[sources.registers[at]])
       record = heap.blank_record(realm, shape)
       sources.each((index, from) => heap.fill(record, contents_offset + index, window[from]))
       window[to] = record
     }
     :make_list(to, sources) => {
-      heap.check_list(realm, sources.count, at => window[sources.registers[at]])
+      heap.check_list(realm, sources.count, sources.count, at => window[sources.registers[at]])
       list = heap.blank_list(realm, sources.count)
       sources.each((index, from) => heap.fill(list, contents_offset + index, window[from]))
       window[to] = list
     }
     :new_record(to, shape) => {
-      heap.check_record(realm, shape, _ => nil_value)
+      heap.check_record(realm, shape, 0, _ => nil_value)
       window[to] = heap.blank_record(realm, shape)
     }
     :new_list(to, size) => {
-      heap.check_list(realm, size, _ => nil_value)
+      heap.check_list(realm, size, 0, _ => nil_value)
       window[to] = heap.blank_list(realm, size)
     }
     :fill(object, from, offset) => {
