@@ -38,7 +38,7 @@ type Census {
   held: Map<RealmId, List<Place>> = Map(),
 }
 
-// Returns the realms that hold any of the owner's objects, in order, each with how many it holds.
+// Returns the other realms that hold the owner's objects, in order, each with how many it holds.
 pub fn Heap.holders(self, roots: [Root], owner: RealmId) -> List<(RealmId, Int)> {
   claim if @is_fair_census(roots) {
     every holder: RealmId {
@@ -175,7 +175,10 @@ fn Heap.follow_wrappers(self, edit census: Census) {
     }
 
     owner = @owner(value.place())
-    if owner == census.wanted { census.held.get_or_insert(holder, []).push(value.place()) }
+    if owner == census.wanted and holder != owner {
+      census.held.get_or_insert(holder, []).push(value.place())
+    }
+
     if not @may_lead(owner, census.leads) or not @is_connected(owner) { continue }
     if @enter(edit census.seen, owner, value.place()) is some(contents) {
       proof if is_fair {

@@ -3,6 +3,8 @@
 // A wrapper isn't an object in the heap. It is a value of its own kind, which names the object that
 // it forwards to. So making one allocates nothing, and no table is needed to make the same one
 // again.
+//
+// A view is a wrapper that only reads. It is the same value in every realm, even its object's own.
 
 pub type RealmId = distinct u32
 
@@ -20,6 +22,7 @@ pub table Fault        | message: Str {
   too_deep             | "the calls are nested deeper than the runtime's options allow"
   out_of_steps         | "the steps ran out, so the call was stopped or never started"
   out_of_memory        | "there isn't room for it within Options.max_memory"
+  read_only            | "the object was shared for reading only"
 }
 
 // Where an object starts among the heap's cells, or a blob among its blobs.
@@ -29,7 +32,8 @@ pub type Place = Int
 //
 //      …0  A small number, of up to 63 bits.
 //    …001  The place of a record, a list or a function of the realm that holds this value.
-//    …011  A wrapper, with the place of another realm's.
+//    …011  A wrapper, with the place of another realm's. A view has the complement of any realm's
+//          place, so it is negative, and fits in a cell whenever a wrapper would.
 //    …101  The place of a text. It can't change and refers to nothing, so all realms share it.
 //   …0111  Nil, a Bool or a fault.
 //   …1111  The place of a number that isn't small, which is kept like a text.
@@ -66,6 +70,9 @@ pub inline fn Value.is_small(self) -> Bool { Int(self) & 1 == 0 }
 pub inline fn Value.is_local(self) -> Bool { Int(self) & 7 == local_tag }
 pub inline fn Value.is_wrapper(self) -> Bool { Int(self) & 7 == wrapper_tag }
 
+// A view is a wrapper too, so it is cut, kept alive and counted as any other is.
+pub inline fn Value.is_view(self) -> Bool { @is_wrapper() and Int(self) < 0 }
+
 pub inline fn Value.is_object(self) -> Bool {
   claim result == (@is_local() or @is_wrapper())
 
@@ -75,20 +82,51 @@ pub inline fn Value.is_object(self) -> Bool {
 pub inline fn Value.is_text(self) -> Bool { Int(self) & 7 == text_tag }
 pub inline fn Value.is_large(self) -> Bool { Int(self) & 15 == large_tag }
 
-pub inline fn Value.number(self) -> Int { Int(self) >> 1 }   // For a small number.
-pub inline fn Value.place(self) -> Place { Int(self) >> 3 }  // For an object or a text.
+pub inline fn Value.number(self) -> Int { Int(self) >> 1 }  // For a small number.
 pub inline fn Value.large_place(self) -> Place { Int(self) >> 4 }
 
-// The same object, as a wrapper or as itself.
+// For an object or a text.
+pub inline fn Value.place(self) -> Place {
+  if @is_view() { -1 - @direct_place() } else { @direct_place() }
+}
+
+// The same but quicker, for one that isn't a view.
+pub inline fn Value.direct_place(self) -> Place { Int(self) >> 3 }
+
+// A view of an object. A view or a plain value is returned as it is.
+pub inline fn Value.read_only(self) -> Value {
+  claim result.is_view() == @is_object()
+  claim if @is_view() or not @is_object() { result == self }
+  claim if @is_object() and @place() >= 0 { result.place() == @place() }
+
+  if not @is_object() { return self }
+  place = @direct_place()
+  Value((if place < 0 { place } else { -1 - place }) * 8 + wrapper_tag)
+}
+
+// Nothing can be written through it.
+pub spec fn Value.is_view_or_plain(self) -> Bool { @is_view() or not @is_object() }
+
+// An object as its owner has it, with full access even if this is a view.
+pub inline fn Value.original(self) -> Value {
+  claim result.is_local() and result.place() == @place()
+
+  Value(@place() * 8 + local_tag)
+}
+
+// The same object, as an ordinary wrapper or as itself.
 pub spec fn Value.wrapped_if(self, is_wrapped: Bool) -> Value {
-  claim result.is_object() and result.place() == @place()
+  claim result.is_object()
+  claim if @place() >= 0 { result.place() == @place() and not result.is_view() }
   claim result.is_wrapper() == is_wrapped and result.is_local() != is_wrapped
 
   Value(@place() * 8 + if is_wrapped { wrapper_tag } else { local_tag })
 }
 
 // The same object or text, after the collector has moved it down by this much.
-pub inline fn Value.moved_down(self, distance: Int) -> Value { Value(Int(self) - distance * 8) }
+pub inline fn Value.moved_down(self, distance: Int) -> Value {
+  Value(if @is_view() { Int(self) + distance * 8 } else { Int(self) - distance * 8 })
+}
 
 pub fn Value.to_fault(self) -> Fault? {
   if Int(self) & 15 == constant_tag { Fault.all.get((Int(self) >> 4) - first_fault) } else { none }
@@ -102,6 +140,6 @@ pub inline fn cross(value: Value, from: RealmId, to: RealmId, is_home: fn(Place)
 
 // The same, for two realms that are known to differ.
 pub inline fn cross_boundary(value: Value, is_home: fn(Place) -> Bool) -> Value {
-  if not value.is_object() { return value }
+  if not value.is_object() or value.is_view() { return value }
   if value.is_local() or is_home(value.place()) { value ^ (local_tag ^ wrapper_tag) } else { value }
 }

@@ -18,6 +18,18 @@ test "a wrapper that is passed on isn't wrapped again" {
   expect sent(sent(cart, shop, wallet), wallet, coupons) == sent(cart, shop, coupons)
 }
 
+test "a view is the same whoever makes it, and comes home as a view" {
+  view = cart.read_only()
+  expect view.is_view() and view.place() == 7 and view.original() == cart
+  expect sent(cart, shop, wallet).read_only() == view and view.read_only() == view
+  expect sent(view, shop, wallet) == view and sent(view, wallet, shop) == view
+}
+
+test "a view fits in a cell just when its original does" {
+  object = Value.local(each(0, (1 << 28) - 1, 1 << 28))
+  expect (i32.of(Int(object.read_only())) is none) == (i32.of(Int(object)) is none)
+}
+
 test "plain values cross as they are" {
   value: Value = each(
     nil_value,
@@ -27,5 +39,6 @@ test "plain values cross as they are" {
     Value.text(7),
     Value.large(7),
   )
-  expect sent(value, shop, wallet) == value
+  expect sent(value, shop, wallet) == value and value.read_only() == value
+  expect not value.is_view()
 }
