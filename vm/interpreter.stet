@@ -234,7 +234,8 @@ inline fn Machine.enter(edit self, edit frame: Frame, call: Call, known: Address
     frame.realm
         == (if known is none { @heap.maker((old @stack)[start].place()) } else { old frame.realm })
       and frame.base == start
-      and every at in start..=start + call.count {
+      and @stack[start] == @heap.seen_by(frame.realm, unviewed((old @stack)[start]))
+      and every at in start + 1..=start + call.count {
         @stack[at] == @heap.seen_by(frame.realm, (old @stack)[at])
       }
   }
@@ -243,7 +244,8 @@ inline fn Machine.enter(edit self, edit frame: Frame, call: Call, known: Address
   claim if fails Fault.out_of_steps { @has_run_out }
   claim if succeeds {
     @depth == old @depth + 1
-      and @callers.get(old @depth) == Caller { frame: old frame, result: call.result }
+      and @callers.get(old @depth)
+        == Caller { frame: old frame, result: call.result, by_view: (old @stack)[start].is_view() }
   }
 
   claim if (old @heap).is_live(old frame.realm) { @heap.is_live(frame.realm) }
@@ -259,15 +261,23 @@ inline fn Machine.enter(edit self, edit frame: Frame, call: Call, known: Address
   if @has_run_out and callee.owner != frame.realm { fail Fault.out_of_steps }
   @stack.grow_to(base + reach, nil_value)
 
-  // The function is crossed along with its arguments, and so arrives as a local.
+  // The function is crossed along with its arguments, and so arrives as a local. Even a view of it
+  // does, since a function keeps its own access.
+  by_view = @stack[base].is_view()
   for edit value in @stack[base..base + size] {
     value = @heap.cross(value, frame.realm, callee.owner)
   }
 
-  caller = Caller { frame, result: call.result }
+  if by_view { @stack[base] = @stack[base].original() }
+
+  caller = Caller { frame, result: call.result, by_view }
   if @depth == @callers.size { @callers.push(caller) } else { @callers[@depth] = caller }
   @depth += 1
   frame = Frame { realm: callee.owner, next: callee.entry.address, base }
+}
+
+spec fn unviewed(function: Value) -> Value {
+  if function.is_view() { function.original() } else { function }
 }
 
 inline fn Machine.pop_caller(edit self) -> Caller? {
@@ -285,33 +295,48 @@ spec fn Machine.has_given_error(self, before: Machine, catcher: Frame, error: Va
   any at in catcher.base..catcher.base + window_size { @has_given(before, at, error) }
 }
 
+// One of the calls that have ended since it was this deep was of a view.
+spec fn Machine.has_left_a_view(self, depth: Int) -> Bool {
+  any at in @depth..depth { @callers.get(at) is some(caller) and caller.by_view }
+}
+
 // Ends a call, gives the caller its result, and returns the caller's frame.
 fn Machine.leave(edit self, callee: Frame, value: Value) -> Frame {
   claim @heap.is_live(result.realm)
   claim if @heap.is_fair_use(callee.realm, value) and @callers.get(old @depth - 1) is some(caller) {
     if @heap.is_live(caller.frame.realm) {
       result == caller.frame
-        and @has_given(old self, result.base + caller.result, @heap.seen_by(result.realm, value))
+        and @has_given(
+          old self,
+          result.base + caller.result,
+          @heap.received_by(result.realm, value, caller.by_view),
+        )
     } else {
       @has_given_error(old self, result, Value.fault(:disconnected))
     }
   }
 
-  Caller { frame, result } = @pop_caller() else panic("the host's frame is below every other")
+  Caller { frame, result, by_view } =
+    @pop_caller() else panic("the host's frame is below every other")
 
   // Only the host can disconnect a realm, so a frame that was cut off is always found this way.
   if not @heap.is_connected(frame.realm) { return @unwind(frame, Value.fault(:disconnected)) }
-  @stack[frame.base + result] = @heap.cross(value, callee.realm, frame.realm)
+  @stack[frame.base + result] = @heap.cross_out(value, callee.realm, frame.realm, by_view)
   frame
 }
 
-// Returns the frame of the nearest catcher, which has been given the error as its realm sees it. A
-// disconnected realm catches nothing, and its caller is told that it is disconnected.
+// Returns the frame of the nearest catcher, which has been given the error as its realm sees it, or
+// as a view if it has left a call of one. A disconnected realm catches nothing, and its caller is
+// told that it is disconnected.
 fn Machine.unwind(edit self, thrower: Frame, thrown: Value) -> Frame {
   claim @heap.is_live(result.realm) and @depth <= old @depth
   claim if @heap.is_sound() and @heap.can_hold(thrower.realm, thrown) {
     (@heap.is_live(thrower.realm)
-        and @has_given_error(old self, result, @heap.seen_by(result.realm, thrown)))
+        and @has_given_error(
+          old self,
+          result,
+          @heap.received_by(result.realm, thrown, @has_left_a_view(old @depth)),
+        ))
       or @has_given_error(old self, result, Value.fault(:disconnected))
   }
 
@@ -319,7 +344,7 @@ fn Machine.unwind(edit self, thrower: Frame, thrown: Value) -> Frame {
   loop {
     invariant if @heap.is_sound() and @heap.can_hold(thrower.realm, thrown) {
       error == Value.fault(:disconnected)
-        or (error == @heap.seen_by(frame.realm, thrown)
+        or (error == @heap.received_by(frame.realm, thrown, @has_left_a_view(old @depth))
           and (frame == thrower or @heap.is_live(thrower.realm)))
     }
 
@@ -331,9 +356,9 @@ fn Machine.unwind(edit self, thrower: Frame, thrown: Value) -> Frame {
       return Frame { ..frame, next: catcher.address }
     }
 
-    caller = @pop_caller()?.frame else panic("the host catches everything")
-    error = @heap.cross(error, frame.realm, caller.realm)
-    frame = caller
+    caller = @pop_caller() else panic("the host catches everything")
+    error = @heap.cross_out(error, frame.realm, caller.frame.realm, caller.by_view)
+    frame = caller.frame
   }
 }
 

@@ -77,8 +77,9 @@ const reach = 2 * window_size
 // A call in progress. Its window starts at `base` in the stack.
 pub data Frame { realm: RealmId, next: Size, base: Size }
 
-// A call that is waiting for another, whose result goes in this register.
-pub data Caller { frame: Frame, result: Register }
+// A call that is waiting for another, whose result goes in this register. If it called a view of
+// the function, then any object that comes back to it is a view.
+pub data Caller { frame: Frame, result: Register, by_view: Bool = false }
 
 pub data Limits { max_call_depth: Size, finishing_steps: Size = 0, max_bytes: Size? = none }
 

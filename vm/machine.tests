@@ -171,6 +171,29 @@ test "a function that goes to another realm is called there, and comes back as i
   expect machine.plain_result(main, [same]) fails :disconnected
 }
 
+test "a view of a function uses its captures, and gives or throws a view" {
+  var machine = new_machine()
+  cart = name("cart")
+  ending = each(give(cart), throw(cart), evaluate(name("raise").call([cart])))
+  realm = machine.load(compiler.compile([
+    define("raise", ["x"], [throw(name("x"))]),
+    define("make", [], [let("cart", list([])), give(closure([], [cart.push(nil()), ending]))]),
+    define("relay", ["f"], [give(name("f").call([]))]),
+  ]))
+
+  // It is called by the host, or by its own realm.
+  view = machine.result_of(machine.definition(realm, "make"), []).read_only()
+  progress = if each(true, false) {
+    machine.call(view, [])
+  } else {
+    machine.call(machine.definition(realm, "relay"), [view])
+  }
+
+  expect progress is :ended(:returned(got) | :threw(got))
+    and got.is_view()
+    and machine.heap.size(host, got) == 1
+}
+
 test "records and lists are built, changed and read" {
   main = define(
     "main",

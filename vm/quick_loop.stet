@@ -166,7 +166,7 @@ fn Machine.run_quickly(edit self, edit frame: Frame) {
           }
           :give(from) => {
             caller = @callers[@depth - 1]
-            result = quick_result(heap, window[from], realm, caller.frame.realm)
+            result = quick_result(heap, window[from], realm, caller)
             (realm, next, base) = (caller.frame.realm, caller.frame.next, caller.frame.base)
             @stack[base + caller.result] = result
             @depth -= 1
@@ -264,13 +264,16 @@ spec fn has_passed(
 }
 
 // Returns a call's result as its caller sees it.
-inline fn quick_result(heap: Heap, value: Value, callee: RealmId, caller: RealmId) -> Value {
-  claim if heap.is_live(callee) { succeeds == heap.is_live(caller) }
-  claim if heap.is_quick_use(callee, value) and succeeds { result == heap.seen_by(caller, value) }
+inline fn quick_result(heap: Heap, value: Value, callee: RealmId, caller: Caller) -> Value {
+  claim if heap.is_live(callee) { succeeds == heap.is_live(caller.frame.realm) }
+  claim if heap.is_quick_use(callee, value) and succeeds {
+    result == heap.received_by(caller.frame.realm, value, caller.by_view)
+  }
 
-  if caller == callee { return value }
-  if not heap.is_connected(caller) { fail Unusual {} }
-  heap.quick_cross(value, caller)
+  to = caller.frame.realm
+  if to != callee and not heap.is_connected(to) { fail Unusual {} }
+  if caller.by_view { return value.read_only() }
+  if to == callee { value } else { heap.quick_cross(value, to) }
 }
 
 // A small number is kept doubled, so its overflow is that of the whole value.
