@@ -33,6 +33,9 @@ pub type Expr =
   | field(Expr, Text)
   | element(Expr, Expr)
   | size_of(Expr)
+  | read_only(Expr)
+  | is_read_only(Expr)
+  | writable(Expr)
 
 pub type Statement =
   | let(Text, Expr)
@@ -132,7 +135,8 @@ pub fn Expr.divided_by(take self, take other: Expr) -> Expr {
 
 pub fn Expr.remainder(take self, take other: Expr) -> Expr { :arithmetic(:remainder, self, other) }
 
-// Objects are equal only to themselves. This never fails, even if their realm is disconnected.
+// Objects are equal only to themselves and their views. This never fails, even if their realm is
+// disconnected.
 pub fn Expr.equals(take self, take other: Expr) -> Expr { :compare(:equal, self, other) }
 pub fn Expr.is_less_than(take self, take other: Expr) -> Expr { :compare(:less, self, other) }
 pub fn Expr.is_greater_than(take self, take other: Expr) -> Expr { :compare(:greater, self, other) }
@@ -178,3 +182,17 @@ pub fn Expr.push(take self, take value: Expr) -> Statement { :push(self, value) 
 
 // The number of a list's items, or of a text's bytes.
 pub fn Expr.size(take self) -> Expr { :size_of(self) }
+
+// ---- Views, which share an object for reading only
+
+// A view of anyone's record, list or function. A view or a plain value is given back as it is.
+//
+// Writing through a view throws `read_only`, and any object that is read, returned or thrown
+// through it is a view too. But a function keeps its own access, so it may still write.
+pub fn read_only(take value: Expr) -> Expr { :read_only(value) }
+
+pub fn is_read_only(take value: Expr) -> Expr { :is_read_only(value) }
+
+// The original of a view, for its object's owner. Anyone else gets `read_only`, or `disconnected`
+// if it is cut. Whatever isn't a view is given back as it is.
+pub fn writable(take value: Expr) -> Expr { :writable(value) }

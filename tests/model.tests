@@ -1,6 +1,6 @@
 // A slow, plain runtime to compare the real one with. It follows the spec's words and shares only
-// the syntax: it walks the tree, each wrapper is an object that is remembered in a table, and
-// nothing is ever freed. Realm 0 is the host.
+// the syntax: it walks the tree, each wrapper is an object that is remembered in a table, each
+// view is a new object of its holder's, and nothing is ever freed. Realm 0 is the host.
 import membranes/syntax { Definition, Expr, Fault, Function, Operator, Statement }
 
 pub type Plain = nil | bool(Bool) | int(Int) | text(Text) | fault(Fault) | thing(Int)
@@ -14,6 +14,7 @@ pub type Body =
   | function(Function, Names)
   | host_function(Text)
   | wrapper(Int)
+  | view(Int)
 
 pub data Thing { realm: Int, body: Body }
 
@@ -53,10 +54,29 @@ pub fn Model.load(edit self, definitions: [Definition]) {
 // ---- The membrane
 
 pub fn Model.original(self, id: Int) -> Int {
-  if @things[id].body is :wrapper(target) { target } else { id }
+  if @things[id].body is :wrapper(target) | :view(target) { target } else { id }
+}
+
+// Two values are equal if this is.
+pub fn Model.identity(self, value: Plain) -> Plain {
+  if value is :thing(id) { :thing(@original(id)) } else { value }
+}
+
+pub fn Model.is_view(self, value: Plain) -> Bool {
+  value is :thing(id) and @things[id].body is :view(_)
+}
+
+pub fn Model.view(edit self, value: Plain, holder: Int) -> Plain {
+  if value is :thing(id) { @make(holder, :view(@original(id))) } else { value }
+}
+
+// Passes on a value that was read, returned or thrown through the subject.
+pub fn Model.pass_through(edit self, subject: Plain, value: Plain, to: Int) -> Plain {
+  if @is_view(subject) { @view(value, to) } else { @pass(value, to) }
 }
 
 pub fn Model.pass(edit self, value: Plain, to: Int) -> Plain {
+  if @is_view(value) { return @view(value, to) }
   :thing(id) = value else return value
   original = @original(id)
   if @things[original].realm == to { return :thing(original) }
@@ -73,9 +93,9 @@ fn Model.use(self, subject: Plain) -> (Int, Int) {
   (@original(id), owner)
 }
 
-// Returns the number of the owner's objects that each realm can reach a wrapper for.
+// Returns the number of the owner's objects that each other realm can reach a wrapper or view of.
 pub fn Model.holders(self, owner: Int, held_by_host: [Plain]) -> List<Int> {
-  var pending = copy held_by_host, seen = Set<Int>(), counts = List.filled(@globals.size, 0)
+  var pending = copy held_by_host, seen = Set<Int>(), held = List.filled(@globals.size, Set<Int>())
   for realm, globals in @globals {
     if not @disconnected.has(realm) { pending.append(globals.values()) }
   }
@@ -87,14 +107,15 @@ pub fn Model.holders(self, owner: Int, held_by_host: [Plain]) -> List<Int> {
       :record(names) | :function(_, names) => pending.append(names.values())
       :list(items) => pending.extend(items)
       :host_function(_) => {}
-      :wrapper(target) => {
-        if @things[target].realm == owner { counts[@things[id].realm] += 1 }
+      :wrapper(target) | :view(target) => {
+        holder = @things[id].realm
+        if @things[target].realm == owner and holder != owner { held[holder].add(target) }
         pending.push(:thing(target))
       }
     }
   }
 
-  counts
+  held.map(objects => Int(objects.size))
 }
 
 // ---- Calls
@@ -140,8 +161,11 @@ pub fn Model.call(edit self, caller: Int, function: Plain, arguments: [Plain]) -
   if is_visit { @visits.pop() }
   if caller == 0 and @has_run_out() { fail faulted(:out_of_steps) }
   if @disconnected.has(caller) { fail faulted(:disconnected) }
-  if threw { fail Thrown { error: @pass(value, caller) } }
-  @pass(value, caller)
+  if threw {
+    fail Thrown { error: @pass_through(function, value, caller) }
+  }
+
+  @pass_through(function, value, caller)
 }
 
 fn Model.run(edit self, realm: Int, body: Body, arguments: [Plain]) -> Plain fails Thrown {
@@ -206,23 +230,26 @@ fn Model.statement(edit self, realm: Int, edit names: Names, statement: Statemen
     :set_field(record, field, value) => {
       values = @values(realm, names, [record, value])
       (id, owner) = @use(values[0])
-      stored = @pass(values[1], owner)
+      (stored, is_view) = (@pass(values[1], owner), @is_view(values[0]))
       :record(fields) = edit @things[id].body else fail faulted(:wrong_type)
+      if is_view { fail faulted(:read_only) }
       fields[field] = stored
     }
     :set_item(list, index, value) => {
       values = @values(realm, names, [list, index, value])
       (id, owner) = @use(values[0])
-      stored = @pass(values[2], owner)
+      (stored, is_view) = (@pass(values[2], owner), @is_view(values[0]))
       :list(items) = edit @things[id].body else fail faulted(:wrong_type)
+      if is_view { fail faulted(:read_only) }
       _ = items.get(number(values[1])) else fail faulted(:out_of_range)
       items[number(values[1])] = stored
     }
     :push(list, value) => {
       values = @values(realm, names, [list, value])
       (id, owner) = @use(values[0])
-      stored = @pass(values[1], owner)
+      (stored, is_view) = (@pass(values[1], owner), @is_view(values[0]))
       :list(items) = edit @things[id].body else fail faulted(:wrong_type)
+      if is_view { fail faulted(:read_only) }
       items.push(stored)
     }
   }
@@ -257,7 +284,7 @@ fn Model.value(edit self, realm: Int, names: Names, expr: Expr) -> Plain fails T
     :compare(comparison, a, b) => {
       values = @values(realm, names, [a, b])
       :bool(match comparison {
-        :equal => values[0] == values[1]
+        :equal => @identity(values[0]) == @identity(values[1])
         :less => number(values[0]) < number(values[1])
         :greater => number(values[0]) > number(values[1])
       })
@@ -279,20 +306,29 @@ fn Model.value(edit self, realm: Int, names: Names, expr: Expr) -> Plain fails T
     }
     :list(items) => @make(realm, :list(@values(realm, names, items)))
     :field(record, field) => {
-      (id, _) = @use(@value(realm, names, record))
-      :record(fields) = @things[id].body else fail faulted(:wrong_type)
-      @pass(fields.get(field) else :nil, realm)
+      subject = @value(realm, names, record)
+      :record(fields) = @things[@use(subject).0].body else fail faulted(:wrong_type)
+      @pass_through(subject, fields.get(field) else :nil, realm)
     }
     :element(list, index) => {
       values = @values(realm, names, [list, index])
       :list(items) = @things[@use(values[0]).0].body else fail faulted(:wrong_type)
-      @pass(items.get(number(values[1])) else fail faulted(:out_of_range), realm)
+      item = items.get(number(values[1])) else fail faulted(:out_of_range)
+      @pass_through(values[0], item, realm)
     }
     :size_of(subject) => {
       value = @value(realm, names, subject)
       if value is :text(text) { return :int(text.size) }
       :list(items) = @things[@use(value).0].body else fail faulted(:wrong_type)
       :int(items.size)
+    }
+    :read_only(subject) => @view(@value(realm, names, subject), realm)
+    :is_read_only(subject) => :bool(@is_view(@value(realm, names, subject)))
+    :writable(subject) => {
+      value = @value(realm, names, subject)
+      if not @is_view(value) { return value }
+      (id, owner) = @use(value)
+      if owner == realm { :thing(id) } else { fail faulted(:read_only) }
     }
   }
 }

@@ -114,6 +114,9 @@ pub type Instruction =
   | set_item(Register, Register, Register)
   | push(Register, Register)
   | size(Register, Register)
+  | read_only(Register, Register)
+  | is_read_only(Register, Register)
+  | writable(Register, Register)
   // Makes a function of this arity, whose code is from the next instruction up to the address, and
   // goes on from there. It has room for this many captured values, which `fill` then sets.
   | new_function(Register, u8, Address, u32)

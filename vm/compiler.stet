@@ -273,6 +273,9 @@ fn Compiler.put(edit self, value: Expr, to: Register) {
     :field(record, field) => @emit(:get_field(to, @operand(record), @symbol(field), Hint {}))
     :element(list, index) => @emit(:get_item(to, @operand(list), @operand(index)))
     :size_of(subject) => @emit(:size(to, @operand(subject)))
+    :read_only(subject) => @emit(:read_only(to, @operand(subject)))
+    :is_read_only(subject) => @emit(:is_read_only(to, @operand(subject)))
+    :writable(subject) => @emit(:writable(to, @operand(subject)))
   }
 
   @scope.used = used
@@ -547,6 +550,7 @@ fn is_formula(value: Expr, edit parts_left: Int) -> Bool {
   parts_left >= 0 and match value {
     :nil | :bool(_) | :int(_) | :fault(_) | :name(_) => true
     :negation(a) | :field(a, _) | :size_of(a) => is_formula(a, edit parts_left)
+    :read_only(a) | :is_read_only(a) | :writable(a) => is_formula(a, edit parts_left)
     :arithmetic(_, a, b)
       | :compare(_, a, b)
       | :both(a, b)

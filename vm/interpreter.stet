@@ -134,6 +134,10 @@ inline fn Machine.step(edit self, edit frame: Frame) -> Stop? fails Fault {
     :push(list, from) => heap.push(realm, window[list], window[from])
     :size(to, subject) => window[to] = Value.small(heap.size(realm, window[subject]))
 
+    :read_only(to, from) => window[to] = window[from].read_only()
+    :is_read_only(to, from) => window[to] = Value.bool(window[from].is_view())
+    :writable(to, from) => window[to] = heap.writable(realm, window[from])
+
     :new_function(to, arity, end, captures) => {
       entry = Entry { address: u32(frame.next), arity }
       heap.check_function(realm, entry, captures)

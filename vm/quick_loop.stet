@@ -178,6 +178,9 @@ fn Machine.run_quickly(edit self, edit frame: Frame) {
             | :new_record(_, _)
             | :new_list(_, _)
             | :new_function(_, _, _, _)
+            | :read_only(_, _)
+            | :is_read_only(_, _)
+            | :writable(_, _)
             | :throw(_)
             | :stop(_) => fail Unusual {}
         }

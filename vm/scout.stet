@@ -147,6 +147,14 @@ pub simd fn look_ahead(
           }
         }
 
+        :read_only(to, from) => window[to] = window[from].read_only()
+        :is_read_only(to, from) => window[to] = Value.bool(window[from].is_view())
+        :writable(to, from) => window[to] = if window[from].is_view() {
+          window[from].original()
+        } else {
+          window[from]
+        }
+
         :load_large(to, _)
           | :join(to, _, _)
           | :make_record(to, _, _)
