@@ -36,14 +36,24 @@ Realm is Equal
 // Someone who can own or hold an object.
 pub type Party = host | app(Realm)
 
-// The host's wrapper for an object. Handles are equal exactly when their objects are the same one.
-// Any runtime but the one that it came from panics if it is given this.
+// The host's wrapper for an object, or its view of one. Handles are equal exactly when their
+// objects are the same one, though each has its own access. Any runtime but the one that it came
+// from panics if it is given this.
 //
 // The host holds each object that it is handed until it calls `release`. But one that it first gets
 // inside a host function is let go when that returns, unless it calls `keep`.
-pub type Handle { runtime: RuntimeId, ticket: Ticket, owner_id: RealmId }
+pub type Handle { runtime: RuntimeId, ticket: Ticket, owner_id: RealmId, is_view: Bool }
 
-Handle is Equal
+Handle is Equal {
+  fn equals(self, other: Self) -> Bool { @id() == other.id() }
+}
+
+// Two handles have the same id exactly when they are equal. Unlike a handle, it can be a Map's key.
+pub type ObjectId { runtime: RuntimeId, ticket: Ticket }
+
+ObjectId is Equal
+
+pub fn Handle.id(self) -> ObjectId { ObjectId { runtime: @runtime, ticket: @ticket } }
 
 pub type HostValue = nil | bool(Bool) | int(Int) | text(Text) | fault(Fault) | object(Handle)
 
@@ -87,7 +97,8 @@ pub data Options {
 
   // A mini app's operation throws the fault `out_of_memory` rather than take `memory_used` above
   // this many bytes. It may do so from when half of them are taken by more than garbage. All mini
-  // apps share the limit, and the host is never refused.
+  // apps share the limit, and the host is never refused. After ten refusals in one of the host's
+  // calls, garbage may count against the rest of it.
   max_memory: Size? = none,
 
   // Garbage is collected when `memory_used` has grown by this share, and by at least this much.
@@ -158,12 +169,12 @@ pub fn Runtime.is_connected(self, realm: Realm) -> Bool {
   @machine.heap.is_connected(@realm_id(realm))
 }
 
-// `objects` counts the different objects that the holder has wrappers for.
+// `objects` counts the different objects that the holder has wrappers or views for.
 pub data Holding { holder: Party, objects: Size }
 
-// Lists who can still reach a wrapper for one of the realm's objects: the host, and then mini apps
-// in the order that they were loaded. It works before or after a disconnect. So that a wrapper in
-// garbage doesn't count, it may have to visit every live object in the runtime.
+// Lists who else can still reach a wrapper or a view for one of the realm's objects: the host, and
+// then mini apps in the order that they were loaded. It works before or after a disconnect. So that
+// a wrapper in garbage doesn't count, it may have to visit every live object in the runtime.
 pub fn Runtime.holders(self, realm: Realm) -> List<Holding> {
   @machine.holders(@realm_id(realm))
     .map(((holder, objects)) => Holding { holder: party(@id, holder), objects })
@@ -351,9 +362,33 @@ pub fn Runtime.size(edit self, list: HostValue) -> Size fails Error {
   @machine.heap.size(host, subject) catch fault { fail Error.fault(fault) }
 }
 
+// ---- Views. These do as a mini app's do, and don't change how long the host holds an object.
+
+// A view of anyone's record, list or function. A view or a plain value is given back as it is.
+pub fn Runtime.read_only(self, value: HostValue) -> HostValue fails Error {
+  claim if succeeds and result is :object(view) { view.is_view }
+
+  :object(handle) = value else return value
+  _ = @import_handle(handle)
+  :object(Handle { ..handle, is_view: true })
+}
+
+pub fn Runtime.is_read_only(self, value: HostValue) -> Bool fails Error {
+  value is :object(handle) and @import_handle(handle).is_view()
+}
+
+// The original of a view of one of the host's own objects. Any other view fails with the fault
+// `read_only`, or `disconnected` if it is cut. Whatever isn't a view is given back as it is.
+pub fn Runtime.writable(edit self, value: HostValue) -> HostValue fails Error {
+  :object(handle) = value else return value
+  object = @import_handle(handle)
+  @export_value(@machine.heap.writable(host, object) catch fault { fail Error.fault(fault) })
+}
+
 // ---- Memory
 
-// Lets go of an object, however many times it was handed over. Other values are ignored.
+// Lets go of an object, however many times it was handed over, and whether or not as a view. Other
+// values are ignored.
 pub fn Runtime.release(edit self, value: HostValue) {
   if value is :object(handle) { @machine.handles.release(@ticket(handle)) }
 }
@@ -395,16 +430,25 @@ fn Runtime.import_value(edit self, value: HostValue) -> Value fails Error {
     :int(n) => @machine.heap.new_number(n)
     :text(text) => @machine.heap.new_text(text)
     :fault(fault) => Value.fault(fault)
-    :object(handle) => @machine.handles.held(@ticket(handle)) else fail Error.released
+    :object(handle) => @import_handle(handle)
   }
 }
 
+fn Runtime.import_handle(self, handle: Handle) -> Value fails Error {
+  claim if handle.is_view and succeeds { result.is_view_or_plain() }
+
+  object = @machine.handles.held(@ticket(handle)) else fail Error.released
+  if handle.is_view { object.read_only() } else { object }
+}
+
 fn Runtime.export_value(edit self, value: Value) -> HostValue {
+  claim value.is_view() == (result is :object(handle) and handle.is_view)
+
   if @machine.heap.to_number(value) is some(n) { return :int(n) }
   if value.is_text() { return :text(@machine.heap.text(value)) }
   if value.is_object() {
-    owner_id = @machine.heap.owner(value.place())
-    return :object(Handle { runtime: @id, ticket: @machine.handles.hold(value), owner_id })
+    (ticket, owner_id) = (@machine.handles.hold(value), @machine.heap.owner(value.place()))
+    return :object(Handle { runtime: @id, ticket, owner_id, is_view: value.is_view() })
   }
 
   if value == nil_value { return :nil }

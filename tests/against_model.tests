@@ -1,5 +1,5 @@
 // Runs random mini apps in the real runtime and in the model, and compares all that can be seen.
-import membranes { Error, HostCall, HostValue, Options, Party, Program, Realm, Runtime }
+import membranes { Error, HostCall, HostValue, ObjectId, Options, Party, Program, Realm, Runtime }
 import random
 import ./apps { fill_memory }
 import ./model { Model, Plain }
@@ -120,7 +120,8 @@ fn Both.compare(edit self, result: Pair) {
     expect @runtime.holders(@realm(owner)).map(row => (row.holder, Int(row.objects))) == expected
   }
 
-  var pending = [result] + @held, seen = Map<HostValue, Plain>(), seen_plain = Set<Plain>()
+  var pending = [result] + @held, seen = Map<ObjectId, Pair>(), seen_plain = Set<Plain>()
+  var opened = Set<(ObjectId, Bool)>()  // An object is read once with each kind of access.
   for number in 1..@parties.size {
     expect @runtime.is_connected(@realm(number)) != @model.disconnected.has(number)
     if @model.disconnected.has(number) { continue }
@@ -128,27 +129,31 @@ fn Both.compare(edit self, result: Pair) {
   }
 
   while pending.pop() is some(pair) {
-    if seen.get(pair.real) is some(known) {
-      expect known == pair.plain
-    } else {
-      seen[pair.real] = pair.plain
-      expect seen_plain.add(pair.plain)
-      pending.append(@contents(pair))
+    :object(handle) = pair.real else {
+      expect pair.real == host_value(pair.plain)
+      continue
     }
+
+    (identity, is_view) = (@model.identity(pair.plain), @model.is_view(pair.plain))
+    expect @runtime.is_read_only(pair.real) == is_view
+    if seen.get(handle.id()) is some(known) {
+      expect known == Pair { ..pair, plain: identity }
+    } else {
+      seen[handle.id()] = Pair { ..pair, plain: identity }
+      expect seen_plain.add(identity)
+    }
+
+    if opened.add((handle.id(), is_view)) { pending.append(@contents(pair)) }
   }
 
-  for real, _ in seen {
+  for _, Pair { real, .. } in seen {
     if not @held.any(pair => pair.real == real) { @runtime.release(real) }
   }
 }
 
-// Compares two values apart from their contents, and returns those.
+// Compares two objects apart from their contents, and returns those.
 fn Both.contents(edit self, pair: Pair) -> List<Pair> {
-  :thing(id) = pair.plain else {
-    expect pair.real == host_value(pair.plain)
-    return []
-  }
-
+  :thing(id) = pair.plain else panic("only the runtime has an object")
   thing = copy @model.things[@model.original(id)]
   expect pair.real is :object(handle) and handle.owner() == @parties[thing.realm]
   if @model.disconnected.has(thing.realm) {
@@ -158,12 +163,18 @@ fn Both.contents(edit self, pair: Pair) -> List<Pair> {
 
   match thing.body {
     :record(fields) => fields.map((field, value) => {
-      Pair { real: @runtime.get(pair.real, field), plain: @model.pass(value, 0) }
+      Pair {
+        real: @runtime.get(pair.real, field),
+        plain: @model.pass_through(pair.plain, value, 0),
+      }
     })
     :list(items) => {
       expect @runtime.size(pair.real) == items.size
       List.filled_by(items.size, at => {
-        Pair { real: @runtime.item(pair.real, at), plain: @model.pass(items[at], 0) }
+        Pair {
+          real: @runtime.item(pair.real, at),
+          plain: @model.pass_through(pair.plain, items[at], 0),
+        }
       })
     }
     else => []

@@ -45,12 +45,15 @@ fn use_strange_handle(way: Int) {
     5 => _ = runtime.call(fetch, [], (edit _, _) => stranger)
     6 => _ = runtime.call(fetch, [], (edit _, _) => fail Error.thrown(stranger))
     7 => runtime.keep(stranger)
+    8 => _ = runtime.read_only(stranger)
+    9 => _ = runtime.is_read_only(stranger)
+    10 => _ = runtime.writable(stranger)
     else => runtime.release(stranger)
   }
 }
 
 test "another runtime's handle is refused, however it comes in" {
   sim.allow_panics(1)
-  way = each(0..9)
+  way = each(0..12)
   expect tasks.isolated(() => use_strange_handle(way)) fails tasks.StopReport { reason: :panic, .. }
 }

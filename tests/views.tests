@@ -1,10 +1,10 @@
-import membranes { Holding, HostValue, Options, Program, Realm, Runtime }
+import membranes { Error, Holding, HostValue, Options, Program, Realm, Runtime }
 import membranes/syntax { Expr, Statement, assign, attempt, closure, define, evaluate, fault, give }
 import membranes/syntax {
   global, int, is_read_only, let, list, name, nil, read_only, record, throw,
 }
 import membranes/syntax { variable, writable }
-import ./apps { agent, no, yes }
+import ./apps { agent, no, three_agents, yes }
 
 fn catalog_program() -> Program {
   (all, x) = (name("all"), name("x"))
@@ -147,6 +147,7 @@ test "a view stays a view however it travels" {
   (got, box) = (name("got"), name("box"))
   ways: List<List<Statement>> = [
     [assign("got", ask("echo", [first()]))],
+    [assign("got", ask("relay", [first()]))],
     [attempt([evaluate(ask("raise", [first()]))], "error", [assign("got", name("error"))])],
     [
       let("box", ask("new_basket")),
@@ -205,4 +206,136 @@ test "the three operations take no step and no memory" {
   var runtime = Runtime(Options { max_steps: 1, max_memory: 0 })
   main = define("main", [], [give(is_read_only(writable(read_only(name("main")))))])
   expect runtime.invoke(runtime.load("shop", Program([main])), "main", []) == no
+}
+
+// ---- The host
+
+test "the host's two handles are equal and are held as one, but each has its own access" {
+  var runtime = Runtime()
+  catalog = runtime.load("catalog", catalog_program())
+  _ = runtime.invoke(catalog, "open", [])
+
+  // It makes no difference which comes first.
+  if each(true, false) { _ = runtime.invoke(catalog, "share", []) }
+  (all, view) = (runtime.global(catalog, "all"), runtime.invoke(catalog, "share", []))
+  runtime.collect()
+  expect all == view and runtime.is_read_only(view) and not runtime.is_read_only(all)
+  expect runtime.push(view, :nil) fails :fault(:read_only)
+  expect runtime.set_item(view, each(0, 9), :nil) fails :fault(:read_only)
+  expect runtime.writable(view) fails :fault(:read_only)
+  runtime.push(all, :nil)
+  expect runtime.size(view) == 3
+  expect runtime.holders(catalog) == [Holding { holder: :host, objects: 1 }]
+
+  runtime.release(each(view, all))
+  for handle in [all, view] {
+    expect runtime.size(handle) fails :released
+    expect runtime.read_only(handle) fails :released
+    expect runtime.is_read_only(handle) fails :released
+    expect runtime.writable(handle) fails :released
+  }
+}
+
+test "the host can't write through a view of its own object, until it asks for the original" {
+  var runtime = Runtime()
+  lines = runtime.new_list([])
+  cart = runtime.read_only(runtime.new_record([("lines", lines)]))
+  expect runtime.set(cart, "lines", :nil) fails :fault(:read_only)
+  expect runtime.push(runtime.get(cart, "lines"), yes) fails :fault(:read_only)
+  runtime.push(runtime.writable(runtime.get(cart, "lines")), yes)
+  expect runtime.size(lines) == 1
+}
+
+test "the host's three operations take no memory, even for a text or a large number" {
+  var runtime = Runtime()
+  value: HostValue = each(runtime.new_list([]), :text("tea"), :int(Int.max_value()), :nil)
+  before = runtime.memory_used()
+  view = runtime.read_only(value)
+  expect view == value and runtime.is_read_only(view) == (value is :object(_))
+  expect runtime.writable(view) == value and runtime.memory_used() == before
+}
+
+test "keeping one handle keeps the other, and making a view keeps neither" {
+  var (runtime, shop, _, _) = three_agents()
+  runtime.release(runtime.invoke(shop, "make_cart", []))
+  var handed = List<HostValue>()
+  kept = each(0, 1, 2)
+  _ = runtime.invoke(shop, "call", [runtime.new_function("look", 1)], (edit inner, call) => {
+    handed = [call.arguments[0], inner.read_only(call.arguments[0])]
+    if handed.get(kept) is some(handle) { inner.keep(handle) }
+    yes
+  })
+
+  for handle in handed {
+    if kept < handed.size {
+      expect runtime.get(handle, "total") == :int(5)
+    } else {
+      expect runtime.get(handle, "total") fails :released
+    }
+  }
+}
+
+test "a view of a host function gets its arguments as usual, and gives or throws a view" {
+  var (runtime, shop, _, _) = three_agents()
+  cart = runtime.invoke(shop, "make_cart", [])
+  (view, throws) = (runtime.read_only(runtime.new_function("stamp", 1)), each(true, false))
+  (function, argument) = each((view, cart), (runtime.global(shop, "call"), view))
+  got = runtime.call(function, [argument], (edit inner, call) => {
+    inner.set(call.arguments[0], "total", :int(6))
+    if throws { fail Error.thrown(call.arguments[0]) }
+    call.arguments[0]
+  }) catch error {
+    if throws and error is :thrown(value) { value } else { fail error }
+  }
+
+  expect got == cart and runtime.is_read_only(got) and runtime.get(got, "total") == :int(6)
+}
+
+test "a view is cut with its object's owner, and not with whoever made it" {
+  var runtime = Runtime()
+  catalog = runtime.load("catalog", catalog_program())
+  lend = define("lend", ["x", "to"], [evaluate(name("to").call([read_only(name("x"))]))])
+  wallet = runtime.load("wallet", Program([lend]))
+  v = name("v")
+  shop = runtime.load("second shop", Program([
+    global("v"),
+    define("keep", ["x"], [assign("v", name("x"))]),
+    define("measure", [], [give(v.size())]),
+    define("push", [], [v.push(nil())]),
+    define("unlock", [], [give(writable(v))]),
+    define("is_view", [], [give(is_read_only(v))]),
+    define("lock", [], [assign("v", read_only(v))]),
+  ]))
+
+  _ = runtime.invoke(catalog, "open", [])
+  all = runtime.global(catalog, "all")
+  _ = runtime.invoke(wallet, "lend", [all, runtime.global(shop, "keep")])
+  runtime.disconnect(wallet)
+  expect runtime.invoke(shop, "measure", []) == :int(2)
+
+  runtime.disconnect(catalog)
+  if each(true, false) { runtime.collect() }
+  expect runtime.invoke(shop, each("measure", "push", "unlock"), []) fails :fault(:disconnected)
+  expect runtime.invoke(shop, "is_view", []) == yes
+  expect runtime.holders(catalog)
+    == [Holding { holder: :host, objects: 1 }, Holding { holder: :app(shop), objects: 1 }]
+
+  // A cut wrapper is left alone by `writable`, and can still be made a view.
+  _ = runtime.invoke(shop, "keep", [runtime.writable(all)])
+  expect runtime.invoke(shop, "unlock", []) == all and runtime.invoke(shop, "is_view", []) == no
+  _ = runtime.invoke(shop, "lock", [])
+  expect runtime.invoke(shop, "is_view", []) == yes
+  expect runtime.writable(runtime.read_only(all)) fails :fault(:disconnected)
+}
+
+test "an owner's view of its own object leads on to what that holds" {
+  var (runtime, shop, wallet, _) = three_agents()
+  (cart, purse) = (runtime.invoke(shop, "make_cart", []), runtime.invoke(wallet, "make_cart", []))
+  runtime.set(cart, "purse", runtime.read_only(purse))
+  _ = runtime.invoke(shop, "keep", [runtime.read_only(cart)])
+  for object in [cart, purse] { runtime.release(object) }
+  runtime.collect()
+  expect runtime.holders(shop) == []
+  expect runtime.holders(wallet) == [Holding { holder: :app(shop), objects: 1 }]
+  expect runtime.get(runtime.global(shop, "kept"), "total") == :int(5)
 }

@@ -1,7 +1,7 @@
 // The objects that the host has been handed, and which of them it still holds.
 //
 // An object keeps its ticket for as long as it lives, even while the host doesn't hold it. That is
-// why the host gets the same handle each time.
+// why the host gets the same handle each time. A view has its object's ticket.
 import ./membrane { Place, Value }
 
 // The generation tells an object from the earlier ones that had its slot.
@@ -10,7 +10,7 @@ pub type Ticket { slot: Size, generation: Int }
 Ticket is Equal
 
 // `scope` is the one that holds the object. Scope 0 lasts as long as the runtime, and each running
-// host function has another.
+// host function has another. `object` is a view if the host has only ever been handed views of it.
 type Slot { object: Value, generation: Int = 0, scope: Size? = none }
 
 pub type Handles {
@@ -20,7 +20,7 @@ pub type Handles {
   // Most objects are handed over once, soon after they are made. One that is newer than all the
   // others can't have a slot yet, so `slot_of` is only brought up to date when an older one comes.
   newest: Place = -1,
-  slot_of: Map<Value, Size> = Map(),  // It covers the start of `taken`.
+  slot_of: Map<Place, Size> = Map(),  // It covers the start of `taken`.
   vacant: List<Size> = [],
   scopes: List<Set<Size>> = [],  // The slots that each scope after the first has been given.
 }
@@ -31,6 +31,7 @@ pub fn Handles.new() -> Handles { Handles {} }
 pub fn Handles.hold(edit self, object: Value) -> Ticket {
   index = @find(object) else @add(object)
   edit slot = @slots[index]
+  if not object.is_view() { slot.object = object }
   if slot.scope is none {
     slot.scope = @scopes.size
     if edit @scopes.last() is some(scope) { scope.add(index) }
@@ -41,8 +42,8 @@ pub fn Handles.hold(edit self, object: Value) -> Ticket {
 
 fn Handles.find(edit self, object: Value) -> Size? {
   if object.place() > @newest { return none }
-  for index in @taken[@slot_of.size..] { @slot_of[@slots[index].object] = index }
-  @slot_of.get(object)
+  for index in @taken[@slot_of.size..] { @slot_of[@slots[index].object.place()] = index }
+  @slot_of.get(object.place())
 }
 
 fn Handles.add(edit self, object: Value) -> Size {
