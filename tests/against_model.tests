@@ -14,6 +14,7 @@ type Both {
   runtime: Runtime,
   max_steps: Int,
   litter: Int? = none,  // Before each call, garbage takes memory up to this.
+  has_views: Bool = false,
   model: Model = Model { max_depth },
   parties: List<Party> = [:host],
   global_names: List<Text> = [],
@@ -64,10 +65,10 @@ fn Both.global(edit self, number: Int, name: Str) -> Pair {
 }
 
 fn Both.load(edit self, seed: Int) {
-  definitions = random_program(seed)
+  definitions = random_program(seed, :reused, @has_views)
   @global_names = definitions.map(definition => definition.name)
   @parties.push(:app(@runtime.load("app", Program(definitions))))
-  @model.load(random_program(seed, :unique))
+  @model.load(random_program(seed, :unique, @has_views))
   @call(@global(@parties.size - 1, "start"), [@held[3]], none)
 }
 
@@ -198,9 +199,10 @@ fn Both.step(edit self, edit rng: random.Rng) {
     return if rng.chance(0.4) { @load(rng.below(1 << 40)) }
   }
 
-  // The host's first five objects are never released.
+  // The host's first five objects are never released, nor is one that it has another handle for.
   if @held.size > 8 {
-    @runtime.release(@held.remove(5 + rng.below(@held.size - 5)).real)
+    dropped = @held.remove(5 + rng.below(@held.size - 5)).real
+    if not @held.any(pair => pair.real == dropped) { @runtime.release(dropped) }
   }
 
   // The arguments come from any realm, which is how objects get around.
@@ -267,5 +269,21 @@ test "garbage can fill memory at any instruction, and nobody is refused or loses
   max_memory = 2_000_000
   var both = Both(Options { max_call_depth: max_depth, max_memory, collect_after_bytes: 1 << 40 })
   both.litter = max_memory - rng.below([20, 100, 400][rng.below(3)])
+  both.play(edit rng)
+}
+
+test "random mini apps with views do the same in both, and take the same steps" {
+  set_time_limit(120s)
+
+  var rng = random.new(each(5000..6000))
+  var both = Both(Options {
+    max_call_depth: max_depth,
+    max_steps: if rng.chance(0.3) { some(1 + rng.below(8)) } else { none },
+    finishing_steps: [0, 1, 3, 1000][rng.below(4)],
+    collect_after_percent: 0,
+    collect_after_bytes: [0, 1000][rng.below(2)],
+  })
+
+  both.has_views = true
   both.play(edit rng)
 }

@@ -26,11 +26,21 @@ const reused_names = 8
 // `alias` is the number of its reused name. A closure can't use a variable from outside.
 type Local { label: Text, alias: Int, kind: Kind, is_variable: Bool, is_usable: Bool = true }
 
-type Writer { rng: random.Rng, naming: Naming, locals: List<Local> = [], labels: Int = 0 }
+type Writer {
+  rng: random.Rng,
+  naming: Naming,
+  has_views: Bool,
+  locals: List<Local> = [],
+  labels: Int = 0,
+}
 
 // Its function "start" takes a record, and copies that record's fields to the globals.
-pub fn random_program(seed: Int, naming: Naming = :reused) -> List<Definition> {
-  var writer = Writer { rng: random.new(seed), naming }
+pub fn random_program(
+  seed: Int,
+  naming: Naming = :reused,
+  has_views: Bool = false,
+) -> List<Definition> {
+  var writer = Writer { rng: random.new(seed), naming, has_views }
   start = Kind.all.map(kind => assign(global_name(kind), name("<seed>").get(kind.name)))
   functions = function_names.map(title => {
     (parameters, body) = writer.function(2)
@@ -207,6 +217,7 @@ fn Writer.call(edit self, depth: Int) -> Expr {
 
 fn Writer.condition(edit self, depth: Int) -> Expr {
   kind = @kind()
+  if @has_views and @rng.chance(0.2) { return syntax.is_read_only(@value(kind, depth)) }
   match @rng.below(if depth > 0 { 9 } else { 6 }) {
     0 => @value(:number, depth).is_less_than(@operand(depth))
     1 => @value(:number, depth).is_greater_than(@operand(depth))
@@ -222,6 +233,11 @@ fn Writer.condition(edit self, depth: Int) -> Expr {
 
 fn Writer.value(edit self, kind: Kind, depth: Int) -> Expr {
   if @rng.chance(0.01) { return @stray_value() }
+  if @has_views and @rng.chance(if kind == :function { 0.25 } else { 0.1 }) {
+    inner = @value(kind, depth)
+    return if @rng.chance(0.5) { syntax.read_only(inner) } else { syntax.writable(inner) }
+  }
+
   if depth > 0 and @rng.chance(0.05) { return @roundabout(kind, depth) }
   if depth > 0 and @rng.chance(0.1) {
     return name("<{kind.name} formula>")
