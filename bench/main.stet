@@ -1,4 +1,4 @@
-// Times local and wrapped access side by side, and a disconnect with little and with much shared.
+// Times local, wrapped and read-only access, and a disconnect with little and with much shared.
 import membranes { HostValue, Program, Runtime }
 import membranes/syntax { Definition, Statement, assign, define, give, global, int, list, name }
 import membranes/syntax { record, repeat_while, variable }
@@ -51,7 +51,7 @@ fn time_access() {
   var runtime = Runtime()
   (shop, wallet) = (runtime.load("shop", workloads()), runtime.load("wallet", workloads()))
   (cart, echo) = (runtime.invoke(shop, "make", []), runtime.global(shop, "echo"))
-  Console.print("ns a pass               local  wrapped")
+  Console.print("ns a pass               local  wrapped     view")
   for title in [
     "empty loop",
     "add to a field",
@@ -62,7 +62,13 @@ fn time_access() {
     subject = if title == "call with an object" { echo } else { cart }
     times =
       [shop, wallet].map(realm => time_pass(edit runtime, runtime.global(realm, title), subject))
-    Console.print(title.pad_end(20) + times.join(""))
+    viewed: Text = if title == "add to a field" {
+      ""
+    } else {
+      time_pass(edit runtime, runtime.global(wallet, title), runtime.read_only(subject))
+    }
+
+    Console.print(title.pad_end(20) + times.join("") + viewed)
   }
 
   caller = runtime.global(shop, "call with an object")

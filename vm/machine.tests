@@ -342,7 +342,7 @@ test "the scout foresees each read of a large list, wherever the program keeps i
   var indexes: List<Int> = [75]
   for at in 0..19 { indexes.push(indexes[at] * 75 % 65_537) }
   function = machine.global(realm, "main") else panic("it is defined")
-  expect machine.plain_result(function, [items]) == :int(indexes.sum())
+  expect machine.plain_result(function, [each(items, items.read_only())]) == :int(indexes.sum())
   expect machine.forecast.expected() == indexes.map(at => items.place() + contents_offset + at)
 }
 

@@ -70,6 +70,8 @@ fn Machine.run_quickly(edit self, edit frame: Frame) {
           :push(list, from) => heap.quick_push(realm, window[list], window[from])
           :size(to, subject) => window[to] = heap.quick_size(window[subject])
           :get_captured(to, index) => window[to] = heap.quick_captured(window[0], index)
+          :read_only(to, from) => window[to] = window[from].read_only()
+          :is_read_only(to, from) => window[to] = Value.bool(window[from].is_view())
 
           :jump(target) => {
             next = target
@@ -142,7 +144,7 @@ fn Machine.run_quickly(edit self, edit frame: Frame) {
             if @steps_left <= 0 or callee_base + reach > @stack.size { fail Unusual {} }
             edit caller = @callers.get(@depth) else fail Unusual {}
             caller = Caller { frame: Frame { realm, next: next + 1, base }, result: call.result }
-            next = enter_quickly(heap, edit window, call, edit realm)
+            next = enter_quickly(heap, edit window, call, edit realm, edit caller.by_view)
             base = callee_base
             @depth += 1
             @steps_left -= 1
@@ -178,8 +180,6 @@ fn Machine.run_quickly(edit self, edit frame: Frame) {
             | :new_record(_, _)
             | :new_list(_, _)
             | :new_function(_, _, _, _)
-            | :read_only(_, _)
-            | :is_read_only(_, _)
             | :writable(_, _)
             | :throw(_)
             | :stop(_) => fail Unusual {}
@@ -194,11 +194,13 @@ fn Machine.run_quickly(edit self, edit frame: Frame) {
 }
 
 // Gives the callee its function and its arguments, switches to its realm, and returns its address.
+// It sets `by_view` if the function is a view.
 inline fn enter_quickly(
   heap: Heap,
   edit window: [Value],
   call: Call,
   edit realm: RealmId,
+  edit by_view: Bool,
 ) -> Address {
   spec is_fair = old window.size == reach
     and call.keeps_its_sources()
@@ -208,9 +210,14 @@ inline fn enter_quickly(
 
   claim if fails { realm == old realm and window == old window }
   claim if heap.is_live(old realm) { heap.is_live(realm) }
+  claim if succeeds {
+    by_view == (old by_view or (old window)[call.function].is_view())
+  }
+
   claim if is_fair and succeeds {
     realm == heap.maker((old window)[call.function].place())
-      and every index in 0..=Int(call.count) {
+      and window[call.window] == heap.seen_by(realm, unviewed((old window)[call.function]))
+      and every index in 1..=Int(call.count) {
         window[call.window + index] == heap.seen_by(realm, (old window)[call.source(index)])
       }
   }
@@ -227,6 +234,24 @@ inline fn enter_quickly(
       window[call.window + to] = window[from]
     })
 
+    return address
+  }
+
+  if function.is_view() {
+    original = function.original()
+    (owner, address) = (heap.quick_live_owner(original), heap.quick_entry(original, call.count))
+    window[call.window] = original
+    call.each_argument((to, from) => {
+      invariant if is_fair { has_passed(heap, before, window, call, owner, to) }
+
+      window[call.window + to] = if owner == realm {
+        window[from]
+      } else {
+        heap.quick_cross(window[from], owner)
+      }
+    })
+
+    (realm, by_view) = (owner, true)
     return address
   }
 
@@ -258,7 +283,9 @@ spec fn has_passed(
     and every at in 0..reach {
       index = at - call.window
       after[at]
-        == if 0 <= index < count {
+        == if index == 0 {
+          heap.seen_by(callee, unviewed(before[call.function]))
+        } else if 0 < index < count {
           heap.seen_by(callee, before[call.source(index)])
         } else {
           before[at]
