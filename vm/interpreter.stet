@@ -229,6 +229,8 @@ fn Machine.make_call(edit self, edit frame: Frame, call: Call, function: Value, 
 // The function and its arguments are in the callee's window by now, as the caller sees them.
 inline fn Machine.enter(edit self, edit frame: Frame, call: Call, known: Address?) fails Fault {
   spec start = old frame.base + call.window
+  spec calls_a_view =
+    known is none and (old @stack).get(start) is some(function) and function.is_view()
   spec is_fair = start + call.count < old @stack.size and every at in start..=start + call.count {
     (old @heap).is_fair_use(old frame.realm, (old @stack)[at])
   }
@@ -238,9 +240,14 @@ inline fn Machine.enter(edit self, edit frame: Frame, call: Call, known: Address
     frame.realm
         == (if known is none { @heap.maker((old @stack)[start].place()) } else { old frame.realm })
       and frame.base == start
-      and @stack[start] == @heap.seen_by(frame.realm, unviewed((old @stack)[start]))
-      and every at in start + 1..=start + call.count {
-        @stack[at] == @heap.seen_by(frame.realm, (old @stack)[at])
+      and every at in start..=start + call.count {
+        sent = (old @stack)[at]
+        @stack[at]
+          == if at == start and calls_a_view {
+            sent.original()
+          } else {
+            @heap.seen_by(frame.realm, sent)
+          }
       }
   }
 
@@ -249,7 +256,7 @@ inline fn Machine.enter(edit self, edit frame: Frame, call: Call, known: Address
   claim if succeeds {
     @depth == old @depth + 1
       and @callers.get(old @depth)
-        == Caller { frame: old frame, result: call.result, by_view: (old @stack)[start].is_view() }
+        == Caller { frame: old frame, result: call.result, by_view: calls_a_view }
   }
 
   claim if (old @heap).is_live(old frame.realm) { @heap.is_live(frame.realm) }
@@ -267,7 +274,7 @@ inline fn Machine.enter(edit self, edit frame: Frame, call: Call, known: Address
 
   // The function is crossed along with its arguments, and so arrives as a local. Even a view of it
   // does, since a function keeps its own access.
-  by_view = @stack[base].is_view()
+  by_view = known is none and @stack[base].is_view()
   for edit value in @stack[base..base + size] {
     value = @heap.cross(value, frame.realm, callee.owner)
   }
@@ -278,10 +285,6 @@ inline fn Machine.enter(edit self, edit frame: Frame, call: Call, known: Address
   if @depth == @callers.size { @callers.push(caller) } else { @callers[@depth] = caller }
   @depth += 1
   frame = Frame { realm: callee.owner, next: callee.entry.address, base }
-}
-
-spec fn unviewed(function: Value) -> Value {
-  if function.is_view() { function.original() } else { function }
 }
 
 inline fn Machine.pop_caller(edit self) -> Caller? {

@@ -149,6 +149,6 @@ pub inline fn cross_boundary(value: Value, is_home: fn(Place) -> Bool) -> Value 
   if not value.is_object() { return value }
 
   // Only a view is negative.
-  changes = value.is_local() or (Int(value) >= 0 and is_home(value.direct_place()))
+  changes = Int(value) >= 0 and (value.is_local() or is_home(value.direct_place()))
   if changes { value ^ (local_tag ^ wrapper_tag) } else { value }
 }
