@@ -301,9 +301,9 @@ inline fn quick_result(heap: Heap, value: Value, callee: RealmId, caller: Caller
   }
 
   to = caller.frame.realm
-  if to != callee and not heap.is_connected(to) { fail Unusual {} }
-  if caller.by_view { return value.read_only() }
-  if to == callee { value } else { heap.quick_cross(value, to) }
+  if to == callee and not caller.by_view { return value }
+  if not heap.is_connected(to) { fail Unusual {} }
+  if caller.by_view { value.read_only() } else { heap.quick_cross(value, to) }
 }
 
 // A small number is kept doubled, so its overflow is that of the whole value.
