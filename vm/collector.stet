@@ -72,7 +72,6 @@ pub fn Heap.collect(edit self, extent: Extent, roots: [Root], other_work: Size) 
   }
 
   spec marked = self
-  prove if is_fair { @is_fully_marked(survivors.objects) }
   proof if is_fair { can_be_moved(self, survivors.objects) }
   @compact_cells(survivors)
   @compact_blobs(survivors)

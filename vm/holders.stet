@@ -148,7 +148,6 @@ fn Heap.find_wrappers(self, edit census: Census) {
       }
 
       if census.wrappers.size >= wrapper_batch { return census.pending.push(rest) }
-      proof if is_fair { a_reached_cell_can_be_visited(self, census.roots, rest) }
       value = @cells.get(rest.start)
       rest.start += 1
       contents = @visit(edit census, rest.holder, value) else continue

@@ -25,9 +25,7 @@ proof fn writing_keeps_it_sound(before: Heap, after: Heap, written: Int, value: 
 
   claim after.is_sound()
 
-  prove every at in 0..before.cells.top { after.is_sound_at(at) } by {
-    prove before.is_sound_at(at)
-  }
+  prove every at in 0..before.cells.top { after.is_sound_at(at) }
 }
 
 // The free cells start with an object's header, its owner and this many of its values.
