@@ -38,7 +38,7 @@
 - A `serve` that fails with `out_of_steps` before they have run out ends the whole call, like its other failures. Those reach the host as they are, even after the steps have run out.
 - `max_memory` is shared, so a hog can have another mini app refused, even halfway through an update. A refusal takes no step.
 - An operation that doesn't fit is tried again after a full collection. It is refused early if that leaves under an eighth of `max_memory` free.
-- The ten refusals are counted over all mini apps, and over the calls that `serve` makes. A mini app's own throw of `out_of_memory` isn't one. After them, a refusal sets off no collection, but the usual ones go on.
+- The ten refusals are counted over all mini apps, and over the calls that `serve` makes. A mini app's own throw of `out_of_memory` isn't one. After them, a refusal sets off no collection, but the usual ones go on, and a long list may be refused room to grow as if it held the heap's wide numbers.
 - An operation that would fail anyway gives its usual fault, and not `out_of_memory`.
 - Moving wide numbers can take more memory than a collection frees. One that would pass `max_memory` that way frees no object, even if the host asked for it.
 - A missing field reads as nil. An index outside a list, an overflow, a condition that isn't a Bool and a wrong number of arguments are faults.
