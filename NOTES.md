@@ -1,7 +1,8 @@
 # Notes
 
 ## Open questions about the spec
-- **May handles stop being keys?** A view's handle has to equal the original's and yet keep its own access. That takes a custom `==`, and Stet lets no such type be the key of a Map or a Set. So a host that used a `Handle` or a `HostValue` as a key now has to use `handle.id()`, even if it makes no views. The alternative is for the two handles to differ, and only their ids to be equal.
+- **Is it right that a view refuses `remove_item`?** Removal is meant to work on lists that have been shared, but rule 12 lets no write through a view succeed. So it throws `read_only` there. A bad index still fails as reading would, which differs from `set_item`, where `read_only` comes first.
+- **May a removal be refused memory?** It is meant to work when memory is full, and nearly always does. But a wide value, such as a number past 2^30, is kept in a 2 KB page beside its cell, and moving down can take it to where there is no page. If the pages gained, less those freed, don't fit, rule 9 wins and the removal throws `out_of_memory`. Removing the last item never does. To rule it out, wide values would have to be stored, and counted, another way for every program.
 
 ## Rules that must always hold
 1. Nobody gets hold of another realm's object except through a wrapper or a view, whether it comes as an argument, a result, a thrown error, a field or an item.
@@ -19,9 +20,12 @@
 13. Nothing but its owner's `writable` turns a view into something that can be written to.
 14. A view keeps its object alive, and is cut when the owner is disconnected, whoever made it.
 15. `read_only`, `is_read_only` and `writable` copy nothing, and take no step and no memory. Reading through a view costs about as much as through a wrapper, and a program without views doesn't pay for them.
+16. A `Handle` or a `HostValue` needn't be a key of a Map or a Set. `handle.id()` serves for that, and two ids are equal exactly when their handles are.
+17. After a removal, it is the same list, with all of its other items in the order that they had. The item itself isn't changed, and a removal that fails changes nothing.
+18. A removal takes no step. Removing the last item takes constant time and no memory, and removing another takes time in proportion to the items after it. A program that removes nothing doesn't pay for it.
 
 ## Other rules that a user would notice
-- Holding, comparing or passing on a cut wrapper isn't a use of it, so a list with one dead item stays usable. Reading, writing, measuring and calling are uses, and fail.
+- Holding, comparing or passing on a cut wrapper isn't a use of it, so a list with one dead item stays usable. Nor is taking it out of a list. Reading, writing, measuring and calling are uses, and fail.
 - `holders` lists those who hold a realm's objects when the host asks. Asked straight after the disconnect, that is exactly those who held them then.
 - A boundary is between an object's owner and its holder. If it travels from A through B to C, then C gets the same wrapper as by any other route, and that keeps working if B is disconnected.
 - An importer has to grant `may use Random`, since rule 6 needs a random id to tell runtimes apart.
@@ -39,6 +43,8 @@
 - `max_memory` is shared, so a hog can have another mini app refused, even halfway through an update. A refusal takes no step.
 - An operation that doesn't fit is tried again after a full collection. It is refused early if that leaves under an eighth of `max_memory` free.
 - The ten refusals are counted over all mini apps, and over the calls that `serve` makes. A mini app's own throw of `out_of_memory` isn't one. After them, a refusal sets off no collection, but the usual ones go on, and a long list may be refused room to grow as if it held the heap's wide numbers.
+- A list that shrinks keeps spare room for at most half as many items again, or 64 in all, and the rest is garbage. A push after a removal may need memory to move the list, like any other push.
+- A refused removal looks for wide values among the later items, even after ten refusals. That takes less time than moving them would.
 - An operation that would fail anyway gives its usual fault, and not `out_of_memory`.
 - Moving wide numbers can take more memory than a collection frees. One that would pass `max_memory` that way frees no object, even if the host asked for it.
 - A missing field reads as nil. An index outside a list, an overflow, a condition that isn't a Bool and a wrong number of arguments are faults.
