@@ -155,11 +155,17 @@ inline fn Cells.page_range(self, index: Size) -> (Place, Place) {
   (index * page_size, min((index + 1) * page_size, @top))
 }
 
-// Frees each page that no cell needs any more, from this cell's on.
-pub fn Cells.free_unused_pages(edit self, first: Size) {
+// The first page that these cells may have, and the one after the last.
+inline fn Cells.pages_of(self, first: Size, end: Size) -> (Size, Size) {
+  (min(first / page_size, @pages.size), min(end.ceil_div(page_size), @pages.size))
+}
+
+// Frees each of these cells' pages that no cell needs any more.
+pub fn Cells.free_unused_pages(edit self, first: Size, limit: Size) {
   claim every at in 0..@top { @value(at) == (old self).value(at) }
 
-  for index in first / page_size..@pages.size {
+  (first_page, end_page) = @pages_of(first, limit)
+  for index in first_page..end_page {
     (start, end) = @page_range(index)
     if not @pages[index].is_empty() and not @narrow[start..end].has(spilled) {
       @pages[index] = []
@@ -180,6 +186,47 @@ pub fn Cells.page_growth(self, first: Size, destination: fn(Place) -> Place?) ->
         gained += 1
         last = to / page_size
       }
+    }
+  }
+
+  gained * page_bytes
+}
+
+// Drops the value in the cell `gap`, moves those after it and before `end` down by one, and leaves
+// a zero in the last cell.
+pub fn Cells.close_gap(edit self, gap: Size, end: Size) {
+  (first_page, end_page) = @pages_of(gap, end)
+  if @pages[first_page..end_page].any(page => not page.is_empty()) {
+    for at in gap..end - 1 { @set(at, @get(at + 1)) }
+  } else {
+    @narrow.copy_items(gap + 1, gap, end - 1 - gap)
+    @mark_cards(gap, min(end - 1, @old_top))
+  }
+
+  @set(end - 1, Value.small(0))
+  @free_unused_pages(gap, end)
+}
+
+inline fn Cells.mark_cards(edit self, first: Size, end: Int) {
+  if first < end {
+    @is_dirty[first / card_size..end.ceil_div(card_size)].fill(true)
+  }
+}
+
+// What `close_gap` would add to `bytes_used`. A spilled value that starts a page moves to the page
+// before, so it is more than zero if such values need more pages than are freed.
+pub fn Cells.bytes_to_close_gap(self, gap: Size, end: Size) -> Int {
+  var gained = 0
+  (first_page, end_page) = @pages_of(gap, end)
+  for index in first_page..end_page {
+    (start, next) = @page_range(index)
+    takes_one = next < end and @narrow[next] == spilled
+    if @pages[index].is_empty() {
+      if takes_one { gained += 1 }
+    } else if not takes_one {
+      leaving = max(start, gap)
+      keeps_one = @narrow[leaving + 1..next].has(spilled) or @narrow[start..leaving].has(spilled)
+      if not keeps_one { gained -= 1 }
     }
   }
 
@@ -246,4 +293,25 @@ test "a cell gives back the last value that it was given" (writes: List<(u8, Int
   expect List.filled_by(model.size, at => cells.get(at)) == model
   cells.truncate(0)
   expect cells.bytes_used() == 0
+}
+
+test "closing a gap keeps the other values in order, and takes the bytes that it was priced at" {
+  // Any of the cells around the start of a page may be wide.
+  places = [0, 255, 256, 257, 511, 512, 700]
+  (wide_ones, gap) = (each(0..1 << places.size), each(places))
+  end = each((places[..] + [767]).filter(last => last >= gap)) + 1
+  var cells = Cells {}, model = List.filled_by(768, at => Value.small(at))
+  for bit, at in places {
+    if (wide_ones >> bit) & 1 == 1 { model[at] = Value.small((at + 1) << 40) }
+  }
+
+  _ = cells.allocate(model.size)
+  for at, value in model { cells.set(at, value) }
+
+  expected = cells.bytes_used() + cells.bytes_to_close_gap(gap, end)
+  cells.close_gap(gap, end)
+  model.insert(end, Value.small(0))
+  _ = model.remove(gap)
+  expect List.filled_by(model.size, at => cells.get(at)) == model
+  expect cells.bytes_used() == expected
 }

@@ -382,7 +382,7 @@ simd fn Heap.compact_cells(edit self, survivors: Survivors) {
   })
 
   @cells.truncate(top)
-  @cells.free_unused_pages(survivors.objects.start)
+  @cells.free_unused_pages(survivors.objects.start, top)
   @deeds = proof_only(moved_deeds(marks, @deeds, @deeds.size))
 }
 
