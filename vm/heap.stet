@@ -45,6 +45,7 @@ pub type Heap {
     set,
     set_item,
     push,
+    remove_item,
     collect,
     quick_literal,
     quick_fill,

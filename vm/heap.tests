@@ -119,6 +119,55 @@ test "a view keeps its object alive, follows it, and counts for anyone but the o
   expect heap.item(shop, kept, Value.small(0)) == Value.small(7)
 }
 
+test "a removed item is crossed for whoever takes it, and its list holds nothing more of it" {
+  var heap = heap_with_two_realms()
+  visa = heap.new_record(wallet, [])
+  lines = heap.new_list(shop, [Value.small(1), heap.cross(visa, wallet, shop)])
+
+  // The list is in its own cells, or has moved to a store.
+  if each(false, true) { _ = heap.new_list(shop, []) }
+  if each(false, true) { heap.push(shop, lines, Value.small(2)) }
+  size = heap.size(shop, lines)
+
+  expect heap.remove_item(wallet, heap.cross(lines, shop, wallet), Value.small(1)) == visa
+  expect heap.size(shop, lines) == size - 1
+  expect heap.holders([Root { holder: shop, value: lines }], wallet) == []
+}
+
+test "a removal fails as a read would, or else for a view, and changes nothing" {
+  var heap = heap_with_two_realms()
+  lines = heap.new_list(shop, [Value.small(7)])
+  (user, before) = (each(shop, wallet, membrane.host), copy heap.narrow_cells())
+  list = each(heap.cross(lines, shop, user), lines.read_only())
+  expect heap.remove_item(user, list, Value.small(each(-1, 1))) fails :out_of_range
+  expect heap.remove_item(user, list, nil_value) fails :wrong_type
+  expect heap.remove_item(user, lines.read_only(), Value.small(0)) fails :read_only
+
+  heap.disconnect(shop)
+  if user != shop {
+    expect heap.remove_item(user, list, Value.small(0)) fails :disconnected
+  }
+
+  expect heap.narrow_cells() == before
+}
+
+test "a young item that moves to another card of an old list survives a collection" {
+  var heap = heap_with_two_realms()
+  var lines = heap.new_list(shop, List.filled(200, Value.small(each(1, 1 << 40))))
+  for _ in 0..3 {
+    lines = heap.collect(:young, [Root { holder: shop, value: lines }], 0).moved(lines)
+  }
+
+  _ = heap.new_list(shop, [])
+  at = each(1..200)
+  heap.set_item(shop, lines, Value.small(at), heap.new_list(shop, [Value.small(7)]))
+  _ = heap.remove_item(shop, lines, Value.small(0))
+  _ = heap.collect(:young, [Root { holder: shop, value: lines }], 0)
+  _ = heap.new_list(shop, List.filled(9, nil_value))
+  young = heap.item(shop, lines, Value.small(at - 1))
+  expect heap.item(shop, young, Value.small(0)) == Value.small(7)
+}
+
 // Does one thing to the list or the record, with a value that may not fit in a cell.
 fn Heap.change(edit self, list: Value, record: Value, choice: u8) fails Fault {
   var hint = Hint {}

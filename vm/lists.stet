@@ -1,4 +1,4 @@
-// Reading, writing and adding to a list, whether it is local, wrapped or a view.
+// Reading, writing, growing and shrinking a list, whether it is local, wrapped or a view.
 part of heap
 
 pub fn Heap.item(self, user: RealmId, subject: Value, index: Value) -> Value fails Fault {
@@ -70,6 +70,21 @@ pub fn Heap.push(edit self, user: RealmId, subject: Value, value: Value) fails F
   @append_item(owner, subject, header, stored, spare)
 }
 
+// Takes out an item, moves the later ones down, and returns it. It fails as `item` would, and only
+// then for a view, or for want of a page for a wide value that moves.
+pub fn Heap.remove_item(edit self, user: RealmId, subject: Value, index: Value) -> Value
+    fails Fault {
+  owner = @reach(user, subject)
+  at = @find_item(subject, index)
+  header = @header_to_write(subject)
+  end = @first_item(subject, header) + detail_of(header)
+  _ = @room_after(user, () => @cells.bytes_to_close_gap(at, end))
+  item = @cross(@cells.get(at), owner, user)
+  @cells.close_gap(at, end)
+  @resize(subject, if has_kind(header, :list) { :list } else { :grown_list }, detail_of(header) - 1)
+  item
+}
+
 // Returns the number of a list's items, or of a text's bytes.
 pub fn Heap.size(self, user: RealmId, subject: Value) -> Size fails Fault {
   claim (fails Fault.disconnected) == @is_cut(subject)
@@ -105,7 +120,11 @@ inline fn Heap.find_item(self, list: Value, index: Value) -> Place fails Fault {
   header = @list_header(list)
   at = @to_number(index) else fail Fault.wrong_type
   if not 0 <= at < detail_of(header) { fail Fault.out_of_range }
-  at + if has_kind(header, :list) { list.place() + contents_offset } else { @stored_contents(list) }
+  at + @first_item(list, header)
+}
+
+inline fn Heap.first_item(self, list: Value, header: Value) -> Place {
+  if has_kind(header, :list) { list.place() + contents_offset } else { @stored_contents(list) }
 }
 
 fn Heap.append_item(
