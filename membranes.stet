@@ -357,6 +357,15 @@ pub fn Runtime.push(edit self, list: HostValue, value: HostValue) fails Error {
   @machine.heap.push(host, subject, stored) catch fault { fail Error.fault(fault) }
 }
 
+// Takes the item out, moves the later ones down by one, and returns it. It fails as `item` would,
+// and otherwise with the fault `read_only` for a view.
+pub fn Runtime.remove_item(edit self, list: HostValue, index: Int) -> HostValue fails Error {
+  subject = @import_subject(list)
+  at = @machine.heap.new_number(index)
+  value = @machine.heap.remove_item(host, subject, at) catch fault { fail Error.fault(fault) }
+  @export_value(value)
+}
+
 pub fn Runtime.size(edit self, list: HostValue) -> Size fails Error {
   subject = @import_subject(list)
   @machine.heap.size(host, subject) catch fault { fail Error.fault(fault) }

@@ -32,6 +32,7 @@ pub type Expr =
   | list(List<Expr>)
   | field(Expr, Text)
   | element(Expr, Expr)
+  | removal(Expr, Expr)
   | size_of(Expr)
   | read_only(Expr)
   | is_read_only(Expr)
@@ -179,6 +180,10 @@ pub fn Expr.set_item(take self, take index: Expr, take value: Expr) -> Statement
 }
 
 pub fn Expr.push(take self, take value: Expr) -> Statement { :push(self, value) }
+
+// Takes the item out, moves the later ones down by one, and gives it. It fails as `item` would, and
+// otherwise throws `read_only` for a view. To drop the item, pass this to `evaluate`.
+pub fn Expr.remove_item(take self, take index: Expr) -> Expr { :removal(self, index) }
 
 // The number of a list's items, or of a text's bytes.
 pub fn Expr.size(take self) -> Expr { :size_of(self) }

@@ -316,6 +316,15 @@ fn Model.value(edit self, realm: Int, names: Names, expr: Expr) -> Plain fails T
       item = items.get(number(values[1])) else fail faulted(:out_of_range)
       @pass_through(values[0], item, realm)
     }
+    :removal(list, index) => {
+      values = @values(realm, names, [list, index])
+      (id, is_view) = (@use(values[0]).0, @is_view(values[0]))
+      :list(items) = edit @things[id].body else fail faulted(:wrong_type)
+      _ = items.get(number(values[1])) else fail faulted(:out_of_range)
+      if is_view { fail faulted(:read_only) }
+      item = items.remove(number(values[1]))
+      @pass(item, realm)
+    }
     :size_of(subject) => {
       value = @value(realm, names, subject)
       if value is :text(text) { return :int(text.size) }

@@ -113,6 +113,7 @@ pub type Instruction =
   | get_item(Register, Register, Register)
   | set_item(Register, Register, Register)
   | push(Register, Register)
+  | remove_item(Register, Register, Register)
   | size(Register, Register)
   | read_only(Register, Register)
   | is_read_only(Register, Register)

@@ -272,6 +272,7 @@ fn Compiler.put(edit self, value: Expr, to: Register) {
     :list(items) => @put_list(items, to)
     :field(record, field) => @emit(:get_field(to, @operand(record), @symbol(field), Hint {}))
     :element(list, index) => @emit(:get_item(to, @operand(list), @operand(index)))
+    :removal(list, index) => @emit(:remove_item(to, @operand(list), @operand(index)))
     :size_of(subject) => @emit(:size(to, @operand(subject)))
     :read_only(subject) => @emit(:read_only(to, @operand(subject)))
     :is_read_only(subject) => @emit(:is_read_only(to, @operand(subject)))
@@ -556,6 +557,7 @@ fn is_formula(value: Expr, edit parts_left: Int) -> Bool {
       | :both(a, b)
       | :either(a, b)
       | :element(a, b)
+      | :removal(a, b)
       | :concatenation(a, b) => is_formula(a, edit parts_left) and is_formula(b, edit parts_left)
     :record(fields) => fields.all(((_, field)) => is_formula(field, edit parts_left))
     :list(items) => items.all(item => is_formula(item, edit parts_left))

@@ -132,6 +132,8 @@ inline fn Machine.step(edit self, edit frame: Frame) -> Stop? fails Fault {
     :get_item(to, list, index) => window[to] = heap.item(realm, window[list], window[index])
     :set_item(list, index, from) => heap.set_item(realm, window[list], window[index], window[from])
     :push(list, from) => heap.push(realm, window[list], window[from])
+    :remove_item(to, list, index) =>
+      window[to] = heap.remove_item(realm, window[list], window[index])
     :size(to, subject) => window[to] = Value.small(heap.size(realm, window[subject]))
 
     :read_only(to, from) => window[to] = window[from].read_only()

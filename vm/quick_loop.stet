@@ -180,6 +180,7 @@ fn Machine.run_quickly(edit self, edit frame: Frame) {
             | :new_record(_, _)
             | :new_list(_, _)
             | :new_function(_, _, _, _)
+            | :remove_item(_, _, _)
             | :writable(_, _)
             | :throw(_)
             | :stop(_) => fail Unusual {}

@@ -157,6 +157,7 @@ pub simd fn look_ahead(
 
         :load_large(to, _)
           | :join(to, _, _)
+          | :remove_item(to, _, _)
           | :make_record(to, _, _)
           | :make_list(to, _)
           | :new_record(to, _)
