@@ -81,8 +81,16 @@ pub fn Heap.remove_item(edit self, user: RealmId, subject: Value, index: Value) 
   _ = @room_after(user, () => @cells.bytes_to_close_gap(at, end))
   item = @cross(@cells.get(at), owner, user)
   @cells.close_gap(at, end)
-  @resize(subject, if has_kind(header, :list) { :list } else { :grown_list }, detail_of(header) - 1)
+  @shorten(subject, header)
   item
+}
+
+// Leaves out the list's last cell, which has a zero by now.
+inline fn Heap.shorten(edit self, list: Value, header: Value) {
+  size = detail_of(header) - 1
+  if has_kind(header, :list) { return @resize(list, :list, size) }
+  @resize(list, :grown_list, size)
+  @shed_room(list, size)
 }
 
 // Returns the number of a list's items, or of a text's bytes.

@@ -157,6 +157,15 @@ inline fn Heap.make_room(
   @stored_contents(object) + count
 }
 
+// Makes garbage of the end of a store that is now much too large. It keeps enough that a list which
+// shrinks and grows by turns seldom has to move.
+inline fn Heap.shed_room(edit self, object: Value, count: Size) {
+  room = max(count + count / 2, small_store)
+  if @has_room(object, room + 1) {
+    @cells.set(@stored_contents(object) - contents_offset, layout.header(:list, room))
+  }
+}
+
 // The object has to have cells for this many values.
 inline fn Heap.resize(edit self, object: Value, kind: Kind, count: Size) {
   spec first = object.place() + contents_offset

@@ -1,0 +1,127 @@
+// Removing items when memory is full.
+import membranes { HostValue, Options, Program, Realm, Runtime }
+import membranes/syntax { assign, attempt, bool, define, evaluate, give, global, int, list, name }
+import membranes/syntax { repeat_while }
+import ./apps { fill_memory }
+
+const max_memory = 1_000_000
+
+// A number that doesn't fit in a cell.
+const wide = 1 << 40
+
+fn with_hog(options: Options = Options { max_memory }) -> (Runtime, Realm) {
+  (xs, hoard) = (name("xs"), name("hoard"))
+  var runtime = Runtime(options)
+  hog = runtime.load("hog", Program([
+    global("hoard"),
+    global("count"),
+    define(
+      "gorge",
+      [],
+      [
+        assign("hoard", list([])),
+        attempt([repeat_while(bool(true), [hoard.push(hoard.size())])], "error", [
+          assign("count", hoard.size()),
+          give(hoard.remove_item(int(0))),
+        ]),
+      ],
+    ),
+    define("remove", ["xs", "i"], [give(xs.remove_item(name("i")))]),
+    define(
+      "shorten",
+      ["xs", "n"],
+      [
+        repeat_while(xs.size().is_greater_than(name("n")), [
+          evaluate(xs.remove_item(xs.size().minus(int(1)))),
+        ]),
+      ],
+    ),
+    define(
+      "grow",
+      ["xs", "n"],
+      [repeat_while(xs.size().is_less_than(name("n")), [xs.push(int(1))])],
+    ),
+    define("doubled_size", ["x"], [give(name("x").joined(name("x")).size())]),
+  ]))
+
+  (runtime, hog)
+}
+
+fn items_of(edit runtime: Runtime, list: HostValue) -> List<HostValue> {
+  List.filled_by(runtime.size(list), at => runtime.item(list, at))
+}
+
+test "a mini app that is refused memory can remove an item in its handler" {
+  var (runtime, hog) = with_hog()
+  expect runtime.invoke(hog, "gorge", []) == :int(0)
+  hoard = runtime.global(hog, "hoard")
+  expect runtime.global(hog, "count") == :int(runtime.size(hoard) + 1)
+  expect runtime.item(hoard, 0) == :int(1) and runtime.memory_used() <= max_memory
+}
+
+test "the room of removed items isn't held against anyone" {
+  var (runtime, hog) = with_hog()
+  lists = List.filled_by(10, _ => runtime.new_list(List.filled(12_000, HostValue.int(1))))
+
+  // Each list moves to a store, and fills it.
+  for items in lists { runtime.push(items, :nil) }
+  for items in lists { _ = runtime.invoke(hog, "grow", [items, :int(24_000)]) }
+  runtime.collect()
+  expect runtime.memory_used() > 960_000
+
+  // With what is being made, they then take just under half of the limit.
+  kept = each(0, 100, 6000, 12_000)
+  for items in lists { _ = runtime.invoke(hog, "shorten", [items, :int(kept)]) }
+  size = (495_000 - 40 * kept) / 3
+  expect runtime.invoke(hog, "doubled_size", [:text("x".repeat(size))]) == :int(2 * size)
+}
+
+test "a list that has a store can be pushed onto after a removal, though memory is full" {
+  var (runtime, hog) = with_hog()
+  items = runtime.new_list([])
+  _ = runtime.new_list([])
+  _ = runtime.invoke(hog, "grow", [items, :int(1024)])
+  runtime.collect()
+  _ = fill_memory(edit runtime, max_memory)
+  _ = runtime.invoke(hog, "shorten", [items, :int(700)])
+  _ = runtime.invoke(hog, "grow", [items, :int(1024)])
+}
+
+test "wide numbers that need no more pages are moved even above the limit" {
+  // They are all wide, or so few that each takes its page along.
+  spacing = each(1, 512)
+  var values =
+    List.filled_by(1500, at => HostValue.int(if at % spacing == 0 { wide + at } else { at }))
+  var (runtime, hog) = with_hog(Options { max_memory: 0 })
+  items = runtime.new_list(values)
+  before = runtime.memory_used()
+  for _ in 0..600 {
+    expect runtime.invoke(hog, "remove", [items, :int(1)]) == values.remove(1)
+    expect runtime.memory_used() <= before
+  }
+
+  expect items_of(edit runtime, items) == values
+}
+
+test "a removal whose wide numbers need another page is refused if that doesn't fit" {
+  var values = List.filled_by(1000, at => HostValue.int(if at < 900 { at } else { wide + at }))
+  var (runtime, hog) = with_hog()
+  items = runtime.new_list(values)
+
+  // Even with the cells of 256 removed items, there isn't room for a page.
+  _ = fill_memory(edit runtime, max_memory - each(0, 1000))
+
+  // The wide ones move down until the first is at the start of their page.
+  for _ in 0..256 {
+    removed = runtime.invoke(hog, "remove", [items, :int(0)]) catch _ { break }
+    expect removed == values.remove(0) and runtime.memory_used() <= max_memory
+  }
+
+  expect runtime.invoke(hog, "remove", [items, :int(0)]) fails :fault(:out_of_memory)
+  expect items_of(edit runtime, items) == values and runtime.memory_used() <= max_memory
+
+  // The last item can always go, and the host is never refused.
+  expect runtime.invoke(hog, "remove", [items, :int(values.size - 1)]) == values.pop()
+  expect runtime.remove_item(items, 0) == values.remove(0)
+  expect items_of(edit runtime, items) == values
+}
