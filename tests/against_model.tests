@@ -15,6 +15,7 @@ type Both {
   max_steps: Int,
   litter: Int? = none,  // Before each call, garbage takes memory up to this.
   has_views: Bool = false,
+  has_removals: Bool = false,
   model: Model = Model { max_depth },
   parties: List<Party> = [:host],
   global_names: List<Text> = [],
@@ -65,10 +66,10 @@ fn Both.global(edit self, number: Int, name: Str) -> Pair {
 }
 
 fn Both.load(edit self, seed: Int) {
-  definitions = random_program(seed, :reused, @has_views)
+  definitions = random_program(seed, :reused, @has_views, @has_removals)
   @global_names = definitions.map(definition => definition.name)
   @parties.push(:app(@runtime.load("app", Program(definitions))))
-  @model.load(random_program(seed, :unique, @has_views))
+  @model.load(random_program(seed, :unique, @has_views, @has_removals))
   @call(@global(@parties.size - 1, "start"), [@held[3]], none)
 }
 
@@ -285,5 +286,20 @@ test "random mini apps with views do the same in both, and take the same steps" 
   })
 
   both.has_views = true
+  both.play(edit rng)
+}
+
+test "random mini apps that remove items do the same in both, and take the same steps" {
+  set_time_limit(120s)
+
+  var rng = random.new(each(7000..7600))
+  var both = Both(Options {
+    max_call_depth: max_depth,
+    max_steps: if rng.chance(0.2) { some(1 + rng.below(8)) } else { none },
+    collect_after_percent: [u16(0), 10][rng.below(2)],
+    collect_after_bytes: [0, 1000][rng.below(2)],
+  })
+
+  (both.has_views, both.has_removals) = (rng.chance(0.5), true)
   both.play(edit rng)
 }

@@ -30,6 +30,7 @@ type Writer {
   rng: random.Rng,
   naming: Naming,
   has_views: Bool,
+  has_removals: Bool,
   locals: List<Local> = [],
   labels: Int = 0,
 }
@@ -39,8 +40,9 @@ pub fn random_program(
   seed: Int,
   naming: Naming = :reused,
   has_views: Bool = false,
+  has_removals: Bool = false,
 ) -> List<Definition> {
-  var writer = Writer { rng: random.new(seed), naming, has_views }
+  var writer = Writer { rng: random.new(seed), naming, has_views, has_removals }
   start = Kind.all.map(kind => assign(global_name(kind), name("<seed>").get(kind.name)))
   functions = function_names.map(title => {
     (parameters, body) = writer.function(2)
@@ -127,6 +129,13 @@ fn Writer.open_block(edit self, depth: Int) -> List<Statement> {
 }
 
 fn Writer.statements(edit self, depth: Int) -> List<Statement> {
+  // Pushing first keeps most lists from being emptied.
+  if @has_removals and @rng.chance(0.15) {
+    (items, item) = (@value(:list, 0), @value(:record, depth))
+    removal = assign(global_name(:record), items.remove_item(@index()))
+    return List.filled(1 + @rng.below(3), items.push(item)) + [removal]
+  }
+
   kind = @kind()
   match @rng.below(if depth > 0 { 13 } else { 8 }) {
     0 => {
@@ -276,6 +285,8 @@ fn Writer.new_value(edit self, kind: Kind, depth: Int) -> Expr {
       :arithmetic(operator, @value(:number, depth - 1), @operand(depth))
     }
     (:record, 0) => @call(depth)
+    (:record, 1) if @has_removals and @rng.chance(0.5) =>
+      @value(:list, depth - 1).remove_item(@index())
     (:record, 1) => @value(:list, depth - 1).item(@index())
     (:record, _) => {
       var fields = Kind.all.map(field => (Text(field.name), @value(field, depth - 1)))

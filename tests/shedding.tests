@@ -1,5 +1,6 @@
 // Removing items when memory is full.
 import membranes { HostValue, Options, Program, Realm, Runtime }
+import random
 import membranes/syntax { assign, attempt, bool, define, evaluate, give, global, int, list, name }
 import membranes/syntax { repeat_while }
 import ./apps { fill_memory }
@@ -124,4 +125,46 @@ test "a removal whose wide numbers need another page is refused if that doesn't 
   expect runtime.invoke(hog, "remove", [items, :int(values.size - 1)]) == values.pop()
   expect runtime.remove_item(items, 0) == values.remove(0)
   expect items_of(edit runtime, items) == values
+}
+
+test "garbage isn't held against a removal that needs a page" {
+  var values = List.filled_by(1000, at => HostValue.int(if at < 900 { at } else { wide + at }))
+  var (runtime, hog) = with_hog(Options { max_memory, collect_after_bytes: 1 << 40 })
+  items = runtime.new_list(values)
+  runtime.release(fill_memory(edit runtime, max_memory))
+  for _ in 0..600 {
+    expect runtime.invoke(hog, "remove", [items, :int(0)]) == values.remove(0)
+    expect runtime.memory_used() <= max_memory
+  }
+}
+
+fn random_item(edit runtime: Runtime, edit rng: random.Rng, serial: Int) -> HostValue {
+  match rng.below(40) {
+    0 => :int(wide + serial)
+    1 => :int(Int.max_value() - serial)
+    2 | 3 => :text("no. {serial}")
+    4 | 5 => runtime.new_list([:int(serial)])
+    else => :int(serial)
+  }
+}
+
+test "a long list of all kinds of values grows and shrinks as a plain one does" {
+  set_time_limit(120s)
+
+  var rng = random.new(each(0..40))
+  var (runtime, hog) = with_hog(Options { max_memory, collect_after_bytes: [0, 200][rng.below(2)] })
+  var values = List.filled(rng.below(900), HostValue.nil)
+  items = runtime.new_list(values)
+  for serial in 0..3000 {
+    // It mostly grows at first, and then mostly shrinks.
+    if values.is_empty() or rng.chance(if serial < 1000 { 0.7 } else { 0.2 }) {
+      values.push(random_item(edit runtime, edit rng, serial))
+      runtime.push(items, values[values.size - 1])
+    } else {
+      at = [0, values.size - 1, rng.below(values.size)][rng.below(3)]
+      expect runtime.invoke(hog, "remove", [items, :int(at)]) == values.remove(at)
+    }
+
+    if serial % 100 == 0 { expect items_of(edit runtime, items) == values }
+  }
 }

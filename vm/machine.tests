@@ -442,6 +442,7 @@ fn shared_registers(instruction: Instruction) -> List<Int> {
     :get_field(_, a, _, _) | :size(_, a) | :give(a) | :throw(a) => registers = [a]
     :fill(a, b, _) | :set_field(a, b, _, _) | :get_item(_, a, b) | :push(a, b) => registers = [a, b]
     :read_only(_, a) | :is_read_only(_, a) | :writable(_, a) => registers = [a]
+    :remove_item(_, a, b) => registers = [a, b]
     :set_item(a, b, c) => registers = [a, b, c]
     :get_captured(_, _) => registers = [0]
     :call(call) | :call_known(call, _) => {
@@ -465,6 +466,7 @@ fn can_take_memory(instruction: Instruction) -> Bool {
     :count(_, _, _, _) | :count_to_int(_, _, _, _) | :count_to_size(_, _, _, _) => true
     :make_record(_, _, _) | :make_list(_, _) | :new_record(_, _) | :new_list(_, _) => true
     :fill(_, _, _) | :set_field(_, _, _, _) | :set_item(_, _, _) | :push(_, _) => true
+    :remove_item(_, _, _) => true
     else => false
   }
 }
@@ -553,8 +555,13 @@ fn Machine.definition(self, realm: RealmId, title: Str) -> Value {
   @global(realm, title) else panic("the program defines it")
 }
 
-fn Machine.start_random_program(edit self, seed: Int, has_views: Bool = false) -> RealmId {
-  realm = @load(compiler.compile(random_program(seed, :reused, has_views)))
+fn Machine.start_random_program(
+  edit self,
+  seed: Int,
+  has_views: Bool = false,
+  has_removals: Bool = false,
+) -> RealmId {
+  realm = @load(compiler.compile(random_program(seed, :reused, has_views, has_removals)))
   inner = @heap.new_record(host, [])
   values = [Value.small(3), inner, @heap.new_list(host, [inner]), @definition(realm, "<first>")]
   for kind in Kind.all {
@@ -580,10 +587,13 @@ test "a realm only runs its own code on values that it can hold, and the quick l
   set_time_limit(120s)
 
   var rng = random.new(each(0..300))
-  has_views = each(false, true)
+  (has_views, has_removals) = each((false, false), (true, false), (true, true))
   pace = Pace { growth_percent: [u16(0), 5][rng.below(2)], min_bytes: 0 }
   var machine = Machine(Limits { max_call_depth: 5 }, pace)
-  realms = List.filled_by(4, _ => machine.start_random_program(rng.below(1 << 40), has_views))
+  realms = List.filled_by(
+    4,
+    _ => machine.start_random_program(rng.below(1 << 40), has_views, has_removals),
+  )
   machine.audit_random_calls(realms, edit rng)
 }
 
