@@ -1,5 +1,5 @@
 // Fills over a gigabyte of cells and another of texts, so that references no longer fit in a cell,
-// and then shares, views, collects and disconnects out there.
+// and then shares, views, removes, collects and disconnects out there.
 import membranes { Holding, Program, Runtime }
 import membranes/syntax { assign, closure, define, give, global, int, let, list, name, nil, record }
 import membranes/syntax { repeat_while, text, variable }
@@ -39,11 +39,13 @@ fn main() -> u8 {
   _ = runtime.invoke(shop, "fill", [:text("x".repeat(4000))])
   runtime.release(runtime.invoke(shop, "offer", []))
   offer = runtime.invoke(shop, "offer", [])
-  views = runtime.new_list([runtime.read_only(offer)])
+  views = runtime.new_list([offer, runtime.read_only(offer)])
+  removed = runtime.remove_item(views, 0)
   runtime.collect()
   view = runtime.item(views, 0)
   works = runtime.memory_used() > 2 << 30
     and runtime.call(offer, []) == :text("no. 7")
+    and removed == offer
     and view == offer
     and runtime.is_read_only(view)
     and runtime.call(view, []) == :text("no. 7")
