@@ -60,6 +60,23 @@ pub spec fn Cells.is_after_write(self, before: Cells, at: Int, value: Value) -> 
     and @survived_top == before.survived_top
 }
 
+// Each cell in `start..stop` has the value that the next one had, and its card is marked if it
+// needs to be. Those before `start`, and from `rest` on, are as they were.
+pub spec fn Cells.has_moved_down(self, before: Cells, start: Int, stop: Int, rest: Int) -> Bool {
+  (every at in start..stop {
+    @value(at) == before.value(at + 1)
+      and (@value(at).is_small() or at >= @old_top or @is_on_dirty_card(at))
+  })
+    and (every at in 0..@top { start <= at < rest or @value(at) == before.value(at) })
+    and (every at in 0..@old_top {
+      if before.is_on_dirty_card(at) { @is_on_dirty_card(at) }
+    })
+    and @narrow.size == before.narrow.size
+    and @top == before.top
+    and @old_top == before.old_top
+    and @survived_top == before.survived_top
+}
+
 pub inline fn Cells.get(self, at: Place) -> Value {
   claim @value(at) == no_value or result == @value(at)
 
@@ -195,14 +212,26 @@ pub fn Cells.page_growth(self, first: Size, destination: fn(Place) -> Place?) ->
 // Drops the value in the cell `gap`, moves those after it and before `end` down by one, and leaves
 // a zero in the last cell.
 pub fn Cells.close_gap(edit self, gap: Size, end: Size) {
+  spec is_fair = gap < end <= old @top <= old @narrow.size
+    and every at in gap..end { (old self).value(at) != no_value }
+
+  claim if is_fair {
+    @has_moved_down(old self, gap, end - 1, end) and @value(end - 1) == Value.small(0)
+  }
+
   (first_page, end_page) = @pages_of(gap, end)
   if @pages[first_page..end_page].any(page => not page.is_empty()) {
-    for at in gap..end - 1 { @set(at, @get(at + 1)) }
+    for at in gap..end - 1 {
+      invariant if is_fair { @has_moved_down(old self, gap, at, at) }
+
+      @set(at, @get(at + 1))
+    }
   } else {
     @narrow.copy_items(gap + 1, gap, end - 1 - gap)
     @mark_cards(gap, min(end - 1, @old_top))
   }
 
+  prove if is_fair { @has_moved_down(old self, gap, end - 1, end - 1) }
   @set(end - 1, Value.small(0))
   @free_unused_pages(gap, end)
 }

@@ -288,6 +288,23 @@ spec fn Heap.has_appended(self, before: Heap, list: Value, value: Value) -> Bool
     and every index in 0..size { @item_at(list, index) == before.item_at(list, index) }
 }
 
+// The list has its other items in their order. No cell has changed but its header, its store's
+// header, and those of the items from this one on.
+spec fn Heap.has_removed(self, before: Heap, list: Value, gap: Int) -> Bool {
+  (size, first) = (before.item_count(list), before.first_cell(list))
+  @is_live_list(list)
+    and @item_count(list) == size - 1
+    and (every index in 0..size - 1 {
+      @item_at(list, index) == before.item_at(list, if index < gap { index } else { index + 1 })
+    })
+    and every at in 0..before.cells.top {
+      at == list.place()
+        or at == first - contents_offset
+        or first + gap <= at < first + size
+        or @cells.value(at) == before.cells.value(at)
+    }
+}
+
 // No cell that was in use has changed.
 spec fn Heap.keeps_cells(self, before: Heap) -> Bool {
   before.cells.top <= @cells.top and every at in 0..before.cells.top {

@@ -160,9 +160,34 @@ inline fn Heap.make_room(
 // Makes garbage of the end of a store that is now much too large. It keeps enough that a list which
 // shrinks and grows by turns seldom has to move.
 inline fn Heap.shed_room(edit self, object: Value, count: Size) {
+  spec store = (old self).first_cell(object) - contents_offset
+  spec is_fair = (old self).is_usable(object)
+    and (old self).is_a(object, :grown_list)
+    and count == (old self).item_count(object)
+
+  claim if is_fair {
+    @is_sound()
+      and @role(store) is :store_header(_)
+      and every at in 0..@cells.top { at == store or @cells.value(at) == (old @cells).value(at) }
+  }
+
+  prove if is_fair {
+    @is_sound_at(object.place()) and @is_sound_at(object.place() + contents_offset)
+  }
+
+  prove if is_fair {
+    @role(store) == :store_header(object.place() + contents_offset) and @is_sound_at(store)
+  }
+
   room = max(count + count / 2, small_store)
   if @has_room(object, room + 1) {
     @cells.set(@stored_contents(object) - contents_offset, layout.header(:list, room))
+  }
+
+  prove every at in 0..@cells.top {
+    if is_fair { @is_sound_at(at) }
+  } by {
+    prove (old self).is_sound_at(at)
   }
 }
 
@@ -171,7 +196,8 @@ inline fn Heap.resize(edit self, object: Value, kind: Kind, count: Size) {
   spec first = object.place() + contents_offset
   spec has_room = if kind == :list {
     are_values(old @deeds, (old self).maker(object.place()), first, first + count)
-      and (count <= 1 or object.place() >= old @cells.survived_top)
+      and (count <= max((old self).item_count(object), 1)
+        or object.place() >= old @cells.survived_top)
   } else {
     can_store(kind, count) and count <= (old self).room(object)
   }
