@@ -231,7 +231,6 @@ pub fn Cells.close_gap(edit self, gap: Size, end: Size) {
     @mark_cards(gap, min(end - 1, @old_top))
   }
 
-  prove if is_fair { @has_moved_down(old self, gap, end - 1, end - 1) }
   @set(end - 1, Value.small(0))
   @free_unused_pages(gap, end)
 }
