@@ -2,7 +2,7 @@
 
 ## Open questions about the spec
 - **Is it right that a view refuses `remove_item`?** Removal is meant to work on lists that have been shared, but rule 12 lets no write through a view succeed. So it throws `read_only` there. A bad index still fails as reading would, which differs from `set_item`, where `read_only` comes first.
-- **May a removal be refused memory?** It is meant to work when memory is full, and nearly always does. But a wide value, such as a number past 2^30, is kept in a 2 KB page beside its cell, and moving down can take it to where there is no page. If the pages gained, less those freed, don't fit, rule 9 wins and the removal throws `out_of_memory`. Removing the last item never does. To rule it out, wide values would have to be stored, and counted, another way for every program.
+- **May a removal be refused memory?** It is meant to work when memory is full, and nearly always does. But a wide value, such as a number past 2^30, is kept in a 2 KB page beside its cell, and moving down can take it to where there is no page. If the pages gained, less those freed, don't fit, rule 9 wins and the removal throws `out_of_memory`. Removing the last item never does. So that no removal is refused needlessly, the pages are counted exactly even after ten refusals, which makes this refusal less quick than rule 10's others. To rule all that out, wide values would have to be stored, and counted, another way for every program.
 
 ## Rules that must always hold
 1. Nobody gets hold of another realm's object except through a wrapper or a view, whether it comes as an argument, a result, a thrown error, a field or an item.
@@ -44,7 +44,6 @@
 - An operation that doesn't fit is tried again after a full collection. It is refused early if that leaves under an eighth of `max_memory` free.
 - The ten refusals are counted over all mini apps, and over the calls that `serve` makes. A mini app's own throw of `out_of_memory` isn't one. After them, a refusal sets off no collection, but the usual ones go on, and a long list may be refused room to grow as if it held the heap's wide numbers.
 - A list that shrinks keeps spare room for at most half as many items again, or 64 in all, and the rest is garbage. A push after a removal may need memory to move the list, like any other push.
-- A refused removal looks for wide values among the later items, even after ten refusals. That takes less time than moving them would.
 - An operation that would fail anyway gives its usual fault, and not `out_of_memory`.
 - Moving wide numbers can take more memory than a collection frees. One that would pass `max_memory` that way frees no object, even if the host asked for it.
 - A missing field reads as nil. An index outside a list, an overflow, a condition that isn't a Bool and a wrong number of arguments are faults.
