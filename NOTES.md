@@ -1,8 +1,7 @@
 # Notes
 
 ## Open questions about the spec
-- **Is it right that a view refuses `remove_item`?** Removal is meant to work on lists that have been shared, but rule 12 lets no write through a view succeed. So it throws `read_only` there. A bad index still fails as reading would, which differs from `set_item`, where `read_only` comes first.
-- **May a removal be refused memory?** It is meant to work when memory is full, and nearly always does. But a wide value, such as a number past 2^30, is kept in a 2 KB page beside its cell, and moving down can take it to where there is no page. If the pages gained, less those freed, don't fit, rule 9 wins and the removal throws `out_of_memory`. Removing the last item never does. So that no removal is refused needlessly, the pages are counted exactly even after ten refusals, which makes this refusal less quick than rule 10's others. To rule all that out, wide values would have to be stored, and counted, another way for every program.
+None.
 
 ## Rules that must always hold
 1. Nobody gets hold of another realm's object except through a wrapper or a view, whether it comes as an argument, a result, a thrown error, a field or an item.
@@ -23,6 +22,8 @@
 16. A `Handle` or a `HostValue` needn't be a key of a Map or a Set. `handle.id()` serves for that, and two ids are equal exactly when their handles are.
 17. After a removal, it is the same list, with all of its other items in the order that they had. The item itself isn't changed, and a removal that fails changes nothing.
 18. A removal takes no step. Removing the last item takes constant time and no memory, and removing another takes time in proportion to the items after it. A program that removes nothing doesn't pay for it.
+19. A view refuses a removal with `read_only`, though a bad index fails first, as reading would.
+20. A mini app's removal is refused memory only if wide values that move down need more pages than they free, and those don't fit. The pages are counted exactly even after ten refusals, which makes this refusal less quick than rule 10's others.
 
 ## Other rules that a user would notice
 - Holding, comparing or passing on a cut wrapper isn't a use of it, so a list with one dead item stays usable. Nor is taking it out of a list. Reading, writing, measuring and calling are uses, and fail.
