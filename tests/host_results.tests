@@ -2,6 +2,7 @@
 import membranes { Error, HostValue, Options, Program, Realm, Runtime }
 import membranes/syntax { assign, attempt, define, fault, give, global, int, list, name, nil }
 import membranes/syntax { repeat_while, text, throw, variable, when }
+import ./apps { agent, fill_memory }
 
 const max_memory = 1_000_000
 
@@ -68,4 +69,107 @@ test "above the limit, a mini app gets the results that need no memory, and the 
 
   expect caught == :fault(:out_of_memory) and runs == 1
   expect runtime.call(get, [], (edit _, _) => note) == note
+}
+
+// Each kind of result that needs memory, and each that doesn't.
+type Fresh = empty_text | text | large_number | record | list | view | function | kept | relayed
+type Free = nothing | truth | error | wide_number | older | older_view | found | mini_apps
+
+fn make(edit runtime: Runtime, kind: Fresh) -> HostValue fails Error {
+  note = HostValue.text("x".repeat(1000))
+  match kind {
+    :empty_text => :text("")
+    :text => note
+    :large_number => :int(Int.max_value())
+    :record => runtime.new_record([("notes", runtime.new_list([note]))])
+    :list => runtime.new_list([:int(1 << 40)])
+    :view => runtime.read_only(runtime.new_list([note]))
+    :function => runtime.new_function("pay", 0)
+    :kept => {
+      cached = runtime.new_list([note])
+      runtime.keep(cached)
+      cached
+    }
+    :relayed =>
+      runtime.call(runtime.new_function("inner", 0), [], (edit inner, _) => inner.new_list([note]))
+  }
+}
+
+// Has the shop call a host function that returns or throws a result, perhaps after a collection has
+// moved it. Says whether that arrived, and expects `out_of_memory` if it didn't.
+fn arrives(
+  edit runtime: Runtime,
+  shop: Realm,
+  function: HostValue,
+  result: fn(edit Runtime) -> HostValue fails Error,
+) -> Bool {
+  (throws, collects) = (each(false, true), each(false, true))
+  var sent = List<HostValue>()
+  got = runtime.invoke(shop, "ask", [function], (edit inner, _) => {
+    sent.push(result(edit inner))
+    if collects { inner.collect() }
+    if throws { fail Error.thrown(sent[0]) }
+    sent[0]
+  })
+
+  expect sent.size == 1 and (got == sent[0] or got == :fault(:out_of_memory))
+  got == sent[0]
+}
+
+test "whatever a host function makes, and wherever the limit falls, it only arrives if it fits" {
+  var (runtime, shop) = with_shop(0)
+  (get, kind) = (runtime.new_function("get", 0), each(Fresh.all))
+  _ = fill_memory(edit runtime, max_memory - each(-5000, 0, 4, 12, 100, 1012, 1100, 2100))
+  most = max(max_memory, runtime.memory_used())
+  if arrives(edit runtime, shop, get, (edit inner) => make(edit inner, kind)) {
+    expect runtime.memory_used() <= max_memory
+  } else if kind is :empty_text | :text | :large_number {
+    expect runtime.memory_used() <= most
+  }
+}
+
+test "a result that fits arrives, even if it takes the last of the room" {
+  var (runtime, shop) = with_shop(0)
+  (get, kind) = (runtime.new_function("get", 0), each(Fresh.all))
+  var (trial, other) = with_shop(0)
+  (same, before) = (trial.new_function("get", 0), trial.memory_used())
+  _ = trial.invoke(other, "ask", [same], (edit inner, _) => make(edit inner, kind))
+
+  _ = fill_memory(edit runtime, max_memory - (trial.memory_used() - before))
+  expect arrives(edit runtime, shop, get, (edit inner) => make(edit inner, kind))
+}
+
+test "garbage isn't held against a result, even if the host function made it" {
+  var (runtime, shop) = with_shop(0, Options { max_memory, collect_after_bytes: each(0, 1 << 40) })
+  (get, kind) = (runtime.new_function("get", 0), each(Fresh.all))
+  expect arrives(edit runtime, shop, get, (edit inner) => {
+    _ = inner.new_list([:text("x".repeat(max_memory))])
+    make(edit inner, kind)
+  })
+
+  expect runtime.memory_used() <= max_memory
+}
+
+test "a result that needs no memory arrives, however full the host function leaves memory" {
+  var (runtime, shop) = with_shop(0)
+  (wallet, kind) = (runtime.load("wallet", agent()), each(Free.all))
+  runtime.release(runtime.new_list([]))
+  (get, hidden) = (runtime.new_function("get", 0), runtime.new_list([]))
+  older = runtime.new_list([hidden])
+  runtime.release(hidden)
+  expect arrives(edit runtime, shop, get, (edit inner) => {
+    result: HostValue = match kind {
+      :nothing => :nil
+      :truth => :bool(true)
+      :error => :fault(:wrong_type)
+      :wide_number => :int(1 << 40)
+      :older => older
+      :older_view => inner.read_only(older)
+      :found => inner.item(older, 0)
+      :mini_apps => inner.invoke(wallet, "make_cart", [])
+    }
+
+    inner.push(older, :text("x".repeat(max_memory)))
+    result
+  })
 }

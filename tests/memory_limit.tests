@@ -1,4 +1,4 @@
-import membranes { HostValue, Options, Program, Realm, Runtime }
+import membranes { Error, HostValue, Options, Program, Realm, Runtime }
 import membranes/syntax { Expr, Statement, assign, bool, define, give, int, name, repeat_while }
 import membranes/syntax {
   attempt, closure, evaluate, global, let, list, nil, record, text, throw, variable,
@@ -178,6 +178,19 @@ test "a call that serve makes doesn't start the count of refusals afresh" {
   expect runtime.invoke(hog, "pester", arguments, (edit inner, call) => {
     inner.invoke(hog, call.name, call.arguments)
   }) fails :fault(:out_of_memory)
+}
+
+test "a host function's result that doesn't fit is a refusal, but its own throw of the fault isn't" {
+  var (runtime, hog) = with_hog(cramped)
+  (get, long) = (runtime.new_function("get", 1), HostValue.text("x".repeat(200_000)))
+  expect runtime.invoke(hog, "pester", [:int(9), get, :nil], (edit _, _) => long) == :int(1)
+  expect runtime.invoke(hog, "pester", [:int(10), get, :nil], (edit _, _) => long) fails :fault(
+    :out_of_memory
+  )
+
+  expect runtime.invoke(hog, "pester", [:int(20), get, :nil], (edit _, _) => {
+    fail Error.fault(:out_of_memory)
+  }) == :int(1)
 }
 
 test "a mini app that throws the fault itself hasn't been refused" {
