@@ -24,6 +24,7 @@ None.
 18. A removal takes no step. Removing the last item takes constant time and no memory, and removing another takes time in proportion to the items after it. A program that removes nothing doesn't pay for it.
 19. A view refuses a removal with `read_only`, though a bad index fails first, as reading would.
 20. A mini app's removal is refused memory only if wide values that move down need more pages than they free, and those don't fit. The pages are counted exactly even after ten refusals, which makes this refusal less quick than rule 10's others.
+21. No mini app keeps more than `max_memory` allows by storing what a host function returns or throws. A text, a number, or an object that the host made during that call is refused like an operation of the caller's, though the function has run. A result that needs no memory always arrives.
 
 ## Other rules that a user would notice
 - Holding, comparing or passing on a cut wrapper isn't a use of it, so a list with one dead item stays usable. Nor is taking it out of a list. Reading, writing, measuring and calling are uses, and fail.
@@ -44,6 +45,7 @@ None.
 - `max_memory` is shared, so a hog can have another mini app refused, even halfway through an update. A refusal takes no step.
 - An operation that doesn't fit is tried again after a full collection. It is refused early if that leaves under an eighth of `max_memory` free.
 - The ten refusals are counted over all mini apps, and over the calls that `serve` makes. A mini app's own throw of `out_of_memory` isn't one. After them, a refusal sets off no collection, but the usual ones go on, and a long list may be refused room to grow as if it held the heap's wide numbers.
+- A host function's new object fits if `memory_used` is within the limit with it, even if the host keeps it too. One that is refused counts in `memory_used` until it is collected. An object that a mini app made during the call always arrives.
 - A list that shrinks keeps spare room for at most half as many items again, or 64 in all, and the rest is garbage. A push after a removal may need memory to move the list, like any other push.
 - An operation that would fail anyway gives its usual fault, and not `out_of_memory`.
 - Moving wide numbers can take more memory than a collection frees. One that would pass `max_memory` that way frees no object, even if the host asked for it.

@@ -9,7 +9,7 @@ import ./syntax { Definition }
 import ./vm/bytecode { Bytecode, Hint }
 import ./vm/compiler
 import ./vm/handles { Ticket }
-import ./vm/heap { Field, Pace }
+import ./vm/heap { Field, Gift, Pace }
 import ./vm/machine { Limits, Machine, Outcome, Request }
 import ./vm/membrane { RealmId, Value, false_value, host, nil_value, true_value }
 
@@ -97,8 +97,9 @@ pub data Options {
 
   // A mini app's operation throws the fault `out_of_memory` rather than take `memory_used` above
   // this many bytes. It may do so from when half of them are taken by more than garbage. All mini
-  // apps share the limit, and the host is never refused. After ten refusals in one of the host's
-  // calls, garbage may count against the rest of it.
+  // apps share the limit. The host is never refused, but what a host function returns or throws
+  // counts against its caller. After ten refusals in one of the host's calls, garbage may count
+  // against the rest of it.
   max_memory: Size? = none,
 
   // Garbage is collected when `memory_used` has grown by this share, and by at least this much.
@@ -214,7 +215,8 @@ pub fn Runtime.new_function(edit self, name: Str, arity: u8) -> HostValue {
 // Calls a function. `serve` runs each host function that is called on the way, and may use the
 // runtime in any way, even to disconnect its caller. If it fails with `:fault` or `:thrown`, that
 // is thrown to its caller, and if it passes on `:out_of_steps`, its caller gets the fault of that
-// name. Any other error ends the whole call, and no mini app can catch it.
+// name. Any other error ends the whole call, and no mini app can catch it. A mini app gets the
+// fault `out_of_memory` in place of a result or an error that doesn't fit in `max_memory`.
 pub fn Runtime.call(
   edit self,
   function: HostValue,
@@ -283,32 +285,38 @@ fn Runtime.run_host_function(
   }
 
   @machine.handles.open_scope()
-  outcome = @serve_request(request, serve) catch error {
+  Reply { gift, is_thrown } = @serve_request(request, serve) catch error {
     @machine.handles.close_scope()
     fail error
   }
 
+  // This comes first, so that what the function only used isn't held against its caller.
   @machine.handles.close_scope()
-  outcome
+  value = @machine.admit(request.caller, gift) catch fault { return :threw(Value.fault(fault)) }
+  if is_thrown { :threw(value) } else { :returned(value) }
 }
+
+type Reply { gift: Gift, is_thrown: Bool }
 
 fn Runtime.serve_request(
   edit self,
   request: Request,
   serve: fn(edit Runtime, HostCall) -> HostValue fails Error,
-) -> Outcome fails Error {
+) -> Reply fails Error {
   arguments = request.arguments.map(argument => @export_value(argument))
   call = HostCall { name: request.name, caller: party(@id, request.caller), arguments }
   result = serve(edit self, call) catch error {
-    return match error {
-      :fault(fault) => :threw(Value.fault(fault))
-      :thrown(value) => :threw(@import_value(value))
-      :out_of_steps if @machine.has_run_out => :threw(Value.fault(:out_of_steps))
+    gift: Gift = match error {
+      :fault(fault) => :existing(Value.fault(fault))
+      :thrown(value) => @import_gift(value)
+      :out_of_steps if @machine.has_run_out => :existing(Value.fault(:out_of_steps))
       else => fail error
     }
+
+    return Reply { gift, is_thrown: true }
   }
 
-  :returned(@import_value(result))
+  Reply { gift: @import_gift(result), is_thrown: false }
 }
 
 // ---- Records and lists. The host uses them through the same membrane as a mini app does.
@@ -440,6 +448,19 @@ fn Runtime.import_value(edit self, value: HostValue) -> Value fails Error {
     :text(text) => @machine.heap.new_text(text)
     :fault(fault) => Value.fault(fault)
     :object(handle) => @import_handle(handle)
+  }
+}
+
+// For what the innermost host function returns or throws.
+fn Runtime.import_gift(edit self, take value: HostValue) -> Gift fails Error {
+  match take value {
+    :int(n) => :number(n)
+    :text(text) => :text(text)
+
+    // The host is handed each of its own objects as it makes it.
+    :object(handle) if handle.owner_id == host and @machine.handles.is_new(@ticket(handle)) =>
+      :new_object(@import_handle(handle))
+    other => :existing(@import_value(other))
   }
 }
 

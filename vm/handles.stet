@@ -4,14 +4,17 @@
 // why the host gets the same handle each time. A view has its object's ticket.
 import ./membrane { Place, Value }
 
-// The generation tells an object from the earlier ones that had its slot.
-pub type Ticket { slot: Size, generation: Int }
+// Tickets are numbered in order, which tells an object from the earlier ones that had its slot.
+pub type Ticket { slot: Size, serial: Int }
 
 Ticket is Equal
 
 // `scope` is the one that holds the object. Scope 0 lasts as long as the runtime, and each running
 // host function has another. `object` is a view if the host has only ever been handed views of it.
-type Slot { object: Value, generation: Int = 0, scope: Size? = none }
+type Slot { object: Value, serial: Int, scope: Size? = none }
+
+// It has the slots that it has been given, and the serial that was next when it was opened.
+type Scope { slots: Set<Size> = Set(), first_serial: Int }
 
 pub type Handles {
   slots: List<Slot> = [],
@@ -22,7 +25,8 @@ pub type Handles {
   newest: Place = -1,
   slot_of: Map<Place, Size> = Map(),  // It covers the start of `taken`.
   vacant: List<Size> = [],
-  scopes: List<Set<Size>> = [],  // The slots that each scope after the first has been given.
+  scopes: List<Scope> = [],  // Those after the first.
+  next_serial: Int = 0,
 }
 
 pub fn Handles.new() -> Handles { Handles {} }
@@ -34,10 +38,10 @@ pub fn Handles.hold(edit self, object: Value) -> Ticket {
   if not object.is_view() { slot.object = object }
   if slot.scope is none {
     slot.scope = @scopes.size
-    if edit @scopes.last() is some(scope) { scope.add(index) }
+    if edit @scopes.last() is some(scope) { scope.slots.add(index) }
   }
 
-  Ticket { slot: index, generation: slot.generation }
+  Ticket { slot: index, serial: slot.serial }
 }
 
 fn Handles.find(edit self, object: Value) -> Size? {
@@ -48,7 +52,9 @@ fn Handles.find(edit self, object: Value) -> Size? {
 
 fn Handles.add(edit self, object: Value) -> Size {
   index = @vacant.pop() else @slots.size
-  if index == @slots.size { @slots.push(Slot { object }) } else { @slots[index].object = object }
+  slot = Slot { object, serial: @next_serial }
+  if index == @slots.size { @slots.push(slot) } else { @slots[index] = slot }
+  @next_serial += 1
   @taken.push(index)
   @newest = max(@newest, object.place())
   index
@@ -57,7 +63,7 @@ fn Handles.add(edit self, object: Value) -> Size {
 // Returns the object, if the host holds it.
 pub fn Handles.held(self, ticket: Ticket) -> Value? {
   slot = try @slots.get(ticket.slot)
-  if slot.generation == ticket.generation and slot.scope is not none { slot.object } else { none }
+  if slot.serial == ticket.serial and slot.scope is not none { slot.object } else { none }
 }
 
 pub fn Handles.keep(edit self, ticket: Ticket) {
@@ -68,12 +74,18 @@ pub fn Handles.release(edit self, ticket: Ticket) {
   if @held(ticket) is not none { @slots[ticket.slot].scope = none }
 }
 
-pub fn Handles.open_scope(edit self) { @scopes.push(Set()) }
+// Whether the host was first handed the object after the innermost scope was opened.
+pub fn Handles.is_new(self, ticket: Ticket) -> Bool {
+  @scopes.last() is some(scope) and ticket.serial >= scope.first_serial
+}
+
+pub fn Handles.open_scope(edit self) { @scopes.push(Scope { first_serial: @next_serial }) }
 pub fn Handles.open_scope_count(self) -> Size { @scopes.size }
 
 pub fn Handles.close_scope(edit self) {
   closed = @scopes.size
-  for index in @scopes.pop() else panic("a scope is open") {
+  scope = @scopes.pop() else panic("a scope is open")
+  for index in scope.slots {
     if @slots[index].scope == closed { @slots[index].scope = none }
   }
 }
@@ -93,7 +105,6 @@ pub fn Handles.update(edit self, survivor: fn(Value) -> Value?) {
   @taken.retain(index => {
     edit slot = @slots[index]
     slot.object = survivor(slot.object) else {
-      slot.generation += 1
       @vacant.push(index)
       return false
     }

@@ -25,7 +25,7 @@ fn Machine.run(edit self, start: Frame) -> Stop {
 }
 
 // Returns where to go on after an instruction has failed. One that was refused memory is tried
-// again if a collection helps, and that can't go on for ever, since each has to free something.
+// again if a collection helps.
 fn Machine.recover(edit self, frame: Frame, fault: Fault) -> Frame {
   proved require @heap.is_live(frame.realm)
 
@@ -33,11 +33,9 @@ fn Machine.recover(edit self, frame: Frame, fault: Fault) -> Frame {
   claim if (old @heap).must_refuse_quickly() { identical(@heap, old @heap) }
 
   if fault == :out_of_memory and not @heap.must_refuse_quickly() {
-    (again, before) = (Frame { ..frame, next: frame.next - 1 }, @heap.bytes_used())
+    again = Frame { ..frame, next: frame.next - 1 }
     used = @clear_unwritten(again)
-    @collect_in(:all, again, used)
-    if @heap.bytes_used() < before and not @heap.is_nearly_full() { return again }
-    @heap.count_slow_refusal()
+    if @collect_for_room(again, used) { return again }
   }
 
   @unwind(frame, Value.fault(fault))

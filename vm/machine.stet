@@ -9,7 +9,7 @@ import ./bytecode {
 import ./division
 import ./forecast { Forecast }
 import ./handles { Handles }
-import ./heap { Callee, Extent, Heap, Pace, Root, Unusual }
+import ./heap { Callee, Extent, Gift, Heap, Pace, Root, Unusual }
 import ./layout { captures_offset, contents_offset }
 import ./membrane { Fault, RealmId, Value, host, nil_value }
 import ./pool { Pool, Range }
@@ -220,6 +220,26 @@ pub fn Machine.call(edit self, function: Value, arguments: [Value]) -> Progress 
   @run_from(host_calls)
 }
 
+// Makes the value that the innermost host function gives its caller, or refuses it as it would an
+// instruction of the caller's.
+pub fn Machine.admit(edit self, caller: RealmId, take gift: Gift) -> Value fails Fault {
+  claim @keeps_connections(old self)
+  claim if (old @heap).must_refuse_quickly() and fails { identical(@heap, old @heap) }
+
+  // Nobody will get it, so nobody is refused.
+  if not @heap.is_connected(caller) { return nil_value }
+
+  loop {
+    return @heap.admit(caller, gift) catch fault {
+      if @heap.must_refuse_quickly() { fail fault }
+      @stack[@host_base] = if gift is :new_object(object) { object } else { nil_value }
+      if not @collect_for_room(@host_frame(host_calls), 1) { fail fault }
+      if gift is :new_object(_) { gift = :new_object(@stack[@host_base]) }
+      continue
+    }
+  }
+}
+
 // Ends the innermost host function, and carries on with the call that was waiting for it.
 pub fn Machine.answer(edit self, outcome: Outcome) -> Progress {
   claim @keeps_connections(old self)
@@ -273,6 +293,16 @@ pub fn Machine.collect(edit self, extent: Extent) {
 
 pub fn Machine.holders(self, owner: RealmId) -> List<(RealmId, Int)> {
   @heap.holders(@roots(@host_frame(host_calls), 0), owner)
+}
+
+// Collects for something that didn't fit, and says whether to try that again. Trying can't go on
+// for ever, since each collection has to free something.
+fn Machine.collect_for_room(edit self, frame: Frame, used: Size) -> Bool {
+  before = @heap.bytes_used()
+  @collect_in(:all, frame, used)
+  if @heap.bytes_used() < before and not @heap.is_nearly_full() { return true }
+  @heap.count_slow_refusal()
+  false
 }
 
 // Collects while `frame` is running, with this many registers in use.
