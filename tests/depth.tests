@@ -1,6 +1,7 @@
 // A visit has some depth of its own, however deep its caller is.
 import membranes { Error, HostValue, Options, Program, Realm, Runtime }
-import membranes/syntax { assign, define, evaluate, give, global, int, name, when }
+import membranes/syntax { Expr, assign, closure, define, evaluate, give, global, int, name }
+import membranes/syntax { read_only, when }
 
 // Its `dive(n, f)` calls f from n + 1 calls deep.
 fn shop_program() -> Program {
@@ -72,4 +73,64 @@ test "an endless recursion stops at the limit, or at its visit's own depth if th
   }
 
   expect runtime.global(wallet, "count") == :int(count)
+}
+
+// Its `nest()` goes `levels` calls deep, and its last call is the expression's.
+fn nesting_program(levels: Int, last_call: Expr) -> Program {
+  n = name("n")
+  deeper = name("descend").call([n.minus(int(1))])
+  first_call = if levels == 2 { last_call } else { name("descend").call([int(levels - 3)]) }
+  Program([
+    global("other"),
+    define("meet", ["f"], [assign("other", name("f"))]),
+    define("inlined", [], [give(int(7))]),
+    define("plain", [], [evaluate(int(0)), give(int(7))]),
+    define("descend", ["n"], [when(n.equals(int(0)), [give(last_call)]), give(deeper)]),
+    define("nest", [], [give(first_call)]),
+  ])
+}
+
+test "a call of any kind is refused just when it is past the limit and its visit's own depth" {
+  (max_call_depth, own_depth) = each((2, 2), (10, 10), (100, 100), (101, 100), (150, 100))
+  (below, levels) =
+    (each(1, max_call_depth / 2, max_call_depth - 1), each(2, own_depth, own_depth + 1))
+  (callee, is_local) = each(
+    (name("inlined"), true),
+    (name("plain"), true),
+    (closure([], [give(int(7))]), true),
+    (read_only(name("plain")), true),
+    (name("other"), false),
+  )
+
+  var (runtime, shop, wallet) = with_shop_and_wallet(Options { max_call_depth })
+  program = nesting_program(levels, callee.call([]))
+  coupons = runtime.load("coupons", program)
+  if not is_local {
+    other = each(
+      runtime.global(runtime.load("other", program), "plain"),
+      runtime.new_function("seven", 0),
+    )
+    _ = runtime.invoke(coupons, "meet", [other])
+  }
+
+  // It makes no difference that an earlier visit went past the limit.
+  if each(false, true) {
+    deepest = [HostValue.int(max_call_depth - 2), runtime.global(wallet, "sink")]
+    expect runtime.invoke(shop, "dive", deepest) fails :fault(:too_deep)
+  }
+
+  arguments = [HostValue.int(below - 1), runtime.global(coupons, "nest")]
+  if below + levels <= max_call_depth or (is_local and levels <= own_depth) {
+    expect runtime.invoke(shop, "dive", arguments, (edit _, _) => :int(7)) == :int(7)
+  } else {
+    expect runtime.invoke(shop, "dive", arguments) fails :fault(:too_deep)
+  }
+}
+
+test "a host function isn't a visit, so it has no depth of its own" {
+  var (runtime, shop, _) = with_shop_and_wallet(Options { max_call_depth: 10 })
+  relay = runtime.new_function("relay", 0)
+  expect runtime.invoke(shop, "dive", [:int(8), relay], (edit inner, _) => {
+    inner.call(relay, [], (edit _, _) => :nil)
+  }) fails :fault(:too_deep)
 }

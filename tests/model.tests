@@ -18,8 +18,9 @@ pub type Body =
 
 pub data Thing { realm: Int, body: Body }
 
-// A call into a mini app from another realm. `steps` counts those that it took after they ran out.
-pub data Visit { steps: Int = 0, is_stopped: Bool = false }
+// A call into a mini app from another realm. `steps` counts those that it took after they ran out,
+// and `calls_below` those that were in progress when it started.
+pub data Visit { calls_below: Int, steps: Int = 0, is_stopped: Bool = false }
 
 pub data Model {
   max_depth: Int,
@@ -144,11 +145,14 @@ pub fn Model.call(edit self, caller: Int, function: Plain, arguments: [Plain]) -
   }
 
   if arguments.size != arity { fail faulted(:wrong_argument_count) }
-  if @depth == @max_depth { fail faulted(:too_deep) }
+  has_own_depth = owner == caller
+    and owner != 0
+    and @depth - @visits[@visits.size - 1].calls_below < min(100, @max_depth)
+  if @depth >= @max_depth and not has_own_depth { fail faulted(:too_deep) }
   if owner != caller and @has_run_out() { fail faulted(:out_of_steps) }
 
   is_visit = owner != caller and owner != 0
-  if is_visit { @visits.push(Visit {}) }
+  if is_visit { @visits.push(Visit { calls_below: @depth }) }
   @depth += 1
   var threw = false
   passed = arguments.map(argument => @pass(argument, owner))
