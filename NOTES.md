@@ -1,7 +1,7 @@
 # Notes
 
 ## Open questions about the spec
-None.
+- **Should a visit's own depth cover its calls of host functions?** Rule 22 only covers local calls, so past `max_call_depth` a call of a host function throws `too_deep`, as one of another mini app does. A deep caller can therefore still interrupt a wallet that calls the host's `log` in the middle of a transfer.
 
 ## Rules that must always hold
 1. Nobody gets hold of another realm's object except through a wrapper or a view, whether it comes as an argument, a result, a thrown error, a field or an item.
@@ -25,6 +25,7 @@ None.
 19. A view refuses a removal with `read_only`, though a bad index fails first, as reading would.
 20. A mini app's removal is refused memory only if wide values that move down need more pages than they free, and those don't fit. The pages are counted exactly even after ten refusals, which makes this refusal less quick than rule 10's others.
 21. No mini app keeps more than `max_memory` allows by storing what a host function returns or throws. A text, a number, or an object that the host made during that call is refused like an operation of the caller's, though the function has run. A result that needs no memory always arrives.
+22. However deep its caller is, a visit that has started is never refused a local call within its own depth. That is 100 calls, counting its first, or `max_call_depth` if that is less. No other call goes past `max_call_depth`.
 
 ## Other rules that a user would notice
 - Holding, comparing or passing on a cut wrapper isn't a use of it, so a list with one dead item stays usable. Nor is taking it out of a list. Reading, writing, measuring and calling are uses, and fail.

@@ -80,10 +80,11 @@ Error is Shown {
 }
 
 pub data Options {
-  // A call that would go deeper throws the fault `too_deep`. Each level takes under 3 KB.
+  // A call that would go deeper throws the fault `too_deep`. Each level takes under 3 KB. But a
+  // visit that has started may always go 100 calls deep itself, or this deep if that is less.
   max_call_depth: Size = 10_000,
 
-  // The same, for host functions that call back into mini apps. Each level takes native stack.
+  // The limit for host functions that call back into mini apps. Each level takes native stack.
   max_host_depth: Size = 200,
 
   // Each call and each pass of a loop is a step. One call by the host, with all that it leads to,

@@ -177,7 +177,7 @@ inline fn Machine.step(edit self, edit frame: Frame) -> Stop? fails Fault {
     :call_inline => {
       if not @take_step(realm) {
         frame = @stop_visit(realm)
-      } else if @depth >= @limits.max_call_depth {
+      } else if @is_too_deep(realm, realm) {
         fail Fault.too_deep
       }
     }
@@ -224,6 +224,21 @@ fn Machine.make_call(edit self, edit frame: Frame, call: Call, function: Value, 
   } else {
     frame = @stop_visit(frame.realm)
   }
+}
+
+// A visit may always go this many calls deep, so that a deep caller can't cut its work short.
+const own_depth = 100
+
+inline fn Machine.is_too_deep(self, caller: RealmId, callee: RealmId) -> Bool {
+  @depth >= @limits.max_call_depth and not (callee == caller and @has_own_depth_left(caller))
+}
+
+// It has if one of the last few callers is another realm. The host's calls aren't a visit's.
+fn Machine.has_own_depth_left(self, realm: RealmId) -> Bool {
+  most = min(own_depth, @limits.max_call_depth)
+  if realm == host or most == 0 { return false }
+  recent = @callers[..@depth].last_items(most - 1)
+  recent.find_last_where(caller => caller.frame.realm != realm) is not none
 }
 
 // With one more call, the realm's visit would be at most 100 deep, and at most `max_call_depth`.
@@ -289,7 +304,7 @@ inline fn Machine.enter(edit self, edit frame: Frame, call: Call, known: Address
   }
 
   if call.count != callee.entry.arity { fail Fault.wrong_argument_count }
-  if @depth >= @limits.max_call_depth { fail Fault.too_deep }
+  if @is_too_deep(frame.realm, callee.owner) { fail Fault.too_deep }
   if @has_run_out and callee.owner != frame.realm { fail Fault.out_of_steps }
   @stack.grow_to(base + reach, nil_value)
 

@@ -95,7 +95,7 @@ pub type Machine {
   globals: Pool<Value> = Pool(),
   symbols: Map<Text, Symbol> = Map(),
   stack: List<Value> = List.filled(reach, nil_value),
-  callers: List<Caller> = [],  // The first `depth` are in use. It never grows past the limit.
+  callers: List<Caller> = [],  // The first `depth` are in use.
   depth: Size = 0,
   // The host's window: that of the innermost host function, or else the first.
   host_base: Size = 0,

@@ -14,6 +14,9 @@ fn Machine.run_quickly(edit self, edit frame: Frame) {
   last_place = @heap.quick_limit()
   code = @code.items[..]
   edit heap = @heap
+
+  // A call past the limit is left to the interpreter, and so is its return.
+  edit callers = @callers[..min(@callers.size, @limits.max_call_depth)]
   {
     loop {
       edit window = @stack[base..base + reach]
@@ -142,7 +145,7 @@ fn Machine.run_quickly(edit self, edit frame: Frame) {
           :call(call) => {
             callee_base = base + call.window
             if @steps_left <= 0 or callee_base + reach > @stack.size { fail Unusual {} }
-            edit caller = @callers.get(@depth) else fail Unusual {}
+            edit caller = callers.get(@depth) else fail Unusual {}
             caller = Caller { frame: Frame { realm, next: next + 1, base }, result: call.result }
             next = enter_quickly(heap, edit window, call, edit realm, edit caller.by_view)
             base = callee_base
@@ -153,7 +156,7 @@ fn Machine.run_quickly(edit self, edit frame: Frame) {
           :call_known(call, address) => {
             callee_base = base + call.window
             if @steps_left <= 0 or callee_base + reach > @stack.size { fail Unusual {} }
-            edit caller = @callers.get(@depth) else fail Unusual {}
+            edit caller = callers.get(@depth) else fail Unusual {}
             caller = Caller { frame: Frame { realm, next: next + 1, base }, result: call.result }
             window[call.window] = nil_value
             call.each_argument((to, from) => { window[call.window + to] = window[from] })
@@ -167,7 +170,7 @@ fn Machine.run_quickly(edit self, edit frame: Frame) {
             @steps_left -= 1
           }
           :give(from) => {
-            caller = @callers[@depth - 1]
+            caller = callers.get(@depth - 1) else fail Unusual {}
             result = quick_result(heap, window[from], realm, caller)
             (realm, next, base) = (caller.frame.realm, caller.frame.next, caller.frame.base)
             @stack[base + caller.result] = result
