@@ -2,7 +2,7 @@
 import membranes { HostValue, Options, Program, Realm, Runtime }
 import random
 import membranes/syntax { assign, attempt, bool, define, evaluate, give, global, int, list, name }
-import membranes/syntax { repeat_while }
+import membranes/syntax { Statement, record, repeat_while, variable }
 import ./apps { fill_memory }
 
 const max_memory = 1_000_000
@@ -136,6 +136,48 @@ test "garbage isn't held against a removal that needs a page" {
     expect runtime.invoke(hog, "remove", [items, :int(0)]) == values.remove(0)
     expect runtime.memory_used() <= max_memory
   }
+}
+
+// Runs the statements until they have ended `n` times without an error.
+fn persisting(body: [Statement], handler: [Statement]) -> List<Statement> {
+  done = name("done")
+  pass = attempt(body + [assign("done", done.plus(int(1)))], "error", handler)
+  [variable("done", int(0)), repeat_while(done.is_less_than(name("n")), [pass])]
+}
+
+// Its list of entries has filled memory.
+fn with_full_journal() -> (Runtime, Realm) {
+  entries = name("entries")
+  add = entries.push(record([("a", int(1)), ("b", int(2))]))
+  drop = evaluate(entries.remove_item(int(0)))
+  var runtime = Runtime(Options { max_memory })
+  journal = runtime.load("journal", Program([
+    global("entries"),
+    define("fill", [], [assign("entries", list([])), repeat_while(bool(true), [add])]),
+    define("add", ["n"], persisting([add], [drop])),
+    define("insist", ["n"], [drop] + persisting([attempt([add], "error", [])], [])),
+  ]))
+
+  expect runtime.invoke(journal, "fill", []) fails :fault(:out_of_memory)
+  (runtime, journal)
+}
+
+test "dropping the oldest record on each refusal drops about as many as are added" {
+  set_time_limit(120s)
+
+  var (runtime, journal) = with_full_journal()
+  (entries, added) = (runtime.global(journal, "entries"), each(20, 1000))
+  before = runtime.size(entries)
+  _ = runtime.invoke(journal, "add", [:int(added)])
+  expect before > 48_000 and before + added - runtime.size(entries) <= added + 1
+}
+
+test "one removal doesn't make the many refusals after it slow" {
+  var (runtime, journal) = with_full_journal()
+  entries = runtime.global(journal, "entries")
+  before = runtime.size(entries)
+  _ = runtime.invoke(journal, "insist", [:int(100_001)])
+  expect runtime.size(entries) == before
 }
 
 fn random_item(edit runtime: Runtime, edit rng: random.Rng, serial: Int) -> HostValue {
