@@ -180,6 +180,47 @@ test "one removal doesn't make the many refusals after it slow" {
   expect runtime.size(entries) == before
 }
 
+// What can happen in a call. Only the first two take an item out of a list.
+type Event = apps_removal | hosts_removal | bad_index | removal_by_view | small_join | large_join
+type Events = List<Event> where it.size <= 30
+
+test "after ten refusals, garbage is freed just if an item has been removed" (events: Events) {
+  limit = 20_000
+  var (runtime, hog) = with_hog(Options { max_memory: limit, collect_after_bytes: 1 << 40 })
+  items = runtime.new_list(List.filled(events.size + 1, HostValue.nil))
+  (long, note) = (HostValue.text("x".repeat(limit)), HostValue.text("x".repeat(1000)))
+  _ = runtime.call(runtime.new_function("pause", 0), [], (edit inner, _) => {
+    for _ in 0..10 {
+      expect inner.invoke(hog, "doubled_size", [long]) fails :fault(:out_of_memory)
+    }
+
+    var has_removed = false
+    for event in events {
+      // Garbage leaves room for the small join, but not for the large one.
+      inner.collect()
+      inner.release(fill_memory(edit inner, limit - 2000))
+      match event {
+        :apps_removal => _ = inner.invoke(hog, "remove", [items, :int(0)])
+        :hosts_removal => _ = inner.remove_item(items, inner.size(items) - 1)
+        :bad_index =>
+          expect inner.invoke(hog, "remove", [items, :int(-1)]) fails :fault(:out_of_range)
+        :removal_by_view =>
+          expect inner.remove_item(inner.read_only(items), 0) fails :fault(:read_only)
+        :small_join => expect inner.invoke(hog, "doubled_size", [:int(1)]) == :int(2)
+        :large_join => if replace(edit has_removed, false) {
+          expect inner.invoke(hog, "doubled_size", [note]) == :int(2000)
+        } else {
+          expect inner.invoke(hog, "doubled_size", [note]) fails :fault(:out_of_memory)
+        }
+      }
+
+      if event is :apps_removal | :hosts_removal { has_removed = true }
+    }
+
+    :nil
+  })
+}
+
 fn random_item(edit runtime: Runtime, edit rng: random.Rng, serial: Int) -> HostValue {
   match rng.below(40) {
     0 => :int(wide + serial)
