@@ -13,7 +13,7 @@
 7. A mini app's mistake is an error in that call, and doesn't crash the host, short of using up the machine's memory when `max_memory` allows that.
 8. Running out of steps never stops a visit that takes at most `finishing_steps` of its own. Yet the host always gets control back within `max_steps`, plus `finishing_steps` for each visit then in progress.
 9. No mini app takes `memory_used` above `max_memory`, or further above it, and a refused operation leaves every object as it was.
-10. Memory is never refused to the host, or to an operation that needs none. Nor is it while the programs and all that can be reached, with what is being made, take under half of the limit. After ten refusals in one of the host's calls from outside, garbage counts toward that half for the rest of the call, and further refusals are quick.
+10. Memory is never refused to the host, or to an operation that needs none. Nor is it while the programs and all that can be reached, with what is being made, take under half of the limit. After ten refusals in one of the host's calls from outside, garbage counts toward that half for the rest of the call, and further refusals are quick. But once an item has been removed from any list, the next operation that doesn't fit gets a full collection. A failed removal earns none.
 11. A call that meets neither limit answers as it would without them, and a limit that isn't set costs no noticeable time.
 12. No write through a view ever succeeds, and every object that is read, returned or thrown through one arrives as a view.
 13. Nothing but its owner's `writable` turns a view into something that can be written to.
@@ -45,7 +45,8 @@
 - A `serve` that fails with `out_of_steps` before they have run out ends the whole call, like its other failures. Those reach the host as they are, even after the steps have run out.
 - `max_memory` is shared, so a hog can have another mini app refused, even halfway through an update. A refusal takes no step.
 - An operation that doesn't fit is tried again after a full collection. It is refused early if that leaves under an eighth of `max_memory` free.
-- The ten refusals are counted over all mini apps, and over the calls that `serve` makes. A mini app's own throw of `out_of_memory` isn't one. After them, a refusal sets off no collection, but the usual ones go on, and a long list may be refused room to grow as if it held the heap's wide numbers.
+- The ten refusals are counted over all mini apps, and over the calls that `serve` makes. A mini app's own throw of `out_of_memory` isn't one. After them, a refusal sets off no collection unless a removal has earned one, but the usual ones go on, and a long list may be refused room to grow as if it held the heap's wide numbers.
+- The host's removals earn a collection too, and several removals in a row earn just one.
 - A host function's new object fits if `memory_used` is within the limit with it, even if the host keeps it too. One that is refused counts in `memory_used` until it is collected. An object that a mini app made during the call always arrives.
 - A list that shrinks keeps spare room for at most half as many items again, or 64 in all, and the rest is garbage. A push after a removal may need memory to move the list, like any other push.
 - An operation that would fail anyway gives its usual fault, and not `out_of_memory`.

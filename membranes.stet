@@ -100,7 +100,7 @@ pub data Options {
   // this many bytes. It may do so from when half of them are taken by more than garbage. All mini
   // apps share the limit. The host is never refused, but what a host function returns or throws
   // counts against its caller. After ten refusals in one of the host's calls, garbage may count
-  // against the rest of it.
+  // against the rest of it, though removing an item from a list earns one more collection.
   max_memory: Size? = none,
 
   // Garbage is collected when `memory_used` has grown by this share, and by at least this much.

@@ -41,12 +41,17 @@ pub fn Heap.is_nearly_full(self) -> Bool {
   @max_bytes is some(limit) and @room_under(limit) < limit / 8
 }
 
-// A refusal takes a full collection, so a mini app that kept trying could stall the host.
+// A refusal takes a full collection, so a mini app that kept trying could stall the host. But one
+// that removes an item has to get its room back, or it would go on to remove them all.
 const max_slow_refusals = 10
 
-pub fn Heap.must_refuse_quickly(self) -> Bool { @slow_refusals >= max_slow_refusals }
+pub fn Heap.must_refuse_quickly(self) -> Bool {
+  @slow_refusals >= max_slow_refusals and not @has_shed
+}
+
 pub fn Heap.count_slow_refusal(edit self) { @slow_refusals += 1 }
 pub fn Heap.forget_refusals(edit self) { @slow_refusals = 0 }
+pub fn Heap.forget_removals(edit self) { @has_shed = false }
 
 // Sliding the survivors can spread their spilled values over more pages than it frees.
 fn Heap.has_room_to_slide(self, survivors: Survivors) -> Bool {
