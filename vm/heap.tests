@@ -204,3 +204,46 @@ test "a change is refused just if it can't fit, wherever the pages start" (choic
     if choice % 3 > 0 { heap = free }
   }
 }
+
+// A window is a list that keeps only its latest few items.
+type Growth = list | record | window(Size)
+
+// Adds 100 values to one object, and returns how many times it had to take more memory.
+fn moves(growth: Growth, extent: Extent, collects_after: fn(Int) -> Bool) -> Int {
+  var heap = heap_with_two_realms(), count = 0
+  var object = if growth == :record {
+    heap.blank_record(shop, heap.shape([]))
+  } else {
+    heap.blank_list(shop, 0)
+  }
+
+  for added in 1..=100 {
+    // Something newer keeps a list from growing in place.
+    _ = heap.blank_list(shop, 0)
+    before = heap.bytes_used()
+    if growth == :record {
+      var hint = Hint {}
+      heap.set(shop, object, Symbol(u32(added)), edit hint, nil_value)
+    } else {
+      heap.push(shop, object, nil_value)
+    }
+
+    if heap.bytes_used() > before { count += 1 }
+    if growth is :window(size) and added > size {
+      _ = heap.remove_item(shop, object, Value.small(0))
+    }
+
+    if collects_after(added) {
+      object = heap.collect(extent, [Root { holder: shop, value: object }], 0).moved(object)
+    }
+  }
+
+  count
+}
+
+test "however an object grows and however often collections fall due, it moves at most once more" {
+  growth = each([1, 7, 30, 60, 64, 90].map(size => Growth.window(size)) + [:list, :record])
+  (extent, period) = (each(Extent.young, Extent.all), each(1..70))
+  expect moves(growth, extent, added => added % period == 0)
+    <= moves(growth, extent, _ => false) + 1
+}
