@@ -26,6 +26,7 @@
 20. A mini app's removal is refused memory only if wide values that move down need more pages than they free, and those don't fit. The pages are counted exactly even after ten refusals, which makes this refusal less quick than rule 10's others.
 21. No mini app keeps more than `max_memory` allows by storing what a host function returns or throws. A text, a number, or an object that the host made during that call is refused like an operation of the caller's, though the function has run. A result that needs no memory always arrives.
 22. However deep its caller is, a visit that has started is never refused a local call within its own depth. That is 100 calls, counting its first, or `max_call_depth` if that is less. No other call goes past `max_call_depth`.
+23. Keeping the last 30 to 90 days of prices for 500,000 products takes at most three times as long with the default options as with collection put off, and garbage is still freed before it piles up.
 
 ## Other rules that a user would notice
 - Holding, comparing or passing on a cut wrapper isn't a use of it, so a list with one dead item stays usable. Nor is taking it out of a list. Reading, writing, measuring and calling are uses, and fail.
@@ -49,6 +50,7 @@
 - The host's removals earn a collection too, and several removals in a row earn just one.
 - A host function's new object fits if `memory_used` is within the limit with it, even if the host keeps it too. One that is refused counts in `memory_used` until it is collected. An object that a mini app made during the call always arrives.
 - A list that shrinks keeps spare room for at most half as many items again, or 64 in all, and the rest is garbage. A push after a removal may need memory to move the list, like any other push.
+- A short list or a record that grows after it has survived a collection keeps spare room, which `memory_used` counts, until the host calls `collect` or something doesn't fit.
 - An operation that would fail anyway gives its usual fault, and not `out_of_memory`.
 - Moving wide numbers can take more memory than a collection frees. One that would pass `max_memory` that way frees no object, even if the host asked for it.
 - A missing field reads as nil. An index outside a list, an overflow, a condition that isn't a Bool and a wrong number of arguments are faults.

@@ -276,6 +276,19 @@ test "however a mini app takes memory, and wherever the limit falls, it stays wi
   expect runtime.memory_used() <= limit
 }
 
+test "the spare room of short lists that are still growing isn't held against anyone" {
+  var (runtime, hog) = with_hog(Options { max_memory: 1_000_000 })
+  lists = List.filled_by(6000, _ => runtime.new_list([]))
+  runtime.collect()
+  for items in lists {
+    for _ in 0..9 { runtime.push(items, :nil) }
+  }
+
+  expect runtime.invoke(hog, "double", [:int(16)]) == :int(65_536)
+  runtime.collect()
+  expect runtime.memory_used() < 400_000
+}
+
 test "wide numbers that are gone aren't held against anyone" {
   var (runtime, hog) = with_hog(Options { max_memory: 1_000_000 })
   items = runtime.new_list(List.filled(80_000, HostValue.int(wide)))

@@ -16,7 +16,9 @@ pub data Pace { growth_percent: u16, min_bytes: Size }
 // have had time to die, so it waits for eight times the least growth.
 fn Pace.young_allowance(self, allowance: Int) -> Int { max(allowance / 4, 8 * @min_bytes) }
 
-pub type Extent = young | all
+// A `tight` collection is a full one that also takes back all the spare room of small stores. It is
+// for when memory is short, or the host asks.
+pub type Extent = young | all | tight
 
 pub inline fn Heap.bytes_used(self) -> Int {
   @cells.bytes_used() + @blobs.bytes.size + @other_bytes
@@ -93,7 +95,7 @@ inline fn Heap.plan_next_collection(edit self, extent: Extent, other_work: Int) 
   // Roots and past realms take time to go through too, so they slow the pace.
   work = @bytes_used() + (@connected.size + other_work) * 8
   allowance = max(work * @pace.growth_percent / 100, @pace.min_bytes)
-  if extent == :all { @collect_all_above = @bytes_used() + allowance }
+  if extent != :young { @collect_all_above = @bytes_used() + allowance }
   @collect_above = min(@bytes_used() + @pace.young_allowance(allowance), @collect_all_above)
   allowance
 }
@@ -110,7 +112,7 @@ fn Heap.find_survivors(edit self, extent: Extent, roots: [Root]) -> Survivors {
     every root in roots { is_kept(result.objects, root.value) }
   }
 
-  if extent == :all { @make_all_young() }
+  if extent != :young { @make_all_young() }
 
   var survivors = Survivors {
     objects: Marks(@cells.old_top, @cells.top),
@@ -132,7 +134,7 @@ fn Heap.find_survivors(edit self, extent: Extent, roots: [Root]) -> Survivors {
       every done in 0..index { is_kept(survivors.objects, roots[done].value) }
     }
 
-    if @mark(edit survivors, root.value) is some(contents) { pending.push(contents) }
+    if @mark(extent, edit survivors, root.value) is some(contents) { pending.push(contents) }
   }
 
   for card in reverse 0..@cells.is_dirty.size {
@@ -143,7 +145,7 @@ fn Heap.find_survivors(edit self, extent: Extent, roots: [Root]) -> Survivors {
     if @cells.is_dirty[card] { pending.push(@cells.card_range(card)) }
   }
 
-  @mark_from(edit survivors, pending)
+  @mark_from(extent, edit survivors, pending)
   survivors
 }
 
@@ -155,7 +157,12 @@ inline fn Heap.make_all_young(edit self) {
 }
 
 // Marks all that these ranges of cells lead to.
-simd fn Heap.mark_from(edit self, edit survivors: Survivors, take pending: List<(Place, Place)>) {
+simd fn Heap.mark_from(
+  edit self,
+  extent: Extent,
+  edit survivors: Survivors,
+  take pending: List<(Place, Place)>,
+) {
   spec is_fair = (old self).is_marking(old survivors.objects)
     and (old self).is_traced_from(0, old survivors.objects, old pending, 0, 0)
 
@@ -188,7 +195,7 @@ simd fn Heap.mark_from(edit self, edit survivors: Survivors, take pending: List<
       value = @cells.get(at)
       at += 1
       if value.is_small() { continue }
-      contents = @mark(edit survivors, value) else continue
+      contents = @mark(extent, edit survivors, value) else continue
       if at < end { pending.push((at, end)) }
       (at, end) = contents
     }
@@ -196,8 +203,13 @@ simd fn Heap.mark_from(edit self, edit survivors: Survivors, take pending: List<
 }
 
 // If the value is an object that wasn't marked yet, returns the range of its contents.
-inline fn Heap.mark(edit self, edit survivors: Survivors, value: Value) -> (Place, Place)? {
-  if value.is_object() { return @mark_object(edit survivors.objects, value) }
+inline fn Heap.mark(
+  edit self,
+  extent: Extent,
+  edit survivors: Survivors,
+  value: Value,
+) -> (Place, Place)? {
+  if value.is_object() { return @mark_object(extent, edit survivors.objects, value) }
   if value.is_text() or value.is_large() {
     place = if value.is_text() { value.place() } else { value.large_place() }
     if not survivors.blobs.has(place) { survivors.blobs.add(place, @blobs.units(place)) }
@@ -206,7 +218,12 @@ inline fn Heap.mark(edit self, edit survivors: Survivors, value: Value) -> (Plac
   none
 }
 
-inline fn Heap.mark_object(edit self, edit marks: Marks, object: Value) -> (Place, Place)? {
+inline fn Heap.mark_object(
+  edit self,
+  extent: Extent,
+  edit marks: Marks,
+  object: Value,
+) -> (Place, Place)? {
   spec is_fair = (old self).is_marking(old marks) and (old self).starts_object(object.place())
 
   claim if is_fair {
@@ -238,7 +255,7 @@ inline fn Heap.mark_object(edit self, edit marks: Marks, object: Value) -> (Plac
 
   header = @cells.get(place)
   if has_kind(header, :grown_list) or has_kind(header, :grown_record) {
-    @trim_store(marks, object, detail_of(header))
+    @trim_store(extent, marks, object, detail_of(header))
   }
 
   size = @cell_count(header)
@@ -247,7 +264,10 @@ inline fn Heap.mark_object(edit self, edit marks: Marks, object: Value) -> (Plac
   (place + contents_offset, place + size)
 }
 
-inline fn Heap.trim_store(edit self, marks: Marks, object: Value, used: Int) {
+// Makes garbage of a small store's spare room. Most objects have stopped growing by their first
+// collection. One that has spare room after that has changed since, and may again, so it keeps as
+// much as moving would give it.
+inline fn Heap.trim_store(edit self, extent: Extent, marks: Marks, object: Value, used: Int) {
   spec is_fair = (old self).is_marking(marks)
     and (old self).is_usable(object)
     and is_grown((old @cells).value(object.place()))
@@ -265,7 +285,9 @@ inline fn Heap.trim_store(edit self, marks: Marks, object: Value, used: Int) {
     @role(store) == :store_header(object.place() + contents_offset) and @is_sound_at(store)
   }
 
-  @cells.set(store, layout.header(:list, used))
+  is_new = object.place() >= @cells.survived_top
+  room = if is_new or extent == :tight { used } else { roomy_store(used) }
+  if @has_room(object, room + 1) { @cells.set(store, layout.header(:list, room)) }
   prove every at in 0..@cells.top {
     if is_fair { @is_sound_at(at) }
   } by {

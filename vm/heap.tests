@@ -247,3 +247,24 @@ test "however an object grows and however often collections fall due, it moves a
   expect moves(growth, extent, added => added % period == 0)
     <= moves(growth, extent, _ => false) + 1
 }
+
+test "a short list only keeps spare room if it is in use, and memory isn't short" {
+  var heap = heap_with_two_realms()
+  var list = heap.blank_list(shop, 0)
+  (is_new, extent, size, room) = each(
+    (true, Extent.young, 9, 9),
+    (false, Extent.all, 9, 32),
+    (false, Extent.all, 1, 8),
+    (false, Extent.tight, 9, 9),
+  )
+
+  if not is_new {
+    list = heap.collect(:all, [Root { holder: shop, value: list }], 0).moved(list)
+  }
+
+  _ = heap.blank_list(shop, 0)
+  for _ in 0..9 { heap.push(shop, list, nil_value) }
+  for _ in size..9 { _ = heap.remove_item(shop, list, Value.small(0)) }
+  _ = heap.collect(extent, [Root { holder: shop, value: list }], 0)
+  expect heap.bytes_used() == (cells_for(0) + cells_for(room)) * cell_bytes
+}

@@ -299,7 +299,7 @@ pub fn Machine.holders(self, owner: RealmId) -> List<(RealmId, Int)> {
 // for ever, since each collection has to free something.
 fn Machine.collect_for_room(edit self, frame: Frame, used: Size) -> Bool {
   before = @heap.bytes_used()
-  @collect_in(:all, frame, used)
+  @collect_in(:tight, frame, used)
   @heap.forget_removals()
   if @heap.bytes_used() < before and not @heap.is_nearly_full() { return true }
   @heap.count_slow_refusal()

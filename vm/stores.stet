@@ -1,7 +1,8 @@
 // Stores, which hold the contents of a list or a record that has outgrown its own cells.
 part of heap
 
-// A store up to this size grows quickly, and the collector takes back the room that it didn't use.
+// A store up to this size grows quickly, and the collector may take back the room that it didn't
+// use.
 const small_store = 64
 
 // Returns the first of the cells that hold a grown list's or record's contents.
