@@ -346,6 +346,47 @@ test "the scout foresees each read of a large list, wherever the program keeps i
   expect machine.forecast.expected() == indexes.map(at => items.place() + contents_offset + at)
 }
 
+// Each way for a function to skip these statements, if the condition is false.
+fn ways_to_skip(condition: Expr, skipped: [Statement]) -> List<List<Statement>> {
+  [
+    [when(condition, skipped)],
+    [when(condition.negated(), [], skipped)],
+    [when(condition.negated(), [give(nil())])] + skipped,
+    [repeat_while(condition, skipped)],
+  ]
+}
+
+test "the scout stays out of code that never runs, whatever skips it" {
+  (items, i, box) = (name("items"), name("i"), name("box"))
+  price = box.item(int(0))
+  condition = each(
+    price.is_less_than(int(1)),
+    price.times(int(2)).is_less_than(int(1)),
+    int(1).is_greater_than(price),
+    price.equals(int(5)).negated(),
+    int(5).equals(price).negated(),
+    box.item(int(1)),
+  )
+
+  // A scout that went there would expect this read too.
+  check =
+    define("check", ["items", "box"], each(ways_to_skip(condition, [evaluate(items.item(int(1)))])))
+  item = items.item(i.times(int(3000)).remainder(items.size()))
+  pass = [evaluate(name("check").call([items, item])), assign("i", i.plus(int(1)))]
+  main =
+    define("main", ["items"], [variable("i", int(0)), repeat_while(i.is_less_than(int(20)), pass)])
+
+  var machine =
+    Machine(Limits { max_call_depth: 5 }, Pace { growth_percent: 0, min_bytes: 1 << 40 })
+  function = machine.definition(machine.load(compiler.compile([check, main])), "main")
+  product = machine.heap.new_list(host, [Value.small(5), Value.bool(false)])
+  few = machine.heap.new_list(host, List.filled(2, product))
+  many = machine.heap.new_list(host, List.filled(forecast.large_list, product))
+  for products in [few, many] { _ = machine.result_of(function, [products]) }
+  expect machine.forecast.expected()
+    == List.filled_by(20, at => many.place() + contents_offset + at * 3000)
+}
+
 // ---- Garbage
 
 // Sets up what `call` would, for a test that then runs the instructions itself.

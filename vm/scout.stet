@@ -84,12 +84,17 @@ pub simd fn look_ahead(
   var next = frame.next, base = frame.base - first, writes = Writes {}
   var returns = [Return {}; max_calls], depth: Size = 0, real_depth = scene.callers.size
   var patience = Patience {}
+  spec var instructions_run = 0
   while 0 <= base <= register_count - 2 * window_size {
     edit window = registers[base..base + 2 * window_size]
     loop {
+      // Its work goes by the reads that it foresees, however much code its guesses lead into.
+      invariant instructions_run <= 100 * (forecast.expected().size + 1)
+
       if not 0 <= next < code.size { return }
       instruction = code[next]
       next += 1
+      spec instructions_run += 1
       match instruction {
         :load(to, value) => window[to] = value
         :move(to, from) => window[to] = window[from]
