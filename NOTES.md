@@ -27,6 +27,7 @@
 21. No mini app keeps more than `max_memory` allows by storing what a host function returns or throws. A text, a number, or an object that the host made during that call is refused like an operation of the caller's, though the function has run. A result that needs no memory always arrives.
 22. However deep its caller is, a visit that has started is never refused a local call within its own depth. That is 100 calls, counting its first, or `max_call_depth` if that is less. No other call goes past `max_call_depth`.
 23. Keeping the last 30 to 90 days of prices for 500,000 products takes at most three times as long with the default options as with collection put off, and garbage is still freed before it piles up.
+24. Code that never runs doesn't slow a loop noticeably, however much of it there is.
 
 ## Other rules that a user would notice
 - Holding, comparing or passing on a cut wrapper isn't a use of it, so a list with one dead item stays usable. Nor is taking it out of a list. Reading, writing, measuring and calling are uses, and fail.

@@ -54,6 +54,7 @@ fn Machine.send_scout(edit self, frame: Frame) {
   cells = @heap.narrow_cells()
   scene = Scene {
     code: @code.items,
+    habits: @habits,
     globals: @globals.items,
     cells,
     stack: @stack,

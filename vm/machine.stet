@@ -7,7 +7,7 @@ import ./bytecode {
   window_size,
 }
 import ./division
-import ./forecast { Forecast }
+import ./forecast { Forecast, Habit }
 import ./handles { Handles }
 import ./heap { Callee, Extent, Gift, Heap, Pace, Root, Unusual }
 import ./layout { captures_offset, contents_offset }
@@ -92,6 +92,7 @@ pub type Machine {
   limits: Limits,
   apps: List<App>,  // By RealmId.
   code: Pool<Instruction>,
+  habits: List<Habit>,  // By address.
   globals: Pool<Value> = Pool(),
   symbols: Map<Text, Symbol> = Map(),
   stack: List<Value> = List.filled(reach, nil_value),
@@ -106,7 +107,8 @@ pub type Machine {
 pub fn Machine.new(limits: Limits, pace: Pace) -> Machine {
   var code = Pool<Instruction>()
   apps: List<App> = [host_app(edit code)]
-  Machine { heap: Heap(pace, limits.max_bytes), limits, apps, code }
+  habits = List.filled(code.items.size, Habit {})
+  Machine { heap: Heap(pace, limits.max_bytes), limits, apps, code, habits }
 }
 
 // No realm has been disconnected, or connected again.
@@ -123,6 +125,8 @@ pub fn Machine.load(edit self, program: Bytecode) -> RealmId {
   shapes = program.shapes.map(keys => @heap.shape(keys.map(key => symbols[u32(key)])))
   globals = @globals.add(List.filled(program.global_functions.size + program.texts.size, nil_value))
   code = @code.add(program.instructions)
+  @habits.grow_to(@code.items.size, Habit {})
+  @habits[code.start..code.start + code.size].fill(Habit {})
   for edit instruction in @code.at(code) {
     if edit instruction.target() is some(target) { target += u32(code.start) }
     match edit instruction {

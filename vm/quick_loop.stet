@@ -13,6 +13,7 @@ fn Machine.run_quickly(edit self, edit frame: Frame) {
   var next: Size = frame.next, base = frame.base, realm = frame.realm
   last_place = @heap.quick_limit()
   code = @code.items[..]
+  edit habits = @habits[..code.size]
   edit heap = @heap
 
   // A call past the limit is left to the interpreter, and so is its return.
@@ -116,30 +117,37 @@ fn Machine.run_quickly(edit self, edit frame: Frame) {
 
             continue
           }
-          :jump_if_same(a, truth, target, value) => if (window[a] == value) == truth {
-            next = target
-            continue
+          :jump_if_same(a, truth, target, value) => {
+            if habits[next].note((window[a] == value) == truth) {
+              next = target
+              continue
+            }
           }
           :jump_if(a, truth, target) => {
-            if window[a] == Value.bool(truth) {
+            if habits[next].note(window[a] == Value.bool(truth)) {
               next = target
               continue
             }
 
             if window[a] != Value.bool(not truth) { fail Unusual {} }
           }
-          :jump_if_equal(a, b, truth, target) => if heap.quick_equal(window[a], window[b])
-              == truth {
-            next = target
-            continue
+          :jump_if_equal(a, b, truth, target) => {
+            if habits[next].note(heap.quick_equal(window[a], window[b]) == truth) {
+              next = target
+              continue
+            }
           }
-          :jump_if_less(a, b, truth, target) => if (small(window[a]) < small(window[b])) == truth {
-            next = target
-            continue
+          :jump_if_less(a, b, truth, target) => {
+            if habits[next].note((small(window[a]) < small(window[b])) == truth) {
+              next = target
+              continue
+            }
           }
-          :jump_if_less_than_int(a, truth, target, n) => if (small(window[a]) < n) == truth {
-            next = target
-            continue
+          :jump_if_less_than_int(a, truth, target, n) => {
+            if habits[next].note((small(window[a]) < n) == truth) {
+              next = target
+              continue
+            }
           }
 
           :call(call) => {

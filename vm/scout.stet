@@ -6,7 +6,7 @@
 // any register, since some are stale.
 import ./bytecode { Instruction, window_size }
 import ./division { Shift }
-import ./forecast { Forecast, large_list }
+import ./forecast { Forecast, Habit, large_list }
 import ./layout { captures_offset, contents_offset, detail_of, has_kind }
 import ./machine { Caller, Frame }
 import ./membrane { Place, Value, no_value }
@@ -14,6 +14,7 @@ import ./membrane { Place, Value, no_value }
 // What the scout reads. `cells` has `unknown` for each value that is spilled.
 pub data Scene {
   code: [Instruction],
+  habits: [Habit],
   globals: [Value],
   cells: [i32],
   stack: [Value],
@@ -27,22 +28,23 @@ const copied = 48
 const register_count = 4 * window_size
 const max_calls = 8
 
-// It gives up after this many calls and loop passes with no read of a large list, or sooner once it
-// knows how far apart they are.
-const max_patience = 32
+// It gives up after this many instructions with no read of a large list, or sooner once it knows
+// how far apart they are. Any more would take longer than the cache misses that they saved.
+const max_patience = 100
 
-type Steps = Int where 0 <= it <= max_patience
-type Patience { spent: Steps = 0, allowed: Steps = max_patience, longest_gap: Steps = 0 }
+type Count = Int where 0 <= it <= max_patience
+type Patience { left: Count = max_patience, allowed: Count = max_patience, longest_gap: Count = 0 }
 
 inline fn Patience.spend(edit self) -> Bool {
-  if @spent >= @allowed { return false }
-  @spent += 1
+  if @left == 0 { return false }
+  @left -= 1
   true
 }
 
 inline fn Patience.renew(edit self, reads: Size) {
-  @longest_gap = max(@longest_gap, replace(edit @spent, 0))
+  @longest_gap = max(@longest_gap, @allowed - @left)
   if reads > 3 { @allowed = min(2 * @longest_gap, max_patience) }
+  @left = @allowed
 }
 
 // An item is fetched this many reads after the cell that refers to it, which has come by then.
@@ -72,6 +74,7 @@ pub simd fn look_ahead(
   edit scratch: List<Value>,
 ) {
   require not forecast.is_full(), frame.base + 2 * copied <= scene.stack.size
+  require scene.code.size <= scene.habits.size
 
   claim never panics
 
@@ -89,10 +92,10 @@ pub simd fn look_ahead(
     edit window = registers[base..base + 2 * window_size]
     loop {
       // Its work goes by the reads that it foresees, however much code its guesses lead into.
-      invariant instructions_run <= 100 * (forecast.expected().size + 1)
+      invariant instructions_run + patience.left <= 100 * (forecast.expected().size + 1)
 
-      if not 0 <= next < code.size { return }
-      instruction = code[next]
+      if not 0 <= next < code.size or not patience.spend() { return }
+      (instruction, habit) = (code[next], scene.habits[next])
       next += 1
       spec instructions_run += 1
       match instruction {
@@ -170,39 +173,40 @@ pub simd fn look_ahead(
         :new_function(to, _, end, _) => (window[to], next) = (unknown, end)
         :fill(_, _, _) | :set_item(_, _, _) | :push(_, _) | :call_inline | :may_collect(_) => {}
 
-        :jump(target) => next = target
-        :repeat(start, _) => {
-          if not patience.spend() { return }
-          next = start
-        }
+        :jump(target) | :repeat(target, _) => next = target
+
+        // Like the quick loop, these skip the `repeat` and the test when the loop ends.
         :count(counter, limit, stride, body) => {
           window[counter] = window[counter] +% Value.small(stride)
-          if not patience.spend() { return }
-          if window[counter] < window[limit] { next = body }
+          if window[counter] < window[limit] { next = body } else { next += 1 }
         }
         :count_to_size(counter, list, stride, body) => {
           window[counter] = window[counter] +% Value.small(stride)
-          if not patience.spend() { return }
           size = detail_of(peek_into(cells, window[list], 0))
-          if window[counter].number() < size { next = body }
+          if window[counter].number() < size { next = body } else { next += 1 }
         }
         :count_to_int(counter, limit, stride, body) => {
           window[counter] = window[counter] +% Value.small(stride)
-          if not patience.spend() { return }
-          if window[counter] < Value.small(limit) { next = body }
+          if window[counter] < Value.small(limit) { next = body } else { next += 1 }
         }
 
-        // A test of something unknown goes whichever way it happens to.
-        :jump_if(a, truth, target) => if window[a] != Value.bool(not truth) { next = target }
-        :jump_if_equal(a, b, truth, target) => if (window[a] == window[b]) == truth {
-          next = target
+        :jump_if(a, truth, target) => {
+          if habit.jumps(window[a] != Value.bool(not truth)) { next = target }
         }
-        :jump_if_same(a, truth, target, value) => if (window[a] == value) == truth { next = target }
-        :jump_if_less(a, b, truth, target) => if (window[a] < window[b]) == truth { next = target }
-        :jump_if_less_than_int(a, truth, target, n) => if (window[a] < n) == truth { next = target }
+        :jump_if_equal(a, b, truth, target) => {
+          if habit.jumps((window[a] == window[b]) == truth) { next = target }
+        }
+        :jump_if_same(a, truth, target, value) => {
+          if habit.jumps((window[a] == value) == truth) { next = target }
+        }
+        :jump_if_less(a, b, truth, target) => {
+          if habit.jumps((window[a] < window[b]) == truth) { next = target }
+        }
+        :jump_if_less_than_int(a, truth, target, n) => {
+          if habit.jumps((window[a] < n) == truth) { next = target }
+        }
 
         :call(call) | :call_known(call, _) => {
-          if not patience.spend() { return }
           function = copy window[call.function]
           entry = if instruction is :call_known(_, address) {
             some(Size(address))
