@@ -60,8 +60,8 @@ fn time_with(options: Options) -> Duration? {
 }
 
 fn main() -> u8 {
-  usual = time_with(Options {}) else return 1
   put_off = time_with(Options { collect_after_bytes: 1 << 40 }) else return 1
+  usual = time_with(Options {}) else return 1
   Console.print("{usual} by default, and {put_off} with collection put off")
   if usual <= put_off * 3 { 0 } else { 1 }
 }
