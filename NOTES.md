@@ -1,39 +1,37 @@
 # Notes
 
-## Open questions about the spec
-- **Should a visit's own depth cover its calls of host functions?** Rule 22 only covers local calls, so past `max_call_depth` a call of a host function throws `too_deep`, as one of another mini app does. A deep caller can therefore still interrupt a wallet that calls the host's `log` in the middle of a transfer.
+There is no open question about the spec.
 
 ## Rules that must always hold
-1. Nobody gets hold of another realm's object except through a wrapper or a view, whether it comes as an argument, a result, a thrown error, a field or an item.
-2. The same object always arrives as the same wrapper, different objects never do, and a wrapper that goes home is the original. A view stays a view wherever it goes, and equals every other reference to its object.
-3. Once a realm is disconnected, every use of its objects fails with an error that can be caught, and none of its code runs again, even if it was in the middle of a call.
-4. Disconnecting takes the same time however much was shared, and leaves the other realms' objects working.
-5. The list of holders names everyone else who can still reach one of the realm's objects, by a wrapper or a view, and nobody besides. It never names the owner.
-6. An object that someone can still use is never freed or mistaken for another.
-7. A mini app's mistake is an error in that call, and doesn't crash the host, short of using up the machine's memory when `max_memory` allows that.
-8. Running out of steps never stops a visit that takes at most `finishing_steps` of its own. Yet the host always gets control back within `max_steps`, plus `finishing_steps` for each visit then in progress.
-9. No mini app takes `memory_used` above `max_memory`, or further above it, and a refused operation leaves every object as it was.
-10. Memory is never refused to the host, or to an operation that needs none. Nor is it while the programs and all that can be reached, with what is being made, take under half of the limit. After ten refusals in one of the host's calls from outside, garbage counts toward that half for the rest of the call, and further refusals are quick. But once an item has been removed from any list, the next operation that doesn't fit gets a full collection. A failed removal earns none.
-11. A call that meets neither limit answers as it would without them, and a limit that isn't set costs no noticeable time.
-12. No write through a view ever succeeds, and every object that is read, returned or thrown through one arrives as a view.
-13. Nothing but its owner's `writable` turns a view into something that can be written to.
-14. A view keeps its object alive, and is cut when the owner is disconnected, whoever made it.
-15. `read_only`, `is_read_only` and `writable` copy nothing, and take no step and no memory. Reading through a view costs about as much as through a wrapper, and a program without views doesn't pay for them.
-16. A `Handle` or a `HostValue` needn't be a key of a Map or a Set. `handle.id()` serves for that, and two ids are equal exactly when their handles are.
-17. After a removal, it is the same list, with all of its other items in the order that they had. The item itself isn't changed, and a removal that fails changes nothing.
-18. A removal takes no step. Removing the last item takes constant time and no memory, and removing another takes time in proportion to the items after it. A program that removes nothing doesn't pay for it.
-19. A view refuses a removal with `read_only`, though a bad index fails first, as reading would.
-20. A mini app's removal is refused memory only if wide values that move down need more pages than they free, and those don't fit. The pages are counted exactly even after ten refusals, which makes this refusal less quick than rule 10's others.
-21. No mini app keeps more than `max_memory` allows by storing what a host function returns or throws. A text, a number, or an object that the host made during that call is refused like an operation of the caller's, though the function has run. A result that needs no memory always arrives.
-22. However deep its caller is, a visit that has started is never refused a local call within its own depth. That is 100 calls, counting its first, or `max_call_depth` if that is less. No other call goes past `max_call_depth`.
-23. Keeping the last 30 to 90 days of prices for 500,000 products takes at most three times as long with the default options as with collection put off, and garbage is still freed before it piles up.
-24. Code that never runs doesn't slow a loop noticeably, however much of it there is.
+1. **Wrapping.** Nobody gets hold of another realm's object except through a wrapper or a view, whether it comes as an argument, a result, a thrown error, a field or an item.
+2. **Identity and access.** An object is the same object wherever it goes, and a view of it only ever reads.
+   - The same object always arrives as the same wrapper, different objects never do, and a wrapper that goes home is the original. Two of the host's handles have the same `id()` exactly when they are equal.
+   - A view equals every other reference to its object, keeps it alive, and is cut when the owner is disconnected, whoever made the view.
+   - No write through a view succeeds, and every object that is read, returned or thrown through one arrives as a view. It stays a view wherever it goes, and only its owner's `writable` gives the original.
+   - `read_only`, `is_read_only` and `writable` copy nothing, and take no step and no memory. Reading through a view costs about as much as through a wrapper.
+3. **Cutting off.** Once a realm is disconnected, every use of its objects fails with an error that can be caught, and none of its code runs again, even if it was in the middle of a call.
+4. **Disconnecting** takes the same time however much was shared, and leaves the other realms' objects working.
+5. **The list of holders** names everyone who has a wrapper or a view for one of the realm's objects, and nobody besides. It may be in their global, handle or call in progress, or in an object of theirs that anyone can still reach. The list never names the owner, nor a realm that can only get at the object through someone else's.
+6. **Collecting.** An object that someone can still use is never freed or mistaken for another, and garbage is freed before it piles up.
+7. **A mini app's mistake** is an error in that call, and doesn't crash the host, short of using up the machine's memory when `max_memory` allows that.
+8. **Steps.** Running out of steps never stops a visit that takes at most `finishing_steps` of its own. Yet the host always gets control back within `max_steps`, plus `finishing_steps` for each visit then in progress.
+9. **Depth.** However deep its caller is, a visit that has started is never refused a local call within its own depth. That is 100 calls, counting its first, or `max_call_depth` if that is less. No other call goes past `max_call_depth`, not even a call of a host function.
+10. **Memory.** No mini app takes `memory_used` above `max_memory`, or further above it, and a refused operation leaves every object as it was.
+    - What a host function returns or throws counts against its caller. A text, a number, or an object that the host made during that call is refused like an operation of the caller's, though the function has run.
+    - Memory is never refused to the host, or to an operation or a result that needs none. A removal only needs some if wide values that move down need more pages than they free, and those pages are always counted exactly.
+    - Nothing is refused while the programs and all that can be reached, with what is being made, take under half of the limit.
+    - After ten refusals in one of the host's calls from outside, garbage counts toward that half for the rest of the call, and further refusals are quick, though a removal's is less so. But once an item has been removed from any list, the next operation that doesn't fit gets a full collection. A failed removal earns none.
+11. **Removing an item** leaves the same list, with all of its other items in the order that they had, and doesn't change the item.
+    - A removal that fails changes nothing. A view refuses one with `read_only`, though a bad index fails first, as reading would.
+    - It takes no step. Removing the last item takes constant time and no memory, and removing another takes time in proportion to the items after it.
+12. **What isn't used costs nothing.** A limit that a call doesn't meet makes no difference to its answer. No program is noticeably slower for a limit that isn't set, for views or removals that it doesn't use, or for code that never runs, however much there is.
+13. **Lists that keep growing stay fast.** Keeping the last 30 to 90 days of prices for 500,000 products takes at most three times as long with the default options as with collection put off.
 
 ## Other rules that a user would notice
 - Holding, comparing or passing on a cut wrapper isn't a use of it, so a list with one dead item stays usable. Nor is taking it out of a list. Reading, writing, measuring and calling are uses, and fail.
 - `holders` lists those who hold a realm's objects when the host asks. Asked straight after the disconnect, that is exactly those who held them then.
 - A boundary is between an object's owner and its holder. If it travels from A through B to C, then C gets the same wrapper as by any other route, and that keeps working if B is disconnected.
-- An importer has to grant `may use Random`, since rule 6 needs a random id to tell runtimes apart.
+- An importer has to grant `may use Random`, since each runtime draws a random id to tell runtimes apart.
 - The host holds an object, and not a handle. So a released handle works again, with the access that it had, once the host is handed that object in either way.
 - The host's `read_only`, `is_read_only` and `writable` fail with `released` for a released handle, and never change how long an object is held.
 - Setting a list's item through a view throws `read_only` even if the index isn't a number.
