@@ -1,6 +1,8 @@
 // A visit has some depth of its own, however deep its caller is.
 import membranes { Error, HostValue, Options, Program, Realm, Runtime }
-import membranes/syntax { Expr, assign, closure, define, evaluate, give, global, int, name }
+import membranes/syntax {
+  Expr, assign, attempt, closure, define, evaluate, give, global, int, name,
+}
 import membranes/syntax { read_only, when }
 
 // Its `dive(n, f)` calls f from n + 1 calls deep.
@@ -15,6 +17,8 @@ fn wallet_program() -> Program {
     global("a"),
     global("b"),
     global("count"),
+    global("seen"),
+    global("log"),
     define("open", [], [assign("a", int(100)), assign("b", int(0)), assign("count", int(0))]),
     define("note", [], []),
     define(
@@ -24,6 +28,18 @@ fn wallet_program() -> Program {
         assign("a", name("a").minus(int(1))),
         evaluate(name("note").call([])),
         assign("b", name("b").plus(int(1))),
+      ],
+    ),
+    define("meet", ["f"], [assign("log", name("f"))]),
+    define(
+      "pay",
+      [],
+      [
+        assign("a", name("a").minus(int(1))),
+        attempt([evaluate(name("log").call([])), assign("b", name("b").plus(int(1)))], "error", [
+          assign("a", name("a").plus(int(1))),
+          assign("seen", name("error")),
+        ]),
       ],
     ),
     define(
@@ -51,6 +67,20 @@ test "a transfer that is called from deep in a recursion is made in full, or not
     expect runtime.invoke(shop, "dive", arguments) fails :fault(:too_deep)
   }
 
+  expect runtime.global(wallet, "a") == :int(100 - moved)
+  expect runtime.global(wallet, "b") == :int(moved)
+}
+
+test "a visit's own depth doesn't cover a call of the host, so the wallet catches that and undoes" {
+  var (runtime, shop, wallet) = with_shop_and_wallet(), logged = 0
+  (n, moved, seen) = each((9997, 1, HostValue.nil), (9998, 0, HostValue.fault(:too_deep)))
+  _ = runtime.invoke(wallet, "meet", [runtime.new_function("log", 0)])
+  _ = runtime.invoke(shop, "dive", [:int(n), runtime.global(wallet, "pay")], (edit _, _) => {
+    logged += 1
+    :nil
+  })
+
+  expect logged == moved and runtime.global(wallet, "seen") == seen
   expect runtime.global(wallet, "a") == :int(100 - moved)
   expect runtime.global(wallet, "b") == :int(moved)
 }

@@ -53,3 +53,15 @@ test "a mini app can catch the failure and carry on" {
   _ = runtime.invoke(wallet, "catch", [echo, yes])
   expect runtime.global(wallet, "kept") == :fault(:disconnected)
 }
+
+test "a connected realm's callback throws `disconnected` if it uses a cut wrapper" {
+  var (runtime, shop_a, shop_b, catalog) = three_agents()
+  cart = runtime.invoke(shop_b, "make_cart", [])
+  callback = runtime.global(shop_a, "get")
+  _ = runtime.invoke(catalog, "keep", [cart])
+  expect runtime.invoke(catalog, "call", [callback]) == :int(5)
+
+  runtime.disconnect(shop_b)
+  _ = runtime.invoke(catalog, "catch", [callback, cart])
+  expect runtime.global(catalog, "kept") == :fault(:disconnected) and runtime.is_connected(shop_a)
+}

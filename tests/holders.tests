@@ -1,5 +1,6 @@
 import membranes { Holding, Party, Program }
 import membranes/syntax { assign, closure, define, give, global, int, list, name, nil, record }
+import membranes/syntax { throw }
 import ./apps { agent, three_agents, yes }
 
 fn holding(holder: Party, objects: Size) -> Holding { Holding { holder, objects } }
@@ -86,6 +87,17 @@ test "a wrapper is found at the end of a chain through a hundred realms" {
 test "a realm that only passed an object on doesn't hold it" {
   var (runtime, shop, wallet, _) = three_agents()
   runtime.release(runtime.invoke(wallet, "echo", [runtime.invoke(shop, "make_cart", [])]))
+  expect runtime.holders(shop) == []
+}
+
+test "the host holds an object that was thrown to it, until it releases that" {
+  var (runtime, _, _, _) = three_agents()
+  refuse = define("refuse", [], [throw(record([("total", int(5))]))])
+  shop = runtime.load("shop", Program([refuse]))
+  thrown = runtime.invoke(shop, "refuse", []) catch :thrown(value) { value }
+  runtime.collect()
+  expect runtime.holders(shop) == [holding(:host, 1)] and runtime.get(thrown, "total") == :int(5)
+  runtime.release(thrown)
   expect runtime.holders(shop) == []
 }
 

@@ -18,6 +18,18 @@ test "a host function is told who called it, and what it gives back crosses like
   expect lines == runtime.get(cart, "lines")
 }
 
+test "a host function's caller is whoever calls it, and not whoever passed it on" {
+  var (runtime, shop, wallet, _) = three_agents()
+  (quit, caller) = (runtime.new_function("quit", 1), each(shop, wallet))
+  _ = runtime.invoke(shop, "keep", [quit])
+
+  // The shop calls it, or passes it to the wallet's function that does.
+  callee = if caller == shop { quit } else { runtime.global(wallet, "call") }
+  expect runtime.invoke(shop, "call", [callee], (edit _, call) => {
+    :bool(call.caller == :app(caller))
+  }) == yes
+}
+
 test "a mini app catches what a host function throws" {
   var (runtime, shop, _, _) = three_agents()
   cart = runtime.invoke(shop, "make_cart", [])
@@ -56,6 +68,29 @@ test "endless recursion through the host is an error, and doesn't overflow the s
   _ = runtime.invoke(shop, "keep", [again])
   expect runtime.invoke(shop, "call", [again], bounce) fails :fault(:too_deep)
   expect runtime.invoke(shop, "echo", [yes]) == yes
+}
+
+// Has the caller call this host function again, and counts each run as an item of the log.
+fn bounce_and_log(edit runtime: Runtime, call: HostCall, log: HostValue) -> HostValue fails Error {
+  :app(caller) = call.caller else panic("a mini app calls it")
+  runtime.push(log, :nil)
+  runtime.invoke(caller, "call", call.arguments, (edit inner, next) => {
+    bounce_and_log(edit inner, next, log)
+  })
+}
+
+test "host functions nest just as deep as the options allow, in each call" {
+  var (runtime, shop, _, _) = three_agents(Options { max_host_depth: 3 })
+  again = runtime.new_function("again", 1)
+  _ = runtime.invoke(shop, "keep", [again])
+  for _ in 0..2 {
+    log = runtime.new_list([])
+    expect runtime.invoke(shop, "call", [again], (edit inner, call) => {
+      bounce_and_log(edit inner, call, log)
+    }) fails :fault(:too_deep)
+
+    expect runtime.size(log) == 3
+  }
 }
 
 // relay(log, label, next) makes a function that calls next, and then logs how that ended.

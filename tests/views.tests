@@ -236,6 +236,22 @@ test "the host's two handles are equal and are held as one, but each has its own
   }
 }
 
+test "releasing a view that comes back releases the original, until the host is handed it again" {
+  var (runtime, shop, _, _) = three_agents()
+  settings = runtime.new_record([("rate", :int(20))])
+  runtime.keep(settings)
+  view = runtime.read_only(settings)
+  _ = runtime.invoke(shop, "keep", [view])
+  runtime.release(runtime.invoke(shop, "echo", [view]))
+  runtime.collect()
+  expect runtime.get(settings, "rate") fails :released
+
+  _ = runtime.global(shop, "kept")
+  runtime.set(settings, "rate", :int(21))
+  expect runtime.get(view, "rate") == :int(21)
+  expect runtime.set(view, "rate", :int(22)) fails :fault(:read_only)
+}
+
 test "the host can't write through a view of its own object, until it asks for the original" {
   var runtime = Runtime()
   lines = runtime.new_list([])
