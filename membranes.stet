@@ -253,8 +253,7 @@ fn Runtime.run(
   values = arguments.map(argument => @import_value(argument))
   is_outermost = @machine.handles.open_scope_count() == 0
   if is_outermost {
-    @machine.reset_steps(@options.max_steps else Int.max_value())
-    @machine.heap.forget_refusals()
+    @machine.start_afresh(@options.max_steps else Int.max_value())
   }
 
   var progress = @machine.call(function, values)

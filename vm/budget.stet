@@ -35,23 +35,17 @@ inline fn Heap.room_after(self, user: RealmId, bytes: fn() -> Int) -> Size fails
   if spare >= 0 { spare } else { fail Fault.out_of_memory }
 }
 
-// If a collection leaves this little room, the refusal that led to it stands. Otherwise a mini app
-// could crawl on with a full collection for every few objects that it makes.
-pub fn Heap.is_nearly_full(self) -> Bool {
-  @max_bytes is some(limit) and @room_under(limit) < limit / 8
+// Follows the collection for something that didn't fit, and says whether it has helped. It has to
+// leave an eighth of the limit free, or a mini app could crawl on with a full collection for every
+// few objects that it makes.
+pub fn Heap.judge_collection(edit self, bytes_before: Int) -> Bool {
+  is_nearly_full = @max_bytes is some(limit) and @room_under(limit) < limit / 8
+  has_helped = @bytes_used() < bytes_before and not is_nearly_full
+  @refusals.note_collection(is_refused: not has_helped)
+  has_helped
 }
 
-// A refusal takes a full collection, so a mini app that kept trying could stall the host. But one
-// that removes an item has to get its room back, or it would go on to remove them all.
-const max_slow_refusals = 10
-
-pub fn Heap.must_refuse_quickly(self) -> Bool {
-  @slow_refusals >= max_slow_refusals and not @has_shed
-}
-
-pub fn Heap.count_slow_refusal(edit self) { @slow_refusals += 1 }
-pub fn Heap.forget_refusals(edit self) { @slow_refusals = 0 }
-pub fn Heap.forget_removals(edit self) { @has_shed = false }
+pub fn Heap.forget_refusals(edit self) { @refusals = Refusals() }
 
 // Sliding the survivors can spread their spilled values over more pages than it frees.
 fn Heap.has_room_to_slide(self, survivors: Survivors) -> Bool {
@@ -202,7 +196,7 @@ fn Heap.bytes_to_move(self, object: Value, from: Place, count: Size, more: [Valu
   (owner, header) = (@owner(object.place()), layout.header(:list, roomy_store(count)))
 
   // Looking for the wide values takes as long as moving them would.
-  if @must_refuse_quickly() and count > page_size {
+  if @refusals.must_be_quick() and count > page_size {
     end = @cells.top + contents_offset + count
     return @bytes_to_attach(object)
       + @object_bytes(owner, header, count + 2, 0, _ => nil_value)

@@ -13,6 +13,7 @@ import ./layout { Kind, arity_of, capture_count, captures_offset, cells_for, con
 import ./layout { detail_of, function_detail, has_kind, is_any_list, owner_offset }
 import ./marks { Marks, keeps_order, moves_runs, one_more }
 import ./membrane { Fault, Place, RealmId, Value, nil_value, no_value }
+import ./refusals { Refusals }
 
 pub data Field { key: Symbol, value: Value }
 
@@ -27,8 +28,7 @@ pub type Heap {
   collect_all_above: Int,
   pace: Pace,
   max_bytes: Size?,  // No mini app may take `bytes_used` above this.
-  slow_refusals: Size = 0,  // Of memory, in the host's current call from outside.
-  has_shed: Bool = false,  // Whether an item has been removed since something last didn't fit.
+  pub readonly refusals: Refusals = Refusals(),
   connected: List<Bool> = [true],  // By RealmId, starting with the host. An id is never reused.
   stored_owners: List<RealmSet> = [0],  // Whose wrappers each realm's objects have ever held.
   deeds: ProofOnly<List<Deed>> = proof_only([]),  // One for each cell in use.

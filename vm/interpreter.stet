@@ -30,22 +30,11 @@ fn Machine.recover(edit self, frame: Frame, fault: Fault) -> Frame {
   proved require @heap.is_live(frame.realm)
 
   claim @heap.is_live(result.realm) and @keeps_connections(old self)
-  claim if (old @heap).must_refuse_quickly() { identical(@heap, old @heap) }
+  claim if (old @heap).refusals.must_be_quick() { identical(@heap, old @heap) }
 
-  if fault == :out_of_memory and not @heap.must_refuse_quickly() {
-    again = Frame { ..frame, next: frame.next - 1 }
-    used = @clear_unwritten(again)
-    if @collect_for_room(again, used) { return again }
-  }
-
+  again = Frame { ..frame, next: frame.next - 1 }
+  if fault == :out_of_memory and @collect_to_retry(again) { return again }
   @unwind(frame, Value.fault(fault))
-}
-
-// Readies a mini app's frame for the collector, and returns the number of its registers in use.
-fn Machine.clear_unwritten(edit self, frame: Frame) -> Size {
-  usage = @apps[u32(frame.realm)].usage(frame.next)
-  for register in usage.unwritten { @stack[frame.base + register] = nil_value }
-  usage.count
 }
 
 // The frame is about to read a large list.

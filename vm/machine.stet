@@ -68,7 +68,14 @@ fn host_app(edit code: Pool<Instruction>) -> App {
 
   var catchers = List<Catcher?>.filled(instructions.size, none)
   catchers[host_calls] = Catcher { address: host_catches, register: 0 }
-  App { code: code.add(instructions), catchers }
+
+  // Its one register has the function that it calls, or a result or an error.
+  App {
+    code: code.add(instructions),
+    catchers,
+    usage_indexes: List.filled(instructions.size, u32(0)),
+    usages: [Usage { count: 1, unwritten: [] }],
+  }
 }
 
 // The stack has this much room from any window's start, which is enough for its callee's too.
@@ -205,6 +212,12 @@ pub fn Machine.new_host_function(edit self, name: Str, arity: u8) -> Value {
   function
 }
 
+// Each of the host's calls from outside has its own steps, and its own count of refusals.
+pub fn Machine.start_afresh(edit self, steps: Int) {
+  (@steps_left, @has_run_out, @finishing) = (steps, false, none)
+  @heap.forget_refusals()
+}
+
 pub fn Machine.call(edit self, function: Value, arguments: [Value]) -> Progress {
   claim @keeps_connections(old self)
   claim if arguments.size < window_size and result is not :waiting(_) {
@@ -228,16 +241,15 @@ pub fn Machine.call(edit self, function: Value, arguments: [Value]) -> Progress 
 // instruction of the caller's.
 pub fn Machine.admit(edit self, caller: RealmId, take gift: Gift) -> Value fails Fault {
   claim @keeps_connections(old self)
-  claim if (old @heap).must_refuse_quickly() and fails { identical(@heap, old @heap) }
+  claim if (old @heap).refusals.must_be_quick() and fails { identical(@heap, old @heap) }
 
   // Nobody will get it, so nobody is refused.
   if not @heap.is_connected(caller) { return nil_value }
 
   loop {
     return @heap.admit(caller, gift) catch fault {
-      if @heap.must_refuse_quickly() { fail fault }
       @stack[@host_base] = if gift is :new_object(object) { object } else { nil_value }
-      if not @collect_for_room(@host_frame(host_calls), 1) { fail fault }
+      if not @collect_to_retry(@host_frame(host_function_gives)) { fail fault }
       if gift is :new_object(_) { gift = :new_object(@stack[@host_base]) }
       continue
     }
@@ -299,15 +311,24 @@ pub fn Machine.holders(self, owner: RealmId) -> List<(RealmId, Int)> {
   @heap.holders(@roots(@host_frame(host_calls), 0), owner)
 }
 
-// Collects for something that didn't fit, and says whether to try that again. Trying can't go on
-// for ever, since each collection has to free something.
-fn Machine.collect_for_room(edit self, frame: Frame, used: Size) -> Bool {
-  before = @heap.bytes_used()
+// The frame's next instruction needs more memory than is left. This collects if that is allowed,
+// and says whether to try again. Trying can't go on for ever, since each collection has to free
+// something.
+inline fn Machine.collect_to_retry(edit self, frame: Frame) -> Bool {
+  not @heap.refusals.must_be_quick() and @collect_for_room(frame)
+}
+
+fn Machine.collect_for_room(edit self, frame: Frame) -> Bool {
+  (before, used) = (@heap.bytes_used(), @clear_unwritten(frame))
   @collect_in(:tight, frame, used)
-  @heap.forget_removals()
-  if @heap.bytes_used() < before and not @heap.is_nearly_full() { return true }
-  @heap.count_slow_refusal()
-  false
+  @heap.judge_collection(before)
+}
+
+// Readies a frame for the collector, and returns the number of its registers in use.
+fn Machine.clear_unwritten(edit self, frame: Frame) -> Size {
+  usage = @apps[u32(frame.realm)].usage(frame.next)
+  for register in usage.unwritten { @stack[frame.base + register] = nil_value }
+  usage.count
 }
 
 // Collects while `frame` is running, with this many registers in use.
