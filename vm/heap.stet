@@ -356,7 +356,7 @@ pub inline fn Heap.checked_number(edit self, n: Int) -> Value fails Fault {
     identical(self, old self) and @max_bytes is not none and not membrane.is_small(n)
   }
 
-  if not membrane.is_small(n) { @check_room(() => blob_bytes(8)) }
+  if not membrane.is_small(n) { @check_room(@max_bytes, () => large_number_bytes) }
   @new_number(n)
 }
 
@@ -378,7 +378,7 @@ pub fn Heap.join(edit self, a: Value, b: Value) -> Value fails Fault {
 
   @digits.clear()
   (left, right) = (@spell(a), @spell(b))
-  @check_room(() => blob_bytes(left.size + right.size))
+  @check_room(@max_bytes, () => blob_bytes(left.size + right.size))
   (place, start) = @blobs.allocate(left.size + right.size)
   @write_spelling(left, start)
   @write_spelling(right, start + left.size)

@@ -44,7 +44,7 @@ pub fn Heap.set_item(edit self, user: RealmId, subject: Value, index: Value, val
   owner = @reach(user, subject)
   _ = @header_to_write(subject)
   (at, stored) = (@find_item(subject, index), @cross(value, user, owner))
-  _ = @room_after(user, () => @cells.bytes_to_set(at, stored))
+  @check_room(@limit_for(user), () => @cells.bytes_to_set(at, stored))
   @put(owner, at, stored)
 }
 
@@ -66,7 +66,7 @@ pub fn Heap.push(edit self, user: RealmId, subject: Value, value: Value) fails F
 
   owner = @reach(user, subject)
   (header, stored) = (@header_to_write(subject), @cross(value, user, owner))
-  spare = @room_after(user, () => @bytes_to_append(subject, header, stored))
+  spare = @room_after(@limit_for(user), () => @bytes_to_append(subject, header, stored))
   @append_item(owner, subject, header, stored, spare)
 }
 
@@ -102,7 +102,7 @@ pub fn Heap.remove_item(edit self, user: RealmId, subject: Value, index: Value) 
   at = @find_item(subject, index)
   header = @header_to_write(subject)
   end = @first_item(subject, header) + detail_of(header)
-  _ = @room_after(user, () => @cells.bytes_to_close_gap(at, end))
+  @check_room(@limit_for(user), () => @cells.bytes_to_close_gap(at, end))
   item = @cross(@cells.get(at), owner, user)
   @close_gap(owner, at, end)
   @shorten(subject, header)

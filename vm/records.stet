@@ -54,11 +54,11 @@ pub fn Heap.set(
   if subject.is_view() { fail Fault.read_only }
   stored = @cross(value, user, owner)
   if found is some(at) {
-    _ = @room_after(user, () => @cells.bytes_to_set(at, stored))
+    @check_room(@limit_for(user), () => @cells.bytes_to_set(at, stored))
     @put(owner, at, stored)
   } else {
     field = Field { key, value: stored }
-    spare = @room_after(user, () => @bytes_to_add_field(subject, field))
+    spare = @room_after(@limit_for(user), () => @bytes_to_add_field(subject, field))
     @add_field(owner, subject, field, spare)
   }
 }
