@@ -118,7 +118,7 @@ pub unique type Runtime {
 }
   // Only `disconnect` disconnects a realm, and nothing connects it again. The other exceptions lend
   // the runtime to `serve`, which could replace it with another. All else that they do is covered.
-  claim every method except [disconnect, call, invoke, run, run_host_function, serve_request] {
+  claim every method except [disconnect, call, invoke, run, run_host_function] {
     @machine.keeps_connections(old @machine)
   }
 
@@ -251,7 +251,7 @@ fn Runtime.run(
   serve: fn(edit Runtime, HostCall) -> HostValue fails Error,
 ) -> HostValue fails Error {
   values = arguments.map(argument => @import_value(argument))
-  is_outermost = @machine.handles.open_scope_count() == 0
+  is_outermost = @machine.host_depth() == 0
   if is_outermost {
     @machine.start_afresh(@options.max_steps else Int.max_value())
   }
@@ -275,48 +275,26 @@ fn Runtime.run(
   }
 }
 
+// Returns what the function gives its caller, and fails if the whole call has to end.
 fn Runtime.run_host_function(
   edit self,
   request: Request,
   serve: fn(edit Runtime, HostCall) -> HostValue fails Error,
-) -> Outcome fails Error {
-  if @machine.handles.open_scope_count() >= @options.max_host_depth {
-    return :threw(Value.fault(:too_deep))
-  }
+) -> Outcome<Gift> fails Error {
+  if @machine.host_depth() > @options.max_host_depth { return :threw(Gift.fault(:too_deep)) }
 
-  @machine.handles.open_scope()
-  Reply { gift, is_thrown } = @serve_request(request, serve) catch error {
-    @machine.handles.close_scope()
-    fail error
-  }
-
-  // This comes first, so that what the function only used isn't held against its caller.
-  @machine.handles.close_scope()
-  value = @machine.admit(request.caller, gift) catch fault { return :threw(Value.fault(fault)) }
-  if is_thrown { :threw(value) } else { :returned(value) }
-}
-
-type Reply { gift: Gift, is_thrown: Bool }
-
-fn Runtime.serve_request(
-  edit self,
-  request: Request,
-  serve: fn(edit Runtime, HostCall) -> HostValue fails Error,
-) -> Reply fails Error {
   arguments = request.arguments.map(argument => @export_value(argument))
   call = HostCall { name: request.name, caller: party(@id, request.caller), arguments }
   result = serve(edit self, call) catch error {
-    gift: Gift = match error {
-      :fault(fault) => :existing(Value.fault(fault))
+    return :threw(match error {
+      :fault(fault) => Gift.fault(fault)
       :thrown(value) => @import_gift(value)
-      :out_of_steps if @machine.has_run_out => :existing(Value.fault(:out_of_steps))
+      :out_of_steps if @machine.has_run_out => Gift.fault(:out_of_steps)
       else => fail error
-    }
-
-    return Reply { gift, is_thrown: true }
+    })
   }
 
-  Reply { gift: @import_gift(result), is_thrown: false }
+  :returned(@import_gift(result))
 }
 
 // ---- Records and lists. The host uses them through the same membrane as a mini app does.
@@ -456,12 +434,16 @@ fn Runtime.import_gift(edit self, take value: HostValue) -> Gift fails Error {
   match take value {
     :int(n) => :number(n)
     :text(text) => :text(text)
-
-    // The host is handed each of its own objects as it makes it.
-    :object(handle) if handle.owner_id == host and @machine.handles.is_new(@ticket(handle)) =>
-      :new_object(@import_handle(handle))
+    :object(handle) if @is_made_in_this_call(handle) => :new_object(@import_handle(handle))
     other => :existing(@import_value(other))
   }
+}
+
+// Whether the host made the object during the innermost host function. The host is handed each of
+// its own objects as it makes it, and an object keeps that ticket for life, so a new ticket means a
+// new object. That isn't so of a mini app's, but those were priced when they were made.
+fn Runtime.is_made_in_this_call(self, handle: Handle) -> Bool {
+  handle.owner_id == host and @machine.handles.is_new(@ticket(handle))
 }
 
 fn Runtime.import_handle(self, handle: Handle) -> Value fails Error {

@@ -128,6 +128,8 @@ pub inline fn Heap.check_fill(self, object: Value, offset: Int, value: Value) fa
 // A text or a number isn't in the heap yet. A new object is one that the host made during the call.
 pub type Gift = text(Text) | number(Int) | new_object(Value) | existing(Value)
 
+pub fn Gift.fault(fault: Fault) -> Gift { :existing(Value.fault(fault)) }
+
 // Makes a value of the gift, unless there isn't room for its receiver to have it.
 pub inline fn Heap.admit(edit self, receiver: RealmId, gift: Gift) -> Value fails Fault {
   spec is_free = gift is :existing(_) or (gift is :number(n) and membrane.is_small(n))
