@@ -23,7 +23,7 @@ inline fn Heap.note_stored(edit self, owner: RealmId, value: Value) {
 }
 
 // Some cells of an object of the holder's, which are still to be looked at.
-type Unvisited { holder: RealmId, start: Place, end: Place }
+type Uninspected { holder: RealmId, start: Place, end: Place }
 
 // A wrapper's object is seldom in the cache, so this many are fetched before any is looked at.
 const wrapper_batch = 256
@@ -33,7 +33,7 @@ type Census {
   wanted: RealmId,
   leads: RealmSet,  // The realms whose wrappers may matter.
   seen: Marks,
-  pending: List<Unvisited> = [],
+  pending: List<Uninspected> = [],
   wrappers: List<Root> = [],
   held: Map<RealmId, List<Place>> = Map(),
 }
@@ -81,7 +81,7 @@ fn Heap.take_census(self, roots: [Root], wanted: RealmId) -> Census {
 
     proof reaches_a_root(self, roots, index)
     if value.is_local() and not @may_lead(holder, census.leads) { continue }
-    if @visit(edit census, holder, value) is some(contents) { census.pending.push(contents) }
+    if @inspect(edit census, holder, value) is some(contents) { census.pending.push(contents) }
   }
 
   while not census.pending.is_empty() or not census.wrappers.is_empty() {
@@ -150,7 +150,7 @@ fn Heap.find_wrappers(self, edit census: Census) {
       if census.wrappers.size >= wrapper_batch { return census.pending.push(rest) }
       value = @cells.get(rest.start)
       rest.start += 1
-      contents = @visit(edit census, rest.holder, value) else continue
+      contents = @inspect(edit census, rest.holder, value) else continue
       if rest.start < rest.end { census.pending.push(rest) }
       rest = contents
     }
@@ -192,9 +192,9 @@ fn Heap.follow_wrappers(self, edit census: Census) {
 }
 
 // Returns the contents of a local object that is new, and puts a wrapper aside.
-inline fn Heap.visit(self, edit census: Census, holder: RealmId, value: Value) -> Unvisited? {
+inline fn Heap.inspect(self, edit census: Census, holder: RealmId, value: Value) -> Uninspected? {
   spec root = Root { holder, value }
-  spec is_fair = @has_only_reached(old census) and @can_visit(old census.roots, root)
+  spec is_fair = @has_only_reached(old census) and @can_inspect(old census.roots, root)
 
   claim if is_fair {
     @has_only_reached(census)
@@ -216,14 +216,14 @@ inline fn Heap.visit(self, edit census: Census, holder: RealmId, value: Value) -
   none
 }
 
-inline fn Heap.enter(self, edit seen: Marks, owner: RealmId, place: Place) -> Unvisited? {
+inline fn Heap.enter(self, edit seen: Marks, owner: RealmId, place: Place) -> Uninspected? {
   claim if @is_sound() and @starts_object(place) and @maker(place) == owner and @is_live(owner) {
     seen.is_marked(place) and @has_entered(old seen, seen, place, result)
   }
 
   if seen.has(place) { return none }
   seen.add(place, 1)
-  Unvisited {
+  Uninspected {
     holder: owner,
     start: place + contents_offset,
     end: place + @cell_count(@cells.get(place)),

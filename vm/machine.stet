@@ -1,5 +1,5 @@
 // The realms' code, globals and calls in progress, and the host's way in to them.
-part interpreter, quick_loop, steps
+part interpreter, quick_loop, steps, visits
 
 import ../syntax { Operator }
 import ./bytecode {
@@ -95,7 +95,7 @@ pub type Machine {
   pub handles: Handles = Handles(),
   steps_left: Int = Int.max_value(),
   pub readonly has_run_out: Bool = false,  // Whether a step was needed when none was left.
-  finishing: Visit? = none,                // The last visit to have taken a step since then.
+  finishing: Finishing? = none,            // For the last visit to have taken a step since then.
   limits: Limits,
   apps: List<App>,  // By RealmId.
   code: Pool<Instruction>,

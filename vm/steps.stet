@@ -1,12 +1,11 @@
 // Counting steps, and what happens once they have run out.
 //
-// A visit is a call into a realm from another, with the local calls that it makes. None starts
-// after the steps run out, so those in progress end one by one, from the innermost. That is why one
-// count of finishing steps can serve each in turn.
+// No visit starts after the steps run out, so those in progress end one by one, from the innermost.
+// That is why one count of finishing steps can serve each in turn.
 part of machine
 
-// `depth` is that of its first call.
-type Visit { depth: Size, steps_left: Size }
+// The finishing steps of the visit whose first call is this deep.
+type Finishing { depth: Size, steps_left: Size }
 
 // Returns false if the running visit has to stop.
 inline fn Machine.take_step(edit self, realm: RealmId) -> Bool {
@@ -25,18 +24,12 @@ fn Machine.take_finishing_step(edit self, realm: RealmId) -> Bool {
   // It takes a step to go deeper, so the end of a visit is always noticed here.
   visit = match copy @finishing {
     some(last) if last.depth <= @depth => last
-    else => Visit { depth: @visit_depth(realm), steps_left: @limits.finishing_steps }
+    else => Finishing { depth: @visit_depth(realm), steps_left: @limits.finishing_steps }
   }
 
   if visit.steps_left == 0 { return false }
-  @finishing = Visit { ..visit, steps_left: visit.steps_left - 1 }
+  @finishing = Finishing { ..visit, steps_left: visit.steps_left - 1 }
   true
-}
-
-// The depth of the running visit's first call.
-fn Machine.visit_depth(self, realm: RealmId) -> Size {
-  visitor = @callers[..@depth].find_last_where(caller => caller.frame.realm != realm)
-  1 + (visitor else panic("the host's frame is below every other"))
 }
 
 // Ends the running visit without its handlers, and returns the frame that catches the fault.
