@@ -397,7 +397,7 @@ pub fn Runtime.keep(edit self, value: HostValue) fails Error {
 
 // Frees what nobody can reach, and the objects and code of disconnected realms. This also happens
 // by itself, as `Options` says.
-pub fn Runtime.collect(edit self) { @machine.collect(:tight) }
+pub fn Runtime.collect(edit self) { @machine.collect(:all, :tight) }
 
 // This can only come first in an operation, since it would free or move what was just imported.
 fn Runtime.collect_if_due(edit self) {

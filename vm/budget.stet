@@ -56,7 +56,7 @@ pub fn Heap.forget_refusals(edit self) { @refusals = Refusals() }
 // Sliding the survivors can spread their spilled values over more pages than it frees.
 fn Heap.has_room_to_slide(self, survivors: Survivors) -> Bool {
   limit = @max_bytes else return true
-  Survivors { objects, blobs } = survivors
+  Survivors { objects, blobs, .. } = survivors
   freed = objects.distance(@cells.top) * cell_bytes + blobs.distance(@blobs.top()) * unit_bytes
   gained = @cells.page_growth(objects.start, at => {
     if objects.has(at) { some(at - objects.distance(at)) } else { none }
@@ -185,7 +185,7 @@ fn Heap.bytes_to_add_field(self, record: Value, field: Field) -> Int {
     values.extend([Value.small(u32(key)), @cells.get(record.place() + contents_offset + index)])
   }
 
-  size = values.size + 2 * spare_fields
+  size = room_on_dropping_shape(values.size / 2)
   values.extend(more)
   owner = @owner(record.place())
   @object_bytes(owner, layout.header(:list, size), size, values.size, index => values[index])
@@ -206,7 +206,7 @@ fn Heap.bytes_to_extend(self, object: Value, count: Size, more: [Value]) -> Int 
 
 // For the smallest store that `move_to_store` would make of these cells, and the values to follow.
 fn Heap.bytes_to_move(self, object: Value, from: Place, count: Size, more: [Value]) -> Int {
-  (owner, header) = (@owner(object.place()), layout.header(:list, roomy_store(count)))
+  (owner, header) = (@owner(object.place()), layout.header(:list, room_on_moving(count)))
 
   // Looking for the wide values takes as long as moving them would.
   if @refusals.must_be_quick() and count > page_size {

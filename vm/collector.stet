@@ -16,9 +16,8 @@ pub data Pace { growth_percent: u16, min_bytes: Size }
 // have had time to die, so it waits for eight times the least growth.
 fn Pace.young_allowance(self, allowance: Int) -> Int { max(allowance / 4, 8 * @min_bytes) }
 
-// A `tight` collection is a full one that also takes back all the spare room of small stores. It is
-// for when memory is short, or the host asks.
-pub type Extent = young | all | tight
+// Which objects a collection may free.
+pub type Extent = young | all
 
 pub inline fn Heap.bytes_used(self) -> Int {
   @cells.bytes_used() + @blobs.bytes.size + @other_bytes
@@ -33,8 +32,8 @@ pub fn Heap.extent_due(self) -> Extent {
 // Counts memory outside the heap that a collection can free, or with a minus, that it has freed.
 pub fn Heap.charge(edit self, bytes: Int) { @other_bytes += bytes }
 
-// What a collection kept.
-pub type Survivors { objects: Marks, blobs: Marks }
+// What a collection kept. Of the objects, those below `roomy_below` kept their spare room too.
+pub type Survivors { objects: Marks, blobs: Marks, roomy_below: Place = 0 }
 
 pub fn Survivors.has(self, object: Value) -> Bool { @objects.has(object.place()) }
 
@@ -57,7 +56,13 @@ pub inline fn Survivors.moved(self, value: Value) -> Value {
 
 // Frees all that the roots don't lead to, unless that would take memory past its limit. The caller
 // then has to move each value that it holds. `other_work` counts what else it goes through.
-pub fn Heap.collect(edit self, extent: Extent, roots: [Root], other_work: Size) -> Survivors {
+pub fn Heap.collect(
+  edit self,
+  extent: Extent,
+  roots: [Root],
+  other_work: Size,
+  trim: Trim = :usual,
+) -> Survivors {
   spec is_fair = (old self).is_sound() and (old self).can_hold_all(roots)
 
   claim if is_fair { @is_sound() and @is_after_collection(old self, result) }
@@ -65,7 +70,7 @@ pub fn Heap.collect(edit self, extent: Extent, roots: [Root], other_work: Size) 
     every root in roots { result.keeps(root.value) }
   }
 
-  var survivors = @find_survivors(extent, roots)
+  var survivors = @find_survivors(extent, trim, roots)
   survivors.objects.count_gaps()
   survivors.blobs.count_gaps()
   if not @has_room_to_slide(survivors) {
@@ -101,7 +106,7 @@ inline fn Heap.plan_next_collection(edit self, extent: Extent, other_work: Int) 
 }
 
 // Marks the roots' objects, and whatever a marked or old cell refers to.
-fn Heap.find_survivors(edit self, extent: Extent, roots: [Root]) -> Survivors {
+fn Heap.find_survivors(edit self, extent: Extent, trim: Trim, roots: [Root]) -> Survivors {
   spec is_fair = (old self).is_sound() and (old self).can_hold_all(roots)
 
   claim if is_fair {
@@ -117,6 +122,7 @@ fn Heap.find_survivors(edit self, extent: Extent, roots: [Root]) -> Survivors {
   var survivors = Survivors {
     objects: Marks(@cells.old_top, @cells.top),
     blobs: Marks(@blobs.old_top, @blobs.top()),
+    roomy_below: @roomy_below(trim),
   }
 
   // The last range is looked at first, so the dirty cards come before the roots.
@@ -134,7 +140,7 @@ fn Heap.find_survivors(edit self, extent: Extent, roots: [Root]) -> Survivors {
       every done in 0..index { is_kept(survivors.objects, roots[done].value) }
     }
 
-    if @mark(extent, edit survivors, root.value) is some(contents) { pending.push(contents) }
+    if @mark(edit survivors, root.value) is some(contents) { pending.push(contents) }
   }
 
   for card in reverse 0..@cells.is_dirty.size {
@@ -145,7 +151,7 @@ fn Heap.find_survivors(edit self, extent: Extent, roots: [Root]) -> Survivors {
     if @cells.is_dirty[card] { pending.push(@cells.card_range(card)) }
   }
 
-  @mark_from(extent, edit survivors, pending)
+  @mark_from(edit survivors, pending)
   survivors
 }
 
@@ -157,12 +163,7 @@ inline fn Heap.make_all_young(edit self) {
 }
 
 // Marks all that these ranges of cells lead to.
-simd fn Heap.mark_from(
-  edit self,
-  extent: Extent,
-  edit survivors: Survivors,
-  take pending: List<(Place, Place)>,
-) {
+simd fn Heap.mark_from(edit self, edit survivors: Survivors, take pending: List<(Place, Place)>) {
   spec is_fair = (old self).is_marking(old survivors.objects)
     and (old self).is_traced_from(0, old survivors.objects, old pending, 0, 0)
 
@@ -195,7 +196,7 @@ simd fn Heap.mark_from(
       value = @cells.get(at)
       at += 1
       if value.is_small() { continue }
-      contents = @mark(extent, edit survivors, value) else continue
+      contents = @mark(edit survivors, value) else continue
       if at < end { pending.push((at, end)) }
       (at, end) = contents
     }
@@ -203,13 +204,8 @@ simd fn Heap.mark_from(
 }
 
 // If the value is an object that wasn't marked yet, returns the range of its contents.
-inline fn Heap.mark(
-  edit self,
-  extent: Extent,
-  edit survivors: Survivors,
-  value: Value,
-) -> (Place, Place)? {
-  if value.is_object() { return @mark_object(extent, edit survivors.objects, value) }
+inline fn Heap.mark(edit self, edit survivors: Survivors, value: Value) -> (Place, Place)? {
+  if value.is_object() { return @mark_object(edit survivors, value) }
   if value.is_text() or value.is_large() {
     place = if value.is_text() { value.place() } else { value.large_place() }
     if not survivors.blobs.has(place) { survivors.blobs.add(place, @blobs.units(place)) }
@@ -218,29 +214,27 @@ inline fn Heap.mark(
   none
 }
 
-inline fn Heap.mark_object(
-  edit self,
-  extent: Extent,
-  edit marks: Marks,
-  object: Value,
-) -> (Place, Place)? {
-  spec is_fair = (old self).is_marking(old marks) and (old self).starts_object(object.place())
+inline fn Heap.mark_object(edit self, edit survivors: Survivors, object: Value) -> (Place, Place)? {
+  spec is_fair =
+    (old self).is_marking(old survivors.objects) and (old self).starts_object(object.place())
 
   claim if is_fair {
     (start, end) = result else (0, 0)
+    marks = survivors.objects
     @is_marking(marks)
       and @has_only_trimmed(old self)
-      and marks.includes(old marks)
+      and marks.includes(old survivors.objects)
       and marks.is_marked(object.place())
       and 0 <= start
       and end <= @cells.top
       and every at in 0..@cells.top {
         if marks.is_marked(at) and @cells.value(at).is_object() {
-          (old marks).is_marked(at) or start <= at < end
+          (old survivors.objects).is_marked(at) or start <= at < end
         }
       }
   }
 
+  edit marks = survivors.objects
   place = object.place()
   if marks.has(place) { return none }
   prove if is_fair { @is_sound_at(place) and @is_sound_at(place + owner_offset) }
@@ -249,50 +243,19 @@ inline fn Heap.mark_object(
   // wrappers still fail, and are never confused with another's.
   if not @is_connected(@owner(place)) {
     marks.add(place, contents_offset)
-    proof if is_fair { marks_one_object(self, old marks, marks, place) }
+    proof if is_fair { marks_one_object(self, old survivors.objects, marks, place) }
     return none
   }
 
   header = @cells.get(place)
   if has_kind(header, :grown_list) or has_kind(header, :grown_record) {
-    @trim_store(extent, marks, object, detail_of(header))
+    @trim_while_marking(marks, survivors.roomy_below, object, detail_of(header))
   }
 
   size = @cell_count(header)
   marks.add(place, size)
-  proof if is_fair { marks_one_object(self, old marks, marks, place) }
+  proof if is_fair { marks_one_object(self, old survivors.objects, marks, place) }
   (place + contents_offset, place + size)
-}
-
-// Makes garbage of a small store's spare room. Most objects have stopped growing by their first
-// collection. One that has spare room after that has changed since, and may again, so it keeps as
-// much as moving would give it.
-inline fn Heap.trim_store(edit self, extent: Extent, marks: Marks, object: Value, used: Int) {
-  spec is_fair = (old self).is_marking(marks)
-    and (old self).is_usable(object)
-    and is_grown((old @cells).value(object.place()))
-    and used == (old self).item_count(object)
-
-  claim if is_fair { @is_marking(marks) and @has_only_trimmed(old self) }
-
-  store = @stored_contents(object) - contents_offset
-  if used >= small_store or marks.has(store) { return }
-  prove if is_fair {
-    @is_sound_at(object.place()) and @is_sound_at(object.place() + contents_offset)
-  }
-
-  prove if is_fair {
-    @role(store) == :store_header(object.place() + contents_offset) and @is_sound_at(store)
-  }
-
-  is_new = object.place() >= @cells.survived_top
-  room = if is_new or extent == :tight { used } else { roomy_store(used) }
-  if @has_room(object, room + 1) { @cells.set(store, layout.header(:list, room)) }
-  prove every at in 0..@cells.top {
-    if is_fair { @is_sound_at(at) }
-  } by {
-    prove (old self).is_sound_at(at)
-  }
 }
 
 inline fn Heap.cell_count(self, header: Value) -> Int {

@@ -251,11 +251,11 @@ test "however an object grows and however often collections fall due, it moves a
 test "a short list only keeps spare room if it is in use, and memory isn't short" {
   var heap = heap_with_two_realms()
   var list = heap.blank_list(shop, 0)
-  (is_new, extent, size, room) = each(
-    (true, Extent.young, 9, 9),
-    (false, Extent.all, 9, 32),
-    (false, Extent.all, 1, 8),
-    (false, Extent.tight, 9, 9),
+  (is_new, extent, trim, size, room) = each(
+    (true, Extent.young, Trim.usual, 9, 9),
+    (false, Extent.all, Trim.usual, 9, 32),
+    (false, Extent.all, Trim.usual, 1, 8),
+    (false, Extent.all, Trim.tight, 9, 9),
   )
 
   if not is_new {
@@ -265,6 +265,6 @@ test "a short list only keeps spare room if it is in use, and memory isn't short
   _ = heap.blank_list(shop, 0)
   for _ in 0..9 { heap.push(shop, list, nil_value) }
   for _ in size..9 { _ = heap.remove_item(shop, list, Value.small(0)) }
-  _ = heap.collect(extent, [Root { holder: shop, value: list }], 0)
+  _ = heap.collect(extent, [Root { holder: shop, value: list }], 0, trim)
   expect heap.bytes_used() == (cells_for(0) + cells_for(room)) * cell_bytes
 }

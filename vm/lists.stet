@@ -145,7 +145,7 @@ inline fn Heap.shorten(edit self, list: Value, header: Value) {
   size = detail_of(header) - 1
   if has_kind(header, :list) { return @resize(list, :list, size) }
   @resize(list, :grown_list, size)
-  @shed_room(list, size)
+  @trim_after_removal(list, size)
 }
 
 // Returns the number of a list's items, or of a text's bytes.

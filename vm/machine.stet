@@ -9,7 +9,7 @@ import ./bytecode {
 import ./division
 import ./forecast { Forecast, Habit }
 import ./handles { Handles }
-import ./heap { Callee, Extent, Gift, Heap, Pace, Root, Unusual }
+import ./heap { Callee, Extent, Gift, Heap, Pace, Root, Trim, Unusual }
 import ./layout { captures_offset, contents_offset }
 import ./membrane { Fault, RealmId, Value, host, nil_value }
 import ./pool { Pool, Range }
@@ -324,8 +324,8 @@ fn Machine.request(self) -> Request {
 // ---- Memory
 
 // For the host to call, when all of its objects are held by handles.
-pub fn Machine.collect(edit self, extent: Extent) {
-  @collect_in(extent, @host_frame(host_calls), 0)
+pub fn Machine.collect(edit self, extent: Extent, trim: Trim = :usual) {
+  @collect_in(extent, @host_frame(host_calls), 0, trim)
 }
 
 pub fn Machine.holders(self, owner: RealmId) -> List<(RealmId, Int)> {
@@ -341,7 +341,7 @@ inline fn Machine.collect_to_retry(edit self, frame: Frame) -> Bool {
 
 fn Machine.collect_for_room(edit self, frame: Frame) -> Bool {
   (before, used) = (@heap.bytes_used(), @clear_unwritten(frame))
-  @collect_in(:tight, frame, used)
+  @collect_in(:all, frame, used, :tight)
   @heap.judge_collection(before)
 }
 
@@ -353,9 +353,9 @@ fn Machine.clear_unwritten(edit self, frame: Frame) -> Size {
 }
 
 // Collects while `frame` is running, with this many registers in use.
-fn Machine.collect_in(edit self, extent: Extent, frame: Frame, used: Size) {
+fn Machine.collect_in(edit self, extent: Extent, frame: Frame, used: Size, trim: Trim = :usual) {
   @unload_disconnected()
-  survivors = @heap.collect(extent, @roots(frame, used), @handles.count())
+  survivors = @heap.collect(extent, @roots(frame, used), @handles.count(), trim)
   @handles.update(object => if survivors.has(object) {
     some(survivors.moved(object))
   } else {

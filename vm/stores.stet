@@ -1,9 +1,6 @@
 // Stores, which hold the contents of a list or a record that has outgrown its own cells.
+// spare_room.stet says how large they are.
 part of heap
-
-// A store up to this size grows quickly, and the collector may take back the room that it didn't
-// use.
-const small_store = 64
 
 // Returns the first of the cells that hold a grown list's or record's contents.
 inline fn Heap.stored_contents(self, object: Value) -> Place {
@@ -74,10 +71,8 @@ inline fn Heap.attach_store(edit self, object: Value, store: Value, kind: Kind, 
   }
 }
 
-inline fn roomy_store(count: Size) -> Size { max((count * 4).clamp(8, small_store), count * 2) }
-
 // Gives the object a new store, which starts with a copy of these cells. It has room for two more,
-// and takes up to `spare` bytes besides, so that room which nobody needs yet causes no refusal.
+// and takes up to `spare` bytes besides.
 fn Heap.move_to_store(edit self, object: Value, kind: Kind, from: Place, count: Size, spare: Size) {
   spec owner = (old self).maker(object.place())
   spec is_fair = (old self).is_usable(object)
@@ -91,7 +86,7 @@ fn Heap.move_to_store(edit self, object: Value, kind: Kind, from: Place, count: 
       and every index in 0..count { @item_at(object, index) == (old @cells).value(from + index) }
   }
 
-  store = @blank_store(object, min(roomy_store(count), count + 2 + spare / cell_bytes))
+  store = @blank_store(object, room_on_moving_within(count, spare))
   first = store.place() + contents_offset
   spec blank = self
   for index in 0..count {
@@ -156,36 +151,6 @@ inline fn Heap.make_room(
   }
 
   @stored_contents(object) + count
-}
-
-// Makes garbage of the end of a store that is now much too large. It keeps enough that a list which
-// shrinks and grows by turns seldom has to move.
-inline fn Heap.shed_room(edit self, object: Value, count: Size) {
-  spec store = (old self).first_cell(object) - contents_offset
-  spec is_fair = (old self).is_usable(object)
-    and (old self).is_a(object, :grown_list)
-    and count == (old self).item_count(object)
-
-  claim if is_fair {
-    @is_sound()
-      and @role(store) is :store_header(_)
-      and every at in 0..@cells.top { at == store or @cells.value(at) == (old @cells).value(at) }
-  }
-
-  prove if is_fair {
-    @role(store) == :store_header(object.place() + contents_offset) and @is_sound_at(store)
-  }
-
-  room = max(count + count / 2, small_store)
-  if @has_room(object, room + 1) {
-    @cells.set(@stored_contents(object) - contents_offset, layout.header(:list, room))
-  }
-
-  prove every at in 0..@cells.top {
-    if is_fair { @is_sound_at(at) }
-  } by {
-    prove (old self).is_sound_at(at)
-  }
 }
 
 // The object has to have cells for this many values.
