@@ -7,11 +7,11 @@ pub const large_list = 1 << 16
 const max_reads = 48
 const max_pause = 1 << 12
 
-type Count = Int where 0 <= it <= max_reads
+type ReadCount = Int where 0 <= it <= max_reads
 
 pub type Forecast {
   reads: [Place; max_reads] = [0; max_reads],
-  count: Count = 0,
+  count: ReadCount = 0,
   is_made: Bool = false,
   confirmed: Size = 0,  // How many of them have come true.
   pause: Int = 0,       // It doubles after each forecast that wasn't worth making.
@@ -64,19 +64,4 @@ fn Forecast.was_useful(self) -> Bool {
   }
 
   regions.count_ones() >= max(3, @count / 4)
-}
-
-// The ways that a conditional jump has ever gone in the quick loop.
-pub data Habit { has_jumped: Bool = false, has_gone_on: Bool = false }
-
-// Returns what it is given.
-pub inline fn Habit.note(edit self, jumps: Bool) -> Bool {
-  if jumps { @has_jumped = true } else { @has_gone_on = true }
-  jumps
-}
-
-// A jump that has only gone one way is expected to again, since a guess may come from something
-// unknown. That keeps the scout out of code that never runs.
-pub inline fn Habit.jumps(self, guess: Bool) -> Bool {
-  if @has_jumped == @has_gone_on { guess } else { @has_jumped }
 }

@@ -7,7 +7,8 @@ import ./bytecode {
   window_size,
 }
 import ./division
-import ./forecast { Forecast, Habit }
+import ./forecast { Forecast }
+import ./habit { Habit }
 import ./handles { Handles }
 import ./heap { Callee, Extent, Gift, Heap, Pace, Root, Trim, Unusual }
 import ./layout { captures_offset, contents_offset }

@@ -6,7 +6,8 @@
 // any register, since some are stale.
 import ./bytecode { Instruction, window_size }
 import ./division { Shift }
-import ./forecast { Forecast, Habit, large_list }
+import ./forecast { Forecast, large_list }
+import ./habit { Habit }
 import ./layout { captures_offset, contents_offset, detail_of, has_kind }
 import ./machine { Caller, Frame }
 import ./membrane { Place, Value, no_value }
@@ -23,6 +24,8 @@ pub data Scene {
 
 const unknown = no_value
 
+// ---- What it keeps track of
+
 // It copies this many registers on each side of the start of the running call's window.
 const copied = 48
 const register_count = 4 * window_size
@@ -32,8 +35,13 @@ const max_calls = 8
 // how far apart they are. Any more would take longer than the cache misses that they saved.
 const max_patience = 100
 
-type Count = Int where 0 <= it <= max_patience
-type Patience { left: Count = max_patience, allowed: Count = max_patience, longest_gap: Count = 0 }
+type InstructionCount = Int where 0 <= it <= max_patience
+
+type Patience {
+  left: InstructionCount = max_patience,
+  allowed: InstructionCount = max_patience,
+  longest_gap: InstructionCount = 0,
+}
 
 inline fn Patience.spend(edit self) -> Bool {
   if @left == 0 { return false }
@@ -47,12 +55,6 @@ inline fn Patience.renew(edit self, reads: Size) {
   @left = @allowed
 }
 
-// An item is fetched this many reads after the cell that refers to it, which has come by then.
-const lag = 6
-
-// What was made just before or after an object is likely to be part of it.
-const neighborhood = 7
-
 // The last few writes, by a cell's place or by the complement of a global's index.
 type Writes { keys: [Int; 16] = [Int.min_value(); 16], values: [Value; 16] = [unknown; 16] }
 
@@ -64,9 +66,54 @@ inline fn Writes.put(edit self, key: Int, value: Value) {
   (@keys[key & 15], @values[key & 15]) = (key, value)
 }
 
+// Where a call goes back to. Its base is among the scout's registers.
 type Return { next: Size = 0, base: Size = 0, result: u8 = 0 }
 
-// Fills an empty forecast. `scratch` is for its registers.
+type CallCount = Int where 0 <= it <= max_calls
+
+// The calls that the scout has made, on top of those of the program's that it is still inside.
+type Calls {
+  real: [Caller],
+  depth: CallCount = 0,
+  returns: [Return; max_calls] = [Return {}; max_calls],
+}
+
+// Returns false if the scout is too deep to follow another call.
+inline fn Calls.push(edit self, back: Return) -> Bool {
+  if @depth >= max_calls { return false }
+  @returns[@depth] = back
+  @depth += 1
+  true
+}
+
+// Returns none if the caller is the host, or its registers are below the first that was copied.
+inline fn Calls.pop(edit self, first_copied: Size) -> Return? {
+  if @depth > 0 {
+    @depth -= 1
+    return @returns[@depth]
+  }
+
+  // The host's frame is below every other.
+  if @real.size <= 1 { return none }
+  Caller { frame, result, .. } = @real[@real.size - 1]
+  @real = @real[..@real.size - 1]
+  if frame.base < first_copied { return none }
+  Return { next: frame.next, base: frame.base - first_copied, result }
+}
+
+// Copies the registers around the running call's, and returns where the first is in the stack.
+inline fn copy_registers(stack: [Value], base: Size, edit registers: [Value]) -> Size {
+  first = max(base - copied, 0)
+  registers[..2 * copied].copy_from(stack[first..first + 2 * copied])
+  first
+}
+
+// ---- Running ahead
+
+// Runs ahead from the frame, and fills an empty forecast. `scratch` is for its registers.
+//
+// Its one `match` has to stay whole for speed. Moving the arms that guess values to a function of
+// their own, even an inline one, made the busy day run 3% more instructions.
 pub simd fn look_ahead(
   scene: Scene,
   frame: Frame,
@@ -80,13 +127,11 @@ pub simd fn look_ahead(
 
   scratch.grow_to(register_count, unknown)
   edit registers = scratch[..register_count]
-  first = max(frame.base - copied, 0)
-  registers[..2 * copied].copy_from(scene.stack[first..first + 2 * copied])
+  first = copy_registers(scene.stack, frame.base, edit registers)
   (code, cells) = (scene.code, scene.cells)
 
   var next = frame.next, base = frame.base - first, writes = Writes {}
-  var returns = [Return {}; max_calls], depth: Size = 0, real_depth = scene.callers.size
-  var patience = Patience {}
+  var calls = Calls { real: scene.callers }, patience = Patience {}
   spec var instructions_run = 0
   while 0 <= base <= register_count - 2 * window_size {
     edit window = registers[base..base + 2 * window_size]
@@ -99,6 +144,7 @@ pub simd fn look_ahead(
       next += 1
       spec instructions_run += 1
       match instruction {
+        // These guess a value, or skip a write, and go on to the next instruction.
         :load(to, value) => window[to] = value
         :move(to, from) => window[to] = window[from]
         :get_global(to, index) =>
@@ -131,29 +177,6 @@ pub simd fn look_ahead(
         :get_captured(to, index) =>
           window[to] = peek_into(cells, window[0], captures_offset + Int(index))
         :size(to, list) => window[to] = Value.small(detail_of(peek_into(cells, window[list], 0)))
-        :get_item(to, list, index) => {
-          header = peek_into(cells, window[list], 0)
-          first_item = contents_place(cells, window[list], header)
-          at = first_item + window[index].number()
-          if not window[index].is_small() or not 0 <= window[index].number() < detail_of(header) {
-            window[to] = unknown
-          } else if detail_of(header) < large_list {
-            window[to] = peek(cells, at)
-          } else {
-            window[to] = unknown
-
-            // For a list of plain values, the scout would cost more than it saved.
-            if forecast.expected().is_empty() and not peek(cells, first_item).is_object() { return }
-            cells.prefetch(at)
-            forecast.add(at)
-            if forecast.expected().get(forecast.expected().size - 1 - lag) is some(earlier) {
-              fetch_item(cells, earlier)
-            }
-
-            if forecast.is_full() { return }
-            patience.renew(forecast.expected().size)
-          }
-        }
 
         :read_only(to, from) => window[to] = window[from].read_only()
         :is_read_only(to, from) => window[to] = Value.bool(window[from].is_view())
@@ -170,9 +193,21 @@ pub simd fn look_ahead(
           | :make_list(to, _)
           | :new_record(to, _)
           | :new_list(to, _) => window[to] = unknown
-        :new_function(to, _, end, _) => (window[to], next) = (unknown, end)
         :fill(_, _, _) | :set_item(_, _, _) | :push(_, _) | :call_inline | :may_collect(_) => {}
 
+        // This is the read that the scout is looking for.
+        :get_item(to, list, index) => match find_item(cells, window[list], window[index]) {
+          :missing => window[to] = unknown
+          :near(at) => window[to] = peek(cells, at)
+          :far(first_item, at) => {
+            window[to] = unknown
+            if not foresee_read(cells, first_item, at, edit forecast) { return }
+            patience.renew(forecast.expected().size)
+          }
+        }
+
+        // The rest decide where to go next.
+        :new_function(to, _, end, _) => (window[to], next) = (unknown, end)
         :jump(target) | :repeat(target, _) => next = target
 
         // Like the quick loop, these skip the `repeat` and the test when the loop ends.
@@ -214,11 +249,10 @@ pub simd fn look_ahead(
             entry_of(cells, function)
           }
 
-          if entry is some(address) and depth < max_calls {
+          if entry is some(address) and calls.push(Return { next, base, result: call.result }) {
             window[call.window] = function
             call.each_argument((to, from) => { window[call.window + to] = window[from] })
-            returns[depth] = Return { next, base, result: call.result }
-            (next, base, depth) = (address, base + call.window, depth + 1)
+            (next, base) = (address, base + call.window)
             break
           }
 
@@ -226,23 +260,7 @@ pub simd fn look_ahead(
         }
         :give(from) => {
           result = copy window[from]
-          var to = Return {}
-          if depth > 0 {
-            depth -= 1
-            to = returns[depth]
-          } else {
-            // The host's frame is below every other.
-            if real_depth <= 1 { return }
-            real_depth -= 1
-            caller = scene.callers[real_depth]
-            if caller.frame.base < first { return }
-            to = Return {
-              next: caller.frame.next,
-              base: caller.frame.base - first,
-              result: caller.result,
-            }
-          }
-
+          to = calls.pop(first) else return
           (next, base) = (to.next, to.base)
           edit register = registers.get(base + to.result) else return
           register = result
@@ -253,6 +271,43 @@ pub simd fn look_ahead(
       }
     }
   }
+}
+
+// ---- Forecasting
+
+// An item is fetched this many reads after the cell that refers to it, which has come by then.
+const lag = 6
+
+// What was made just before or after an object is likely to be part of it.
+const neighborhood = 7
+
+// An item's cell is `far` if it is a large list's. That case has the list's first cell too.
+type Item = missing | near(Place) | far(Place, Place)
+
+inline fn find_item(cells: [i32], list: Value, index: Value) -> Item {
+  header = peek_into(cells, list, 0)
+  first_item = contents_place(cells, list, header)
+  at = first_item + index.number()
+  if not index.is_small() or not 0 <= index.number() < detail_of(header) { return :missing }
+  if detail_of(header) < large_list { :near(at) } else { :far(first_item, at) }
+}
+
+// Adds a read of a large list to the forecast, and starts fetching. Says whether to look further.
+inline fn foresee_read(
+  cells: [i32],
+  first_item: Place,
+  at: Place,
+  edit forecast: Forecast,
+) -> Bool {
+  // For a list of plain values, the scout would cost more than it saved.
+  if forecast.expected().is_empty() and not peek(cells, first_item).is_object() { return false }
+  cells.prefetch(at)
+  forecast.add(at)
+  if forecast.expected().get(forecast.expected().size - 1 - lag) is some(earlier) {
+    fetch_item(cells, earlier)
+  }
+
+  not forecast.is_full()
 }
 
 // Fetches the items that `look_ahead` hadn't come to when it stopped.
@@ -267,6 +322,8 @@ inline fn fetch_item(cells: [i32], at: Place) {
     cells.prefetch(item.place() + neighborhood)
   }
 }
+
+// ---- Guessing values
 
 // It is only right for a number that isn't negative, as one that leads to an index seldom is.
 inline fn quotient(value: Value, multiplier: u64, shift: Shift) -> Value {
