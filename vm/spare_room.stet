@@ -24,7 +24,7 @@ inline fn room_on_dropping_shape(field_count: Size) -> Size { 2 * (field_count +
 // ---- Taking it back. The end of the store becomes garbage.
 
 // It is enough that a list which shrinks and grows by turns seldom has to move.
-inline fn room_after_removal(count: Size) -> Size { max(count + count / 2, small_store) }
+inline fn room_after_removal(count: Size) -> Int { max(count + count / 2, small_store) }
 
 inline fn Heap.trim_after_removal(edit self, object: Value, count: Size) {
   spec store = (old self).first_cell(object) - contents_offset
