@@ -1,9 +1,9 @@
 // A large app's busy day: a catalog, a wallet and 30 shops take a million orders, while the host
 // keeps replacing the shops. It prints a summary that depends on every answer.
 import membranes { Error, HostCall, HostValue, Program, Realm, Runtime }
-import membranes/syntax { Definition, Expr, Statement, assign, attempt, closure, define, evaluate }
-import membranes/syntax { give, global, int, let, list, name, record, repeat_while, text, throw }
-import membranes/syntax { variable, when }
+import membranes/syntax { Definition, assign, attempt, closure, define, evaluate, give, global }
+import membranes/syntax { int, let, list, name, record, text, throw, variable, when }
+import ../tests/helpers { counting }
 
 const shop_count = 30
 
@@ -12,12 +12,6 @@ data Day {
   orders: Int = 1_000_000,
   carts_kept: Int = 10_000,
   orders_between_reloads: Int = 10_000,
-}
-
-// Runs the body with `i` from 0 up to the limit.
-fn counting(limit: Expr, body: [Statement]) -> List<Statement> {
-  next = assign("i", name("i").plus(int(1)))
-  [variable("i", int(0)), repeat_while(name("i").is_less_than(limit), body + [next])]
 }
 
 fn catalog() -> List<Definition> {

@@ -1,22 +1,14 @@
 // Times local, wrapped and read-only access, and a disconnect with little and with much shared.
 import membranes { HostValue, Program, Runtime }
 import membranes/syntax { Definition, Statement, assign, define, give, global, int, list, name }
-import membranes/syntax { record, repeat_while, variable }
+import membranes/syntax { record, variable }
+import ../tests/helpers { counting }
 
 const passes = 10_000_000
 
 // A function of x and n that runs the body n times.
-fn repeating(title: Str, body: [Statement]) -> Definition {
-  next = assign("i", name("i").plus(int(1)))
-  define(
-    title,
-    ["x", "n"],
-    [
-      variable("i", int(0)),
-      variable("y", record([])),
-      repeat_while(name("i").is_less_than(name("n")), body + [next]),
-    ],
-  )
+fn workload(title: Str, body: [Statement]) -> Definition {
+  define(title, ["x", "n"], [variable("y", record([]))] + counting(name("n"), body))
 }
 
 fn workloads() -> Program {
@@ -25,13 +17,13 @@ fn workloads() -> Program {
     global("kept"),
     define("make", [], [give(record([("total", int(0)), ("child", record([]))]))]),
     define("echo", ["x"], [give(x)]),
-    repeating("empty loop", []),
-    repeating("add to a field", [x.set("total", x.get("total").plus(int(1)))]),
-    repeating("read an object", [assign("y", x.get("child"))]),
-    repeating("call with an object", [assign("y", x.call([y]))]),
-    repeating("make a record", [assign("y", record([("a", x), ("b", x)]))]),
+    workload("empty loop", []),
+    workload("add to a field", [x.set("total", x.get("total").plus(int(1)))]),
+    workload("read an object", [assign("y", x.get("child"))]),
+    workload("call with an object", [assign("y", x.call([y]))]),
+    workload("make a record", [assign("y", record([("a", x), ("b", x)]))]),
     define("keep", [], [assign("kept", list([])), give(name("kept"))]),
-    repeating("share", [x.push(record([]))]),
+    workload("share", [x.push(record([]))]),
   ])
 }
 

@@ -2,24 +2,18 @@
 // and then shares, views, removes, collects and disconnects out there.
 import membranes { Holding, Program, Runtime }
 import membranes/syntax { assign, closure, define, give, global, int, let, list, name, nil, record }
-import membranes/syntax { repeat_while, text, variable }
+import membranes/syntax { text }
+import ../tests/helpers { counting }
 
 fn hoarder() -> Program {
   (i, rows, long, line) = (name("i"), name("rows"), name("long"), name("line"))
+  add_row = rows.push(list(List.filled(1000, nil()) + [long.joined(i)]))
   Program([
     global("hoard"),
     define(
       "fill",
       ["long"],
-      [
-        let("rows", list([])),
-        assign("hoard", rows),
-        variable("i", int(0)),
-        repeat_while(i.is_less_than(int(270_000)), [
-          rows.push(list(List.filled(1000, nil()) + [long.joined(i)])),
-          assign("i", i.plus(int(1))),
-        ]),
-      ],
+      [let("rows", list([])), assign("hoard", rows)] + counting(int(270_000), [add_row]),
     ),
     define(
       "offer",

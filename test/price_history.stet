@@ -2,7 +2,8 @@
 // take three times as long as when collection is put off.
 import membranes { HostValue, Options, Program, Runtime }
 import membranes/syntax { assign, define, evaluate, global, int, let, list, name, repeat_while }
-import membranes/syntax { variable, when }
+import membranes/syntax { when }
+import ../tests/helpers { counting, items_of }
 
 const products = 500_000
 const days_kept = 60
@@ -10,6 +11,12 @@ const last_day = 70
 
 fn catalog_program() -> Program {
   (all, i, prices) = (name("all"), name("i"), name("prices"))
+  note_price = [
+    let("prices", all.item(i)),
+    prices.push(name("day")),
+    when(prices.size().is_greater_than(int(days_kept)), [evaluate(prices.remove_item(int(0)))]),
+  ]
+
   Program([
     global("all"),
     define(
@@ -20,21 +27,7 @@ fn catalog_program() -> Program {
         repeat_while(all.size().is_less_than(int(products)), [all.push(list([]))]),
       ],
     ),
-    define(
-      "close_day",
-      ["day"],
-      [
-        variable("i", int(0)),
-        repeat_while(i.is_less_than(all.size()), [
-          let("prices", all.item(i)),
-          prices.push(name("day")),
-          when(prices.size().is_greater_than(int(days_kept)), [
-            evaluate(prices.remove_item(int(0))),
-          ]),
-          assign("i", i.plus(int(1))),
-        ]),
-      ],
-    ),
+    define("close_day", ["day"], counting(all.size(), note_price)),
   ])
 }
 
@@ -50,10 +43,7 @@ fn time_with(options: Options) -> Duration? {
   all = runtime.global(catalog, "all")
   latest = List.filled_by(days_kept, at => HostValue.int(last_day - days_kept + 1 + at))
   for product in 0..products {
-    prices = runtime.item(all, product)
-    if List.filled_by(runtime.size(prices), at => runtime.item(prices, at)) != latest {
-      return none
-    }
+    if items_of(edit runtime, runtime.item(all, product)) != latest { return none }
   }
 
   time

@@ -1,21 +1,14 @@
 // Times a million refusals of memory in one call, which has to return within five seconds.
 import membranes { Options, Program, Runtime }
-import membranes/syntax { Statement, assign, attempt, bool, define, give, global, int, let, list }
-import membranes/syntax { name, nil, record, repeat_while, variable }
+import membranes/syntax { assign, attempt, bool, define, give, global, int, let, list, name, nil }
+import membranes/syntax { record, repeat_while }
+import ../tests/helpers { counting }
 
 const max_memory = 16_000_000
 
-fn repeated(times: Int, statement: Statement) -> List<Statement> {
-  i = name("i")
-  [
-    variable("i", int(0)),
-    repeat_while(i.is_less_than(int(times)), [statement, assign("i", i.plus(int(1)))]),
-  ]
-}
-
 fn hog_program(field_count: Size) -> Program {
   grab = name("hoard").push(record(List.filled_by(field_count, at => ("f{at}", int(at)))))
-  gather = repeated(100_000, name("numbers").push(name("i")))
+  gather = counting(int(100_000), [name("numbers").push(name("i"))])
   Program([
     global("hoard"),
     define(
@@ -23,7 +16,7 @@ fn hog_program(field_count: Size) -> Program {
       [],
       [assign("hoard", list([])), attempt([repeat_while(bool(true), [grab])], "error", [])],
     ),
-    define("persist", [], repeated(1_000_000, attempt([grab], "error", []))),
+    define("persist", [], counting(int(1_000_000), [attempt([grab], "error", [])])),
     define(
       "start_over",
       [],

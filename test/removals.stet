@@ -2,6 +2,7 @@
 // within five seconds.
 import membranes { Options, Program, Runtime }
 import membranes/syntax { assign, define, give, int, let, list, name, repeat_while, variable }
+import ../tests/helpers { wide }
 
 const count = 1_000_000
 
@@ -27,7 +28,7 @@ fn stacker() -> Program {
 
 fn main() -> u8 {
   // Wide numbers have pages, and with a limit each removal is priced.
-  for first in [0, 1 << 40] {
+  for first in [0, wide] {
     for options in [Options {}, Options { max_memory: 100_000_000 }] {
       var runtime = Runtime(options)
       shop = runtime.load("shop", stacker())

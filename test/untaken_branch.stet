@@ -3,11 +3,18 @@
 import membranes { Program, Runtime }
 import membranes/syntax { assign, define, give, global, int, list, name, record, repeat_while }
 import membranes/syntax { variable, when }
+import ../tests/helpers { counting }
 
 fn catalog_program(products: Int, entries: Size) -> Program {
   (all, i, sum, price) = (name("all"), name("i"), name("sum"), name("price"))
   add_product = all.push(record([("price", int(5))]))
   fall_back = assign("price", name("defaults").call([]).item(int(0)))
+  add_price = [
+    variable("price", all.item(i.times(int(7919)).remainder(int(products))).get("price")),
+    when(price.is_less_than(int(1)), [fall_back]),
+    assign("sum", sum.plus(price)),
+  ]
+
   Program([
     global("all"),
     define(
@@ -22,17 +29,7 @@ fn catalog_program(products: Int, entries: Size) -> Program {
     define(
       "total",
       [],
-      [
-        variable("i", int(0)),
-        variable("sum", int(0)),
-        repeat_while(i.is_less_than(int(5_000_000)), [
-          variable("price", all.item(i.times(int(7919)).remainder(int(products))).get("price")),
-          when(price.is_less_than(int(1)), [fall_back]),
-          assign("sum", sum.plus(price)),
-          assign("i", i.plus(int(1))),
-        ]),
-        give(sum),
-      ],
+      [variable("sum", int(0))] + counting(int(5_000_000), add_price) + [give(sum)],
     ),
   ])
 }

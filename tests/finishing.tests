@@ -1,9 +1,9 @@
 // What becomes of the visits in progress when the steps run out.
 import membranes { Error, HostValue, Options, Program, Realm, Runtime }
-import membranes/syntax { Statement, assign, attempt, bool, define, evaluate, global, int, name }
-import membranes/syntax { closure, give, repeat_while, variable }
+import membranes/syntax { Statement, assign, attempt, bool, closure, define, evaluate, give }
+import membranes/syntax { global, int, name, repeat_while }
+import ./helpers { add, counting, items_of }
 
-fn add(title: Str, amount: Int) -> Statement { assign(title, name(title).plus(int(amount))) }
 fn run(title: Str) -> Statement { evaluate(name(title).call([])) }
 fn endlessly(body: [Statement]) -> Statement { repeat_while(bool(true), body) }
 
@@ -136,14 +136,9 @@ test "any other failure of a host function ends the whole call" {
 
 // `nest` makes a function that calls next, takes n steps however that ends, and logs its label.
 fn nester() -> Program {
-  (i, n) = (name("i"), name("n"))
-  body = [
-    attempt([run("next")], "error", []),
-    variable("i", int(0)),
-    repeat_while(i.is_less_than(n), [add("i", 1)]),
-    name("log").push(name("label")),
-  ]
-
+  body = [attempt([run("next")], "error", [])]
+    + counting(name("n"), [])
+    + [name("log").push(name("label"))]
   Program([
     define("nest", ["next", "n", "log", "label"], [give(closure([], body))]),
     define("sink", [], [attempt([run("sink")], "error", [endlessly([])])]),
@@ -161,5 +156,5 @@ test "each visit has its own steps, even when a realm has several" (needs: List<
   }
 
   expect runtime.call(chain, []) fails :out_of_steps
-  expect List.filled_by(runtime.size(log), at => runtime.item(log, at)) == expected
+  expect items_of(edit runtime, log) == expected
 }

@@ -1,6 +1,7 @@
 import membranes { Error, HostCall, HostValue, Options, Program, Runtime }
 import membranes/syntax { attempt, closure, define, evaluate, give, name, text }
 import ./apps { three_agents, yes }
+import ./helpers { items_of }
 
 test "a host function is told who called it, and what it gives back crosses like any result" {
   var (runtime, shop, wallet, _) = three_agents()
@@ -135,6 +136,5 @@ test "a realm that is disconnected in the middle of its calls runs no more of th
   })
 
   cut = HostValue.fault(:disconnected)
-  expect List.filled_by(runtime.size(log), at => runtime.item(log, at))
-    == [:text("c caught"), cut, :text("a caught"), cut]
+  expect items_of(edit runtime, log) == [:text("c caught"), cut, :text("a caught"), cut]
 }

@@ -3,33 +3,29 @@ import membranes { Error, HostValue, Options, Program, Realm, Runtime }
 import membranes/syntax { assign, attempt, define, fault, give, global, int, list, name, nil }
 import membranes/syntax { repeat_while, text, throw, variable, when }
 import ./apps { agent, fill_memory }
+import ./helpers { counting, wide }
 
 const max_memory = 1_000_000
 
 // Its `hoard(f)` sets each of this many items to what f returns or throws for a long text.
 fn with_shop(items: Size, options: Options = Options { max_memory }) -> (Runtime, Realm) {
   (f, x, i, kept, error) = (name("f"), name("x"), name("i"), name("kept"), name("error"))
+  prepare = [
+    variable("x", text("x")),
+    repeat_while(x.size().is_less_than(int(1 << 17)), [assign("x", x.joined(x))]),
+    assign("kept", list(List.filled(items, nil()))),
+  ]
+
+  store = attempt([kept.set_item(i, f.call([x]))], "error", [
+    when(error.equals(fault(:out_of_memory)), [throw(error)]),
+    kept.set_item(i, error),
+  ])
+
   var runtime = Runtime(options)
   shop = runtime.load("shop", Program([
     global("kept"),
     define("ask", ["f"], [attempt([give(f.call([]))], "error", [give(error)])]),
-    define(
-      "hoard",
-      ["f"],
-      [
-        variable("x", text("x")),
-        repeat_while(x.size().is_less_than(int(1 << 17)), [assign("x", x.joined(x))]),
-        assign("kept", list(List.filled(items, nil()))),
-        variable("i", int(0)),
-        repeat_while(i.is_less_than(kept.size()), [
-          attempt([kept.set_item(i, f.call([x]))], "error", [
-            when(error.equals(fault(:out_of_memory)), [throw(error)]),
-            kept.set_item(i, error),
-          ]),
-          assign("i", i.plus(int(1))),
-        ]),
-      ],
-    ),
+    define("hoard", ["f"], prepare + counting(kept.size(), [store])),
   ]))
 
   (runtime, shop)
@@ -94,7 +90,7 @@ fn make(edit runtime: Runtime, kind: Fresh) -> HostValue fails Error {
     :text => note
     :large_number => :int(Int.max_value())
     :record => runtime.new_record([("notes", runtime.new_list([note]))])
-    :list => runtime.new_list([:int(1 << 40)])
+    :list => runtime.new_list([:int(wide)])
     :view => runtime.read_only(runtime.new_list([note]))
     :function => runtime.new_function("pay", 0)
     :kept => {
@@ -174,7 +170,7 @@ test "a result that needs no memory arrives, however full the host function leav
       :nothing => :nil
       :truth => :bool(true)
       :error => :fault(:wrong_type)
-      :wide_number => :int(1 << 40)
+      :wide_number => :int(wide)
       :older => older
       :older_view => inner.read_only(older)
       :found => inner.item(older, 0)

@@ -1,5 +1,6 @@
 import membranes { Holding, HostValue, Program, Runtime }
-import membranes/syntax { assign, define, give, int, name, record, repeat_while, variable, when }
+import membranes/syntax { define, give, int, name, record, when }
+import ./helpers { counting }
 
 test "the widest call crosses between realms as deep as calls can go" {
   // hop(next, back, n, …) calls next(back, next, n - 1, …), which takes all 256 registers.
@@ -29,19 +30,8 @@ test "the host can pass 255 arguments" {
 
 test "half a million shared objects are cut off, counted and freed" {
   var runtime = Runtime()
-  shop = runtime.load("shop", Program([
-    define(
-      "fill",
-      ["list"],
-      [
-        variable("i", int(0)),
-        repeat_while(name("i").is_less_than(int(500_000)), [
-          name("list").push(record([("i", name("i"))])),
-          assign("i", name("i").plus(int(1))),
-        ]),
-      ],
-    ),
-  ]))
+  fill = counting(int(500_000), [name("list").push(record([("i", name("i"))]))])
+  shop = runtime.load("shop", Program([define("fill", ["list"], fill)]))
 
   shared = runtime.new_list([])
   _ = runtime.invoke(shop, "fill", [shared])

@@ -1,18 +1,11 @@
 import membranes { Error, HostValue, Options, Program, Realm, Runtime }
-import membranes/syntax { Expr, Statement, assign, bool, define, give, int, name, repeat_while }
-import membranes/syntax {
-  attempt, closure, evaluate, global, let, list, nil, record, text, throw, variable,
-}
+import membranes/syntax { Statement, assign, attempt, bool, closure, define, evaluate, give }
+import membranes/syntax { global, int, let, list, name, nil, record, repeat_while, text, throw }
+import membranes/syntax { variable }
 import ./apps { fill_memory }
+import ./helpers { add, counting, items_of, wide }
 
 const max_memory = 16_000_000
-
-fn add_one(title: Str) -> Statement { assign(title, name(title).plus(int(1))) }
-
-// Runs the body with `i` from 0 up to the limit.
-fn counting(limit: Expr, body: [Statement]) -> List<Statement> {
-  [variable("i", int(0)), repeat_while(name("i").is_less_than(limit), body + [add_one("i")])]
-}
 
 fn hog_program() -> Program {
   doubling = counting(name("k"), [assign("x", name("x").joined(name("x")))])
@@ -26,7 +19,7 @@ fn hog_program() -> Program {
       [
         assign("hoard", list([])),
         variable("count", int(0)),
-        attempt([repeat_while(bool(true), [hoard.push(pair), add_one("count")])], "error", [
+        attempt([repeat_while(bool(true), [hoard.push(pair), add("count", 1)])], "error", [
           assign("seen", name("error")),
           give(hoard.size().equals(name("count"))),
         ]),
@@ -36,7 +29,7 @@ fn hog_program() -> Program {
       "persist",
       ["n"],
       [variable("refused", int(0))]
-        + counting(name("n"), [attempt([hoard.push(pair)], "error", [add_one("refused")])])
+        + counting(name("n"), [attempt([hoard.push(pair)], "error", [add("refused", 1)])])
         + [give(name("refused"))],
     ),
 
@@ -131,7 +124,7 @@ test "a million refusals don't stall the host, and its next call starts afresh" 
 test "a refusal is quick even if the list that would have to move or be made is long" {
   (items, count, tries) = (name("items"), 500_000, 200_000)
   greed = each(items.push(int(1)), evaluate(list(List.filled(100_000, nil()))))
-  body = counting(int(tries), [attempt([greed], "error", [add_one("refused")])])
+  body = counting(int(tries), [attempt([greed], "error", [add("refused", 1)])])
   var runtime = Runtime(Options { max_memory })
   hog = runtime.load("hog", Program([
     define("persist", ["items"], [variable("refused", int(0))] + body + [give(name("refused"))]),
@@ -227,8 +220,7 @@ test "above the limit, the host isn't refused, and nor is what needs no memory" 
   expect runtime.memory_used() <= before
 }
 
-// A number that doesn't fit in a cell, and one that doesn't fit in a value.
-const wide = 1 << 40
+// A number that doesn't fit in a value.
 const large = Int.max_value()
 
 // Each kind of statement that takes memory. `x` is a record with a field a, and `xs` is a list.
@@ -310,7 +302,7 @@ test "a collection doesn't pass the limit by spreading wide numbers over more pa
 
   expect runtime.invoke(hog, "double", [:int(20)]) fails :fault(:out_of_memory)
   expect runtime.memory_used() <= limit
-  expect List.filled_by(size, at => runtime.item(items, at)) == values
+  expect items_of(edit runtime, items) == values
   runtime.release(items)
   expect runtime.invoke(hog, "double", [:int(18)]) == :int(1 << 18)
 }

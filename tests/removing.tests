@@ -1,18 +1,18 @@
-import membranes { HostValue, Options, Program, Realm, Runtime }
+import membranes { Options, Program, Realm, Runtime }
 import membranes/syntax { Expr, Statement, assign, attempt, closure, define, evaluate, fault, give }
 import membranes/syntax { global, int, is_read_only, let, list, name, nil, read_only, record }
 import membranes/syntax { repeat_while, text, variable, when }
 import ./apps { yes }
+import ./helpers { add }
 
 fn priced(price: Int) -> Expr { record([("price", int(price))]) }
-fn add_one(title: Str) -> Statement { assign(title, name(title).plus(int(1))) }
 
 fn catalog_program() -> Program {
   (listeners, i) = (name("listeners"), name("i"))
   drop_if_dead = when(
     name("error").equals(fault(:disconnected)),
     [evaluate(listeners.remove_item(i))],
-    [add_one("i")],
+    [add("i", 1)],
   )
 
   Program([
@@ -35,7 +35,7 @@ fn catalog_program() -> Program {
       [
         variable("i", int(0)),
         repeat_while(i.is_less_than(listeners.size()), [
-          attempt([evaluate(listeners.item(i).call([])), add_one("i")], "error", [drop_if_dead]),
+          attempt([evaluate(listeners.item(i).call([])), add("i", 1)], "error", [drop_if_dead]),
         ]),
       ],
     ),
@@ -56,7 +56,7 @@ fn shop_program(body: [Statement]) -> Program {
     define(
       "listen",
       ["listeners"],
-      [assign("kept", closure([], [add_one("calls")])), name("listeners").push(name("kept"))],
+      [assign("kept", closure([], [add("calls", 1)])), name("listeners").push(name("kept"))],
     ),
     define("main", [], body),
   ])

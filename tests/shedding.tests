@@ -4,11 +4,9 @@ import random
 import membranes/syntax { assign, attempt, bool, define, evaluate, give, global, int, list, name }
 import membranes/syntax { Statement, record, repeat_while, variable }
 import ./apps { fill_memory }
+import ./helpers { add, items_of, wide }
 
 const max_memory = 1_000_000
-
-// A number that doesn't fit in a cell.
-const wide = 1 << 40
 
 fn with_hog(options: Options = Options { max_memory }) -> (Runtime, Realm) {
   (xs, hoard) = (name("xs"), name("hoard"))
@@ -46,10 +44,6 @@ fn with_hog(options: Options = Options { max_memory }) -> (Runtime, Realm) {
   ]))
 
   (runtime, hog)
-}
-
-fn items_of(edit runtime: Runtime, list: HostValue) -> List<HostValue> {
-  List.filled_by(runtime.size(list), at => runtime.item(list, at))
 }
 
 test "a mini app that is refused memory can remove an item in its handler" {
@@ -141,21 +135,21 @@ test "garbage isn't held against a removal that needs a page" {
 // Runs the statements until they have ended `n` times without an error.
 fn persisting(body: [Statement], handler: [Statement]) -> List<Statement> {
   done = name("done")
-  pass = attempt(body + [assign("done", done.plus(int(1)))], "error", handler)
+  pass = attempt(body + [add("done", 1)], "error", handler)
   [variable("done", int(0)), repeat_while(done.is_less_than(name("n")), [pass])]
 }
 
 // Its list of entries has filled memory.
 fn with_full_journal() -> (Runtime, Realm) {
   entries = name("entries")
-  add = entries.push(record([("a", int(1)), ("b", int(2))]))
+  push = entries.push(record([("a", int(1)), ("b", int(2))]))
   drop = evaluate(entries.remove_item(int(0)))
   var runtime = Runtime(Options { max_memory })
   journal = runtime.load("journal", Program([
     global("entries"),
-    define("fill", [], [assign("entries", list([])), repeat_while(bool(true), [add])]),
-    define("add", ["n"], persisting([add], [drop])),
-    define("insist", ["n"], [drop] + persisting([attempt([add], "error", [])], [])),
+    define("fill", [], [assign("entries", list([])), repeat_while(bool(true), [push])]),
+    define("add", ["n"], persisting([push], [drop])),
+    define("insist", ["n"], [drop] + persisting([attempt([push], "error", [])], [])),
   ]))
 
   expect runtime.invoke(journal, "fill", []) fails :fault(:out_of_memory)

@@ -1,18 +1,10 @@
 import membranes { Options, Program, Runtime }
-import membranes/syntax { assign, attempt, bool, define, evaluate, give, int, name }
-import membranes/syntax { repeat_while, variable }
+import membranes/syntax { attempt, bool, define, evaluate, give, name, repeat_while }
+import ./helpers { counting }
 
 fn busy() -> Program {
   Program([
-    define(
-      "count",
-      ["n"],
-      [
-        variable("i", int(0)),
-        repeat_while(name("i").is_less_than(name("n")), [assign("i", name("i").plus(int(1)))]),
-        give(name("i")),
-      ],
-    ),
+    define("count", ["n"], counting(name("n"), []) + [give(name("i"))]),
     define("spin", [], [attempt([repeat_while(bool(true), [])], "error", [])]),
     define(
       "fork",

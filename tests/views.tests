@@ -1,10 +1,9 @@
 import membranes { Error, Holding, HostValue, Options, Program, Realm, Runtime }
-import membranes/syntax { Expr, Statement, assign, attempt, closure, define, evaluate, fault, give }
-import membranes/syntax {
-  global, int, is_read_only, let, list, name, nil, read_only, record, throw,
-}
-import membranes/syntax { variable, writable }
-import ./apps { agent, no, three_agents, yes }
+import membranes/syntax { Expr, Statement, assign, attempt, closure, define, evaluate, give }
+import membranes/syntax { global, int, is_read_only, let, list, name, nil, read_only, record }
+import membranes/syntax { throw, variable, writable }
+import ./apps { no, three_agents, yes }
+import ./helpers { add }
 
 fn catalog_program() -> Program {
   (all, x) = (name("all"), name("x"))
@@ -28,11 +27,7 @@ fn catalog_program() -> Program {
     define("new_basket", [], [give(list([]))]),
     define("set_seller", ["x"], [all.item(int(0)).set("seller", x)]),
     define("services", [], [give(read_only(record(services)))]),
-    define(
-      "find",
-      ["i"],
-      [assign("lookups", name("lookups").plus(int(1))), give(all.item(name("i")))],
-    ),
+    define("find", ["i"], [add("lookups", 1), give(all.item(name("i")))]),
     define("refuse", [], [throw(all.item(int(0)))]),
     define("fill", ["l"], [name("l").push(int(5))]),
     define("lend", ["f"], [give(name("f").call([all]))]),

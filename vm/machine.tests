@@ -4,6 +4,7 @@ import ../syntax { Statement, attempt, closure, evaluate, let, list, record, rep
 import ../syntax { throw, variable, when }
 import ./compiler
 import ../tests/random_programs { Kind, function_names, random_program }
+import ../tests/helpers { counting }
 
 // A result that isn't an object or a text.
 type Plain = nil | bool(Bool) | int(Int) | fault(Fault)
@@ -311,25 +312,20 @@ test "the scout foresees each read of a large list, wherever the program keeps i
   (state, place) = (name("state"), each("variable", "global", "field"))
   seed = if place == "field" { state.get("seed") } else { name(place) }
   following = name("shuffle").call([seed])
-  main = define(
-    "main",
-    ["items"],
-    [
-      let("state", record([("seed", int(1))])),
-      variable("variable", int(1)),
-      assign("global", int(1)),
-      let("find", closure(["at"], [give(name("items").item(name("at")))])),
-      variable("i", int(0)),
-      variable("sum", int(0)),
-      repeat_while(name("i").is_less_than(int(20)), [
-        if place == "field" { state.set("seed", following) } else { assign(place, following) },
-        assign("sum", name("sum").plus(name("find").call([seed]).item(int(0)))),
-        assign("i", name("i").plus(int(1))),
-      ]),
-      give(name("sum")),
-    ],
-  )
+  start = [
+    let("state", record([("seed", int(1))])),
+    variable("variable", int(1)),
+    assign("global", int(1)),
+    let("find", closure(["at"], [give(name("items").item(name("at")))])),
+    variable("sum", int(0)),
+  ]
 
+  pass = [
+    if place == "field" { state.set("seed", following) } else { assign(place, following) },
+    assign("sum", name("sum").plus(name("find").call([seed]).item(int(0)))),
+  ]
+
+  main = define("main", ["items"], start + counting(int(20), pass) + [give(name("sum"))])
   shuffle = define("shuffle", ["n"], [give(name("n").times(int(75)).remainder(int(65_537)))])
   var machine = new_machine()
   realm = machine.load(compiler.compile([global("global"), shuffle, main]))
@@ -372,9 +368,7 @@ test "the scout stays out of code that never runs, whatever skips it" {
   check =
     define("check", ["items", "box"], each(ways_to_skip(condition, [evaluate(items.item(int(1)))])))
   item = items.item(i.times(int(3000)).remainder(items.size()))
-  pass = [evaluate(name("check").call([items, item])), assign("i", i.plus(int(1)))]
-  main =
-    define("main", ["items"], [variable("i", int(0)), repeat_while(i.is_less_than(int(20)), pass)])
+  main = define("main", ["items"], counting(int(20), [evaluate(name("check").call([items, item]))]))
 
   var machine =
     Machine(Limits { max_call_depth: 5 }, Pace { growth_percent: 0, min_bytes: 1 << 40 })
@@ -430,16 +424,13 @@ fn ways_to_make_garbage() -> List<Statement> {
 
 // Each body for main(n, long) that runs the statement n times, given that n is this.
 fn ways_to_repeat(statement: Statement, times: Size) -> List<List<Statement>> {
-  (n, i) = (name("n"), name("i"))
+  n = name("n")
   again = evaluate(name("main").call([n.minus(int(1)), name("long")]))
   returns = when(n.equals(int(0)), [give(nil())])
   throws = when(n.equals(int(0)), [throw(nil())])
   [
     List.filled(times, statement),
-    [
-      variable("i", int(0)),
-      repeat_while(i.is_less_than(n), [statement, assign("i", i.plus(int(1)))]),
-    ],
+    counting(n, [statement]),
     [returns, statement, again],
     [returns, again, statement],
     [throws, attempt([again], "e", [statement, throw(name("e"))])],
