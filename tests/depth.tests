@@ -1,9 +1,8 @@
 // A visit has some depth of its own, however deep its caller is.
-import membranes { Error, HostValue, Options, Program, Realm, Runtime }
-import membranes/syntax {
-  Expr, assign, attempt, closure, define, evaluate, give, global, int, name,
-}
+import membranes { HostValue, Options, Program }
+import membranes/syntax { Expr, assign, closure, define, evaluate, give, global, int, name }
 import membranes/syntax { read_only, when }
+import ./wallet { balances, shop_and_wallet }
 
 // Its `dive(n, f)` calls f from n + 1 calls deep.
 fn shop_program() -> Program {
@@ -12,53 +11,8 @@ fn shop_program() -> Program {
   Program([define("dive", ["n", "f"], [when(n.equals(int(0)), [give(f.call([]))]), give(deeper)])])
 }
 
-fn wallet_program() -> Program {
-  Program([
-    global("a"),
-    global("b"),
-    global("count"),
-    global("seen"),
-    global("log"),
-    define("open", [], [assign("a", int(100)), assign("b", int(0)), assign("count", int(0))]),
-    define("note", [], []),
-    define(
-      "transfer",
-      [],
-      [
-        assign("a", name("a").minus(int(1))),
-        evaluate(name("note").call([])),
-        assign("b", name("b").plus(int(1))),
-      ],
-    ),
-    define("meet", ["f"], [assign("log", name("f"))]),
-    define(
-      "pay",
-      [],
-      [
-        assign("a", name("a").minus(int(1))),
-        attempt([evaluate(name("log").call([])), assign("b", name("b").plus(int(1)))], "error", [
-          assign("a", name("a").plus(int(1))),
-          assign("seen", name("error")),
-        ]),
-      ],
-    ),
-    define(
-      "sink",
-      [],
-      [assign("count", name("count").plus(int(1))), evaluate(name("sink").call([]))],
-    ),
-  ])
-}
-
-fn with_shop_and_wallet(options: Options = Options {}) -> (Runtime, Realm, Realm) {
-  var runtime = Runtime(options)
-  (shop, wallet) = (runtime.load("shop", shop_program()), runtime.load("wallet", wallet_program()))
-  _ = runtime.invoke(wallet, "open", [])
-  (runtime, shop, wallet)
-}
-
 test "a transfer that is called from deep in a recursion is made in full, or not at all" {
-  var (runtime, shop, wallet) = with_shop_and_wallet()
+  var (runtime, shop, wallet) = shop_and_wallet(shop_program())
   (n, moved) = each((9997, 1), (9998, 1), (9999, 0))
   arguments = [HostValue.int(n), runtime.global(wallet, "transfer")]
   if moved == 1 {
@@ -67,22 +21,25 @@ test "a transfer that is called from deep in a recursion is made in full, or not
     expect runtime.invoke(shop, "dive", arguments) fails :fault(:too_deep)
   }
 
-  expect runtime.global(wallet, "a") == :int(100 - moved)
-  expect runtime.global(wallet, "b") == :int(moved)
+  expect balances(edit runtime, wallet) == [100 - moved, moved]
 }
 
 test "a visit's own depth doesn't cover a call of the host, so the wallet catches that and undoes" {
-  var (runtime, shop, wallet) = with_shop_and_wallet(), logged = 0
+  var (runtime, shop, wallet) = shop_and_wallet(shop_program()), logged = 0
   (n, moved, seen) = each((9997, 1, HostValue.nil), (9998, 0, HostValue.fault(:too_deep)))
-  _ = runtime.invoke(wallet, "meet", [runtime.new_function("log", 0)])
-  _ = runtime.invoke(shop, "dive", [:int(n), runtime.global(wallet, "pay")], (edit _, _) => {
-    logged += 1
-    :nil
-  })
+  _ = runtime.invoke(wallet, "set_log", [runtime.new_function("log", 0)])
+  _ = runtime.invoke(
+    shop,
+    "dive",
+    [:int(n), runtime.global(wallet, "pay_and_log")],
+    (edit _, _) => {
+      logged += 1
+      :nil
+    },
+  )
 
   expect logged == moved and runtime.global(wallet, "seen") == seen
-  expect runtime.global(wallet, "a") == :int(100 - moved)
-  expect runtime.global(wallet, "b") == :int(moved)
+  expect balances(edit runtime, wallet) == [100 - moved, moved]
 }
 
 test "an endless recursion stops at the limit, or at its visit's own depth if that is deeper" {
@@ -94,7 +51,7 @@ test "an endless recursion stops at the limit, or at its visit's own depth if th
     (10, 8, 10),
   ]
   (max_call_depth, dive, count) = each(cases)
-  var (runtime, shop, wallet) = with_shop_and_wallet(Options { max_call_depth })
+  var (runtime, shop, wallet) = shop_and_wallet(shop_program(), Options { max_call_depth })
   sink = runtime.global(wallet, "sink")
   if dive is some(n) {
     expect runtime.invoke(shop, "dive", [:int(n), sink]) fails :fault(:too_deep)
@@ -132,7 +89,7 @@ test "a call of any kind is refused just when it is past the limit and its visit
     (name("other"), false),
   )
 
-  var (runtime, shop, wallet) = with_shop_and_wallet(Options { max_call_depth })
+  var (runtime, shop, wallet) = shop_and_wallet(shop_program(), Options { max_call_depth })
   program = nesting_program(levels, callee.call([]))
   coupons = runtime.load("coupons", program)
   if not is_local {
@@ -158,7 +115,7 @@ test "a call of any kind is refused just when it is past the limit and its visit
 }
 
 test "a host function isn't a visit, so it has no depth of its own" {
-  var (runtime, shop, _) = with_shop_and_wallet(Options { max_call_depth: 10 })
+  var (runtime, shop, _) = shop_and_wallet(shop_program(), Options { max_call_depth: 10 })
   relay = runtime.new_function("relay", 0)
   expect runtime.invoke(shop, "dive", [:int(8), relay], (edit inner, _) => {
     inner.call(relay, [], (edit _, _) => :nil)

@@ -1,25 +1,11 @@
 // What becomes of the visits in progress when the steps run out.
-import membranes { Error, HostValue, Options, Program, Realm, Runtime }
-import membranes/syntax { Statement, assign, attempt, bool, closure, define, evaluate, give }
-import membranes/syntax { global, int, name, repeat_while }
-import ./helpers { add, counting, items_of }
+import membranes { Error, HostValue, Options, Program, Runtime }
+import membranes/syntax { Statement, assign, attempt, bool, closure, define, give, global, int }
+import membranes/syntax { name, repeat_while }
+import ./helpers { add, counting, items_of, run }
+import ./wallet { balances, shop_and_wallet }
 
-fn run(title: Str) -> Statement { evaluate(name(title).call([])) }
 fn endlessly(body: [Statement]) -> Statement { repeat_while(bool(true), body) }
-
-fn wallet_program() -> Program {
-  refund = [add("a", 1), assign("seen", name("error"))]
-  Program([
-    global("a"),
-    global("b"),
-    global("seen"),
-    define("open", [], [assign("a", int(100)), assign("b", int(0))]),
-    define("note", [], []),
-    define("transfer", [], [add("a", -1), run("note"), add("b", 1)]),
-    define("pay", ["f"], [add("a", -1), attempt([run("f"), add("b", 1)], "error", refund)]),
-    define("watch", ["f", "log"], [attempt([run("f")], "e", [name("log").set("seen", name("e"))])]),
-  ])
-}
 
 fn shop_program() -> Program {
   Program([
@@ -36,30 +22,16 @@ fn shop_program() -> Program {
   ])
 }
 
-fn shop_and_wallet(options: Options) -> (Runtime, Realm, Realm) {
-  var runtime = Runtime(options)
-  (shop, wallet) = (runtime.load("shop", shop_program()), runtime.load("wallet", wallet_program()))
-  _ = runtime.invoke(wallet, "open", [])
-  (runtime, shop, wallet)
-}
-
-fn balances(edit runtime: Runtime, wallet: Realm) -> List<Int> {
-  ["a", "b"].map(title => {
-    :int(balance) = runtime.global(wallet, title) else panic("a balance is a number")
-    balance
-  })
-}
-
 test "a shop that calls the wallet without end loses none of its money" {
   max_steps = each(1..=60)
-  var (runtime, shop, wallet) = shop_and_wallet(Options { max_steps })
+  var (runtime, shop, wallet) = shop_and_wallet(shop_program(), Options { max_steps })
   expect runtime.invoke(shop, "spin", [runtime.global(wallet, "transfer")]) fails :out_of_steps
   expect balances(edit runtime, wallet).sum() == 100
   if max_steps == 11 { expect balances(edit runtime, wallet) == [96, 4] }
 }
 
 test "the wallet refunds a payment whose callback is stuck" {
-  var (runtime, shop, wallet) = shop_and_wallet(Options { max_steps: 50 })
+  var (runtime, shop, wallet) = shop_and_wallet(shop_program(), Options { max_steps: 50 })
   stuck = runtime.global(shop, "stuck")
   callback = each(stuck, runtime.new_function("relay", 0))
   expect runtime.invoke(wallet, "pay", [callback], (edit inner, _) => {
@@ -72,7 +44,7 @@ test "the wallet refunds a payment whose callback is stuck" {
 }
 
 test "a wallet that is disconnected doesn't get to finish" {
-  var (runtime, shop, wallet) = shop_and_wallet(Options { max_steps: 50 })
+  var (runtime, shop, wallet) = shop_and_wallet(shop_program(), Options { max_steps: 50 })
   (relay, log) = (runtime.new_function("relay", 0), runtime.new_record([]))
   disconnects = each(true, false)
   expect runtime.invoke(wallet, "watch", [relay, log], (edit inner, _) => {
@@ -87,7 +59,8 @@ test "a wallet that is disconnected doesn't get to finish" {
 
 test "a visit that is stuck takes just its finishing steps, and the next call starts afresh" {
   (finishing_steps, count) = each((0, 10), (5, 15), (Options {}.finishing_steps, 1010))
-  var (runtime, shop, _) = shop_and_wallet(Options { max_steps: 10, finishing_steps })
+  var (runtime, shop, _) =
+    shop_and_wallet(shop_program(), Options { max_steps: 10, finishing_steps })
   for _ in 0..2 {
     expect runtime.invoke(shop, "count", []) fails :out_of_steps
     expect runtime.global(shop, "n") == :int(count)
@@ -95,7 +68,8 @@ test "a visit that is stuck takes just its finishing steps, and the next call st
 }
 
 test "once the steps have run out, a call of another realm takes a step and doesn't start" {
-  var (runtime, shop, wallet) = shop_and_wallet(Options { max_steps: 11, finishing_steps: 5 })
+  var (runtime, shop, wallet) =
+    shop_and_wallet(shop_program(), Options { max_steps: 11, finishing_steps: 5 })
   expect runtime.invoke(shop, "insist", [runtime.global(wallet, "transfer")]) fails :out_of_steps
   expect balances(edit runtime, wallet) == [96, 4]
   expect runtime.global(shop, "n") == :int(2)
@@ -110,7 +84,7 @@ test "once the steps have run out, a call of another realm takes a step and does
 }
 
 test "the steps can run out on the host's own call, and the visit still gets what it answers" {
-  var (runtime, _, wallet) = shop_and_wallet(Options { max_steps: 2 })
+  var (runtime, _, wallet) = shop_and_wallet(shop_program(), Options { max_steps: 2 })
   expect runtime.invoke(wallet, "pay", [runtime.new_function("ask", 0)], (edit inner, _) => {
     expect inner.invoke(wallet, "transfer", []) fails :out_of_steps
     :nil
@@ -120,7 +94,7 @@ test "the steps can run out on the host's own call, and the visit still gets wha
 }
 
 test "any other failure of a host function ends the whole call" {
-  var (runtime, shop, wallet) = shop_and_wallet(Options { max_steps: 50 })
+  var (runtime, shop, wallet) = shop_and_wallet(shop_program(), Options { max_steps: 50 })
   relay = runtime.new_function("relay", 0)
   expect runtime.invoke(wallet, "pay", [relay], (edit inner, _) => {
     inner.invoke(shop, "stuck", []) catch _ { fail Error.released }
