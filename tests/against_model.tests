@@ -3,7 +3,7 @@ import membranes { Error, HostCall, HostValue, ObjectId, Options, Party, Program
 import random
 import ./apps { fill_memory }
 import ./model { Model, Plain }
-import ./random_programs { Kind, random_program }
+import ./random_programs { Features, Kind, random_program }
 
 const max_depth = 5
 
@@ -14,8 +14,7 @@ type Both {
   runtime: Runtime,
   max_steps: Int,
   litter: Int? = none,  // Before each call, garbage takes memory up to this.
-  has_views: Bool = false,
-  has_removals: Bool = false,
+  features: Features = Features {},
   model: Model = Model { max_depth },
   parties: List<Party> = [:host],
   global_names: List<Text> = [],
@@ -66,10 +65,10 @@ fn Both.global(edit self, number: Int, name: Str) -> Pair {
 }
 
 fn Both.load(edit self, seed: Int) {
-  definitions = random_program(seed, :reused, @has_views, @has_removals)
+  definitions = random_program(seed, :reused, @features)
   @global_names = definitions.map(definition => definition.name)
   @parties.push(:app(@runtime.load("app", Program(definitions))))
-  @model.load(random_program(seed, :unique, @has_views, @has_removals))
+  @model.load(random_program(seed, :unique, @features))
   @call(@global(@parties.size - 1, "start"), [@held[3]], none)
 }
 
@@ -285,7 +284,7 @@ test "random mini apps with views do the same in both, and take the same steps" 
     collect_after_bytes: [0, 1000][rng.below(2)],
   })
 
-  both.has_views = true
+  both.features = Features { has_views: true }
   both.play(edit rng)
 }
 
@@ -300,6 +299,6 @@ test "random mini apps that remove items do the same in both, and take the same 
     collect_after_bytes: [0, 1000][rng.below(2)],
   })
 
-  (both.has_views, both.has_removals) = (rng.chance(0.5), true)
+  both.features = Features { has_views: rng.chance(0.5), has_removals: true }
   both.play(edit rng)
 }

@@ -23,14 +23,16 @@ pub type Naming = unique | reused
 
 const reused_names = 8
 
+// The parts of the language that only some programs use.
+pub data Features { has_views: Bool = false, has_removals: Bool = false }
+
 // `alias` is the number of its reused name. A closure can't use a variable from outside.
 type Local { label: Text, alias: Int, kind: Kind, is_variable: Bool, is_usable: Bool = true }
 
 type Writer {
   rng: random.Rng,
   naming: Naming,
-  has_views: Bool,
-  has_removals: Bool,
+  features: Features,
   locals: List<Local> = [],
   labels: Int = 0,
 }
@@ -39,10 +41,9 @@ type Writer {
 pub fn random_program(
   seed: Int,
   naming: Naming = :reused,
-  has_views: Bool = false,
-  has_removals: Bool = false,
+  features: Features = Features {},
 ) -> List<Definition> {
-  var writer = Writer { rng: random.new(seed), naming, has_views, has_removals }
+  var writer = Writer { rng: random.new(seed), naming, features }
   start = Kind.all.map(kind => assign(global_name(kind), name("<seed>").get(kind.name)))
   functions = function_names.map(title => {
     (parameters, body) = writer.function(2)
@@ -130,7 +131,7 @@ fn Writer.open_block(edit self, depth: Int) -> List<Statement> {
 
 fn Writer.statements(edit self, depth: Int) -> List<Statement> {
   // Pushing first keeps most lists from being emptied.
-  if @has_removals and @rng.chance(0.15) {
+  if @features.has_removals and @rng.chance(0.15) {
     (items, item) = (@value(:list, 0), @value(:record, depth))
     removal = assign(global_name(:record), items.remove_item(@index()))
     return List.filled(1 + @rng.below(3), items.push(item)) + [removal]
@@ -226,7 +227,7 @@ fn Writer.call(edit self, depth: Int) -> Expr {
 
 fn Writer.condition(edit self, depth: Int) -> Expr {
   kind = @kind()
-  if @has_views and @rng.chance(0.2) { return syntax.is_read_only(@value(kind, depth)) }
+  if @features.has_views and @rng.chance(0.2) { return syntax.is_read_only(@value(kind, depth)) }
   match @rng.below(if depth > 0 { 9 } else { 6 }) {
     0 => @value(:number, depth).is_less_than(@operand(depth))
     1 => @value(:number, depth).is_greater_than(@operand(depth))
@@ -242,7 +243,7 @@ fn Writer.condition(edit self, depth: Int) -> Expr {
 
 fn Writer.value(edit self, kind: Kind, depth: Int) -> Expr {
   if @rng.chance(0.01) { return @stray_value() }
-  if @has_views and @rng.chance(if kind == :function { 0.25 } else { 0.1 }) {
+  if @features.has_views and @rng.chance(if kind == :function { 0.25 } else { 0.1 }) {
     inner = @value(kind, depth)
     return if @rng.chance(0.5) { syntax.read_only(inner) } else { syntax.writable(inner) }
   }
@@ -285,7 +286,7 @@ fn Writer.new_value(edit self, kind: Kind, depth: Int) -> Expr {
       :arithmetic(operator, @value(:number, depth - 1), @operand(depth))
     }
     (:record, 0) => @call(depth)
-    (:record, 1) if @has_removals and @rng.chance(0.5) =>
+    (:record, 1) if @features.has_removals and @rng.chance(0.5) =>
       @value(:list, depth - 1).remove_item(@index())
     (:record, 1) => @value(:list, depth - 1).item(@index())
     (:record, _) => {

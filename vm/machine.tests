@@ -3,7 +3,7 @@ import ../syntax { Definition, Expr, assign, bool, define, give, global, int, na
 import ../syntax { Statement, attempt, closure, evaluate, let, list, record, repeat_while, text }
 import ../syntax { throw, variable, when }
 import ./compiler
-import ../tests/random_programs { Kind, function_names, random_program }
+import ../tests/random_programs { Features, Kind, function_names, random_program }
 import ../tests/helpers { counting }
 
 // A result that isn't an object or a text.
@@ -587,13 +587,8 @@ fn Machine.definition(self, realm: RealmId, title: Str) -> Value {
   @global(realm, title) else panic("the program defines it")
 }
 
-fn Machine.start_random_program(
-  edit self,
-  seed: Int,
-  has_views: Bool = false,
-  has_removals: Bool = false,
-) -> RealmId {
-  realm = @load(compiler.compile(random_program(seed, :reused, has_views, has_removals)))
+fn Machine.start_random_program(edit self, seed: Int, features: Features = Features {}) -> RealmId {
+  realm = @load(compiler.compile(random_program(seed, :reused, features)))
   inner = @heap.new_record(host, [])
   values = [Value.small(3), inner, @heap.new_list(host, [inner]), @definition(realm, "<first>")]
   for kind in Kind.all {
@@ -619,13 +614,14 @@ test "a realm only runs its own code on values that it can hold, and the quick l
   set_time_limit(120s)
 
   var rng = random.new(each(0..300))
-  (has_views, has_removals) = each((false, false), (true, false), (true, true))
+  features = each(
+    Features {},
+    Features { has_views: true },
+    Features { has_views: true, has_removals: true },
+  )
   pace = Pace { growth_percent: [u16(0), 5][rng.below(2)], min_bytes: 0 }
   var machine = Machine(Limits { max_call_depth: 5 }, pace)
-  realms = List.filled_by(
-    4,
-    _ => machine.start_random_program(rng.below(1 << 40), has_views, has_removals),
-  )
+  realms = List.filled_by(4, _ => machine.start_random_program(rng.below(1 << 40), features))
   machine.audit_random_calls(realms, edit rng)
 }
 
