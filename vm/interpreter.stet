@@ -37,23 +37,6 @@ fn Machine.recover(edit self, frame: Frame, fault: Fault) -> Frame {
   @unwind(frame, Value.fault(fault))
 }
 
-// The frame is about to read a large list.
-fn Machine.send_scout(edit self, frame: Frame) {
-  if not @forecast.restart() { return }
-  cells = @heap.narrow_cells()
-  scene = Scene {
-    code: @code.items,
-    habits: @habits,
-    globals: @globals.items,
-    cells,
-    stack: @stack,
-    callers: @callers[..@depth],
-  }
-
-  scout.look_ahead(scene, frame, edit @forecast, edit @scout_registers)
-  scout.fetch_last_items(cells, @forecast)
-}
-
 // Runs one instruction.
 inline fn Machine.step(edit self, edit frame: Frame) -> Stop? fails Fault {
   // No instruction runs for a disconnected realm.

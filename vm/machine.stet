@@ -1,5 +1,5 @@
 // The realms' code, globals and calls in progress, and the host's way in to them.
-part interpreter, quick_loop, steps, visits
+part interpreter, quick_loop, scouting, steps, visits
 
 import ../syntax { Operator }
 import ./bytecode {
