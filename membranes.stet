@@ -174,9 +174,10 @@ pub fn Runtime.is_connected(self, realm: Realm) -> Bool {
 // `objects` counts the different objects that the holder has wrappers or views for.
 pub data Holding { holder: Party, objects: Size }
 
-// Lists who else can still reach a wrapper or a view for one of the realm's objects: the host, and
-// then mini apps in the order that they were loaded. It works before or after a disconnect. So that
-// a wrapper in garbage doesn't count, it may have to visit every live object in the runtime.
+// Lists who else has a wrapper or a view for one of the realm's objects: the host, and then mini
+// apps in the order that they were loaded. It works before or after a disconnect. So that a wrapper
+// in garbage doesn't count, it may search every live object. It also goes through every realm that
+// was ever loaded.
 pub fn Runtime.holders(self, realm: Realm) -> List<Holding> {
   @machine.holders(@realm_id(realm))
     .map(((holder, objects)) => Holding { holder: party(@id, holder), objects })

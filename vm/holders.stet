@@ -1,4 +1,4 @@
-// Finds who can still reach a wrapper for one of a realm's objects.
+// Finds who has a wrapper or a view for one of a realm's objects, other than in garbage.
 //
 // A realm's objects lead to another's only through wrappers. So the search skips all the objects of
 // a realm that has never stored one that could lead to the realm in question.
