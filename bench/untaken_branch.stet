@@ -1,5 +1,5 @@
 // Times a loop that adds up prices out of order, and has a long fallback that it never needs. It
-// has to return within two seconds.
+// has to return within two seconds. test/untaken_branch.sh builds and runs it.
 import membranes { Program, Runtime }
 import membranes/syntax { assign, define, give, global, int, list, name, record, repeat_while }
 import membranes/syntax { variable, when }
